@@ -1,0 +1,34 @@
+# Notes
+
+## Open questions about the spec
+- **Can a swap be canceled once it has begun?** The brief cancels both days together, but a day that has happened can't be taken back. From the first day on, only the household that hosts that day may cancel, since it's the one that would lose out. The whole swap is then canceled.
+- **Does a household need cover on a day that it could host?** We take it that it doesn't, since someone can be at home. Only a day that it can't host counts as unsolved, and it can also say that it has other plans for one.
+- **What makes a day hard to cover?** For each household, the hardest day is the one that the fewest other households could swap for. A tie goes to the day on which the school is shortest of places, and then to the earlier one.
+- **Who may take part?** One server is one school. Anyone can make an account, but these are people's children, so an organizer lets each household in.
+
+## Rules that must always hold
+
+### Swaps
+1. Siblings are always placed together.
+2. No host gets more children than the places it offered.
+3. Both days of a swap are agreed together, or canceled together.
+4. A household is never sent to two hosts on the same day.
+5. Children are only sent to a host on a day when school is closed and their household needs cover.
+6. A swap is only agreed when one household has proposed it and the other has accepted. Its days never change, and once it has ended it stays ended.
+7. Nobody agrees to a day that has passed.
+8. Nobody takes their day of cover and then backs out of hosting.
+
+### Who may see and do what
+| Who | May see | May do |
+|-|-|-|
+| A visitor | Nothing | Make an account, and sign in |
+| A parent whose household is waiting, or has been removed | The closure days, and their own household | Edit their household, or leave it |
+| A parent whose household has been let in | Also the other households' names, introductions, numbers of children and answers, and their own swaps | Answer for each closure, propose, accept, decline and cancel their own swaps, and invite another adult into their household |
+| An organizer | Every household, its adults' email addresses, and how well each day is covered | List the closures, let households in and remove them, and invite or disable parents |
+| An admin | The same | Also choose the organizers |
+
+9. Only an organizer changes the closures, or lets a household in.
+10. Only a household's own adults speak for it.
+11. A household's phone number, address and care notes are only shown to its own adults, and to a household that it has an agreed swap with, until that swap's last day. Organizers don't see them.
+
+## Other rules that a user would notice
