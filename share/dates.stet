@@ -1,0 +1,21 @@
+// Dates in words, which read the same on the page, in a refusal and in an email.
+import time { Date }
+
+const weekdays: [Str; 7] = ["Mon", "Tue", "Wed", "Thu", "Fri", "Sat", "Sun"]
+
+// Such as "Fri".
+pub fn weekday(day: Date) -> Str { weekdays[day.weekday() - 1] }
+
+// Such as "Mar".
+pub fn month(day: Date) -> Str { time.month_names[day.month - 1].first_bytes(3) }
+
+// Such as "Fri, Mar 5".
+pub fn short(day: Date) -> Text { "{weekday(day)}, {month(day)} {day.day}" }
+
+pub fn is_weekend(day: Date) -> Bool { day.weekday() >= 6 }
+
+// Returns a date that's written in the source, as a test's are.
+pub fn on(text: Literal) -> Date { Date.parse(text) else panic("that isn't a date") }
+
+expect short(on("2027-03-01")) == "Mon, Mar 1" and short(on("2027-12-26")) == "Sun, Dec 26"
+expect is_weekend(on("2027-03-06")) and not is_weekend(on("2027-03-05"))

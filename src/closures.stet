@@ -1,0 +1,71 @@
+// The days when school is closed, which an organizer lists.
+import calls { Edit }
+import time { Date }
+import server/backend { Now, Staff, User }
+import ../share/dates
+import ./rows { Closure, Reason }
+import ./state { State }
+
+pub data ClosedDay { key day: Date, reason: Reason }
+
+// These catch a slip in a year or a month, which would give every parent dozens of days to answer.
+const max_days_ahead = 550
+const max_days_at_once = 31
+
+export query upcoming(_user: User, db: State, now: Now) -> List<ClosedDay> {
+  closures = db.closures.all().from(time.date(now))
+  closures.map(row => ClosedDay { day: row.key(), reason: row.value().reason })
+}
+
+// Adds one day, or each weekday through `last_day`. A day that's already listed is left as it is.
+export mutation add(
+  _: Staff,
+  edit db: State,
+  now: Now,
+  reason: Reason,
+  first_day: Date,
+  last_day: Date?,
+) {
+  days = days_in(first_day, last_day else first_day, today: time.date(now))
+  new_days = days.filter(day => not db.closures.has(day))
+  if new_days.is_empty() {
+    fail calls.invalid("That's already on the list.", field: "first_day")
+  }
+
+  for day in new_days { db.closures.put(day, Closure { reason }) }
+}
+
+fn days_in(first: Date, last: Date, today: Date) -> List<Date> {
+  if first < today {
+    fail calls.invalid("That day has already passed.", field: "first_day")
+  }
+
+  if time.days_between(today, first) > max_days_ahead {
+    fail calls.invalid("That's over 18 months away. Check the year.", field: "first_day")
+  }
+
+  if last < first {
+    fail calls.invalid("The last day is before the first.", field: "last_day")
+  }
+
+  if time.days_between(first, last) >= max_days_at_once {
+    fail calls.invalid("Add up to a month at a time.", field: "last_day")
+  }
+
+  if first == last { return [first] }
+  weekdays = first.through(last).filter(day => not dates.is_weekend(day))
+  if weekdays.is_empty() { fail calls.invalid("That's a weekend.", field: "last_day") }
+  weekdays
+}
+
+export mutation rename(_: Staff, edit db: State, day: Date, reason: Edit<Reason>) -> Reason {
+  saved = db.closures.get(day) else fail calls.not_found("That day has been taken off the list.")
+  new_reason = reason.over(saved.reason)
+  db.closures.put(day, Closure { reason: new_reason })
+  new_reason
+}
+
+export mutation remove(_: Staff, edit db: State, now: Now, day: Date) {
+  if day < time.date(now) { fail calls.invalid("That day has already passed.") }
+  db.closures.remove(day)
+}

@@ -1,0 +1,84 @@
+// Every scene starts on Monday, March 1, 2027.
+import test_tabs { css }
+import server/scenarios { anonymous, wait }
+import ../share/dates { on }
+import ./account { joined, signed_in }
+import ./main { play }
+
+with scenarios
+
+test "an organizer lists a day and a break, which skips the weekend" with test_tabs {
+  play(() => {
+    tab = signed_in("admin").open_tab("/organize")
+    expect tab.is_visible("No closures are listed yet.")
+    tab.type("Reason", "Spring break")
+    tab.type("First day", "2027-04-02")
+    tab.type("Last day", "2027-04-05")
+    tab.click("Add to the list")
+    tab.type("Reason", "Training")
+    tab.type("First day", "2027-03-05")
+    tab.click("Add to the list")
+    expect tab.texts(css(".closure-day")) == ["Fri, Mar 5", "Fri, Apr 2", "Mon, Apr 5"]
+    expect tab.texts(css(".closure-reason")) == ["Training", "Spring break", "Spring break"]
+  })
+}
+
+test "an organizer renames a closure, and removes it" with test_tabs {
+  play(() => {
+    admin = signed_in("admin")
+    admin.send(Server.closures.add("Traning", on("2027-03-05"), none))
+    tab = admin.open_tab("/organize")
+    tab.click("Rename Fri, Mar 5")
+    tab.type("New reason", "Training")
+    tab.click("Save")
+    expect tab.texts(css(".closure-reason")) == ["Training"]
+    tab.click("Remove Fri, Mar 5")
+    tab.click("Remove the day")
+    expect tab.is_visible("No closures are listed yet.")
+  })
+}
+
+test "a slip in the dates is explained, and adds nothing" {
+  play(() => {
+    admin = signed_in("admin")
+    admin.send(Server.closures.add("Snow", on("2027-03-01"), none))
+    mistakes: List<(Literal, Literal, Str)> = [
+      ("2027-02-28", "2027-03-02", "That day has already passed."),
+      ("2072-03-05", "2072-03-05", "That's over 18 months away. Check the year."),
+      ("2027-03-09", "2027-03-08", "The last day is before the first."),
+      ("2027-03-09", "2027-04-09", "Add up to a month at a time."),
+      ("2027-03-06", "2027-03-07", "That's a weekend."),
+      ("2027-03-01", "2027-03-01", "That's already on the list."),
+    ]
+    for (first, last, message) in mistakes {
+      expect admin.send(Server.closures.add("Break", on(first), on(last))) fails e
+        and e.message == message
+    }
+
+    expect admin.send(Server.closures.upcoming()).map(it => it.reason) == ["Snow"]
+  })
+}
+
+test "a closure drops off the list once it has passed, and can't be removed then" {
+  play(() => {
+    admin = signed_in("admin")
+    admin.send(Server.closures.add("Snow", on("2027-03-01"), on("2027-03-02")))
+    wait(24h)
+    expect admin.send(Server.closures.upcoming()).map(it => it.day) == [on("2027-03-02")]
+    expect admin.send(Server.closures.remove(on("2027-03-01"))) fails e
+      and e.message == "That day has already passed."
+  })
+}
+
+test "a parent can't change the closures, and a visitor can't see them" {
+  play(() => {
+    (ann, day) = (joined("ann"), on("2027-03-05"))
+    signed_in("admin").send(Server.closures.add("Training", day, none))
+    expect ann.send(Server.closures.add("Snow", on("2027-03-08"), none)) fails e
+      and e.kind is :forbidden
+    expect ann.send(Server.closures.rename(day, Edit.of("Training", "Party"))) fails e
+      and e.kind is :forbidden
+    expect ann.send(Server.closures.remove(day)) fails e and e.kind is :forbidden
+    expect anonymous().send(Server.closures.upcoming()) fails e and e.kind is :signed_out
+  })
+}

@@ -1,0 +1,11 @@
+// The rows that the server saves. A form shows the message that follows each `where`.
+
+pub type UserName = Text
+  where not it.is_blank() and it.char_count() <= 100, "Enter a name of up to 100 characters."
+
+// ## The school
+
+pub type Reason = Text
+  where not it.is_blank() and it.char_count() <= 60, "Give a reason of up to 60 characters."
+
+pub data Closure { reason: Reason }
