@@ -16,6 +16,23 @@
 .short-form { max-width: 32rem }
 .fields { display: grid; grid-template-columns: repeat(auto-fit, minmax(min(11rem, 100%), 1fr)); gap: 1rem }
 
+.sections { display: flex; flex-wrap: wrap; gap: .25rem; padding: .25rem; border-radius: var(--radius); background: var(--muted) }
+.sections a { padding: .4rem .75rem; border-radius: calc(var(--radius) - .25rem); color: var(--muted-foreground); font-weight: 500; text-decoration: none }
+.sections a[aria-current] { background: var(--card); color: var(--foreground); box-shadow: 0 1px 2px #0002 }
+
+/* The one thing to do next */
+.callout {
+  display: flex;
+  flex-wrap: wrap;
+  gap: .75rem 1.5rem;
+  align-items: center;
+  padding: 1rem 1.25rem;
+  border-radius: var(--radius);
+  background: color-mix(in srgb, var(--bus-yellow) 22%, var(--card));
+}
+
+.callout > :first-child { flex: 1 1 18rem; margin: 0 }
+
 /* Signing in */
 .sign-in { width: 100%; max-width: 24rem; margin-inline: auto }
 .signed-out { visibility: hidden }

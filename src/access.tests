@@ -14,6 +14,7 @@ test "each route keeps users apart" with scenarios {
     :shared("/_calls/account/join"),
     :shared("/_calls/reset/*"),
     :shared("/_calls/closures/upcoming"),
+    :shared("/_calls/school/details"),
   ])
 }
 
@@ -50,8 +51,8 @@ fn set_up_users(name: Str) -> Customer {
     people: [user],
     staff: [copy admin, copy clerk],  // They may see every user's data.
     staff_only: [
-      "/_calls/people/*", "/_calls/closures/add", "/_calls/closures/rename",
-      "/_calls/closures/remove",
+      "/_calls/people/*", "/_calls/school/update", "/_calls/school/zone_names",
+      "/_calls/closures/add", "/_calls/closures/rename", "/_calls/closures/remove",
     ],
     refused: [(signed_out, "/_calls/account/my_name"), (clerk, only_for_admins)],
     leavers: [(leaver, admin.new_call(Server.people.set_disabled(leaver_id, true)))],

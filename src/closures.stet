@@ -13,7 +13,7 @@ const max_days_ahead = 550
 const max_days_at_once = 31
 
 export query upcoming(_user: User, db: State, now: Now) -> List<ClosedDay> {
-  closures = db.closures.all().from(time.date(now))
+  closures = db.closures.all().from(state.today(db.school, now))
   closures.map(row => ClosedDay { day: row.key(), reason: row.value().reason })
 }
 
@@ -26,7 +26,7 @@ export mutation add(
   first_day: Date,
   last_day: Date?,
 ) {
-  days = days_in(first_day, last_day else first_day, today: time.date(now))
+  days = days_in(first_day, last_day else first_day, today: state.today(db.school, now))
   new_days = days.filter(day => not db.closures.has(day))
   if new_days.is_empty() {
     fail calls.invalid("That's already on the list.", field: "first_day")
@@ -66,6 +66,6 @@ export mutation rename(_: Staff, edit db: State, day: Date, reason: Edit<Reason>
 }
 
 export mutation remove(_: Staff, edit db: State, now: Now, day: Date) {
-  if day < time.date(now) { fail calls.invalid("That day has already passed.") }
+  if day < state.today(db.school, now) { fail calls.invalid("That day has already passed.") }
   db.closures.remove(day)
 }

@@ -5,6 +5,12 @@ pub type UserName = Text
 
 // ## The school
 
+pub type SchoolName = Text
+  where not it.is_blank() and it.char_count() <= 80, "Enter a name of up to 80 characters."
+
+// `zone` is a time zone's name, such as "America/Chicago".
+pub data School { name: SchoolName, zone: Text }
+
 pub type Reason = Text
   where not it.is_blank() and it.char_count() <= 60, "Give a reason of up to 60 characters."
 

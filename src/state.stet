@@ -1,19 +1,26 @@
 // What the server saves, and the rules that it follows. Rows are held in memory, and each change is
 // synced to a log on disk before the reply is sent.
 import time { Date }
+import tzdata
 import server/members
 import server/saved_state
 import server/store
 import ./roles { Role }
-import ./rows { Closure, UserName }
+import ./rows { Closure, School, UserName }
 
 pub type State {
   // By user id. Show these to others, and not email addresses.
   pub names: store.Table<Text, UserName> = store.Table(),
+  pub school: School? = none,
   pub closures: store.Table<Date, Closure> = store.Table(),
 }
 
 pub State is store.Tables
+
+// The date at the school, which is UTC's until an organizer has set its time zone.
+pub fn today(school: School?, now: Moment) -> Date {
+  tzdata.load(school?.zone else "UTC")?.to_local(now).date else time.date(now)
+}
 
 pub const database = saved_state.Database<State>.new()
 
@@ -35,15 +42,17 @@ pub State is saved_state.Stored {
 
   // This runs after every change, whoever made it. If a rule is broken, nothing is saved.
   fn rules(before: State, after: State, edit tx: saved_state.Tx) {
-    State { names, closures } = after
+    State { names, school, closures } = after
     is_organizer = tx.role >= Role.organizer.rank()
 
     only_own_name = names.all_changes(before.names, (id, _, _) => id == tx.user_id)
     tx.guard_rule("only an organizer can set someone else's name", only_own_name or is_organizer)
 
     same_closures = closures.all_changes(before.closures, (_, _, _) => false)
-    kept_closures =
-      tx.keeps_rule("only an organizer changes the closures", same_closures or is_organizer)
+    kept_closures = tx.keeps_rule(
+      "only an organizer changes the closures or the school",
+      is_organizer or (same_closures and school == before.school),
+    )
     proved require kept_closures
   }
 }

@@ -22,4 +22,6 @@ test "only an organizer changes the closures" {
   (day, snow) = (on("2027-03-05"), Closure { reason: "Snow" })
   expect broken_rule(State {}, "ann", organizer, db => db.closures.put(day, snow)) == ""
   expect broken_rule(State {}, "ann", db => db.closures.put(day, snow)).contains("the closures")
+  school = School { name: "Maple", zone: "UTC" }
+  expect broken_rule(State {}, "ann", db => { db.school = school }).contains("the school")
 }

@@ -8,6 +8,7 @@ import ./closures_screen
 import ./home_screen
 import ./people_screen
 import ./reset_screens
+import ./school_screen
 import ./welcome { Welcome }
 
 const config = site.Config {}

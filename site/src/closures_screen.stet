@@ -4,13 +4,13 @@ import icons { Icon }
 import widgets/dialog
 import ../../share/dates
 import ../../src/closures { ClosedDay }
-import ./layout { Field, Shell }
+import ./layout { Field }
+import ./organize_layout { Organize }
 
-view ClosuresScreen() at "/organize" in Shell {
+view ClosuresScreen() at "/organize" in Organize {
   live closures = await Server.closures.upcoming()
 
   <title>"Closure days"</title>
-  <h1>"Closure days"</h1>
   <NewClosureForm/>
   if @closures.is_empty() { <p class="empty">"No closures are listed yet."</p> }
   <ul class="list">

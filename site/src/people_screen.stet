@@ -2,14 +2,14 @@
 import ../../src/account
 import ../../src/people { Person }
 import ../../src/roles { Role }
-import ./layout { Field, Shell }
+import ./layout { Field }
+import ./organize_layout { Organize }
 
-view PeopleScreen() at "/people" in Shell {
+view PeopleScreen() at "/organize/people" in Organize {
   live everyone = await Server.people.list()
   live is_admin = await Server.account.is_admin()
 
-  <title>"People"</title>
-  <h1>"People"</h1>
+  <title>"Accounts"</title>
   <ul class="list">
     for person in @everyone { <PersonRow person={person} is_admin={@is_admin}/> }
   </ul>

@@ -1,0 +1,34 @@
+// The frame around the organizer's screens.
+import router
+import ../../src/school
+import ./layout { Shell }
+
+pub view Organize(children: view()) in Shell {
+  live school = await Server.school.details()
+  live section = router.segments().get(1) else ""
+
+  <header>
+    <hgroup>
+      <h1>"Organize"</h1>
+      if @school is some(school) { <p>{school.name}</p> }
+    </hgroup>
+    <nav class="sections" aria-label="Organize">
+      <a href="/organize" aria-current={if @section == "" { "page" }}>
+        "Closures"
+      </a>
+      <a href="/organize/people" aria-current={if @section == "people" { "page" }}>
+        "Accounts"
+      </a>
+      <a href="/organize/school" aria-current={if @section == "school" { "page" }}>
+        "School"
+      </a>
+    </nav>
+  </header>
+  if @school is none and @section != "school" {
+    <div class="callout">
+      <p>"Start with your school's name and time zone, so that each day ends at your midnight."</p>
+      <a class="button" href="/organize/school">"Set up the school"</a>
+    </div>
+  }
+  children()
+}
