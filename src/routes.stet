@@ -4,8 +4,10 @@ import server/http
 import ./account
 import ./account_mail
 import ./closures
+import ./households
 import ./people
 import ./reset
+import ./roster
 import ./school
 import ./state { database }
 
@@ -20,8 +22,10 @@ pub fn config() -> http.Config {
 pub fn add(edit router: backend.Router) {
   account.add_routes(edit router)
   closures.add_routes(edit router)
+  households.add_routes(edit router)
   people.add_routes(edit router)
   reset.add_routes(edit router)
+  roster.add_routes(edit router)
   school.add_routes(edit router)
   backend.add_sign_out(edit router, database)
   router.background(() => account_mail.send_codes(database))

@@ -15,3 +15,23 @@ pub type Reason = Text
   where not it.is_blank() and it.char_count() <= 60, "Give a reason of up to 60 characters."
 
 pub data Closure { reason: Reason }
+
+// ## Households
+
+pub type HouseholdName = Text
+  where not it.is_blank() and it.char_count() <= 40, "Enter a name of up to 40 characters."
+
+pub type Children = Int where 1 <= it <= 10, "Enter a number from 1 to 10."
+pub type Introduction = Text where it.char_count() <= 300, "Keep this to 300 characters."
+
+// A household is never deleted, since other households' swaps name it.
+pub type Standing = waiting | admitted | removed
+
+pub data Household {
+  name: HouseholdName,
+  children: Children,
+  introduction: Introduction,
+  standing: Standing,
+}
+
+pub data Parent { household: Text }

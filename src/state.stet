@@ -6,16 +6,33 @@ import server/members
 import server/saved_state
 import server/store
 import ./roles { Role }
-import ./rows { Closure, School, UserName }
+import ./rows { Closure, Household, Parent, School, UserName }
+import ./rules
 
 pub type State {
   // By user id. Show these to others, and not email addresses.
   pub names: store.Table<Text, UserName> = store.Table(),
   pub school: School? = none,
   pub closures: store.Table<Date, Closure> = store.Table(),
+  pub households: store.Table<Text, Household> = store.Table(),
+  // By user id.
+  pub parents: store.Table<Text, Parent, store.InMemory, ParentIndexes> = store.Table(),
 }
 
 pub State is store.Tables
+
+pub data ParentIndexes { household: store.Index<Text> }
+
+pub ParentIndexes is store.Indexes<Text, Parent> {
+  fn add_keys(edit self, _user_id: Text, parent: Parent) { @household.add(parent.household) }
+}
+
+pub fn State.household_of(self, user_id: Str) -> Text? { @parents.get(user_id)?.household }
+
+// Returns their user ids.
+pub fn State.adults_of(self, household_id: Str) -> List<Text> {
+  @parents.all_with_key(it => it.household, household_id).keys()
+}
 
 // The date at the school, which is UTC's until an organizer has set its time zone.
 pub fn today(school: School?, now: Moment) -> Date {
@@ -42,7 +59,7 @@ pub State is saved_state.Stored {
 
   // This runs after every change, whoever made it. If a rule is broken, nothing is saved.
   fn rules(before: State, after: State, edit tx: saved_state.Tx) {
-    State { names, school, closures } = after
+    State { names, school, closures, households: _, parents: _ } = after
     is_organizer = tx.role >= Role.organizer.rank()
 
     only_own_name = names.all_changes(before.names, (id, _, _) => id == tx.user_id)
@@ -54,5 +71,23 @@ pub State is saved_state.Stored {
       is_organizer or (same_closures and school == before.school),
     )
     proved require kept_closures
+
+    kept_gate = tx.keeps_rule(
+      "only an organizer lets a household in",
+      is_organizer or rules.lets_nobody_in(before, after),
+    )
+    proved require kept_gate
+
+    kept_households = tx.keeps_rule(
+      "only its own adults edit a household",
+      rules.edits_only_own_household(before, after, tx.user_id, is_organizer),
+    )
+    proved require kept_households
+
+    kept_parents = tx.keeps_rule(
+      "nobody joins a household uninvited",
+      rules.joins_only_by_right(before, after, tx.user_id),
+    )
+    proved require kept_parents
   }
 }

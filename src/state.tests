@@ -25,3 +25,49 @@ test "only an organizer changes the closures" {
   school = School { name: "Maple", zone: "UTC" }
   expect broken_rule(State {}, "ann", db => { db.school = school }).contains("the school")
 }
+
+// Ann, Bo and Cy each have a household of their own name, with two children.
+fn three_households() -> State {
+  var db = State {}
+  for id in ["ann", "bo", "cy"] {
+    db.households.put(id, Household {
+      name: "A",
+      children: 2,
+      introduction: "",
+      standing: :admitted,
+    })
+
+    db.parents.put(id, Parent { household: id })
+  }
+
+  db
+}
+
+fn edit_anns(edit db: State, change: fn(edit Household)) { _ = db.households.update("ann", change) }
+
+fn admit_ann(edit db: State) {
+  edit_anns(edit db, it => { it.standing = :admitted })
+}
+
+fn add_anns_child(edit db: State) {
+  edit_anns(edit db, it => { it.children = 3 })
+}
+
+test "only an organizer lets a household in" {
+  var start = three_households()
+  edit_anns(edit start, it => { it.standing = each(:waiting, :removed) })
+  expect broken_rule(start, "ann", admit_ann).contains("lets a household in")
+  expect broken_rule(start, "bo", organizer, admit_ann) == ""
+}
+
+test "only its own adults edit a household" {
+  (start, role) = (three_households(), each(0, organizer))
+  expect broken_rule(start, "ann", role, add_anns_child) == ""
+  expect broken_rule(start, "bo", role, add_anns_child).contains("edit a household")
+}
+
+test "nobody joins a household uninvited" {
+  expect broken_rule(three_households(), "di", db => db.parents.put("di", Parent {
+    household: "ann",
+  })).contains("uninvited")
+}

@@ -6,8 +6,10 @@ import ./layout { Layout }
 import ./account_screen
 import ./closures_screen
 import ./home_screen
+import ./household_screen
 import ./people_screen
 import ./reset_screens
+import ./roster_screen
 import ./school_screen
 import ./welcome { Welcome }
 

@@ -57,6 +57,7 @@ view UserMenu(name: Str) {
       <Avatar name={name}/>
       <span class="wide-only">{name}</span>
     }
+    <menus.MenuLink href="/household">"Your household"</menus.MenuLink>
     <menus.MenuLink href="/account">"Your account"</menus.MenuLink>
     <menus.MenuItem on.click={Server.sign_out("/")}>"Sign out"</menus.MenuItem>
   </menus.Menu>

@@ -16,6 +16,9 @@ pub view Organize(children: view()) in Shell {
       <a href="/organize" aria-current={if @section == "" { "page" }}>
         "Closures"
       </a>
+      <a href="/organize/households" aria-current={if @section == "households" { "page" }}>
+        "Households"
+      </a>
       <a href="/organize/people" aria-current={if @section == "people" { "page" }}>
         "Accounts"
       </a>

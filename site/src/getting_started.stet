@@ -1,0 +1,49 @@
+// What a parent sees until their household is in the swap.
+import editing { Draft }
+import ../../src/account
+import ../../src/households { Profile }
+import ./household_fields { ProfileFields }
+
+pub view SetUpHousehold() {
+  live answer = Server.account.is_organizer()
+  live is_organizer = @answer == true
+  var draft = Draft<Profile>.blank()
+
+  <hgroup>
+    <h1>"Set up your household"</h1>
+    <p>"Count the children who need care when school is closed. They'll always go together."</p>
+  </hgroup>
+  if @is_organizer {
+    <div class="callout">
+      <p>"You're an organizer. You only need a household if you'd like to swap days too."</p>
+      <a class="button" href="/organize">"List the closures"</a>
+    </div>
+  }
+  <form
+    class="card short-form"
+    edits={edit @draft}
+    key={1}
+    on.submit={await Server.households.create(form)}
+  >
+    <ProfileFields profile={edit @draft}/>
+    <footer>
+      <button class="primary">
+        if @is_organizer { "Join the swap" } else { "Ask to join" }
+      </button>
+    </footer>
+  </form>
+}
+
+pub view Waiting() {
+  <hgroup>
+    <h1>"An organizer will let you in soon"</h1>
+    <p>"They check that each household belongs to the school. We'll email you when they have."</p>
+  </hgroup>
+}
+
+pub view Removed() {
+  <hgroup>
+    <h1>"Your household isn't in the swap"</h1>
+    <p>"If you think that's a mistake, ask an organizer to let you in."</p>
+  </hgroup>
+}

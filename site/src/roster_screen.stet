@@ -1,0 +1,111 @@
+// The organizer's list of households. Those that are waiting to be let in come first.
+import calls
+import fields
+import extra/data_table
+import widgets/dialog
+import ../../share/words
+import ../../src/roster { Entry }
+import ./organize_layout { Organize }
+
+view RosterScreen() at "/organize/households" in Organize {
+  live entries = await Server.roster.list()
+  live waiting = @entries.filter(entry => entry.standing is :waiting)
+
+  <title>"Households"</title>
+  if not @waiting.is_empty() {
+    <h2>"Waiting to be let in"</h2>
+    <ul class="list">
+      for entry in @waiting { <Applicant entry={entry}/> }
+    </ul>
+  }
+  <h2>"Households"</h2>
+  <RosterTable entries={@entries.filter(entry => entry.standing is not :waiting)}/>
+}
+
+fn adults(entry: Entry) -> Text {
+  entry.adults.map(adult => "{adult.name} ({adult.email})").join(", ")
+}
+
+view Applicant(entry: Entry) {
+  <li class="applicant">
+    <div>
+      <b>{entry.profile.name}</b>
+      <small>{words.children(entry.profile.children)}</small>
+      <small>{adults(entry)}</small>
+      if not entry.profile.introduction.is_blank() { <p>{entry.profile.introduction}</p> }
+    </div>
+    <Decision entry={entry}/>
+  </li>
+}
+
+data Row { id: Text, name: Text, adults: Text, children: Int, standing: Text }
+
+Row is fields.Fields
+
+view RosterTable(entries: List<Entry>) {
+  live rows = entries.map(entry => Row {
+    id: entry.id,
+    name: entry.profile.name,
+    adults: adults(entry),
+    children: entry.profile.children,
+    standing: if entry.standing is :admitted { "In the swap" } else { "Removed" },
+  })
+
+  live columns = [
+    data_table.column("name", "Household"),
+    data_table.column("adults", "Adults"),
+    data_table.column("children", "Children", numeric: true),
+    data_table.column("standing", "Status"),
+    data_table.actions_column("Change", width: 120),
+  ]
+  live table = data_table.table(@rows, row => row.id, @columns, default_sort: "name")
+
+  <data_table.Search table={@table}/>
+  <data_table.Table
+    table={@table}
+    label="Households"
+    empty="Send this site's address to your school's parents, and let them in here as they join."
+  >
+    view cell(row, field) {
+      if field != "actions" {
+        "{@table.cell_text(row, field)}"
+      } else if entries.first_where(entry => entry.id == row.id) is some(entry) {
+        <Decision entry={entry}/>
+      }
+    }
+  </data_table.Table>
+  <data_table.Footer table={@table}/>
+}
+
+view Decision(entry: Entry) {
+  live name = entry.profile.name
+  live decision = calls.deciding_on(entry)
+
+  if entry.standing is not :admitted {
+    <button
+      class.primary={entry.standing is :waiting}
+      aria-label="Let in {@name}"
+      on.click={await Server.roster.admit(@decision.seen)}
+    >
+      "Let in"
+    </button>
+  }
+  if entry.standing is not :removed {
+    <button
+      class="ghost"
+      aria-label="Remove {@name}"
+      on.click={
+        if await dialog.confirm(
+          "Remove {@name}?",
+          detail: "They won't see the other households. Any swaps that they have ahead are canceled.",
+          accept: "Remove the household",
+          is_destructive: true,
+        ) {
+          await Server.roster.remove(@decision.seen)
+        }
+      }
+    >
+      "Remove"
+    </button>
+  }
+}

@@ -1,0 +1,40 @@
+// A parent's own household.
+import calls { Edit }
+import server/backend { Tx, User }
+import ./access
+import ./roles { Role }
+import ./rows { Children, Household, HouseholdName, Introduction, Parent, Standing }
+import ./state { State }
+
+// What a household says about itself, which the other households can see.
+pub data Profile { name: HouseholdName, children: Children, introduction: Introduction = "" }
+
+pub data OwnHousehold { profile: Profile, standing: Standing }
+
+pub fn Profile.new(saved: Household) -> Profile {
+  Profile { name: saved.name, children: saved.children, introduction: saved.introduction }
+}
+
+export query mine(user: User, db: State) -> OwnHousehold? {
+  household = (try access.find_home(db, user)).household
+  OwnHousehold { profile: Profile(household), standing: household.standing }
+}
+
+export mutation create(edit db: State, edit tx: Tx, profile: Profile) {
+  if db.parents.has(tx.user_id) { fail calls.invalid("You already have a household.") }
+
+  // An organizer would only have to let themselves in.
+  standing: Standing = if tx.role >= Role.organizer.rank() { :admitted } else { :waiting }
+  Profile { name, children, introduction } = profile
+  id = tx.new_id()
+  db.households.insert(id, Household { name, children, introduction, standing })
+  db.parents.put(tx.user_id, Parent { household: id })
+}
+
+export mutation update(user: User, edit db: State, change: Edit<Profile>) -> Profile {
+  home = access.home(db, user)
+  Profile { name, children, introduction } = change.over(Profile(home.household))
+  edited = Household { ..home.household, name, children, introduction }
+  db.households.put(home.id, edited)
+  Profile(edited)
+}

@@ -1,0 +1,75 @@
+import test_tabs { css }
+import server/scenarios { TestClient, becomes_true }
+import ./account { joined, signed_in }
+import ./main { play }
+import ./roster
+import ./roster { Entry }
+
+with scenarios
+
+// Returns a new parent, whose household has their name and is waiting to be let in.
+pub fn applicant(name: HouseholdName, children: Children) -> TestClient {
+  parent = joined(name.lower_ascii())
+  parent.send(Server.households.create(Profile { name, children }))
+  parent
+}
+
+pub fn entry_of(organizer: TestClient, name: Str) -> Entry {
+  entries = organizer.send(Server.roster.list())
+  copy (entries.first_where(entry => entry.profile.name == name) else panic("not listed"))
+}
+
+test "a parent sets up a household, and waits for an organizer to let it in" with test_tabs {
+  play(() => {
+    ann = joined("ann").open_tab("/")
+    ann.type("Household name", "The Abbotts")
+    ann.type("Number of children", "2")
+    ann.click("Ask to join")
+    expect ann.is_visible("An organizer will let you in soon")
+
+    office = signed_in("admin").open_tab("/organize/households")
+    expect office.texts(css(".applicant small")) == ["2 children", "ann (ann@example.com)"]
+    office.click("Let in The Abbotts")
+    expect office.count(css(".applicant")) == 0
+    expect becomes_true(15s, () => not ann.is_visible("An organizer will let you in soon"))
+
+    office.click("Remove The Abbotts")
+    office.click("Remove the household")
+    expect becomes_true(15s, () => ann.is_visible("Your household isn't in the swap"))
+  })
+}
+
+test "a parent edits their household, which has to have a child" with test_tabs {
+  play(() => {
+    ann = applicant("Ann", 2)
+    tab = ann.open_tab("/household")
+    tab.type("Number of children", "0")
+    tab.click("Save household")
+    expect tab.is_visible("Enter a number from 1 to 10.")
+    tab.type("Number of children", "3")
+    tab.click("Save household")
+    expect ann.send(Server.households.mine())?.profile.children == 3
+  })
+}
+
+test "nobody has two households, and an organizer's own needs no letting in" {
+  play(() => {
+    (admin, creating) =
+      (signed_in("admin"), Server.households.create(Profile { name: "Mine", children: 1 }))
+    admin.send(creating)
+    expect admin.send(Server.households.mine())?.standing == :admitted
+    expect admin.send(creating) fails e and e.message == "You already have a household."
+  })
+}
+
+test "a parent can't let themselves in, and an organizer's old screen doesn't undo a removal" {
+  play(() => {
+    (admin, ann) = (signed_in("admin"), applicant("Ann", 1))
+    waiting = calls.Seen.of(entry_of(admin, "Ann"))
+    expect ann.send(Server.roster.list()) fails e and e.kind is :forbidden
+    expect ann.send(Server.roster.admit(waiting)) fails e and e.kind is :forbidden
+    admin.send(Server.roster.remove(waiting))
+    expect admin.send(Server.roster.admit(waiting)) fails e and e.message.contains("just decided")
+    expect ann.send(Server.households.mine())?.standing == :removed
+  })
+}

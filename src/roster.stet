@@ -1,0 +1,51 @@
+// The organizer's list of households, where they let each one in or remove it.
+import calls { Seen }
+import server/backend { Staff }
+import server/http
+import server/members { Members }
+import ./account
+import ./households { Profile }
+import ./rows { Standing }
+import ./state { database, State }
+
+pub data Adult { name: Text, email: Text }
+
+// What an organizer goes by when they decide about a household.
+pub data Entry { key id: Text, profile: Profile, standing: Standing, adults: List<Adult> }
+
+export query list(_: Staff, request: http.Request) -> List<Entry> {
+  accounts = database.members()
+  database.read(request, db => entries(db, accounts))
+}
+
+// A household that all of its adults have left isn't listed.
+fn entries(db: State, accounts: Members) -> List<Entry> {
+  db.households.all().to_list().filter_map(((id, household)) => {
+    adults = db.adults_of(id).map(user_id => Adult {
+      name: account.name_of(db, user_id),
+      email: accounts.get(user_id)?.name else "",
+    })
+
+    if adults.is_empty() { return none }
+    Entry { id, profile: Profile(household), standing: household.standing, adults }
+  })
+}
+
+export mutation admit(_: Staff, edit db: State, seen: Seen<Entry>) {
+  set_standing(edit db, seen.value, :admitted)
+}
+
+export mutation remove(_: Staff, edit db: State, seen: Seen<Entry>) {
+  set_standing(edit db, seen.value, :removed)
+}
+
+fn set_standing(edit db: State, seen: Entry, standing: Standing) {
+  var household = db.households.get(seen.id) else fail calls.not_found()
+  if db.adults_of(seen.id).is_empty() { fail calls.invalid("That household has left the swap.") }
+  if household.standing != seen.standing and household.standing != standing {
+    fail calls.invalid("Another organizer has just decided about that household.")
+  }
+
+  household.standing = standing
+  db.households.put(seen.id, household)
+}
