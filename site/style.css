@@ -20,6 +20,19 @@
 .sections a { padding: .4rem .75rem; border-radius: calc(var(--radius) - .25rem); color: var(--muted-foreground); font-weight: 500; text-decoration: none }
 .sections a[aria-current] { background: var(--card); color: var(--foreground); box-shadow: 0 1px 2px #0002 }
 
+/* Each kind of day has the same color on every screen. */
+.covered { --tone: light-dark(#17663f, #7fdca6) }
+.hosting { --tone: light-dark(#24569e, #9cc3ff) }
+.unsolved { --tone: light-dark(#b03a1e, #ffa68c) }
+.proposed { --tone: light-dark(#7a5600, #f6c445) }
+.covered, .hosting, .unsolved, .proposed { --tone-soft: color-mix(in srgb, var(--tone) 12%, var(--card)) }
+
+/* A list with a date at the start of each row */
+.day-rows { margin: 0; padding: 0; list-style: none }
+.day-rows > li { display: flex; flex-wrap: wrap; gap: .75rem 1rem; align-items: center; margin: 0; padding-block: .75rem }
+.day-rows > li + li { border-top: 1px solid var(--border) }
+.day-rows .about { display: grid; flex: 1 1 10rem; gap: .1rem; min-width: 0; overflow-wrap: anywhere }
+
 /* The one thing to do next */
 .callout {
   display: flex;

@@ -65,6 +65,7 @@ export mutation rename(_: Staff, edit db: State, day: Date, reason: Edit<Reason>
   new_reason
 }
 
+// The households' answers stay, so that they come back if the day is listed again.
 export mutation remove(_: Staff, edit db: State, now: Now, day: Date) {
   if day < state.today(db.school, now) { fail calls.invalid("That day has already passed.") }
   db.closures.remove(day)

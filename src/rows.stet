@@ -35,3 +35,13 @@ pub data Household {
 }
 
 pub data Parent { household: Text }
+
+// ## Answers
+
+// How many children a household could take, on top of its own.
+pub type Places = Int where 1 <= it <= 12, "Offer from 1 to 12 places."
+
+// A household that can't host either needs cover, or has made other plans.
+pub type Answer = can_host(places: Places) | needs_cover | other_plans
+
+pub data Mark { answer: Answer }

@@ -30,3 +30,9 @@ pub fn joins_only_by_right(before: State, after: State, user_id: Str) -> Bool {
     id == user_id and now is some(parent) and not before.households.has(parent.household)
   })
 }
+
+pub fn edits_only_own_answers(before: State, after: State, user_id: Str) -> Bool {
+  after.marks.all_changes(before.marks, ((_, household_id), _, _) => {
+    before.household_of(user_id) == household_id
+  })
+}

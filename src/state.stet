@@ -6,7 +6,7 @@ import server/members
 import server/saved_state
 import server/store
 import ./roles { Role }
-import ./rows { Closure, Household, Parent, School, UserName }
+import ./rows { Answer, Closure, Household, Mark, Parent, School, UserName }
 import ./rules
 
 pub type State {
@@ -17,6 +17,8 @@ pub type State {
   pub households: store.Table<Text, Household> = store.Table(),
   // By user id.
   pub parents: store.Table<Text, Parent, store.InMemory, ParentIndexes> = store.Table(),
+  // By day and household.
+  pub marks: store.Table<(Date, Text), Mark> = store.Table(),
 }
 
 pub State is store.Tables
@@ -32,6 +34,10 @@ pub fn State.household_of(self, user_id: Str) -> Text? { @parents.get(user_id)?.
 // Returns their user ids.
 pub fn State.adults_of(self, household_id: Str) -> List<Text> {
   @parents.all_with_key(it => it.household, household_id).keys()
+}
+
+pub fn State.answer(self, day: Date, household_id: Str) -> Answer? {
+  @marks.get((day, household_id))?.answer
 }
 
 // The date at the school, which is UTC's until an organizer has set its time zone.
@@ -59,7 +65,7 @@ pub State is saved_state.Stored {
 
   // This runs after every change, whoever made it. If a rule is broken, nothing is saved.
   fn rules(before: State, after: State, edit tx: saved_state.Tx) {
-    State { names, school, closures, households: _, parents: _ } = after
+    State { names, school, closures, households: _, parents: _, marks: _ } = after
     is_organizer = tx.role >= Role.organizer.rank()
 
     only_own_name = names.all_changes(before.names, (id, _, _) => id == tx.user_id)
@@ -89,5 +95,11 @@ pub State is saved_state.Stored {
       rules.joins_only_by_right(before, after, tx.user_id),
     )
     proved require kept_parents
+
+    kept_answers = tx.keeps_rule(
+      "only its own adults answer for a household",
+      rules.edits_only_own_answers(before, after, tx.user_id),
+    )
+    proved require kept_answers
   }
 }

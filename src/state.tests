@@ -71,3 +71,11 @@ test "nobody joins a household uninvited" {
     household: "ann",
   })).contains("uninvited")
 }
+
+test "only its own adults answer for a household" {
+  (start, day, role) = (three_households(), on("2027-03-05"), each(0, organizer))
+  mark = Mark { answer: :needs_cover }
+  expect broken_rule(start, "ann", role, db => db.marks.put((day, "ann"), mark)) == ""
+  expect broken_rule(start, "bo", role, db => db.marks.put((day, "ann"), mark))
+    .contains("answer for")
+}

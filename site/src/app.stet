@@ -5,6 +5,7 @@ import site
 import ./layout { Layout }
 import ./account_screen
 import ./closures_screen
+import ./days_screen
 import ./home_screen
 import ./household_screen
 import ./people_screen

@@ -39,6 +39,12 @@ pub view Waiting() {
     <h1>"An organizer will let you in soon"</h1>
     <p>"They check that each household belongs to the school. We'll email you when they have."</p>
   </hgroup>
+  <div class="callout">
+    <p>
+      "Meanwhile, mark the days that you could host. Other households will see them once you're in."
+    </p>
+    <a class="button primary" href="/days">"Mark your days"</a>
+  </div>
 }
 
 pub view Removed() {

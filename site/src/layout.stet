@@ -6,6 +6,7 @@ import widgets/dialog
 import widgets/menus
 import widgets/toasts
 import ../../src/account
+import ../../src/households
 import ./sign_in { SignInAgain }
 
 // Goes around every screen.
@@ -29,6 +30,7 @@ pub view Plain(children: view()) in Layout { <main class="flow narrow">children(
 pub view Shell(children: view()) in Layout {
   live name = await Server.account.my_name()
   live is_organizer = await Server.account.is_organizer()
+  live household = await Server.households.mine()
   live section = router.segments().first() else ""
 
   // Shows what the other parents have done meanwhile.
@@ -38,6 +40,14 @@ pub view Shell(children: view()) in Layout {
     <header>
       <a class="brand" href="/"><Icon name={icons.backpack}/>"School's Closed Again"</a>
       <nav aria-label="Main">
+        <a href="/" aria-current={if @section == "" { "page" }}>
+          <Icon name={icons.layout_dashboard}/>"Home"
+        </a>
+        if @household is not none {
+          <a href="/days" aria-current={if @section == "days" { "page" }}>
+            <Icon name={icons.calendar_check}/>"Your days"
+          </a>
+        }
         if @is_organizer {
           <a href="/organize" aria-current={if @section == "organize" { "page" }}>
             <Icon name={icons.school}/>

@@ -1,0 +1,11 @@
+// A date that looks like a leaf from a calendar.
+import time { Date }
+import ../../share/dates
+
+pub view DateTile(day: Date) {
+  <time datetime="{day}" aria-label={dates.short(day)}>
+    <span class="month">{dates.month(day)}</span>
+    <b>"{day.day}"</b>
+    <span>{dates.weekday(day)}</span>
+  </time>
+}

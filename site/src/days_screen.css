@@ -1,0 +1,18 @@
+.answer { display: flex; flex-wrap: wrap; gap: .5rem .75rem; align-items: center; justify-content: end }
+.answer select { width: auto }
+
+.choices { display: flex; gap: .375rem }
+.choices button { color: var(--muted-foreground) }
+
+.choices [aria-pressed=true] {
+  border-color: var(--tone, var(--muted-foreground));
+  background: var(--tone-soft, var(--muted));
+  color: var(--tone, var(--foreground));
+  font-weight: 600;
+}
+
+@media (width < 40rem) {
+  .answer, .choices, .answer select { width: 100% }
+  .answer select { order: 1 }
+  .choices button { flex: 1; flex-direction: column; gap: .15rem; height: auto; padding: .5rem .25rem; font-size: .8rem }
+}

@@ -1,0 +1,90 @@
+// Where a household answers for each closure.
+import icons { Icon }
+import time { Date }
+import ../../share/dates
+import ../../src/days { OwnDay }
+import ../../src/rows { Answer, Places }
+import ./date_tile { DateTile }
+import ./layout { Shell }
+
+view DaysScreen() at "/days" in Shell {
+  live days = await Server.days.mine()
+  live unanswered = @days.count(day => day.answer is none)
+  live usual_places: Places = @days.filter_map(day => places_in(day.answer)).last() else 2
+
+  <title>"Your days"</title>
+  <header>
+    <hgroup>
+      <h1>"Your days"</h1>
+      <p>"Offering a day doesn't commit you to it. You only host once you've agreed a swap."</p>
+    </hgroup>
+    if @unanswered > 0 {
+      <span class="badge warning">"{@unanswered.with_noun("day", "days")} to answer"</span>
+    } else if not @days.is_empty() {
+      <span class="badge success">"All answered"</span>
+    }
+  </header>
+  if @days.is_empty() {
+    <p class="empty">
+      "No closures are listed yet. They'll appear here when an organizer adds them."
+    </p>
+  }
+  <ul class="day-rows">
+    for day in @days { <DayRow own={day} usual_places={@usual_places}/> }
+  </ul>
+}
+
+fn places_in(answer: Answer?) -> Places? {
+  if answer is some(:can_host(places)) { places } else { none }
+}
+
+view DayRow(own: OwnDay, usual_places: Places) {
+  // A choice shows at once, and goes back if the server refuses it.
+  live pending = Server.days.set_answer.pending_for(own.day)?.answer
+  live answer = if @pending is none { own.answer } else { @pending }
+  live places = places_in(@answer)
+
+  <li>
+    <DateTile day={own.day}/>
+    <div class="about"><b>{own.reason}</b></div>
+    <div class="answer">
+      if @places is some(offered) { <PlacesField day={own.day} places={offered}/> }
+      <div class="choices" role="group" aria-label={dates.short(own.day)}>
+        <Choice day={own.day} answer={:can_host(@places else usual_places)} chosen={@answer}/>
+        <Choice day={own.day} answer={:needs_cover} chosen={@answer}/>
+        <Choice day={own.day} answer={:other_plans} chosen={@answer}/>
+      </div>
+    </div>
+  </li>
+}
+
+view Choice(day: Date, answer: Answer, chosen: Answer?) {
+  (label, icon) = match answer {
+    :can_host(_) => ("We could host", icons.house)
+    :needs_cover => ("We need cover", icons.briefcase)
+    :other_plans => ("Other plans", icons.sun)
+  }
+
+  <button
+    class.hosting={answer is :can_host(_)}
+    class.unsolved={answer is :needs_cover}
+    aria-label="{label} on {dates.short(day)}"
+    aria-pressed={chosen == answer}
+    on.click={Server.days.set_answer(day, answer)}
+  >
+    <Icon name={icon}/>
+    {label}
+  </button>
+}
+
+view PlacesField(day: Date, places: Places) {
+  <select
+    aria-label="Spare places on {dates.short(day)}"
+    value={places}
+    on.change={Server.days.set_answer(day, :can_host(value))}
+  >
+    for count in 1..=12 {
+      <option value="{count}">{count.with_noun("spare place", "spare places")}</option>
+    }
+  </select>
+}

@@ -1,0 +1,56 @@
+import test_tabs { css }
+import server/scenarios { wait }
+import ../share/dates { on }
+import ./account { joined, signed_in }
+import ./households { applicant }
+import ./main { play }
+import ./closures
+
+with scenarios
+
+test "a parent marks each closure, and sets the number of places" with test_tabs {
+  play(() => {
+    signed_in("admin").send(Server.closures.add("Break", on("2027-03-08"), on("2027-03-11")))
+    ann = applicant("Ann", 2)
+    tab = ann.open_tab("/days")
+    expect tab.is_visible("4 days to answer")
+    tab.click("We could host on Mon, Mar 8")
+    tab.type("Spare places on Mon, Mar 8", "4")
+    tab.click("We need cover on Tue, Mar 9")
+    tab.click("Other plans on Wed, Mar 10")
+    expect tab.is_visible("1 day to answer")
+
+    // The next day to host starts with as many places as the last.
+    tab.click("We could host on Thu, Mar 11")
+    expect tab.is_visible("All answered")
+    expect ann.send(Server.days.mine()).filter_map(day => day.answer)
+      == [:can_host(4), :needs_cover, :other_plans, :can_host(4)]
+    tab.reload()
+    expect tab.texts(css("[aria-pressed=true]"))
+      == ["We could host", "We need cover", "Other plans", "We could host"]
+  })
+}
+
+test "an answer needs a household, and a closure that hasn't passed" {
+  play(() => {
+    signed_in("admin").send(Server.closures.add("Snow", on("2027-03-01"), none))
+    (ann, answering) = (applicant("Ann", 1), Server.days.set_answer(on("2027-03-01"), :needs_cover))
+    expect joined("bo").send(answering) fails e and e.message == "Set up your household first."
+    expect ann.send(Server.days.set_answer(on("2027-03-02"), :needs_cover)) fails e
+      and e.message == "School is open that day after all."
+    wait(24h)
+    expect ann.send(answering) fails e and e.message == "That day has already passed."
+  })
+}
+
+test "a closure that's removed by mistake gets its answers back when it's listed again" {
+  play(() => {
+    (admin, ann, day) = (signed_in("admin"), applicant("Ann", 1), on("2027-03-05"))
+    admin.send(Server.closures.add("Training", day, none))
+    ann.send(Server.days.set_answer(day, :can_host(2)))
+    admin.send(Server.closures.remove(day))
+    expect ann.send(Server.days.mine()).is_empty()
+    admin.send(Server.closures.add("Training", day, none))
+    expect ann.send(Server.days.mine())[0].answer == :can_host(2)
+  })
+}
