@@ -1,4 +1,5 @@
 // The rows that the server saves. A form shows the message that follows each `where`.
+import time { Date }
 
 pub type UserName = Text
   where not it.is_blank() and it.char_count() <= 100, "Enter a name of up to 100 characters."
@@ -45,3 +46,44 @@ pub type Places = Int where 1 <= it <= 12, "Offer from 1 to 12 places."
 pub type Answer = can_host(places: Places) | needs_cover | other_plans
 
 pub data Mark { answer: Answer }
+
+// ## Swaps
+
+pub type Message = Text where it.char_count() <= 500, "Keep the message to 500 characters."
+
+// One household's part in a swap: the day that it hosts, and how many children it sends in return.
+pub data Side { household: Text, hosts_on: Date, children: Children }
+
+pub type Ending =
+  | declined
+  | withdrawn
+  | lapsed  // It stopped being possible before it was answered.
+  | canceled(by: Text, message: Message)
+  | school_open
+  | household_removed
+
+pub type Status = proposed | agreed | ended(Ending)
+
+// The two days share one status, so neither can be agreed or canceled without the other.
+pub data Swap { proposer: Side, partner: Side, message: Message, status: Status }
+  where proposer.household != partner.household and proposer.hosts_on != partner.hosts_on
+
+// One of a swap's two days, on which the guest household's children go to the host.
+pub data Visit { day: Date, host: Text, guest: Text, children: Children }
+
+pub data Booking { swap_id: Text, visit: Visit }
+
+pub fn Visit.new(host: Side, guest: Side) -> Visit {
+  Visit {
+    day: host.hosts_on,
+    host: host.household,
+    guest: guest.household,
+    children: guest.children,
+  }
+}
+
+pub fn Swap.at_proposer(self) -> Visit { Visit(@proposer, @partner) }
+pub fn Swap.at_partner(self) -> Visit { Visit(@partner, @proposer) }
+
+pub fn Swap.first_day(self) -> Date { min(@proposer.hosts_on, @partner.hosts_on) }
+pub fn Swap.last_day(self) -> Date { max(@proposer.hosts_on, @partner.hosts_on) }

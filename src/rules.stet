@@ -1,6 +1,7 @@
 // What each change to the saved data has to obey. Each function is given the State from before the
 // change and after it, and state.stet applies them to every change.
-import ./rows { Household }
+import time { Date }
+import ./rows { Household, Status, Swap }
 import ./state { State }
 
 // ## Who may change what
@@ -35,4 +36,46 @@ pub fn edits_only_own_answers(before: State, after: State, user_id: Str) -> Bool
   after.marks.all_changes(before.marks, ((_, household_id), _, _) => {
     before.household_of(user_id) == household_id
   })
+}
+
+// ## Swaps
+
+// A swap begins as a proposal. After that only its status changes, and it's never deleted.
+pub fn swaps_only_by_consent(
+  before: State,
+  after: State,
+  user_id: Str,
+  is_organizer: Bool,
+) -> Bool {
+  actor = before.household_of(user_id)
+  after.swaps.all_changes(before.swaps, (_, was, now) => match (was, now) {
+    (_, none) => false
+    (none, some(swap)) => swap.status is :proposed and actor == swap.proposer.household
+    (some(swap), some(next)) => next == Swap { ..swap, status: next.status }
+      and may_move(swap, next.status, actor, is_organizer)
+  })
+}
+
+fn may_move(swap: Swap, to: Status, actor: Text?, is_organizer: Bool) -> Bool {
+  (is_proposer, is_partner) = (actor == swap.proposer.household, actor == swap.partner.household)
+  match (swap.status, to) {
+    (:proposed, :agreed | :ended(:declined)) => is_partner
+    (:proposed, :ended(:withdrawn)) => is_proposer
+    (:proposed, :ended(:lapsed)) => true
+    (:agreed, :ended(:canceled(by, _))) => actor == by and (is_proposer or is_partner)
+    (:agreed, :ended(:school_open | :household_removed)) => is_organizer
+    else => false
+  }
+}
+
+pub fn agrees_only_to_days_ahead(before: State, after: State, today: Date) -> Bool {
+  after.visits.all_new_values(before.visits, booking => booking.visit.day, day => day >= today)
+}
+
+pub fn books_all_the_children(before: State, after: State) -> Bool {
+  after.visits.all_new_values(
+    before.visits,
+    booking => booking.visit,
+    visit => after.households.get(visit.guest)?.children == visit.children,
+  )
 }

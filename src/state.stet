@@ -5,8 +5,9 @@ import tzdata
 import server/members
 import server/saved_state
 import server/store
+import ./invariants
 import ./roles { Role }
-import ./rows { Answer, Closure, Household, Mark, Parent, School, UserName }
+import ./rows { Answer, Booking, Closure, Household, Mark, Parent, School, Swap, UserName }
 import ./rules
 
 pub type State {
@@ -19,6 +20,11 @@ pub type State {
   pub parents: store.Table<Text, Parent, store.InMemory, ParentIndexes> = store.Table(),
   // By day and household.
   pub marks: store.Table<(Date, Text), Mark> = store.Table(),
+  pub swaps: store.Table<Text, Swap, store.InMemory, SwapIndexes> = store.Table(),
+  // The days of the agreed swaps, by day and guest.
+  pub visits: store.Table<(Date, Text), Booking> = store.Table(),
+  // How many children are coming, by day and host.
+  pub places_taken: store.Table<(Date, Text), Size> = store.Table(),
 }
 
 pub State is store.Tables
@@ -27,6 +33,17 @@ pub data ParentIndexes { household: store.Index<Text> }
 
 pub ParentIndexes is store.Indexes<Text, Parent> {
   fn add_keys(edit self, _user_id: Text, parent: Parent) { @household.add(parent.household) }
+}
+
+// `proposed` has the open proposals, by their first day.
+pub data SwapIndexes { household: store.Index<Text>, proposed: store.Index<Date> }
+
+pub SwapIndexes is store.Indexes<Text, Swap> {
+  fn add_keys(edit self, _id: Text, swap: Swap) {
+    @household.add(swap.proposer.household)
+    @household.add(swap.partner.household)
+    if swap.status is :proposed { @proposed.add(swap.first_day()) }
+  }
 }
 
 pub fn State.household_of(self, user_id: Str) -> Text? { @parents.get(user_id)?.household }
@@ -38,6 +55,13 @@ pub fn State.adults_of(self, household_id: Str) -> List<Text> {
 
 pub fn State.answer(self, day: Date, household_id: Str) -> Answer? {
   @marks.get((day, household_id))?.answer
+}
+
+pub fn State.taken(self, day: Date, host: Str) -> Size { @places_taken.get((day, host)) else 0 }
+
+// Returns them with their ids, oldest first.
+pub fn State.swaps_of(self, household_id: Str) -> List<(Text, Swap)> {
+  @swaps.all_with_key(it => it.household, household_id).to_list()
 }
 
 // The date at the school, which is UTC's until an organizer has set its time zone.
@@ -65,7 +89,7 @@ pub State is saved_state.Stored {
 
   // This runs after every change, whoever made it. If a rule is broken, nothing is saved.
   fn rules(before: State, after: State, edit tx: saved_state.Tx) {
-    State { names, school, closures, households: _, parents: _, marks: _ } = after
+    State { names, school, closures, .. } = after
     is_organizer = tx.role >= Role.organizer.rank()
 
     only_own_name = names.all_changes(before.names, (id, _, _) => id == tx.user_id)
@@ -101,5 +125,53 @@ pub State is saved_state.Stored {
       rules.edits_only_own_answers(before, after, tx.user_id),
     )
     proved require kept_answers
+
+    kept_consent = tx.keeps_rule(
+      "one household proposes a swap, and the other accepts it",
+      rules.swaps_only_by_consent(before, after, tx.user_id, is_organizer),
+    )
+    proved require kept_consent
+
+    date = today(before.school, tx.now)
+    kept_timing = tx.keeps_rule(
+      "nobody agrees to a day that has passed",
+      rules.agrees_only_to_days_ahead(before, after, date),
+    )
+    proved require kept_timing
+
+    kept_siblings =
+      tx.keeps_rule("siblings are placed together", rules.books_all_the_children(before, after))
+    proved require kept_siblings
+  }
+
+  fn invariants(before: State, after: State, edit checks: saved_state.Checks) {
+    kept_counts = checks.keeps_rule(
+      "a host's places taken add up to its guests' children",
+      invariants.counts_places_taken(before, after),
+    )
+    proved require kept_counts
+
+    kept_places = checks.keeps_rule(
+      "no host gets more children than the places offered",
+      invariants.keeps_within_places(before, after),
+    )
+    proved require kept_places
+
+    kept_pairs = checks.keeps_rule(
+      "both days of a swap are booked or neither is, and nobody has two hosts on a day",
+      invariants.books_both_days_or_neither(before, after),
+    )
+    proved require kept_pairs
+
+    kept_need = checks.keeps_rule(
+      "children only go to a host on a closure that they need covered",
+      invariants.sends_only_those_in_need(before, after),
+    )
+    proved require kept_need
+
+    checks.guard_rule(
+      "a closure that's removed takes its swaps with it",
+      invariants.leaves_no_visits_on_open_days(before, after),
+    )
   }
 }

@@ -1,0 +1,96 @@
+// Decides whether a swap can go ahead, and books or releases its two days. Nothing else edits the
+// visits, or the counts of places taken.
+import time { Date }
+import ./rows { Ending, Swap, Visit }
+import ./state { State }
+
+// Why a visit can't be booked.
+pub type Problem =
+  | day_passed
+  | school_open
+  | household_out
+  | children_changed
+  | already_covered
+  | no_need
+  | not_hosting
+  | no_room
+
+pub data Obstacle { visit: Visit, problem: Problem }
+
+// The rules would all hold if every swap were refused, so this says when one has to be allowed.
+spec fn is_bookable(db: State, visit: Visit, today: Date) -> Bool {
+  visit.day >= today
+    and db.closures.has(visit.day)
+    and db.households.row(visit.guest) is some(guest)
+    and guest.standing is :admitted
+    and guest.children == visit.children
+    and db.marks.row((visit.day, visit.guest))?.answer == :needs_cover
+    and not db.visits.has((visit.day, visit.guest))
+    and db.marks.row((visit.day, visit.host))?.answer is some(:can_host(places))
+    and (db.places_taken.row((visit.day, visit.host)) else 0) + guest.children <= places
+}
+
+// Returns what stands in the way of agreeing to this swap now, if anything does.
+pub fn obstacle(db: State, swap: Swap, today: Date) -> Obstacle? {
+  claim (result is none)
+    == (is_bookable(db, swap.at_partner(), today) and is_bookable(db, swap.at_proposer(), today))
+
+  (first, second) = (swap.at_partner(), swap.at_proposer())
+  if problem_with(db, first, today) is some(problem) { return Obstacle { visit: first, problem } }
+  if problem_with(db, second, today) is some(problem) { return Obstacle { visit: second, problem } }
+  none
+}
+
+fn problem_with(db: State, visit: Visit, today: Date) -> Problem? {
+  Visit { day, host, guest, children } = visit
+  if day < today { return :day_passed }
+  if not db.closures.has(day) { return :school_open }
+  household = db.households.get(guest) else return :household_out
+  if household.standing is not :admitted { return :household_out }
+  if household.children != children { return :children_changed }
+  if db.visits.has((day, guest)) { return :already_covered }
+  if db.answer(day, guest) != :needs_cover { return :no_need }
+  some(:can_host(places)) = db.answer(day, host) else return :not_hosting
+  if db.taken(day, host) > places - children { return :no_room }
+  none
+}
+
+// Books both days, and closes the other proposals that needed the same days or places.
+pub fn agree(edit db: State, id: Str, swap: Swap, today: Date) {
+  book(edit db, id, swap.at_partner())
+  book(edit db, id, swap.at_proposer())
+  db.swaps.put(id, Swap { ..swap, status: :agreed })
+  close_blocked_proposals(edit db, today)
+}
+
+// Ends a proposal, or cancels both days of an agreed swap.
+pub fn end(edit db: State, id: Str, swap: Swap, ending: Ending) {
+  release(edit db, id, swap.at_partner())
+  release(edit db, id, swap.at_proposer())
+  db.swaps.put(id, Swap { ..swap, status: :ended(ending) })
+}
+
+// A proposal doesn't hold any places, so another change can make it impossible. It then ends for
+// good, and can't come back to surprise anyone.
+pub fn close_blocked_proposals(edit db: State, today: Date) {
+  for id in db.swaps.all_by(it => it.proposed).keys() {
+    swap = db.swaps.get(id) else continue
+    if swap.status is :proposed and obstacle(db, swap, today) is not none {
+      db.swaps.put(id, Swap { ..swap, status: :ended(:lapsed) })
+    }
+  }
+}
+
+fn book(edit db: State, swap_id: Str, visit: Visit) {
+  db.visits.insert((visit.day, visit.guest), rows.Booking { swap_id, visit })
+  db.places_taken.put((visit.day, visit.host), db.taken(visit.day, visit.host) + visit.children)
+}
+
+// A proposal has booked nothing, and another swap may have that day.
+fn release(edit db: State, swap_id: Str, visit: Visit) {
+  booking = db.visits.get((visit.day, visit.guest)) else return
+  if booking.swap_id != swap_id { return }
+  Visit { day, host, children, .. } = booking.visit
+  db.visits.remove((visit.day, visit.guest))
+  db.places_taken.put((day, host), db.taken(day, host) - children)
+}

@@ -1,0 +1,126 @@
+// Proposing a swap, and answering a proposal.
+import calls
+import time { Date }
+import server/backend { Tx, User }
+import ../share/dates
+import ../share/words
+import ./access
+import ./booking { Obstacle }
+import ./rows { Children, Message, Side, Swap }
+import ./state { State }
+
+// A swap as one household sees it. The numbers of children are those that it was shown.
+pub data Terms {
+  partner_id: Text,
+  they_host: Date,
+  we_host: Date,
+  our_children: Children,
+  their_children: Children,
+}
+
+// A household can ask several others at once, but can't flood the school.
+const max_open_proposals = 30
+
+export mutation propose(
+  user: User,
+  edit db: State,
+  edit tx: Tx,
+  terms: Terms,
+  message: Message = "",
+) -> Text {
+  (home, today) = (access.admitted_home(db, user), state.today(db.school, tx.now))
+  if terms.partner_id == home.id { fail calls.invalid("You can't swap with yourselves.") }
+  if terms.they_host == terms.we_host { fail calls.invalid("A swap needs two different days.") }
+
+  swap = Swap {
+    proposer: Side { household: home.id, hosts_on: terms.we_host, children: terms.our_children },
+    partner: Side {
+      household: terms.partner_id,
+      hosts_on: terms.they_host,
+      children: terms.their_children,
+    },
+    message,
+    status: :proposed,
+  }
+
+  check_possible(db, swap, home.id, today)
+  check_new(db, swap, today)
+  id = tx.new_id()
+  db.swaps.insert(id, swap)
+  id
+}
+
+// A swap's terms never change, so its id says exactly what's being accepted.
+export mutation accept(user: User, edit db: State, edit tx: Tx, id: Text) {
+  (home, today) = (access.admitted_home(db, user), state.today(db.school, tx.now))
+  swap = access.swap(db, home, id, :answer)
+  if swap.status is :agreed { return }
+  if swap.status is :proposed | :ended(:lapsed) { check_possible(db, swap, home.id, today) }
+  check_open(swap)
+  booking.agree(edit db, id, swap, today)
+}
+
+export mutation decline(user: User, edit db: State, id: Text) {
+  swap = access.swap(db, access.admitted_home(db, user), id, :answer)
+  check_open(swap)
+  booking.end(edit db, id, swap, :declined)
+}
+
+export mutation withdraw(user: User, edit db: State, id: Text) {
+  swap = access.swap(db, access.admitted_home(db, user), id, :withdraw)
+  check_open(swap)
+  booking.end(edit db, id, swap, :withdrawn)
+}
+
+fn check_open(swap: Swap) {
+  reason = match swap.status {
+    :proposed => return
+    :agreed => "That proposal has just been accepted. To undo it, cancel the swap."
+    :ended(:declined) => "That proposal has been declined."
+    :ended(:withdrawn) => "That proposal has been withdrawn."
+    :ended(:lapsed) => "That proposal is closed, since plans changed after it was made."
+    :ended(_) => "That swap has been canceled."
+  }
+
+  fail calls.invalid(reason)
+}
+
+fn check_new(db: State, swap: Swap, today: Date) {
+  (us, them) = (swap.proposer, swap.partner)
+  open = db.swaps_of(us.household).filter_map(((_, other)) => {
+    if other.status is :proposed and other.first_day() >= today { other } else { none }
+  })
+
+  if open.any(other => other.proposer == them and other.partner == us) {
+    fail calls.invalid("They've already proposed this swap to you, so you only have to accept it.")
+  }
+
+  if open.any(other => other.proposer == us and other.partner == them) {
+    fail calls.invalid("You've already proposed this swap.")
+  }
+
+  if open.count(other => other.proposer.household == us.household) >= max_open_proposals {
+    fail calls.invalid("You have {max_open_proposals} proposals waiting. Withdraw one first.")
+  }
+}
+
+fn check_possible(db: State, swap: Swap, home_id: Str, today: Date) {
+  obstacle = booking.obstacle(db, swap, today) else return
+  fail calls.invalid(explain(obstacle, home_id))
+}
+
+fn explain(obstacle: Obstacle, home_id: Str) -> Text {
+  visit = obstacle.visit
+  day = dates.short(visit.day)
+  (host, guest) = if visit.host == home_id { ("You", "They") } else { ("They", "You") }
+  match obstacle.problem {
+    :day_passed => "{day} has already passed."
+    :school_open => "School is open on {day}."
+    :household_out => "That household isn't in the swap."
+    :children_changed => "{guest} have a different number of children now."
+    :already_covered => "{guest} already have a host on {day}."
+    :no_need => "{guest} don't need cover on {day}."
+    :not_hosting => "{host} aren't offering to host on {day}."
+    :no_room => "{host} don't have room for {words.children(visit.children)} on {day}."
+  }
+}

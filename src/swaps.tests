@@ -1,0 +1,197 @@
+import tasks
+import server/scenarios { TestClient, anonymous, kill, start, wait }
+import ../share/dates { on }
+import ./account { signed_in }
+import ./closures
+import ./days
+import ./households { applicant, entry_of }
+import ./main { play }
+import ./roster
+import ./rows { Answer, HouseholdName }
+
+with scenarios
+
+// The closures that most scenes use.
+pub const mar_5 = on("2027-03-05")
+pub const mar_12 = on("2027-03-12")
+pub const mar_19 = on("2027-03-19")
+
+pub data Family { client: TestClient, id: Text, children: Children }
+
+// Lists the three closures, and returns the organizer.
+pub fn open_school() -> TestClient {
+  admin = signed_in("admin")
+  admin.send(Server.closures.add("Training", mar_5, none))
+  admin.send(Server.closures.add("Conferences", mar_12, none))
+  admin.send(Server.closures.add("Holiday", mar_19, none))
+  admin
+}
+
+// Returns a household that has been let in, and has given these answers for the closures in turn.
+pub fn family(
+  admin: TestClient,
+  name: HouseholdName,
+  children: Children,
+  answers: [Answer],
+) -> Family {
+  client = applicant(name, children)
+  entry = entry_of(admin, name)
+  admin.send(Server.roster.admit(calls.Seen.of(entry)))
+  closures = client.send(Server.closures.upcoming())
+  for i, answer in answers { client.send(Server.days.set_answer(closures[i].day, answer)) }
+  Family { client, id: entry.id, children }
+}
+
+// Ann has two children and can host on March 5. Bo has one, and can host on March 12.
+pub fn ann_and_bo(admin: TestClient) -> (Family, Family) {
+  ann = family(admin, "Ann", 2, [:can_host(2), :needs_cover, :needs_cover])
+  (ann, family(admin, "Bo", 1, [:needs_cover, :can_host(3), :needs_cover]))
+}
+
+pub fn Family.propose(self, to: Family, we_host: Date = mar_5, they_host: Date = mar_12) -> Text {
+  terms = Terms {
+    partner_id: to.id,
+    they_host,
+    we_host,
+    our_children: @children,
+    their_children: to.children,
+  }
+
+  @client.send(Server.swaps.propose(terms, ""))
+}
+
+pub fn Family.accept(self, id: Str) { @client.send(Server.swaps.accept(id)) }
+
+pub fn Family.answer(self, day: Date, answer: Answer) {
+  @client.send(Server.days.set_answer(day, answer))
+}
+
+// Returns the message that the call is refused with, or "" if it works.
+pub fn refusal(call: fn() fails calls.CallError) -> Text {
+  call() catch error { return error.message }
+  ""
+}
+
+test "an agreed swap holds both households to both days" {
+  play(() => {
+    (ann, bo) = ann_and_bo(open_school())
+    bo.accept(ann.propose(bo))
+    expect refusal(() => ann.answer(mar_5, :needs_cover))
+      == "You're hosting 1 child on Fri, Mar 5. Cancel a swap first."
+    expect refusal(() => bo.answer(mar_12, :can_host(1)))
+      == "You're hosting 2 children on Fri, Mar 12. Cancel a swap first."
+    expect refusal(() => ann.answer(mar_12, :other_plans))
+      == "You have a host on Fri, Mar 12. Cancel that swap first."
+    bo.answer(mar_12, :can_host(2))
+  })
+}
+
+test "a proposal that can't work says why" {
+  play(() => {
+    admin = open_school()
+    (ann, bo) = ann_and_bo(admin)
+    trio = family(admin, "Cy", 3, [:needs_cover, :can_host(4), :other_plans])
+    expect refusal(() => _ = ann.propose(trio))
+      == "You don't have room for 3 children on Fri, Mar 5."
+    expect refusal(() => _ = ann.propose(Family { ..trio, children: 2 }))
+      == "They have a different number of children now."
+    expect refusal(() => _ = ann.propose(bo, they_host: mar_19))
+      == "They aren't offering to host on Fri, Mar 19."
+    expect refusal(() => _ = ann.propose(trio, we_host: mar_19))
+      == "They don't need cover on Fri, Mar 19."
+    expect refusal(() => _ = ann.propose(bo, they_host: on("2027-03-26")))
+      == "School is open on Fri, Mar 26."
+    expect refusal(() => _ = ann.propose(bo, they_host: mar_5))
+      == "A swap needs two different days."
+    expect refusal(() => _ = ann.propose(ann)) == "You can't swap with yourselves."
+
+    _ = ann.propose(bo)
+    expect refusal(() => _ = ann.propose(bo)) == "You've already proposed this swap."
+    expect refusal(() => _ = bo.propose(ann, we_host: mar_12, they_host: mar_5))
+      .contains("only have to accept")
+  })
+}
+
+test "only the other household answers a proposal, and only its proposer withdraws it" {
+  play(() => {
+    admin = open_school()
+    ((ann, bo), cy) = (ann_and_bo(admin), family(admin, "Cy", 1, []))
+    id = ann.propose(bo)
+    expect ann.client.send(Server.swaps.accept(id)) fails e and e.kind is :forbidden
+    expect bo.client.send(Server.swaps.withdraw(id)) fails e and e.kind is :forbidden
+    for call in [Server.swaps.accept(id), Server.swaps.decline(id), Server.swaps.withdraw(id)] {
+      expect cy.client.send(call) fails e and e.kind is :not_found
+      expect anonymous().send(call) fails e and e.kind is :signed_out
+    }
+
+    ann.client.send(Server.swaps.withdraw(id))
+    expect refusal(() => bo.accept(id)) == "That proposal has been withdrawn."
+  })
+}
+
+test "a proposal can't be accepted once its first day has passed" {
+  play(() => {
+    (ann, bo) = ann_and_bo(open_school())
+    id = ann.propose(bo)
+    wait(24h * 5)
+    expect refusal(() => bo.accept(id)) == "Fri, Mar 5 has already passed."
+  })
+}
+
+test "a proposal that has stopped being possible doesn't come back" {
+  play(() => {
+    (ann, bo) = ann_and_bo(open_school())
+    id = ann.propose(bo)
+    ann.answer(mar_5, :other_plans)
+    expect refusal(() => bo.accept(id)) == "They aren't offering to host on Fri, Mar 5."
+    ann.answer(mar_5, :can_host(2))
+    expect refusal(() => bo.accept(id)).contains("plans changed")
+  })
+}
+
+test "of two hosts who accept at once, only one gets the children" {
+  play(() => {
+    simulate(only: [], () => {
+      admin = open_school()
+      (ann, bo) = ann_and_bo(admin)
+      hosts = [bo, family(admin, "Cy", 1, [:needs_cover, :can_host(2)])]
+      ids = hosts.map(host => ann.propose(host))
+      refusals = tasks.map_index(2, i => refusal(() => hosts[i].accept(ids[i])))
+      expect refusals.sorted() == ["", "They already have a host on Fri, Mar 12."]
+    })
+  })
+}
+
+test "three pairs of siblings race for five places, and two pairs get in" {
+  play(() => {
+    simulate(only: [], () => {
+      admin = open_school()
+      admin.send(Server.closures.add("Snow", on("2027-03-26"), none))
+      host = family(admin, "Ann", 1, [:can_host(5), :needs_cover, :needs_cover, :needs_cover])
+      names: List<HouseholdName> = ["Bo", "Cy", "Di"]
+      guests = names.map(name => family(admin, name, 2, [
+        :needs_cover, :can_host(1), :can_host(1), :can_host(1),
+      ]))
+      return_days = [mar_12, mar_19, on("2027-03-26")]
+      ids = List.filled_by(3, i => host.propose(guests[i], they_host: return_days[i]))
+      refusals = tasks.map_index(3, i => refusal(() => guests[i].accept(ids[i])))
+      expect refusals.sorted() == ["", "", "They don't have room for 2 children on Fri, Mar 5."]
+    })
+  })
+}
+
+test "a proposal is made once if it's sent again after a restart, and a swap outlives one" {
+  play(() => {
+    (ann, bo) = ann_and_bo(open_school())
+    same_call = Family { ..ann, client: ann.client.with_header("idempotency-key", "k1") }
+    id = same_call.propose(bo)
+    kill()
+    start([])
+    expect same_call.propose(bo) == id
+    bo.accept(id)
+    kill()
+    start([])
+    bo.accept(id)
+    expect refusal(() => bo.answer(mar_12, :can_host(1))).contains("hosting 2 children")
+  })
+}
