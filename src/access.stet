@@ -1,6 +1,7 @@
 // Who may see and do what. Queries and mutations ask these functions who the caller speaks for, and
 // don't test the user themselves. What's only for organizers takes `Staff` instead.
 import calls
+import time { Date }
 import server/backend { User }
 import ./rows { Household, Swap }
 import ./state { State }
@@ -42,4 +43,19 @@ pub fn swap(db: State, viewer: Admitted, id: Str, action: SwapAction) -> Swap {
       fail calls.forbidden("Only the household that proposed it can withdraw it.")
     else => saved
   }
+}
+
+// Returns why this household may not cancel an agreed swap today, or none if it may. The list of
+// swaps asks this too, so the page offers only what the server would allow.
+pub fn cancel_refusal(agreed: Swap, household_id: Str, today: Date) -> Str? {
+  // Either household can cancel while both days are ahead.
+  claim if today < agreed.proposer.hosts_on and today < agreed.partner.hosts_on { result is none }
+
+  if today > agreed.last_day() { return "Both days have passed." }
+  (ours, theirs) = agreed.sides_for(household_id)
+  if theirs.hosts_on <= today and theirs.hosts_on < ours.hosts_on {
+    return "This swap has begun, so only they can cancel it. If you can't host, please call them."
+  }
+
+  none
 }

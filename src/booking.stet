@@ -70,6 +70,16 @@ pub fn end(edit db: State, id: Str, swap: Swap, ending: Ending) {
   db.swaps.put(id, Swap { ..swap, status: :ended(ending) })
 }
 
+// Cancels each of these swaps that's agreed and isn't over, for an organizer.
+pub fn call_off(edit db: State, ids: [Text], ending: Ending, today: Date) {
+  for id in ids {
+    swap = db.swaps.get(id) else continue
+    if swap.status is :agreed and swap.last_day() >= today { end(edit db, id, swap, ending) }
+  }
+
+  close_blocked_proposals(edit db, today)
+}
+
 // A proposal doesn't hold any places, so another change can make it impossible. It then ends for
 // good, and can't come back to surprise anyone.
 pub fn close_blocked_proposals(edit db: State, today: Date) {

@@ -3,6 +3,7 @@ import calls { Edit }
 import time { Date }
 import server/backend { Now, Staff, User }
 import ../share/dates
+import ./booking
 import ./rows { Closure, Reason }
 import ./state { State }
 
@@ -65,8 +66,12 @@ export mutation rename(_: Staff, edit db: State, day: Date, reason: Edit<Reason>
   new_reason
 }
 
-// The households' answers stay, so that they come back if the day is listed again.
+// This cancels the day's swaps. The households' answers stay, so that they come back if the day is
+// listed again.
 export mutation remove(_: Staff, edit db: State, now: Now, day: Date) {
-  if day < state.today(db.school, now) { fail calls.invalid("That day has already passed.") }
+  today = state.today(db.school, now)
+  if day < today { fail calls.invalid("That day has already passed.") }
   db.closures.remove(day)
+  swap_ids = db.visits.all().under(day).map(row => row.value().swap_id)
+  booking.call_off(edit db, swap_ids, :school_open, today)
 }

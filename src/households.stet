@@ -1,7 +1,9 @@
 // A parent's own household.
 import calls { Edit }
-import server/backend { Tx, User }
+import server/backend { Now, Tx, User }
+import ../share/words
 import ./access
+import ./booking
 import ./roles { Role }
 import ./rows { Children, Household, HouseholdName, Introduction, Parent, Standing }
 import ./state { State }
@@ -31,10 +33,18 @@ export mutation create(edit db: State, edit tx: Tx, profile: Profile) {
   db.parents.put(tx.user_id, Parent { household: id })
 }
 
-export mutation update(user: User, edit db: State, change: Edit<Profile>) -> Profile {
-  home = access.home(db, user)
+export mutation update(user: User, edit db: State, now: Now, change: Edit<Profile>) -> Profile {
+  (home, today) = (access.home(db, user), state.today(db.school, now))
   Profile { name, children, introduction } = change.over(Profile(home.household))
+  if children != home.household.children and db.has_host_ahead(home.id, today) {
+    fail calls.invalid(
+      "Your hosts are expecting {words.children(home.household.children)}. To change that, cancel your swaps first.",
+      field: "children",
+    )
+  }
+
   edited = Household { ..home.household, name, children, introduction }
   db.households.put(home.id, edited)
+  booking.close_blocked_proposals(edit db, today)
   Profile(edited)
 }

@@ -36,7 +36,9 @@ fn has_room_for_guests(db: State, day: Date, host: Str) -> Bool {
 // A household's day has room for one booking, so two agreed swaps can't both have it.
 
 pub fn books_both_days_or_neither(before: State, after: State) -> Bool {
-  after.swaps.all_changes(before.swaps, (id, _, _) => is_booked_if_agreed(after, id))
+  after.swaps.all_changes(before.swaps, (id, was, now) => {
+    (was?.status != :agreed and now?.status != :agreed) or is_booked_if_agreed(after, id)
+  })
     and after.visits.all_changes(before.visits, ((day, guest), was, now) => {
       (was is not some(gone) or is_booked_if_agreed(after, gone.swap_id))
         and (now is not some(added) or belongs_to_agreed_swap(after, day, guest, added))

@@ -85,5 +85,10 @@ pub fn Visit.new(host: Side, guest: Side) -> Visit {
 pub fn Swap.at_proposer(self) -> Visit { Visit(@proposer, @partner) }
 pub fn Swap.at_partner(self) -> Visit { Visit(@partner, @proposer) }
 
+// Returns this household's side, and then the other's.
+pub fn Swap.sides_for(self, household_id: Str) -> (Side, Side) {
+  if @proposer.household == household_id { (@proposer, @partner) } else { (@partner, @proposer) }
+}
+
 pub fn Swap.first_day(self) -> Date { min(@proposer.hosts_on, @partner.hosts_on) }
 pub fn Swap.last_day(self) -> Date { max(@proposer.hosts_on, @partner.hosts_on) }

@@ -72,10 +72,24 @@ pub fn agrees_only_to_days_ahead(before: State, after: State, today: Date) -> Bo
   after.visits.all_new_values(before.visits, booking => booking.visit.day, day => day >= today)
 }
 
-pub fn books_all_the_children(before: State, after: State) -> Bool {
+// A household that cancels can't have had its own day yet, unless it has hosted first.
+pub fn lets_nobody_back_out(before: State, after: State, today: Date) -> Bool {
+  after.swaps.all_changes(before.swaps, (_, _, now) => {
+    swap = now else return true
+    :ended(:canceled(by, _)) = swap.status else return true
+    (ours, theirs) = swap.sides_for(by)
+    theirs.hosts_on > today or (theirs.hosts_on == today and ours.hosts_on < today)
+  })
+}
+
+// A booking is for all of a household's children, and their number can't change until it's over.
+pub fn books_all_the_children(before: State, after: State, today: Date) -> Bool {
   after.visits.all_new_values(
     before.visits,
     booking => booking.visit,
     visit => after.households.get(visit.guest)?.children == visit.children,
   )
+    and after.households.all_changes(before.households, (id, was, now) => {
+      was is none or was?.children == now?.children or not before.has_host_ahead(id, today)
+    })
 }

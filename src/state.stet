@@ -59,6 +59,13 @@ pub fn State.answer(self, day: Date, household_id: Str) -> Answer? {
 
 pub fn State.taken(self, day: Date, host: Str) -> Size { @places_taken.get((day, host)) else 0 }
 
+pub fn State.has_host_ahead(self, household_id: Str, today: Date) -> Bool {
+  // The rules and the code both call this, so only this claim would notice a mistake in it.
+  claim result == any day: Date { day >= today and @visits.has((day, household_id)) }
+
+  @visits.all().keys().any(((day, guest)) => day >= today and guest == household_id)
+}
+
 // Returns them with their ids, oldest first.
 pub fn State.swaps_of(self, household_id: Str) -> List<(Text, Swap)> {
   @swaps.all_with_key(it => it.household, household_id).to_list()
@@ -139,8 +146,16 @@ pub State is saved_state.Stored {
     )
     proved require kept_timing
 
-    kept_siblings =
-      tx.keeps_rule("siblings are placed together", rules.books_all_the_children(before, after))
+    kept_fairness = tx.keeps_rule(
+      "nobody takes their day of cover and then backs out",
+      rules.lets_nobody_back_out(before, after, date),
+    )
+    proved require kept_fairness
+
+    kept_siblings = tx.keeps_rule(
+      "siblings are placed together",
+      rules.books_all_the_children(before, after, date),
+    )
     proved require kept_siblings
   }
 

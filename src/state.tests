@@ -1,12 +1,21 @@
 // These tests break each rule on purpose. The mutations never do, so nothing else would notice if a
 // rule were weakened or removed.
 import ../share/dates { on }
+import ./booking
+import ./rows { Places, Side }
+import ./swaps { mar_5, mar_12 }
 
 const organizer = Role.organizer.rank()
 
 // Returns the name of the rule that stops `user_id` from making this edit, or "" if none does.
-fn broken_rule(before: State, user_id: Str, role: Int = 0, make_edit: fn(edit State)) -> Text {
-  var after = copy before, tx = saved_state.fake_tx(user_id, on("2027-03-01").start_of_day(), role)
+fn broken_rule(
+  before: State,
+  user_id: Str,
+  role: Int = 0,
+  today: Date = on("2027-03-01"),
+  make_edit: fn(edit State),
+) -> Text {
+  var after = copy before, tx = saved_state.fake_tx(user_id, today.start_of_day(), role)
   make_edit(edit after)
   saved_state.run_rules(before, after, edit tx)
   if tx.broken_rule is some(rule) { "{rule.text()}" } else { "" }
@@ -78,4 +87,100 @@ test "only its own adults answer for a household" {
   expect broken_rule(start, "ann", role, db => db.marks.put((day, "ann"), mark)) == ""
   expect broken_rule(start, "bo", role, db => db.marks.put((day, "ann"), mark))
     .contains("answer for")
+}
+
+// ## Swaps
+
+// Ann hosts on March 5, and `partner` on March 12.
+fn anns_proposal(partner: Str) -> Swap {
+  Swap {
+    proposer: Side { household: "ann", hosts_on: mar_5, children: 2 },
+    partner: Side { household: partner, hosts_on: mar_12, children: 2 },
+    message: "",
+    status: :proposed,
+  }
+}
+
+// Ann has proposed a swap to Bo and to Cy, and each has their name as its id.
+fn two_proposals(anns_places: Places = 4) -> State {
+  var db = three_households()
+  for day in [mar_5, mar_12] { db.closures.put(day, Closure { reason: "Snow" }) }
+  db.marks.put((mar_5, "ann"), Mark { answer: :can_host(anns_places) })
+  db.marks.put((mar_12, "ann"), Mark { answer: :needs_cover })
+  for id in ["bo", "cy"] {
+    db.marks.put((mar_5, id), Mark { answer: :needs_cover })
+    db.marks.put((mar_12, id), Mark { answer: :can_host(4) })
+    db.swaps.put(id, anns_proposal(id))
+  }
+
+  db
+}
+
+fn agree_with_bo(edit db: State) { booking.agree(edit db, "bo", anns_proposal("bo"), mar_5) }
+
+fn agreed_with_bo() -> State {
+  var db = two_proposals()
+  agree_with_bo(edit db)
+  db
+}
+
+test "only the household that was asked can accept, and only in time" {
+  expect broken_rule(two_proposals(), "bo", agree_with_bo) == ""
+  expect broken_rule(two_proposals(), each("ann", "cy"), organizer, agree_with_bo)
+    .contains("accepts it")
+  expect broken_rule(two_proposals(), "bo", today: mar_12, agree_with_bo).contains("has passed")
+}
+
+test "no host gets more children than the places offered" {
+  expect broken_rule(two_proposals(anns_places: 1), "bo", agree_with_bo).contains("places offered")
+  fewer = Mark { answer: each(:can_host(1), :other_plans) }
+  expect broken_rule(agreed_with_bo(), "ann", db => db.marks.put((mar_5, "ann"), fewer))
+    .contains("places offered")
+  expect broken_rule(agreed_with_bo(), "ann", db => db.places_taken.put((mar_5, "ann"), 0))
+    .contains("add up")
+}
+
+test "siblings are placed together" {
+  var start = two_proposals()
+  add_anns_child(edit start)
+  expect broken_rule(start, "bo", agree_with_bo).contains("siblings")
+  expect broken_rule(agreed_with_bo(), "ann", add_anns_child).contains("siblings")
+}
+
+test "one day of a swap can't be dropped" {
+  broken = broken_rule(agreed_with_bo(), "ann", db => {
+    db.visits.remove((mar_5, "bo"))
+    db.places_taken.put((mar_5, "ann"), 0)
+  })
+
+  expect broken.contains("both days")
+}
+
+test "a household can't be sent to a second host" {
+  var start = agreed_with_bo()
+  start.swaps.put("cy", anns_proposal("cy"))
+  broken = broken_rule(start, "cy", db => {
+    db.visits.remove((mar_12, "ann"))
+    db.places_taken.put((mar_12, "bo"), 0)
+    booking.agree(edit db, "cy", anns_proposal("cy"), mar_5)
+  })
+
+  expect broken.contains("two hosts")
+}
+
+test "children are only booked on a closure that they need covered" {
+  away = Mark { answer: :other_plans }
+  expect broken_rule(agreed_with_bo(), "bo", db => db.marks.put((mar_5, "bo"), away))
+    .contains("need covered")
+  expect broken_rule(agreed_with_bo(), "cy", organizer, db => db.closures.remove(mar_5))
+    .contains("takes its swaps")
+}
+
+test "nobody takes their day of cover and then backs out" {
+  by = each("ann", "bo")
+  broken = broken_rule(agreed_with_bo(), by, today: mar_5, db => {
+    booking.end(edit db, "bo", anns_proposal("bo"), :canceled(by, ""))
+  })
+
+  expect broken.contains("backs out") == (by == "bo")
 }

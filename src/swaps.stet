@@ -1,4 +1,4 @@
-// Proposing a swap, and answering a proposal.
+// Proposing a swap, answering a proposal, and canceling.
 import calls
 import time { Date }
 import server/backend { Tx, User }
@@ -72,6 +72,18 @@ export mutation withdraw(user: User, edit db: State, id: Text) {
   booking.end(edit db, id, swap, :withdrawn)
 }
 
+export mutation cancel(user: User, edit db: State, edit tx: Tx, id: Text, message: Message = "") {
+  (home, today) = (access.admitted_home(db, user), state.today(db.school, tx.now))
+  swap = access.swap(db, home, id, :cancel)
+  if swap.status is not :agreed {
+    check_open(swap)
+    fail calls.invalid("That swap hasn't been agreed, so there's nothing to cancel.")
+  }
+
+  if access.cancel_refusal(swap, home.id, today) is some(reason) { fail calls.forbidden(reason) }
+  booking.end(edit db, id, swap, :canceled(by: home.id, message))
+}
+
 fn check_open(swap: Swap) {
   reason = match swap.status {
     :proposed => return
@@ -79,7 +91,7 @@ fn check_open(swap: Swap) {
     :ended(:declined) => "That proposal has been declined."
     :ended(:withdrawn) => "That proposal has been withdrawn."
     :ended(:lapsed) => "That proposal is closed, since plans changed after it was made."
-    :ended(_) => "That swap has been canceled."
+    :ended(_) => "That swap has already been canceled."
   }
 
   fail calls.invalid(reason)

@@ -4,7 +4,7 @@ import ../share/dates { on }
 import ./account { signed_in }
 import ./closures
 import ./days
-import ./households { applicant, entry_of }
+import ./households { applicant, entry_of, Profile }
 import ./main { play }
 import ./roster
 import ./rows { Answer, HouseholdName }
@@ -193,5 +193,75 @@ test "a proposal is made once if it's sent again after a restart, and a swap out
     start([])
     bo.accept(id)
     expect refusal(() => bo.answer(mar_12, :can_host(1))).contains("hosting 2 children")
+  })
+}
+
+// ## Canceling
+
+pub fn Family.cancel(self, id: Str) { @client.send(Server.swaps.cancel(id, "")) }
+
+// A household can only say that it has other plans for a day on which nothing is booked.
+fn Family.is_free_on(self, day: Date) -> Bool { refusal(() => @answer(day, :other_plans)) == "" }
+
+fn is_all_free(ann: Family, bo: Family) -> Bool {
+  [mar_5, mar_12].all(day => ann.is_free_on(day) and bo.is_free_on(day))
+}
+
+test "either household can cancel, which frees both days" {
+  play(() => {
+    admin = open_school()
+    ((ann, bo), cy) = (ann_and_bo(admin), family(admin, "Cy", 1, []))
+    id = ann.propose(bo)
+    expect refusal(() => ann.cancel(id)).contains("hasn't been agreed")
+    bo.accept(id)
+    expect refusal(() => ann.client.send(Server.swaps.withdraw(id))).contains("just been accepted")
+    expect cy.cancel(id) fails e and e.kind is :not_found
+    if each(true, false) { ann.cancel(id) } else { bo.cancel(id) }
+    expect refusal(() => bo.accept(id)) == "That swap has already been canceled."
+    expect is_all_free(ann, bo)
+  })
+}
+
+test "from its first day, only the first host can cancel a swap, and only until it's over" {
+  play(() => {
+    (ann, bo) = ann_and_bo(open_school())
+    id = ann.propose(bo)
+    bo.accept(id)
+    days_later = each(4, 11, 12)  // That's March 5, March 12 or the day after.
+    wait(24h * days_later)
+    expect bo.cancel(id) fails e and e.kind is :forbidden
+    expect refusal(() => ann.cancel(id))
+      == if days_later == 12 { "Both days have passed." } else { "" }
+  })
+}
+
+test "removing a closure or a household cancels both days of its swaps" {
+  play(() => {
+    admin = open_school()
+    (ann, bo) = ann_and_bo(admin)
+    bo.accept(ann.propose(bo))
+    if each(true, false) {
+      admin.send(Server.closures.remove(mar_12))
+      admin.send(Server.closures.add("Conferences", mar_12, none))
+    } else {
+      admin.send(Server.roster.remove(calls.Seen.of(entry_of(admin, "Bo"))))
+      expect refusal(() => _ = ann.propose(bo)) == "That household isn't in the swap."
+    }
+
+    expect is_all_free(ann, bo)
+  })
+}
+
+test "the number of children can't change while a host is expecting them" {
+  play(() => {
+    (ann, bo) = ann_and_bo(open_school())
+    bo.accept(ann.propose(bo))
+    (one, two) = (Profile { name: "Bo", children: 1 }, Profile { name: "Bo", children: 2 })
+    growing = Server.households.update(calls.Edit.of(one, two))
+    wait(24h * 4)
+    expect refusal(() => _ = bo.client.send(growing))
+      .starts_with("Your hosts are expecting 1 child.")
+    wait(24h)
+    expect bo.client.send(growing) == two
   })
 }

@@ -58,7 +58,13 @@ view ClosureButtons(closure: ClosedDay) {
     aria-label="Remove {@day}"
     on.click={
       question = "Is school open on {@day} after all?"
-      if await dialog.confirm(question, accept: "Remove the day", is_destructive: true) {
+      detail = "Each swap that uses it is canceled, along with its other day."
+      if await dialog.confirm(
+        question,
+        detail: detail,
+        accept: "Remove the day",
+        is_destructive: true,
+      ) {
         await Server.closures.remove(closure.day)
       }
     }
