@@ -9,8 +9,11 @@ pub fn weekday(day: Date) -> Str { weekdays[day.weekday() - 1] }
 // Such as "Mar".
 pub fn month(day: Date) -> Str { time.month_names[day.month - 1].first_bytes(3) }
 
+// Such as "Mar 5".
+pub fn month_and_day(day: Date) -> Text { "{month(day)} {day.day}" }
+
 // Such as "Fri, Mar 5".
-pub fn short(day: Date) -> Text { "{weekday(day)}, {month(day)} {day.day}" }
+pub fn short(day: Date) -> Text { "{weekday(day)}, {month_and_day(day)}" }
 
 pub fn is_weekend(day: Date) -> Bool { day.weekday() >= 6 }
 

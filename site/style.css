@@ -27,6 +27,11 @@
 .proposed { --tone: light-dark(#7a5600, #f6c445) }
 .covered, .hosting, .unsolved, .proposed { --tone-soft: color-mix(in srgb, var(--tone) 12%, var(--card)) }
 
+/* One of a swap's two days */
+.leg { display: grid; gap: .3rem; align-content: start; padding: .75rem 1rem; border-radius: var(--radius); background: var(--tone-soft, var(--muted)) }
+.leg > small { color: var(--tone, var(--muted-foreground)); font-weight: 600 }
+.leg > b { font-size: 1.1rem }
+
 /* A list with a date at the start of each row */
 .day-rows { margin: 0; padding: 0; list-style: none }
 .day-rows > li { display: flex; flex-wrap: wrap; gap: .75rem 1rem; align-items: center; margin: 0; padding-block: .75rem }

@@ -6,7 +6,13 @@ import ./state { State }
 pub type Spot = unanswered | hosting(room: Int) | unsolved | covered | other_plans
 
 // `spots` leaves out the days that it hasn't answered.
-pub data Neighbor { id: Text, name: Text, introduction: Text, children: Children, spots: Map<Date, Spot> }
+pub data Neighbor {
+  id: Text,
+  name: Text,
+  introduction: Text,
+  children: Children,
+  spots: Map<Date, Spot>,
+}
 
 // How well the whole school is doing on one day. All but `unanswered` count children or places.
 pub data Coverage {
@@ -37,6 +43,14 @@ pub fn Board.new(db: State, today: Date) -> Board {
 
   days = closures.map(((day, closure)) => coverage(day, closure.reason, households))
   Board { days, households }
+}
+
+pub fn Board.household(self, id: Str) -> read Neighbor {
+  @households.first_where(it => it.id == id) else panic("every admitted household is listed")
+}
+
+pub fn Board.reason(self, day: Date) -> Text {
+  @days.first_where(it => it.day == day)?.reason else panic("only closures have spots")
 }
 
 fn spots_of(db: State, id: Str, days: [Date]) -> Map<Date, Spot> {

@@ -18,7 +18,7 @@ fn add(edit db: State, id: Str, children: Children, answers: [Answer]) {
 
 fn needs_of(db: State, id: Str) -> List<Need> {
   everyone = Board(db, today)
-  needs(everyone, everyone.households.first_where(it => it.id == id) else panic("not listed"))
+  needs(everyone, everyone.household(id))
 }
 
 // Such as "2: bo 1,4; cy 1", which says that Bo would have us on the 2nd, for the 1st or the 4th.

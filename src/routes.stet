@@ -6,6 +6,7 @@ import ./account_mail
 import ./closures
 import ./days
 import ./households
+import ./matches
 import ./people
 import ./reset
 import ./roster
@@ -26,6 +27,7 @@ pub fn add(edit router: backend.Router) {
   closures.add_routes(edit router)
   days.add_routes(edit router)
   households.add_routes(edit router)
+  matches.add_routes(edit router)
   people.add_routes(edit router)
   reset.add_routes(edit router)
   roster.add_routes(edit router)

@@ -71,6 +71,12 @@ pub fn State.swaps_of(self, household_id: Str) -> List<(Text, Swap)> {
   @swaps.all_with_key(it => it.household, household_id).to_list()
 }
 
+// A proposal whose first day has passed may not have been closed yet, and is left out.
+pub fn State.open_proposals(self, household_id: Str, today: Date) -> List<Swap> {
+  swaps = @swaps.all_with_key(it => it.household, household_id).values()
+  swaps.filter(swap => swap.status is :proposed and swap.first_day() >= today)
+}
+
 // The date at the school, which is UTC's until an organizer has set its time zone.
 pub fn today(school: School?, now: Moment) -> Date {
   tzdata.load(school?.zone else "UTC")?.to_local(now).date else time.date(now)

@@ -99,10 +99,7 @@ fn check_open(swap: Swap) {
 
 fn check_new(db: State, swap: Swap, today: Date) {
   (us, them) = (swap.proposer, swap.partner)
-  open = db.swaps_of(us.household).filter_map(((_, other)) => {
-    if other.status is :proposed and other.first_day() >= today { other } else { none }
-  })
-
+  open = db.open_proposals(us.household, today)
   if open.any(other => other.proposer == them and other.partner == us) {
     fail calls.invalid("They've already proposed this swap to you, so you only have to accept it.")
   }

@@ -8,6 +8,7 @@ import ./closures_screen
 import ./days_screen
 import ./home_screen
 import ./household_screen
+import ./matches_screen
 import ./people_screen
 import ./reset_screens
 import ./roster_screen

@@ -48,6 +48,11 @@ pub view Shell(children: view()) in Layout {
             <Icon name={icons.calendar_check}/>"Your days"
           </a>
         }
+        if @household?.standing == :admitted {
+          <a href="/matches" aria-current={if @section == "matches" { "page" }}>
+            <Icon name={icons.search}/>"Find a swap"
+          </a>
+        }
         if @is_organizer {
           <a href="/organize" aria-current={if @section == "organize" { "page" }}>
             <Icon name={icons.school}/>

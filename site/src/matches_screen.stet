@@ -1,0 +1,144 @@
+// Each unsolved day, hardest first, with the households that could swap for it.
+import icons { Icon }
+import locale
+import time { Date }
+import ../../share/dates
+import ../../share/words
+import ../../src/matches { NearMiss, Offer, UnsolvedDay }
+import ../../src/rows { Children }
+import ./date_tile { DateTile }
+import ./household_badge { HouseholdBadge }
+import ./layout { Shell }
+import ./propose_dialog { ProposeDialog, Proposing }
+
+view MatchesScreen(edit all: Date? = none) at "/matches" in Shell {
+  live matches = await Server.matches.list(@all)
+
+  // This is a copy, so that what's in the dialog stays put while the list changes behind it.
+  var proposing: Proposing? = none
+
+  <title>"Find a swap"</title>
+  <hgroup>
+    <h1>"Find a swap"</h1>
+    <p>
+      "Your hardest days to cover come first, so that you don't use up a day off on an easy one."
+    </p>
+  </hgroup>
+  if @matches.unanswered > 0 {
+    <div class="callout">
+      <p>
+        "You have {@matches.unanswered.with_noun("day", "days")} to answer. Each day that you could host opens up more swaps."
+      </p>
+      <a class="button" href="/days">"Mark your days"</a>
+    </div>
+  } else if @matches.days.is_empty() {
+    <p class="empty"><Icon name={icons.party_popper}/>"You have no days left to solve."</p>
+  }
+  for day in @matches.days {
+    <DayCard
+      day={day}
+      our_children={@matches.our_children}
+      on.expand={@all = day.day}
+      on.propose={@proposing = value}
+    />
+  }
+  if @proposing is some(proposing) {
+    <ProposeDialog proposing={proposing} on.close={@proposing = none}/>
+  }
+}
+
+view DayCard(day: UnsolvedDay, our_children: Children, on.expand, on.propose: Proposing) {
+  <article class="card day-card" id="day-{day.day}">
+    <header>
+      <DateTile day={day.day}/>
+      <hgroup>
+        <h2>{day.reason}</h2>
+        <p>
+          "Across the school: {words.children(day.children_unsolved)} to place, {words.places(day.room)} left"
+        </p>
+      </hgroup>
+      <Difficulty partners={day.partner_count}/>
+    </header>
+    if day.offers.is_empty() {
+      <NoOffers day={day} our_children={our_children}/>
+    } else {
+      <ul>
+        for offer in day.offers {
+          <OfferRow
+            offer={offer}
+            day={day.day}
+            on.propose={on.propose(Proposing { day: day.day, offer, our_children })}
+          />
+        }
+      </ul>
+    }
+    if day.partner_count > day.offers.size {
+      <button class="link" on.click={on.expand()}>"Show all {day.partner_count} households"</button>
+    }
+  </article>
+}
+
+pub view Difficulty(partners: Int) {
+  match partners {
+    0 => <span class="badge danger">"No match yet"</span>
+    1 => <span class="badge warning">"Only 1 match"</span>
+    else => <span class="badge">"{partners} matches"</span>
+  }
+}
+
+view OfferRow(offer: Offer, day: Date, on.propose) {
+  <li class="offer">
+    <HouseholdBadge name={offer.name} children={offer.children}/>
+    if offer.return_days.first() is some(best) {
+      <p class="return-day">
+        <Icon name={icons.arrow_left_right}/>
+        <span>
+          "You'd host on " <b>{dates.short(best.day)}</b>
+          if offer.return_days.size > 1 {
+            ", or {(offer.return_days.size - 1).with_noun("other day", "other days")}"
+          }
+        </span>
+      </p>
+    }
+    match offer.asker {
+      some(:us) => <a class="button ghost" href="/swaps">
+        <Icon name={icons.clock}/>"You've asked"
+      </a>
+      some(:them) => <a class="button primary" href="/swaps">"They've asked you"</a>
+      none => <button
+        aria-label="Propose to {offer.name} for {dates.short(day)}"
+        on.click={on.propose()}
+      >
+        "Propose…"
+      </button>
+    }
+  </li>
+}
+
+view NoOffers(day: UnsolvedDay, our_children: Int) {
+  if day.near_misses.is_empty() {
+    <p class="muted">
+      "Nobody who needs a day in return has room for {words.children(our_children)} yet. Matches appear here as others answer."
+    </p>
+  } else {
+    <ul>
+      for miss in day.near_misses { <NearMissRow miss={miss}/> }
+    </ul>
+  }
+}
+
+view NearMissRow(miss: NearMiss) {
+  live days =
+    locale.list(miss.needs[..min(3, miss.needs.size)].map(dates.month_and_day), :disjunction)
+
+  <li class="near-miss">
+    <HouseholdBadge name={miss.name} children={miss.children}/>
+    <p class="return-day">
+      <Icon name={icons.lightbulb}/>
+      <span>
+        "They have room. You'd match if you had {words.places(miss.children)} free on {@days}."
+      </span>
+    </p>
+    <a class="button ghost" href="/days">"Change your days"</a>
+  </li>
+}

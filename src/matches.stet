@@ -1,0 +1,105 @@
+// The swaps that a household could propose.
+import time { Date }
+import server/backend { Now, User }
+import ./access
+import ./board { Board, Neighbor }
+import ./matching { Host, Need }
+import ./rows { Children, Swap }
+import ./state { State }
+
+pub data ReturnDay { key day: Date, reason: Text }
+
+// Who has already proposed a swap that would solve this day.
+pub type Asker = us | them
+
+pub data Offer {
+  key partner_id: Text,
+  name: Text,
+  introduction: Text,
+  children: Children,
+  return_days: List<ReturnDay>,
+  asker: Asker?,
+}
+
+// A household that has room for us, and the days on which it needs cover.
+pub data NearMiss { key id: Text, name: Text, children: Int, needs: List<Date> }
+
+// `offers` may have only the best of the `partner_count`. `children_unsolved` and `room` are the
+// whole school's.
+pub data UnsolvedDay {
+  key day: Date,
+  reason: Text,
+  children_unsolved: Int,
+  room: Int,
+  partner_count: Int,
+  offers: List<Offer>,
+  near_misses: List<NearMiss>,
+}
+
+pub data Matches { our_children: Children, unanswered: Int, days: List<UnsolvedDay> }
+
+const offers_shown = 3
+
+// Gives every offer for the day that's `expanded`, and the best few for the others.
+export query list(user: User, db: State, now: Now, expanded: Date?) -> Matches {
+  (home, today) = (access.admitted_home(db, user), state.today(db.school, now))
+  everyone = Board(db, today)
+  us = everyone.household(home.id)
+  proposals = db.open_proposals(home.id, today)
+  days = matching.needs(everyone, us).map(need => {
+    limit = if expanded == need.coverage.day { need.partners.size } else { offers_shown }
+    unsolved_day(need, limit, everyone, us, proposals)
+  })
+
+  Matches { our_children: us.children, unanswered: everyone.days.size - us.spots.size, days }
+}
+
+fn unsolved_day(
+  need: Need,
+  limit: Size,
+  everyone: Board,
+  us: Neighbor,
+  proposals: [Swap],
+) -> UnsolvedDay {
+  day = need.coverage.day
+  var offers = need.partners.map(host => offer(host, day, everyone, proposals))
+  offers.sort_by(it => it.asker is none)
+  offers.truncate(limit)
+
+  var near_misses = need.near_misses.filter_map(host => near_miss(host.household, us))
+  near_misses.truncate(if offers.is_empty() { offers_shown } else { 0 })
+  UnsolvedDay {
+    day,
+    reason: need.coverage.reason,
+    children_unsolved: need.coverage.unsolved,
+    room: need.coverage.room,
+    partner_count: need.partners.size,
+    offers,
+    near_misses,
+  }
+}
+
+fn offer(host: Host, day: Date, everyone: Board, proposals: [Swap]) -> Offer {
+  Neighbor { id, name, introduction, children, .. } = host.household
+  open = proposals.first_where(swap => {
+    theirs = swap.sides_for(id).0
+    theirs.household == id and theirs.hosts_on == day
+  })
+
+  Offer {
+    partner_id: id,
+    name,
+    introduction,
+    children,
+    return_days: host.return_days.map(it => ReturnDay { day: it, reason: everyone.reason(it) }),
+    asker: open.map(swap => if swap.proposer.household == id { Asker.them } else { Asker.us }),
+  }
+}
+
+// It's no use suggesting a day on which our own children are at a host's.
+fn near_miss(them: Neighbor, us: Neighbor) -> NearMiss? {
+  needs =
+    them.spots.keys().filter(day => them.spot(day) is :unsolved and us.spot(day) is not :covered)
+  if needs.is_empty() { return none }
+  NearMiss { id: them.id, name: them.name, children: them.children, needs }
+}
