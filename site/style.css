@@ -13,6 +13,11 @@
 .shell > main.flow { max-width: 68rem }
 .brand svg { box-sizing: content-box; padding: .35rem; border-radius: .6rem; background: var(--bus-yellow); color: #2b2200 }
 
+nav a:has(.count) { position: relative }
+nav .count { min-width: 1.25rem; border-radius: 1rem; background: var(--bus-yellow); color: #2b2200; font-size: .75rem; font-weight: 700; line-height: 1.25rem; text-align: center }
+@media (width < 48rem) { nav .count { position: absolute; inset: .15rem auto auto 58% } }
+
+.cards { display: grid; grid-template-columns: repeat(auto-fill, minmax(min(24rem, 100%), 1fr)); gap: 1rem }
 .short-form { max-width: 32rem }
 .fields { display: grid; grid-template-columns: repeat(auto-fit, minmax(min(11rem, 100%), 1fr)); gap: 1rem }
 

@@ -7,6 +7,7 @@ import ./closures
 import ./days
 import ./households
 import ./matches
+import ./own_swaps
 import ./people
 import ./reset
 import ./roster
@@ -28,6 +29,7 @@ pub fn add(edit router: backend.Router) {
   days.add_routes(edit router)
   households.add_routes(edit router)
   matches.add_routes(edit router)
+  own_swaps.add_routes(edit router)
   people.add_routes(edit router)
   reset.add_routes(edit router)
   roster.add_routes(edit router)

@@ -13,6 +13,7 @@ import ./people_screen
 import ./reset_screens
 import ./roster_screen
 import ./school_screen
+import ./swaps_screen
 import ./welcome { Welcome }
 
 const config = site.Config {}

@@ -7,6 +7,7 @@ import widgets/menus
 import widgets/toasts
 import ../../src/account
 import ../../src/households
+import ../../src/own_swaps
 import ./sign_in { SignInAgain }
 
 // Goes around every screen.
@@ -31,6 +32,7 @@ pub view Shell(children: view()) in Layout {
   live name = await Server.account.my_name()
   live is_organizer = await Server.account.is_organizer()
   live household = await Server.households.mine()
+  live to_answer = await Server.own_swaps.to_answer()
   live section = router.segments().first() else ""
 
   // Shows what the other parents have done meanwhile.
@@ -51,6 +53,13 @@ pub view Shell(children: view()) in Layout {
         if @household?.standing == :admitted {
           <a href="/matches" aria-current={if @section == "matches" { "page" }}>
             <Icon name={icons.search}/>"Find a swap"
+          </a>
+          <a href="/swaps" aria-current={if @section == "swaps" { "page" }}>
+            <Icon name={icons.arrow_left_right}/>
+            "Swaps"
+            if @to_answer > 0 {
+              <span class="count" title="Waiting for your answer">"{@to_answer}"</span>
+            }
           </a>
         }
         if @is_organizer {

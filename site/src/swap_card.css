@@ -1,0 +1,11 @@
+.swap { display: flex; flex-direction: column; gap: .85rem }
+.swap p { margin: 0; overflow-wrap: anywhere }
+.swap > footer { margin-top: auto }
+
+/* The earlier day is on the left. */
+.legs { display: grid; grid-template-columns: 1fr 1fr; gap: .5rem }
+.legs.we-start .hosting { order: -1 }
+.leg .muted { font-size: .875rem; overflow-wrap: anywhere }
+
+.remark { display: flex; gap: .5rem; white-space: pre-line }
+.remark :global(svg) { flex: none; margin-top: .2rem; color: var(--muted-foreground) }

@@ -1,0 +1,66 @@
+// A household's proposals and swaps.
+import ../../share/dates
+import ../../src/own_swaps { OwnSwap }
+import ./layout { Shell }
+import ./swap_card { SwapCard }
+
+view SwapsScreen() at "/swaps" in Shell {
+  live swaps = await Server.own_swaps.list()
+  live finished = @swaps.filter(swap => swap.stage is :done | :ended(_))
+
+  <title>"Your swaps"</title>
+  <h1>"Your swaps"</h1>
+  if @finished.size == @swaps.size {
+    <div class="empty">
+      <p>"You have no swaps or proposals right now."</p>
+      <a class="button primary" href="/matches">"See your matches"</a>
+    </div>
+  }
+  <SwapGroup
+    title="Waiting for your answer"
+    swaps={@swaps.filter(it => it.stage is :ours_to_answer)}
+  />
+  <SwapGroup title="Agreed" swaps={@swaps.filter(it => it.stage is :agreed(_))}/>
+  <SwapGroup
+    title="Waiting for their answer"
+    swaps={@swaps.filter(it => it.stage is :theirs_to_answer)}
+  />
+  if not @finished.is_empty() {
+    <h2>"Past and closed"</h2>
+    <ul class="list">
+      for swap in @finished { <FinishedRow swap={swap}/> }
+    </ul>
+  }
+}
+
+pub view SwapGroup(title: Str, swaps: List<OwnSwap>) {
+  if not swaps.is_empty() {
+    <h2>{title}</h2>
+    <div class="cards">
+      for swap in swaps.sorted_by(it => min(it.we_host.day, it.they_host.day)) {
+        <SwapCard swap={swap}/>
+      }
+    </div>
+  }
+}
+
+view FinishedRow(swap: OwnSwap) {
+  <li class="finished">
+    <div>
+      <b>{swap.partner}</b>
+      <small>
+        "They host {dates.short(swap.they_host.day)} · You host {dates.short(swap.we_host.day)}"
+      </small>
+      if swap.message is some(remark) {
+        <small>
+          if remark.is_ours { "You: " } else { "Them: " } "“{remark.text}”"
+        </small>
+      }
+    </div>
+    if swap.stage is :ended(why) {
+      <span class="badge">{why}</span>
+    } else {
+      <span class="badge success">"Done"</span>
+    }
+  </li>
+}

@@ -1,0 +1,96 @@
+// A household's own swaps, as it sees them.
+import time { Date }
+import server/backend { Now, User }
+import ./access
+import ./access { Admitted }
+import ./rows { Ending, Swap, Visit }
+import ./state { State }
+
+// One of a swap's days. `reason` is blank if school is open after all.
+pub data Leg { day: Date, reason: Text, children: Int }
+
+pub type Stage =
+  | ours_to_answer
+  | theirs_to_answer
+  | agreed(cancel_refusal: Text?)
+  | done
+  | ended(why: Text)
+
+// `message` is what was said last, with the proposal or with a cancellation.
+pub data OwnSwap {
+  key id: Text,
+  partner: Text,
+  partner_introduction: Text,
+  they_host: Leg,
+  we_host: Leg,
+  stage: Stage,
+  message: Remark?,
+}
+
+pub data Remark { text: Text, is_ours: Bool }
+
+// Gives the newest first.
+export query list(user: User, db: State, now: Now) -> List<OwnSwap> {
+  (home, today) = (access.admitted_home(db, user), state.today(db.school, now))
+  db.swaps_of(home.id).reversed().map(((id, swap)) => describe(db, home, id, swap, today))
+}
+
+// How many proposals are waiting for this household's answer.
+export query to_answer(user: User, db: State, now: Now) -> Int {
+  home = access.find_home(db, user) else return 0
+  proposals = db.open_proposals(home.id, state.today(db.school, now))
+  proposals.count(swap => swap.partner.household == home.id)
+}
+
+fn describe(db: State, home: Admitted, id: Str, swap: Swap, today: Date) -> OwnSwap {
+  (ours, theirs) = swap.sides_for(home.id)
+  partner = db.households.get(theirs.household) else panic("households are never deleted")
+  OwnSwap {
+    id,
+    partner: partner.name,
+    partner_introduction: partner.introduction,
+    they_host: leg(db, Visit(theirs, ours)),
+    we_host: leg(db, Visit(ours, theirs)),
+    stage: stage(swap, home.id, today),
+    message: last_remark(swap, home.id),
+  }
+}
+
+fn leg(db: State, visit: Visit) -> Leg {
+  Leg {
+    day: visit.day,
+    reason: db.closures.get(visit.day)?.reason else "",
+    children: visit.children,
+  }
+}
+
+fn stage(swap: Swap, home_id: Str, today: Date) -> Stage {
+  we_proposed = swap.proposer.household == home_id
+  match swap.status {
+    :proposed if swap.first_day() < today => :ended(ending_text(:lapsed, home_id, we_proposed))
+    :proposed => if we_proposed { :theirs_to_answer } else { :ours_to_answer }
+    :agreed if swap.last_day() < today => :done
+    :agreed => :agreed(access.cancel_refusal(swap, home_id, today).map(reason => Text(reason)))
+    :ended(ending) => :ended(ending_text(ending, home_id, we_proposed))
+  }
+}
+
+fn ending_text(ending: Ending, home_id: Str, we_proposed: Bool) -> Text {
+  match ending {
+    :declined => if we_proposed { "They declined" } else { "You declined" }
+    :withdrawn => if we_proposed { "You withdrew" } else { "They withdrew" }
+    :lapsed => "No longer possible"
+    :canceled(by, _) => if by == home_id { "You canceled" } else { "They canceled" }
+    :school_open => "Canceled, as school is open"
+    :household_removed => "Canceled, as a household left"
+  }
+}
+
+fn last_remark(swap: Swap, home_id: Str) -> Remark? {
+  (author, text) = match swap.status {
+    :ended(:canceled(by, message)) => (by, message)
+    else => (swap.proposer.household, swap.message)
+  }
+
+  if text.is_blank() { none } else { Remark { text, is_ours: author == home_id } }
+}

@@ -1,0 +1,94 @@
+import test_tabs { css }
+import server/scenarios { becomes_true, wait }
+import ./main { play }
+import ./swaps { ann_and_bo, family, open_school }
+
+with scenarios
+
+test "both households see the same two days, from a proposal until it's canceled" with test_tabs {
+  play(() => {
+    (ann, bo) = ann_and_bo(open_school())
+    _ = ann.propose(bo)
+    (anns, bos) = (ann.client.open_tab("/swaps"), bo.client.open_tab("/swaps"))
+    expect anns.texts(css("main h2")) == ["Waiting for their answer"]
+    expect anns.texts(css(".leg > *")) == [
+      "They host your 2 children", "Fri, Mar 12", "Conferences",
+      "You host their 1 child", "Fri, Mar 5", "Training",
+    ]
+    expect bos.texts(css(".leg > *")) == [
+      "They host your 1 child", "Fri, Mar 5", "Training",
+      "You host their 2 children", "Fri, Mar 12", "Conferences",
+    ]
+    expect bos.texts(css("nav .count")) == ["1"] and anns.count(css("nav .count")) == 0
+
+    bos.click("Accept Ann, Mar 5 for Mar 12")
+    expect bos.texts(css("main h2")) == ["Agreed"] and bos.count(css("nav .count")) == 0
+    expect becomes_true(15s, () => anns.texts(css("main h2")) == ["Agreed"])
+
+    anns.click("Cancel Bo, Mar 12 for Mar 5")
+    anns.type("Tell them why (optional)", "Chickenpox")
+    anns.click("Cancel both days")
+    expect anns.texts(css(".finished .badge")) == ["You canceled"]
+    expect becomes_true(15s, () => bos.is_visible("They canceled"))
+    expect bos.texts(css(".finished small"))
+      == ["They host Fri, Mar 5 · You host Fri, Mar 12", "Them: “Chickenpox”"]
+  })
+}
+
+test "a proposal is declined, withdrawn, or closed when another is accepted" with test_tabs {
+  play(() => {
+    admin = open_school()
+    (ann, bo) = ann_and_bo(admin)
+    cy = family(admin, "Cy", 1, [:needs_cover, :can_host(2)])
+    _ = ann.propose(bo)
+    bo.client.open_tab("/swaps").click("Decline Ann, Mar 5 for Mar 12")
+    _ = ann.propose(bo)
+    tab = ann.client.open_tab("/swaps")
+    tab.click("Withdraw from Bo, Mar 12 for Mar 5")
+    _ = ann.propose(bo)
+    cy.accept(ann.propose(cy))
+    tab.reload()
+    expect tab.texts(css(".finished .badge"))
+      == ["No longer possible", "You withdrew", "They declined"]
+    expect bo.client.open_tab("/swaps").texts(css(".finished .badge"))
+      == ["No longer possible", "They withdrew", "You declined"]
+  })
+}
+
+test "accepting from a screen that's out of date is refused, with the reason" with test_tabs {
+  play(() => {
+    (ann, bo) = ann_and_bo(open_school())
+    id = ann.propose(bo)
+    tab = bo.client.open_tab("/swaps")
+    tab.set_network(:late_request(2s))
+    tab.click("Accept Ann, Mar 5 for Mar 12")
+    ann.client.send(Server.swaps.withdraw(id))
+    expect becomes_true(5s, () => tab.is_visible("That proposal has been withdrawn."))
+  })
+}
+
+test "as the days pass, a swap can't be backed out of, and is then done" with test_tabs {
+  play(() => {
+    (ann, bo) = ann_and_bo(open_school())
+    bo.accept(ann.propose(bo))
+    wait(24h * 11)
+    tab = bo.client.open_tab("/swaps")
+    expect tab.has_text(css(".swap"), "only they can cancel it")
+      and tab.count(css(".swap button")) == 0
+    tab.close()
+    wait(24h)
+    expect bo.client.open_tab("/swaps").texts(css(".finished .badge")) == ["Done"]
+  })
+}
+
+test "a proposal that nobody answers runs out after its first day" {
+  play(() => {
+    (ann, bo) = ann_and_bo(open_school())
+    _ = ann.propose(bo)
+    wait(24h * 4)
+    expect bo.client.send(Server.own_swaps.to_answer()) == 1
+    wait(24h)
+    expect bo.client.send(Server.own_swaps.to_answer()) == 0
+    expect bo.client.send(Server.own_swaps.list())[0].stage == :ended("No longer possible")
+  })
+}
