@@ -3,13 +3,16 @@
 import calls
 import time { Date }
 import server/backend { User }
-import ./rows { Household, Swap }
+import server/private_rows
+import ./rows { Contact, Household, Swap }
 import ./state { State }
 
 // The caller's household, whether or not it has been let in. Only this module can make one.
 pub check Home { pub readonly id: Text, pub readonly household: Household }
 
 pub fn find_home(db: State, user: User) -> Home? {
+  claim if result is some(found) { db.parents.row(user.id)?.household == found.id }
+
   id = try db.household_of(user.id)
   Home { id, household: try db.households.get(id) }
 }
@@ -22,6 +25,11 @@ pub fn home(db: State, user: User) -> Home {
 pub check Admitted { pub readonly id: Text, pub readonly household: Household }
 
 pub fn admitted_home(db: State, user: User) -> Admitted {
+  claim if succeeds {
+    db.parents.row(user.id)?.household == result.id
+      and db.households.row(result.id)?.standing == :admitted
+  }
+
   own = home(db, user)
   match own.household.standing {
     :admitted => Admitted { id: own.id, household: own.household }
@@ -29,6 +37,40 @@ pub fn admitted_home(db: State, user: User) -> Admitted {
     :removed => fail calls.forbidden("Your household isn't in the swap.")
   }
 }
+
+// ## Contact details
+// Only these two functions can look inside them, as main.stet claims.
+
+pub fn own_contact(db: State, viewer: Home) -> Contact? {
+  claim if result is not none { db.contacts.row(viewer.id)?.owner == viewer.id }
+
+  (try db.contacts.get(viewer.id)).read(private_rows.read_as(viewer.id))
+}
+
+// Returns the other household's, if the viewer is in this swap, and it's agreed and isn't over.
+pub fn partner_contact(db: State, viewer: Admitted, swap_id: Str, today: Date) -> Contact? {
+  claim if result is not none {
+    db.swaps.row(swap_id) is some(shared)
+      and shared.status is :agreed
+      and (shared.proposer.household == viewer.id or shared.partner.household == viewer.id)
+      and (shared.proposer.hosts_on >= today or shared.partner.hosts_on >= today)
+  }
+
+  claim before private_rows.read_as(owner) {
+    db.swaps.row(swap_id) is some(shared)
+      and (owner == shared.proposer.household or owner == shared.partner.household)
+  }
+
+  saved = try db.swaps.get(swap_id)
+  (ours, theirs) = saved.sides_for(viewer.id)
+  if ours.household != viewer.id or saved.status is not :agreed or saved.last_day() < today {
+    return none
+  }
+
+  (try db.contacts.get(theirs.household)).read(private_rows.read_as(theirs.household))
+}
+
+// ## Swaps
 
 pub type SwapAction = answer | withdraw | cancel
 

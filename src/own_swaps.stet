@@ -3,6 +3,7 @@ import time { Date }
 import server/backend { Now, User }
 import ./access
 import ./access { Admitted }
+import ./contacts
 import ./rows { Ending, Swap, Visit }
 import ./state { State }
 
@@ -25,6 +26,7 @@ pub data OwnSwap {
   we_host: Leg,
   stage: Stage,
   message: Remark?,
+  contact: contacts.Details?,
 }
 
 pub data Remark { text: Text, is_ours: Bool }
@@ -53,6 +55,7 @@ fn describe(db: State, home: Admitted, id: Str, swap: Swap, today: Date) -> OwnS
     we_host: leg(db, Visit(ours, theirs)),
     stage: stage(swap, home.id, today),
     message: last_remark(swap, home.id),
+    contact: access.partner_contact(db, home, id, today).map(saved => contacts.Details(saved)),
   }
 }
 

@@ -4,6 +4,7 @@ import server/http
 import ./account
 import ./account_mail
 import ./closures
+import ./contacts
 import ./days
 import ./households
 import ./matches
@@ -26,6 +27,7 @@ pub fn config() -> http.Config {
 pub fn add(edit router: backend.Router) {
   account.add_routes(edit router)
   closures.add_routes(edit router)
+  contacts.add_routes(edit router)
   days.add_routes(edit router)
   households.add_routes(edit router)
   matches.add_routes(edit router)

@@ -32,10 +32,10 @@ pub fn joins_only_by_right(before: State, after: State, user_id: Str) -> Bool {
   })
 }
 
-pub fn edits_only_own_answers(before: State, after: State, user_id: Str) -> Bool {
-  after.marks.all_changes(before.marks, ((_, household_id), _, _) => {
-    before.household_of(user_id) == household_id
-  })
+pub fn speaks_only_for_own_household(before: State, after: State, user_id: Str) -> Bool {
+  own = before.household_of(user_id)
+  after.marks.all_changes(before.marks, ((_, id), _, _) => own == id)
+    and after.contacts.all_changes(before.contacts, (id, _, _) => own == id)
 }
 
 // ## Swaps

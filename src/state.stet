@@ -3,11 +3,12 @@
 import time { Date }
 import tzdata
 import server/members
+import server/private_rows { Private }
 import server/saved_state
 import server/store
 import ./invariants
 import ./roles { Role }
-import ./rows { Answer, Booking, Closure, Household, Mark, Parent, School, Swap, UserName }
+import ./rows { Answer, Booking, Closure, Contact, Household, Mark, Parent, School, Swap, UserName }
 import ./rules
 
 pub type State {
@@ -16,6 +17,8 @@ pub type State {
   pub school: School? = none,
   pub closures: store.Table<Date, Closure> = store.Table(),
   pub households: store.Table<Text, Household> = store.Table(),
+  // By household, which is also each row's owner.
+  pub contacts: store.Table<Text, Private<Contact>> = store.Table(),
   // By user id.
   pub parents: store.Table<Text, Parent, store.InMemory, ParentIndexes> = store.Table(),
   // By day and household.
@@ -134,8 +137,8 @@ pub State is saved_state.Stored {
     proved require kept_parents
 
     kept_answers = tx.keeps_rule(
-      "only its own adults answer for a household",
-      rules.edits_only_own_answers(before, after, tx.user_id),
+      "only its own adults answer for a household, or give its contact details",
+      rules.speaks_only_for_own_household(before, after, tx.user_id),
     )
     proved require kept_answers
 

@@ -87,6 +87,8 @@ test "only its own adults answer for a household" {
   expect broken_rule(start, "ann", role, db => db.marks.put((day, "ann"), mark)) == ""
   expect broken_rule(start, "bo", role, db => db.marks.put((day, "ann"), mark))
     .contains("answer for")
+  contact = Private("ann", Contact { phone: "555", address: "", care_notes: "" })
+  expect broken_rule(start, "bo", role, db => db.contacts.put("ann", contact)).contains("contact")
 }
 
 // ## Swaps

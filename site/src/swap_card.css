@@ -9,3 +9,7 @@
 
 .remark { display: flex; gap: .5rem; white-space: pre-line }
 .remark :global(svg) { flex: none; margin-top: .2rem; color: var(--muted-foreground) }
+
+.contact { display: grid; grid-template-columns: 5.5rem 1fr; gap: .3rem .75rem; margin: 0 }
+.contact dt { color: var(--muted-foreground); font-weight: 400 }
+.contact dd { margin: 0; overflow-wrap: anywhere; white-space: pre-line }

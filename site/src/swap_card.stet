@@ -4,6 +4,7 @@ import widgets/dialog
 import widgets/toasts
 import ../../share/dates
 import ../../share/words
+import ../../src/contacts { Details }
 import ../../src/own_swaps { OwnSwap }
 import ../../src/swaps
 import ./household_badge { HouseholdBadge }
@@ -34,6 +35,7 @@ pub view SwapCard(swap: OwnSwap) {
         </span>
       </p>
     }
+    if swap.stage is :agreed(_) { <ContactDetails details={swap.contact else Details {}}/> }
     <footer class="row">
       match swap.stage {
         :ours_to_answer => <AnswerButtons swap={swap}/>
@@ -51,6 +53,25 @@ pub view SwapCard(swap: OwnSwap) {
       }
     </footer>
   </article>
+}
+
+view ContactDetails(details: Details) {
+  if details == Details {} {
+    <p class="muted">"They haven't added their contact details yet."</p>
+  } else {
+    <dl class="contact">
+      <Detail label="Phone" text={details.phone}/>
+      <Detail label="Address" text={details.address}/>
+      <Detail label="Care notes" text={details.care_notes}/>
+    </dl>
+  }
+}
+
+view Detail(label: Str, text: Str) {
+  if not text.is_blank() {
+    <dt>{label}</dt>
+    <dd>{text}</dd>
+  }
 }
 
 // Tells this swap's buttons from those of another with the same household.
