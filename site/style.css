@@ -27,10 +27,18 @@ nav .count { min-width: 1.25rem; border-radius: 1rem; background: var(--bus-yell
 
 /* Each kind of day has the same color on every screen. */
 .covered { --tone: light-dark(#17663f, #7fdca6) }
-.hosting { --tone: light-dark(#24569e, #9cc3ff) }
+.hosting, .offered { --tone: light-dark(#24569e, #9cc3ff) }
 .unsolved { --tone: light-dark(#b03a1e, #ffa68c) }
-.proposed { --tone: light-dark(#7a5600, #f6c445) }
-.covered, .hosting, .unsolved, .proposed { --tone-soft: color-mix(in srgb, var(--tone) 12%, var(--card)) }
+.unanswered { --tone: light-dark(#7a5600, #f6c445) }
+.settled { --tone: var(--muted-foreground) }
+
+.covered, .hosting, .offered, .unsolved, .unanswered, .settled {
+  --tone-soft: color-mix(in srgb, var(--tone) 11%, var(--card));
+}
+
+.pill { padding: .3rem .75rem; border-radius: 1rem; background: var(--tone-soft); color: var(--tone); font-size: .85rem; font-weight: 600; text-decoration: none; white-space: nowrap }
+.pill:hover { box-shadow: inset 0 0 0 1px var(--tone) }
+.pill.covered, .pill.hosting { background: var(--tone); color: var(--card) }
 
 /* One of a swap's two days */
 .leg { display: grid; gap: .3rem; align-content: start; padding: .75rem 1rem; border-radius: var(--radius); background: var(--tone-soft, var(--muted)) }

@@ -5,20 +5,47 @@ import server/backend { Now, User }
 import ../share/dates
 import ../share/words
 import ./access
+import ./access { Home }
 import ./booking
 import ./rows { Answer, Mark }
 import ./state { State }
 
-pub data OwnDay { key day: Date, reason: Text, answer: Answer? }
+pub data Guest { name: Text, children: Int }
+
+// `host` is the name of the household that has our children, and `proposals` counts the open ones
+// that use this day.
+pub data OwnDay {
+  key day: Date,
+  reason: Text,
+  answer: Answer?,
+  host: Text?,
+  guests: List<Guest>,
+  proposals: Int,
+}
 
 export query mine(user: User, db: State, now: Now) -> List<OwnDay> {
-  home = access.home(db, user)
-  closures = db.closures.all().from(state.today(db.school, now)).to_list()
-  closures.map(((day, closure)) => OwnDay {
+  describe_all(db, access.home(db, user), state.today(db.school, now))
+}
+
+pub fn describe_all(db: State, home: Home, today: Date) -> List<OwnDay> {
+  proposals = db.open_proposals(home.id, today)
+  db.closures.all().from(today).to_list().map(((day, closure)) => OwnDay {
     day,
     reason: closure.reason,
     answer: db.answer(day, home.id),
+    host: db.visits.get((day, home.id)).map(booked => db.household(booked.visit.host).name),
+    guests: guests_of(db, home, day),
+    proposals: proposals.count(
+      swap => swap.proposer.hosts_on == day or swap.partner.hosts_on == day
+    ),
   })
+}
+
+fn guests_of(db: State, home: Home, day: Date) -> List<Guest> {
+  visits = db.visits.all().under(day).map(row => row.value().visit)
+  visits
+    .filter(visit => visit.host == home.id)
+    .map(visit => Guest { name: db.household(visit.guest).name, children: visit.children })
 }
 
 export mutation set_answer(user: User, edit db: State, now: Now, day: Date, answer: Answer) {

@@ -4,6 +4,7 @@ import ../share/dates { on }
 import ./account { joined, signed_in }
 import ./households { applicant }
 import ./main { play }
+import ./swaps { ann_and_bo, open_school }
 import ./closures
 
 with scenarios
@@ -52,5 +53,21 @@ test "a closure that's removed by mistake gets its answers back when it's listed
     expect ann.send(Server.days.mine()).is_empty()
     admin.send(Server.closures.add("Training", day, none))
     expect ann.send(Server.days.mine())[0].answer == :can_host(2)
+  })
+}
+
+test "a parent is asked before a new answer closes a proposal, and a swap fixes its days"
+    with test_tabs {
+  play(() => {
+    (ann, bo) = ann_and_bo(open_school())
+    id = ann.propose(bo)
+    tab = ann.client.open_tab("/days")
+    tab.click("Other plans on Fri, Mar 5")
+    expect tab.is_visible("That closes 1 proposal for this day.")
+    tab.click("Cancel")
+    bo.accept(id)
+    tab.reload()
+    expect tab.texts(css(".answer .pill")) == ["Hosting 1 child", "Covered by Bo"]
+    expect tab.count(css(".choices")) == 1
   })
 }

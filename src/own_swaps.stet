@@ -31,10 +31,8 @@ pub data OwnSwap {
 
 pub data Remark { text: Text, is_ours: Bool }
 
-// Gives the newest first.
 export query list(user: User, db: State, now: Now) -> List<OwnSwap> {
-  (home, today) = (access.admitted_home(db, user), state.today(db.school, now))
-  db.swaps_of(home.id).reversed().map(((id, swap)) => describe(db, home, id, swap, today))
+  describe_all(db, access.admitted_home(db, user), state.today(db.school, now))
 }
 
 // How many proposals are waiting for this household's answer.
@@ -44,9 +42,14 @@ export query to_answer(user: User, db: State, now: Now) -> Int {
   proposals.count(swap => swap.partner.household == home.id)
 }
 
+// Returns the newest first.
+pub fn describe_all(db: State, home: Admitted, today: Date) -> List<OwnSwap> {
+  db.swaps_of(home.id).reversed().map(((id, swap)) => describe(db, home, id, swap, today))
+}
+
 fn describe(db: State, home: Admitted, id: Str, swap: Swap, today: Date) -> OwnSwap {
   (ours, theirs) = swap.sides_for(home.id)
-  partner = db.households.get(theirs.household) else panic("households are never deleted")
+  partner = db.household(theirs.household)
   OwnSwap {
     id,
     partner: partner.name,

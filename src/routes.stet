@@ -6,6 +6,7 @@ import ./account_mail
 import ./closures
 import ./contacts
 import ./days
+import ./home
 import ./households
 import ./matches
 import ./own_swaps
@@ -29,6 +30,7 @@ pub fn add(edit router: backend.Router) {
   closures.add_routes(edit router)
   contacts.add_routes(edit router)
   days.add_routes(edit router)
+  home.add_routes(edit router)
   households.add_routes(edit router)
   matches.add_routes(edit router)
   own_swaps.add_routes(edit router)

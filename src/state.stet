@@ -51,6 +51,11 @@ pub SwapIndexes is store.Indexes<Text, Swap> {
 
 pub fn State.household_of(self, user_id: Str) -> Text? { @parents.get(user_id)?.household }
 
+// This is for an id that's in a saved row, and not one that a caller has sent.
+pub fn State.household(self, id: Str) -> Household {
+  @households.get(id) else panic("households are never deleted")
+}
+
 // Returns their user ids.
 pub fn State.adults_of(self, household_id: Str) -> List<Text> {
   @parents.all_with_key(it => it.household, household_id).keys()

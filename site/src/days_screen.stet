@@ -1,7 +1,9 @@
 // Where a household answers for each closure.
 import icons { Icon }
 import time { Date }
+import widgets/dialog
 import ../../share/dates
+import ../../share/words
 import ../../src/days { OwnDay }
 import ../../src/rows { Answer, Places }
 import ./date_tile { DateTile }
@@ -43,22 +45,44 @@ view DayRow(own: OwnDay, usual_places: Places) {
   live pending = Server.days.set_answer.pending_for(own.day)?.answer
   live answer = if @pending is none { own.answer } else { @pending }
   live places = places_in(@answer)
+  live taken = own.guests.sum(guest => guest.children)
 
   <li>
     <DateTile day={own.day}/>
     <div class="about"><b>{own.reason}</b></div>
     <div class="answer">
-      if @places is some(offered) { <PlacesField day={own.day} places={offered}/> }
-      <div class="choices" role="group" aria-label={dates.short(own.day)}>
-        <Choice day={own.day} answer={:can_host(@places else usual_places)} chosen={@answer}/>
-        <Choice day={own.day} answer={:needs_cover} chosen={@answer}/>
-        <Choice day={own.day} answer={:other_plans} chosen={@answer}/>
-      </div>
+      if @places is some(offered) {
+        <PlacesField day={own.day} places={offered} taken={@taken}/>
+      }
+      if own.host is some(host) {
+        <a class="pill covered" href="/swaps">"Covered by {host}"</a>
+      } else if @taken > 0 {
+        <a class="pill hosting" href="/swaps">"Hosting {words.children(@taken)}"</a>
+      } else {
+        <div class="choices" role="group" aria-label={dates.short(own.day)}>
+          <Choice own={own} answer={:can_host(@places else usual_places)} chosen={@answer}/>
+          <Choice own={own} answer={:needs_cover} chosen={@answer}/>
+          <Choice own={own} answer={:other_plans} chosen={@answer}/>
+        </div>
+      }
     </div>
   </li>
 }
 
-view Choice(day: Date, answer: Answer, chosen: Answer?) {
+view Choice(own: OwnDay, answer: Answer, chosen: Answer?) {
+  action choose() {
+    skip if running
+
+    if chosen == answer { return }
+    if own.proposals > 0 {
+      detail = "That closes {own.proposals.with_noun("proposal", "proposals")} for this day."
+      is_sure = await dialog.confirm("Change your answer?", detail: detail, accept: "Change it")
+      if not is_sure { return }
+    }
+
+    Server.days.set_answer(own.day, answer)
+  }
+
   (label, icon) = match answer {
     :can_host(_) => ("We could host", icons.house)
     :needs_cover => ("We need cover", icons.briefcase)
@@ -68,23 +92,25 @@ view Choice(day: Date, answer: Answer, chosen: Answer?) {
   <button
     class.hosting={answer is :can_host(_)}
     class.unsolved={answer is :needs_cover}
-    aria-label="{label} on {dates.short(day)}"
+    aria-label="{label} on {dates.short(own.day)}"
     aria-pressed={chosen == answer}
-    on.click={Server.days.set_answer(day, answer)}
+    on.click={choose()}
   >
     <Icon name={icon}/>
     {label}
   </button>
 }
 
-view PlacesField(day: Date, places: Places) {
+view PlacesField(day: Date, places: Places, taken: Int) {
   <select
     aria-label="Spare places on {dates.short(day)}"
     value={places}
     on.change={Server.days.set_answer(day, :can_host(value))}
   >
     for count in 1..=12 {
-      <option value="{count}">{count.with_noun("spare place", "spare places")}</option>
+      <option value="{count}" disabled={count < taken}>
+        {count.with_noun("spare place", "spare places")}
+      </option>
     }
   </select>
 }

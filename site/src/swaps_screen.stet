@@ -1,15 +1,19 @@
 // A household's proposals and swaps.
 import ../../share/dates
+import ../../src/days { OwnDay }
 import ../../src/own_swaps { OwnSwap }
+import ./day_kind { kind_of }
 import ./layout { Shell }
 import ./swap_card { SwapCard }
 
 view SwapsScreen() at "/swaps" in Shell {
   live swaps = await Server.own_swaps.list()
+  live days = await Server.days.mine()
   live finished = @swaps.filter(swap => swap.stage is :done | :ended(_))
 
   <title>"Your swaps"</title>
   <h1>"Your swaps"</h1>
+  <StillUnsolved days={@days.filter(day => kind_of(day) is :unsolved)}/>
   if @finished.size == @swaps.size {
     <div class="empty">
       <p>"You have no swaps or proposals right now."</p>
@@ -30,6 +34,17 @@ view SwapsScreen() at "/swaps" in Shell {
     <ul class="list">
       for swap in @finished { <FinishedRow swap={swap}/> }
     </ul>
+  }
+}
+
+view StillUnsolved(days: List<OwnDay>) {
+  if not days.is_empty() {
+    <p class="row still-unsolved">
+      <b>"Still unsolved"</b>
+      for own in days {
+        <a class="pill unsolved" href="/matches#day-{own.day}">{dates.short(own.day)}</a>
+      }
+    </p>
   }
 }
 

@@ -1,0 +1,7 @@
+.stats dd { color: var(--tone, inherit) }
+
+.plan { display: grid; grid-template-columns: 1fr 27.5rem; gap: 2rem; align-items: start }
+
+@media (width < 60rem) {
+  .plan { grid-template-columns: 1fr }
+}
