@@ -62,7 +62,8 @@ nav .count { min-width: 1.25rem; border-radius: 1rem; background: var(--bus-yell
   background: color-mix(in srgb, var(--bus-yellow) 22%, var(--card));
 }
 
-.callout > :first-child { flex: 1 1 18rem; margin: 0 }
+.callout > :first-child { flex: 1 1 18rem; max-width: none; margin: 0 }
+.callout .button:not(.primary) { background: var(--bus-yellow); color: #2b2200 }
 
 /* Signing in */
 .sign-in { width: 100%; max-width: 24rem; margin-inline: auto }

@@ -1,4 +1,4 @@
-import test_tabs { BrowserTab, css, role }
+import test_tabs { BrowserTab, css }
 import server/scenarios { becomes_true }
 import ../share/dates { on }
 import ./account { signed_in }
@@ -48,9 +48,10 @@ test "the figures, the list and the calendar agree on each kind of day" with tes
       and calendar_days(tab, "hosting") == ["5"]
     expect calendar_days(tab, "covered") == ["12", "19"]
       and calendar_days(tab, "unanswered") == ["9"]
-    expect (tab.attribute(role(:img, "Wed, Apr 7: Could host"), "style") else "").contains(
-      "grid-column: 3"
-    )
+
+    // March starts on a Monday, and April on a Thursday.
+    cells = tab.texts(css(".month .day"))
+    expect cells[0] == "1" and cells[30..35] == ["31", "", "", "", "1"]
   })
 }
 

@@ -9,8 +9,8 @@ import ./state { State }
 
 pub data ReturnDay { key day: Date, reason: Text }
 
-// Who has already proposed a swap that would solve this day.
-pub type Asker = us | them
+// A proposal that's already open with this household, and would solve this day.
+pub data Proposal { is_ours: Bool, return_day: Date }
 
 pub data Offer {
   key partner_id: Text,
@@ -18,7 +18,7 @@ pub data Offer {
   introduction: Text,
   children: Children,
   return_days: List<ReturnDay>,
-  asker: Asker?,
+  proposal: Proposal?,
 }
 
 // A household that has room for us, and the days on which it needs cover.
@@ -63,7 +63,7 @@ fn unsolved_day(
 ) -> UnsolvedDay {
   day = need.coverage.day
   var offers = need.partners.map(host => offer(host, day, everyone, proposals))
-  offers.sort_by(it => it.asker is none)
+  offers.sort_by(it => it.proposal is none)
   offers.truncate(limit)
 
   var near_misses = need.near_misses.filter_map(host => near_miss(host.household, us))
@@ -92,7 +92,10 @@ fn offer(host: Host, day: Date, everyone: Board, proposals: [Swap]) -> Offer {
     introduction,
     children,
     return_days: host.return_days.map(it => ReturnDay { day: it, reason: everyone.reason(it) }),
-    asker: open.map(swap => if swap.proposer.household == id { Asker.them } else { Asker.us }),
+    proposal: open.map(swap => Proposal {
+      is_ours: swap.partner.household == id,
+      return_day: swap.sides_for(id).1.hosts_on,
+    }),
   }
 }
 

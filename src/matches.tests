@@ -67,8 +67,9 @@ test "a parent picks the return day, and the proposal is made once on a bad netw
     test_tabs.wait(45s)
     expect tab.is_visible("You've asked") and tab.count(css("dialog[open]")) == 0
     expect refusal(() => _ = ann.propose(bo)) == "You've already proposed this swap."
-    expect bo.client.send(Server.matches.list(none)).days.map(it => (it.day, it.offers[0].asker))
-      == [(mar_19, none), (mar_5, some(:them))]
+    expect tab.texts(css(".offer .return-day")) == ["You'd host on Fri, Mar 5"]
+    bos = bo.client.open_tab("/matches")
+    expect bos.texts(css(".offer :is(a, button)")) == ["Propose…", "They've asked you"]
   })
 }
 

@@ -23,6 +23,7 @@ view Month(month: YearMonth, days: List<OwnDay>) {
     for i, initial in ["M", "T", "W", "T", "F", "S", "S"] key i {
       <span class="weekday" aria-hidden="true">{initial}</span>
     }
+    for blank in 1..month.first_day().weekday() key blank { <span class="day"></span> }
     for date in month.first_day().through(month.last_day()) key date {
       <Day date={date} closure={days.first_where(it => it.day == date)}/>
     }
@@ -35,7 +36,6 @@ view Day(date: Date, closure: OwnDay?) {
     label = "{dates.short(date)}: {kind.label}"
     <span
       class="day closed {kind.tone}"
-      style.grid-column="{date.weekday()}"
       role="img"
       aria-label={label}
       title="{label} ({own.reason})"
@@ -43,6 +43,6 @@ view Day(date: Date, closure: OwnDay?) {
       "{date.day}"
     </span>
   } else {
-    <span class="day" style.grid-column="{date.weekday()}" aria-hidden="true">"{date.day}"</span>
+    <span class="day" aria-hidden="true">"{date.day}"</span>
   }
 }

@@ -3,13 +3,7 @@
 
 .choices { display: flex; gap: .375rem }
 .choices button { color: var(--muted-foreground) }
-
-.choices [aria-pressed=true] {
-  border-color: var(--tone, var(--muted-foreground));
-  background: var(--tone-soft, var(--muted));
-  color: var(--tone, var(--foreground));
-  font-weight: 600;
-}
+.choices button[aria-pressed=true] { background: var(--tone, var(--muted-foreground)); color: var(--card) }
 
 @media (width < 40rem) {
   .answer, .choices, .answer select { width: 100% }

@@ -18,7 +18,9 @@ view DaysScreen() at "/days" in Shell {
   <header>
     <hgroup>
       <h1>"Your days"</h1>
-      <p>"Offering a day doesn't commit you to it. You only host once you've agreed a swap."</p>
+      <p>
+        "Say how many extra children you could take on each day. If you can't host, say whether you need cover. You're only committed once a swap is agreed."
+      </p>
     </hgroup>
     if @unanswered > 0 {
       <span class="badge warning">"{@unanswered.with_noun("day", "days")} to answer"</span>

@@ -33,7 +33,9 @@ view Dashboard(summary: Summary) {
   live days = summary.days
 
   <header>
-    <hgroup><h1>{headline(@days)}</h1><p>{summary.name}</p></hgroup>
+    <hgroup>
+      <h1>{headline(@days)}</h1><p>"{summary.name} · "<a href="/household">"Edit household"</a></p>
+    </hgroup>
     if count(@days, :unsolved) > 0 {
       <a class="button primary" href="/matches">"See your matches"</a>
     }

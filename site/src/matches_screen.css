@@ -1,4 +1,5 @@
 .day-card { display: grid; gap: .75rem; scroll-margin-top: 5rem }
+.day-card > * { max-width: none; margin: 0 }
 .day-card > header { display: flex; flex-wrap: wrap; gap: .5rem 1rem; align-items: center }
 .day-card hgroup { flex: 1 1 11rem; min-width: 0 }
 .day-card h2 { font-size: 1.15rem; overflow-wrap: anywhere }

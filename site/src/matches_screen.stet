@@ -78,7 +78,7 @@ view DayCard(day: UnsolvedDay, our_children: Children, on.expand, on.propose: Pr
   </article>
 }
 
-pub view Difficulty(partners: Int) {
+view Difficulty(partners: Int) {
   match partners {
     0 => <span class="badge danger">"No match yet"</span>
     1 => <span class="badge warning">"Only 1 match"</span>
@@ -89,30 +89,30 @@ pub view Difficulty(partners: Int) {
 view OfferRow(offer: Offer, day: Date, on.propose) {
   <li class="offer">
     <HouseholdBadge name={offer.name} children={offer.children}/>
-    if offer.return_days.first() is some(best) {
-      <p class="return-day">
-        <Icon name={icons.arrow_left_right}/>
-        <span>
-          "You'd host on " <b>{dates.short(best.day)}</b>
-          if offer.return_days.size > 1 {
-            ", or {(offer.return_days.size - 1).with_noun("other day", "other days")}"
-          }
-        </span>
-      </p>
-    }
-    match offer.asker {
-      some(:us) => <a class="button ghost" href="/swaps">
-        <Icon name={icons.clock}/>"You've asked"
-      </a>
-      some(:them) => <a class="button primary" href="/swaps">"They've asked you"</a>
-      none => <button
-        aria-label="Propose to {offer.name} for {dates.short(day)}"
-        on.click={on.propose()}
-      >
+    if offer.proposal is some(proposal) {
+      <ReturnDay day={proposal.return_day} others={0}/>
+      if proposal.is_ours {
+        <a class="button ghost" href="/swaps"><Icon name={icons.clock}/>"You've asked"</a>
+      } else {
+        <a class="button primary" href="/swaps">"They've asked you"</a>
+      }
+    } else if offer.return_days.first() is some(best) {
+      <ReturnDay day={best.day} others={offer.return_days.size - 1}/>
+      <button aria-label="Propose to {offer.name} for {dates.short(day)}" on.click={on.propose()}>
         "Propose…"
       </button>
     }
   </li>
+}
+
+view ReturnDay(day: Date, others: Int) {
+  <p class="return-day">
+    <Icon name={icons.arrow_left_right}/>
+    <span>
+      "You'd host on " <b>{dates.short(day)}</b>
+      if others > 0 { ", or {others.with_noun("other day", "other days")}" }
+    </span>
+  </p>
 }
 
 view NoOffers(day: UnsolvedDay, our_children: Int) {

@@ -1,6 +1,13 @@
-.swap { display: flex; flex-direction: column; gap: .85rem }
-.swap p { margin: 0; overflow-wrap: anywhere }
-.swap > footer { margin-top: auto }
+.swap { display: grid; grid-template-columns: 13rem 1fr 11rem; gap: 1rem 1.5rem; align-items: start }
+.swap > :global(*) { margin: 0 }
+.terms { display: grid; gap: .75rem }
+.terms > * { margin: 0; overflow-wrap: anywhere }
+.buttons { display: grid; gap: .5rem }
+
+@media (width < 56rem) {
+  .swap { grid-template-columns: 1fr }
+  .buttons { grid-auto-flow: column }
+}
 
 /* The earlier day is on the left. */
 .legs { display: grid; grid-template-columns: 1fr 1fr; gap: .5rem }

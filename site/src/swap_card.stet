@@ -12,47 +12,46 @@ import ./household_badge { HouseholdBadge }
 pub view SwapCard(swap: OwnSwap) {
   <article class="card swap">
     <HouseholdBadge name={swap.partner} children={swap.we_host.children}/>
-    if swap.stage is :ours_to_answer and not swap.partner_introduction.is_blank() {
-      <p class="muted">{swap.partner_introduction}</p>
-    }
-    <div class="legs" class.we-start={swap.we_host.day < swap.they_host.day}>
-      <div class="leg covered">
-        <small>"They host your {words.children(swap.they_host.children)}"</small>
-        <b>{dates.short(swap.they_host.day)}</b>
-        <span class="muted">{swap.they_host.reason}</span>
-      </div>
-      <div class="leg hosting">
-        <small>"You host their {words.children(swap.we_host.children)}"</small>
-        <b>{dates.short(swap.we_host.day)}</b>
-        <span class="muted">{swap.we_host.reason}</span>
-      </div>
-    </div>
-    if swap.message is some(remark) {
-      <p class="remark">
-        <Icon name={icons.message_circle}/>
-        <span>
-          if remark.is_ours { "You: " } "“{remark.text}”"
-        </span>
-      </p>
-    }
-    if swap.stage is :agreed(_) { <ContactDetails details={swap.contact else Details {}}/> }
-    <footer class="row">
-      match swap.stage {
-        :ours_to_answer => <AnswerButtons swap={swap}/>
-        :theirs_to_answer => {
-          <button
-            aria-label="Withdraw from {label(swap)}"
-            on.click={await Server.swaps.withdraw(swap.id)}
-          >
-            "Withdraw"
-          </button>
-        }
-        :agreed(none) => <CancelButton swap={swap}/>
-        :agreed(some(refusal)) => <small class="muted">{refusal}</small>
-        :done | :ended(_) => {}
+    <div class="terms">
+      <Legs swap={swap}/>
+      if swap.stage is :ours_to_answer and not swap.partner_introduction.is_blank() {
+        <p class="muted">{swap.partner_introduction}</p>
       }
-    </footer>
+      if swap.message is some(remark) {
+        <p class="remark">
+          <Icon name={icons.message_circle}/>
+          if remark.is_ours { "You: “{remark.text}”" } else { "“{remark.text}”" }
+        </p>
+      }
+      if swap.stage is :agreed(_) { <ContactDetails details={swap.contact else Details {}}/> }
+    </div>
+    <div class="buttons"><Buttons swap={swap}/></div>
   </article>
+}
+
+view Legs(swap: OwnSwap) {
+  <div class="legs" class.we-start={swap.we_host.day < swap.they_host.day}>
+    <div class="leg covered">
+      <small>"They host your {words.children(swap.they_host.children)}"</small>
+      <b>{dates.short(swap.they_host.day)}</b>
+      <span class="muted">{swap.they_host.reason}</span>
+    </div>
+    <div class="leg hosting">
+      <small>"You host their {words.children(swap.we_host.children)}"</small>
+      <b>{dates.short(swap.we_host.day)}</b>
+      <span class="muted">{swap.we_host.reason}</span>
+    </div>
+  </div>
+}
+
+view Buttons(swap: OwnSwap) {
+  match swap.stage {
+    :ours_to_answer => <AnswerButtons swap={swap}/>
+    :theirs_to_answer => <WithdrawButton swap={swap}/>
+    :agreed(none) => <CancelButton swap={swap}/>
+    :agreed(some(refusal)) => <small class="muted">{refusal}</small>
+    :done | :ended(_) => {}
+  }
 }
 
 view ContactDetails(details: Details) {
@@ -95,10 +94,16 @@ view AnswerButtons(swap: OwnSwap) {
   </button>
 }
 
+view WithdrawButton(swap: OwnSwap) {
+  <button aria-label="Withdraw from {label(swap)}" on.click={await Server.swaps.withdraw(swap.id)}>
+    "Withdraw"
+  </button>
+}
+
 view CancelButton(swap: OwnSwap) {
   var is_asking = false
 
-  <button class="ghost end" aria-label="Cancel {label(swap)}" on.click={@is_asking = true}>
+  <button class="ghost" aria-label="Cancel {label(swap)}" on.click={@is_asking = true}>
     "Cancel swap…"
   </button>
   if @is_asking {

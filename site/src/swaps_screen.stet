@@ -51,7 +51,7 @@ view StillUnsolved(days: List<OwnDay>) {
 pub view SwapGroup(title: Str, swaps: List<OwnSwap>) {
   if not swaps.is_empty() {
     <h2>{title}</h2>
-    <div class="cards">
+    <div class="stack">
       for swap in swaps.sorted_by(it => min(it.we_host.day, it.they_host.day)) {
         <SwapCard swap={swap}/>
       }

@@ -11,7 +11,8 @@
 }
 
 .wordmark { display: flex; gap: .5rem; align-items: center; color: var(--primary-text); font-weight: 700 }
-h1 { font-size: clamp(2rem, 5vw, 3.1rem); line-height: 1.1 }
+h1 { display: grid; font-size: clamp(1.9rem, 4vw, 2.7rem); line-height: 1.15 }
+h1 span + span { color: var(--primary-text) }
 .lead { color: var(--muted-foreground); font-size: 1.15rem }
 
 .steps { display: grid; gap: .75rem; margin: .5rem 0 0; padding: 0; list-style: none; counter-reset: step }

@@ -6,7 +6,7 @@ pub view Welcome() {
   <main class="welcome">
     <div class="stack">
       <p class="wordmark"><Icon name={icons.backpack}/>"School's Closed Again"</p>
-      <h1>"Take one day off. Get another covered."</h1>
+      <h1><span>"Take one day off. "</span><span>"Get another covered."</span></h1>
       <p class="lead">
         "Swap school closure days with another family from your school. You have their children one day, and they have yours on another."
       </p>
