@@ -15,14 +15,14 @@
 
 nav a:has(.count) { position: relative }
 nav .count { min-width: 1.25rem; border-radius: 1rem; background: var(--bus-yellow); color: #2b2200; font-size: .75rem; font-weight: 700; line-height: 1.25rem; text-align: center }
-@media (width < 48rem) { nav .count { position: absolute; inset: .15rem auto auto 58% } }
+@media (width < 48rem) { .shell > header .count { position: absolute; inset: .15rem auto auto 58% } }
 
 .cards { display: grid; grid-template-columns: repeat(auto-fill, minmax(min(24rem, 100%), 1fr)); gap: 1rem }
 .short-form { max-width: 32rem }
 .fields { display: grid; grid-template-columns: repeat(auto-fit, minmax(min(11rem, 100%), 1fr)); gap: 1rem }
 
 .sections { display: flex; flex-wrap: wrap; gap: .25rem; padding: .25rem; border-radius: var(--radius); background: var(--muted) }
-.sections a { padding: .4rem .75rem; border-radius: calc(var(--radius) - .25rem); color: var(--muted-foreground); font-weight: 500; text-decoration: none }
+.sections a { display: flex; gap: .35rem; align-items: center; padding: .4rem .75rem; border-radius: calc(var(--radius) - .25rem); color: var(--muted-foreground); font-weight: 500; text-decoration: none }
 .sections a[aria-current] { background: var(--card); color: var(--foreground); box-shadow: 0 1px 2px #0002 }
 
 /* Each kind of day has the same color on every screen. */

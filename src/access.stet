@@ -4,8 +4,11 @@ import calls
 import time { Date }
 import server/backend { User }
 import server/private_rows
+import ./roles { Role }
 import ./rows { Contact, Household, Swap }
 import ./state { State }
+
+pub fn is_organizer(user: User) -> Bool { user.role >= Role.organizer.rank() }
 
 // The caller's household, whether or not it has been let in. Only this module can make one.
 pub check Home { pub readonly id: Text, pub readonly household: Household }

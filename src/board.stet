@@ -1,6 +1,6 @@
 // Where every household in the swap stands on each closure that's ahead.
 import time { Date }
-import ./rows { Answer, Children }
+import ./rows { Answer, Children, Reason }
 import ./state { State }
 
 pub type Spot = unanswered | hosting(room: Int) | unsolved | covered | other_plans
@@ -17,7 +17,7 @@ pub data Neighbor {
 // How well the whole school is doing on one day. All but `unanswered` count children or places.
 pub data Coverage {
   key day: Date,
-  reason: Text,
+  reason: Reason,
   unsolved: Int = 0,
   covered: Int = 0,
   room: Int = 0,
@@ -67,7 +67,7 @@ fn spots_of(db: State, id: Str, days: [Date]) -> Map<Date, Spot> {
   spots
 }
 
-fn coverage(day: Date, reason: Str, households: [Neighbor]) -> Coverage {
+fn coverage(day: Date, reason: Reason, households: [Neighbor]) -> Coverage {
   var totals = Coverage { day, reason }
   for household in households {
     match household.spot(day) {

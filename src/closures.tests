@@ -18,8 +18,8 @@ test "an organizer lists a day and a break, which skips the weekend" with test_t
     tab.type("Reason", "Training")
     tab.type("First day", "2027-03-05")
     tab.click("Add to the list")
-    expect tab.texts(css(".closure-day")) == ["Fri, Mar 5", "Fri, Apr 2", "Mon, Apr 5"]
-    expect tab.texts(css(".closure-reason")) == ["Training", "Spring break", "Spring break"]
+    expect tab.texts(css("td.closure-day")) == ["Fri, Mar 5", "Fri, Apr 2", "Mon, Apr 5"]
+    expect tab.texts(css("td.closure-reason")) == ["Training", "Spring break", "Spring break"]
   })
 }
 
@@ -31,7 +31,7 @@ test "an organizer renames a closure, and removes it" with test_tabs {
     tab.click("Rename Fri, Mar 5")
     tab.type("New reason", "Training")
     tab.click("Save")
-    expect tab.texts(css(".closure-reason")) == ["Training"]
+    expect tab.texts(css("td.closure-reason")) == ["Training"]
     tab.click("Remove Fri, Mar 5")
     tab.click("Remove the day")
     expect tab.is_visible("No closures are listed yet.")

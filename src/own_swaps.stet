@@ -35,13 +35,6 @@ export query list(user: User, db: State, now: Now) -> List<OwnSwap> {
   describe_all(db, access.admitted_home(db, user), state.today(db.school, now))
 }
 
-// How many proposals are waiting for this household's answer.
-export query to_answer(user: User, db: State, now: Now) -> Int {
-  home = access.find_home(db, user) else return 0
-  proposals = db.open_proposals(home.id, state.today(db.school, now))
-  proposals.count(swap => swap.partner.household == home.id)
-}
-
 // Returns the newest first.
 pub fn describe_all(db: State, home: Admitted, today: Date) -> List<OwnSwap> {
   db.swaps_of(home.id).reversed().map(((id, swap)) => describe(db, home, id, swap, today))

@@ -2,6 +2,7 @@ import test_tabs { css }
 import server/scenarios { becomes_true, wait }
 import ./main { play }
 import ./swaps { ann_and_bo, family, open_school }
+import ./navigation
 
 with scenarios
 
@@ -86,9 +87,9 @@ test "a proposal that nobody answers runs out after its first day" {
     (ann, bo) = ann_and_bo(open_school())
     _ = ann.propose(bo)
     wait(24h * 4)
-    expect bo.client.send(Server.own_swaps.to_answer()) == 1
+    expect bo.client.send(Server.navigation.bar()).proposals == 1
     wait(24h)
-    expect bo.client.send(Server.own_swaps.to_answer()) == 0
+    expect bo.client.send(Server.navigation.bar()).proposals == 0
     expect bo.client.send(Server.own_swaps.list())[0].stage == :ended("No longer possible")
   })
 }

@@ -5,10 +5,12 @@ import ./account
 import ./account_mail
 import ./closures
 import ./contacts
+import ./coverage
 import ./days
 import ./home
 import ./households
 import ./matches
+import ./navigation
 import ./own_swaps
 import ./people
 import ./reset
@@ -29,10 +31,12 @@ pub fn add(edit router: backend.Router) {
   account.add_routes(edit router)
   closures.add_routes(edit router)
   contacts.add_routes(edit router)
+  coverage.add_routes(edit router)
   days.add_routes(edit router)
   home.add_routes(edit router)
   households.add_routes(edit router)
   matches.add_routes(edit router)
+  navigation.add_routes(edit router)
   own_swaps.add_routes(edit router)
   people.add_routes(edit router)
   reset.add_routes(edit router)

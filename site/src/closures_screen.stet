@@ -1,99 +1,66 @@
-// The organizer's list of the days when school is closed.
-import editing { Draft }
-import icons { Icon }
-import widgets/dialog
+// The organizer's list of the days when school is closed, and how well each is covered.
+import fields
+import time { Date }
+import extra/data_table
 import ../../share/dates
-import ../../src/closures { ClosedDay }
-import ./layout { Field }
+import ../../src/board { Coverage }
+import ../../src/coverage
+import ../../src/rows { Reason }
+import ./closure_forms { ClosureButtons, NewClosureForm }
 import ./organize_layout { Organize }
 
 view ClosuresScreen() at "/organize" in Organize {
-  live closures = await Server.closures.upcoming()
+  live days = await Server.coverage.by_day()
 
   <title>"Closure days"</title>
   <NewClosureForm/>
-  if @closures.is_empty() { <p class="empty">"No closures are listed yet."</p> }
-  <ul class="list">
-    for closure in @closures {
-      <li>
-        <div>
-          <b class="closure-day">{dates.short(closure.day)}</b>
-          <small class="closure-reason">{closure.reason}</small>
-        </div>
-        <ClosureButtons closure={closure}/>
-      </li>
-    }
-  </ul>
+  <h2>"Closures ahead"</h2>
+  <ClosureTable days={@days}/>
 }
 
-view NewClosureForm() {
-  <form
-    class="card"
-    on.submit={
-      await Server.closures.add(form)
-      form.reset()
-    }
-  >
-    <div class="fields">
-      <Field label="Reason" name="reason" placeholder="Teacher training" required/>
-      <Field label="First day" name="first_day" type="date" required/>
-      <Field label="Last day" name="last_day" type="date"/>
-    </div>
-    <div class="row">
-      <button class="primary">"Add to the list"</button>
-      <small class="muted">"For one day, leave the last day blank. A break skips weekends."</small>
-    </div>
-  </form>
-}
+data Row { day: Date, reason: Reason, covered: Int, unsolved: Int, room: Int, unanswered: Int }
 
-view ClosureButtons(closure: ClosedDay) {
-  live day = dates.short(closure.day)
-  var is_renaming = false
+Row is fields.Fields
 
-  <button class="ghost icon" aria-label="Rename {@day}" on.click={@is_renaming = true}>
-    <Icon name={icons.pencil}/>
-  </button>
-  <button
-    class="ghost icon"
-    aria-label="Remove {@day}"
-    on.click={
-      question = "Is school open on {@day} after all?"
-      detail = "Each swap that uses it is canceled, along with its other day."
-      if await dialog.confirm(
-        question,
-        detail: detail,
-        accept: "Remove the day",
-        is_destructive: true,
-      ) {
-        await Server.closures.remove(closure.day)
+view ClosureTable(days: List<Coverage>) {
+  live rows = days.map((Coverage { day, reason, covered, unsolved, room, unanswered }) => {
+    Row { day, reason, covered, unsolved, room, unanswered }
+  })
+
+  live columns = [
+    data_table.column("day", "Day", cell_class: "closure-day"),
+    data_table.column("reason", "Closed for", cell_class: "closure-reason"),
+    data_table.column("covered", "Children covered"),
+    data_table.column("unsolved", "Still to place", numeric: true, cell_class: "unsolved-count"),
+    data_table.column("room", "Places left", numeric: true, cell_class: "room-count"),
+    data_table.column("unanswered", "Yet to answer", numeric: true, cell_class: "unanswered-count"),
+    data_table.actions_column("Change", width: 96),
+  ]
+  live table = data_table.table(@rows, row => "{row.day}", @columns, default_sort: "day")
+
+  <data_table.Table table={@table} label="Closures ahead" empty="No closures are listed yet.">
+    view cell(row, field) {
+      match field {
+        "day" => "{dates.short(row.day)}"
+        "covered" => <CoverageMeter row={row}/>
+        "unsolved" => <span class.danger={row.unsolved > row.room}>"{row.unsolved}"</span>
+        "actions" => <ClosureButtons day={row.day} reason={row.reason}/>
+        else => "{@table.cell_text(row, field)}"
       }
     }
-  >
-    <Icon name={icons.trash_2}/>
-  </button>
-  if @is_renaming {
-    <RenameDialog closure={closure} on.close={@is_renaming = false}/>
-  }
+  </data_table.Table>
+  <data_table.Footer table={@table}/>
 }
 
-view RenameDialog(closure: ClosedDay, on.close) {
-  var draft = Draft.of(closure.reason)
+view CoverageMeter(row: Row) {
+  live needing = row.covered + row.unsolved
 
-  <dialog.Dialog aria-label="Rename a closure" on.close={on.close()}>
-    <form
-      edits={edit @draft}
-      key={closure.day}
-      on.submit={
-        await Server.closures.rename(closure.day, form)
-        on.close()
-      }
-    >
-      <h2>{dates.short(closure.day)}</h2>
-      <Field label="New reason" value={edit @draft} required autofocus/>
-      <footer>
-        <button type="button" on.click={on.close()}>"Cancel"</button>
-        <button class="primary">"Save"</button>
-      </footer>
-    </form>
-  </dialog.Dialog>
+  <span class="coverage">
+    <progress
+      aria-label="Children covered on {dates.short(row.day)}"
+      value="{row.covered}"
+      max="{max(1, @needing)}"
+    ></progress>
+    <span class="meter-label">"{row.covered} of {@needing}"</span>
+  </span>
 }

@@ -5,9 +5,7 @@ import router
 import widgets/dialog
 import widgets/menus
 import widgets/toasts
-import ../../src/account
-import ../../src/households
-import ../../src/own_swaps
+import ../../src/navigation { Bar }
 import ./sign_in { SignInAgain }
 
 // Goes around every screen.
@@ -29,11 +27,7 @@ pub view Plain(children: view()) in Layout { <main class="flow narrow">children(
 
 // Goes around the screens that need an account.
 pub view Shell(children: view()) in Layout {
-  live name = await Server.account.my_name()
-  live is_organizer = await Server.account.is_organizer()
-  live household = await Server.households.mine()
-  live to_answer = await Server.own_swaps.to_answer()
-  live section = router.segments().first() else ""
+  live bar = await Server.navigation.bar()
 
   // Shows what the other parents have done meanwhile.
   task live { await Server.follow_changes() }
@@ -41,38 +35,47 @@ pub view Shell(children: view()) in Layout {
   <div class="shell">
     <header>
       <a class="brand" href="/"><Icon name={icons.backpack}/>"School's Closed Again"</a>
-      <nav aria-label="Main">
-        <a href="/" aria-current={if @section == "" { "page" }}>
-          <Icon name={icons.layout_dashboard}/>"Home"
-        </a>
-        if @household is not none {
-          <a href="/days" aria-current={if @section == "days" { "page" }}>
-            <Icon name={icons.calendar_check}/>"Your days"
-          </a>
-        }
-        if @household?.standing == :admitted {
-          <a href="/matches" aria-current={if @section == "matches" { "page" }}>
-            <Icon name={icons.search}/>"Find a swap"
-          </a>
-          <a href="/swaps" aria-current={if @section == "swaps" { "page" }}>
-            <Icon name={icons.arrow_left_right}/>
-            "Swaps"
-            if @to_answer > 0 {
-              <span class="count" title="Waiting for your answer">"{@to_answer}"</span>
-            }
-          </a>
-        }
-        if @is_organizer {
-          <a href="/organize" aria-current={if @section == "organize" { "page" }}>
-            <Icon name={icons.school}/>
-            "Organize"
-          </a>
-        }
-      </nav>
-      <div class="row"><UserMenu name={@name}/></div>
+      <MainLinks bar={@bar}/>
+      <div class="row"><UserMenu name={@bar.name}/></div>
     </header>
     <main class="flow">children()</main>
   </div>
+}
+
+view MainLinks(bar: Bar) {
+  <nav aria-label="Main">
+    <MainLink section="" label="Home"><Icon name={icons.layout_dashboard}/></MainLink>
+    if bar.standing is not none {
+      <MainLink section="days" label="Your days"><Icon name={icons.calendar_check}/></MainLink>
+    }
+    if bar.standing == :admitted {
+      <MainLink section="matches" label="Find a swap"><Icon name={icons.search}/></MainLink>
+      <MainLink section="swaps" label="Swaps" waiting={bar.proposals}>
+        <Icon name={icons.arrow_left_right}/>
+      </MainLink>
+    }
+    if bar.applicants is some(applicants) {
+      <MainLink section="organize" label="Organize" waiting={applicants}>
+        <Icon name={icons.school}/>
+      </MainLink>
+    }
+  </nav>
+}
+
+view MainLink(section: Str, label: Str, waiting: Int = 0, children: view()) {
+  live is_current = (router.segments().first() else "") == section
+
+  <a href="/{section}" aria-current={if @is_current { "page" }}>
+    children()
+    {label}
+    <WaitingCount count={waiting}/>
+  </a>
+}
+
+pub view WaitingCount(count: Int) {
+  if count > 0 {
+    <span class="count" title="Waiting for your answer">"{count}"</span>
+  }
 }
 
 view UserMenu(name: Str) {

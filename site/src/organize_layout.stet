@@ -1,10 +1,12 @@
 // The frame around the organizer's screens.
 import router
+import ../../src/navigation
 import ../../src/school
-import ./layout { Shell }
+import ./layout { Shell, WaitingCount }
 
 pub view Organize(children: view()) in Shell {
   live school = await Server.school.details()
+  live bar = await Server.navigation.bar()
   live section = router.segments().get(1) else ""
 
   <header>
@@ -18,6 +20,7 @@ pub view Organize(children: view()) in Shell {
       </a>
       <a href="/organize/households" aria-current={if @section == "households" { "page" }}>
         "Households"
+        <WaitingCount count={@bar.applicants else 0}/>
       </a>
       <a href="/organize/people" aria-current={if @section == "people" { "page" }}>
         "Accounts"

@@ -1,4 +1,9 @@
-// The staff's list of accounts. For anyone else the query is refused, and they get the error page.
+// The organizer's list of accounts. For anyone else the query is refused, and they get the error
+// page.
+import fields
+import icons { Icon }
+import extra/data_table
+import widgets/menus
 import ../../src/account
 import ../../src/people { Person }
 import ../../src/roles { Role }
@@ -10,67 +15,99 @@ view PeopleScreen() at "/organize/people" in Organize {
   live is_admin = await Server.account.is_admin()
 
   <title>"Accounts"</title>
-  <ul class="list">
-    for person in @everyone { <PersonRow person={person} is_admin={@is_admin}/> }
-  </ul>
-  <h2>"Invite someone"</h2>
+  <InviteForm is_admin={@is_admin}/>
+  <h2>"Accounts"</h2>
+  <p class="muted">
+    "Disabling an account leaves its household's swaps in place. To end those, remove the household."
+  </p>
+  <PeopleTable everyone={@everyone} is_admin={@is_admin}/>
+}
+
+view InviteForm(is_admin: Bool) {
   <form
-    class="card short-form"
+    class="card"
     on.submit={
       await Server.people.invite(form)
       form.reset()
     }
   >
-    <Field label="Their name" name="name" required autocomplete="off"/>
-    <Field label="Their email" name="email" type="email" required autocomplete="off"/>
-    <label>
-      "Their role"
-      <select name="role">
-        for role in Role.all.filter(it => @is_admin or it is :parent) key role {
-          <option value={role}>{role.name}</option>
-        }
-      </select>
-    </label>
-    if @is_admin {
-      <p class="muted">"An admin can demote or disable any other admin, including you."</p>
-    }
-    <button class="primary">"Invite"</button>
+    <div class="fields">
+      <Field label="Their name" name="name" required autocomplete="off"/>
+      <Field label="Their email" name="email" type="email" required autocomplete="off"/>
+      <label>
+        "Their role"
+        <select name="role">
+          for role in Role.all.filter(it => is_admin or it is :parent) key role {
+            <option value={role}>{role.name}</option>
+          }
+        </select>
+      </label>
+    </div>
+    <div class="row">
+      <button class="primary">"Invite"</button>
+      if is_admin {
+        <small class="muted">
+          "An admin can demote or disable any other admin, including you."
+        </small>
+      }
+    </div>
   </form>
 }
 
-view PersonRow(person: Person, is_admin: Bool) {
-  <li tabindex="-1">
-    <div>
-      "{person.name} ({person.email})"
-      <small>
-        {person.role.name}
-        if person.is_invited { ", invited" }
-      </small>
-    </div>
-    if person.may_change {
-      for role in Role.all.filter(it => is_admin and it != person.role) key role {
-        <button
-          aria-label="Make {person.email} {role.name}"
-          on.click={await Server.people.set_role(person.id, role)}
-        >
-          "Make {role.name}"
-        </button>
-      }
-      verb = if person.is_disabled { "Enable" } else { "Disable" }
-      <button
-        aria-label="{verb} {person.email}"
-        on.click={await Server.people.set_disabled(person.id, not person.is_disabled)}
-      >
-        {verb}
-      </button>
-      if person.is_invited {
-        <button
-          aria-label="Delete {person.email}"
-          on.click={await Server.people.withdraw(person.id)}
-        >
-          "Delete"
-        </button>
+data Row { id: Text, name: Text, email: Text, role: Text, status: Text }
+
+Row is fields.Fields
+
+fn status(person: Person) -> Text {
+  if person.is_disabled { "Disabled" } else if person.is_invited { "Invited" } else { "Active" }
+}
+
+view PeopleTable(everyone: List<Person>, is_admin: Bool) {
+  live rows = everyone.map(it => Row {
+    id: it.id,
+    name: it.name,
+    email: it.email,
+    role: it.role.name,
+    status: status(it),
+  })
+
+  live columns = [
+    data_table.column("name", "Name"),
+    data_table.column("email", "Email"),
+    data_table.column("role", "Role"),
+    data_table.column("status", "Status"),
+    data_table.actions_column("Change"),
+  ]
+  live table = data_table.table(@rows, row => row.id, @columns, default_sort: "name")
+
+  <data_table.Search table={@table}/>
+  <data_table.Table table={@table} label="Accounts">
+    view cell(row, field) {
+      if field != "actions" {
+        "{@table.cell_text(row, field)}"
+      } else if everyone.first_where(it => it.id == row.id) is some(person) and person.may_change {
+        <PersonMenu person={person} is_admin={is_admin}/>
       }
     }
-  </li>
+  </data_table.Table>
+  <data_table.Footer table={@table}/>
+}
+
+view PersonMenu(person: Person, is_admin: Bool) {
+  <menus.Menu aria-label="Change {person.email}" class="ghost icon">
+    view label() { <Icon name={icons.ellipsis}/> }
+    for role in Role.all.filter(it => is_admin and it != person.role) key role {
+      <menus.MenuItem on.click={Server.people.set_role(person.id, role)}>
+        "Make {role.name}"
+      </menus.MenuItem>
+    }
+    <menus.MenuItem on.click={Server.people.set_disabled(person.id, not person.is_disabled)}>
+      if person.is_disabled { "Enable" } else { "Disable" }
+    </menus.MenuItem>
+    if person.is_invited {
+      <menus.MenuItem on.click={Server.people.withdraw(person.id)}>
+        "Withdraw the invitation"
+      </menus.MenuItem>
+    }
+  </menus.Menu>
 }

@@ -1,0 +1,81 @@
+// Adding a closure, renaming one and removing one.
+import editing { Draft }
+import icons { Icon }
+import time { Date }
+import widgets/dialog
+import ../../share/dates
+import ../../src/closures
+import ../../src/rows { Reason }
+import ./layout { Field }
+
+pub view NewClosureForm() {
+  <form
+    class="card"
+    on.submit={
+      await Server.closures.add(form)
+      form.reset()
+    }
+  >
+    <div class="fields">
+      <Field label="Reason" name="reason" placeholder="Teacher training" required/>
+      <Field label="First day" name="first_day" type="date" required/>
+      <Field label="Last day" name="last_day" type="date"/>
+    </div>
+    <div class="row">
+      <button class="primary">"Add to the list"</button>
+      <small class="muted">"For one day, leave the last day blank. A break skips weekends."</small>
+    </div>
+  </form>
+}
+
+pub view ClosureButtons(day: Date, reason: Reason) {
+  live label = dates.short(day)
+  var is_renaming = false
+
+  <button class="ghost icon" aria-label="Rename {@label}" on.click={@is_renaming = true}>
+    <Icon name={icons.pencil}/>
+  </button>
+  <button
+    class="ghost icon"
+    aria-label="Remove {@label}"
+    on.click={
+      question = "Is school open on {@label} after all?"
+      detail = "Each swap that uses it is canceled, along with its other day."
+      if await dialog.confirm(
+        question,
+        detail: detail,
+        accept: "Remove the day",
+        is_destructive: true,
+      ) {
+        await Server.closures.remove(day)
+      }
+    }
+  >
+    <Icon name={icons.trash_2}/>
+  </button>
+  if @is_renaming {
+    <RenameDialog day={day} reason={reason} on.close={@is_renaming = false}/>
+  }
+}
+
+view RenameDialog(day: Date, reason: Reason, on.close) {
+  var draft = Draft.of(reason)
+
+  <dialog.Dialog aria-label="Rename a closure" on.close={on.close()}>
+    <form
+      edits={edit @draft}
+      key={day}
+      on.submit={
+        await Server.closures.rename(day, form)
+        on.close()
+      }
+    >
+      <h2>{dates.short(day)}</h2>
+      <Field label="New reason" value={edit @draft} required autofocus/>
+      <footer>
+        <button type="button" on.click={on.close()}>"Cancel"</button>
+        <button class="primary">"Save"</button>
+      </footer>
+    </form>
+  </dialog.Dialog>
+}
