@@ -3,6 +3,7 @@ import server/backend
 import server/http
 import ./account
 import ./account_mail
+import ./adults
 import ./closures
 import ./contacts
 import ./coverage
@@ -29,6 +30,7 @@ pub fn config() -> http.Config {
 // A file's add_routes serves its queries and mutations.
 pub fn add(edit router: backend.Router) {
   account.add_routes(edit router)
+  adults.add_routes(edit router)
   closures.add_routes(edit router)
   contacts.add_routes(edit router)
   coverage.add_routes(edit router)

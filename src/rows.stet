@@ -37,6 +37,9 @@ pub data Household {
 
 pub data Parent { household: Text }
 
+// `by` is the user id of the adult who sent it.
+pub data Invitation { by: Text }
+
 pub type Phone = Text where it.char_count() <= 60, "Keep this to 60 characters."
 pub type Address = Text where it.char_count() <= 200, "Keep this to 200 characters."
 pub type CareNotes = Text where it.char_count() <= 1_000, "Keep this to 1,000 characters."

@@ -25,11 +25,20 @@ pub fn edits_only_own_household(
   })
 }
 
-// An adult can only put themselves in a household, and only in one that they're starting.
-pub fn joins_only_by_right(before: State, after: State, user_id: Str) -> Bool {
-  after.parents.all_changes(before.parents, (id, _, now) => {
-    id == user_id and now is some(parent) and not before.households.has(parent.household)
+// An adult can only put themselves in a household, which they're starting or were invited to. Only
+// its own adults can invite someone, or take them out.
+pub fn joins_only_by_right(before: State, after: State, user_id: Str, address: Str) -> Bool {
+  own = before.household_of(user_id)
+  after.parents.all_changes(before.parents, (id, was, now) => {
+    parent = now else return was?.household == own
+    id == user_id
+      and (not before.households.has(parent.household)
+        or before.invitations.has((address, parent.household)))
   })
+    and after.invitations.all_changes(
+      before.invitations,
+      ((_, id), _, now) => now is none or own == id,
+    )
 }
 
 pub fn speaks_only_for_own_household(before: State, after: State, user_id: Str) -> Bool {

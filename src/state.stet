@@ -8,7 +8,9 @@ import server/saved_state
 import server/store
 import ./invariants
 import ./roles { Role }
-import ./rows { Answer, Booking, Closure, Contact, Household, Mark, Parent, School, Swap, UserName }
+import ./rows {
+  Answer, Booking, Closure, Contact, Household, Invitation, Mark, Parent, School, Swap, UserName,
+}
 import ./rules
 
 pub type State {
@@ -21,6 +23,8 @@ pub type State {
   pub contacts: store.Table<Text, Private<Contact>> = store.Table(),
   // By user id.
   pub parents: store.Table<Text, Parent, store.InMemory, ParentIndexes> = store.Table(),
+  // By the address that was invited, in lower case, and the household.
+  pub invitations: store.Table<(Text, Text), Invitation> = store.Table(),
   // By day and household.
   pub marks: store.Table<(Date, Text), Mark> = store.Table(),
   pub swaps: store.Table<Text, Swap, store.InMemory, SwapIndexes> = store.Table(),
@@ -61,6 +65,11 @@ pub fn State.adults_of(self, household_id: Str) -> List<Text> {
   @parents.all_with_key(it => it.household, household_id).keys()
 }
 
+// Returns their email addresses.
+pub fn State.invited_to(self, household_id: Str) -> List<Text> {
+  @invitations.all().keys().filter(key => key.1 == household_id).map(key => key.0)
+}
+
 pub fn State.answer(self, day: Date, household_id: Str) -> Answer? {
   @marks.get((day, household_id))?.answer
 }
@@ -83,6 +92,10 @@ pub fn State.swaps_of(self, household_id: Str) -> List<(Text, Swap)> {
 pub fn State.open_proposals(self, household_id: Str, today: Date) -> List<Swap> {
   swaps = @swaps.all_with_key(it => it.household, household_id).values()
   swaps.filter(swap => swap.status is :proposed and swap.first_day() >= today)
+}
+
+pub fn address_of(accounts: members.Members, user_id: Str) -> Text {
+  (accounts.get(user_id)?.name else "").lower_ascii()
 }
 
 // The date at the school, which is UTC's until an organizer has set its time zone.
@@ -137,7 +150,7 @@ pub State is saved_state.Stored {
 
     kept_parents = tx.keeps_rule(
       "nobody joins a household uninvited",
-      rules.joins_only_by_right(before, after, tx.user_id),
+      rules.joins_only_by_right(before, after, tx.user_id, address_of(tx.members, tx.user_id)),
     )
     proved require kept_parents
 

@@ -76,6 +76,13 @@ test "only its own adults edit a household" {
 }
 
 test "nobody joins a household uninvited" {
+  inviting = Invitation { by: "bo" }
+  expect broken_rule(
+    three_households(),
+    "bo",
+    db => db.invitations.put(("bo@example.com", "ann"), inviting),
+  ).contains("uninvited")
+  expect broken_rule(three_households(), "bo", db => db.parents.remove("ann")).contains("uninvited")
   expect broken_rule(three_households(), "di", db => db.parents.put("di", Parent {
     household: "ann",
   })).contains("uninvited")

@@ -1,18 +1,21 @@
 // What a parent sees until their household is in the swap.
 import editing { Draft }
 import ../../src/account
+import ../../src/adults { Invited }
 import ../../src/households { Profile }
 import ./household_fields { ProfileFields }
 
 pub view SetUpHousehold() {
   live answer = Server.account.is_organizer()
   live is_organizer = @answer == true
+  live invitations = Server.adults.invitations()
   var draft = Draft<Profile>.blank()
 
   <hgroup>
     <h1>"Set up your household"</h1>
     <p>"Count the children who need care when school is closed. They'll always go together."</p>
   </hgroup>
+  for invitation in @invitations else [] { <Invitation invitation={invitation}/> }
   if @is_organizer {
     <div class="callout">
       <p>"You're an organizer. You only need a household if you'd like to swap days too."</p>
@@ -32,6 +35,18 @@ pub view SetUpHousehold() {
       </button>
     </footer>
   </form>
+  <p class="muted">
+    "Has someone you live with already joined? Ask them to invite you to their household."
+  </p>
+}
+
+view Invitation(invitation: Invited) {
+  <div class="callout">
+    <p>"{invitation.by} has invited you to share a household: {invitation.household}."</p>
+    <button class="primary" on.click={await Server.adults.join(invitation.household_id)}>
+      "Join {invitation.household}"
+    </button>
+  </div>
 }
 
 pub view Waiting() {

@@ -1,21 +1,26 @@
 // Where a parent edits their own household.
 import editing { Draft }
 import widgets/toasts
+import ../../src/adults
 import ../../src/contacts { Details }
 import ../../src/households { Profile }
+import ./adults_card { AdultsCard }
 import ./getting_started { SetUpHousehold }
 import ./household_fields { ProfileFields }
 import ./layout { Field, Shell }
 
 view HouseholdScreen() at "/household" in Shell {
   live mine = await Server.households.mine()
+  live adults = await Server.adults.list()
   live details = await Server.contacts.mine()
 
   <title>"Your household"</title>
   if @mine is some(household) {
     <h1>"Your household"</h1>
     <div class="cards">
-      <ProfileForm profile={household.profile}/><ContactForm details={@details}/>
+      <ProfileForm profile={household.profile}/>
+      <ContactForm details={@details}/>
+      <AdultsCard adults={@adults} may_invite={household.standing is :admitted}/>
     </div>
   } else {
     <SetUpHousehold/>

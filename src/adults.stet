@@ -1,0 +1,97 @@
+// The adults who share a household. Each has an account of their own, and any of them speaks for
+// it.
+import calls
+import smtp
+import time { Date }
+import server/backend { Tx, User }
+import server/http
+import ./access
+import ./account
+import ./booking
+import ./rows { Household, Invitation, Parent }
+import ./state { database, State }
+
+pub data Adult { key id: Text, name: Text, is_me: Bool }
+
+// `invited` has the addresses of those who haven't joined yet.
+pub data Adults { joined: List<Adult> = [], invited: List<Text> = [] }
+
+pub data Invited { key household_id: Text, household: Text, by: Text }
+
+const max_adults = 4
+
+export query list(user: User, db: State) -> Adults {
+  home = access.find_home(db, user) else return Adults {}
+  joined = db.adults_of(home.id)
+    .map(id => Adult { id, name: account.name_of(db, id), is_me: id == user.id })
+  Adults { joined, invited: db.invited_to(home.id) }
+}
+
+// This doesn't say whether the address has an account.
+export mutation invite(user: User, edit db: State, email: Text) {
+  (home, address) = (access.admitted_home(db, user), email.trim().lower_ascii())
+  if smtp.Address.parse(address) is none {
+    fail calls.invalid("Enter an email address.", field: "email")
+  }
+
+  if db.invitations.has((address, home.id)) {
+    fail calls.invalid("You've already invited them.", field: "email")
+  }
+
+  if db.adults_of(home.id).size + db.invited_to(home.id).size >= max_adults {
+    fail calls.invalid("A household can have up to {max_adults} adults.", field: "email")
+  }
+
+  db.invitations.put((address, home.id), Invitation { by: user.id })
+}
+
+export mutation withdraw(user: User, edit db: State, email: Text) {
+  db.invitations.remove((email, access.home(db, user).id))
+}
+
+// An account's address was confirmed when it was made, so an invitation needs no secret link.
+export query invitations(user: User, request: http.Request) -> List<Invited> {
+  address = state.address_of(database.members(), user.id)
+  database.read(request, db => {
+    db.invitations.all().under(address).to_list().map((((_, household_id), invitation)) => Invited {
+      household_id,
+      household: db.household(household_id).name,
+      by: account.name_of(db, invitation.by),
+    })
+  })
+}
+
+export mutation join(edit db: State, edit tx: Tx, household_id: Text) {
+  address = state.address_of(tx.members, tx.user_id)
+  if not db.invitations.has((address, household_id)) {
+    fail calls.not_found("That invitation has been withdrawn.")
+  }
+
+  if db.parents.has(tx.user_id) {
+    fail calls.invalid("You already have a household. Leave it first.")
+  }
+
+  db.parents.put(tx.user_id, Parent { household: household_id })
+  db.invitations.remove((address, household_id))
+}
+
+// An adult can leave, or remove another. When the last one leaves, so does the household.
+export mutation remove(user: User, edit db: State, edit tx: Tx, adult_id: Text) {
+  home = access.home(db, user)
+  if db.household_of(adult_id) != home.id { fail calls.not_found("They aren't in your household.") }
+
+  // Otherwise someone could invite a second address of theirs, and use it to get back in.
+  for address in db.invited_to(home.id) { db.invitations.remove((address, home.id)) }
+  db.parents.remove(adult_id)
+  if db.adults_of(home.id).is_empty() { close(edit db, home, state.today(db.school, tx.now)) }
+}
+
+fn close(edit db: State, home: access.Home, today: Date) {
+  if db.swaps_of(home.id).any(((_, swap)) => swap.status is :agreed and swap.last_day() >= today) {
+    fail calls.invalid("Another household is counting on you. Finish or cancel your swaps first.")
+  }
+
+  db.households.put(home.id, Household { ..home.household, introduction: "", standing: :removed })
+  db.contacts.remove(home.id)
+  booking.close_blocked_proposals(edit db, today)
+}

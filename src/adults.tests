@@ -1,0 +1,118 @@
+import test_tabs { css }
+import server/scenarios { TestClient }
+import ./account { joined }
+import ./households { applicant }
+import ./main { play }
+import ./own_swaps
+import ./roster
+import ./swaps { ann_and_bo, Family, open_school, refusal }
+
+with scenarios
+
+// Returns a second adult in that household.
+pub fn partner_of(first: Family, name: Str) -> Family {
+  first.client.send(Server.adults.invite("{name}@example.com"))
+  client = joined(name)
+  client.send(Server.adults.join(first.id))
+  Family { ..first, client }
+}
+
+fn adult_id(client: TestClient, name: Str) -> Text {
+  client.send(Server.adults.list()).joined.first_where(it => it.name == name)?.id
+    else panic("not listed")
+}
+
+test "a second adult is invited, joins, and accepts a swap for the household" with test_tabs {
+  play(() => {
+    (ann, bo) = ann_and_bo(open_school())
+    _ = ann.propose(bo)
+    bos = bo.client.open_tab("/household")
+    bos.type("Another adult's email", "Kim@Example.com")
+    bos.click("Invite them")
+    expect bos.is_visible("Withdraw kim@example.com")
+
+    kims = joined("kim").open_tab("/")
+    expect kims.is_visible("bo has invited you to share a household: Bo.")
+    kims.click("Join Bo")
+    kims.click("Accept Ann, Mar 5 for Mar 12")
+    expect ann.client.send(Server.own_swaps.list())[0].stage is :agreed(_)
+    bos.reload()
+    expect bos.texts(css(".adult div")).sorted() == ["bo", "kim"]
+    bos.click("Remove kim")
+    bos.click("Remove them")
+    expect bos.texts(css(".adult div")) == ["bo"]
+  })
+}
+
+test "only the address that was invited can join, once, and not after it's withdrawn" {
+  play(() => {
+    (ann, bo) = ann_and_bo(open_school())
+    (kim, joining) = (joined("kim"), Server.adults.join(bo.id))
+    for name in ["kim", "ann"] { bo.client.send(Server.adults.invite("{name}@example.com")) }
+    expect joined("mal").send(joining) fails e and e.kind is :not_found
+    expect refusal(() => ann.client.send(joining))
+      == "You already have a household. Leave it first."
+    if each(true, false) {
+      bo.client.send(Server.adults.withdraw("kim@example.com"))
+    } else {
+      kim.send(joining)
+      kim.send(Server.adults.remove(adult_id(kim, "kim")))
+    }
+
+    expect refusal(() => kim.send(joining)) == "That invitation has been withdrawn."
+  })
+}
+
+test "an invitation takes a real address, room in the household, and having been let in" {
+  play(() => {
+    (ann, _) = ann_and_bo(open_school())
+    refusals = [
+      "kim", "a@example.com", "a@example.com", "b@example.com", "c@example.com", "d@example.com",
+    ].map(email => refusal(() => ann.client.send(Server.adults.invite(email))))
+    expect refusals == [
+      "Enter an email address.",
+      "",
+      "You've already invited them.",
+      "",
+      "",
+      "A household can have up to 4 adults.",
+    ]
+    expect applicant("Cy", 1).send(Server.adults.invite("a@example.com")) fails e
+      and e.kind is :forbidden
+  })
+}
+
+test "an adult who is removed loses the household, and the invitations that they made" {
+  play(() => {
+    (ann, bo) = ann_and_bo(open_school())
+    kim = partner_of(bo, "kim")
+    kim.client.send(Server.adults.invite("spare@example.com"))
+    removing = Server.adults.remove(adult_id(bo.client, "kim"))
+    expect ann.client.send(removing) fails e and e.kind is :not_found
+    bo.client.send(removing)
+    expect kim.client.send(Server.own_swaps.list()) fails e and e.kind is :forbidden
+    expect joined("spare").send(Server.adults.join(bo.id)) fails e and e.kind is :not_found
+  })
+}
+
+test "the last adult can't walk away from an agreed swap, and takes the household with them"
+    with test_tabs {
+  play(() => {
+    admin = open_school()
+    (ann, bo) = ann_and_bo(admin)
+    id = ann.propose(bo)
+    bo.accept(id)
+    tab = bo.client.open_tab("/household")
+    tab.click("Leave")
+    tab.click("Leave it")
+    expect tab.screen().contains("Another household is counting on you.")
+
+    bo.cancel(id)
+    _ = ann.propose(bo)
+    tab.click("Leave")
+    tab.click("Leave it")
+    expect tab.is_visible("Set up your household")
+    expect ann.client.send(Server.own_swaps.list())[0].stage == :ended("No longer possible")
+    expect admin.send(Server.roster.list()).map(it => it.profile.name) == ["Ann"]
+  })
+}
