@@ -11,8 +11,8 @@ with scenarios
 
 // Returns a second adult in that household.
 pub fn partner_of(first: Family, name: Str) -> Family {
-  first.client.send(Server.adults.invite("{name}@example.com"))
   client = joined(name)
+  first.client.send(Server.adults.invite("{name}@example.com"))
   client.send(Server.adults.join(first.id))
   Family { ..first, client }
 }

@@ -10,6 +10,7 @@ import ./coverage
 import ./days
 import ./home
 import ./households
+import ./letters
 import ./matches
 import ./navigation
 import ./own_swaps
@@ -48,6 +49,7 @@ pub fn add(edit router: backend.Router) {
   backend.add_sign_out(edit router, database)
   router.background(() => account_mail.send_codes(database))
   router.background(() => account_mail.send_links(database))
+  router.background(() => letters.deliver_all())
 }
 
 // Says who sent each request.

@@ -7,6 +7,7 @@ import server/private_rows { Private }
 import server/saved_state
 import server/store
 import ./invariants
+import ./notices
 import ./roles { Role }
 import ./rows {
   Answer, Booking, Closure, Contact, Household, Invitation, Mark, Parent, School, Swap, UserName,
@@ -120,6 +121,10 @@ pub State is saved_state.Stored {
   keeps_members = true
   keeps_jobs = true
   staff_role = Role.organizer.rank()  // The lowest rank for an export that takes `Staff`.
+
+  fn add_to_change(before: State, edit after: State, edit tx: saved_state.Tx) {
+    notices.queue(before, after, edit tx)
+  }
 
   // This runs after every change, whoever made it. If a rule is broken, nothing is saved.
   fn rules(before: State, after: State, edit tx: saved_state.Tx) {

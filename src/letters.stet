@@ -1,0 +1,65 @@
+// The queue of emails. Each is saved with the change that it's about, and is sent afterward.
+import error
+import json { Json }
+import smtp
+import server/jobs
+import server/mail
+import server/saved_state { Tx }
+import ./mail_settings { Mailer }
+import ./state { database }
+
+// `screen` is the first part of the address that the email links to.
+pub data Letter { subject: Text, text: Text, screen: Text }
+
+pub type Recipient = account(Text) | address(Text)
+
+data Envelope { to: Recipient, letter: Letter }
+
+pub Letter is Json { is_saved = true }
+pub Recipient is Json { is_saved = true }
+Envelope is Json { is_saved = true }
+
+data Outbox {}
+
+Outbox is jobs.Queue {
+  name = "letters"
+  Value = Envelope
+}
+
+pub fn send(edit tx: Tx, to: Recipient, letter: Letter) {
+  Outbox {}.add(edit tx, copy tx.user_id, Envelope { to, letter })
+}
+
+// Sends them until the server stops. `account_mail.send_links` logs what's wrong with the settings.
+pub fn deliver_all() {
+  mailer = mail_settings.mailer() catch _ { return }
+  site_url = mail_settings.site_url() catch _ { return }
+  Outbox {}.run_calls(database, :one_peer, job => deliver(mailer, site_url, job))
+}
+
+fn deliver(mailer: Mailer, site_url: Href, job: jobs.Job<Envelope>) {
+  Envelope { to, letter } = job.value
+  email = email_of(to) else return
+  address =
+    smtp.Address.parse_international(email) else fail jobs.give_up(error.other("bad address"))
+  link: Href = "{site_url}/{letter.screen}"
+  message = smtp.Mail {
+    sender: smtp.Mailbox { name: "School's Closed Again", address: mailer.sender },
+    to: [smtp.Mailbox { name: "", address }],
+    subject: letter.subject,
+    text: "{letter.text}\n\n{link}\n",
+  }
+
+  jobs.require_sent(mail.try_send_smtp(mailer.relay, job.idempotency_key, message))
+}
+
+// Returns none for an account that's disabled, or whose invitation hasn't been accepted.
+fn email_of(recipient: Recipient) -> Text? {
+  match recipient {
+    :address(address) => address
+    :account(id) => {
+      member = try database.members().get(id)
+      if member.disabled or member.invited { none } else { member.name }
+    }
+  }
+}

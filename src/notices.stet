@@ -1,0 +1,133 @@
+// Works out who should be told of a change, and what to tell them. This runs on every change, so a
+// swap can't be canceled without the other household's being emailed, whichever route does it.
+import server/saved_state { Tx }
+import server/store
+import ../share/dates
+import ../share/words
+import ./letters
+import ./letters { Letter }
+import ./roles { Role }
+import ./rows { Side, Swap }
+import ./state { State }
+
+pub fn queue(before: State, after: State, edit tx: Tx) {
+  for id in changed_keys(before.swaps, after.swaps) {
+    if after.swaps.get(id) is some(swap) { announce_swap(after, edit tx, swap) }
+  }
+
+  for id in changed_keys(before.households, after.households) {
+    standing = after.households.get(id)?.standing
+    if standing != before.households.get(id)?.standing { announce_standing(after, edit tx, id) }
+  }
+
+  for (address, id) in changed_keys(before.invitations, after.invitations) {
+    if after.invitations.has((address, id)) { announce_invitation(after, edit tx, address, id) }
+  }
+
+  added = changed_keys(before.closures, after.closures).filter(day => not before.closures.has(day))
+  if not added.is_empty() {
+    announce_closures(after, edit tx, added.sorted().map(dates.short))
+  }
+}
+
+fn changed_keys<K: store.SavedKey, V: Copy + Owned + Equal + store.Row, By: store.Indexes<K, V>>(
+  before: store.Table<K, V, store.InMemory, By>,
+  after: store.Table<K, V, store.InMemory, By>,
+) -> List<K> {
+  var keys = List<K>()
+  _ = after.all_changes(before, (key, _, _) => {
+    keys.push(key)
+    true
+  })
+
+  keys
+}
+
+// The adult who made the change doesn't need to be told of it.
+fn tell_household(db: State, edit tx: Tx, household_id: Str, letter: Letter) {
+  for adult_id in db.adults_of(household_id) {
+    if adult_id != tx.user_id { letters.send(edit tx, :account(adult_id), letter) }
+  }
+}
+
+fn announce_swap(db: State, edit tx: Tx, swap: Swap) {
+  for (ours, theirs) in [(swap.proposer, swap.partner), (swap.partner, swap.proposer)] {
+    subject = swap_subject(swap, we_proposed: ours == swap.proposer) else continue
+    text = swap_text(db, swap, ours, theirs)
+    tell_household(db, edit tx, ours.household, Letter { subject, text, screen: "swaps" })
+  }
+}
+
+// Returns none if that side needn't be told.
+fn swap_subject(swap: Swap, we_proposed: Bool) -> Text? {
+  news: Str = match (swap.status, we_proposed) {
+    (:proposed, false) => "A swap is waiting for your answer"
+    (:agreed, _) => "Your swap is agreed"
+    (:ended(:declined), true) => "Your proposal was declined"
+    (:ended(:lapsed), true) => "Your proposal is no longer possible"
+    (:ended(:withdrawn), false) => "A proposal was withdrawn"
+    (:ended(:canceled(_, _) | :school_open | :household_removed), _) => "Your swap is canceled"
+    else => return none
+  }
+
+  "{news}: {dates.month_and_day(swap.first_day())} and {dates.month_and_day(swap.last_day())}"
+}
+
+// Contact details stay out of this, since an email can't be taken back.
+fn swap_text(db: State, swap: Swap, ours: Side, theirs: Side) -> Text {
+  verb = match swap.status {
+    :proposed => "would host"
+    :agreed => "will host"
+    :ended(_) => "won't host"
+  }
+
+  paragraphs: List<Text> = [
+    "This is about your swap with {db.household(theirs.household).name}.",
+    "They {verb} your {words.children(ours.children)} on {dates.short(theirs.hosts_on)}.",
+    "You {verb} their {words.children(theirs.children)} on {dates.short(ours.hosts_on)}.",
+    match swap.status {
+      :proposed => quoted(db, swap.proposer.household, swap.message)
+      :ended(:canceled(by, message)) => quoted(db, by, message)
+      :ended(:school_open) => "School is open on one of those days after all."
+      :ended(:household_removed) => "One of the two households is no longer in the swap."
+      else => ""
+    },
+  ]
+
+  paragraphs.filter(it => not it.is_empty()).join("\n\n")
+}
+
+fn quoted(db: State, household_id: Str, message: Str) -> Text {
+  if message.is_blank() { "" } else { "{db.household(household_id).name} wrote: {message}" }
+}
+
+fn announce_standing(db: State, edit tx: Tx, id: Str) {
+  match db.household(id).standing {
+    :waiting => {
+      // Anyone can apply, so nothing that they typed goes in this.
+      text = "A household would like to join the swap. Check that it belongs to your school."
+      letter = Letter { subject: "A household is waiting to be let in", text, screen: "organize" }
+      organizers = tx.members.list().items.filter(it => it.role >= Role.organizer.rank())
+      for organizer in organizers { letters.send(edit tx, :account(organizer.id), letter) }
+    }
+    :admitted => {
+      text = "An organizer has let your household in. Mark your days, and then find a swap."
+      tell_household(db, edit tx, id, Letter { subject: "You're in", text, screen: "days" })
+    }
+    :removed => {}
+  }
+}
+
+fn announce_invitation(db: State, edit tx: Tx, address: Str, id: Str) {
+  text = "{db.household(id).name} swaps childcare on the days when school is closed. To share that household, sign in or create an account with this email address."
+  letter = Letter { subject: "You're invited to a household", text, screen: "" }
+  letters.send(edit tx, :address(address), letter)
+}
+
+fn announce_closures(db: State, edit tx: Tx, days: [Text]) {
+  text = "School is closed on:\n\n{days.join("\n")}\n\nCould you host, or do you need cover?"
+  letter = Letter { subject: "School's closed again", text, screen: "days" }
+  for (id, household) in db.households.all().to_list() {
+    if household.standing is :admitted { tell_household(db, edit tx, id, letter) }
+  }
+}

@@ -1,0 +1,102 @@
+import calls { Seen }
+import server/scenarios { Checkpoint, checkpoint, kill, last_as_reply, start, wait }
+import ../share/dates { on }
+import ./account { signed_in }
+import ./adults { partner_of }
+import ./closures
+import ./households { applicant, entry_of }
+import ./main { play }
+import ./people
+import ./roster
+import ./swaps { ann_and_bo, mar_12, open_school }
+
+with scenarios
+
+// Lets the mail that's on its way arrive first.
+fn quiet_moment() -> Checkpoint {
+  wait(10s)
+  checkpoint()
+}
+
+// Returns the lines of the newest mail to them that aren't blank.
+fn mail_to(name: Str, since: Checkpoint) -> List<Text> {
+  wait(10s)
+  sent = since.outgoing_calls("MAIL {name}@example.com")
+  if sent.is_empty() { return [] }
+  last_as_reply(sent).body.lines().filter(line => not line.is_blank()).map(line => Text(line))
+}
+
+test "a proposal and its acceptance are each mailed to the others, from their side" {
+  play(() => {
+    (ann, bo) = ann_and_bo(open_school())
+    _ = partner_of(bo, "kim")
+    proposing = quiet_moment()
+    id = ann.propose(bo)
+    expect mail_to("ann", proposing).is_empty()
+    expect mail_to(each("bo", "kim"), proposing) == [
+      "This is about your swap with Ann.",
+      "They would host your 1 child on Fri, Mar 5.",
+      "You would host their 2 children on Fri, Mar 12.",
+      "https://app.example/swaps",
+    ]
+
+    accepting = quiet_moment()
+    bo.accept(id)
+    expect mail_to("ann", accepting)[1] == "They will host your 2 children on Fri, Mar 12."
+    expect mail_to("kim", accepting)[1] == "They will host your 1 child on Fri, Mar 5."
+    expect mail_to("bo", accepting).is_empty()
+  })
+}
+
+test "a cancellation is mailed with its reason, even if the server is killed at once" {
+  play(() => {
+    admin = open_school()
+    (ann, bo) = ann_and_bo(admin)
+    id = ann.propose(bo)
+    bo.accept(id)
+    since = quiet_moment()
+    is_school_open = each(true, false)
+    if is_school_open {
+      admin.send(Server.closures.remove(mar_12))
+    } else {
+      ann.client.send(Server.swaps.cancel(id, "Chickenpox"))
+    }
+
+    kill()
+    start([])
+    wait(2m)
+    expect mail_to("bo", since)[1..4] == [
+      "They won't host your 1 child on Fri, Mar 5.",
+      "You won't host their 2 children on Fri, Mar 12.",
+      if is_school_open {
+        "School is open on one of those days after all."
+      } else {
+        "Ann wrote: Chickenpox"
+      },
+    ]
+  })
+}
+
+test "an organizer hears of an applicant, who hears when they're let in" {
+  play(() => {
+    (admin, applying) = (signed_in("admin"), quiet_moment())
+    _ = applicant("Ann", 1)
+    expect mail_to("admin", applying)[0].starts_with("A household would like to join the swap.")
+    admin.send(Server.roster.admit(Seen.of(entry_of(admin, "Ann"))))
+    expect mail_to("ann", applying)[0].starts_with("An organizer has let your household in.")
+  })
+}
+
+test "a break is announced in one mail, but not to a waiting household or a disabled account" {
+  play(() => {
+    admin = open_school()
+    (_, _) = (ann_and_bo(admin), applicant("Cy", 1))
+    bos_account = admin.send(Server.people.list()).first_where(it => it.name == "bo")?.id else ""
+    admin.send(Server.people.set_disabled(bos_account, true))
+    since = quiet_moment()
+    admin.send(Server.closures.add("Break", on("2027-04-02"), on("2027-04-05")))
+    expect mail_to("ann", since)[1..3] == ["Fri, Apr 2", "Mon, Apr 5"]
+    expect since.outgoing_calls("MAIL ann@example.com").size == 1
+    expect mail_to("bo", since).is_empty() and mail_to("cy", since).is_empty()
+  })
+}
