@@ -75,7 +75,7 @@ test "as the days pass, a swap can't be backed out of, and is then done" with te
     wait(24h * 11)
     tab = bo.client.open_tab("/swaps")
     expect tab.has_text(css(".swap"), "only they can cancel it")
-      and tab.count(css(".swap button")) == 0
+      and tab.texts(css(".swap button")) == ["Add to calendar"]
     tab.close()
     wait(24h)
     expect bo.client.open_tab("/swaps").texts(css(".finished .badge")) == ["Done"]
@@ -91,5 +91,20 @@ test "a proposal that nobody answers runs out after its first day" {
     wait(24h)
     expect bo.client.send(Server.navigation.bar()).proposals == 0
     expect bo.client.send(Server.own_swaps.list())[0].stage == :ended("No longer possible")
+  })
+}
+
+test "an agreed swap's two days can be added to a calendar" with test_tabs {
+  play(() => {
+    (ann, bo) = ann_and_bo(open_school())
+    bo.accept(ann.propose(bo))
+    tab = ann.client.open_tab("/swaps")
+    tab.click("Add to calendar: Bo, Mar 12 for Mar 5")
+    file = tab.downloads()[0].text()
+    expect file.starts_with("BEGIN:VCALENDAR\r\n") and file.ends_with("END:VCALENDAR\r\n")
+    expect file.contains("DTSTART;VALUE=DATE:20270312\r\nSUMMARY:No school: children with Bo\r\n")
+    expect file.contains("DTSTART;VALUE=DATE:20270305\r\nSUMMARY:No school: day off to host Bo\r\n")
+    stamps = file.lines().filter_map(line => line.strip_prefix("DTSTAMP:20270301T09"))
+    expect stamps.size == 2 and stamps.all(rest => rest.size == 5 and rest.ends_with("Z"))
   })
 }

@@ -1,7 +1,9 @@
 // A proposal or an agreed swap, with what this household can do about it.
+import browser
 import icons { Icon }
 import widgets/dialog
 import widgets/toasts
+import ../../share/calendar_file { Event }
 import ../../share/dates
 import ../../share/words
 import ../../src/contacts { Details }
@@ -48,8 +50,16 @@ view Buttons(swap: OwnSwap) {
   match swap.stage {
     :ours_to_answer => <AnswerButtons swap={swap}/>
     :theirs_to_answer => <WithdrawButton swap={swap}/>
-    :agreed(none) => <CancelButton swap={swap}/>
-    :agreed(some(refusal)) => <small class="muted">{refusal}</small>
+    :agreed(cancel_refusal) => {
+      <button aria-label="Add to calendar: {label(swap)}" on.click={download_days(swap)}>
+        <Icon name={icons.calendar_plus}/>"Add to calendar"
+      </button>
+      if cancel_refusal is some(reason) {
+        <small class="muted">{reason}</small>
+      } else {
+        <CancelButton swap={swap}/>
+      }
+    }
     :done | :ended(_) => {}
   }
 }
@@ -76,6 +86,25 @@ view Detail(label: Str, text: Str) {
 // Tells this swap's buttons from those of another with the same household.
 fn label(swap: OwnSwap) -> Text {
   "{swap.partner}, {dates.month_and_day(swap.they_host.day)} for {dates.month_and_day(swap.we_host.day)}"
+}
+
+fn download_days(swap: OwnSwap) {
+  events = [
+    Event {
+      id: "{swap.id}-{swap.they_host.day}",
+      day: swap.they_host.day,
+      title: "No school: children with {swap.partner}",
+    },
+    Event {
+      id: "{swap.id}-{swap.we_host.day}",
+      day: swap.we_host.day,
+      title: "No school: day off to host {swap.partner}",
+    },
+  ]
+
+  Files.download(
+    File([calendar_file.write(events, Clock.now())], "swap.ics", type: "text/calendar")
+  )
 }
 
 view AnswerButtons(swap: OwnSwap) {
