@@ -72,12 +72,22 @@ pub fn end(edit db: State, id: Str, swap: Swap, ending: Ending) {
 
 // Cancels each of these swaps that's agreed and isn't over, for an organizer.
 pub fn call_off(edit db: State, ids: [Text], ending: Ending, today: Date) {
+  spec start = db
   for id in ids {
+    invariant has_only_ended_swaps(start, db)
+
     swap = db.swaps.get(id) else continue
     if swap.status is :agreed and swap.last_day() >= today { end(edit db, id, swap, ending) }
   }
 
   close_blocked_proposals(edit db, today)
+}
+
+// This tells the prover that no swap is edited twice in one change.
+spec fn has_only_ended_swaps(start: State, db: State) -> Bool {
+  every id: Text {
+    db.swaps.row(id) == start.swaps.row(id) or db.swaps.row(id)?.status is some(:ended(_))
+  }
 }
 
 // A proposal doesn't hold any places, so another change can make it impossible. It then ends for

@@ -30,7 +30,7 @@ view Month(month: YearMonth, days: List<OwnDay>) {
   </div>
 }
 
-view Day(date: Date, closure: OwnDay?) {
+view Day(date: Date, closure: read OwnDay?) {
   if closure is some(own) {
     kind = kind_of(own)
     label = "{dates.short(date)}: {kind.label}"
