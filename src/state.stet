@@ -6,6 +6,7 @@ import server/members
 import server/private_rows { Private }
 import server/saved_state
 import server/store
+import ./harms
 import ./invariants
 import ./notices
 import ./roles { Role }
@@ -189,6 +190,11 @@ pub State is saved_state.Stored {
       rules.books_all_the_children(before, after, date),
     )
     proved require kept_siblings
+
+    // Only the tests that break a rule on purpose skip the proof, as package.stet makes sure.
+    if not tx.skips_proof {
+      proved require if harms.is_safe(before) { harms.is_safe(after) }
+    }
   }
 
   fn invariants(before: State, after: State, edit checks: saved_state.Checks) {

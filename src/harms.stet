@@ -1,0 +1,69 @@
+// What must never happen to a family, stated about all the swaps at once. This is written apart
+// from the invariants, which only look at the rows that a change touches. A new school `is_safe`,
+// and state.stet proves that every change keeps it so.
+import time { Date }
+import ./rows { Booking, Visit }
+import ./state { State }
+
+pub spec fn is_safe(db: State) -> Bool {
+  has_every_agreed_day_booked(db) and has_no_crowded_host(db) and sends_nobody_who_is_home(db)
+}
+
+spec fn has_every_agreed_day_booked(db: State) -> Bool {
+  every id: Text {
+    if db.swaps.row(id) is some(swap) and swap.status is :agreed {
+      is_booked(db, id, swap.at_partner()) and is_booked(db, id, swap.at_proposer())
+    }
+  }
+}
+
+spec fn is_booked(db: State, swap_id: Text, visit: Visit) -> Bool {
+  db.visits.row((visit.day, visit.guest)) == Booking { swap_id, visit }
+}
+
+spec fn has_no_crowded_host(db: State) -> Bool {
+  every day: Date, host: Text {
+    if db.places_taken.row((day, host)) is some(coming) and coming > 0 {
+      db.marks.row((day, host))?.answer is some(:can_host(places)) and coming <= places
+    }
+  }
+}
+
+spec fn sends_nobody_who_is_home(db: State) -> Bool {
+  every day: Date, guest: Text {
+    if db.visits.has((day, guest)) { db.marks.row((day, guest))?.answer == :needs_cover }
+  }
+}
+
+pub proof fn a_new_school_is_safe() { claim is_safe(State {}) }
+
+// Whether this swap is agreed, and sends that household's children to a host on that day.
+spec fn sends(db: State, swap_id: Text, household: Text, day: Date) -> Bool {
+  db.swaps.row(swap_id) is some(swap)
+    and swap.status is :agreed
+    and ((swap.proposer.household == household and swap.partner.hosts_on == day)
+      or (swap.partner.household == household and swap.proposer.hosts_on == day))
+}
+
+pub proof fn nobody_is_expected_at_two_homes(
+  db: State,
+  one: Text,
+  other: Text,
+  household: Text,
+  day: Date,
+) {
+  claim if is_safe(db) and sends(db, one, household, day) and sends(db, other, household, day) {
+    one == other
+  }
+}
+
+pub proof fn nobody_hosts_while_their_own_children_are_away(
+  db: State,
+  id: Text,
+  household: Text,
+  day: Date,
+) {
+  claim if is_safe(db) and sends(db, id, household, day) {
+    (db.places_taken.row((day, household)) else 0) == 0
+  }
+}
