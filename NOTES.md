@@ -23,7 +23,7 @@
 |-|-|-|
 | A visitor | Nothing | Make an account, and sign in |
 | A parent whose household is waiting, or has been removed | The closure days, and their own household | Edit their household or leave it, and answer for each closure |
-| A parent whose household has been let in | Also the other households' names, introductions, numbers of children and answers, and their own swaps | Also propose, accept, decline and cancel their own swaps, and invite another adult into their household |
+| A parent whose household has been let in | Also the other households' names, adults' names, introductions, numbers of children and answers, and their own swaps | Also propose, accept, decline and cancel their own swaps, and invite another adult into their household |
 | An organizer | Every household, its adults' email addresses, and how well each day is covered | List the closures, let households in and remove them, and invite or disable parents |
 | An admin | The same | Also choose the organizers |
 

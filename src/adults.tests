@@ -35,7 +35,8 @@ test "a second adult is invited, joins, and accepts a swap for the household" wi
     expect kims.is_visible("bo has invited you to share a household: Bo.")
     kims.click("Join Bo")
     kims.click("Accept Ann, Mar 5 for Mar 12")
-    expect ann.client.send(Server.own_swaps.list())[0].stage is :agreed(_)
+    agreed = ann.client.send(Server.own_swaps.list())[0]
+    expect agreed.stage is :agreed(_) and agreed.partner_adults.sorted() == ["bo", "kim"]
     bos.reload()
     expect bos.texts(css(".adult div")).sorted() == ["bo", "kim"]
     bos.click("Remove kim")

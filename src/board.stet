@@ -9,6 +9,7 @@ pub type Spot = unanswered | hosting(room: Int) | unsolved | covered | other_pla
 pub data Neighbor {
   id: Text,
   name: Text,
+  adults: List<Text>,
   introduction: Text,
   children: Children,
   spots: Map<Date, Spot>,
@@ -38,7 +39,14 @@ pub fn Board.new(db: State, today: Date) -> Board {
   households = db.households.all().to_list().filter_map(((id, household)) => {
     if household.standing is not :admitted { return none }
     rows.Household { name, introduction, children, .. } = household
-    Neighbor { id, name, introduction, children, spots: spots_of(db, id, dates) }
+    Neighbor {
+      id,
+      name,
+      adults: db.adults_names(id),
+      introduction,
+      children,
+      spots: spots_of(db, id, dates),
+    }
   })
 
   days = closures.map(((day, closure)) => coverage(day, closure.reason, households))

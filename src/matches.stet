@@ -15,6 +15,7 @@ pub data Proposal { is_ours: Bool, return_day: Date }
 pub data Offer {
   key partner_id: Text,
   name: Text,
+  adults: List<Text>,
   introduction: Text,
   children: Children,
   return_days: List<ReturnDay>,
@@ -22,7 +23,7 @@ pub data Offer {
 }
 
 // A household that has room for us, and the days on which it needs cover.
-pub data NearMiss { key id: Text, name: Text, children: Int, needs: List<Date> }
+pub data NearMiss { key id: Text, name: Text, adults: List<Text>, children: Int, needs: List<Date> }
 
 // `offers` may have only the best of the `partner_count`. `children_unsolved` and `room` are the
 // whole school's.
@@ -80,7 +81,7 @@ fn unsolved_day(
 }
 
 fn offer(host: Host, day: Date, everyone: Board, proposals: [Swap]) -> Offer {
-  Neighbor { id, name, introduction, children, .. } = host.household
+  Neighbor { id, name, adults, introduction, children, .. } = host.household
   open = proposals.first_where(swap => {
     theirs = swap.sides_for(id).0
     theirs.household == id and theirs.hosts_on == day
@@ -89,6 +90,7 @@ fn offer(host: Host, day: Date, everyone: Board, proposals: [Swap]) -> Offer {
   Offer {
     partner_id: id,
     name,
+    adults,
     introduction,
     children,
     return_days: host.return_days.map(it => ReturnDay { day: it, reason: everyone.reason(it) }),
@@ -104,5 +106,5 @@ fn near_miss(them: Neighbor, us: Neighbor) -> NearMiss? {
   needs =
     them.spots.keys().filter(day => them.spot(day) is :unsolved and us.spot(day) is not :covered)
   if needs.is_empty() { return none }
-  NearMiss { id: them.id, name: them.name, children: them.children, needs }
+  NearMiss { id: them.id, name: them.name, adults: them.adults, children: them.children, needs }
 }

@@ -29,7 +29,8 @@ test "the hardest day is first, and each day shows its matches and the school's 
       "Across the school: 2 children to place, 6 places left",
     ]
     expect tab.texts(css(".offer .household b")) == ["Cy", "Bo", "Cy"]
-    expect tab.texts(css(".offer .household small")) == ["2 children", "1 child", "2 children"]
+    expect tab.texts(css(".offer .household small"))
+      == ["cy · 2 children", "bo · 1 child", "cy · 2 children"]
     expect tab.texts(css(".offer .return-day")) == List.filled(3, Text("You'd host on Fri, Mar 5"))
     expect waiting.send(Server.matches.list(none)) fails e and e.kind is :forbidden
   })

@@ -21,6 +21,7 @@ pub type Stage =
 pub data OwnSwap {
   key id: Text,
   partner: Text,
+  partner_adults: List<Text>,
   partner_introduction: Text,
   they_host: Leg,
   we_host: Leg,
@@ -46,6 +47,7 @@ fn describe(db: State, home: Admitted, id: Str, swap: Swap, today: Date) -> OwnS
   OwnSwap {
     id,
     partner: partner.name,
+    partner_adults: db.adults_names(theirs.household),
     partner_introduction: partner.introduction,
     they_host: leg(db, Visit(theirs, ours)),
     we_host: leg(db, Visit(ours, theirs)),

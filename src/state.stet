@@ -67,6 +67,10 @@ pub fn State.adults_of(self, household_id: Str) -> List<Text> {
   @parents.all_with_key(it => it.household, household_id).keys()
 }
 
+pub fn State.adults_names(self, household_id: Str) -> List<Text> {
+  @adults_of(household_id).filter_map(id => @names.get(id).map(name => Text(name)))
+}
+
 // Returns their email addresses.
 pub fn State.invited_to(self, household_id: Str) -> List<Text> {
   @invitations.all().keys().filter(key => key.1 == household_id).map(key => key.0)

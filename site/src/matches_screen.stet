@@ -88,7 +88,7 @@ view Difficulty(partners: Int) {
 
 view OfferRow(offer: Offer, day: Date, on.propose) {
   <li class="offer">
-    <HouseholdBadge name={offer.name} children={offer.children}/>
+    <HouseholdBadge name={offer.name} adults={offer.adults} children={offer.children}/>
     if offer.proposal is some(proposal) {
       <ReturnDay day={proposal.return_day} others={0}/>
       if proposal.is_ours {
@@ -132,7 +132,7 @@ view NearMissRow(miss: NearMiss) {
     locale.list(miss.needs[..min(3, miss.needs.size)].map(dates.month_and_day), :disjunction)
 
   <li class="near-miss">
-    <HouseholdBadge name={miss.name} children={miss.children}/>
+    <HouseholdBadge name={miss.name} adults={miss.adults} children={miss.children}/>
     <p class="return-day">
       <Icon name={icons.lightbulb}/>
       <span>

@@ -13,7 +13,11 @@ import ./household_badge { HouseholdBadge }
 
 pub view SwapCard(swap: OwnSwap) {
   <article class="card swap">
-    <HouseholdBadge name={swap.partner} children={swap.we_host.children}/>
+    <HouseholdBadge
+      name={swap.partner}
+      adults={swap.partner_adults}
+      children={swap.we_host.children}
+    />
     <div class="terms">
       <Legs swap={swap}/>
       if swap.stage is :ours_to_answer and not swap.partner_introduction.is_blank() {
