@@ -18,7 +18,8 @@ test "an organizer lists a day and a break, which skips the weekend" with test_t
     tab.type("Reason", "Training")
     tab.type("First day", "2027-03-05")
     tab.click("Add to the list")
-    expect tab.texts(css("td.closure-day")) == ["Fri, Mar 5", "Fri, Apr 2", "Mon, Apr 5"]
+    expect tab.texts(css("td.closure-day"))
+      == ["Fri, Mar 5, 2027", "Fri, Apr 2, 2027", "Mon, Apr 5, 2027"]
     expect tab.texts(css("td.closure-reason")) == ["Training", "Spring break", "Spring break"]
   })
 }

@@ -17,7 +17,8 @@ test "an organizer sees each day's totals, which leave out a household that's wa
     bo.accept(ann.propose(bo))
 
     tab = admin.open_tab("/organize")
-    expect tab.texts(css("td.closure-day")) == ["Fri, Mar 5", "Fri, Mar 12", "Fri, Mar 19"]
+    expect tab.texts(css("td.closure-day"))
+      == ["Fri, Mar 5, 2027", "Fri, Mar 12, 2027", "Fri, Mar 19, 2027"]
     expect tab.texts(css(".meter-label")) == ["1 of 4", "2 of 2", "0 of 3"]
     expect ["Fri, Mar 5", "Fri, Mar 12"].map(
       day => tab.attribute(css("progress[aria-label$='{day}']"), "max") else ""

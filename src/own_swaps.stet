@@ -8,7 +8,7 @@ import ./rows { Ending, Swap, Visit }
 import ./state { State }
 
 // One of a swap's days. `reason` is blank if school is open after all.
-pub data Leg { day: Date, reason: Text, children: Int }
+pub data Leg { day: Date, reason: Text, children: Int, has_passed: Bool }
 
 pub type Stage =
   | ours_to_answer
@@ -49,19 +49,20 @@ fn describe(db: State, home: Admitted, id: Str, swap: Swap, today: Date) -> OwnS
     partner: partner.name,
     partner_adults: db.adults_names(theirs.household),
     partner_introduction: partner.introduction,
-    they_host: leg(db, Visit(theirs, ours)),
-    we_host: leg(db, Visit(ours, theirs)),
+    they_host: leg(db, Visit(theirs, ours), today),
+    we_host: leg(db, Visit(ours, theirs), today),
     stage: stage(swap, home.id, today),
     message: last_remark(swap, home.id),
     contact: access.partner_contact(db, home, id, today).map(saved => contacts.Details(saved)),
   }
 }
 
-fn leg(db: State, visit: Visit) -> Leg {
+fn leg(db: State, visit: Visit, today: Date) -> Leg {
   Leg {
     day: visit.day,
     reason: db.closures.get(visit.day)?.reason else "",
     children: visit.children,
+    has_passed: visit.day < today,
   }
 }
 

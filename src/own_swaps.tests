@@ -76,7 +76,13 @@ test "as the days pass, a swap can't be backed out of, and is then done" with te
     tab = bo.client.open_tab("/swaps")
     expect tab.has_text(css(".swap"), "only they can cancel it")
       and tab.texts(css(".swap button")) == ["Add to calendar"]
+    expect tab.texts(css(".leg small")) == ["They hosted your 1 child", "You host their 2 children"]
     tab.close()
+
+    anns = ann.client.open_tab("/swaps")
+    anns.click("Cancel Bo, Mar 12 for Mar 5")
+    expect anns.has_text(css("dialog"), "you'd be giving up your cover on Fri, Mar 12.")
+    anns.close()
     wait(24h)
     expect bo.client.open_tab("/swaps").texts(css(".finished .badge")) == ["Done"]
   })

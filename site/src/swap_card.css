@@ -20,3 +20,5 @@
 .contact { display: grid; grid-template-columns: 5.5rem 1fr; gap: .3rem .75rem; margin: 0 }
 .contact dt { color: var(--muted-foreground); font-weight: 400 }
 .contact dd { margin: 0; overflow-wrap: anywhere; white-space: pre-line }
+
+.leg.passed { --tone: var(--muted-foreground) }

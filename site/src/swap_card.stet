@@ -7,7 +7,7 @@ import ../../share/calendar_file { Event }
 import ../../share/dates
 import ../../share/words
 import ../../src/contacts { Details }
-import ../../src/own_swaps { OwnSwap }
+import ../../src/own_swaps { Leg, OwnSwap }
 import ../../src/swaps
 import ./household_badge { HouseholdBadge }
 
@@ -37,16 +37,18 @@ pub view SwapCard(swap: OwnSwap) {
 
 view Legs(swap: OwnSwap) {
   <div class="legs" class.we-start={swap.we_host.day < swap.they_host.day}>
-    <div class="leg covered">
-      <small>"They host your {words.children(swap.they_host.children)}"</small>
-      <b>{dates.short(swap.they_host.day)}</b>
-      <span class="muted">{swap.they_host.reason}</span>
-    </div>
-    <div class="leg hosting">
-      <small>"You host their {words.children(swap.we_host.children)}"</small>
-      <b>{dates.short(swap.we_host.day)}</b>
-      <span class="muted">{swap.we_host.reason}</span>
-    </div>
+    <LegBox leg={swap.they_host} host="They" whose="your" tone="covered"/>
+    <LegBox leg={swap.we_host} host="You" whose="their" tone="hosting"/>
+  </div>
+}
+
+view LegBox(leg: Leg, host: Str, whose: Str, tone: Literal) {
+  live verb = if leg.has_passed { "hosted" } else { "host" }
+
+  <div class="leg {tone}" class.passed={leg.has_passed}>
+    <small>"{host} {@verb} {whose} {words.children(leg.children)}"</small>
+    <b>{dates.short(leg.day)}</b>
+    <span class="muted">{leg.reason}</span>
   </div>
 }
 
@@ -133,6 +135,15 @@ view WithdrawButton(swap: OwnSwap) {
   </button>
 }
 
+fn what_is_lost(swap: OwnSwap) -> Text {
+  (theirs, ours) = (dates.short(swap.they_host.day), dates.short(swap.we_host.day))
+  if swap.we_host.has_passed {
+    "You've already hosted on {ours}, so you'd be giving up your cover on {theirs}."
+  } else {
+    "They won't host you on {theirs}, and you won't host them on {ours}."
+  }
+}
+
 view CancelButton(swap: OwnSwap) {
   var is_asking = false
 
@@ -144,13 +155,11 @@ view CancelButton(swap: OwnSwap) {
       <form
         on.submit={
           await Server.swaps.cancel(swap.id, form)
-          toasts.show("Both days are canceled, and we've emailed them.")
+          toasts.show("Both days are canceled. We'll email them.")
         }
       >
         <h2>"Cancel both days?"</h2>
-        <p>
-          "They won't host you on {dates.short(swap.they_host.day)}, and you won't host them on {dates.short(swap.we_host.day)}."
-        </p>
+        <p>{what_is_lost(swap)}</p>
         <label>"Tell them why (optional)" <textarea name="message"></textarea></label>
         <footer>
           <button type="button" on.click={@is_asking = false}>"Keep the swap"</button>
