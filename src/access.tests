@@ -21,7 +21,6 @@ test "each route keeps users apart" with scenarios {
   access_test.run(play_at_school, set_up_users, [
     :shared("/_calls/account/join"),
     :shared("/_calls/reset/*"),
-    :shared("/_calls/closures/upcoming"),
     :shared("/_calls/school/details"),
     :shared_reply("/_calls/matches/list"),
   ])

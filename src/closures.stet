@@ -1,22 +1,15 @@
 // The days when school is closed, which an organizer lists.
 import calls { Edit }
 import time { Date }
-import server/backend { Now, Staff, User }
+import server/backend { Now, Staff }
 import ../share/dates
 import ./booking
 import ./rows { Closure, Reason }
 import ./state { State }
 
-pub data ClosedDay { key day: Date, reason: Reason }
-
 // These catch a slip in a year or a month, which would give every parent dozens of days to answer.
 const max_days_ahead = 550
 const max_days_at_once = 31
-
-export query upcoming(_user: User, db: State, now: Now) -> List<ClosedDay> {
-  closures = db.closures.all().from(state.today(db.school, now))
-  closures.map(row => ClosedDay { day: row.key(), reason: row.value().reason })
-}
 
 // Adds one day, or each weekday through `last_day`. A day that's already listed is left as it is.
 export mutation add(

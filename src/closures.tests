@@ -4,6 +4,7 @@ import server/scenarios { anonymous, wait }
 import ../share/dates { on }
 import ./account { joined, signed_in }
 import ./main { play }
+import ./coverage
 
 with scenarios
 
@@ -56,7 +57,7 @@ test "a slip in the dates is explained, and adds nothing" {
         and e.message == message
     }
 
-    expect admin.send(Server.closures.upcoming()).map(it => it.reason) == ["Snow"]
+    expect admin.send(Server.coverage.by_day()).map(it => it.reason) == ["Snow"]
   })
 }
 
@@ -65,7 +66,7 @@ test "a closure drops off the list once it has passed, and can't be removed then
     admin = signed_in("admin")
     admin.send(Server.closures.add("Snow", on("2027-03-01"), on("2027-03-02")))
     wait(24h)
-    expect admin.send(Server.closures.upcoming()).map(it => it.day) == [on("2027-03-02")]
+    expect admin.send(Server.coverage.by_day()).map(it => it.day) == [on("2027-03-02")]
     expect admin.send(Server.closures.remove(on("2027-03-01"))) fails e
       and e.message == "That day has already passed."
   })
@@ -80,6 +81,6 @@ test "a parent can't change the closures, and a visitor can't see them" {
     expect ann.send(Server.closures.rename(day, Edit.of("Training", "Party"))) fails e
       and e.kind is :forbidden
     expect ann.send(Server.closures.remove(day)) fails e and e.kind is :forbidden
-    expect anonymous().send(Server.closures.upcoming()) fails e and e.kind is :signed_out
+    expect anonymous().send(Server.coverage.by_day()) fails e and e.kind is :signed_out
   })
 }

@@ -4,6 +4,7 @@ import ../share/dates { on }
 import ./account { joined, sign_in_by_form, signed_in }
 import ./main { play }
 import ./closures
+import ./coverage
 
 with scenarios
 
@@ -32,9 +33,9 @@ test "a day passes at the school's midnight" {
     _ = admin.send(Server.school.update(Edit.of(none, some(school))))
     admin.send(Server.closures.add("Snow", on("2027-03-01"), none))
     wait(22h)  // It's 7 am on March 2 in UTC, and 11 pm on March 1 at the school.
-    expect admin.send(Server.closures.upcoming()).size == 1
+    expect admin.send(Server.coverage.by_day()).size == 1
     wait(1h)
-    expect admin.send(Server.closures.upcoming()).is_empty()
+    expect admin.send(Server.coverage.by_day()).is_empty()
   })
 }
 

@@ -37,7 +37,7 @@ pub fn family(
   client = applicant(name, children)
   entry = entry_of(admin, name)
   admin.send(Server.roster.admit(calls.Seen.of(entry)))
-  closures = client.send(Server.closures.upcoming())
+  closures = client.send(Server.days.mine())
   for i, answer in answers { client.send(Server.days.set_answer(closures[i].day, answer)) }
   Family { client, id: entry.id, children }
 }
