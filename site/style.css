@@ -17,13 +17,16 @@ nav a:has(.count) { position: relative }
 nav .count { min-width: 1.25rem; border-radius: 1rem; background: var(--bus-yellow); color: #2b2200; font-size: .75rem; font-weight: 700; line-height: 1.25rem; text-align: center }
 @media (width < 48rem) { .shell > header .count { position: absolute; inset: .15rem auto auto 58% } }
 
-.cards { display: grid; grid-template-columns: repeat(auto-fill, minmax(min(24rem, 100%), 1fr)); gap: 1rem }
-.short-form { max-width: 32rem }
+.cards { display: grid; grid-template-columns: repeat(auto-fill, minmax(min(24rem, 100%), 1fr)); gap: 1rem; align-items: start }
+form.full-width { max-width: none }
+.list small { white-space: normal; overflow-wrap: anywhere }
 .fields { display: grid; grid-template-columns: repeat(auto-fit, minmax(min(11rem, 100%), 1fr)); gap: 1rem }
 
 .sections { display: flex; flex-wrap: wrap; gap: .25rem; padding: .25rem; border-radius: var(--radius); background: var(--muted) }
 .sections a { display: flex; gap: .35rem; align-items: center; padding: .4rem .75rem; border-radius: calc(var(--radius) - .25rem); color: var(--muted-foreground); font-weight: 500; text-decoration: none }
 .sections a[aria-current] { background: var(--card); color: var(--foreground); box-shadow: 0 1px 2px #0002 }
+
+@media (width < 30rem) { .sections a { padding-inline: .5rem; font-size: .85rem } }
 
 /* Each kind of day has the same color on every screen. */
 .covered { --tone: light-dark(#17663f, #7fdca6) }
@@ -36,7 +39,7 @@ nav .count { min-width: 1.25rem; border-radius: 1rem; background: var(--bus-yell
   --tone-soft: color-mix(in srgb, var(--tone) 11%, var(--card));
 }
 
-.pill { padding: .3rem .75rem; border-radius: 1rem; background: var(--tone-soft); color: var(--tone); font-size: .85rem; font-weight: 600; text-decoration: none; white-space: nowrap }
+.pill { padding: .3rem .75rem; border-radius: 1rem; background: var(--tone-soft); color: var(--tone); font-size: .85rem; font-weight: 600; text-decoration: none }
 .pill:hover { box-shadow: inset 0 0 0 1px var(--tone) }
 .pill.covered, .pill.hosting { background: var(--tone); color: var(--card) }
 

@@ -30,11 +30,13 @@ test "an organizer renames a closure, and removes it" with test_tabs {
     admin = signed_in("admin")
     admin.send(Server.closures.add("Traning", on("2027-03-05"), none))
     tab = admin.open_tab("/organize")
-    tab.click("Rename Fri, Mar 5")
+    tab.click("Change Fri, Mar 5")
+    tab.click("Rename")
     tab.type("New reason", "Training")
     tab.click("Save")
     expect tab.texts(css("td.closure-reason")) == ["Training"]
-    tab.click("Remove Fri, Mar 5")
+    tab.click("Change Fri, Mar 5")
+    tab.click("Remove")
     tab.click("Remove the day")
     expect tab.is_visible("No closures are listed yet.")
   })

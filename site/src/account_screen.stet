@@ -11,7 +11,7 @@ view AccountScreen() at "/account" in Shell {
   <title>"Your account"</title>
   <h1>"Your account"</h1>
   <form
-    class="card short-form"
+    class="card"
     edits={edit @draft}
     key={1}
     on.submit={
@@ -29,7 +29,7 @@ view PasswordForm() {
   var is_changed = false
 
   <form
-    class="card short-form"
+    class="card"
     on.submit={
       @is_changed = false
       await Server.account.change_password(form)

@@ -3,6 +3,7 @@ import editing { Draft }
 import icons { Icon }
 import time { Date }
 import widgets/dialog
+import widgets/menus
 import ../../share/dates
 import ../../src/closures
 import ../../src/rows { Reason }
@@ -10,12 +11,13 @@ import ./layout { Field }
 
 pub view NewClosureForm() {
   <form
-    class="card"
+    class="card full-width"
     on.submit={
       await Server.closures.add(form)
       form.reset()
     }
   >
+    <h2>"Add a closure"</h2>
     <div class="fields">
       <Field label="Reason" name="reason" placeholder="Teacher training" required/>
       <Field label="First day" name="first_day" type="date" required/>
@@ -28,31 +30,29 @@ pub view NewClosureForm() {
   </form>
 }
 
-pub view ClosureButtons(day: Date, reason: Reason) {
-  live label = dates.short(day)
+pub view ClosureMenu(day: Date, reason: Reason) {
   var is_renaming = false
 
-  <button class="ghost icon" aria-label="Rename {@label}" on.click={@is_renaming = true}>
-    <Icon name={icons.pencil}/>
-  </button>
-  <button
-    class="ghost icon"
-    aria-label="Remove {@label}"
-    on.click={
-      question = "Is school open on {@label} after all?"
-      detail = "Each swap that uses it is canceled, along with its other day."
-      if await dialog.confirm(
-        question,
-        detail: detail,
-        accept: "Remove the day",
-        is_destructive: true,
-      ) {
-        await Server.closures.remove(day)
-      }
+  action remove() {
+    skip if running
+
+    question = "Is school open on {dates.short(day)} after all?"
+    detail = "Each swap that uses it is canceled, along with its other day."
+    if await dialog.confirm(
+      question,
+      detail: detail,
+      accept: "Remove the day",
+      is_destructive: true,
+    ) {
+      await Server.closures.remove(day)
     }
-  >
-    <Icon name={icons.trash_2}/>
-  </button>
+  }
+
+  <menus.Menu aria-label="Change {dates.short(day)}" class="ghost icon">
+    view label() { <Icon name={icons.ellipsis}/> }
+    <menus.MenuItem on.click={@is_renaming = true}>"Rename"</menus.MenuItem>
+    <menus.MenuItem on.click={remove()}>"Remove"</menus.MenuItem>
+  </menus.Menu>
   if @is_renaming {
     <RenameDialog day={day} reason={reason} on.close={@is_renaming = false}/>
   }

@@ -6,7 +6,7 @@ import ../../share/dates
 import ../../src/board { Coverage }
 import ../../src/coverage
 import ../../src/rows { Reason }
-import ./closure_forms { ClosureButtons, NewClosureForm }
+import ./closure_forms { ClosureMenu, NewClosureForm }
 import ./organize_layout { Organize }
 
 view ClosuresScreen() at "/organize" in Organize {
@@ -15,6 +15,7 @@ view ClosuresScreen() at "/organize" in Organize {
   <title>"Closure days"</title>
   <NewClosureForm/>
   <h2>"Closures ahead"</h2>
+  <p class="muted">"Red means that there are more children to place than places left."</p>
   <ClosureTable days={@days}/>
 }
 
@@ -33,8 +34,13 @@ view ClosureTable(days: List<Coverage>) {
     data_table.column("covered", "Children covered"),
     data_table.column("unsolved", "Still to place", numeric: true, cell_class: "unsolved-count"),
     data_table.column("room", "Places left", numeric: true, cell_class: "room-count"),
-    data_table.column("unanswered", "Yet to answer", numeric: true, cell_class: "unanswered-count"),
-    data_table.actions_column("Change", width: 96),
+    data_table.column(
+      "unanswered",
+      "Households to answer",
+      numeric: true,
+      cell_class: "unanswered-count",
+    ),
+    data_table.actions_column("Change"),
   ]
   live table = data_table.table(@rows, row => "{row.day}", @columns, default_sort: "day")
 
@@ -44,7 +50,7 @@ view ClosureTable(days: List<Coverage>) {
         "day" => "{dates.short(row.day)}, {row.day.year}"
         "covered" => <CoverageMeter row={row}/>
         "unsolved" => <span class.danger={row.unsolved > row.room}>"{row.unsolved}"</span>
-        "actions" => <ClosureButtons day={row.day} reason={row.reason}/>
+        "actions" => <ClosureMenu day={row.day} reason={row.reason}/>
         else => "{@table.cell_text(row, field)}"
       }
     }

@@ -22,12 +22,7 @@ pub view SetUpHousehold() {
       <a class="button" href="/organize">"List the closures"</a>
     </div>
   }
-  <form
-    class="card short-form"
-    edits={edit @draft}
-    key={1}
-    on.submit={await Server.households.create(form)}
-  >
+  <form class="card" edits={edit @draft} key={1} on.submit={await Server.households.create(form)}>
     <ProfileFields profile={edit @draft}/>
     <footer>
       <button class="primary">

@@ -25,12 +25,13 @@ view PeopleScreen() at "/organize/people" in Organize {
 
 view InviteForm(is_admin: Bool) {
   <form
-    class="card"
+    class="card full-width"
     on.submit={
       await Server.people.invite(form)
       form.reset()
     }
   >
+    <h2>"Invite someone"</h2>
     <div class="fields">
       <Field label="Their name" name="name" required autocomplete="off"/>
       <Field label="Their email" name="email" type="email" required autocomplete="off"/>

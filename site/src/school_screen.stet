@@ -19,7 +19,7 @@ view SchoolScreen() at "/organize/school" in Organize {
 
   <title>"The school"</title>
   <form
-    class="card short-form"
+    class="card"
     edits={edit @draft}
     key={1}
     on.submit={
