@@ -1,5 +1,6 @@
 // Works out who should be told of a change, and what to tell them. This runs on every change, so a
 // swap can't be canceled without the other household's being emailed, whichever route does it.
+import time { Date }
 import server/saved_state { Tx }
 import server/store
 import ../share/dates
@@ -25,9 +26,7 @@ pub fn queue(before: State, after: State, edit tx: Tx) {
   }
 
   added = changed_keys(before.closures, after.closures).filter(day => not before.closures.has(day))
-  if not added.is_empty() {
-    announce_closures(after, edit tx, added.sorted().map(dates.short))
-  }
+  if not added.is_empty() { announce_closures(before, edit tx, added.sorted()) }
 }
 
 fn changed_keys<K: store.SavedKey, V: Copy + Owned + Equal + store.Row, By: store.Indexes<K, V>>(
@@ -124,10 +123,17 @@ fn announce_invitation(db: State, edit tx: Tx, address: Str, id: Str) {
   letters.send(edit tx, :address(address), letter)
 }
 
-fn announce_closures(db: State, edit tx: Tx, days: [Text]) {
-  text = "School is closed on:\n\n{days.join("\n")}\n\nCould you host, or do you need cover?"
+// A household that already had a day to answer isn't told again. Otherwise listing a year's
+// closures would send everyone an email for each.
+fn announce_closures(before: State, edit tx: Tx, added: [Date]) {
+  listed = added.map(dates.short).join("\n")
+  text = "School is closed on:\n\n{listed}\n\nCould you host, or do you need cover? There may be more days on the list."
   letter = Letter { subject: "School's closed again", text, screen: "days" }
-  for (id, household) in db.households.all().to_list() {
-    if household.standing is :admitted { tell_household(db, edit tx, id, letter) }
+  earlier = before.closures.all().from(state.today(before.school, tx.now)).keys()
+  for (id, household) in before.households.all().to_list() {
+    is_up_to_date = earlier.all(day => before.marks.has((day, id)))
+    if household.standing is :admitted and is_up_to_date {
+      tell_household(before, edit tx, id, letter)
+    }
   }
 }

@@ -9,6 +9,7 @@ import ./main { play }
 import ./people
 import ./roster
 import ./swaps { ann_and_bo, mar_12, open_school }
+import ./days
 
 with scenarios
 
@@ -87,14 +88,19 @@ test "an organizer hears of an applicant, who hears when they're let in" {
   })
 }
 
-test "a break is announced in one mail, but not to a waiting household or a disabled account" {
+test "new closures are announced in one mail, but not to a waiting household or a disabled account" {
   play(() => {
     admin = open_school()
-    (_, _) = (ann_and_bo(admin), applicant("Cy", 1))
+    (_, cy) = (ann_and_bo(admin), applicant("Cy", 1))
+    for own in cy.send(Server.days.mine()) {
+      cy.send(Server.days.set_answer(own.day, :needs_cover))
+    }
+
     bos_account = admin.send(Server.people.list()).first_where(it => it.name == "bo")?.id else ""
     admin.send(Server.people.set_disabled(bos_account, true))
     since = quiet_moment()
     admin.send(Server.closures.add("Break", on("2027-04-02"), on("2027-04-05")))
+    admin.send(Server.closures.add("Election", on("2027-05-04"), none))
     expect mail_to("ann", since)[1..3] == ["Fri, Apr 2", "Mon, Apr 5"]
     expect since.outgoing_calls("MAIL ann@example.com").size == 1
     expect mail_to("bo", since).is_empty() and mail_to("cy", since).is_empty()
