@@ -18,6 +18,7 @@ nav .count { min-width: 1.25rem; border-radius: 1rem; background: var(--bus-yell
 @media (width < 48rem) { .shell > header .count { position: absolute; inset: .15rem auto auto 58% } }
 
 .cards { display: grid; grid-template-columns: repeat(auto-fill, minmax(min(24rem, 100%), 1fr)); gap: 1rem; align-items: start }
+td dialog { text-align: start; white-space: normal }
 form.full-width { max-width: none }
 .list small { white-space: normal; overflow-wrap: anywhere }
 .fields { display: grid; grid-template-columns: repeat(auto-fit, minmax(min(11rem, 100%), 1fr)); gap: 1rem }

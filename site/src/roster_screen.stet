@@ -38,7 +38,7 @@ view Applicant(entry: Entry) {
   </li>
 }
 
-data Row { id: Text, name: Text, adults: Text, children: Int, standing: Text }
+data Row { id: Text, name: Text, adults: Text, emails: Text, children: Int, standing: Text }
 
 Row is fields.Fields
 
@@ -46,7 +46,8 @@ view RosterTable(entries: List<Entry>) {
   live rows = entries.map(entry => Row {
     id: entry.id,
     name: entry.profile.name,
-    adults: adults(entry),
+    adults: entry.adults.map(adult => adult.name).join(", "),
+    emails: entry.adults.map(adult => adult.email).join(", "),
     children: entry.profile.children,
     standing: if entry.standing is :admitted { "In the swap" } else { "Removed" },
   })
@@ -54,6 +55,7 @@ view RosterTable(entries: List<Entry>) {
   live columns = [
     data_table.column("name", "Household"),
     data_table.column("adults", "Adults"),
+    data_table.column("emails", "Email"),
     data_table.column("children", "Children", numeric: true),
     data_table.column("standing", "Status"),
     data_table.actions_column("Change", width: 120),
