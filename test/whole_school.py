@@ -1,0 +1,109 @@
+#!/usr/bin/env python3
+"""Runs a large school through the built server: every household answers every closure and takes its
+best matches. It then checks the totals, and prints how long the slowest calls took."""
+import datetime, http.client, json, os, random, re, subprocess, tempfile, time
+
+HOUSEHOLDS, WEEKS, SWAPS_EACH = 200, 8, 3
+PORT = int(os.environ["PORT"])
+slowest = {}
+
+
+class Person:
+    """Each has a loopback address of their own, since the server limits how many join from one."""
+
+    def __init__(self, number):
+        self.headers = {"content-type": "application/json"}
+        self.source = (f"127.0.{number}.1", 0)
+
+    def call(self, route, **arguments):
+        connection = http.client.HTTPConnection("127.0.0.1", PORT, 60, self.source)
+        started = time.monotonic()
+        connection.request("POST", f"/_calls/{route}", json.dumps(arguments), self.headers)
+        reply = connection.getresponse()
+        body = reply.read()
+        slowest[route] = max(slowest.get(route, 0), time.monotonic() - started)
+        assert reply.status == 200, (route, reply.status, body)
+        if cookies := reply.headers.get_all("set-cookie"):
+            self.headers["cookie"] = "; ".join(cookie.split(";")[0] for cookie in cookies)
+        return json.loads(body)
+
+
+def wait_for(log, pattern):
+    for _ in range(3000):
+        log.seek(0)
+        if found := re.search(pattern, log.read()):
+            return found
+        time.sleep(0.01)
+    raise TimeoutError(pattern)
+
+
+def join(number, log):
+    parent, email = Person(number), f"parent{number}@example.com"
+    account = {"name": f"Parent {number}", "email": email, "password": "a-password"}
+    parent.call("account/join", **account)
+    code = wait_for(log, rf'to "{email}".*\n(?:.*\n)*?.* mail: +([\w-]+)\n')[1]
+    parent.call("account/join", code=code, **account)
+    profile = {"name": f"Household {number}", "children": random.randint(1, 3)}
+    parent.call("households/create", profile=profile)
+    return parent
+
+
+def take_best_match(parent, parents_by_id):
+    found = parent.call("matches/list")
+    day = next((day for day in found["days"] if day["offers"]), None)
+    if day is None:
+        return 0
+    offer = day["offers"][0]
+    terms = {
+        "partner_id": offer["partner_id"],
+        "they_host": day["day"],
+        "we_host": offer["return_days"][0]["day"],
+        "our_children": found["our_children"],
+        "their_children": offer["children"],
+    }
+    parents_by_id[offer["partner_id"]].call("swaps/accept", id=parent.call("swaps/propose", terms=terms))
+    return found["our_children"] + offer["children"]
+
+
+def run(log):
+    organizer = Person(0)
+    organizer.call("account/sign_in", email="admin@example.com", password="a-password")
+    for week in range(WEEKS):
+        first = datetime.date.today() + datetime.timedelta(weeks=4 * (week + 1))
+        last = first + datetime.timedelta(days=6)
+        organizer.call("closures/add", reason="Break", first_day=str(first), last_day=str(last))
+
+    parents = {f"Household {number}": join(number, log) for number in range(1, HOUSEHOLDS + 1)}
+    parents_by_id = {}
+    for entry in organizer.call("roster/list"):
+        organizer.call("roster/admit", seen=entry)
+        parent = parents_by_id[entry["id"]] = parents[entry["profile"]["name"]]
+        for own in parent.call("days/mine"):
+            answer = {"can_host": random.randint(1, 4)} if random.random() < 0.25 else "needs_cover"
+            parent.call("days/set_answer", day=own["day"], answer=answer)
+
+    placed = sum(take_best_match(it, parents_by_id) for it in list(parents.values()) * SWAPS_EACH)
+    days = organizer.call("coverage/by_day")
+    assert len(days) == 5 * WEEKS and all(day["room"] >= 0 for day in days)
+    assert sum(day["covered"] for day in days) == placed > HOUSEHOLDS * SWAPS_EACH
+    parent.call("home/show")
+    organizer.call("closures/remove", day=days[0]["day"])
+    print({route: f"{seconds * 1000:.0f} ms" for route, seconds in slowest.items()})
+
+
+random.seed(1)
+with tempfile.TemporaryDirectory() as folder, open(f"{folder}/log", "a") as output:
+    settings = {
+        "DATA": f"{folder}/data",
+        "SMTP": "log",
+        "ADMIN_EMAIL": "admin@example.com",
+        "ADMIN_PASSWORD": "a-password",
+    }
+    server = subprocess.Popen(os.environ["PROGRAM"], env=os.environ | settings, stdout=output, stderr=output)
+    try:
+        with open(output.name) as log:
+            wait_for(log, "listening on")
+            run(log)
+    finally:
+        server.terminate()
+        server.wait()
