@@ -83,15 +83,15 @@ export mutation remove(user: User, edit db: State, edit tx: Tx, adult_id: Text) 
   // Otherwise someone could invite a second address of theirs, and use it to get back in.
   for address in db.invited_to(home.id) { db.invitations.remove((address, home.id)) }
   db.parents.remove(adult_id)
-  if db.adults_of(home.id).is_empty() { close(edit db, home, state.today(db.school, tx.now)) }
+  if db.adults_of(home.id).is_empty() { close(edit db, home.id, state.today(db.school, tx.now)) }
 }
 
-fn close(edit db: State, home: access.Home, today: Date) {
-  if db.swaps_of(home.id).any(((_, swap)) => swap.status is :agreed and swap.last_day() >= today) {
+fn close(edit db: State, id: Str, today: Date) {
+  if db.swaps_of(id).any(((_, swap)) => swap.status is :agreed and swap.last_day() >= today) {
     fail calls.invalid("Another household is counting on you. Finish or cancel your swaps first.")
   }
 
-  db.households.put(home.id, Household { ..home.household, introduction: "", standing: :removed })
-  db.contacts.remove(home.id)
+  db.households.put(id, Household { ..db.household(id), introduction: "", standing: :removed })
+  db.contacts.remove(id)
   booking.close_blocked_proposals(edit db, today)
 }

@@ -1,11 +1,13 @@
 import test_tabs { css }
+import server/private_rows { Private }
 import server/scenarios { TestClient }
 import ./account { joined }
 import ./households { applicant }
 import ./main { play }
 import ./own_swaps
 import ./roster
-import ./swaps { ann_and_bo, Family, open_school, refusal }
+import ./rows { Contact }
+import ./swaps { ann_and_bo, Family, mar_5, open_school, refusal }
 
 with scenarios
 
@@ -116,4 +118,18 @@ test "the last adult can't walk away from an agreed swap, and takes the househol
     expect ann.client.send(Server.own_swaps.list())[0].stage == :ended("No longer possible")
     expect admin.send(Server.roster.list()).map(it => it.profile.name) == ["Ann"]
   })
+}
+
+test "a household that closes leaves no contact details behind" {
+  var db = State {}
+  db.households.put("ann", Household {
+    name: "Ann",
+    children: 1,
+    introduction: "Hi",
+    standing: :admitted,
+  })
+
+  db.contacts.put("ann", Private("ann", Contact { phone: "555", address: "", care_notes: "" }))
+  close(edit db, "ann", mar_5)
+  expect not db.contacts.has("ann") and db.household("ann").introduction == ""
 }

@@ -24,6 +24,8 @@ test "an organizer sees each day's totals, which leave out a household that's wa
       day => tab.attribute(css("progress[aria-label$='{day}']"), "max") else ""
     ) == ["4", "2"]
     expect tab.texts(css("td.unsolved-count")) == ["3", "0", "3"]
+    expect tab.texts(css("td .danger")) == ["3", "3"]
+    expect tab.attribute(css("progress[aria-label$='Mar 5']"), "value") == "1"
     expect tab.texts(css("td.room-count")) == ["1", "1", "0"]
     expect tab.texts(css("td.unanswered-count")) == ["0", "0", "1"]
     expect tab.texts(css("nav[aria-label=Main] .count")) == ["1"]

@@ -4,7 +4,7 @@ import ../share/dates { on }
 import ./account { signed_in }
 import ./closures
 import ./main { play }
-import ./swaps { ann_and_bo, family, mar_19, open_school }
+import ./swaps { ann_and_bo, family, mar_12, mar_19, open_school }
 
 with scenarios
 
@@ -43,6 +43,7 @@ test "the figures, the list and the calendar agree on each kind of day" with tes
       "Hosting", "Covered", "Covered", "Unsolved", "Unsolved", "Could host", "Unsolved",
       "Not answered",
     ]
+    expect tab.texts(css(".day-rows time > *"))[..6] == ["Mar", "5", "Fri", "Mar", "12", "Fri"]
     expect tab.texts(css(".month h3")) == ["March 2027", "April 2027"]
     expect calendar_days(tab, "unsolved") == ["5", "6", "8"]
       and calendar_days(tab, "hosting") == ["5"]
@@ -75,5 +76,23 @@ test "a household with nothing to solve is told so" with test_tabs {
     cy = family(open_school(), "Cy", 1, [:other_plans, :can_host(1), :other_plans])
     expect cy.client.open_tab("/").texts(css("h1")) == ["Every closure is solved"]
     expect ann.client.open_tab("/").texts(css("h1")) == ["School's closed again"]
+  })
+}
+
+test "a household is asked for its answers, then for its phone number, and then for nothing"
+    with test_tabs {
+  play(() => {
+    ann = family(open_school(), "Ann", 1, [:needs_cover])
+    tab = ann.client.open_tab("/matches")
+    expect tab.has_text(css(".callout"), "You have 2 days to answer.")
+    tab.visit("/")
+    expect tab.has_text(css(".callout"), "You have 2 days to answer.")
+    for day in [mar_12, mar_19] { ann.answer(day, :other_plans) }
+    tab.reload()
+    tab.click("Add your details")
+    tab.type("Phone", "555-0101")
+    tab.click("Save details")
+    tab.visit("/")
+    expect tab.count(css(".callout")) == 0
   })
 }

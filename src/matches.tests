@@ -62,6 +62,7 @@ test "a parent picks the return day, and the proposal is made once on a bad netw
     expect tab.is_visible("You'd host on Fri, Mar 19, or 1 other day")
     tab.click("Propose to Bo for Fri, Mar 12")
     expect tab.texts(css(".leg small")) == ["They host your 2 children", "You host their 1 child"]
+    expect tab.is_checked("Fri, Mar 19 · Holiday")
     tab.click("Fri, Mar 5 · Training")
     tab.set_network(each(:ok, :lost_reply(1), :repeat(5s)))
     tab.click("Send proposal")
@@ -96,5 +97,15 @@ test "a day shows three matches until the parent asks for them all" with test_ta
     expect tab.count(css(".offer")) == 3
     tab.click("Show all 4 households")
     expect tab.count(css(".offer")) == 4
+  })
+}
+
+test "a household isn't told to host on a day when its own children are at a host's" {
+  play(() => {
+    admin = open_school()
+    (ann, bo) = ann_and_bo(admin)
+    _ = family(admin, "Cy", 3, [:needs_cover, :needs_cover, :can_host(2)])
+    bo.accept(ann.propose(bo))
+    expect ann.client.send(Server.matches.list(none)).days[0].near_misses[0].needs == [mar_5]
   })
 }

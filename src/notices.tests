@@ -88,6 +88,14 @@ test "an organizer hears of an applicant, who hears when they're let in" {
   })
 }
 
+test "an adult who is invited to a household is told how to join it" {
+  play(() => {
+    ((ann, _), since) = (ann_and_bo(open_school()), quiet_moment())
+    ann.client.send(Server.adults.invite("kim@example.com"))
+    expect mail_to("kim", since)[0].ends_with("childcare swap: Ann.")
+  })
+}
+
 test "new closures are announced in one mail, but not to a waiting household or a disabled account" {
   play(() => {
     admin = open_school()

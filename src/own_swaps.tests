@@ -20,6 +20,7 @@ test "both households see the same two days, from a proposal until it's canceled
       "They host your 1 child", "Fri, Mar 5", "Training",
       "You host their 2 children", "Fri, Mar 12", "Conferences",
     ]
+    expect bos.texts(css(".household small")) == ["ann · 2 children"]
     expect bos.texts(css("nav .count")) == ["1"] and anns.count(css("nav .count")) == 0
 
     bos.click("Accept Ann, Mar 5 for Mar 12")

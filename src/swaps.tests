@@ -196,6 +196,23 @@ test "a proposal is made once if it's sent again after a restart, and a swap out
   })
 }
 
+test "a household can have 30 proposals waiting, and no more" {
+  play(() => {
+    admin = signed_in("admin")
+    admin.send(Server.closures.add("Break", on("2027-03-08"), on("2027-03-23")))
+    (hosting, needing) = (List.filled(6, Answer.can_host(1)), List.filled(6, Answer.needs_cover))
+    (ann, bo) =
+      (family(admin, "Ann", 1, hosting + needing), family(admin, "Bo", 1, needing + hosting))
+    days = ann.client.send(Server.days.mine()).map(it => it.day)
+    for i in 0..30 {
+      _ = ann.propose(bo, we_host: days[i / 6], they_host: days[6 + i % 6])
+    }
+
+    expect refusal(() => _ = ann.propose(bo, we_host: days[5], they_host: days[6]))
+      == "You have 30 proposals waiting. Withdraw one first."
+  })
+}
+
 // ## Canceling
 
 pub fn Family.cancel(self, id: Str) { @client.send(Server.swaps.cancel(id, "")) }
