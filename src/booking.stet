@@ -45,6 +45,7 @@ fn problem_with(db: State, visit: Visit, today: Date) -> Problem? {
   Visit { day, host, guest, children } = visit
   if day < today { return :day_passed }
   if not db.closures.has(day) { return :school_open }
+  if db.households.get(host)?.standing != :admitted { return :household_out }
   household = db.households.get(guest) else return :household_out
   if household.standing is not :admitted { return :household_out }
   if household.children != children { return :children_changed }

@@ -2,7 +2,7 @@
 // from the invariants, which only look at the rows that a change touches. A new school `is_safe`,
 // and state.stet proves that every change keeps it so.
 import time { Date }
-import ./rows { Booking, Visit }
+import ./rows { Side }
 import ./state { State }
 
 pub spec fn is_safe(db: State) -> Bool {
@@ -12,13 +12,19 @@ pub spec fn is_safe(db: State) -> Bool {
 spec fn has_every_agreed_day_booked(db: State) -> Bool {
   every id: Text {
     if db.swaps.row(id) is some(swap) and swap.status is :agreed {
-      is_booked(db, id, swap.at_partner()) and is_booked(db, id, swap.at_proposer())
+      is_booked(db, id, swap.proposer, swap.partner)
+        and is_booked(db, id, swap.partner, swap.proposer)
     }
   }
 }
 
-spec fn is_booked(db: State, swap_id: Text, visit: Visit) -> Bool {
-  db.visits.row((visit.day, visit.guest)) == Booking { swap_id, visit }
+spec fn is_booked(db: State, swap_id: Text, host: Side, guest: Side) -> Bool {
+  db.visits.row((host.hosts_on, guest.household)) is some(booking)
+    and booking.swap_id == swap_id
+    and booking.visit.day == host.hosts_on
+    and booking.visit.host == host.household
+    and booking.visit.guest == guest.household
+    and booking.visit.children == guest.children
 }
 
 spec fn has_no_crowded_host(db: State) -> Bool {

@@ -96,6 +96,10 @@ pub fn Swap.at_partner(self) -> Visit { Visit(@partner, @proposer) }
 
 // Returns this household's side, and then the other's.
 pub fn Swap.sides_for(self, household_id: Str) -> (Side, Side) {
+  // The rules and the code both call this, so only these claims would notice a mistake in it.
+  claim if household_id == @proposer.household { result == (@proposer, @partner) }
+  claim if household_id == @partner.household { result == (@partner, @proposer) }
+
   if @proposer.household == household_id { (@proposer, @partner) } else { (@partner, @proposer) }
 }
 

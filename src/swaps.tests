@@ -262,7 +262,13 @@ test "removing a closure or a household cancels both days of its swaps" {
       admin.send(Server.closures.add("Conferences", mar_12, none))
     } else {
       admin.send(Server.roster.remove(calls.Seen.of(entry_of(admin, "Bo"))))
-      expect refusal(() => _ = ann.propose(bo)) == "That household isn't in the swap."
+
+      // The refusal is the same for a day that Bo isn't offering, so it gives none of their answers
+      // away.
+      for day in [mar_12, mar_19] {
+        expect refusal(() => _ = ann.propose(bo, they_host: day))
+          == "That household isn't in the swap."
+      }
     }
 
     expect is_all_free(ann, bo)
