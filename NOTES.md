@@ -2,6 +2,7 @@
 
 ## Open questions about the spec
 - **Can a swap be canceled once it has begun?** The brief cancels both days together, but a day that has happened can't be taken back. From the first day on, only the household that hosts that day may cancel, since it's the one that would lose out. The whole swap is then canceled.
+- **What if a host falls ill after their own day of cover?** They can't cancel then, so the page tells them to call the other household, who can. An organizer can't cancel a single swap.
 - **Does a household need cover on a day that it could host?** We take it that it doesn't, since someone can be at home. Only a day that it can't host counts as unsolved, and it can also say that it has other plans for one.
 - **What makes a day hard to cover?** For each household, the hardest day is the one that the fewest other households could swap for. A tie goes to the day on which the school is shortest of places, and then to the earlier one.
 - **Who may take part?** One server is one school. Anyone can make an account, but these are people's children, so an organizer lets each household in.
@@ -22,9 +23,9 @@
 | Who | May see | May do |
 |-|-|-|
 | A visitor | Nothing | Make an account, and sign in |
-| A parent whose household is waiting, or has been removed | The closure days, and their own household | Edit their household or leave it, and answer for each closure |
-| A parent whose household has been let in | Also the other households' names, adults' names, introductions, numbers of children and answers, and their own swaps | Also propose, accept, decline and cancel their own swaps, and invite another adult into their household |
-| An organizer | Every household, its adults' email addresses, and how well each day is covered | List the closures, let households in and remove them, and invite or disable parents |
+| A parent whose household is waiting, or has been removed | The school's name, their own household, and the closure days | Edit their household or leave it, and answer for each closure |
+| A parent whose household has been let in | Also the other households' names, adults' names, introductions, numbers of children and the days that they could swap, as well as their own swaps | Also propose, accept, decline and cancel their own swaps, and invite another adult into their household |
+| An organizer | Every household's name, introduction and number of children, everyone's email address, and how well each day is covered | List the closures, let households in and remove them, and invite or disable parents |
 | An admin | The same | Also choose the organizers |
 
 9. Only an organizer changes the closures, or lets a household in.
@@ -32,3 +33,15 @@
 11. A household's phone number, address and care notes are only shown to its own adults, and to a household that it has an agreed swap with, until that swap's last day. Organizers don't see them.
 
 ## Other rules that a user would notice
+- A day passes at midnight in the school's time zone, which is UTC until an organizer sets it. Today can still be listed, answered for and swapped.
+- A closure can be up to 550 days ahead. A break of up to 31 days is added at once, without its weekends.
+- A household has 1 to 10 children and up to 4 adults, and offers 1 to 12 places. An organizer's own household needs no letting in.
+- A proposal holds no places, so a household can ask several others for the same day, with up to 30 proposals waiting. One that stops being possible is closed for good.
+- A day's matches start with any that has a proposal open, and then with the household whose return day is shortest of places.
+- While a swap is agreed, a household can't take back its answer for either day, or offer fewer places than it has children coming. It can't change its number of children while it has a host ahead.
+- Removing a closure or a household cancels each of its swaps that isn't over, even one whose first day has passed. If a closure is listed again its answers come back, but its swaps don't.
+- An adult joins a household by an invitation to their email address. Any adult can remove another, and when one goes, the household's open invitations go too.
+- The last adult can't leave while a swap is agreed and isn't over. When they do leave, the household's contact details and introduction are deleted.
+- Disabling an account stops its emails, and leaves its household's swaps as they are.
+- Nobody is emailed about their own action. New closures are only emailed to households that had answered all the earlier ones. An email never has contact details, unless someone types them in a message.
+- "Add to calendar" saves a copy, which doesn't change if the swap is canceled.
