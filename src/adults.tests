@@ -52,7 +52,9 @@ test "only the address that was invited can join, once, and not after it's withd
     (ann, bo) = ann_and_bo(open_school())
     (kim, joining) = (joined("kim"), Server.adults.join(bo.id))
     for name in ["kim", "ann"] { bo.client.send(Server.adults.invite("{name}@example.com")) }
-    expect joined("mal").send(joining) fails e and e.kind is :not_found
+    mal = joined("mal")
+    expect mal.send(Server.adults.invitations()).is_empty()
+    expect mal.send(joining) fails e and e.kind is :not_found
     expect refusal(() => ann.client.send(joining))
       == "You already have a household. Leave it first."
     if each(true, false) {

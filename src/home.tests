@@ -96,3 +96,16 @@ test "a household is asked for its answers, then for its phone number, and then 
     expect tab.count(css(".callout")) == 0
   })
 }
+
+test "each link in the bar leads to its screen, and is marked as the current one" with test_tabs {
+  play(() => {
+    tab = ann_and_bo(open_school()).0.client.open_tab("/account")
+    links = [
+      ("Your days", "/days"), ("Find a swap", "/matches"), ("Swaps", "/swaps"), ("Home", "/"),
+    ]
+    for (label, address) in links {
+      tab.click(label)
+      expect tab.address() == address and tab.texts(css("nav [aria-current]")) == [label]
+    }
+  })
+}

@@ -119,7 +119,7 @@ fn announce_standing(db: State, edit tx: Tx, id: Str) {
 
 fn announce_invitation(db: State, edit tx: Tx, address: Str, id: Str) {
   text = "You're invited to share a household in your school's childcare swap: {db.household(id).name}.\n\nTo join it, sign in or create an account with this email address."
-  letter = Letter { subject: "You're invited to a household", text, screen: "" }
+  letter = Letter { subject: "You're invited to a household", text, screen: "household" }
   letters.send(edit tx, :address(address), letter)
 }
 

@@ -93,6 +93,7 @@ test "an adult who is invited to a household is told how to join it" {
     ((ann, _), since) = (ann_and_bo(open_school()), quiet_moment())
     ann.client.send(Server.adults.invite("kim@example.com"))
     expect mail_to("kim", since)[0].ends_with("childcare swap: Ann.")
+    expect mail_to("kim", since).last() == "https://app.example/household"
   })
 }
 

@@ -44,28 +44,28 @@ pub view Shell(children: view()) in Layout {
 
 view MainLinks(bar: Bar) {
   <nav aria-label="Main">
-    <MainLink section="" label="Home"><Icon name={icons.layout_dashboard}/></MainLink>
+    <MainLink to="/" label="Home"><Icon name={icons.layout_dashboard}/></MainLink>
     if bar.standing is not none {
-      <MainLink section="days" label="Your days"><Icon name={icons.calendar_check}/></MainLink>
+      <MainLink to="/days" label="Your days"><Icon name={icons.calendar_check}/></MainLink>
     }
     if bar.standing == :admitted {
-      <MainLink section="matches" label="Find a swap"><Icon name={icons.search}/></MainLink>
-      <MainLink section="swaps" label="Swaps" waiting={bar.proposals}>
+      <MainLink to="/matches" label="Find a swap"><Icon name={icons.search}/></MainLink>
+      <MainLink to="/swaps" label="Swaps" waiting={bar.proposals}>
         <Icon name={icons.arrow_left_right}/>
       </MainLink>
     }
     if bar.applicants is some(applicants) {
-      <MainLink section="organize" label="Organize" waiting={applicants}>
+      <MainLink to="/organize" label="Organize" waiting={applicants}>
         <Icon name={icons.school}/>
       </MainLink>
     }
   </nav>
 }
 
-view MainLink(section: Str, label: Str, waiting: Int = 0, children: view()) {
-  live is_current = (router.segments().first() else "") == section
+view MainLink(to: Href, label: Str, waiting: Int = 0, children: view()) {
+  live is_current = "/{router.segments().first() else ""}" == to.text()
 
-  <a href="/{section}" aria-current={if @is_current { "page" }}>
+  <a href={to} aria-current={if @is_current { "page" }}>
     children()
     {label}
     <WaitingCount count={waiting}/>
