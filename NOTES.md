@@ -3,6 +3,7 @@
 ## Open questions about the spec
 - **Can a swap be canceled once it has begun?** The brief cancels both days together, but a day that has happened can't be taken back. From the first day on, only the household that hosts that day may cancel, since it's the one that would lose out. The whole swap is then canceled.
 - **What if a host falls ill after their own day of cover?** They can't cancel then, so the page tells them to call the other household, who can. An organizer can't cancel a single swap.
+- **What if the organizer is the one who owes a day?** Removing their own household, their partner's or either closure would let them off, so they're refused, even if school really is open. The other household can cancel, or another organizer can do it.
 - **Does a household need cover on a day that it could host?** We take it that it doesn't, since someone can be at home. Only a day that it can't host counts as unsolved, and it can also say that it has other plans for one.
 - **What makes a day hard to cover?** For each household, the hardest day is the one that the fewest other households could swap for. A tie goes to the day on which the school is shortest of places, and then to the earlier one.
 - **Who may take part?** One server is one school. Anyone can make an account, but these are people's children, so an organizer lets each household in.
@@ -17,7 +18,7 @@
 5. Children are only sent to a host on a day when school is closed and their household needs cover.
 6. A swap is only agreed when one household has proposed it and the other has accepted. Its days never change, and once it has ended it stays ended.
 7. Nobody agrees to a day that has passed.
-8. Nobody takes their day of cover and then backs out of hosting.
+8. Nobody takes their day of cover and then backs out of hosting, even as an organizer.
 
 ### Who may see and do what
 | Who | May see | May do |
@@ -39,7 +40,7 @@
 - A proposal holds no places, so a household can ask several others for the same day, with up to 30 proposals waiting. One that stops being possible is closed for good.
 - A day's matches start with any that has a proposal open, and then with the household whose return day is shortest of places.
 - While a swap is agreed, a household can't take back its answer for either day, or offer fewer places than it has children coming. It can't change its number of children while it has a host ahead.
-- Removing a closure or a household cancels each of its swaps that isn't over, even one whose first day has passed. If a closure is listed again its answers come back, but its swaps don't.
+- Removing a closure or a household cancels each of its swaps that isn't over, even one whose first day has passed. It's refused if the organizer's own household owes a day in one of them. If a closure is listed again its answers come back, but its swaps don't.
 - An adult joins a household by an invitation to their email address. Any adult can remove another, and when one goes, the household's open invitations go too.
 - The last adult can't leave while a swap is agreed and isn't over. When they do leave, the household's contact details and introduction are deleted.
 - Disabling an account stops its emails, and leaves its household's swaps as they are.

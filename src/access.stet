@@ -4,6 +4,7 @@ import calls
 import time { Date }
 import server/backend { User }
 import server/private_rows
+import ../share/dates
 import ./roles { Role }
 import ./rows { Contact, Household, Swap }
 import ./state { State }
@@ -97,10 +98,30 @@ pub fn cancel_refusal(agreed: Swap, household_id: Str, today: Date) -> Str? {
   claim if today < agreed.proposer.hosts_on and today < agreed.partner.hosts_on { result is none }
 
   if today > agreed.last_day() { return "Both days have passed." }
-  (ours, theirs) = agreed.sides_for(household_id)
-  if theirs.hosts_on <= today and theirs.hosts_on < ours.hosts_on {
+  if owes_a_day(agreed, household_id, today) {
     return "This swap has begun, so only they can cancel it. If you can't host, please call them."
   }
 
   none
+}
+
+// An organizer ends swaps by removing a closure or a household. One who is also a parent mustn't
+// get out of hosting that way.
+pub fn check_may_call_off(db: State, organizer_id: Str, agreed: Swap, today: Date) {
+  // An organizer is never stopped by other people's swaps, or by one that hasn't begun.
+  spec own = db.parents.row(organizer_id)?.household
+  claim if own != agreed.proposer.household and own != agreed.partner.household { succeeds }
+  claim if today < agreed.proposer.hosts_on and today < agreed.partner.hosts_on { succeeds }
+
+  if db.household_of(organizer_id) is some(id) and owes_a_day(agreed, id, today) {
+    fail calls.forbidden(
+      "That would cancel a swap that has begun, in which you host on {dates.short(agreed.last_day())}. Ask the other household to cancel it first, or ask another organizer."
+    )
+  }
+}
+
+// Whether this household hosts second in the swap, and its own day of cover has come.
+fn owes_a_day(agreed: Swap, household_id: Str, today: Date) -> Bool {
+  (ours, theirs) = agreed.sides_for(household_id)
+  ours.household == household_id and theirs.hosts_on <= today and theirs.hosts_on < ours.hosts_on
 }

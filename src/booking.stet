@@ -1,6 +1,7 @@
 // Decides whether a swap can go ahead, and books or releases its two days. Nothing else edits the
 // visits, or the counts of places taken.
 import time { Date }
+import ./access
 import ./rows { Ending, Swap, Visit }
 import ./state { State }
 
@@ -72,13 +73,16 @@ pub fn end(edit db: State, id: Str, swap: Swap, ending: Ending) {
 }
 
 // Cancels each of these swaps that's agreed and isn't over, for an organizer.
-pub fn call_off(edit db: State, ids: [Text], ending: Ending, today: Date) {
+pub fn call_off(edit db: State, ids: [Text], ending: Ending, organizer_id: Str, today: Date) {
   spec start = db
   for id in ids {
     invariant has_only_ended_swaps(start, db)
 
     swap = db.swaps.get(id) else continue
-    if swap.status is :agreed and swap.last_day() >= today { end(edit db, id, swap, ending) }
+    if swap.status is :agreed and swap.last_day() >= today {
+      access.check_may_call_off(db, organizer_id, swap, today)
+      end(edit db, id, swap, ending)
+    }
   }
 
   close_blocked_proposals(edit db, today)

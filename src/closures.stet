@@ -1,7 +1,7 @@
 // The days when school is closed, which an organizer lists.
 import calls { Edit }
 import time { Date }
-import server/backend { Now, Staff }
+import server/backend { Now, Staff, Tx }
 import ../share/dates
 import ./booking
 import ./rows { Closure, Reason }
@@ -61,10 +61,10 @@ export mutation rename(_: Staff, edit db: State, day: Date, reason: Edit<Reason>
 
 // This cancels the day's swaps. The households' answers stay, so that they come back if the day is
 // listed again.
-export mutation remove(_: Staff, edit db: State, now: Now, day: Date) {
-  today = state.today(db.school, now)
+export mutation remove(_: Staff, edit db: State, edit tx: Tx, day: Date) {
+  today = state.today(db.school, tx.now)
   if day < today { fail calls.invalid("That day has already passed.") }
   db.closures.remove(day)
   swap_ids = db.visits.all().under(day).map(row => row.value().swap_id)
-  booking.call_off(edit db, swap_ids, :school_open, today)
+  booking.call_off(edit db, swap_ids, :school_open, tx.user_id, today)
 }

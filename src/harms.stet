@@ -73,3 +73,27 @@ pub proof fn nobody_hosts_while_their_own_children_are_away(
     (db.places_taken.row((day, household)) else 0) == 0
   }
 }
+
+// ## What one change must never do
+
+// Nobody whose children have been hosted can end that swap before they've hosted in return.
+pub spec fn repays_every_day_of_cover(
+  before: State,
+  after: State,
+  user_id: Text,
+  today: Date,
+) -> Bool {
+  every id: Text {
+    if before.swaps.row(id) is some(swap) and swap.status is :agreed {
+      own = before.parents.row(user_id)?.household
+      if owes(own, swap.proposer, swap.partner, today)
+          or owes(own, swap.partner, swap.proposer, today) {
+        after.swaps.row(id) == swap
+      }
+    }
+  }
+}
+
+spec fn owes(household: Text?, second: Side, first: Side, today: Date) -> Bool {
+  household == second.household and first.hosts_on <= today and first.hosts_on < second.hosts_on
+}

@@ -14,6 +14,11 @@ pub fn invited(name: Str, role: Role = :parent) -> (TestClient, Text) {
   (signed_in(name), id_of(admin, name))
 }
 
+// Makes a parent an organizer too.
+pub fn promote(admin: TestClient, name: Str) {
+  admin.send(Server.people.set_role(id_of(admin, name), :organizer))
+}
+
 fn id_of(staff: TestClient, name: Str) -> Text {
   everyone = staff.send(Server.people.list())
   copy (everyone.first_where(it => it.email == "{name}@example.com") else panic("not listed")).id

@@ -1,6 +1,6 @@
 // The organizer's list of households, where they let each one in or remove it.
 import calls { Seen }
-import server/backend { Now, Staff }
+import server/backend { Staff, Tx }
 import server/http
 import server/members { Members }
 import ./account
@@ -36,10 +36,16 @@ export mutation admit(_: Staff, edit db: State, seen: Seen<Entry>) {
   set_standing(edit db, seen.value, :admitted)
 }
 
-export mutation remove(_: Staff, edit db: State, now: Now, seen: Seen<Entry>) {
+export mutation remove(_: Staff, edit db: State, edit tx: Tx, seen: Seen<Entry>) {
   set_standing(edit db, seen.value, :removed)
   swap_ids = db.swaps_of(seen.value.id).map(((id, _)) => id)
-  booking.call_off(edit db, swap_ids, :household_removed, state.today(db.school, now))
+  booking.call_off(
+    edit db,
+    swap_ids,
+    :household_removed,
+    tx.user_id,
+    state.today(db.school, tx.now),
+  )
 }
 
 fn set_standing(edit db: State, seen: Entry, standing: Standing) {

@@ -81,13 +81,17 @@ pub fn agrees_only_to_days_ahead(before: State, after: State, today: Date) -> Bo
   after.visits.all_new_values(before.visits, booking => booking.visit.day, day => day >= today)
 }
 
-// A household that cancels can't have had its own day yet, unless it has hosted first.
-pub fn lets_nobody_back_out(before: State, after: State, today: Date) -> Bool {
-  after.swaps.all_changes(before.swaps, (_, _, now) => {
-    swap = now else return true
-    :ended(:canceled(by, _)) = swap.status else return true
-    (ours, theirs) = swap.sides_for(by)
-    theirs.hosts_on > today or (theirs.hosts_on == today and ours.hosts_on < today)
+// Whoever ends an agreed swap, as a parent or as an organizer, can't be in a household that has had
+// its own day, unless it hosted first.
+pub fn lets_nobody_back_out(before: State, after: State, user_id: Str, today: Date) -> Bool {
+  actor = before.household_of(user_id) else return true
+  after.swaps.all_changes(before.swaps, (_, was, now) => {
+    swap = was else return true
+    if swap.status is not :agreed or now?.status == :agreed { return true }
+    (ours, theirs) = swap.sides_for(actor)
+    ours.household != actor
+      or theirs.hosts_on > today
+      or (theirs.hosts_on == today and ours.hosts_on < today)
   })
 }
 

@@ -185,7 +185,7 @@ pub State is saved_state.Stored {
 
     kept_fairness = tx.keeps_rule(
       "nobody takes their day of cover and then backs out",
-      rules.lets_nobody_back_out(before, after, date),
+      rules.lets_nobody_back_out(before, after, tx.user_id, date),
     )
     proved require kept_fairness
 
@@ -198,6 +198,7 @@ pub State is saved_state.Stored {
     // Only the tests that break a rule on purpose skip the proof, as package.stet makes sure.
     if not tx.skips_proof {
       proved require if harms.is_safe(before) { harms.is_safe(after) }
+      proved require harms.repays_every_day_of_cover(before, after, tx.user_id, date)
     }
   }
 

@@ -2,7 +2,7 @@
 // rule were weakened or removed.
 import ../share/dates { on }
 import ./booking
-import ./rows { Places, Side }
+import ./rows { Ending, Places, Side }
 import ./swaps { mar_5, mar_12 }
 
 const organizer = Role.organizer.rank()
@@ -192,4 +192,25 @@ test "nobody takes their day of cover and then backs out" {
   })
 
   expect broken.contains("backs out") == (by == "bo")
+}
+
+fn remove_household(edit db: State, id: Str) {
+  _ = db.households.update(id, it => { it.standing = :removed })
+}
+
+test "nor does an organizer, by removing a household or a closure" {
+  (by, removed, today) =
+    (each("ann", "bo", "cy"), each("ann", "bo", "closure"), each(mar_5, mar_12))
+  broken = broken_rule(agreed_with_bo(), by, organizer, today, db => {
+    if removed == "closure" {
+      db.closures.remove(mar_12)
+    } else {
+      remove_household(edit db, removed)
+    }
+
+    ending: Ending = if removed == "closure" { :school_open } else { :household_removed }
+    booking.end(edit db, "bo", anns_proposal("bo"), ending)
+  })
+
+  expect if by == "bo" { broken.contains("backs out") } else { broken == "" }
 }

@@ -1,0 +1,90 @@
+// An organizer who is also a parent. Bo's children go to Ann on March 5, and he hosts on March 12.
+import test_tabs
+import server/scenarios { TestClient, wait }
+import ./closures
+import ./households { entry_of }
+import ./main { play }
+import ./own_swaps
+import ./own_swaps { Stage }
+import ./people { promote }
+import ./swaps { ann_and_bo, Family, family, mar_12, mar_19, open_school, refusal }
+import ./days
+
+with scenarios
+
+// Each of these ends Ann and Bo's swap.
+type Removal = anns_household | bos_household | bos_hosting_day
+
+fn make_removal(organizer: TestClient, removal: Removal) {
+  match removal {
+    :anns_household => organizer.send(Server.roster.remove(Seen.of(entry_of(organizer, "Ann"))))
+    :bos_household => organizer.send(Server.roster.remove(Seen.of(entry_of(organizer, "Bo"))))
+    :bos_hosting_day => organizer.send(Server.closures.remove(mar_12))
+  }
+}
+
+// Asks whichever household is still in.
+fn stage_after(removal: Removal, ann: Family, bo: Family) -> Stage {
+  viewer = if removal is :anns_household { bo } else { ann }
+  viewer.client.send(Server.own_swaps.list())[0].stage
+}
+
+test "an organizer who has had their day of cover can't get out of hosting" {
+  play(() => {
+    admin = open_school()
+    (ann, bo) = ann_and_bo(admin)
+    promote(admin, "bo")
+    bo.accept(ann.propose(bo))
+    wait(24h * each(4, 5, 11))  // That's March 5, 6 or 12.
+    for removal in Removal.all {
+      expect refusal(() => make_removal(bo.client, removal))
+        .starts_with("That would cancel a swap that has begun, in which you host on Fri, Mar 12.")
+    }
+
+    expect admin.send(Server.roster.list()).all(it => it.standing is :admitted)
+    expect ann.client.send(Server.days.mine()).any(it => it.day == mar_12 and it.host == "Bo")
+  })
+}
+
+test "an organizer can end a swap that hasn't begun, that they hosted first, or that isn't theirs" {
+  play(() => {
+    admin = open_school()
+    (ann, bo) = ann_and_bo(admin)
+    for name in ["ann", "bo"] { promote(admin, name) }
+    bo.accept(ann.propose(bo))
+    (organizer, days_later) = each((bo.client, 3), (ann.client, 5), (admin, 5))
+    wait(24h * days_later)
+    removal = each(Removal.all)
+    make_removal(organizer, removal)
+    expect stage_after(removal, ann, bo) is :ended(why) and why.starts_with("Canceled, as")
+  })
+}
+
+test "an organizer who owes a day can remove anything else, and the rest once they're let off" {
+  play(() => {
+    admin = open_school()
+    ((ann, bo), _) = (ann_and_bo(admin), family(admin, "Cy", 1, []))
+    promote(admin, "bo")
+    id = ann.propose(bo)
+    bo.accept(id)
+    wait(24h * 5)
+    bo.client.send(Server.closures.remove(mar_19))
+    bo.client.send(Server.roster.remove(Seen.of(entry_of(admin, "Cy"))))
+    ann.cancel(id)
+    expect refusal(() => make_removal(bo.client, each(Removal.all))) == ""
+  })
+}
+
+test "the page tells an organizer why they can't remove their own household" with test_tabs {
+  play(() => {
+    admin = open_school()
+    (ann, bo) = ann_and_bo(admin)
+    promote(admin, "bo")
+    bo.accept(ann.propose(bo))
+    wait(24h * 5)
+    tab = bo.client.open_tab("/organize/households")
+    tab.click("Remove Bo")
+    tab.click("Remove the household")
+    expect tab.screen().contains("Ask the other household to cancel it first")
+  })
+}
