@@ -16,7 +16,7 @@
 3. Both days of a swap are agreed together, or canceled together.
 4. A household is never sent to two hosts on the same day.
 5. Children are only sent to a host on a day when school is closed and their household needs cover.
-6. A swap is only agreed when one household has proposed it and the other has accepted. Its days never change, and once it has ended it stays ended.
+6. A swap is only agreed when one household has proposed it and the other has accepted. Its days never change, and once it has ended it stays ended. It only ends without either household's say for a cause that's true: a proposal has become impossible, or one of its closures or households has been removed.
 7. Nobody agrees to a day that has passed.
 8. Nobody takes their day of cover and then backs out of hosting, even as an organizer.
 

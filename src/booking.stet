@@ -72,26 +72,41 @@ pub fn end(edit db: State, id: Str, swap: Swap, ending: Ending) {
   db.swaps.put(id, Swap { ..swap, status: :ended(ending) })
 }
 
-// Cancels each of these swaps that's agreed and isn't over, for an organizer.
-pub fn call_off(edit db: State, ids: [Text], ending: Ending, organizer_id: Str, today: Date) {
+// Cancels those of these swaps that have lost a closure or a household, for an organizer.
+pub fn call_off(edit db: State, ids: [Text], organizer_id: Str, today: Date) {
   spec start = db
   for id in ids {
-    invariant has_only_ended_swaps(start, db)
+    invariant has_only_ended_lost_swaps(start, db, today)
 
     swap = db.swaps.get(id) else continue
-    if swap.status is :agreed and swap.last_day() >= today {
-      access.check_may_call_off(db, organizer_id, swap, today)
-      end(edit db, id, swap, ending)
-    }
+    ending = loss_to(db, swap, today) else continue
+    access.check_may_call_off(db, organizer_id, swap, today)
+    end(edit db, id, swap, ending)
   }
 
   close_blocked_proposals(edit db, today)
 }
 
-// This tells the prover that no swap is edited twice in one change.
-spec fn has_only_ended_swaps(start: State, db: State) -> Bool {
+// Returns why this swap has to be called off, if it does.
+fn loss_to(db: State, swap: Swap, today: Date) -> Ending? {
+  Swap { proposer, partner, status, .. } = swap
+  if status is not :agreed or swap.last_day() < today { return none }
+  if db.households.get(proposer.household)?.standing == :removed
+      or db.households.get(partner.household)?.standing == :removed {
+    return :household_removed
+  }
+
+  if db.closures.has(proposer.hosts_on) and db.closures.has(partner.hosts_on) { return none }
+  :school_open
+}
+
+// This tells the prover that no swap is edited twice in one change, and why each was ended.
+spec fn has_only_ended_lost_swaps(start: State, db: State, today: Date) -> Bool {
   every id: Text {
-    db.swaps.row(id) == start.swaps.row(id) or db.swaps.row(id)?.status is some(:ended(_))
+    db.swaps.row(id) == start.swaps.row(id)
+      or (start.swaps.row(id) is some(swap)
+        and loss_to(start, swap, today) is some(ending)
+        and db.swaps.row(id) == Swap { ..swap, status: :ended(ending) })
   }
 }
 

@@ -66,5 +66,5 @@ export mutation remove(_: Staff, edit db: State, edit tx: Tx, day: Date) {
   if day < today { fail calls.invalid("That day has already passed.") }
   db.closures.remove(day)
   swap_ids = db.visits.all().under(day).map(row => row.value().swap_id)
-  booking.call_off(edit db, swap_ids, :school_open, tx.user_id, today)
+  booking.call_off(edit db, swap_ids, tx.user_id, today)
 }

@@ -39,13 +39,7 @@ export mutation admit(_: Staff, edit db: State, seen: Seen<Entry>) {
 export mutation remove(_: Staff, edit db: State, edit tx: Tx, seen: Seen<Entry>) {
   set_standing(edit db, seen.value, :removed)
   swap_ids = db.swaps_of(seen.value.id).map(((id, _)) => id)
-  booking.call_off(
-    edit db,
-    swap_ids,
-    :household_removed,
-    tx.user_id,
-    state.today(db.school, tx.now),
-  )
+  booking.call_off(edit db, swap_ids, tx.user_id, state.today(db.school, tx.now))
 }
 
 fn set_standing(edit db: State, seen: Entry, standing: Standing) {

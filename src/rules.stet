@@ -1,7 +1,8 @@
 // What each change to the saved data has to obey. Each function is given the State from before the
 // change and after it, and state.stet applies them to every change.
 import time { Date }
-import ./rows { Household, Status, Swap }
+import ./booking
+import ./rows { Household, Side, Standing, Status, Swap }
 import ./state { State }
 
 // ## Who may change what
@@ -65,6 +66,7 @@ pub fn swaps_only_by_consent(
   })
 }
 
+// `ends_only_for_a_true_cause` says when the endings that neither household chose are allowed.
 fn may_move(swap: Swap, to: Status, actor: Text?, is_organizer: Bool) -> Bool {
   (is_proposer, is_partner) = (actor == swap.proposer.household, actor == swap.partner.household)
   match (swap.status, to) {
@@ -75,6 +77,27 @@ fn may_move(swap: Swap, to: Status, actor: Text?, is_organizer: Bool) -> Bool {
     (:agreed, :ended(:school_open | :household_removed)) => is_organizer
     else => false
   }
+}
+
+// Both households are told why a swap ended, so what they're told has to have happened.
+pub fn ends_only_for_a_true_cause(before: State, after: State, today: Date) -> Bool {
+  after.swaps.all_changes(before.swaps, (_, _, now) => {
+    swap = now else return true
+    (one, other) = (swap.proposer, swap.partner)
+    is_over = one.hosts_on < today and other.hosts_on < today
+    match swap.status {
+      :ended(:lapsed) => booking.obstacle(after, swap, today) is not none
+      :ended(:school_open) => not is_over
+        and not (after.closures.has(one.hosts_on) and after.closures.has(other.hosts_on))
+      :ended(:household_removed) =>
+        not is_over and (stands(after, one, :removed) or stands(after, other, :removed))
+      :proposed | :agreed | :ended(:declined | :withdrawn | :canceled(_, _)) => true
+    }
+  })
+}
+
+fn stands(db: State, side: Side, standing: Standing) -> Bool {
+  db.households.get(side.household)?.standing == standing
 }
 
 pub fn agrees_only_to_days_ahead(before: State, after: State, today: Date) -> Bool {

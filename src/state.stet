@@ -189,6 +189,12 @@ pub State is saved_state.Stored {
     )
     proved require kept_fairness
 
+    kept_causes = tx.keeps_rule(
+      "a swap only lapses or is called off for a cause that's true",
+      rules.ends_only_for_a_true_cause(before, after, date),
+    )
+    proved require kept_causes
+
     kept_siblings = tx.keeps_rule(
       "siblings are placed together",
       rules.books_all_the_children(before, after, date),

@@ -2,8 +2,8 @@
 // rule were weakened or removed.
 import ../share/dates { on }
 import ./booking
-import ./rows { Ending, Places, Side }
-import ./swaps { mar_5, mar_12 }
+import ./rows { Ending, Places, Side, Status }
+import ./swaps { mar_5, mar_12, mar_19 }
 
 const organizer = Role.organizer.rank()
 
@@ -213,4 +213,98 @@ test "nor does an organizer, by removing a household or a closure" {
   })
 
   expect if by == "bo" { broken.contains("backs out") } else { broken == "" }
+}
+
+// ## How a swap ends
+
+fn end_bos_swap(edit db: State, ending: Ending) {
+  booking.end(edit db, "bo", anns_proposal("bo"), ending)
+}
+
+test "a proposal only lapses once it's impossible" {
+  lapsing =
+    broken_rule(two_proposals(), each("ann", "cy"), organizer, db => end_bos_swap(edit db, :lapsed))
+  expect lapsing.contains("cause that's true")
+  expect broken_rule(two_proposals(), "cy", today: mar_12, db => end_bos_swap(edit db, :lapsed))
+    == ""
+  expect broken_rule(two_proposals(anns_places: 1), "cy", db => end_bos_swap(edit db, :lapsed))
+    == ""
+}
+
+test "an organizer can't call a swap off for a cause that hasn't happened to it" {
+  (ending, removed) = each(
+    (Ending.school_open, "nobody"),
+    (Ending.school_open, "bo"),
+    (Ending.household_removed, "nobody"),
+    (Ending.household_removed, "cy"),
+  )
+  broken = broken_rule(agreed_with_bo(), "di", organizer, db => {
+    remove_household(edit db, removed)
+    end_bos_swap(edit db, ending)
+  })
+
+  expect broken.contains("cause that's true")
+}
+
+test "nor call off a swap that's over" {
+  broken = broken_rule(agreed_with_bo(), "di", organizer, mar_19, db => {
+    remove_household(edit db, "bo")
+    end_bos_swap(edit db, :household_removed)
+  })
+
+  expect broken.contains("cause that's true")
+}
+
+const statuses: List<Status> = [
+  :proposed, :agreed, :ended(:declined), :ended(:withdrawn), :ended(:lapsed),
+  :ended(:canceled("ann", "")), :ended(:canceled("bo", "")), :ended(:school_open),
+  :ended(:household_removed),
+]
+
+// Ann proposed the swap to Bo, Cy is another parent, and Di is an organizer.
+table who_may_move(from: Status?, to: Status?) -> Str {
+  none            | some(:proposed)                          => "ann"
+  some(:proposed) | some(:agreed) or some(:ended(:declined)) => "bo"
+  some(:proposed) | some(:ended(:withdrawn))                 => "ann"
+  some(:proposed) | some(:ended(:lapsed))                    => "ann bo cy di"
+  some(:agreed)   | some(:ended(:canceled("ann", _)))        => "ann"
+  some(:agreed)   | some(:ended(:canceled("bo", _)))         => "bo"
+  some(:agreed)   | some(:ended(:school_open | :household_removed)) => "di"
+  _               | _                                        => ""
+}
+
+fn with_status(status: Status?) -> State {
+  var db = three_households()
+  if status is some(it) {
+    db.swaps.put("bo", Swap { ..anns_proposal("bo"), status: it })
+  }
+
+  db
+}
+
+test "each move from one status to another is only open to the right people" {
+  choices = statuses.map(it => some(it)) + [none]
+  for from in choices {
+    for to in choices {
+      if from == to { continue }
+      before = with_status(from)
+      var after = copy before
+      if to is some(status) {
+        after.swaps.put("bo", Swap { ..anns_proposal("bo"), status })
+      } else {
+        after.swaps.remove("bo")
+      }
+
+      allowed = ["ann", "bo", "cy", "di"].filter(
+        id => rules.swaps_only_by_consent(before, after, id, is_organizer: id == "di")
+      )
+      expect allowed.join(" ") == who_may_move(from, to)
+    }
+  }
+}
+
+test "a swap's days can't be changed by whoever accepts it" {
+  var moved = Swap { ..anns_proposal("bo"), status: :agreed }
+  moved.partner.hosts_on = mar_19
+  expect broken_rule(two_proposals(), "bo", db => db.swaps.put("bo", moved)).contains("accepts it")
 }
