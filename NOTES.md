@@ -29,7 +29,7 @@
 | An organizer | Every household's name, introduction and number of children, everyone's email address, and how well each day is covered | List the closures, let households in and remove them, and invite or disable parents |
 | An admin | The same | Also choose the organizers |
 
-9. Only an organizer changes the closures, or lets a household in.
+9. Only an organizer changes the closures, or lets a household in. A swap is only proposed or agreed between households that have been let in, and one that's removed, or left by its last adult, has no swap that isn't over.
 10. Only a household's own adults speak for it.
 11. A household's phone number, address and care notes are only shown to its own adults, and to a household that it has an agreed swap with, until that swap's last day. Organizers don't see them.
 

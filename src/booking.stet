@@ -75,8 +75,11 @@ pub fn end(edit db: State, id: Str, swap: Swap, ending: Ending) {
 // Cancels those of these swaps that have lost a closure or a household, for an organizer.
 pub fn call_off(edit db: State, ids: [Text], organizer_id: Str, today: Date) {
   spec start = db
-  for id in ids {
+  for done, id in ids {
     invariant has_only_ended_lost_swaps(start, db, today)
+    invariant every i in 0..done {
+      if db.swaps.row(ids[i]) is some(left) { loss_to(start, left, today) is none }
+    }
 
     swap = db.swaps.get(id) else continue
     ending = loss_to(db, swap, today) else continue
@@ -113,11 +116,40 @@ spec fn has_only_ended_lost_swaps(start: State, db: State, today: Date) -> Bool 
 // A proposal doesn't hold any places, so another change can make it impossible. It then ends for
 // good, and can't come back to surprise anyone.
 pub fn close_blocked_proposals(edit db: State, today: Date) {
-  for id in db.swaps.all_by(it => it.proposed).keys() {
+  claim identical(db, State { ..old db, swaps: db.swaps })
+  claim every id: Text { db.swaps.row(id) == after_closing(old db, id, today) }
+
+  spec start = db
+  ids = db.swaps.all_by(it => it.proposed).keys()
+  prove every id: Text {
+    if start.swaps.row(id)?.status == :proposed { ids.has(id) }
+  }
+
+  for done, id in ids {
+    invariant every other: Text {
+      db.swaps.row(other)
+        == if ids[..done].has(other) {
+          after_closing(start, other, today)
+        } else {
+          start.swaps.row(other)
+        }
+    }
+
     swap = db.swaps.get(id) else continue
     if swap.status is :proposed and obstacle(db, swap, today) is not none {
       db.swaps.put(id, Swap { ..swap, status: :ended(:lapsed) })
     }
+  }
+}
+
+spec fn after_closing(db: State, id: Text, today: Date) -> Swap? {
+  swap = try db.swaps.row(id)
+  is_possible =
+    is_bookable(db, swap.at_partner(), today) and is_bookable(db, swap.at_proposer(), today)
+  if swap.status is :proposed and not is_possible {
+    Swap { ..swap, status: :ended(:lapsed) }
+  } else {
+    swap
   }
 }
 

@@ -129,3 +129,34 @@ pub fn books_all_the_children(before: State, after: State, today: Date) -> Bool 
       was is none or was?.children == now?.children or not before.has_host_ahead(id, today)
     })
 }
+
+// ## Who is in the swap
+
+pub fn swaps_only_between_those_let_in(before: State, after: State) -> Bool {
+  after.swaps.all_changes(before.swaps, (_, _, now) => {
+    swap = now else return true
+    swap.status is :ended(_)
+      or (stands(after, swap.proposer, :admitted) and stands(after, swap.partner, :admitted))
+  })
+}
+
+// All that a household has left when it goes are swaps that have ended, or whose days have passed.
+pub fn ends_swaps_of_those_who_go(before: State, after: State, today: Date) -> Bool {
+  after.households.all_changes(before.households, (id, was, now) => {
+    if was?.standing != :admitted or now?.standing == :admitted { return true }
+    after.swaps_of(id).all(((_, swap)) => match swap.status {
+      :proposed => false
+      :agreed => swap.proposer.hosts_on < today and swap.partner.hosts_on < today
+      :ended(_) => true
+    })
+  })
+}
+
+// Otherwise the last adult could walk away from a day that their household has to host.
+pub fn leaves_no_empty_household_in(before: State, after: State) -> Bool {
+  after.parents.all_changes(before.parents, (_, was, _) => {
+    parent = was else return true
+    after.households.get(parent.household)?.standing != :admitted
+      or not after.adults_of(parent.household).is_empty()
+  })
+}

@@ -91,6 +91,19 @@ pub fn State.has_host_ahead(self, household_id: Str, today: Date) -> Bool {
 
 // Returns them with their ids, oldest first.
 pub fn State.swaps_of(self, household_id: Str) -> List<(Text, Swap)> {
+  // The rules and the code both call this, so only these claims would notice a mistake in it.
+  claim every id: Text {
+    if @swaps.row(id) is some(swap)
+        and (swap.proposer.household == household_id or swap.partner.household == household_id) {
+      result.has((id, swap))
+    }
+  }
+
+  claim every (id, swap) in result {
+    @swaps.row(id) == swap
+      and (swap.proposer.household == household_id or swap.partner.household == household_id)
+  }
+
   @swaps.all_with_key(it => it.household, household_id).to_list()
 }
 
@@ -200,6 +213,24 @@ pub State is saved_state.Stored {
       rules.books_all_the_children(before, after, date),
     )
     proved require kept_siblings
+
+    kept_admission = tx.keeps_rule(
+      "a swap is only proposed or agreed between households that have been let in",
+      rules.swaps_only_between_those_let_in(before, after),
+    )
+    proved require kept_admission
+
+    kept_removal = tx.keeps_rule(
+      "a household that's removed takes its swaps with it",
+      rules.ends_swaps_of_those_who_go(before, after, date),
+    )
+    proved require kept_removal
+
+    kept_adults = tx.keeps_rule(
+      "a household is removed when its last adult leaves",
+      rules.leaves_no_empty_household_in(before, after),
+    )
+    proved require kept_adults
 
     // Only the tests that break a rule on purpose skip the proof, as package.stet makes sure.
     if not tx.skips_proof {

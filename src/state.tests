@@ -308,3 +308,31 @@ test "a swap's days can't be changed by whoever accepts it" {
   moved.partner.hosts_on = mar_19
   expect broken_rule(two_proposals(), "bo", db => db.swaps.put("bo", moved)).contains("accepts it")
 }
+
+// ## Who is in the swap
+
+test "a swap is only proposed or agreed between households that have been let in" {
+  var start = two_proposals()
+  _ = start.households.update(each("ann", "bo"), it => { it.standing = each(:waiting, :removed) })
+  expect broken_rule(start, "bo", agree_with_bo).contains("have been let in")
+  expect broken_rule(start, "ann", db => db.swaps.put("new", anns_proposal("bo")))
+    .contains("have been let in")
+}
+
+test "a household that's removed takes its proposals with it, and its swaps that aren't over" {
+  (id, last_day) = (each("ann", "bo"), mar_12)
+  for start in [two_proposals(), agreed_with_bo()] {
+    expect broken_rule(start, "di", organizer, last_day, db => remove_household(edit db, id))
+      .contains("household that's removed")
+  }
+
+  expect broken_rule(agreed_with_bo(), "di", organizer, mar_19, db => remove_household(edit db, id))
+    == ""
+}
+
+test "the last adult can't leave a household in the swap behind them" {
+  var start = agreed_with_bo()
+  expect broken_rule(start, "bo", db => db.parents.remove("bo")).contains("last adult")
+  start.parents.put("kim", Parent { household: "bo" })
+  expect broken_rule(start, "bo", db => db.parents.remove("bo")) == ""
+}
