@@ -2,6 +2,7 @@
 // visits, or the counts of places taken.
 import time { Date }
 import ./access
+import ./harms
 import ./rows { Ending, Swap, Visit }
 import ./state { State }
 
@@ -77,6 +78,8 @@ pub fn call_off(edit db: State, ids: [Text], organizer_id: Str, today: Date) {
   spec start = db
   for done, id in ids {
     invariant has_only_ended_lost_swaps(start, db, today)
+    invariant has_only_released_their_days(start, db)
+    invariant harms.repays_every_day_of_cover(start, db, organizer_id, today)
     invariant every i in 0..done {
       if db.swaps.row(ids[i]) is some(left) { loss_to(start, left, today) is none }
     }
@@ -111,6 +114,22 @@ spec fn has_only_ended_lost_swaps(start: State, db: State, today: Date) -> Bool 
         and loss_to(start, swap, today) is some(ending)
         and db.swaps.row(id) == Swap { ..swap, status: :ended(ending) })
   }
+}
+
+spec fn has_only_released_their_days(start: State, db: State) -> Bool {
+  every key: (Date, Text) {
+    (db.places_taken.row(key) else 0) <= (start.places_taken.row(key) else 0)
+      and db.visits.row(key)
+        == if is_released(start, db, key) { none } else { start.visits.row(key) }
+  }
+}
+
+spec fn is_released(start: State, db: State, key: (Date, Text)) -> Bool {
+  start.visits.row(key) is some(booking)
+    and start.swaps.row(booking.swap_id) is some(swap)
+    and db.swaps.row(booking.swap_id) != swap
+    and (key == (swap.partner.hosts_on, swap.proposer.household)
+      or key == (swap.proposer.hosts_on, swap.partner.household))
 }
 
 // A proposal doesn't hold any places, so another change can make it impossible. It then ends for

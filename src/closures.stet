@@ -26,7 +26,13 @@ export mutation add(
     fail calls.invalid("That's already on the list.", field: "first_day")
   }
 
-  for day in new_days { db.closures.put(day, Closure { reason }) }
+  for day in new_days {
+    invariant every listed: Date {
+      if (old db).closures.has(listed) { db.closures.has(listed) }
+    }
+
+    db.closures.put(day, Closure { reason })
+  }
 }
 
 fn days_in(first: Date, last: Date, today: Date) -> List<Date> {
@@ -65,6 +71,5 @@ export mutation remove(_: Staff, edit db: State, edit tx: Tx, day: Date) {
   today = state.today(db.school, tx.now)
   if day < today { fail calls.invalid("That day has already passed.") }
   db.closures.remove(day)
-  swap_ids = db.visits.all().under(day).map(row => row.value().swap_id)
-  booking.call_off(edit db, swap_ids, tx.user_id, today)
+  booking.call_off(edit db, db.agreed_on(day), tx.user_id, today)
 }

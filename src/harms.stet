@@ -6,7 +6,11 @@ import ./rows { Side }
 import ./state { State }
 
 pub spec fn is_safe(db: State) -> Bool {
-  has_every_agreed_day_booked(db) and has_no_crowded_host(db) and sends_nobody_who_is_home(db)
+  has_every_agreed_day_booked(db)
+    and has_no_stray_booking(db)
+    and has_no_crowded_host(db)
+    and sends_nobody_who_is_home(db)
+    and sends_nobody_on_a_school_day(db)
 }
 
 spec fn has_every_agreed_day_booked(db: State) -> Bool {
@@ -27,6 +31,12 @@ spec fn is_booked(db: State, swap_id: Text, host: Side, guest: Side) -> Bool {
     and booking.visit.children == guest.children
 }
 
+spec fn has_no_stray_booking(db: State) -> Bool {
+  every day: Date, guest: Text {
+    if db.visits.row((day, guest)) is some(booking) { sends(db, booking.swap_id, guest, day) }
+  }
+}
+
 spec fn has_no_crowded_host(db: State) -> Bool {
   every day: Date, host: Text {
     if db.places_taken.row((day, host)) is some(coming) and coming > 0 {
@@ -38,6 +48,12 @@ spec fn has_no_crowded_host(db: State) -> Bool {
 spec fn sends_nobody_who_is_home(db: State) -> Bool {
   every day: Date, guest: Text {
     if db.visits.has((day, guest)) { db.marks.row((day, guest))?.answer == :needs_cover }
+  }
+}
+
+spec fn sends_nobody_on_a_school_day(db: State) -> Bool {
+  every day: Date, guest: Text {
+    if db.visits.has((day, guest)) { db.closures.has(day) }
   }
 }
 
@@ -63,6 +79,10 @@ pub proof fn nobody_is_expected_at_two_homes(
   }
 }
 
+pub proof fn no_swap_outlives_its_closure(db: State, id: Text, household: Text, day: Date) {
+  claim if is_safe(db) and sends(db, id, household, day) { db.closures.has(day) }
+}
+
 pub proof fn nobody_hosts_while_their_own_children_are_away(
   db: State,
   id: Text,
@@ -80,7 +100,7 @@ pub proof fn nobody_hosts_while_their_own_children_are_away(
 pub spec fn repays_every_day_of_cover(
   before: State,
   after: State,
-  user_id: Text,
+  user_id: Str,
   today: Date,
 ) -> Bool {
   every id: Text {

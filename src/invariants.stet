@@ -74,8 +74,8 @@ pub fn sends_only_those_in_need(before: State, after: State) -> Bool {
     })
 }
 
-pub fn leaves_no_visits_on_open_days(before: State, after: State) -> Bool {
+pub fn leaves_no_swaps_on_open_days(before: State, after: State) -> Bool {
   after.closures.all_changes(before.closures, (day, _, now) => {
-    now is not none or after.visits.count_under(day) == 0
+    now is not none or after.agreed_on(day).is_empty()
   })
 }

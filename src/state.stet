@@ -44,14 +44,23 @@ pub ParentIndexes is store.Indexes<Text, Parent> {
   fn add_keys(edit self, _user_id: Text, parent: Parent) { @household.add(parent.household) }
 }
 
-// `proposed` has the open proposals, by their first day.
-pub data SwapIndexes { household: store.Index<Text>, proposed: store.Index<Date> }
+// `proposed` has the open proposals, by their first day, and `agreed` the agreed swaps, by both
+// days.
+pub data SwapIndexes {
+  household: store.Index<Text>,
+  proposed: store.Index<Date>,
+  agreed: store.Index<Date>,
+}
 
 pub SwapIndexes is store.Indexes<Text, Swap> {
   fn add_keys(edit self, _id: Text, swap: Swap) {
     @household.add(swap.proposer.household)
     @household.add(swap.partner.household)
     if swap.status is :proposed { @proposed.add(swap.first_day()) }
+    if swap.status is :agreed {
+      @agreed.add(swap.proposer.hosts_on)
+      @agreed.add(swap.partner.hosts_on)
+    }
   }
 }
 
@@ -105,6 +114,23 @@ pub fn State.swaps_of(self, household_id: Str) -> List<(Text, Swap)> {
   }
 
   @swaps.all_with_key(it => it.household, household_id).to_list()
+}
+
+// Returns the ids of the agreed swaps that use this day.
+pub fn State.agreed_on(self, day: Date) -> List<Text> {
+  // The rules and the code both call this, so only these claims would notice a mistake in it.
+  claim every id: Text { result.has(id) == @is_agreed_on(id, day) }
+  claim result.is_empty() == every id: Text { not @is_agreed_on(id, day) }
+
+  ids = @swaps.all_with_key(it => it.agreed, day).keys()
+  prove if not ids.is_empty() { @is_agreed_on(ids[0], day) }
+  ids
+}
+
+spec fn State.is_agreed_on(self, id: Text, day: Date) -> Bool {
+  @swaps.row(id) is some(swap)
+    and swap.status is :agreed
+    and (swap.proposer.hosts_on == day or swap.partner.hosts_on == day)
 }
 
 // A proposal whose first day has passed may not have been closed yet, and is left out.
@@ -264,9 +290,10 @@ pub State is saved_state.Stored {
     )
     proved require kept_need
 
-    checks.guard_rule(
+    kept_closed = checks.keeps_rule(
       "a closure that's removed takes its swaps with it",
-      invariants.leaves_no_visits_on_open_days(before, after),
+      invariants.leaves_no_swaps_on_open_days(before, after),
     )
+    proved require kept_closed
   }
 }

@@ -181,8 +181,16 @@ test "children are only booked on a closure that they need covered" {
   away = Mark { answer: :other_plans }
   expect broken_rule(agreed_with_bo(), "bo", db => db.marks.put((mar_5, "bo"), away))
     .contains("need covered")
-  expect broken_rule(agreed_with_bo(), "cy", organizer, db => db.closures.remove(mar_5))
-    .contains("takes its swaps")
+  expect broken_rule(
+    agreed_with_bo(),
+    "cy",
+    organizer,
+    db => db.closures.remove(each(mar_5, mar_12)),
+  ).contains("takes its swaps")
+
+  var school_is_open = two_proposals()
+  school_is_open.closures.remove(mar_12)
+  expect broken_rule(school_is_open, "bo", agree_with_bo).contains("need covered")
 }
 
 test "nobody takes their day of cover and then backs out" {
