@@ -35,6 +35,7 @@
 
 ## Other rules that a user would notice
 - A day passes at midnight in the school's time zone, which is UTC until an organizer sets it. Today can still be listed, answered for and swapped.
+- A new time zone is refused while it would change today's date to or from a day of an agreed swap. A proposal that has run out doesn't come back with it.
 - A closure can be up to 550 days ahead. A break of up to 31 days is added at once, without its weekends.
 - A household has 1 to 10 children and up to 4 adults, and offers 1 to 12 places. An organizer's own household needs no letting in.
 - A proposal holds no places, so a household can ask several others for the same day, with up to 30 proposals waiting. One that stops being possible is closed for good.

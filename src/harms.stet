@@ -94,6 +94,36 @@ pub proof fn nobody_hosts_while_their_own_children_are_away(
   }
 }
 
+// ## What must never happen on the days that are still to come
+
+pub spec fn is_safe_from(db: State, today: Date) -> Bool {
+  has_only_households_that_are_in(db, today) and leaves_no_sibling_behind(db, today)
+}
+
+spec fn has_only_households_that_are_in(db: State, today: Date) -> Bool {
+  every id: Text {
+    if db.swaps.row(id) is some(swap)
+        and swap.status is :agreed
+        and (swap.proposer.hosts_on >= today or swap.partner.hosts_on >= today) {
+      db.households.row(swap.proposer.household)?.standing == :admitted
+        and db.households.row(swap.partner.household)?.standing == :admitted
+    }
+  }
+}
+
+spec fn leaves_no_sibling_behind(db: State, today: Date) -> Bool {
+  every day: Date, guest: Text {
+    if day >= today and db.visits.row((day, guest)) is some(booking) {
+      db.households.row(guest)?.children == booking.visit.children
+    }
+  }
+}
+
+pub proof fn a_school_stays_safe_as_days_pass(db: State, today: Date, later: Date) {
+  claim is_safe_from(State {}, today)
+  claim if is_safe_from(db, today) and later >= today { is_safe_from(db, later) }
+}
+
 // ## What one change must never do
 
 // Nobody whose children have been hosted can end that swap before they've hosted in return.

@@ -104,6 +104,14 @@ pub fn agrees_only_to_days_ahead(before: State, after: State, today: Date) -> Bo
   after.visits.all_new_values(before.visits, booking => booking.visit.day, day => day >= today)
 }
 
+// A new time zone can change today's date. Each booked day has to stay past, today or ahead, as it
+// was, or an organizer could get around every other rule about time.
+pub fn moves_no_booked_day(after: State, today: Date, new_today: Date) -> Bool {
+  new_today == today or after.visits.all().keys().all(((day, _)) => {
+    (day < today and day < new_today) or (day > today and day > new_today)
+  })
+}
+
 // Whoever ends an agreed swap, as a parent or as an organizer, can't be in a household that has had
 // its own day, unless it hosted first.
 pub fn lets_nobody_back_out(before: State, after: State, user_id: Str, today: Date) -> Bool {

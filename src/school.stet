@@ -1,7 +1,9 @@
 // The school's name, and its time zone, which decides when a day has passed.
 import calls { Edit }
+import time { Date }
 import tzdata
-import server/backend { Staff, User }
+import server/backend { Now, Staff, User }
+import ./booking
 import ./rows { School, SchoolName }
 import ./state { State }
 
@@ -16,13 +18,31 @@ export query details(_user: User, db: State) -> Details? { saved_details(db) }
 
 export query zone_names(_: Staff) -> List<Text> { tzdata.names() }
 
-export mutation update(_: Staff, edit db: State, change: Edit<Details?>) -> Details? {
+export mutation update(_: Staff, edit db: State, now: Now, change: Edit<Details?>) -> Details? {
   Details { name, zone } =
     change.over(saved_details(db)) else fail calls.invalid("Enter the school's name.")
   if tzdata.load(zone) is none {
     fail calls.invalid("Choose a time zone from the list.", field: "zone")
   }
 
-  db.school = School { name, zone }
+  school = School { name, zone }
+  today = state.today(db.school, now)
+  check_keeps_swaps(db, today, state.today(school, now))
+
+  // A proposal that has run out mustn't come back if the date goes back.
+  booking.close_blocked_proposals(edit db, today)
+  db.school = school
   saved_details(db)
+}
+
+// A swap's days decide who may cancel it, and who sees whose contact details.
+fn check_keeps_swaps(db: State, today: Date, new_today: Date) {
+  if new_today == today { return }
+  (first, last) = (min(today, new_today), max(today, new_today))
+  if db.visits.all().keys().any(((day, _)) => first <= day <= last) {
+    fail calls.invalid(
+      "That would change today's date while a swap is under way. Try again when both zones have the same date.",
+      field: "zone",
+    )
+  }
 }

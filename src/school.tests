@@ -1,10 +1,12 @@
 import test_tabs { open_blank_tab }
-import server/scenarios { wait }
+import server/scenarios { TestClient, wait }
 import ../share/dates { on }
 import ./account { joined, sign_in_by_form, signed_in }
 import ./main { play }
 import ./closures
 import ./coverage
+import ./own_swaps
+import ./swaps { ann_and_bo, open_school, refusal }
 
 with scenarios
 
@@ -44,5 +46,61 @@ test "a time zone has to exist, and a parent can't set one" {
     on_mars = Server.school.update(Edit.of(none, some(Details { name: "Maple", zone: "Mars" })))
     expect signed_in("admin").send(on_mars) fails e and e.message.contains("Choose a time zone")
     expect joined("ann").send(on_mars) fails e and e.kind is :forbidden
+  })
+}
+
+// ## Changing the time zone
+// Scenes start at 09:00 UTC, when it's still the day before in Pago Pago.
+
+pub fn set_zone(organizer: TestClient, zone: Str) {
+  saved = organizer.send(Server.school.details())
+  _ = organizer.send(Server.school.update(Edit.of(saved, some(Details { name: "Maple", zone }))))
+}
+
+test "a time zone can't turn a swap's day back, to cancel it or to see contact details again" {
+  play(() => {
+    admin = open_school()
+    (ann, bo) = ann_and_bo(admin)
+    bo.accept(ann.propose(bo))
+    wait(24h * each(4, 5, 11, 12))  // That's each of the swap's days, and the day after it.
+    shown = bo.client.send(Server.own_swaps.list())
+    expect refusal(() => set_zone(admin, "Pacific/Pago_Pago")).contains("would change today's date")
+    expect bo.client.send(Server.own_swaps.list()) == shown
+  })
+}
+
+test "nor skip a swap's last day, which would let its host leave" {
+  play(() => {
+    admin = open_school()
+    (ann, bo) = ann_and_bo(admin)
+    bo.accept(ann.propose(bo))
+    wait(24h * 11 + 2h)  // It's March 12 in UTC, and March 13 in Kiritimati.
+    expect refusal(() => set_zone(admin, "Pacific/Kiritimati"))
+      .contains("would change today's date")
+  })
+}
+
+test "a time zone can be changed if the date stays, or if no swap has either date" {
+  play(() => {
+    admin = open_school()
+    (ann, bo) = ann_and_bo(admin)
+    bo.accept(ann.propose(bo))
+    (days_later, zone) =
+      each((4, "Europe/Berlin"), (3, "Pacific/Pago_Pago"), (6, "Pacific/Pago_Pago"))
+    wait(24h * days_later)
+    set_zone(admin, zone)
+    expect admin.send(Server.school.details())?.zone == zone
+  })
+}
+
+test "a proposal that has run out doesn't come back with an earlier date" {
+  play(() => {
+    admin = open_school()
+    (ann, bo) = ann_and_bo(admin)
+    id = ann.propose(bo)
+    wait(24h * 5)
+    set_zone(admin, "Pacific/Pago_Pago")
+    expect bo.client.send(Server.own_swaps.list())[0].stage == :ended("No longer possible")
+    expect refusal(() => bo.accept(id)).contains("plans changed")
   })
 }

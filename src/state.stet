@@ -222,6 +222,13 @@ pub State is saved_state.Stored {
     )
     proved require kept_timing
 
+    new_date = if school == before.school { date } else { today(school, tx.now) }
+    kept_calendar = tx.keeps_rule(
+      "a new time zone doesn't skip a swap's day, or bring one back",
+      rules.moves_no_booked_day(after, date, new_date),
+    )
+    proved require kept_calendar
+
     kept_fairness = tx.keeps_rule(
       "nobody takes their day of cover and then backs out",
       rules.lets_nobody_back_out(before, after, tx.user_id, date),
@@ -261,6 +268,10 @@ pub State is saved_state.Stored {
     // Only the tests that break a rule on purpose skip the proof, as package.stet makes sure.
     if not tx.skips_proof {
       proved require if harms.is_safe(before) { harms.is_safe(after) }
+      proved require if harms.is_safe(before) and harms.is_safe_from(before, date) {
+        harms.is_safe_from(after, new_date)
+      }
+
       proved require harms.repays_every_day_of_cover(before, after, tx.user_id, date)
     }
   }

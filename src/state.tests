@@ -223,6 +223,22 @@ test "nor does an organizer, by removing a household or a closure" {
   expect if by == "bo" { broken.contains("backs out") } else { broken == "" }
 }
 
+test "a new time zone doesn't move today's date to or from a swap's day" {
+  // These are midnights in UTC, when it's still the day before in Chicago.
+  for (today, is_broken) in [
+    (on("2027-03-04"), false),
+    (mar_5, true),
+    (on("2027-03-06"), true),
+    (on("2027-03-07"), false),
+  ] {
+    broken = broken_rule(agreed_with_bo(), "di", organizer, today, db => {
+      db.school = School { name: "Maple", zone: "America/Chicago" }
+    })
+
+    expect if is_broken { broken.contains("time zone") } else { broken == "" }
+  }
+}
+
 // ## How a swap ends
 
 fn end_bos_swap(edit db: State, ending: Ending) {
