@@ -1,18 +1,18 @@
 import calls { Edit, Seen }
 import server/access_test { Customer }
-import server/scenarios { TestClient, anonymous }
+import server/scenarios { Reply, TestClient, anonymous }
 import server/two_worlds
 import ./account { joined, signed_in }
 import ./adults { partner_of }
 import ./closures
 import ./contacts
-import ./households { applicant, entry_of, Profile }
+import ./households { admit_household, applicant, Profile, remove_household }
 import ./main { play }
 import ./people { invited }
-import ./roster
 import ./rows { HouseholdName }
 import ./school
-import ./swaps { family, Family, mar_5, mar_12, mar_19, open_school }
+import ./swaps { ann_and_bo, family, Family, mar_5, mar_12, mar_19, open_school }
+import ./days
 
 // This fails if a user can see or change what's another's, or use what's only for organizers. It
 // finds each export by itself. What's meant to be shared is listed here.
@@ -35,7 +35,7 @@ fn play_at_school(scene: fn()) {
 
 // The test above lets a `:shared` route send anything. This one plays a scene twice, changing only
 // a secret, and fails if any route then sends an outsider something different. contacts.tests has
-// another.
+// more.
 test "only staff can tell what a member's email address is" with scenarios {
   set_time_limit(5m)
   two_worlds.run(play, worlds => {
@@ -47,6 +47,69 @@ test "only staff can tell what a member's email address is" with scenarios {
       () => admin.post_call(Server.people.invite("Ann", "amy@example.com", :parent)),
     )
   })
+}
+
+test "a household that's waiting or has been removed learns nothing of the others" with scenarios {
+  set_time_limit(5m)
+  two_worlds.run(play, worlds => {
+    admin = open_school()
+    (ann, bo) = ann_and_bo(admin)
+    (cy, waiting) =
+      (family(admin, "Cy", 1, [:needs_cover, :needs_cover, :can_host(4)]), applicant("Di", 1))
+    waiting.send(Server.days.set_answer(mar_12, :can_host(2)))
+
+    // Cy is removed with a swap agreed and a proposal open.
+    cy.accept(ann.propose(cy, they_host: mar_19))
+    _ = bo.propose(cy, we_host: mar_12, they_host: mar_19)
+    remove_household(admin, "Cy")
+
+    // These accounts are made in both worlds, since outsiders would be given the codes to join
+    // with.
+    newcomers = [joined("flo"), joined("gus"), joined("kim")]
+    _ = worlds.secretly(
+      owner: ann.client,
+      outsiders: [cy.client, waiting, joined("eve")],
+      () => change_the_school(admin, ann, bo, newcomers),
+    )
+
+    // A refusal could tell them what another household has answered, or how many children it has.
+    for outsider in [cy, Family { ..cy, client: waiting }] {
+      for children in [2, 3] {
+        expect outsider.propose(
+          Family { ..bo, children },
+          we_host: mar_12,
+          they_host: mar_19,
+        ) fails e and e.kind is :forbidden
+      }
+    }
+  })
+}
+
+// Changes something of every kind about the households that are in the swap.
+fn change_the_school(
+  admin: TestClient,
+  ann: Family,
+  bo: Family,
+  newcomers: [TestClient; 3],
+) -> Reply {
+  [flo, gus, kim] = newcomers
+  flo.send(Server.households.create(Profile { name: "Flo", children: 3 }))
+  admit_household(admin, "Flo")
+  flo.send(Server.days.set_answer(mar_5, :can_host(4)))
+  gus.send(Server.households.create(Profile { name: "Gus", children: 1 }))
+  ann.client.send(Server.adults.invite("kim@example.com"))
+  kim.send(Server.adults.join(ann.id))
+  _ = bo.client.send(
+    Server.households.update(
+      Edit.of(Profile { name: "Bo", children: 1 }, Profile { name: "Bo", children: 2 })
+    )
+  )
+  bo.answer(mar_19, :can_host(2))
+  bo.accept(ann.propose(Family { ..bo, children: 2 }))
+  renamed = Profile { name: "The Abbotts", children: 2, introduction: "We have a dog" }
+  ann.client.post_call(
+    Server.households.update(Edit.of(Profile { name: "Ann", children: 2 }, renamed))
+  )
 }
 
 // List what a lower role may use after `except`, so that a route that's added later is refused too.
@@ -84,7 +147,7 @@ fn organize(admin: TestClient, name: Str) {
   details = school.Details { name: "Maple Street", zone: "UTC" }
   _ = admin.send(Server.school.update(Edit.of(admin.send(Server.school.details()), some(details))))
   _ = applicant(named("new-{name}"), 1)
-  admin.send(Server.roster.remove(Seen.of(entry_of(admin, "new-{name}"))))
+  remove_household(admin, "new-{name}")
 }
 
 // Takes a swap through each of its stages, and leaves one agreed.

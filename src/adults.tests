@@ -19,7 +19,7 @@ pub fn partner_of(first: Family, name: Str) -> Family {
   Family { ..first, client }
 }
 
-fn adult_id(client: TestClient, name: Str) -> Text {
+pub fn adult_id(client: TestClient, name: Str) -> Text {
   client.send(Server.adults.list()).joined.first_where(it => it.name == name)?.id
     else panic("not listed")
 }

@@ -1,10 +1,12 @@
 import test_tabs { css }
-import server/scenarios { anonymous, wait }
-import server/two_worlds
+import server/scenarios { TestClient, anonymous, wait }
+import server/two_worlds { Worlds }
+import ./adults { adult_id, partner_of }
+import ./closures
+import ./households { admit_household, Profile, remove_household }
 import ./main { play }
 import ./own_swaps
-import ./swaps
-import ./swaps { ann_and_bo, Family, family, open_school }
+import ./swaps { ann_and_bo, Family, family, mar_5, mar_12, mar_19, open_school }
 
 with scenarios
 
@@ -47,18 +49,78 @@ test "the details are hidden again when the swap is canceled or over" {
   })
 }
 
+// ## Two worlds
+// Each of these scenes is played twice, with different details for Ann, and fails if any route then
+// sends an outsider something different.
+
+fn save_secret_details(edit worlds: Worlds, ann: Family, outsiders: [TestClient]) {
+  other_details = Details { phone: "555-0199", address: "3 Oak Ave", care_notes: "Asthma" }
+  _ = worlds.secretly_either(
+    owner: ann.client,
+    outsiders: outsiders,
+    () => ann.client.post_call(Server.contacts.update(Edit.of(Details {}, anns_details))),
+    () => ann.client.post_call(Server.contacts.update(Edit.of(Details {}, other_details))),
+  )
+}
+
 test "no organizer, neighbor or visitor can tell what a household's details are" {
   set_time_limit(5m)
   two_worlds.run(play, worlds => {
     admin = open_school()
     (ann, bo) = ann_and_bo(admin)
-    _ = bo.propose(ann, we_host: swaps.mar_12, they_host: swaps.mar_5)
-    other_details = Details { phone: "555-0199", address: "3 Oak Ave", care_notes: "Asthma" }
-    _ = worlds.secretly_either(
-      owner: ann.client,
-      outsiders: [bo.client, admin, anonymous()],
-      () => ann.client.post_call(Server.contacts.update(Edit.of(Details {}, anns_details))),
-      () => ann.client.post_call(Server.contacts.update(Edit.of(Details {}, other_details))),
-    )
+    _ = bo.propose(ann, we_host: mar_12, they_host: mar_5)
+    save_secret_details(edit worlds, ann, [bo.client, admin, anonymous()])
+  })
+}
+
+type Parting = canceled | over | school_open | removed | removed_and_let_in
+
+test "nor can a former partner, however the swap ended" {
+  set_time_limit(5m)
+  parting = each(Parting.all)
+  two_worlds.run(play, worlds => {
+    admin = open_school()
+    (ann, bo) = ann_and_bo(admin)
+    save_secret_details(edit worlds, ann, [bo.client])
+    id = ann.propose(bo)
+    bo.accept(id)
+    match parting {
+      :canceled => ann.cancel(id)
+      :over => wait(24h * 12)
+      :school_open => admin.send(Server.closures.remove(mar_5))
+      :removed | :removed_and_let_in => remove_household(admin, "Bo")
+    }
+
+    if parting is :removed_and_let_in { admit_household(admin, "Bo") }
+  })
+}
+
+test "nor can an adult who was removed from that household, or from its partner" {
+  set_time_limit(5m)
+  two_worlds.run(play, worlds => {
+    (ann, bo) = ann_and_bo(open_school())
+    (kim, lou) = (partner_of(ann, "kim"), partner_of(bo, "lou"))
+    save_secret_details(edit worlds, ann, [kim.client, lou.client])
+    lou.accept(kim.propose(bo))
+    ann.client.send(Server.adults.remove(adult_id(ann.client, "kim")))
+    bo.client.send(Server.adults.remove(adult_id(bo.client, "lou")))
+    lou.client.send(Server.households.create(Profile { name: "Lou", children: 1 }))
+    expect contacts_seen_by(bo).size == 1
+  })
+}
+
+test "nor can a third household or an organizer, while it has an agreed swap" {
+  set_time_limit(5m)
+  two_worlds.run(play, worlds => {
+    admin = open_school()
+    (ann, bo) = ann_and_bo(admin)
+    cy = family(admin, "Cy", 1, [:needs_cover, :needs_cover, :can_host(4)])
+    save_secret_details(edit worlds, ann, [cy.client, admin])
+    bo.accept(ann.propose(bo))
+
+    // Cy's child goes to Bo on the same day as Ann's, and Cy has asked Ann for a swap.
+    cy.accept(bo.propose(cy, we_host: mar_12, they_host: mar_19))
+    _ = cy.propose(ann, we_host: mar_19, they_host: mar_5)
+    expect contacts_seen_by(bo).size == 1
   })
 }

@@ -19,6 +19,14 @@ pub fn entry_of(organizer: TestClient, name: Str) -> Entry {
   copy (entries.first_where(entry => entry.profile.name == name) else panic("not listed"))
 }
 
+pub fn remove_household(organizer: TestClient, name: Str) {
+  organizer.send(Server.roster.remove(calls.Seen.of(entry_of(organizer, name))))
+}
+
+pub fn admit_household(organizer: TestClient, name: Str) {
+  organizer.send(Server.roster.admit(calls.Seen.of(entry_of(organizer, name))))
+}
+
 test "a parent sets up a household, and waits for an organizer to let it in" with test_tabs {
   play(() => {
     ann = joined("ann").open_tab("/")

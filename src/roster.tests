@@ -2,7 +2,7 @@
 import test_tabs
 import server/scenarios { TestClient, wait }
 import ./closures
-import ./households { entry_of }
+import ./households { remove_household }
 import ./main { play }
 import ./own_swaps
 import ./own_swaps { Stage }
@@ -17,8 +17,8 @@ type Removal = anns_household | bos_household | bos_hosting_day
 
 fn make_removal(organizer: TestClient, removal: Removal) {
   match removal {
-    :anns_household => organizer.send(Server.roster.remove(Seen.of(entry_of(organizer, "Ann"))))
-    :bos_household => organizer.send(Server.roster.remove(Seen.of(entry_of(organizer, "Bo"))))
+    :anns_household => remove_household(organizer, "Ann")
+    :bos_household => remove_household(organizer, "Bo")
     :bos_hosting_day => organizer.send(Server.closures.remove(mar_12))
   }
 }
@@ -69,7 +69,7 @@ test "an organizer who owes a day can remove anything else, and the rest once th
     bo.accept(id)
     wait(24h * 5)
     bo.client.send(Server.closures.remove(mar_19))
-    bo.client.send(Server.roster.remove(Seen.of(entry_of(admin, "Cy"))))
+    remove_household(bo.client, "Cy")
     ann.cancel(id)
     expect refusal(() => make_removal(bo.client, each(Removal.all))) == ""
   })
