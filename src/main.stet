@@ -14,10 +14,12 @@ import server/private_rows
 import server/saved_state
 import ./access
 import ./people
+import ./privacy
 import ./routes
 import ./state { database }
 
-// Nothing else can look inside a household's saved contact details.
+// Nothing else can look inside a household's saved contact details. privacy.stet proves who is sent
+// them.
 claim never uses private_rows.read_as except [access.own_contact, access.partner_contact]
 
 fn main() {
