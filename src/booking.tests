@@ -1,104 +1,207 @@
-// Households and an organizer take random steps through the real server. After each, the brief's
-// rules are checked against what the households are shown, with none of the server's own checks.
-import calls { CallError, Edit, Seen }
+// Households and organizers take random steps through the real server. It has to allow just those
+// that a plain school does. After each, what the households are shown is checked against the
+// brief's rules, against each other, and against the plain school, with none of the server's own
+// checks.
+import calls { CallError, Edit }
 import server/scenarios { TestClient, wait }
+import ./adults { adult_id, partner_of }
 import ./closures
+import ./contacts
 import ./days
-import ./households { entry_of, Profile }
+import ./households { admit_household, Profile, remove_household }
 import ./main { play }
 import ./matches
-import ./own_swaps { OwnSwap }
-import ./roster
+import ./own_swaps { OwnSwap, Stage }
+import ./people { promote }
+import ./plain_school { Deal, Fate, Home, PlainSchool, Stay }
 import ./rows { Answer, HouseholdName }
+import ./school { set_zone }
 import ./swaps
 import ./swaps { family, Family, mar_5, mar_12, mar_19, open_school, Terms }
+
+with scenarios
 
 type Who = Int where 0 <= it <= 3
 type Nth = Int where 0 <= it <= 2
 type Few = Int where 1 <= it <= 3
 
+// Bo is an organizer as well as a parent.
+type Organizer = admin | bo
+
+// Steps are taken at 10:30 UTC, when these have three different dates.
+table Zone | title: Str           | days_ahead: Int {
+  utc      | "UTC"                | 0
+  west     | "Pacific/Pago_Pago"  | -1
+  east     | "Pacific/Kiritimati" | 1
+}
+
+// Where a step is about a proposal or a swap, Nth picks one of the school's.
 type Step =
   | propose(Who, Nth)
   | swap(Who, Nth)
-  | accept(Who)
-  | cancel(Who)
+  | accept(Nth)
+  | decline(Nth)
+  | withdraw(Nth)
+  | cancel(Nth, by_proposer: Bool)
   | offer(Who, Nth, Few)
   | need(Who, Nth)
   | count_children(Who, Few)
-  | reopen_and_close(Nth)
-  | remove_and_readmit(Who)
-  | wait_four_days
+  | take_adult_out(Who)
+  | reopen_and_close(Nth, Organizer)
+  | remove_and_readmit(Who, Organizer)
+  | change_zone(Zone)
+  | wait(Few)
+
+// The swaps that are agreed first, since most steps are only of interest when there are some.
+type Opening = List<(Who, Nth)> where it.size <= 3
 
 const names: List<HouseholdName> = ["Ann", "Bo", "Cy", "Di"]
+const bo = 1
 const closure_days = [mar_5, mar_12, mar_19]
 
-test "the brief's rules hold whatever people do" (steps: [Step; 12]) with scenarios {
+// A wait goes on by a few of these days of March, which are each closure and the day after it.
+const stops = [5, 6, 12, 13, 19, 20]
+
+test "the brief's rules hold whatever people do" (opening: Opening, steps: [Step; 16]) {
   set_time_limit(5m)
   play(() => {
-    admin = open_school()
-    families = [
-      family(admin, names[0], 2, [:can_host(3), :needs_cover, :needs_cover]),
-      family(admin, names[1], 1, [:needs_cover, :can_host(3), :needs_cover]),
-      family(admin, names[2], 2, [:needs_cover, :can_host(2), :can_host(4)]),
-      family(admin, names[3], 1, [:needs_cover, :needs_cover, :can_host(2)]),
-    ]
-    for step in steps {
-      // A refusal is fine, but a broken rule or a panic would come back as another kind of error.
-      take_step(admin, families, step) catch error { expect error.kind is :invalid | :forbidden }
-      for it in families { check_household(it) }
-    }
+    var world = World.new()
+    for (who, nth) in opening { world.take(:swap(who, nth)) }
+    for step in steps { world.take(step) }
   })
 }
 
-fn swaps_of(it: Family) -> List<OwnSwap> { it.client.send(Server.own_swaps.list()) }
-
-fn profile_of(it: Family) -> Profile {
-  it.client.send(Server.households.mine())?.profile else panic("they have a household")
+// `second_adults` has those who haven't yet taken their household over.
+data World {
+  admin: TestClient,
+  families: List<Family>,
+  second_adults: Map<Int, Family>,
+  plain: PlainSchool,
+  zone: Zone = :utc,
 }
 
-fn take_step(admin: TestClient, families: [Family], step: Step) fails CallError {
+fn World.new() -> World {
+  starts: List<(Few, List<Answer>)> = [
+    (2, [:can_host(3), :needs_cover, :needs_cover]),
+    (1, [:needs_cover, :can_host(3), :needs_cover]),
+    (2, [:needs_cover, :can_host(2), :can_host(4)]),
+    (1, [:needs_cover, :needs_cover, :can_host(2)]),
+  ]
+  var world = World {
+    admin: open_school(),
+    families: [],
+    second_adults: Map(),
+    plain: PlainSchool { today: 1, homes: [] },
+  }
+
+  for who, (children, answers) in starts {
+    it = family(world.admin, names[who], children, answers)
+    details = contacts.Details { phone: "555-010{who}" }
+    _ = it.client.send(Server.contacts.update(Edit.of(contacts.Details {}, details)))
+    if who % 2 == 0 { world.second_adults[who] = partner_of(it, "second-{who}") }
+    world.families.push(it)
+    world.plain.homes.push(Home {
+      children,
+      answers: Map.of([0, 1, 2], i => (Int(closure_days[i].day), answers[i])),
+      adults: if who % 2 == 0 { 2 } else { 1 },
+    })
+  }
+
+  promote(world.admin, "bo")
+  wait(90m)
+  world
+}
+
+// ## Taking a step
+
+// A refusal is fine, but a broken rule or a panic would come back as another kind of error.
+fn works(call: fn() fails CallError) -> Bool {
+  call() catch error {
+    expect error.kind is :invalid | :forbidden
+    return false
+  }
+
+  true
+}
+
+fn World.take(edit self, step: Step) {
+  @try_step(step)
+  @plain.close_impossible_proposals()
+  @check()
+}
+
+fn World.try_step(edit self, step: Step) {
   match step {
-    :propose(who, nth) => _ = propose_match(families[who], nth)
-    :swap(who, nth) => {
-      (partner_id, id) = propose_match(families[who], nth) else return
-      for partner in families {
-        if partner.id == partner_id { expect swaps.refusal(() => partner.accept(id)) == "" }
-      }
+    :propose(who, nth) => _ = @propose_match(who, nth)
+    :swap(who, nth) => if @propose_match(who, nth) { @settle(@plain.deals.size - 1, :agreed) }
+    :accept(nth) => @settle(@pick(:open, nth) else return, :agreed)
+    :decline(nth) => @settle(@pick(:open, nth) else return, :declined)
+    :withdraw(nth) => @settle(@pick(:open, nth) else return, :withdrawn)
+    :cancel(nth, by_proposer) => {
+      index = @pick(:agreed, nth) else return
+      Deal { id, at_proposer, .. } = @plain.deals[index]
+      who = if by_proposer { at_proposer.host } else { at_proposer.guest }
+      expect works(() => @families[who].cancel(id)) == @plain.cancel(index, who)
     }
-    :accept(who) => {
-      waiting = swaps_of(families[who]).filter(it => it.stage is :ours_to_answer)
-      if waiting.first() is some(it) {
-        expect swaps.refusal(() => families[who].accept(it.id)) == ""
-      }
-    }
-    :cancel(who) => {
-      agreed = swaps_of(families[who]).filter(it => it.stage is :agreed(_))
-      if agreed.first() is some(it) { families[who].cancel(it.id) }
-    }
-    :offer(who, nth, places) => families[who].answer(closure_days[nth], :can_host(places))
-    :need(who, nth) => families[who].answer(closure_days[nth], :needs_cover)
+    :offer(who, nth, places) => @answer(who, nth, :can_host(places))
+    :need(who, nth) => @answer(who, nth, :needs_cover)
     :count_children(who, children) => {
-      was = profile_of(families[who])
-      _ = families[who].client.send(Server.households.update(Edit.of(was, Profile {
-        ..was,
-        children,
-      })))
+      was = @profile_of(who) else return
+      counting = Server.households.update(Edit.of(was, Profile { ..was, children }))
+      expect works(() => _ = @families[who].client.send(counting))
+        == @plain.count_children(who, children)
     }
-    :reopen_and_close(nth) => {
-      admin.send(Server.closures.remove(closure_days[nth]))
-      admin.send(Server.closures.add("Snow", closure_days[nth], none))
+    :take_adult_out(who) => @take_adult_out(who)
+    :reopen_and_close(nth, organizer) => {
+      ((client, own), day) = (@organizer(organizer), closure_days[nth])
+      is_removed = works(() => client.send(Server.closures.remove(day)))
+      expect is_removed == @plain.reopen_and_close(day.day, by: own)
+      if is_removed { client.send(Server.closures.add("Snow", day, none)) }
     }
-    :remove_and_readmit(who) => {
-      admin.send(Server.roster.remove(Seen.of(entry_of(admin, names[who]))))
-      admin.send(Server.roster.admit(Seen.of(entry_of(admin, names[who]))))
+    :remove_and_readmit(who, organizer) => {
+      if not @plain.homes[who].is_in { return }
+      (client, own) = @organizer(organizer)
+      is_removed = works(() => remove_household(client, names[who]))
+      expect is_removed == @plain.remove_and_readmit(who, by: own)
+      if is_removed { admit_household(client, names[who]) }
     }
-    :wait_four_days => wait(96h)
+    :change_zone(zone) => {
+      is_changed = works(() => set_zone(@admin, zone.title))
+      expect is_changed == @plain.move_today(@plain.today - @zone.days_ahead + zone.days_ahead)
+      if is_changed { @zone = zone }
+    }
+    :wait(count) => {
+      ahead = stops.filter(day => day > @plain.today)
+      day = ahead.get(count - 1) else ahead.last() else return
+      wait(24h * (day - @plain.today))
+      @plain.today = day
+    }
   }
 }
 
-// Returns the ids of the partner and of the proposal, if there's a match to propose.
-fn propose_match(us: Family, nth: Nth) -> (Text, Text)? {
-  found = us.client.send(Server.matches.list(none))
+// Returns their client, and their own household.
+fn World.organizer(self, organizer: Organizer) -> (TestClient, Int?) {
+  if organizer is :bo { (@families[bo].client, some(bo)) } else { (@admin, none) }
+}
+
+fn World.pick(self, fate: Fate, nth: Nth) -> Int? {
+  found = List.filled_by(@plain.deals.size, i => i).filter(i => @plain.deals[i].fate == fate)
+  if found.is_empty() { none } else { found[nth % found.size] }
+}
+
+fn World.profile_of(self, who: Int) -> Profile? {
+  @families[who].client.send(Server.households.mine())?.profile
+}
+
+fn World.answer(edit self, who: Who, nth: Nth, answer: Answer) {
+  day = closure_days[nth]
+  expect works(() => @families[who].answer(day, answer)) == @plain.answer(who, day.day, answer)
+}
+
+// Returns whether a proposal was made.
+fn World.propose_match(edit self, who: Who, nth: Nth) -> Bool {
+  if not @plain.homes[who].is_in { return false }
+  found = @families[who].client.send(Server.matches.list(none))
   options = found.days.flat_map(unsolved => unsolved.offers.map(offer => Terms {
     partner_id: offer.partner_id,
     they_host: unsolved.day,
@@ -107,14 +210,77 @@ fn propose_match(us: Family, nth: Nth) -> (Text, Text)? {
     their_children: offer.children,
   }))
 
-  if options.is_empty() { return none }
+  if options.is_empty() { return false }
   terms = options[nth % options.size]
-  (terms.partner_id, us.client.send(Server.swaps.propose(terms, "")))
+  them = @families.find_where(it => it.id == terms.partner_id) else panic("that's no household")
+  var id = ""
+  is_made = works(() => {
+    id = @families[who].client.send(Server.swaps.propose(terms, ""))
+  })
+
+  expect is_made == @plain.propose(Deal {
+    id,
+    at_proposer: Stay {
+      day: terms.we_host.day,
+      host: who,
+      guest: them,
+      children: terms.their_children,
+    },
+    at_partner: Stay {
+      day: terms.they_host.day,
+      host: them,
+      guest: who,
+      children: terms.our_children,
+    },
+  })
+
+  is_made
 }
 
-fn check_household(us: Family) {
-  children = profile_of(us).children
-  agreed = swaps_of(us).filter(it => it.stage is :agreed(_))
+// An open proposal can always be accepted, declined or withdrawn.
+fn World.settle(edit self, index: Int, fate: Fate) {
+  Deal { id, at_proposer, at_partner, .. } = @plain.deals[index]
+  match fate {
+    :agreed => @families[at_partner.host].accept(id)
+    :declined => @families[at_partner.host].client.send(Server.swaps.decline(id))
+    else => @families[at_proposer.host].client.send(Server.swaps.withdraw(id))
+  }
+
+  @plain.deals[index].fate = fate
+}
+
+// A second adult removes the first. An only adult leaves.
+fn World.take_adult_out(edit self, who: Who) {
+  if not @plain.homes[who].is_in { return }
+  going = copy @families[who].client
+  id = going.send(Server.adults.list()).joined.first_where(it => it.is_me)?.id
+    else panic("not listed")
+  if @second_adults.swap_remove(who) is some(second) { @families[who] = second }
+  is_out = works(() => @families[who].client.send(Server.adults.remove(id)))
+  expect is_out == @plain.take_adult_out(who)
+  expect works(() => _ = going.send(Server.own_swaps.list())) != is_out
+}
+
+// ## What the households are shown
+
+fn World.check(self) {
+  var first_views = Map<Text, OwnSwap>()
+  for who, it in @families {
+    if not @plain.homes[who].is_in { continue }
+    shown = it.client.send(Server.own_swaps.list())
+    check_days(it, @profile_of(who)?.children else panic("they have a household"), shown)
+    deals = @plain.deals.filter(deal => deal.has(who)).reversed()
+    expect shown.map(own => own.id) == deals.map(deal => deal.id)
+    for i, own in shown {
+      @check_view(who, own, deals[i])
+      if first_views.get(own.id) is some(theirs) { check_mirrored(own, theirs) }
+      first_views[own.id] = own
+    }
+  }
+}
+
+fn check_days(us: Family, children: Int, shown: [OwnSwap]) {
+  agreed = shown.filter(it => it.stage is :agreed(_))
   for own in us.client.send(Server.days.mine()) {
     away = agreed.filter(it => it.they_host.day == own.day)
     expect away.size <= 1 and own.host == away.first()?.partner
@@ -123,5 +289,51 @@ fn check_household(us: Family) {
     coming = agreed.filter(it => it.we_host.day == own.day).sum(it => it.we_host.children)
     offered = if own.answer is some(:can_host(places)) { places } else { 0 }
     expect coming <= offered and coming == own.guests.sum(guest => guest.children)
+  }
+}
+
+// Two households' views of one swap have to tell the same story, each from its own side.
+fn check_mirrored(ours: OwnSwap, theirs: OwnSwap) {
+  expect ours.we_host == theirs.they_host and ours.they_host == theirs.we_host
+  expect (ours.contact is none) == (theirs.contact is none)
+  expect match (ours.stage, theirs.stage) {
+    (:ours_to_answer, :theirs_to_answer) | (:theirs_to_answer, :ours_to_answer) => true
+    (:agreed(our_refusal), :agreed(their_refusal)) => our_refusal is none or their_refusal is none
+    (:done, :done) => true
+    (:ended(why), :ended(their_why)) => their_why == from_the_other_side(why)
+    else => false
+  }
+}
+
+fn from_the_other_side(words: Str) -> Text {
+  if words.strip_prefix("You") is some(rest) { return "They{rest}" }
+  if words.strip_prefix("They") is some(rest) { "You{rest}" } else { words }
+}
+
+fn World.check_view(self, who: Int, own: OwnSwap, deal: Deal) {
+  we_proposed = deal.at_proposer.host == who
+  (ours, theirs) = if we_proposed {
+    (deal.at_proposer, deal.at_partner)
+  } else {
+    (deal.at_partner, deal.at_proposer)
+  }
+
+  expect own.partner == names[theirs.host]
+  expect own.we_host.day.day == ours.day and own.we_host.children == ours.children
+  expect own.they_host.day.day == theirs.day and own.they_host.children == theirs.children
+
+  is_on = deal.is_on(@plain.today)
+  expect own.contact?.phone == if is_on { some("555-010{theirs.host}") } else { none }
+  expect match deal.fate {
+    :open => own.stage == if we_proposed { :theirs_to_answer } else { :ours_to_answer }
+    :agreed if is_on =>
+      own.stage is :agreed(refusal) and (refusal is not none) == deal.is_owed_by(who, @plain.today)
+    :agreed => own.stage is :done
+    :declined => own.stage == :ended(if we_proposed { "They declined" } else { "You declined" })
+    :withdrawn => own.stage == :ended(if we_proposed { "You withdrew" } else { "They withdrew" })
+    :canceled(by) => own.stage == :ended(if by == who { "You canceled" } else { "They canceled" })
+    :lapsed => own.stage == :ended("No longer possible")
+    :school_open => own.stage == :ended("Canceled, as school is open")
+    :removed => own.stage == :ended("Canceled, as a household left")
   }
 }

@@ -1,0 +1,138 @@
+// A slow, plain school, which booking.tests compares the server with. It's written from NOTES.md,
+// and shares none of the server's code. A household is a number, and a day is a day of March.
+import ./rows { Answer }
+
+pub data Home { children: Int, answers: Map<Int, Answer>, adults: Int, is_in: Bool = true }
+
+// The guest's children go to the host.
+pub data Stay { day: Int, host: Int, guest: Int, children: Int }
+
+pub type Fate =
+  | open
+  | agreed
+  | declined
+  | withdrawn
+  | lapsed
+  | canceled(by: Int)
+  | school_open
+  | removed
+
+pub data Deal { id: Text, at_proposer: Stay, at_partner: Stay, fate: Fate = :open }
+
+pub data PlainSchool { today: Int, homes: List<Home>, deals: List<Deal> = [] }
+
+fn Deal.stays(self) -> [Stay; 2] { [@at_proposer, @at_partner] }
+
+pub fn Deal.has(self, who: Int) -> Bool { @stays().any(it => it.host == who) }
+
+// Whether it's agreed, and isn't over.
+pub fn Deal.is_on(self, today: Int) -> Bool {
+  @fate is :agreed and @stays().any(it => it.day >= today)
+}
+
+pub fn Deal.is_owed_by(self, who: Int?, today: Int) -> Bool {
+  first = if @at_proposer.day < @at_partner.day { @at_proposer } else { @at_partner }
+  first.day <= today and who == first.guest
+}
+
+fn PlainSchool.booked(self) -> List<Stay> {
+  @deals.filter(it => it.fate is :agreed).flat_map(it => it.stays())
+}
+
+fn PlainSchool.has_host(self, who: Int, day: Int) -> Bool {
+  @booked().any(it => it.guest == who and it.day == day)
+}
+
+fn PlainSchool.guests(self, who: Int, day: Int) -> Int {
+  @booked().filter(it => it.host == who and it.day == day).sum(it => it.children)
+}
+
+fn places(answer: Answer?) -> Int {
+  if answer is some(:can_host(count)) { count } else { 0 }
+}
+
+fn PlainSchool.can_book(self, stay: Stay) -> Bool {
+  Stay { day, host, guest, children } = stay
+  day >= @today
+    and @homes[guest].is_in
+    and @homes[guest].children == children
+    and @homes[guest].answers.get(day) == :needs_cover
+    and not @has_host(guest, day)
+    and @guests(host, day) + children <= places(@homes[host].answers.get(day))
+}
+
+// This follows every step.
+pub fn PlainSchool.close_impossible_proposals(edit self) {
+  for i in 0..@deals.size {
+    if @deals[i].fate is :open and not @deals[i].stays().all(it => @can_book(it)) {
+      @deals[i].fate = :lapsed
+    }
+  }
+}
+
+// ## Steps
+// Each returns false, and changes nothing, if the server should refuse it.
+
+pub fn PlainSchool.propose(edit self, deal: Deal) -> Bool {
+  is_repeat = @deals.any(it => it.fate is :open and deal.stays().all(stay => it.stays().has(stay)))
+  if is_repeat or not deal.stays().all(it => @can_book(it)) { return false }
+  @deals.push(deal)
+  true
+}
+
+pub fn PlainSchool.cancel(edit self, index: Int, who: Int) -> Bool {
+  if not @deals[index].is_on(@today) or @deals[index].is_owed_by(who, @today) { return false }
+  @deals[index].fate = :canceled(by: who)
+  true
+}
+
+pub fn PlainSchool.answer(edit self, who: Int, day: Int, answer: Answer) -> Bool {
+  if not @homes[who].is_in or day < @today or @guests(who, day) > places(answer) { return false }
+  if @has_host(who, day) and answer is not :needs_cover { return false }
+  @homes[who].answers[day] = answer
+  true
+}
+
+pub fn PlainSchool.count_children(edit self, who: Int, children: Int) -> Bool {
+  is_expected = @booked().any(it => it.guest == who and it.day >= @today)
+  if not @homes[who].is_in or (is_expected and children != @homes[who].children) { return false }
+  @homes[who].children = children
+  true
+}
+
+pub fn PlainSchool.take_adult_out(edit self, who: Int) -> Bool {
+  if @homes[who].adults == 1 and @deals.any(it => it.has(who) and it.is_on(@today)) { return false }
+  @homes[who].adults -= 1
+  @homes[who].is_in = @homes[who].adults > 0
+  true
+}
+
+// `by` is the organizer's own household, if they have one.
+pub fn PlainSchool.reopen_and_close(edit self, day: Int, by: Int?) -> Bool {
+  day >= @today and @call_off(:school_open, by, deal => deal.stays().any(it => it.day == day))
+}
+
+pub fn PlainSchool.remove_and_readmit(edit self, who: Int, by: Int?) -> Bool {
+  @call_off(:removed, by, deal => deal.has(who))
+}
+
+fn PlainSchool.call_off(edit self, fate: Fate, by: Int?, is_hit: fn(Deal) -> Bool) -> Bool {
+  today = @today
+  if @deals.any(it => is_hit(it) and it.is_on(today) and it.is_owed_by(by, today)) { return false }
+  for edit deal in @deals {
+    if is_hit(deal) and deal.fate is :open { deal.fate = :lapsed }
+    if is_hit(deal) and deal.is_on(today) { deal.fate = fate }
+  }
+
+  true
+}
+
+// This is what a new time zone does.
+pub fn PlainSchool.move_today(edit self, day: Int) -> Bool {
+  if day != @today and @booked().any(it => min(day, @today) <= it.day <= max(day, @today)) {
+    return false
+  }
+
+  @today = day
+  true
+}
