@@ -71,6 +71,25 @@ test "the brief's rules hold whatever people do" (opening: Opening, steps: [Step
   })
 }
 
+// Random steps seldom land on these days in these orders.
+test "the rules hold on the edges of a swap's days" {
+  // Bo and Ann agree that she hosts on March 5, and he on March 12.
+  agreeing = Step.swap(bo, 0)
+  stories: List<List<Step>> = [
+    [agreeing, :wait(3), :take_adult_out(bo), :wait(1), :take_adult_out(bo)],
+    [agreeing, :wait(2), :count_children(bo, 3), :change_zone(:west), :cancel(0, true)],
+    [agreeing, :wait(3), :remove_and_readmit(bo, :bo), :remove_and_readmit(bo, :admin)],
+    [:propose(bo, 0), :wait(2), :change_zone(:west), :accept(0)],
+  ]
+  story = stories[each(0..stories.size)]
+  play(() => {
+    var world = World.new()
+    for step in story { world.take(step) }
+    first = world.plain.deals[0]
+    expect first.at_partner.day == 5 and first.at_proposer.day == 12
+  })
+}
+
 // `second_adults` has those who haven't yet taken their household over.
 data World {
   admin: TestClient,

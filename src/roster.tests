@@ -1,4 +1,6 @@
-// An organizer who is also a parent. Bo's children go to Ann on March 5, and he hosts on March 12.
+// What a removal does to a swap in which Bo's child goes to Ann on March 5, and he hosts on
+// March 12.
+import tasks
 import test_tabs
 import server/scenarios { TestClient, wait }
 import ./closures
@@ -86,5 +88,23 @@ test "the page tells an organizer why they can't remove their own household" wit
     tab.click("Remove Bo")
     tab.click("Remove the household")
     expect tab.screen().contains("Ask the other household to cancel it first")
+  })
+}
+
+test "a swap that's accepted during a removal doesn't outlive it" {
+  removal = each(Removal.all)
+  play(() => {
+    simulate(only: [], () => {
+      admin = open_school()
+      (ann, bo) = ann_and_bo(admin)
+      id = ann.propose(bo)
+      refusals = tasks.map_index(2, i => refusal(() => {
+        if i == 0 { make_removal(admin, removal) } else { bo.accept(id) }
+      }))
+
+      expect refusals[0] == ""
+      expect stage_after(removal, ann, bo) is :ended(why)
+        and why.starts_with(if refusals[1] == "" { "Canceled, as" } else { "No longer possible" })
+    })
   })
 }
