@@ -121,7 +121,7 @@ pub fn check_may_call_off(db: State, organizer_id: Str, agreed: Swap, today: Dat
 }
 
 // Whether this household hosts second in the swap, and its own day of cover has come.
-fn owes_a_day(agreed: Swap, household_id: Str, today: Date) -> Bool {
+pub fn owes_a_day(agreed: Swap, household_id: Str, today: Date) -> Bool {
   (ours, theirs) = agreed.sides_for(household_id)
   ours.household == household_id and theirs.hosts_on <= today and theirs.hosts_on < ours.hosts_on
 }

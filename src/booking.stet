@@ -2,7 +2,6 @@
 // visits, or the counts of places taken.
 import time { Date }
 import ./access
-import ./harms
 import ./rows { Ending, Swap, Visit }
 import ./state { State }
 
@@ -77,9 +76,13 @@ pub fn end(edit db: State, id: Str, swap: Swap, ending: Ending) {
 pub fn call_off(edit db: State, ids: [Text], organizer_id: Str, today: Date) {
   spec start = db
   for done, id in ids {
-    invariant has_only_ended_lost_swaps(start, db, today)
+    invariant has_only_ended_lost_swaps(
+      start,
+      db,
+      start.parents.row(organizer_id)?.household,
+      today,
+    )
     invariant has_only_released_their_days(start, db)
-    invariant harms.repays_every_day_of_cover(start, db, organizer_id, today)
     invariant every i in 0..done {
       if db.swaps.row(ids[i]) is some(left) { loss_to(start, left, today) is none }
     }
@@ -107,11 +110,12 @@ fn loss_to(db: State, swap: Swap, today: Date) -> Ending? {
 }
 
 // This tells the prover that no swap is edited twice in one change, and why each was ended.
-spec fn has_only_ended_lost_swaps(start: State, db: State, today: Date) -> Bool {
+spec fn has_only_ended_lost_swaps(start: State, db: State, own: Text?, today: Date) -> Bool {
   every id: Text {
     db.swaps.row(id) == start.swaps.row(id)
       or (start.swaps.row(id) is some(swap)
         and loss_to(start, swap, today) is some(ending)
+        and not (own is some(it) and access.owes_a_day(swap, it, today))
         and db.swaps.row(id) == Swap { ..swap, status: :ended(ending) })
   }
 }

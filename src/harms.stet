@@ -52,8 +52,10 @@ spec fn sends_nobody_who_is_home(db: State) -> Bool {
 }
 
 spec fn sends_nobody_on_a_school_day(db: State) -> Bool {
-  every day: Date, guest: Text {
-    if db.visits.has((day, guest)) { db.closures.has(day) }
+  every id: Text {
+    if db.swaps.row(id) is some(swap) and swap.status is :agreed {
+      db.closures.has(swap.proposer.hosts_on) and db.closures.has(swap.partner.hosts_on)
+    }
   }
 }
 
@@ -79,8 +81,8 @@ pub proof fn nobody_is_expected_at_two_homes(
   }
 }
 
-pub proof fn no_swap_outlives_its_closure(db: State, id: Text, household: Text, day: Date) {
-  claim if is_safe(db) and sends(db, id, household, day) { db.closures.has(day) }
+pub proof fn no_booking_outlives_its_closure(db: State, household: Text, day: Date) {
+  claim if is_safe(db) and db.visits.has((day, household)) { db.closures.has(day) }
 }
 
 pub proof fn nobody_hosts_while_their_own_children_are_away(
