@@ -140,6 +140,17 @@ test "only the household that was asked can accept, and only in time" {
   expect broken_rule(two_proposals(), "bo", today: mar_12, agree_with_bo).contains("has passed")
 }
 
+test "a booking that takes another's place has to be in time too" {
+  var start = agreed_with_bo()
+  start.swaps.put("again", anns_proposal("bo"))
+  broken = broken_rule(start, "bo", today: mar_12, db => {
+    end_bos_swap(edit db, :canceled("bo", ""))
+    booking.agree(edit db, "again", anns_proposal("bo"), mar_5)
+  })
+
+  expect broken.contains("has passed")
+}
+
 test "no host gets more children than the places offered" {
   expect broken_rule(two_proposals(anns_places: 1), "bo", agree_with_bo).contains("places offered")
   fewer = Mark { answer: each(:can_host(1), :other_plans) }
