@@ -10,6 +10,7 @@ import ./people
 import ./roster
 import ./swaps { ann_and_bo, mar_12, open_school }
 import ./days
+import ./contacts
 
 with scenarios
 
@@ -46,6 +47,21 @@ test "a proposal and its acceptance are each mailed to the others, from their si
     expect mail_to("ann", accepting)[1] == "They will host your 2 children on Fri, Mar 12."
     expect mail_to("kim", accepting)[1] == "They will host your 1 child on Fri, Mar 5."
     expect mail_to("bo", accepting).is_empty()
+  })
+}
+
+test "no mail about a swap has contact details" {
+  play(() => {
+    (ann, bo) = ann_and_bo(open_school())
+    details = contacts.Details { phone: "555-0101", address: "12 Elm St", care_notes: "No peanuts" }
+    _ = ann.client.send(Server.contacts.update(calls.Edit.of(contacts.Details {}, details)))
+    since = quiet_moment()
+    ann.accept(bo.propose(ann, we_host: mar_12, they_host: swaps.mar_5))
+    mail = mail_to("bo", since).join("\n")
+    expect mail.contains("They will host")
+    expect not mail.contains("555-0101")
+      and not mail.contains("Elm")
+      and not mail.contains("peanuts")
   })
 }
 

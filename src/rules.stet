@@ -101,7 +101,10 @@ fn stands(db: State, side: Side, standing: Standing) -> Bool {
 }
 
 pub fn agrees_only_to_days_ahead(before: State, after: State, today: Date) -> Bool {
-  after.visits.all_changes(before.visits, (_, _, now) => now is not some(it) or it.visit.day >= today)
+  after.visits.all_changes(
+    before.visits,
+    (_, _, now) => now is not some(it) or it.visit.day >= today,
+  )
 }
 
 // A new time zone can change today's date. Each booked day has to stay past, today or ahead, as it

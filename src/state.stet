@@ -73,6 +73,11 @@ pub fn State.household(self, id: Str) -> Household {
 
 // Returns their user ids.
 pub fn State.adults_of(self, household_id: Str) -> List<Text> {
+  // The rules and the code both call this, so only this claim would notice a mistake in it.
+  claim every id: Text {
+    result.has(id) == (@parents.row(id)?.household == household_id)
+  }
+
   @parents.all_with_key(it => it.household, household_id).keys()
 }
 
