@@ -5,6 +5,7 @@ import ./account { joined }
 import ./households { applicant }
 import ./main { play }
 import ./own_swaps
+import ./people { set_account_disabled }
 import ./roster
 import ./rows { Contact }
 import ./swaps { ann_and_bo, Family, mar_5, open_school, refusal }
@@ -97,6 +98,21 @@ test "an adult who is removed loses the household, and the invitations that they
     bo.client.send(removing)
     expect kim.client.send(Server.own_swaps.list()) fails e and e.kind is :forbidden
     expect joined("spare").send(Server.adults.join(bo.id)) fails e and e.kind is :not_found
+  })
+}
+
+test "an adult who is disabled can't get back in by an invitation that they made" {
+  play(() => {
+    admin = open_school()
+    (_, bo) = ann_and_bo(admin)
+    (kim, spare) = (partner_of(bo, "kim"), joined("spare"))
+    kim.client.send(Server.adults.invite("spare@example.com"))
+    bo.client.send(Server.adults.invite("lou@example.com"))
+    set_account_disabled(admin, "kim")
+    expect refusal(() => spare.send(Server.adults.join(bo.id)))
+      == "That invitation has been withdrawn."
+    expect bo.client.send(Server.adults.list()).invited == ["lou@example.com"]
+    joined("lou").send(Server.adults.join(bo.id))
   })
 }
 

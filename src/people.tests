@@ -19,6 +19,10 @@ pub fn promote(admin: TestClient, name: Str) {
   admin.send(Server.people.set_role(id_of(admin, name), :organizer))
 }
 
+pub fn set_account_disabled(staff: TestClient, name: Str, is_disabled: Bool = true) {
+  staff.send(Server.people.set_disabled(id_of(staff, name), is_disabled))
+}
+
 fn id_of(staff: TestClient, name: Str) -> Text {
   everyone = staff.send(Server.people.list())
   copy (everyone.first_where(it => it.email == "{name}@example.com") else panic("not listed")).id
