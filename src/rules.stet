@@ -42,6 +42,21 @@ pub fn joins_only_by_right(before: State, after: State, user_id: Str, address: S
     )
 }
 
+// Otherwise someone who has lost their place could get it back, by a second address of theirs.
+pub fn joins_only_on_an_adults_word(
+  before: State,
+  after: State,
+  address: Str,
+  is_disabled: fn(Str) -> Bool,
+) -> Bool {
+  after.parents.all_changes(before.parents, (_, _, now) => {
+    parent = now else return true
+    if not before.households.has(parent.household) { return true }
+    invitation = before.invitations.get((address, parent.household)) else return false
+    before.household_of(invitation.by) == parent.household and not is_disabled(invitation.by)
+  })
+}
+
 pub fn speaks_only_for_own_household(before: State, after: State, user_id: Str) -> Bool {
   own = before.household_of(user_id)
   after.marks.all_changes(before.marks, ((_, id), _, _) => own == id)

@@ -148,6 +148,10 @@ pub fn address_of(accounts: members.Members, user_id: Str) -> Text {
   (accounts.get(user_id)?.name else "").lower_ascii()
 }
 
+pub fn is_disabled(accounts: members.Members, user_id: Str) -> Bool {
+  accounts.get(user_id)?.disabled == true
+}
+
 // The date at the school, which is UTC's until an organizer has set its time zone.
 pub fn today(school: School?, now: Moment) -> Date {
   tzdata.load(school?.zone else "UTC")?.to_local(now).date else time.date(now)
@@ -202,11 +206,18 @@ pub State is saved_state.Stored {
     )
     proved require kept_households
 
+    address = address_of(tx.members, tx.user_id)
     kept_parents = tx.keeps_rule(
       "nobody joins a household uninvited",
-      rules.joins_only_by_right(before, after, tx.user_id, address_of(tx.members, tx.user_id)),
+      rules.joins_only_by_right(before, after, tx.user_id, address),
     )
     proved require kept_parents
+
+    kept_invitations = tx.keeps_rule(
+      "an invitation only works while its sender speaks for the household",
+      rules.joins_only_on_an_adults_word(before, after, address, id => is_disabled(tx.members, id)),
+    )
+    proved require kept_invitations
 
     kept_answers = tx.keeps_rule(
       "only its own adults answer for a household, or give its contact details",

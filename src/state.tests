@@ -88,6 +88,19 @@ test "nobody joins a household uninvited" {
   })).contains("uninvited")
 }
 
+// A fake Tx has no accounts, so its caller's address is blank.
+test "an invitation only works while its sender is in the household, and isn't disabled" {
+  (sender, is_disabled) = (each("ann", "bo"), each(false, true))
+  var start = three_households()
+  start.invitations.put(("", "ann"), Invitation { by: sender })
+  var joined = copy start
+  joined.parents.put("di", Parent { household: "ann" })
+  expect rules.joins_only_on_an_adults_word(start, joined, "", id => is_disabled and id == sender)
+    == (sender == "ann" and not is_disabled)
+  broken = broken_rule(start, "di", db => db.parents.put("di", Parent { household: "ann" }))
+  expect if sender == "ann" { broken == "" } else { broken.contains("its sender") }
+}
+
 test "only its own adults answer for a household" {
   (start, day, role) = (three_households(), on("2027-03-05"), each(0, organizer))
   mark = Mark { answer: :needs_cover }
