@@ -49,6 +49,12 @@ export mutation withdraw(user: User, edit db: State, email: Text) {
   db.invitations.remove((email, access.home(db, user).id))
 }
 
+pub fn withdraw_all_sent_by(edit db: State, user_id: Str) {
+  for (key, invitation) in db.invitations.all().to_list() {
+    if invitation.by == user_id { db.invitations.remove(key) }
+  }
+}
+
 // An account's address was confirmed when it was made, so an invitation needs no secret link.
 export query invitations(user: User, request: http.Request) -> List<Invited> {
   address = state.address_of(database.members(), user.id)
@@ -63,9 +69,10 @@ export query invitations(user: User, request: http.Request) -> List<Invited> {
 
 export mutation join(edit db: State, edit tx: Tx, household_id: Text) {
   address = state.address_of(tx.members, tx.user_id)
-  if not db.invitations.has((address, household_id)) {
-    fail calls.not_found("That invitation has been withdrawn.")
-  }
+  is_open = db.invitations.get((address, household_id)) is some(invitation)
+    and db.household_of(invitation.by) == household_id
+    and not state.is_disabled(tx.members, invitation.by)
+  if not is_open { fail calls.not_found("That invitation has been withdrawn.") }
 
   if db.parents.has(tx.user_id) {
     fail calls.invalid("You already have a household. Leave it first.")
