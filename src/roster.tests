@@ -3,6 +3,7 @@
 import tasks
 import test_tabs
 import server/scenarios { TestClient, wait }
+import ./adults { adult_id, partner_of }
 import ./closures
 import ./households { remove_household }
 import ./main { play }
@@ -44,6 +45,26 @@ test "an organizer who has had their day of cover can't get out of hosting" {
     }
 
     expect admin.send(Server.roster.list()).all(it => it.standing is :admitted)
+    expect ann.client.send(Server.days.mine()).any(it => it.day == mar_12 and it.host == "Bo")
+  })
+}
+
+test "nor by leaving their household first, or being removed from it" {
+  play(() => {
+    admin = open_school()
+    (ann, bo) = ann_and_bo(admin)
+    promote(admin, "bo")
+    bo.accept(ann.propose(bo))
+    wait(24h * each(0, 5))
+    kim = partner_of(bo, "kim")
+    each(bo, kim).client.send(Server.adults.remove(adult_id(kim.client, "bo")))
+    wait(24h * 5)
+    for removal in Removal.all {
+      expect refusal(() => make_removal(bo.client, removal))
+        .contains("in which your former household hosts on Fri, Mar 12.")
+    }
+
+    bo.client.send(Server.closures.remove(mar_19))
     expect ann.client.send(Server.days.mine()).any(it => it.day == mar_12 and it.host == "Bo")
   })
 }
