@@ -128,7 +128,8 @@ pub proof fn a_school_stays_safe_as_days_pass(db: State, today: Date, later: Dat
 
 // ## What one change must never do
 
-// Nobody whose children have been hosted can end that swap before they've hosted in return.
+// Nobody whose children have been hosted can end that swap before they've hosted in return, even
+// if they've left the household since.
 pub spec fn repays_every_day_of_cover(
   before: State,
   after: State,
@@ -137,15 +138,16 @@ pub spec fn repays_every_day_of_cover(
 ) -> Bool {
   every id: Text {
     if before.swaps.row(id) is some(swap) and swap.status is :agreed {
-      own = before.parents.row(user_id)?.household
-      if owes(own, swap.proposer, swap.partner, today)
-          or owes(own, swap.partner, swap.proposer, today) {
+      if owes(before, user_id, swap.proposer, swap.partner, today)
+          or owes(before, user_id, swap.partner, swap.proposer, today) {
         after.swaps.row(id) == swap
       }
     }
   }
 }
 
-spec fn owes(household: Text?, second: Side, first: Side, today: Date) -> Bool {
-  household == second.household and first.hosts_on <= today and first.hosts_on < second.hosts_on
+spec fn owes(db: State, user_id: Str, second: Side, first: Side, today: Date) -> Bool {
+  own = db.parents.row(user_id)?.household
+  has_left = db.former_homes.has((user_id, second.household)) and own != first.household
+  (own == second.household or has_left) and first.hosts_on <= today and first.hosts_on < second.hosts_on
 }

@@ -131,17 +131,22 @@ pub fn moves_no_booked_day(after: State, today: Date, new_today: Date) -> Bool {
 }
 
 // Whoever ends an agreed swap, as a parent or as an organizer, can't be in a household that has had
-// its own day, unless it hosted first.
+// its own day, unless it hosted first. Nor can they have been, unless they're now in the other.
 pub fn lets_nobody_back_out(before: State, after: State, user_id: Str, today: Date) -> Bool {
-  actor = before.household_of(user_id) else return true
+  actor = before.household_of(user_id)
   after.swaps.all_changes(before.swaps, (_, was, now) => {
     swap = was else return true
     if swap.status is not :agreed or now?.status == :agreed { return true }
-    (ours, theirs) = swap.sides_for(actor)
-    ours.household != actor
-      or theirs.hosts_on > today
-      or (theirs.hosts_on == today and ours.hosts_on < today)
+    (one, other) = (swap.proposer, swap.partner)
+    if actor == one.household { return owes_nothing(one, other, today) }
+    if actor == other.household { return owes_nothing(other, one, today) }
+    (not before.former_homes.has((user_id, one.household)) or owes_nothing(one, other, today))
+      and (not before.former_homes.has((user_id, other.household)) or owes_nothing(other, one, today))
   })
+}
+
+fn owes_nothing(ours: Side, theirs: Side, today: Date) -> Bool {
+  theirs.hosts_on > today or (theirs.hosts_on == today and ours.hosts_on < today)
 }
 
 // A booking is for all of a household's children, and their number can't change until it's over.
@@ -176,6 +181,15 @@ pub fn ends_swaps_of_those_who_go(before: State, after: State, today: Date) -> B
       :ended(_) => true
     })
   })
+}
+
+// Leaving a household mustn't free an organizer to end the swaps in which it owes a day.
+pub fn remembers_former_homes(before: State, after: State) -> Bool {
+  after.parents.all_changes(before.parents, (id, was, now) => {
+    parent = was else return true
+    now == was or after.former_homes.has((id, parent.household))
+  })
+    and after.former_homes.all_changes(before.former_homes, (_, _, now) => now is not none)
 }
 
 // Otherwise the last adult could walk away from a day that their household has to host.

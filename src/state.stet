@@ -25,6 +25,8 @@ pub type State {
   pub contacts: store.Table<Text, Private<Contact>> = store.Table(),
   // By user id.
   pub parents: store.Table<Text, Parent, store.InMemory, ParentIndexes> = store.Table(),
+  // The households that each adult has left or been removed from, by user id and household.
+  pub former_homes: store.Table<(Text, Text), ()> = store.Table(),
   // By the address that was invited, in lower case, and the household.
   pub invitations: store.Table<(Text, Text), Invitation> = store.Table(),
   // By day and household.
@@ -280,6 +282,12 @@ pub State is saved_state.Stored {
       rules.leaves_no_empty_household_in(before, after),
     )
     proved require kept_adults
+
+    kept_history = tx.keeps_rule(
+      "a household's former adults are never forgotten",
+      rules.remembers_former_homes(before, after),
+    )
+    proved require kept_history
 
     // Only the tests that break a rule on purpose skip the proof, as package.stet makes sure.
     if not tx.skips_proof {

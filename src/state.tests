@@ -247,6 +247,18 @@ test "nor does an organizer, by removing a household or a closure" {
   expect if by == "bo" { broken.contains("backs out") } else { broken == "" }
 }
 
+test "nor does an organizer who has left the household" {
+  (home, today) = (each("ann", "bo", "cy"), each(on("2027-03-04"), mar_5, mar_12))
+  var start = agreed_with_bo()
+  start.former_homes.put(("di", home), ())
+  broken = broken_rule(start, "di", organizer, today, db => {
+    db.closures.remove(mar_12)
+    end_bos_swap(edit db, :school_open)
+  })
+
+  expect if home == "bo" and today >= mar_5 { broken.contains("backs out") } else { broken == "" }
+}
+
 test "a new time zone doesn't move today's date to or from a swap's day" {
   // These are midnights in UTC, when it's still the day before in Chicago.
   for (today, is_broken) in [
@@ -380,7 +392,21 @@ test "a household that's removed takes its proposals with it, and its swaps that
 
 test "the last adult can't leave a household in the swap behind them" {
   var start = agreed_with_bo()
-  expect broken_rule(start, "bo", db => db.parents.remove("bo")).contains("last adult")
+  expect broken_rule(start, "bo", take_bo_out).contains("last adult")
   start.parents.put("kim", Parent { household: "bo" })
-  expect broken_rule(start, "bo", db => db.parents.remove("bo")) == ""
+  expect broken_rule(start, "bo", take_bo_out) == ""
+}
+
+fn take_bo_out(edit db: State) {
+  db.parents.remove("bo")
+  db.former_homes.put(("bo", "bo"), ())
+}
+
+test "a household's former adults are never forgotten" {
+  var start = three_households()
+  start.parents.put("kim", Parent { household: "bo" })
+  expect broken_rule(start, "bo", db => db.parents.remove("bo")).contains("former adults")
+  take_bo_out(edit start)
+  expect broken_rule(start, "bo", db => db.former_homes.remove(("bo", "bo")))
+    .contains("former adults")
 }
