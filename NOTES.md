@@ -3,7 +3,7 @@
 ## Open questions about the spec
 - **Can a swap be canceled once it has begun?** The brief cancels both days together, but a day that has happened can't be taken back. From the first day on, only the household that hosts that day may cancel, since it's the one that would lose out. The whole swap is then canceled.
 - **What if a host falls ill after their own day of cover?** They can't cancel then, so the page tells them to call the other household, who can. An organizer can't cancel a single swap.
-- **What if the organizer is the one who owes a day?** Removing their own household, their partner's or either closure would let them off, so they're refused, even if school really is open. The other household can cancel, or another organizer can do it. We trust organizers not to get around that by leaving their household first, or with a second account.
+- **What if the organizer is the one who owes a day?** Removing their own household, their partner's or either closure would let them off, so they're refused, even if school really is open. The other household can cancel, or another organizer can do it. That goes for a household that they've ever been in. We trust organizers not to get around it with a second account.
 - **Does a household need cover on a day that it could host?** We take it that it doesn't, since someone can be at home. Only a day that it can't host counts as unsolved, and it can also say that it has other plans for one.
 - **What makes a day hard to cover?** For each household, the hardest day is the one that the fewest other households could swap for. A tie goes to the day on which the school is shortest of places, and then to the earlier one.
 - **Who may take part?** One server is one school. Anyone can make an account, but these are people's children, so an organizer lets each household in.
@@ -41,7 +41,7 @@
 - A proposal holds no places, so a household can ask several others for the same day, with up to 30 proposals waiting. One that stops being possible is closed for good.
 - A day's matches start with any that has a proposal open, and then with the household whose return day is shortest of places.
 - While a swap is agreed, a household can't take back its answer for either day, or offer fewer places than it has children coming. It can't change its number of children while it has a host ahead.
-- Removing a closure or a household cancels each of its swaps that isn't over, even one whose first day has passed. It's refused if the organizer's own household owes a day in one of them. If a closure is listed again its answers come back, but its swaps don't.
+- Removing a closure or a household cancels each of its swaps that isn't over, even one whose first day has passed. It's refused if a household that the organizer is in, or has ever been in, owes a day in one of them. If a closure is listed again its answers come back, but its swaps don't.
 - An adult joins a household by an invitation to their email address. Any adult can remove another, and when one goes, the household's open invitations go too.
 - The last adult can't leave while a swap is agreed and isn't over. When they do leave, the household's contact details and introduction are deleted.
 - Disabling an account stops its emails, withdraws the invitations that it sent to its household, and leaves the household's swaps as they are.

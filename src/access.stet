@@ -106,22 +106,34 @@ pub fn cancel_refusal(agreed: Swap, household_id: Str, today: Date) -> Str? {
 }
 
 // An organizer ends swaps by removing a closure or a household. One who is also a parent mustn't
-// get out of hosting that way.
+// get out of hosting that way, even by leaving their household first.
 pub fn check_may_call_off(db: State, organizer_id: Str, agreed: Swap, today: Date) {
   // An organizer is never stopped by other people's swaps, or by one that hasn't begun.
-  spec own = db.parents.row(organizer_id)?.household
-  claim if own != agreed.proposer.household and own != agreed.partner.household { succeeds }
+  claim if is_outside(db, organizer_id, agreed.proposer.household)
+    and is_outside(db, organizer_id, agreed.partner.household) { succeeds }
   claim if today < agreed.proposer.hosts_on and today < agreed.partner.hosts_on { succeeds }
 
-  if db.household_of(organizer_id) is some(id) and owes_a_day(agreed, id, today) {
-    fail calls.forbidden(
-      "That would cancel a swap that has begun, in which you host on {dates.short(agreed.last_day())}. Ask the other household to cancel it first, or ask another organizer."
-    )
-  }
+  if not shares_the_debt(db, organizer_id, agreed, today) { return }
+  is_at_home = db.household_of(organizer_id) == agreed.second_host()
+  who = if is_at_home { "you host" } else { "your former household hosts" }
+  fail calls.forbidden(
+    "That would cancel a swap that has begun, in which {who} on {dates.short(agreed.last_day())}. Ask the other household to cancel it first, or ask another organizer."
+  )
+}
+
+spec fn is_outside(db: State, user_id: Str, household_id: Str) -> Bool {
+  db.parents.row(user_id)?.household != household_id and not db.former_homes.has((user_id, household_id))
+}
+
+// Whether a household that this adult is in, or has been in, owes a day in the swap.
+pub fn shares_the_debt(db: State, user_id: Str, agreed: Swap, today: Date) -> Bool {
+  host = agreed.second_host()
+  owes_a_day(agreed, host, today)
+    and (db.household_of(user_id) == host or db.former_homes.has((user_id, host)))
 }
 
 // Whether this household hosts second in the swap, and its own day of cover has come.
-pub fn owes_a_day(agreed: Swap, household_id: Str, today: Date) -> Bool {
+fn owes_a_day(agreed: Swap, household_id: Str, today: Date) -> Bool {
   (ours, theirs) = agreed.sides_for(household_id)
   ours.household == household_id and theirs.hosts_on <= today and theirs.hosts_on < ours.hosts_on
 }

@@ -90,6 +90,7 @@ export mutation remove(user: User, edit db: State, edit tx: Tx, adult_id: Text) 
   // Otherwise someone could invite a second address of theirs, and use it to get back in.
   for address in db.invited_to(home.id) { db.invitations.remove((address, home.id)) }
   db.parents.remove(adult_id)
+  db.former_homes.put((adult_id, home.id), ())
   if db.adults_of(home.id).is_empty() { close(edit db, home.id, state.today(db.school, tx.now)) }
 }
 

@@ -76,12 +76,7 @@ pub fn end(edit db: State, id: Str, swap: Swap, ending: Ending) {
 pub fn call_off(edit db: State, ids: [Text], organizer_id: Str, today: Date) {
   spec start = db
   for done, id in ids {
-    invariant has_only_ended_lost_swaps(
-      start,
-      db,
-      start.parents.row(organizer_id)?.household,
-      today,
-    )
+    invariant has_only_ended_lost_swaps(start, db, organizer_id, today)
     invariant has_only_released_their_days(start, db)
     invariant every i in 0..done {
       if db.swaps.row(ids[i]) is some(left) { loss_to(start, left, today) is none }
@@ -110,12 +105,12 @@ fn loss_to(db: State, swap: Swap, today: Date) -> Ending? {
 }
 
 // This tells the prover that no swap is edited twice in one change, and why each was ended.
-spec fn has_only_ended_lost_swaps(start: State, db: State, own: Text?, today: Date) -> Bool {
+spec fn has_only_ended_lost_swaps(start: State, db: State, organizer_id: Str, today: Date) -> Bool {
   every id: Text {
     db.swaps.row(id) == start.swaps.row(id)
       or (start.swaps.row(id) is some(swap)
         and loss_to(start, swap, today) is some(ending)
-        and not (own is some(it) and access.owes_a_day(swap, it, today))
+        and not access.shares_the_debt(start, organizer_id, swap, today)
         and db.swaps.row(id) == Swap { ..swap, status: :ended(ending) })
   }
 }

@@ -105,3 +105,7 @@ pub fn Swap.sides_for(self, household_id: Str) -> (Side, Side) {
 
 pub fn Swap.first_day(self) -> Date { min(@proposer.hosts_on, @partner.hosts_on) }
 pub fn Swap.last_day(self) -> Date { max(@proposer.hosts_on, @partner.hosts_on) }
+
+pub fn Swap.second_host(self) -> Text {
+  if @proposer.hosts_on > @partner.hosts_on { @proposer.household } else { @partner.household }
+}
