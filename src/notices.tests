@@ -1,5 +1,5 @@
 import calls { Seen }
-import server/scenarios { Checkpoint, checkpoint, kill, last_as_reply, start, wait }
+import server/scenarios { Checkpoint, checkpoint, kill, last_as_reply, set_peer, start, wait }
 import ../share/dates { on }
 import ./account { signed_in }
 import ./adults { partner_of }
@@ -91,6 +91,25 @@ test "a cancellation is mailed with its reason, even if the server is killed at 
         "Ann wrote: Chickenpox"
       },
     ]
+  })
+}
+
+fn subjects_to(name: Str, since: Checkpoint) -> List<Text> {
+  since.outgoing_calls("MAIL {name}@example.com").map(mail => mail.header("subject"))
+}
+
+test "a swap that's canceled while the relay is down isn't then said to be agreed" {
+  play(() => {
+    (ann, bo) = ann_and_bo(open_school())
+    id = ann.propose(bo)
+    since = quiet_moment()
+    set_peer("smtp", :down)
+    bo.accept(id)
+    wait(1m)
+    bo.cancel(id)
+    set_peer("smtp", :ok)
+    wait(1h)
+    expect subjects_to("ann", since).last() == "Your swap is canceled: Mar 5 and Mar 12"
   })
 }
 
