@@ -4,7 +4,7 @@ import ../share/dates { on }
 import ./account { signed_in }
 import ./adults { partner_of }
 import ./closures
-import ./households { applicant, entry_of }
+import ./households { applicant, entry_of, remove_household }
 import ./main { play }
 import ./people
 import ./roster
@@ -110,6 +110,47 @@ test "a swap that's canceled while the relay is down isn't then said to be agree
     set_peer("smtp", :ok)
     wait(1h)
     expect subjects_to("ann", since).last() == "Your swap is canceled: Mar 5 and Mar 12"
+  })
+}
+
+// What the proposer's household and its partner should be told, once a swap has come to this.
+table Outcome | to_proposer: Str                      | to_partner: Str {
+  open        | ""                                    | "A swap is waiting for your answer"
+  declined    | "Your proposal was declined"          | ""
+  withdrawn   | ""                                    | "A proposal was withdrawn"
+  lapsed      | "Your proposal is no longer possible" | ""
+  agreed      | "Your swap is agreed"                 | "Your swap is agreed"
+  canceled    | "Your swap is canceled"               | "Your swap is canceled"
+  school_open | "Your swap is canceled"               | "Your swap is canceled"
+  removed     | "Your swap is canceled"               | "Your swap is canceled"
+}
+
+test "mail that was held up says only how a swap stands now, whatever has happened to it" {
+  outcome = each(Outcome.all)
+  play(() => {
+    admin = open_school()
+    (ann, bo) = ann_and_bo(admin)
+    _ = (partner_of(ann, "lou"), partner_of(bo, "kim"))
+    since = quiet_moment()
+    set_peer("smtp", :down)
+    id = ann.propose(bo)
+    if outcome is :agreed | :canceled | :school_open | :removed { bo.accept(id) }
+    wait(1m)
+    match outcome {
+      :open | :agreed => {}
+      :declined => bo.client.send(Server.swaps.decline(id))
+      :withdrawn => ann.client.send(Server.swaps.withdraw(id))
+      :lapsed => bo.answer(mar_12, :other_plans)
+      :canceled => bo.cancel(id)
+      :school_open => admin.send(Server.closures.remove(mar_12))
+      :removed => remove_household(admin, "Bo")
+    }
+
+    set_peer("smtp", :ok)
+    wait(1h)
+    for (name, news) in [("lou", outcome.to_proposer), ("kim", outcome.to_partner)] {
+      expect subjects_to(name, since).map(subject => Text(subject.cut(':').0)).join(", ") == news
+    }
   })
 }
 
