@@ -45,5 +45,6 @@
 - An adult joins a household by an invitation to their email address. Any adult can remove another, and when one goes, the household's open invitations go too.
 - The last adult can't leave while a swap is agreed and isn't over. When they do leave, the household's contact details and introduction are deleted.
 - Disabling an account stops its emails, withdraws the invitations that it sent to its household, and leaves the household's swaps as they are.
+- An email that says that a swap is waiting or agreed is dropped if that has changed before it can be sent.
 - Nobody is emailed about their own action. New closures are only emailed to households that had answered all the earlier ones. An email never has contact details, unless someone types them in a message.
 - "Add to calendar" saves a copy, which doesn't change if the swap is canceled.

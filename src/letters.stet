@@ -8,14 +8,19 @@ import server/saved_state { Tx }
 import ./mail_settings { Mailer }
 import ./state { database }
 
-// `screen` is the first part of the address that the email links to.
-pub data Letter { subject: Text, text: Text, screen: Text }
+// `screen` is the first part of the address that the email links to. Letters can be held up, and
+// are retried in any order, so one that has `only_while` is dropped once that's no longer so.
+pub data Letter { subject: Text, text: Text, screen: Text, only_while: Condition? = none }
+
+// Each has a swap's id.
+pub type Condition = proposed(Text) | agreed(Text)
 
 pub type Recipient = account(Text) | address(Text)
 
 data Envelope { to: Recipient, letter: Letter }
 
 pub Letter is Json { is_saved = true }
+pub Condition is Json { is_saved = true }
 pub Recipient is Json { is_saved = true }
 Envelope is Json { is_saved = true }
 
@@ -39,6 +44,7 @@ pub fn deliver_all() {
 
 fn deliver(mailer: Mailer, site_url: Href, job: jobs.Job<Envelope>) {
   Envelope { to, letter } = job.value
+  if letter.only_while is some(condition) and not still_holds(condition) { return }
   email = email_of(to) else return
   address =
     smtp.Address.parse_international(email) else fail jobs.give_up(error.other("bad address"))
@@ -51,6 +57,13 @@ fn deliver(mailer: Mailer, site_url: Href, job: jobs.Job<Envelope>) {
   }
 
   jobs.require_sent(mail.try_send_smtp(mailer.relay, job.idempotency_key, message))
+}
+
+fn still_holds(condition: Condition) -> Bool {
+  match condition {
+    :proposed(id) => database.state().swaps.get(id)?.status == :proposed
+    :agreed(id) => database.state().swaps.get(id)?.status == :agreed
+  }
 }
 
 // Returns none for an account that's disabled, or whose invitation hasn't been accepted.

@@ -6,14 +6,14 @@ import server/store
 import ../share/dates
 import ../share/words
 import ./letters
-import ./letters { Letter }
+import ./letters { Condition, Letter }
 import ./roles { Role }
 import ./rows { Side, Swap }
 import ./state { State }
 
 pub fn queue(before: State, after: State, edit tx: Tx) {
   for id in changed_keys(before.swaps, after.swaps) {
-    if after.swaps.get(id) is some(swap) { announce_swap(after, edit tx, swap) }
+    if after.swaps.get(id) is some(swap) { announce_swap(after, edit tx, id, swap) }
   }
 
   for id in changed_keys(before.households, after.households) {
@@ -49,11 +49,22 @@ fn tell_household(db: State, edit tx: Tx, household_id: Str, letter: Letter) {
   }
 }
 
-fn announce_swap(db: State, edit tx: Tx, swap: Swap) {
+fn announce_swap(db: State, edit tx: Tx, id: Str, swap: Swap) {
+  only_while: Condition? = match swap.status {
+    :proposed => :proposed(id)
+    :agreed => :agreed(id)
+    :ended(_) => none
+  }
+
   for (ours, theirs) in [(swap.proposer, swap.partner), (swap.partner, swap.proposer)] {
     subject = swap_subject(swap, we_proposed: ours == swap.proposer) else continue
     text = swap_text(db, swap, ours, theirs)
-    tell_household(db, edit tx, ours.household, Letter { subject, text, screen: "swaps" })
+    tell_household(db, edit tx, ours.household, Letter {
+      subject,
+      text,
+      screen: "swaps",
+      only_while,
+    })
   }
 }
 
