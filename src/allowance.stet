@@ -1,0 +1,1 @@
+// Limits how often someone can do what emails other people.
