@@ -109,3 +109,8 @@ pub fn Swap.last_day(self) -> Date { max(@proposer.hosts_on, @partner.hosts_on) 
 pub fn Swap.second_host(self) -> Text {
   if @proposer.hosts_on > @partner.hosts_on { @proposer.household } else { @partner.household }
 }
+
+// ## Daily limits
+
+// How many of something were started on the last day that any was.
+pub data Tally { day: Date, count: Size }

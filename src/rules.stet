@@ -1,6 +1,8 @@
 // What each change to the saved data has to obey. Each function is given the State from before the
 // change and after it, and state.stet applies them to every change.
 import time { Date }
+import ./allowance
+import ./allowance { Start }
 import ./booking
 import ./rows { Household, Side, Standing, Status, Swap }
 import ./state { State }
@@ -199,4 +201,28 @@ pub fn leaves_no_empty_household_in(before: State, after: State) -> Bool {
     after.households.get(parent.household)?.standing != :admitted
       or not after.adults_of(parent.household).is_empty()
   })
+}
+
+// ## Daily limits
+
+// A new household, invitation or proposal comes out of the caller's allowance, and nothing gives
+// that back before the day is over.
+pub fn keeps_within_allowances(before: State, after: State, user_id: Str, today: Date) -> Bool {
+  payer = allowance.payer(before, user_id)
+  after.households.all_changes(before.households, (_, was, _) => {
+    was is not none or is_paid_for(before, after, payer, :household, today)
+  })
+    and after.invitations.all_changes(before.invitations, (_, _, now) => {
+      now is none or is_paid_for(before, after, payer, :invitation, today)
+    })
+    and after.swaps.all_changes(before.swaps, (_, was, _) => {
+      was is not none or is_paid_for(before, after, payer, :proposal, today)
+    })
+    and after.tallies.all_changes(before.tallies, (_, was, now) => {
+      now is some(tally) and tally.day == today and (was is not some(last) or last.day != today or last.count < tally.count)
+    })
+}
+
+fn is_paid_for(before: State, after: State, payer: Str, start: Start, today: Date) -> Bool {
+  allowance.used(before, payer, start, today) < allowance.used(after, payer, start, today) <= start.per_day
 }

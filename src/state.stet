@@ -11,7 +11,8 @@ import ./invariants
 import ./notices
 import ./roles { Role }
 import ./rows {
-  Answer, Booking, Closure, Contact, Household, Invitation, Mark, Parent, School, Swap, UserName,
+  Answer, Booking, Closure, Contact, Household, Invitation, Mark, Parent, School, Swap, Tally,
+  UserName,
 }
 import ./rules
 
@@ -36,6 +37,8 @@ pub type State {
   pub visits: store.Table<(Date, Text), Booking> = store.Table(),
   // How many children are coming, by day and host.
   pub places_taken: store.Table<(Date, Text), Size> = store.Table(),
+  // By household, or by user id for someone who has none, and by the name of an `allowance.Start`.
+  pub tallies: store.Table<(Text, Text), Tally> = store.Table(),
 }
 
 pub State is store.Tables
@@ -288,6 +291,12 @@ pub State is saved_state.Stored {
       rules.remembers_former_homes(before, after),
     )
     proved require kept_history
+
+    kept_allowances = tx.keeps_rule(
+      "nobody starts more than a day's allowance of households, invitations or proposals",
+      rules.keeps_within_allowances(before, after, tx.user_id, date),
+    )
+    proved require kept_allowances
 
     // Only the tests that break a rule on purpose skip the proof, as package.stet makes sure.
     if not tx.skips_proof {

@@ -1,6 +1,7 @@
 // These tests break each rule on purpose. The mutations never do, so nothing else would notice if a
 // rule were weakened or removed.
 import ../share/dates { on }
+import ./allowance { Start }
 import ./booking
 import ./rows { Ending, Places, Side, Status }
 import ./swaps { mar_5, mar_12, mar_19 }
@@ -409,4 +410,44 @@ test "a household's former adults are never forgotten" {
   take_bo_out(edit start)
   expect broken_rule(start, "bo", db => db.former_homes.remove(("bo", "bo")))
     .contains("former adults")
+}
+
+// ## Daily limits
+
+test "each household, invitation and proposal is counted, and only up to the day's limit" {
+  (start, limit) = each((Start.household, 5), (Start.invitation, 10), (Start.proposal, 100))
+  (user_id, today) = (if start is :household { "di" } else { "ann" }, on("2027-03-01"))
+  for (was, now, is_fine) in [
+    (0, 0, false),
+    (0, 1, true),
+    (limit - 1, limit, true),
+    (limit, limit + 1, false),
+  ] {
+    var before = three_households()
+    before.tallies.put((user_id, start.name), Tally { day: today, count: was })
+    broken = broken_rule(before, user_id, db => {
+      db.tallies.put((user_id, start.name), Tally { day: today, count: now })
+      match start {
+        :household => {
+          db.households.put("new", Household { ..db.household("ann"), standing: :waiting })
+          db.parents.put("di", Parent { household: "new" })
+        }
+        :invitation => db.invitations.put(("kim@example.com", "ann"), Invitation { by: "ann" })
+        :proposal => db.swaps.put("new", anns_proposal("bo"))
+      }
+    })
+
+    expect if is_fine { broken == "" } else { broken.contains("allowance") }
+  }
+}
+
+test "what has been counted today can't be taken back" {
+  var start = three_households()
+  key: (Text, Text) = ("ann", "proposal")
+  tally = Tally { day: on("2027-03-01"), count: 2 }
+  start.tallies.put(key, tally)
+  expect broken_rule(start, "ann", db => db.tallies.remove(key)).contains("allowance")
+  for lower in [Tally { ..tally, count: 1 }, Tally { ..tally, day: mar_5 }] {
+    expect broken_rule(start, "ann", db => db.tallies.put(key, lower)).contains("allowance")
+  }
 }
