@@ -39,6 +39,7 @@
 - A closure can be up to 550 days ahead. A break of up to 31 days is added at once, without its weekends.
 - A household has 1 to 10 children and up to 4 adults, and offers 1 to 12 places. An organizer's own household needs no letting in.
 - A proposal holds no places, so a household can ask several others for the same day, with up to 30 proposals waiting. One that stops being possible is closed for good.
+- In a day, a household can make up to 100 proposals and send up to 10 invitations, and an account can start up to 5 households. Answering, withdrawing and canceling have no limit.
 - A day's matches start with any that has a proposal open, and then with the household whose return day is shortest of places.
 - While a swap is agreed, a household can't take back its answer for either day, or offer fewer places than it has children coming. It can't change its number of children while it has a host ahead.
 - Removing a closure or a household cancels each of its swaps that isn't over, even one whose first day has passed. It's refused if a household that the organizer is in, or has ever been in, owes a day in one of them. If a closure is listed again its answers come back, but its swaps don't.

@@ -110,7 +110,10 @@ pub fn cancel_refusal(agreed: Swap, household_id: Str, today: Date) -> Str? {
 pub fn check_may_call_off(db: State, organizer_id: Str, agreed: Swap, today: Date) {
   // An organizer is never stopped by other people's swaps, or by one that hasn't begun.
   claim if is_outside(db, organizer_id, agreed.proposer.household)
-    and is_outside(db, organizer_id, agreed.partner.household) { succeeds }
+      and is_outside(db, organizer_id, agreed.partner.household) {
+    succeeds
+  }
+
   claim if today < agreed.proposer.hosts_on and today < agreed.partner.hosts_on { succeeds }
 
   if not shares_the_debt(db, organizer_id, agreed, today) { return }
@@ -122,7 +125,8 @@ pub fn check_may_call_off(db: State, organizer_id: Str, agreed: Swap, today: Dat
 }
 
 spec fn is_outside(db: State, user_id: Str, household_id: Str) -> Bool {
-  db.parents.row(user_id)?.household != household_id and not db.former_homes.has((user_id, household_id))
+  db.parents.row(user_id)?.household != household_id
+    and not db.former_homes.has((user_id, household_id))
 }
 
 // Whether a household that this adult is in, or has been in, owes a day in the swap.

@@ -3,10 +3,11 @@
 import calls
 import smtp
 import time { Date }
-import server/backend { Tx, User }
+import server/backend { Now, Tx, User }
 import server/http
 import ./access
 import ./account
+import ./allowance
 import ./booking
 import ./rows { Household, Invitation, Parent }
 import ./state { database, State }
@@ -28,7 +29,7 @@ export query list(user: User, db: State) -> Adults {
 }
 
 // This doesn't say whether the address has an account.
-export mutation invite(user: User, edit db: State, email: Text) {
+export mutation invite(user: User, edit db: State, now: Now, email: Text) {
   (home, address) = (access.admitted_home(db, user), email.trim().lower_ascii())
   if smtp.Address.parse(address) is none {
     fail calls.invalid("Enter an email address.", field: "email")
@@ -42,6 +43,7 @@ export mutation invite(user: User, edit db: State, email: Text) {
     fail calls.invalid("A household can have up to {max_adults} adults.", field: "email")
   }
 
+  allowance.spend(edit db, user.id, :invitation, state.today(db.school, now))
   db.invitations.put((address, home.id), Invitation { by: user.id })
 }
 

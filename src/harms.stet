@@ -149,5 +149,7 @@ pub spec fn repays_every_day_of_cover(
 spec fn owes(db: State, user_id: Str, second: Side, first: Side, today: Date) -> Bool {
   own = db.parents.row(user_id)?.household
   has_left = db.former_homes.has((user_id, second.household)) and own != first.household
-  (own == second.household or has_left) and first.hosts_on <= today and first.hosts_on < second.hosts_on
+  (own == second.household or has_left)
+    and first.hosts_on <= today
+    and first.hosts_on < second.hosts_on
 }

@@ -3,6 +3,7 @@ import calls { Edit }
 import server/backend { Now, Tx, User }
 import ../share/words
 import ./access
+import ./allowance
 import ./booking
 import ./roles { Role }
 import ./rows { Children, Household, HouseholdName, Introduction, Parent, Standing }
@@ -24,6 +25,7 @@ export query mine(user: User, db: State) -> OwnHousehold? {
 
 export mutation create(edit db: State, edit tx: Tx, profile: Profile) {
   if db.parents.has(tx.user_id) { fail calls.invalid("You already have a household.") }
+  allowance.spend(edit db, tx.user_id, :household, state.today(db.school, tx.now))
 
   // An organizer would only have to let themselves in.
   standing: Standing = if tx.role >= Role.organizer.rank() { :admitted } else { :waiting }

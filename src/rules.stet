@@ -143,7 +143,8 @@ pub fn lets_nobody_back_out(before: State, after: State, user_id: Str, today: Da
     if actor == one.household { return owes_nothing(one, other, today) }
     if actor == other.household { return owes_nothing(other, one, today) }
     (not before.former_homes.has((user_id, one.household)) or owes_nothing(one, other, today))
-      and (not before.former_homes.has((user_id, other.household)) or owes_nothing(other, one, today))
+      and (not before.former_homes.has((user_id, other.household))
+        or owes_nothing(other, one, today))
   })
 }
 
@@ -190,8 +191,7 @@ pub fn remembers_former_homes(before: State, after: State) -> Bool {
   after.parents.all_changes(before.parents, (id, was, now) => {
     parent = was else return true
     now == was or after.former_homes.has((id, parent.household))
-  })
-    and after.former_homes.all_changes(before.former_homes, (_, _, now) => now is not none)
+  }) and after.former_homes.all_changes(before.former_homes, (_, _, now) => now is not none)
 }
 
 // Otherwise the last adult could walk away from a day that their household has to host.
@@ -219,10 +219,14 @@ pub fn keeps_within_allowances(before: State, after: State, user_id: Str, today:
       was is not none or is_paid_for(before, after, payer, :proposal, today)
     })
     and after.tallies.all_changes(before.tallies, (_, was, now) => {
-      now is some(tally) and tally.day == today and (was is not some(last) or last.day != today or last.count < tally.count)
+      now is some(tally)
+        and tally.day == today
+        and (was is not some(last) or last.day != today or last.count < tally.count)
     })
 }
 
 fn is_paid_for(before: State, after: State, payer: Str, start: Start, today: Date) -> Bool {
-  allowance.used(before, payer, start, today) < allowance.used(after, payer, start, today) <= start.per_day
+  allowance.used(before, payer, start, today)
+    < allowance.used(after, payer, start, today)
+    <= start.per_day
 }

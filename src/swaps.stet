@@ -5,6 +5,7 @@ import server/backend { Tx, User }
 import ../share/dates
 import ../share/words
 import ./access
+import ./allowance
 import ./booking { Obstacle }
 import ./rows { Children, Message, Side, Swap }
 import ./state { State }
@@ -18,7 +19,7 @@ pub data Terms {
   their_children: Children,
 }
 
-// A household can ask several others at once, but can't flood the school.
+// A household can ask several others at once, but not the whole school.
 const max_open_proposals = 30
 
 export mutation propose(
@@ -45,6 +46,7 @@ export mutation propose(
 
   check_possible(db, swap, home.id, today)
   check_new(db, swap, today)
+  allowance.spend(edit db, user.id, :proposal, today)
   id = tx.new_id()
   db.swaps.insert(id, swap)
   id
