@@ -2,10 +2,12 @@ import tasks
 import server/scenarios { TestClient, anonymous, kill, start, wait }
 import ../share/dates { on }
 import ./account { signed_in }
+import ./adults { partner_of }
 import ./closures
 import ./days
 import ./households { applicant, entry_of, Profile }
 import ./main { play }
+import ./people { set_account_disabled }
 import ./roster
 import ./rows { Answer, HouseholdName }
 
@@ -146,6 +148,24 @@ test "a proposal that has stopped being possible doesn't come back" {
     expect refusal(() => bo.accept(id)) == "They aren't offering to host on Fri, Mar 5."
     ann.answer(mar_5, :can_host(2))
     expect refusal(() => bo.accept(id)).contains("plans changed")
+  })
+}
+
+test "no swap is made with a household in which nobody can sign in" {
+  play(() => {
+    admin = open_school()
+    (ann, bo) = ann_and_bo(admin)
+    id = bo.propose(ann, we_host: mar_12, they_host: mar_5)
+    bo.answer(mar_19, :can_host(2))
+    _ = partner_of(bo, "kim")
+    for name in ["bo", "kim"] { set_account_disabled(admin, name) }
+    why = "Nobody in that household can sign in, so they wouldn't know. Please tell an organizer."
+    expect refusal(() => ann.accept(id)) == why
+    expect refusal(() => _ = ann.propose(bo, they_host: mar_19)) == why
+
+    set_account_disabled(admin, "kim", is_disabled: false)
+    _ = ann.propose(bo, they_host: mar_19)
+    ann.accept(id)
   })
 }
 
