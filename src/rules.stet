@@ -174,6 +174,22 @@ pub fn swaps_only_between_those_let_in(before: State, after: State) -> Bool {
   })
 }
 
+// A disabled adult gets no email and can't sign in, so wouldn't know that children are coming.
+pub fn swaps_only_between_those_who_can_hear(
+  before: State,
+  after: State,
+  user_id: Str,
+  is_disabled: fn(Str) -> Bool,
+) -> Bool {
+  actor = before.household_of(user_id)
+  after.swaps.all_changes(before.swaps, (_, _, now) => {
+    swap = now else return true
+    if swap.status is :ended(_) { return true }
+    other = if actor == swap.proposer.household { swap.partner } else { swap.proposer }
+    after.adults_of(other.household).any(id => not is_disabled(id))
+  })
+}
+
 // All that a household has left when it goes are swaps that have ended, or whose days have passed.
 pub fn ends_swaps_of_those_who_go(before: State, after: State, today: Date) -> Bool {
   after.households.all_changes(before.households, (id, was, now) => {

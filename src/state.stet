@@ -274,6 +274,17 @@ pub State is saved_state.Stored {
     )
     proved require kept_admission
 
+    kept_hearing = tx.keeps_rule(
+      "a swap is only proposed or agreed with a household in which someone can sign in",
+      rules.swaps_only_between_those_who_can_hear(
+        before,
+        after,
+        tx.user_id,
+        id => is_disabled(tx.members, id),
+      ),
+    )
+    proved require kept_hearing
+
     kept_removal = tx.keeps_rule(
       "a household that's removed takes its swaps with it",
       rules.ends_swaps_of_those_who_go(before, after, date),

@@ -380,6 +380,24 @@ test "a swap is only proposed or agreed between households that have been let in
     .contains("have been let in")
 }
 
+test "a swap is only proposed or agreed with a household in which someone can sign in" {
+  var start = two_proposals()
+  start.parents.put("kim", Parent { household: "ann" })
+  var agreed = copy start
+  agree_with_bo(edit agreed)
+  expect rules.swaps_only_between_those_who_can_hear(start, agreed, "bo", id => id == "ann")
+  expect not rules.swaps_only_between_those_who_can_hear(
+    start,
+    agreed,
+    "bo",
+    id => id is "ann" | "kim",
+  )
+
+  start.parents.remove("bo")
+  expect broken_rule(start, "ann", db => db.swaps.put("new", anns_proposal("bo")))
+    .contains("can sign in")
+}
+
 test "a household that's removed takes its proposals with it, and its swaps that aren't over" {
   (id, last_day) = (each("ann", "bo"), mar_12)
   for start in [two_proposals(), agreed_with_bo()] {
