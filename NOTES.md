@@ -45,7 +45,7 @@
 - Removing a closure or a household cancels each of its swaps that isn't over, even one whose first day has passed. It's refused if a household that the organizer is in, or has ever been in, owes a day in one of them. If a closure is listed again its answers come back, but its swaps don't.
 - An adult joins a household by an invitation to their email address. Any adult can remove another, and when one goes, the household's open invitations go too.
 - The last adult can't leave while a swap is agreed and isn't over. When they do leave, the household's contact details and introduction are deleted.
-- Disabling an account stops its emails, withdraws the invitations that it sent to its household, and leaves the household's swaps as they are.
+- Disabling an account stops its emails, withdraws the invitations that it sent to its household, and leaves the household's swaps as they are. Once all of a household's adults are disabled, no swap can be proposed to it, and its proposals can't be accepted.
 - An email that says that a swap is waiting or agreed is dropped if that has changed before it can be sent.
 - Nobody is emailed about their own action. New closures are only emailed to households that had answered all the earlier ones. An email never has contact details, unless someone types them in a message.
 - "Add to calendar" saves a copy, which doesn't change if the swap is canceled.

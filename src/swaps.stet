@@ -2,6 +2,7 @@
 import calls
 import time { Date }
 import server/backend { Tx, User }
+import server/members { Members }
 import ../share/dates
 import ../share/words
 import ./access
@@ -45,6 +46,7 @@ export mutation propose(
   }
 
   check_possible(db, swap, home.id, today)
+  check_can_hear(db, tx.members, terms.partner_id)
   check_new(db, swap, today)
   allowance.spend(edit db, user.id, :proposal, today)
   id = tx.new_id()
@@ -59,6 +61,7 @@ export mutation accept(user: User, edit db: State, edit tx: Tx, id: Text) {
   if swap.status is :agreed { return }
   if swap.status is :proposed | :ended(:lapsed) { check_possible(db, swap, home.id, today) }
   check_open(swap)
+  check_can_hear(db, tx.members, swap.proposer.household)
   booking.agree(edit db, id, swap, today)
 }
 
@@ -112,6 +115,14 @@ fn check_new(db: State, swap: Swap, today: Date) {
 
   if open.count(other => other.proposer.household == us.household) >= max_open_proposals {
     fail calls.invalid("You have {max_open_proposals} proposals waiting. Withdraw one first.")
+  }
+}
+
+fn check_can_hear(db: State, accounts: Members, household_id: Str) {
+  if db.adults_of(household_id).all(id => state.is_disabled(accounts, id)) {
+    fail calls.invalid(
+      "Nobody in that household can sign in, so they wouldn't know. Please tell an organizer."
+    )
   }
 }
 
