@@ -4,6 +4,7 @@ import ./account { joined, signed_in }
 import ./main { play }
 import ./roster
 import ./roster { Entry }
+import ./adults
 
 with scenarios
 
@@ -81,5 +82,19 @@ test "a parent can't let themselves in, and an organizer's old screen doesn't un
     admin.send(Server.roster.remove(waiting))
     expect admin.send(Server.roster.admit(waiting)) fails e and e.message.contains("just decided")
     expect ann.send(Server.households.mine())?.standing == :removed
+  })
+}
+
+test "an organizer's old screen doesn't let in an adult whom they haven't seen" {
+  play(() => {
+    (admin, ann, mal) = (signed_in("admin"), applicant("Ann", 1), joined("mal"))
+    admit_household(admin, "Ann")
+    ann.send(Server.adults.invite("mal@example.com"))
+    remove_household(admin, "Ann")
+    shown = entry_of(admin, "Ann")
+    mal.send(Server.adults.join(shown.id))
+    expect admin.send(Server.roster.admit(calls.Seen.of(shown))) fails e
+      and e.code == "changed_elsewhere"
+    expect mal.send(Server.households.mine())?.standing == :removed
   })
 }
