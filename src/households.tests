@@ -1,6 +1,7 @@
 import test_tabs { css }
 import server/scenarios { TestClient, becomes_true }
 import ./account { joined, signed_in }
+import ./adults { adult_id }
 import ./main { play }
 import ./roster
 import ./roster { Entry }
@@ -96,5 +97,38 @@ test "an organizer's old screen doesn't let in an adult whom they haven't seen" 
     expect admin.send(Server.roster.admit(calls.Seen.of(shown))) fails e
       and e.code == "changed_elsewhere"
     expect mal.send(Server.households.mine())?.standing == :removed
+  })
+}
+
+type Amendment = nothing | name | children | introduction | adults_name | adult_left
+
+test "a household is let in just as it was shown, and can be removed however it has changed" {
+  amendment = each(Amendment.all)
+  play(() => {
+    (admin, ann, kim) = (signed_in("admin"), applicant("Ann", 1), joined("kim"))
+    admit_household(admin, "Ann")
+    ann.send(Server.adults.invite("kim@example.com"))
+    kim.send(Server.adults.join(entry_of(admin, "Ann").id))
+    is_admitting = each(true, false)
+    if is_admitting { remove_household(admin, "Ann") }
+
+    shown = entry_of(admin, "Ann")
+    var profile = copy shown.profile
+    match amendment {
+      :nothing => {}
+      :name => profile.name = "The Abbotts"
+      :children => profile.children = 2
+      :introduction => profile.introduction = "Hello"
+      :adults_name => _ = kim.send(Server.account.rename(Edit.of("kim", "Kim")))
+      :adult_left => kim.send(Server.adults.remove(adult_id(kim, "kim")))
+    }
+
+    _ = ann.send(Server.households.update(Edit.of(shown.profile, profile)))
+    seen = calls.Seen.of(shown)
+    _ = admin.post_call(
+      if is_admitting { Server.roster.admit(seen) } else { Server.roster.remove(seen) }
+    )
+    expect ann.send(Server.households.mine())?.standing
+      == if is_admitting and amendment is :nothing { :admitted } else { :removed }
   })
 }
