@@ -43,6 +43,7 @@
 - A day's matches start with any that has a proposal open, and then with the household whose return day is shortest of places.
 - While a swap is agreed, a household can't take back its answer for either day, or offer fewer places than it has children coming. It can't change its number of children while it has a host ahead.
 - Removing a closure or a household cancels each of its swaps that isn't over, even one whose first day has passed. It's refused if a household that the organizer is in, or has ever been in, owes a day in one of them. If a closure is listed again its answers come back, but its swaps don't.
+- Letting a household in is refused if its details or its adults have changed since the organizer saw them.
 - An adult joins a household by an invitation to their email address. Any adult can remove another, and when one goes, the household's open invitations go too.
 - The last adult can't leave while a swap is agreed and isn't over. When they do leave, the household's contact details and introduction are deleted.
 - Disabling an account stops its emails, withdraws the invitations that it sent to its household, and leaves the household's swaps as they are. Once all of a household's adults are disabled, no swap can be proposed to it, and its proposals can't be accepted.

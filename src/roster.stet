@@ -21,21 +21,25 @@ export query list(_: Staff, request: http.Request) -> List<Entry> {
 
 // A household that all of its adults have left isn't listed.
 fn entries(db: State, accounts: Members) -> List<Entry> {
-  db.households.all().to_list().filter_map(((id, household)) => {
-    adults = db.adults_of(id).map(user_id => Adult {
-      name: account.name_of(db, user_id),
-      email: accounts.get(user_id)?.name else "",
-    })
+  db.households.all().keys().map(id => entry(db, accounts, id)).filter(it => not it.adults.is_empty())
+}
 
-    if adults.is_empty() { return none }
-    Entry { id, profile: Profile(household), standing: household.standing, adults }
+fn entry(db: State, accounts: Members, id: Str) -> Entry {
+  household = db.household(id)
+  adults = db.adults_of(id).map(user_id => Adult {
+    name: account.name_of(db, user_id),
+    email: accounts.get(user_id)?.name else "",
   })
+
+  Entry { id, profile: Profile(household), standing: household.standing, adults }
 }
 
-export mutation admit(_: Staff, edit db: State, seen: Seen<Entry>) {
+export mutation admit(_: Staff, edit db: State, edit tx: Tx, seen: Seen<Entry>) {
   set_standing(edit db, seen.value, :admitted)
+  seen.check_unchanged(Entry { ..entry(db, tx.members, seen.value.id), standing: seen.value.standing })
 }
 
+// This ignores the household's own edits, or it could stay in by making one after another.
 export mutation remove(_: Staff, edit db: State, edit tx: Tx, seen: Seen<Entry>) {
   set_standing(edit db, seen.value, :removed)
   swap_ids = db.swaps_of(seen.value.id).map(((id, _)) => id)
