@@ -1,8 +1,10 @@
 import test_tabs { css }
 import server/scenarios { becomes_true, wait }
+import ../share/dates { on }
 import ./main { play }
-import ./swaps { ann_and_bo, family, open_school }
+import ./swaps { ann_and_bo, family, mar_5, open_school }
 import ./navigation
+import ./closures
 
 with scenarios
 
@@ -113,5 +115,17 @@ test "an agreed swap's two days can be added to a calendar" with test_tabs {
     expect file.contains("DTSTART;VALUE=DATE:20270305\r\nSUMMARY:No school: day off to host Bo\r\n")
     stamps = file.lines().filter_map(line => line.strip_prefix("DTSTAMP:20270301T09"))
     expect stamps.size == 2 and stamps.all(rest => rest.size == 5 and rest.ends_with("Z"))
+  })
+}
+
+test "a day that's a year away isn't shown as if it were next week" with test_tabs {
+  play(() => {
+    (admin, next_year) = (open_school(), on("2028-03-10"))
+    admin.send(Server.closures.add("Training", next_year, none))
+    ann = family(admin, "Ann", 1, [:needs_cover, :other_plans, :other_plans, :can_host(2)])
+    bo = family(admin, "Bo", 1, [:can_host(2), :other_plans, :other_plans, :needs_cover])
+    _ = ann.propose(bo, we_host: next_year, they_host: mar_5)
+    expect bo.client.open_tab("/swaps").texts(css(".leg b"))
+      == ["Fri, Mar 10, 2028", "Fri, Mar 5, 2027"]
   })
 }
