@@ -1,7 +1,8 @@
 import test_tabs { css }
-import server/scenarios { becomes_true, wait }
+import server/scenarios { becomes_true, checkpoint, last_as_reply, wait }
 import ../share/dates { on }
 import ./main { play }
+import ./rows { Answer }
 import ./swaps { ann_and_bo, family, mar_5, open_school }
 import ./navigation
 import ./closures
@@ -127,5 +128,37 @@ test "a day that's a year away isn't shown as if it were next week" with test_ta
     _ = ann.propose(bo, we_host: next_year, they_host: mar_5)
     expect bo.client.open_tab("/swaps").texts(css(".leg b"))
       == ["Fri, Mar 10, 2028", "Fri, Mar 5, 2027"]
+  })
+}
+
+test "a day's year is given wherever a parent hears of it, answers for it or agrees to it"
+    with test_tabs {
+  is_our_cover = each(true, false)
+  (ours, theirs) = if is_our_cover {
+    (Answer.needs_cover, Answer.can_host(1))
+  } else {
+    (Answer.can_host(1), Answer.needs_cover)
+  }
+
+  play(() => {
+    (admin, next_year, since) = (open_school(), on("2028-03-10"), checkpoint())
+    ann = family(admin, "Ann", 1, [theirs, :other_plans, :other_plans])
+    bo = family(admin, "Bo", 1, [ours, :other_plans, :other_plans])
+    admin.send(Server.closures.add("Training", next_year, none))
+    ann.answer(next_year, ours)
+    bo.answer(next_year, theirs)
+    wait(10s)
+    expect last_as_reply(since.outgoing_calls("MAIL bo@example.com")).body.contains("Mar 10, 2028")
+
+    tab = ann.client.open_tab("/days")
+    expect tab.texts(css("time")).last()?.contains("2028") == true
+    tab.visit("/matches")
+    expect tab.has_text(css(".day-card"), "2028")
+    tab.click(css(".offer button"))
+    expect tab.has_text(css("dialog"), "Mar 10, 2028")
+    tab.click("Send proposal")
+    wait(10s)
+    expect last_as_reply(since.outgoing_calls("MAIL bo@example.com")).body.contains("Mar 10, 2028")
+    expect bo.client.open_tab("/").has_text(css(".swap"), "Mar 10, 2028")
   })
 }
