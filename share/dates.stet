@@ -15,6 +15,10 @@ pub fn month_and_day(day: Date) -> Text { "{month(day)} {day.day}" }
 // Such as "Fri, Mar 5".
 pub fn short(day: Date) -> Text { "{weekday(day)}, {month_and_day(day)}" }
 
+// Such as "Fri, Mar 5, 2027". A closure can be over a year away, so use this wherever someone
+// hears of a day or commits to it.
+pub fn full(day: Date) -> Text { "{short(day)}, {day.year}" }
+
 pub fn is_weekend(day: Date) -> Bool { day.weekday() >= 6 }
 
 // Returns a date that's written in the source, as a test's are.

@@ -43,7 +43,8 @@ test "the figures, the list and the calendar agree on each kind of day" with tes
       "Hosting", "Covered", "Covered", "Unsolved", "Unsolved", "Could host", "Unsolved",
       "Not answered",
     ]
-    expect tab.texts(css(".day-rows time > *"))[..6] == ["Mar", "5", "Fri", "Mar", "12", "Fri"]
+    expect tab.texts(css(".day-rows time > *"))[..6]
+      == ["Mar", "5", "Fri 2027", "Mar", "12", "Fri 2027"]
     expect tab.texts(css(".month h3")) == ["March 2027", "April 2027"]
     expect calendar_days(tab, "unsolved") == ["5", "6", "8"]
       and calendar_days(tab, "hosting") == ["5"]

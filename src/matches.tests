@@ -31,7 +31,8 @@ test "the hardest day is first, and each day shows its matches and the school's 
     expect tab.texts(css(".offer .household b")) == ["Cy", "Bo", "Cy"]
     expect tab.texts(css(".offer .household small"))
       == ["cy · 2 children", "bo · 1 child", "cy · 2 children"]
-    expect tab.texts(css(".offer .return-day")) == List.filled(3, Text("You'd host on Fri, Mar 5"))
+    expect tab.texts(css(".offer .return-day"))
+      == List.filled(3, Text("You'd host on Fri, Mar 5, 2027"))
     expect waiting.send(Server.matches.list(none)) fails e and e.kind is :forbidden
   })
 }
@@ -59,17 +60,17 @@ test "a parent picks the return day, and the proposal is made once on a bad netw
     ann = family(admin, "Ann", 2, [:can_host(2), :needs_cover, :can_host(1)])
     bo = family(admin, "Bo", 1, [:needs_cover, :can_host(2), :needs_cover])
     tab = ann.client.open_tab("/matches")
-    expect tab.is_visible("You'd host on Fri, Mar 19, or 1 other day")
+    expect tab.is_visible("You'd host on Fri, Mar 19, 2027, or 1 other day")
     tab.click("Propose to Bo for Fri, Mar 12")
     expect tab.texts(css(".leg small")) == ["They host your 2 children", "You host their 1 child"]
-    expect tab.is_checked("Fri, Mar 19 · Holiday")
-    tab.click("Fri, Mar 5 · Training")
+    expect tab.is_checked("Fri, Mar 19, 2027 · Holiday")
+    tab.click("Fri, Mar 5, 2027 · Training")
     tab.set_network(each(:ok, :lost_reply(1), :repeat(5s)))
     tab.click("Send proposal")
     test_tabs.wait(45s)
     expect tab.is_visible("You've asked") and tab.count(css("dialog[open]")) == 0
     expect refusal(() => _ = ann.propose(bo)) == "You've already proposed this swap."
-    expect tab.texts(css(".offer .return-day")) == ["You'd host on Fri, Mar 5"]
+    expect tab.texts(css(".offer .return-day")) == ["You'd host on Fri, Mar 5, 2027"]
     bos = bo.client.open_tab("/matches")
     expect bos.texts(css(".offer :is(a, button)")) == ["Propose…", "They've asked you"]
   })

@@ -93,8 +93,8 @@ fn swap_text(db: State, swap: Swap, ours: Side, theirs: Side) -> Text {
 
   paragraphs: List<Text> = [
     "This is about your swap with {db.household(theirs.household).name}.",
-    "They {verb} your {words.children(ours.children)} on {dates.short(theirs.hosts_on)}.",
-    "You {verb} their {words.children(theirs.children)} on {dates.short(ours.hosts_on)}.",
+    "They {verb} your {words.children(ours.children)} on {dates.full(theirs.hosts_on)}.",
+    "You {verb} their {words.children(theirs.children)} on {dates.full(ours.hosts_on)}.",
     match swap.status {
       :proposed => quoted(db, swap.proposer.household, swap.message)
       :ended(:canceled(by, message)) => quoted(db, by, message)
@@ -137,7 +137,7 @@ fn announce_invitation(db: State, edit tx: Tx, address: Str, id: Str) {
 // A household that already had a day to answer isn't told again. Otherwise listing a year's
 // closures would send everyone an email for each.
 fn announce_closures(before: State, edit tx: Tx, added: [Date]) {
-  listed = added.map(dates.short).join("\n")
+  listed = added.map(dates.full).join("\n")
   text = "School is closed on:\n\n{listed}\n\nCould you host, or do you need cover? There may be more days on the list."
   letter = Letter { subject: "School's closed again", text, screen: "days" }
   earlier = before.closures.all().from(state.today(before.school, tx.now)).keys()

@@ -37,15 +37,15 @@ test "a proposal and its acceptance are each mailed to the others, from their si
     expect mail_to("ann", proposing).is_empty()
     expect mail_to(each("bo", "kim"), proposing) == [
       "This is about your swap with Ann.",
-      "They would host your 1 child on Fri, Mar 5.",
-      "You would host their 2 children on Fri, Mar 12.",
+      "They would host your 1 child on Fri, Mar 5, 2027.",
+      "You would host their 2 children on Fri, Mar 12, 2027.",
       "https://app.example/swaps",
     ]
 
     accepting = quiet_moment()
     bo.accept(id)
-    expect mail_to("ann", accepting)[1] == "They will host your 2 children on Fri, Mar 12."
-    expect mail_to("kim", accepting)[1] == "They will host your 1 child on Fri, Mar 5."
+    expect mail_to("ann", accepting)[1] == "They will host your 2 children on Fri, Mar 12, 2027."
+    expect mail_to("kim", accepting)[1] == "They will host your 1 child on Fri, Mar 5, 2027."
     expect mail_to("bo", accepting).is_empty()
   })
 }
@@ -83,8 +83,8 @@ test "a cancellation is mailed with its reason, even if the server is killed at 
     start([])
     wait(2m)
     expect mail_to("bo", since)[1..4] == [
-      "They won't host your 1 child on Fri, Mar 5.",
-      "You won't host their 2 children on Fri, Mar 12.",
+      "They won't host your 1 child on Fri, Mar 5, 2027.",
+      "You won't host their 2 children on Fri, Mar 12, 2027.",
       if is_school_open {
         "School is open on one of those days after all."
       } else {
@@ -186,7 +186,7 @@ test "new closures are announced in one mail, but not to a waiting household or 
     since = quiet_moment()
     admin.send(Server.closures.add("Break", on("2027-04-02"), on("2027-04-05")))
     admin.send(Server.closures.add("Election", on("2027-05-04"), none))
-    expect mail_to("ann", since)[1..3] == ["Fri, Apr 2", "Mon, Apr 5"]
+    expect mail_to("ann", since)[1..3] == ["Fri, Apr 2, 2027", "Mon, Apr 5, 2027"]
     expect since.outgoing_calls("MAIL ann@example.com").size == 1
     expect mail_to("bo", since).is_empty() and mail_to("cy", since).is_empty()
   })

@@ -16,12 +16,12 @@ test "both households see the same two days, from a proposal until it's canceled
     (anns, bos) = (ann.client.open_tab("/swaps"), bo.client.open_tab("/swaps"))
     expect anns.texts(css("main h2")) == ["Waiting for their answer"]
     expect anns.texts(css(".leg > *")) == [
-      "They host your 2 children", "Fri, Mar 12", "Conferences",
-      "You host their 1 child", "Fri, Mar 5", "Training",
+      "They host your 2 children", "Fri, Mar 12, 2027", "Conferences",
+      "You host their 1 child", "Fri, Mar 5, 2027", "Training",
     ]
     expect bos.texts(css(".leg > *")) == [
-      "They host your 1 child", "Fri, Mar 5", "Training",
-      "You host their 2 children", "Fri, Mar 12", "Conferences",
+      "They host your 1 child", "Fri, Mar 5, 2027", "Training",
+      "You host their 2 children", "Fri, Mar 12, 2027", "Conferences",
     ]
     expect bos.texts(css(".household small")) == ["ann · 2 children"]
     expect bos.texts(css("nav .count")) == ["1"] and anns.count(css("nav .count")) == 0

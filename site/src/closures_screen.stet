@@ -47,7 +47,7 @@ view ClosureTable(days: List<Coverage>) {
   <data_table.Table table={@table} label="Closures ahead" empty="No closures are listed yet.">
     view cell(row, field) {
       match field {
-        "day" => "{dates.short(row.day)}, {row.day.year}"
+        "day" => "{dates.full(row.day)}"
         "covered" => <CoverageMeter row={row}/>
         "unsolved" => <span class.danger={row.unsolved > row.room}>"{row.unsolved}"</span>
         "actions" => <ClosureMenu day={row.day} reason={row.reason}/>

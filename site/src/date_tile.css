@@ -1,7 +1,7 @@
 time {
   display: grid;
   flex: none;
-  width: 3.25rem;
+  width: 3.75rem;
   padding-bottom: .2rem;
   overflow: hidden;
   border: 1px solid var(--border);

@@ -3,9 +3,9 @@ import time { Date }
 import ../../share/dates
 
 pub view DateTile(day: Date) {
-  <time datetime="{day}" aria-label={dates.short(day)}>
+  <time datetime="{day}" aria-label={dates.full(day)}>
     <span class="month">{dates.month(day)}</span>
     <b>"{day.day}"</b>
-    <span>{dates.weekday(day)}</span>
+    <span>"{dates.weekday(day)} {day.year}"</span>
   </time>
 }

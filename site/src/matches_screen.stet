@@ -109,7 +109,7 @@ view ReturnDay(day: Date, others: Int) {
   <p class="return-day">
     <Icon name={icons.arrow_left_right}/>
     <span>
-      "You'd host on " <b>{dates.short(day)}</b>
+      "You'd host on " <b>{dates.full(day)}</b>
       if others > 0 { ", or {others.with_noun("other day", "other days")}" }
     </span>
   </p>

@@ -38,14 +38,14 @@ pub view ProposeDialog(proposing: Proposing, on.close) {
       </hgroup>
       <div class="leg covered">
         <small>"They host your {words.children(proposing.our_children)}"</small>
-        <b>{dates.short(proposing.day)}</b>
+        <b>{dates.full(proposing.day)}</b>
       </div>
       <div class="leg hosting" role="radiogroup" aria-label="The day that you host">
         <small>"You host their {words.children(@offer.children)}"</small>
         for i, choice in @offer.return_days {
           <label>
             <input type="radio" name="we_host" value="{choice.day}" checked={i == 0}/>
-            <span><b>{dates.short(choice.day)}</b> " · {choice.reason}"</span>
+            <span><b>{dates.full(choice.day)}</b> " · {choice.reason}"</span>
           </label>
         }
       </div>

@@ -47,7 +47,7 @@ view LegBox(leg: Leg, host: Str, whose: Str, tone: Literal) {
 
   <div class="leg {tone}" class.passed={leg.has_passed}>
     <small>"{host} {@verb} {whose} {words.children(leg.children)}"</small>
-    <b>{dates.short(leg.day)}</b>
+    <b>{dates.full(leg.day)}</b>
     <span class="muted">{leg.reason}</span>
   </div>
 }
