@@ -2,12 +2,12 @@ import test_tabs { css }
 import server/private_rows { Private }
 import server/scenarios { TestClient }
 import ./account { joined }
-import ./households { applicant }
+import ./households { admit_household, applicant, remove_household }
 import ./main { play }
 import ./own_swaps
 import ./people { set_account_disabled }
 import ./roster
-import ./rows { Contact }
+import ./rows { Contact, Standing }
 import ./swaps { ann_and_bo, Family, mar_5, open_school, refusal }
 
 with scenarios
@@ -55,6 +55,30 @@ test "someone who has set up a household of their own is still shown an invitati
     tab = kim.open_tab("/household")
     expect tab.is_visible("bo has invited you to share a household: Bo.")
     expect tab.is_visible("To join it, leave your own household first.")
+  })
+}
+
+test "an invitation's link leads to joining, however the invitee's own household stands"
+    with test_tabs {
+  standing: Standing? =
+    each(none, some(Standing.waiting), some(Standing.admitted), some(Standing.removed))
+  play(() => {
+    admin = open_school()
+    (_, bo) = ann_and_bo(admin)
+    kim = if standing is none { joined("kim") } else { applicant("Kim", 1) }
+    if standing == :admitted { admit_household(admin, "Kim") }
+    if standing == :removed { remove_household(admin, "Kim") }
+    bo.client.send(Server.adults.invite("kim@example.com"))
+
+    tab = kim.open_tab("/household")
+    expect tab.is_visible("bo has invited you to share a household: Bo.")
+    if standing is not none {
+      tab.click("Leave")
+      tab.click("Leave it")
+    }
+
+    tab.click("Join Bo")
+    expect tab.texts(css(".adult div")).sorted() == ["bo", "kim"]
   })
 }
 
