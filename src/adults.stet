@@ -61,7 +61,9 @@ pub fn withdraw_all_sent_by(edit db: State, user_id: Str) {
 export query invitations(user: User, request: http.Request) -> List<Invited> {
   address = state.address_of(database.members(), user.id)
   database.read(request, db => {
-    db.invitations.all().under(address).to_list().map((((_, household_id), invitation)) => Invited {
+    own = db.household_of(user.id)
+    to_others = db.invitations.all().under(address).to_list().filter(((key, _)) => key.1 != own)
+    to_others.map((((_, household_id), invitation)) => Invited {
       household_id,
       household: db.household(household_id).name,
       by: account.name_of(db, invitation.by),

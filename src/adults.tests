@@ -51,7 +51,8 @@ test "a second adult is invited, joins, and accepts a swap for the household" wi
 test "someone who has set up a household of their own is still shown an invitation" with test_tabs {
   play(() => {
     ((_, bo), kim) = (ann_and_bo(open_school()), applicant("Kim", 1))
-    bo.client.send(Server.adults.invite("kim@example.com"))
+    for name in ["kim", "bo"] { bo.client.send(Server.adults.invite("{name}@example.com")) }
+    expect bo.client.send(Server.adults.invitations()).is_empty()
     tab = kim.open_tab("/household")
     expect tab.is_visible("bo has invited you to share a household: Bo.")
     expect tab.is_visible("To join it, leave your own household first.")

@@ -1,21 +1,20 @@
 // What a parent sees until their household is in the swap.
 import editing { Draft }
 import ../../src/account
-import ../../src/adults { Invited }
+import ../../src/adults
 import ../../src/households { Profile }
 import ./household_fields { ProfileFields }
 
 pub view SetUpHousehold() {
   live answer = Server.account.is_organizer()
   live is_organizer = @answer == true
-  live invitations = Server.adults.invitations()
   var draft = Draft<Profile>.blank()
 
   <hgroup>
     <h1>"Set up your household"</h1>
     <p>"Count the children who need care when school is closed. They'll always go together."</p>
   </hgroup>
-  for invitation in @invitations else [] { <Invitation invitation={invitation}/> }
+  <Invitations has_household={false}/>
   if @is_organizer {
     <div class="callout">
       <p>"You're an organizer. You only need a household if you'd like to swap days too."</p>
@@ -35,13 +34,21 @@ pub view SetUpHousehold() {
   </p>
 }
 
-view Invitation(invitation: Invited) {
-  <div class="callout">
-    <p>"{invitation.by} has invited you to share a household: {invitation.household}."</p>
-    <button class="primary" on.click={await Server.adults.join(invitation.household_id)}>
-      "Join {invitation.household}"
-    </button>
-  </div>
+pub view Invitations(has_household: Bool) {
+  live invitations = Server.adults.invitations()
+
+  for invitation in @invitations else [] {
+    <div class="callout">
+      <p>"{invitation.by} has invited you to share a household: {invitation.household}."</p>
+      if has_household {
+        <b>"To join it, leave your own household first."</b>
+      } else {
+        <button class="primary" on.click={await Server.adults.join(invitation.household_id)}>
+          "Join {invitation.household}"
+        </button>
+      }
+    </div>
+  }
 }
 
 pub view Waiting() {

@@ -5,7 +5,7 @@ import ../../src/adults
 import ../../src/contacts { Details }
 import ../../src/households { Profile }
 import ./adults_card { AdultsCard }
-import ./getting_started { SetUpHousehold }
+import ./getting_started { Invitations, SetUpHousehold }
 import ./household_fields { ProfileFields }
 import ./layout { Field, Shell }
 
@@ -17,6 +17,7 @@ view HouseholdScreen() at "/household" in Shell {
   <title>"Your household"</title>
   if @mine is some(household) {
     <h1>"Your household"</h1>
+    <Invitations has_household={true}/>
     <div class="cards">
       <ProfileForm profile={household.profile}/>
       <ContactForm details={@details}/>
