@@ -123,6 +123,14 @@ test "an invitation takes a real address, room in the household, and having been
   })
 }
 
+test "an address that isn't ASCII can be invited, as it can have an account" {
+  play(() => {
+    (ann, _) = ann_and_bo(open_school())
+    expect refusal(() => ann.client.send(Server.adults.invite("kim@bücher.example"))) == ""
+    expect ann.client.send(Server.adults.list()).invited == ["kim@bücher.example"]
+  })
+}
+
 test "an adult who is removed loses the household, and the invitations that they made" {
   play(() => {
     (ann, bo) = ann_and_bo(open_school())
