@@ -31,7 +31,7 @@ export query list(user: User, db: State) -> Adults {
 // This doesn't say whether the address has an account.
 export mutation invite(user: User, edit db: State, now: Now, email: Text) {
   (home, address) = (access.admitted_home(db, user), email.trim().lower_ascii())
-  if smtp.Address.parse(address) is none {
+  if smtp.Address.parse_international(address) is none {
     fail calls.invalid("Enter an email address.", field: "email")
   }
 
