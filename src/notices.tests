@@ -6,7 +6,7 @@ import ./adults { partner_of }
 import ./closures
 import ./households { applicant, entry_of, remove_household }
 import ./main { play }
-import ./people
+import ./people { set_account_disabled }
 import ./roster
 import ./swaps { ann_and_bo, mar_12, open_school }
 import ./days
@@ -170,6 +170,17 @@ test "an adult who is invited to a household is told how to join it" {
     ann.client.send(Server.adults.invite("kim@example.com"))
     expect mail_to("kim", since)[0].ends_with("childcare swap: Ann.")
     expect mail_to("kim", since).last() == "https://app.example/household"
+  })
+}
+
+test "a disabled account isn't mailed an invitation" {
+  play(() => {
+    admin = open_school()
+    (ann, _) = ann_and_bo(admin)
+    set_account_disabled(admin, "bo")
+    since = quiet_moment()
+    ann.client.send(Server.adults.invite("Bo@example.com"))
+    expect mail_to("bo", since).is_empty()
   })
 }
 
