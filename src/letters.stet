@@ -66,10 +66,11 @@ fn still_holds(condition: Condition) -> Bool {
   }
 }
 
-// Returns none for an account that's disabled, or whose invitation hasn't been accepted.
+// Returns none if their account is disabled. An account whose invitation hasn't been accepted is
+// only written to by its address.
 fn email_of(recipient: Recipient) -> Text? {
   match recipient {
-    :address(address) => address
+    :address(address) => if database.members().by_name(address)?.disabled == true { none } else { address }
     :account(id) => {
       member = try database.members().get(id)
       if member.disabled or member.invited { none } else { member.name }
