@@ -49,6 +49,7 @@ test "a slip in the dates is explained, and adds nothing" {
     mistakes: List<(Literal, Literal, Str)> = [
       ("2027-02-28", "2027-03-02", "That day has already passed."),
       ("2072-03-05", "2072-03-05", "That's over 18 months away. Check the year."),
+      ("2028-08-31", "2028-09-29", "That's over 18 months away. Check the year."),
       ("2027-03-09", "2027-03-08", "The last day is before the first."),
       ("2027-03-09", "2027-04-09", "Add up to a month at a time."),
       ("2027-03-06", "2027-03-07", "That's a weekend."),
