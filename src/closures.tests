@@ -64,6 +64,19 @@ test "a slip in the dates is explained, and adds nothing" {
   })
 }
 
+test "a break is allowed just when all of its days are from today to 550 days ahead" {
+  today = on("2027-03-01")
+  for start in -2..=552 {
+    for length in [0, 2, 30] {
+      first = today.plus_days(start) else panic("that's a date")
+      last = first.plus_days(length) else panic("that's a date")
+      days = days_in(first, last, today) catch _ { List<Date>() }
+      expect days.is_empty() == (start < 0 or start + length > 550)
+      expect days.all(day => first <= day <= last)
+    }
+  }
+}
+
 test "a closure drops off the list once it has passed, and can't be removed then" {
   play(() => {
     admin = signed_in("admin")
