@@ -40,10 +40,7 @@ fn days_in(first: Date, last: Date, today: Date) -> List<Date> {
     fail calls.invalid("That day has already passed.", field: "first_day")
   }
 
-  if time.days_between(today, first) > max_days_ahead {
-    fail calls.invalid("That's over 18 months away. Check the year.", field: "first_day")
-  }
-
+  check_not_too_far(first, today, field: "first_day")
   if last < first {
     fail calls.invalid("The last day is before the first.", field: "last_day")
   }
@@ -52,10 +49,17 @@ fn days_in(first: Date, last: Date, today: Date) -> List<Date> {
     fail calls.invalid("Add up to a month at a time.", field: "last_day")
   }
 
+  check_not_too_far(last, today, field: "last_day")
   if first == last { return [first] }
   weekdays = first.through(last).filter(day => not dates.is_weekend(day))
   if weekdays.is_empty() { fail calls.invalid("That's a weekend.", field: "last_day") }
   weekdays
+}
+
+fn check_not_too_far(day: Date, today: Date, field: Str) {
+  if time.days_between(today, day) > max_days_ahead {
+    fail calls.invalid("That's over 18 months away. Check the year.", field: field)
+  }
 }
 
 export mutation rename(_: Staff, edit db: State, day: Date, reason: Edit<Reason>) -> Reason {
