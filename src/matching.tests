@@ -1,3 +1,4 @@
+import tasks
 import ../share/dates { on }
 import ./booking
 import ./rows { Answer, Children, Closure, Household, Mark, Side, Swap }
@@ -120,4 +121,38 @@ test "the matches are exactly the swaps that would be allowed, as places fill up
         .sorted()
     if allowed.first() is some(swap) { booking.agree(edit db, id, swap, today) }
   }
+}
+
+// ## Large schools
+
+// Each household could host on one day in three, and needs cover on the rest.
+fn large_school(households: Int, days: Int) -> State {
+  var db = State {}
+  for i in 0..households {
+    db.households.put("{i}", Household {
+      name: "A",
+      children: 1,
+      introduction: "",
+      standing: :admitted,
+    })
+
+    for offset in 0..days {
+      day = today.plus_days(offset) else panic("that's a date")
+      db.closures.put(day, Closure { reason: "Break" })
+      db.marks.put((day, "{i}"), Mark {
+        answer: if (i + offset) % 3 == 0 { :can_host(2) } else { :needs_cover },
+      })
+    }
+  }
+
+  db
+}
+
+fn count_needs_within(db: State, memory: Int) -> Int {
+  tasks.isolated(limits: tasks.Limits { memory }, () => needs_of(db, "0").size)
+}
+
+test "a school that lists every weekday that it can is matched in a request's memory" {
+  set_time_limit(2m)
+  expect count_needs_within(large_school(households: 200, days: 390), memory: 256 << 20) == 260
 }
