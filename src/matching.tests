@@ -156,3 +156,10 @@ test "a school that lists every weekday that it can is matched in a request's me
   set_time_limit(2m)
   expect count_needs_within(large_school(households: 200, days: 390), memory: 256 << 20) == 260
 }
+
+test "matching takes memory in proportion to the answers, whatever the school's shape" {
+  set_time_limit(2m)
+  (households, days) = each((20, 540), (200, 180), (1_200, 30))
+  expect count_needs_within(large_school(households, days), memory: 500 * households * days)
+    == days * 2 / 3
+}
