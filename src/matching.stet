@@ -7,14 +7,14 @@ import ./board { Board, Coverage, Neighbor }
 pub data Host { household: Neighbor, return_days: List<Date> }
 
 // A day that we need covered. `partners` could swap with us for it. `near_misses` have room for us,
-// but we can't host them on any day that they need.
-pub data Need { coverage: Coverage, partners: List<Host>, near_misses: List<Host> }
+// but we can't host them on any day that they need. A Host has all of its days, so they share it.
+pub data Need { coverage: Coverage, partners: List<Frozen<Host>>, near_misses: List<Frozen<Host>> }
 
 // Returns each of our unsolved days, with the hardest to cover first.
 pub fn needs(board: Board, us: Neighbor) -> List<Need> {
   claim every i in 1..result.size { not is_harder(result[i], result[i - 1]) }
 
-  hosts = best_hosts_first(board, us)
+  hosts = best_hosts_first(board, us).map(host => Frozen.of(host))
   var found = board.days
     .filter(coverage => us.spot(coverage.day) is :unsolved)
     .map(coverage => need_on(coverage, hosts, us))
@@ -28,7 +28,7 @@ spec fn is_harder(one: Need, other: Need) -> Bool {
     or (one.partners.size == other.partners.size and a.unsolved - a.room > b.unsolved - b.room)
 }
 
-fn need_on(coverage: Coverage, hosts: [Host], us: Neighbor) -> Need {
+fn need_on(coverage: Coverage, hosts: [Frozen<Host>], us: Neighbor) -> Need {
   with_room = hosts.filter(host => can_cover(host.household, us, coverage.day))
   Need {
     coverage,
