@@ -70,7 +70,11 @@ fn still_holds(condition: Condition) -> Bool {
 // only written to by its address.
 fn email_of(recipient: Recipient) -> Text? {
   match recipient {
-    :address(address) => if database.members().by_name(address)?.disabled == true { none } else { address }
+    :address(address) => if database.members().by_name(address)?.disabled == true {
+      none
+    } else {
+      address
+    }
     :account(id) => {
       member = try database.members().get(id)
       if member.disabled or member.invited { none } else { member.name }

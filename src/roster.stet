@@ -21,7 +21,10 @@ export query list(_: Staff, request: http.Request) -> List<Entry> {
 
 // A household that all of its adults have left isn't listed.
 fn entries(db: State, accounts: Members) -> List<Entry> {
-  db.households.all().keys().map(id => entry(db, accounts, id)).filter(it => not it.adults.is_empty())
+  db.households.all()
+    .keys()
+    .map(id => entry(db, accounts, id))
+    .filter(it => not it.adults.is_empty())
 }
 
 fn entry(db: State, accounts: Members, id: Str) -> Entry {
@@ -36,7 +39,10 @@ fn entry(db: State, accounts: Members, id: Str) -> Entry {
 
 export mutation admit(_: Staff, edit db: State, edit tx: Tx, seen: Seen<Entry>) {
   set_standing(edit db, seen.value, :admitted)
-  seen.check_unchanged(Entry { ..entry(db, tx.members, seen.value.id), standing: seen.value.standing })
+  seen.check_unchanged(Entry {
+    ..entry(db, tx.members, seen.value.id),
+    standing: seen.value.standing,
+  })
 }
 
 // This ignores the household's own edits, or it could stay in by making one after another.

@@ -190,7 +190,9 @@ pub State is saved_state.Stored {
     is_organizer = tx.role >= Role.organizer.rank()
 
     only_own_name = names.all_changes(before.names, (id, _, _) => id == tx.user_id)
-    tx.guard_rule("only an organizer can set someone else's name", only_own_name or is_organizer)
+    kept_names =
+      tx.keeps_rule("only an organizer can set someone else's name", only_own_name or is_organizer)
+    proved require kept_names
 
     same_closures = closures.all_changes(before.closures, (_, _, _) => false)
     kept_closures = tx.keeps_rule(
