@@ -1,9 +1,15 @@
 # Notes
 
 ## Open questions about the spec
+The first four let a family be harmed today, so please decide them before a release.
+- **Until when can a proposal be accepted on its first day?** Until midnight, so that a snow day can be swapped that morning. But the first host can then accept at 11:50 pm, having hosted nobody, and the proposer owes a day and can't cancel. Proposals could run out at noon, or the night before unless they're made that day.
+- **Who should set the time zone?** Any organizer can, and it's UTC until one does. One who sets a wrong zone before their day of cover can cancel that evening, which breaks rule 8. A school that's left on UTC has the same shift by accident, and can lose a host's phone number before pickup. The zone could be a setting that the server won't start without.
+- **Should a removal cancel a swap in which a day is owed?** It does if the organizer has never been in that household, so a friend or a second account can let someone off. The only cure is for the household that's owed to agree first, which would slow down removing someone who is unsafe.
+- **Should an organizer check each adult?** They only let in the household. It can then invite anyone, who at once sees its partners' addresses and care notes, and no organizer is told.
+- **Should disabling a household's last adult remove it?** It doesn't, so its agreed swaps stand though nobody there can sign in, and it's still listed as a match. An organizer has to remove it too. Likewise, an adult can leave a household that owes a day to one who is disabled.
 - **Can a swap be canceled once it has begun?** The brief cancels both days together, but a day that has happened can't be taken back. From the first day on, only the household that hosts that day may cancel, since it's the one that would lose out. The whole swap is then canceled.
 - **What if a host falls ill after their own day of cover?** They can't cancel then, so the page tells them to call the other household, who can. An organizer can't cancel a single swap.
-- **What if the organizer is the one who owes a day?** Removing their own household, their partner's or either closure would let them off, so they're refused, even if school really is open. The other household can cancel, or another organizer can do it. That goes for a household that they've ever been in. We trust organizers not to get around it with a second account.
+- **What if the organizer is the one who owes a day?** Removing their own household, their partner's or either closure would let them off, so they're refused, even if school really is open. The other household can cancel, or another organizer can do it. That goes for any household that they've been in.
 - **Does a household need cover on a day that it could host?** We take it that it doesn't, since someone can be at home. Only a day that it can't host counts as unsolved, and it can also say that it has other plans for one.
 - **What makes a day hard to cover?** For each household, the hardest day is the one that the fewest other households could swap for. A tie goes to the day on which the school is shortest of places, and then to the earlier one.
 - **Who may take part?** One server is one school. Anyone can make an account, but these are people's children, so an organizer lets each household in.
@@ -30,7 +36,7 @@
 | An admin | The same | Also choose the organizers |
 
 9. Only an organizer changes the closures, or lets a household in. A swap is only proposed or agreed between households that have been let in, and one that's removed, or left by its last adult, has no swap that isn't over.
-10. Only a household's own adults speak for it.
+10. Only a household's own adults speak for it, and an invitation only works while its sender still does.
 11. A household's phone number, address and care notes are only shown to its own adults, and to a household that it has an agreed swap with, until that swap's last day. Organizers don't see them.
 
 ## Other rules that a user would notice
