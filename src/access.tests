@@ -124,6 +124,9 @@ fn set_up_users(name: Str) -> Customer {
   expect signed_out.post("/_calls/sign_out", "").status() == 204
   ((clerk, _), (leaver, leaver_id)) =
     (invited("clerk-{name}", :organizer), invited("left-{name}", :organizer))
+
+  // The test repeats the first letting in, which only works while that household is unchanged.
+  _ = family(admin, named("first-{name}"), 1, [])
   people = swapping_parents(admin, name)
   organize(admin, name)
   Customer {
@@ -171,5 +174,6 @@ fn swapping_parents(admin: TestClient, name: Str) -> List<TestClient> {
   partner = partner_of(one, "kim-{name}")
   invitee = joined("lou-{name}")
   one.client.send(Server.adults.invite("lou-{name}@example.com"))
+  two.client.send(Server.adults.invite("{name}@example.com"))
   [one.client, two.client, partner.client, invitee]
 }
