@@ -2,15 +2,16 @@
 import test_tabs { css }
 import server/scenarios { anonymous, wait }
 import ../share/dates { on }
-import ./account { joined, signed_in }
+import ./account { joined }
 import ./main { play }
 import ./coverage
+import ./swaps { set_up_school }
 
 with scenarios
 
 test "an organizer lists a day and a break, which skips the weekend" with test_tabs {
   play(() => {
-    tab = signed_in("admin").open_tab("/organize")
+    tab = set_up_school().open_tab("/organize")
     expect tab.is_visible("No closures are listed yet.")
     tab.type("Reason", "Spring break")
     tab.type("First day", "2027-04-02")
@@ -27,7 +28,7 @@ test "an organizer lists a day and a break, which skips the weekend" with test_t
 
 test "an organizer renames a closure, and removes it" with test_tabs {
   play(() => {
-    admin = signed_in("admin")
+    admin = set_up_school()
     admin.send(Server.closures.add("Traning", on("2027-03-05"), none))
     tab = admin.open_tab("/organize")
     tab.click("Change Fri, Mar 5")
@@ -44,7 +45,7 @@ test "an organizer renames a closure, and removes it" with test_tabs {
 
 test "a slip in the dates is explained, and adds nothing" {
   play(() => {
-    admin = signed_in("admin")
+    admin = set_up_school()
     admin.send(Server.closures.add("Snow", on("2027-03-01"), none))
     mistakes: List<(Literal, Literal, Str)> = [
       ("2027-02-28", "2027-03-02", "That day has already passed."),
@@ -79,7 +80,7 @@ test "a break is allowed just when all of its days are from today to 550 days ah
 
 test "a closure drops off the list once it has passed, and can't be removed then" {
   play(() => {
-    admin = signed_in("admin")
+    admin = set_up_school()
     admin.send(Server.closures.add("Snow", on("2027-03-01"), on("2027-03-02")))
     wait(24h)
     expect admin.send(Server.coverage.by_day()).map(it => it.day) == [on("2027-03-02")]
@@ -91,7 +92,7 @@ test "a closure drops off the list once it has passed, and can't be removed then
 test "a parent can't change the closures, and a visitor can't see them" {
   play(() => {
     (ann, day) = (joined("ann"), on("2027-03-05"))
-    signed_in("admin").send(Server.closures.add("Training", day, none))
+    set_up_school().send(Server.closures.add("Training", day, none))
     expect ann.send(Server.closures.add("Snow", on("2027-03-08"), none)) fails e
       and e.kind is :forbidden
     expect ann.send(Server.closures.rename(day, Edit.of("Training", "Party"))) fails e

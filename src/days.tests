@@ -1,17 +1,17 @@
 import test_tabs { css }
 import server/scenarios { wait }
 import ../share/dates { on }
-import ./account { joined, signed_in }
+import ./account { joined }
 import ./households { applicant }
 import ./main { play }
-import ./swaps { ann_and_bo, open_school }
+import ./swaps { ann_and_bo, open_school, set_up_school }
 import ./closures
 
 with scenarios
 
 test "a parent marks each closure, and sets the number of places" with test_tabs {
   play(() => {
-    signed_in("admin").send(Server.closures.add("Break", on("2027-03-08"), on("2027-03-11")))
+    set_up_school().send(Server.closures.add("Break", on("2027-03-08"), on("2027-03-11")))
     ann = applicant("Ann", 2)
     tab = ann.open_tab("/days")
     expect tab.is_visible("4 days to answer")
@@ -34,7 +34,7 @@ test "a parent marks each closure, and sets the number of places" with test_tabs
 
 test "an answer needs a household, and a closure that hasn't passed" {
   play(() => {
-    signed_in("admin").send(Server.closures.add("Snow", on("2027-03-01"), none))
+    set_up_school().send(Server.closures.add("Snow", on("2027-03-01"), none))
     (ann, answering) = (applicant("Ann", 1), Server.days.set_answer(on("2027-03-01"), :needs_cover))
     expect joined("bo").send(answering) fails e and e.message == "Set up your household first."
     expect ann.send(Server.days.set_answer(on("2027-03-02"), :needs_cover)) fails e
@@ -46,7 +46,7 @@ test "an answer needs a household, and a closure that hasn't passed" {
 
 test "a closure that's removed by mistake gets its answers back when it's listed again" {
   play(() => {
-    (admin, ann, day) = (signed_in("admin"), applicant("Ann", 1), on("2027-03-05"))
+    (admin, ann, day) = (set_up_school(), applicant("Ann", 1), on("2027-03-05"))
     admin.send(Server.closures.add("Training", day, none))
     ann.send(Server.days.set_answer(day, :can_host(2)))
     admin.send(Server.closures.remove(day))

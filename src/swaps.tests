@@ -1,5 +1,6 @@
 import tasks
-import server/scenarios { TestClient, anonymous, kill, start, wait }
+import time
+import server/scenarios { TestClient, anonymous, checkpoint, kill, start, wait }
 import ../share/dates { on }
 import ./account { signed_in }
 import ./adults { partner_of }
@@ -10,6 +11,7 @@ import ./main { play }
 import ./people { set_account_disabled }
 import ./roster
 import ./rows { Answer, HouseholdName }
+import ./school { set_zone }
 
 with scenarios
 
@@ -20,13 +22,28 @@ pub const mar_19 = on("2027-03-19")
 
 pub data Family { client: TestClient, id: Text, children: Children }
 
-// Lists the three closures, and returns the organizer.
-pub fn open_school() -> TestClient {
+pub const chicago = "America/Chicago"
+
+// Sets the school's time zone, and returns the admin.
+pub fn set_up_school(zone: Str = "UTC") -> TestClient {
   admin = signed_in("admin")
+  set_zone(admin, zone)
+  admin
+}
+
+// Lists the three closures too.
+pub fn open_school(zone: Str = "UTC") -> TestClient {
+  admin = set_up_school(zone)
   admin.send(Server.closures.add("Training", mar_5, none))
   admin.send(Server.closures.add("Conferences", mar_12, none))
   admin.send(Server.closures.add("Holiday", mar_19, none))
   admin
+}
+
+// Waits until the clocks in Chicago show this time, such as "2027-03-05T09:00".
+pub fn wait_until(local_time: Str) {
+  moment = time.parse("{local_time}:00-06:00") else panic("that isn't a time")
+  wait(Duration.from_ms(moment.ms() - checkpoint().at))
 }
 
 // Returns a household that has been let in, and has given these answers for the closures in turn.
@@ -218,7 +235,7 @@ test "a proposal is made once if it's sent again after a restart, and a swap out
 
 test "a household can have 30 proposals waiting, and no more" {
   play(() => {
-    admin = signed_in("admin")
+    admin = set_up_school()
     admin.send(Server.closures.add("Break", on("2027-03-08"), on("2027-03-23")))
     (hosting, needing) = (List.filled(6, Answer.can_host(1)), List.filled(6, Answer.needs_cover))
     (ann, bo) =

@@ -68,6 +68,7 @@ def take_best_match(parent, parents_by_id):
 def run(log):
     organizer = Person(0)
     organizer.call("account/sign_in", email="admin@example.com", password="a-password")
+    organizer.call("school/update", change={"was": None, "now": {"name": "Maple", "zone": "America/Chicago"}})
     for week in range(WEEKS):
         first = datetime.date.today() + datetime.timedelta(weeks=4 * (week + 1))
         last = first + datetime.timedelta(days=6)
