@@ -2,13 +2,13 @@ import test_tabs { css }
 import server/private_rows { Private }
 import server/scenarios { TestClient }
 import ./account { joined }
-import ./households { admit_household, applicant, remove_household }
+import ./households { admit_household, applicant, entry_of, remove_household }
 import ./main { play }
 import ./own_swaps
 import ./people { set_account_disabled }
 import ./roster
 import ./rows { Contact, Standing }
-import ./swaps { ann_and_bo, Family, mar_5, open_school, refusal }
+import ./swaps { ann_and_bo, chicago, Family, mar_5, open_school, refusal, wait_until }
 
 with scenarios
 
@@ -178,6 +178,29 @@ test "the last adult can't walk away from an agreed swap, and takes the househol
     expect tab.is_visible("Set up your household")
     expect ann.client.send(Server.own_swaps.list())[0].stage == :ended("No longer possible")
     expect admin.send(Server.roster.list()).map(it => it.profile.name) == ["Ann"]
+  })
+}
+
+test "an adult who would leave only a disabled one behind counts as the last" with test_tabs {
+  play(() => {
+    admin = open_school(chicago)
+    (ann, bo) = ann_and_bo(admin)
+    _ = partner_of(bo, "kim")
+    bo.accept(ann.propose(bo))
+    set_account_disabled(admin, "kim")
+    expect entry_of(admin, "Bo").standing is :admitted
+    expect ann.client.send(Server.own_swaps.list())[0].stage is :agreed(_)
+
+    wait_until("2027-03-07T12:00")
+    expect refusal(() => bo.client.send(Server.adults.remove(adult_id(bo.client, "bo"))))
+      .starts_with("Another household is counting on you.")
+
+    wait_until("2027-03-13T12:00")
+    tab = bo.client.open_tab("/household")
+    tab.click("Leave")
+    expect tab.has_text(css("dialog"), "it leaves the swap, and its contact details are deleted")
+    tab.click("Leave it")
+    expect entry_of(admin, "Bo").standing is :removed
   })
 }
 

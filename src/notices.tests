@@ -15,13 +15,13 @@ import ./contacts
 with scenarios
 
 // Lets the mail that's on its way arrive first.
-fn quiet_moment() -> Checkpoint {
+pub fn quiet_moment() -> Checkpoint {
   wait(10s)
   checkpoint()
 }
 
 // Returns the lines of the newest mail to them that aren't blank.
-fn mail_to(name: Str, since: Checkpoint) -> List<Text> {
+pub fn mail_to(name: Str, since: Checkpoint) -> List<Text> {
   wait(10s)
   sent = since.outgoing_calls("MAIL {name}@example.com")
   if sent.is_empty() { return [] }

@@ -1,10 +1,16 @@
-import test_tabs { open_tab }
+import test_tabs { css, open_tab }
 import server/scenarios { TestClient, anonymous, checkpoint }
 import ./account { mailed_code, signed_in }
+import ./coverage
+import ./households { admit_household, applicant, entry_of }
 import ./main { play }
+import ./matches
+import ./notices { mail_to, quiet_moment }
+import ./own_swaps
 import ./people
 import ./reset
 import ./roles { Role }
+import ./swaps { ann_and_bo, chicago, mar_12, open_school, refusal, wait_until }
 
 // Returns someone whom the admin has invited, and their account's id.
 pub fn invited(name: Str, role: Role = :parent) -> (TestClient, Text) {
@@ -66,5 +72,77 @@ test "an admin can disable another, even the first, but not themselves" with sce
     ann.send(Server.people.set_disabled(id_of(ann, "admin"), true))
     expect first.send(Server.people.list()) fails e and e.kind is :signed_out
     expect ann.send(Server.people.set_disabled(ann_id, true)) fails e and e.kind is :forbidden
+  })
+}
+
+// ## Disabling a household's last adult
+
+test "disabling a household's only adult removes it, after a warning, and enabling doesn't undo that"
+    with scenarios, test_tabs {
+  play(() => {
+    admin = open_school(chicago)
+    (ann, bo) = ann_and_bo(admin)
+    bo.accept(ann.propose(bo))
+    (office, since) = (admin.open_tab("/organize/people"), quiet_moment())
+    office.click("Change bo@example.com")
+    office.click("Disable")
+    expect entry_of(admin, "Bo").standing is :admitted
+    expect office.has_text(css("dialog"), "so that household is removed too")
+    office.click("Disable and remove")
+
+    expect entry_of(admin, "Bo").standing is :removed
+    expect mail_to("ann", since)[1..4] == [
+      "They won't host your 2 children on Fri, Mar 12, 2027.",
+      "You won't host their 1 child on Fri, Mar 5, 2027.",
+      "One of the two households is no longer in the swap.",
+    ]
+    unsolved = ann.client.send(Server.matches.list(none)).days
+    expect unsolved.any(it => it.day == mar_12 and it.offers.is_empty())
+    expect admin.send(Server.coverage.by_day()).map(it => (it.covered, it.room))
+      == [(0, 2), (0, 0), (0, 0)]
+
+    expect refusal(() => admit_household(admin, "Bo"))
+      == "Nobody in that household can sign in. Enable one of its adults first."
+    office.click("Change bo@example.com")
+    office.click("Enable")
+    expect entry_of(admin, "Bo").standing is :removed
+    admit_household(admin, "Bo")
+    for client in [ann.client, signed_in("bo")] {
+      expect client.send(Server.own_swaps.list())[0].stage
+        == :ended("Canceled, as a household left")
+    }
+  })
+}
+
+test "a household whose only adult is disabled stops being a match, or waiting to be let in"
+    with scenarios {
+  play(() => {
+    admin = open_school(chicago)
+    ((ann, bo), _) = (ann_and_bo(admin), applicant("Cy", 1))
+    _ = ann.propose(bo)
+    for name in ["bo", "cy"] { set_account_disabled(admin, name) }
+    expect ann.client.send(Server.matches.list(none)).days.all(it => it.offers.is_empty())
+    expect ann.client.send(Server.own_swaps.list())[0].stage == :ended("No longer possible")
+    expect entry_of(admin, "Cy").standing is :removed
+  })
+}
+
+test "an organizer who owes a day can't get out of it by disabling the other household's adult"
+    with scenarios {
+  play(() => {
+    admin = open_school(chicago)
+    (ann, bo) = ann_and_bo(admin)
+    promote(admin, "bo")
+    bo.accept(ann.propose(bo))
+    wait_until("2027-03-07T12:00")
+    expect refusal(() => set_account_disabled(bo.client, "ann"))
+      .starts_with("That would cancel a swap that has begun, in which you host on Fri, Mar 12.")
+    for client in [ann.client, signed_in("ann")] {
+      expect client.send(Server.own_swaps.list())[0].stage is :agreed(_)
+    }
+
+    set_account_disabled(admin, "ann")
+    expect bo.client.send(Server.own_swaps.list())[0].stage
+      == :ended("Canceled, as a household left")
   })
 }
