@@ -4,6 +4,7 @@
 // checks.
 import calls { CallError, Edit }
 import server/scenarios { TestClient, wait }
+import ./account { signed_in }
 import ./adults { adult_id, partner_of }
 import ./closures
 import ./contacts
@@ -12,7 +13,7 @@ import ./households { admit_household, Profile, remove_household }
 import ./main { play }
 import ./matches
 import ./own_swaps { OwnSwap, Stage }
-import ./people { promote }
+import ./people { promote, set_account_disabled }
 import ./plain_school { Deal, Fate, Home, PlainSchool, Stay }
 import ./rows { Answer, HouseholdName }
 import ./school { set_zone }
@@ -47,6 +48,7 @@ type Step =
   | need(Who, Nth)
   | count_children(Who, Few)
   | take_adult_out(Who)
+  | disable_adult(Who, Organizer)
   | reopen_and_close(Nth, Organizer)
   | remove_and_readmit(Who, Organizer)
   | change_zone(Zone)
@@ -56,6 +58,7 @@ type Step =
 type Opening = List<(Who, Nth)> where it.size <= 3
 
 const names: List<HouseholdName> = ["Ann", "Bo", "Cy", "Di"]
+const ann = 0
 const bo = 1
 const closure_days = [mar_5, mar_12, mar_19]
 
@@ -79,6 +82,14 @@ test "the rules hold on the edges of a swap's days" {
     [agreeing, :wait(3), :take_adult_out(bo), :wait(1), :take_adult_out(bo)],
     [agreeing, :wait(2), :count_children(bo, 3), :change_zone(:west), :cancel(0, true)],
     [agreeing, :wait(3), :remove_and_readmit(bo, :bo), :remove_and_readmit(bo, :admin)],
+    [agreeing, :disable_adult(ann, :bo), :wait(2), :take_adult_out(ann)],
+    [
+      agreeing,
+      :take_adult_out(ann),
+      :wait(2),
+      :disable_adult(ann, :bo),
+      :disable_adult(ann, :admin),
+    ],
     [:propose(bo, 0), :wait(2), :change_zone(:west), :accept(0)],
   ]
   story = stories[each(0..stories.size)]
@@ -90,7 +101,7 @@ test "the rules hold on the edges of a swap's days" {
   })
 }
 
-// `second_adults` has those who haven't yet taken their household over.
+// `second_adults` has those who haven't yet taken their household over, or been disabled.
 data World {
   admin: TestClient,
   families: List<Family>,
@@ -171,6 +182,7 @@ fn World.try_step(edit self, step: Step) {
         == @plain.count_children(who, children)
     }
     :take_adult_out(who) => @take_adult_out(who)
+    :disable_adult(who, organizer) => @disable_adult(who, organizer)
     :reopen_and_close(nth, organizer) => {
       ((client, own), day) = (@organizer(organizer), closure_days[nth])
       is_removed = works(() => client.send(Server.closures.remove(day)))
@@ -278,6 +290,23 @@ fn World.take_adult_out(edit self, who: Who) {
   is_out = works(() => @families[who].client.send(Server.adults.remove(id)))
   expect is_out == @plain.take_adult_out(who)
   expect works(() => _ = going.send(Server.own_swaps.list())) != is_out
+}
+
+// A second adult stays disabled. The last is enabled again, and their household is let back in.
+fn World.disable_adult(edit self, who: Who, organizer: Organizer) {
+  if not @plain.homes[who].is_in { return }
+  (client, own) = @organizer(organizer)
+  second = @second_adults.swap_remove(who)
+  name = (second else @families[who]).client.send(Server.account.my_name())
+  is_disabled = works(() => set_account_disabled(client, name))
+  expect is_disabled == @plain.disable_adult(who, by: own)
+  if not is_disabled or second is not none { return }
+
+  expect not works(() => admit_household(client, names[who]))
+  set_account_disabled(client, name, is_disabled: false)
+  @families[who].client = signed_in(name)
+  expect not works(() => _ = @families[who].client.send(Server.own_swaps.list()))
+  admit_household(client, names[who])
 }
 
 // ## What the households are shown

@@ -2,6 +2,7 @@
 // from the invariants, which only look at the rows that a change touches. A new school `is_safe`,
 // and state.stet proves that every change keeps it so.
 import time { Date }
+import server/members { Members }
 import ./rows { Side }
 import ./state { State }
 
@@ -127,6 +128,13 @@ pub proof fn a_school_stays_safe_as_days_pass(db: State, today: Date, later: Dat
 }
 
 // ## What one change must never do
+
+// Whether other families could be counting on this household, though nobody there can sign in.
+pub spec fn is_in_but_shut_out(db: State, accounts: Members, household: Text) -> Bool {
+  db.households.row(household)?.standing == :admitted and every id: Text {
+    if db.parents.row(id)?.household == household { accounts.get(id)?.disabled == true }
+  }
+}
 
 // Nobody whose children have been hosted can end that swap before they've hosted in return, even
 // if they've left the household since.

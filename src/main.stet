@@ -10,6 +10,7 @@ import server/compression
 import server/config
 import server/earlier_pages
 import server/http
+import server/members
 import server/private_rows
 import server/saved_state
 import ./access
@@ -21,6 +22,9 @@ import ./state { database }
 // Nothing else can look inside a household's saved contact details. privacy.stet proves who is sent
 // them.
 claim never uses private_rows.read_as except [access.own_contact, access.partner_contact]
+
+// Nothing else can shut an adult out, and this one claims to leave no household in without one.
+claim never uses members.disable except [people.set_disabled]
 
 fn main() {
   system.private_file_modes()  // so that this machine's other users can't read what it saves

@@ -11,6 +11,7 @@ import ./account
 import ./account { UserName }
 import ./account_mail
 import ./adults
+import ./harms
 import ./roles
 import ./roles { Role }
 import ./state { database, State }
@@ -88,6 +89,10 @@ export mutation set_disabled(
   id: Text,
   is_disabled: Bool,
 ) {
+  claim if succeeds and is_disabled and (old db).parents.row(id) is some(parent) {
+    not harms.is_in_but_shut_out(db, tx.members, parent.household)
+  }
+
   if is_disabled {
     members.disable(edit tx, id, members.as_staff(staff), database)
     adults.withdraw_all_sent_by(edit db, id)

@@ -2,6 +2,7 @@
 // and shares none of the server's code. A household is a number, and a day is a day of March.
 import ./rows { Answer }
 
+// `adults` counts those who can sign in.
 pub data Home { children: Int, answers: Map<Int, Answer>, adults: Int, is_in: Bool = true }
 
 // The guest's children go to the host.
@@ -114,6 +115,13 @@ pub fn PlainSchool.reopen_and_close(edit self, day: Int, by: Int?) -> Bool {
 
 pub fn PlainSchool.remove_and_readmit(edit self, who: Int, by: Int?) -> Bool {
   @call_off(:removed, by, deal => deal.has(who))
+}
+
+// If it's the last adult, they're then enabled, and the household is let in again.
+pub fn PlainSchool.disable_adult(edit self, who: Int, by: Int?) -> Bool {
+  if @homes[who].adults == 1 { return by != who and @remove_and_readmit(who, by) }
+  @homes[who].adults -= 1
+  true
 }
 
 fn PlainSchool.call_off(edit self, fate: Fate, by: Int?, is_hit: fn(Deal) -> Bool) -> Bool {

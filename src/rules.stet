@@ -210,13 +210,23 @@ pub fn remembers_former_homes(before: State, after: State) -> Bool {
   }) and after.former_homes.all_changes(before.former_homes, (_, _, now) => now is not none)
 }
 
-// Otherwise the last adult could walk away from a day that their household has to host.
-pub fn leaves_no_empty_household_in(before: State, after: State) -> Bool {
+// Otherwise a family could be counting on a household in which nobody knows of it. A rule can't see
+// whom a change has disabled, so `people.set_disabled` has a claim for that.
+pub fn leaves_no_shut_out_household_in(
+  before: State,
+  after: State,
+  can_sign_in: fn(Str) -> Bool,
+) -> Bool {
   after.parents.all_changes(before.parents, (_, was, _) => {
     parent = was else return true
     after.households.get(parent.household)?.standing != :admitted
-      or not after.adults_of(parent.household).is_empty()
+      or after.adults_of(parent.household).any(id => can_sign_in(id))
   })
+    and after.households.all_changes(before.households, (household_id, was, now) => {
+      was?.standing == :admitted
+        or now?.standing != :admitted
+        or after.adults_of(household_id).any(id => can_sign_in(id))
+    })
 }
 
 // ## Daily limits

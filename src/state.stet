@@ -294,8 +294,12 @@ pub State is saved_state.Stored {
     proved require kept_removal
 
     kept_adults = tx.keeps_rule(
-      "a household is removed when its last adult leaves",
-      rules.leaves_no_empty_household_in(before, after),
+      "a household is only let in, or left in by an adult, if someone there can sign in",
+      rules.leaves_no_shut_out_household_in(
+        before,
+        after,
+        id => id == tx.user_id or not is_disabled(tx.members, id),
+      ),
     )
     proved require kept_adults
 

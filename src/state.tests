@@ -395,7 +395,7 @@ test "a swap is only proposed or agreed with a household in which someone can si
 
   start.parents.remove("bo")
   expect broken_rule(start, "ann", db => db.swaps.put("new", anns_proposal("bo")))
-    .contains("can sign in")
+    .contains("in which someone can sign in")
 }
 
 test "a household that's removed takes its proposals with it, and its swaps that aren't over" {
@@ -411,9 +411,25 @@ test "a household that's removed takes its proposals with it, and its swaps that
 
 test "the last adult can't leave a household in the swap behind them" {
   var start = agreed_with_bo()
-  expect broken_rule(start, "bo", take_bo_out).contains("last adult")
+  expect broken_rule(start, "bo", take_bo_out).contains("someone there can sign in")
   start.parents.put("kim", Parent { household: "bo" })
   expect broken_rule(start, "bo", take_bo_out) == ""
+
+  var left = copy start
+  take_bo_out(edit left)
+  expect not rules.leaves_no_shut_out_household_in(start, left, id => id != "kim")
+}
+
+test "a household is only let in if someone there can sign in" {
+  var start = three_households()
+  edit_anns(edit start, it => { it.standing = each(:waiting, :removed) })
+  var admitted = copy start
+  admit_ann(edit admitted)
+  expect rules.leaves_no_shut_out_household_in(start, admitted, id => id == "ann")
+  expect not rules.leaves_no_shut_out_household_in(start, admitted, id => id != "ann")
+
+  start.parents.remove("ann")
+  expect broken_rule(start, "bo", organizer, admit_ann).contains("someone there can sign in")
 }
 
 fn take_bo_out(edit db: State) {
