@@ -6,7 +6,6 @@ The first four let a family be harmed today, so please decide them before a rele
 - **Who should set the time zone?** Any organizer can, and it's UTC until one does. One who sets a wrong zone before their day of cover can cancel that evening, which breaks rule 8. A school that's left on UTC has the same shift by accident, and can lose a host's phone number before pickup. The zone could be a setting that the server won't start without.
 - **Should a removal cancel a swap in which a day is owed?** It does if the organizer has never been in that household, so a friend or a second account can let someone off. The only cure is for the household that's owed to agree first, which would slow down removing someone who is unsafe.
 - **Should an organizer check each adult?** They only let in the household. It can then invite anyone, who at once sees its partners' addresses and care notes, and no organizer is told.
-- **Should disabling a household's last adult remove it?** It doesn't, so its agreed swaps stand though nobody there can sign in, and it's still listed as a match. An organizer has to remove it too. Likewise, an adult can leave a household that owes a day to one who is disabled.
 - **Can a swap be canceled once it has begun?** The brief cancels both days together, but a day that has happened can't be taken back. From the first day on, only the household that hosts that day may cancel, since it's the one that would lose out. The whole swap is then canceled.
 - **What if a host falls ill after their own day of cover?** They can't cancel then, so the page tells them to call the other household, who can. An organizer can't cancel a single swap.
 - **What if the organizer is the one who owes a day?** Removing their own household, their partner's or either closure would let them off, so they're refused, even if school really is open. The other household can cancel, or another organizer can do it. That goes for any household that they've been in.
@@ -38,6 +37,7 @@ The first four let a family be harmed today, so please decide them before a rele
 9. Only an organizer changes the closures, or lets a household in. A swap is only proposed or agreed between households that have been let in, and one that's removed, or left by its last adult, has no swap that isn't over.
 10. Only a household's own adults speak for it, and an invitation only works while its sender still does.
 11. A household's phone number, address and care notes are only shown to its own adults, and to a household that it has an agreed swap with, until that swap's last day. Organizers don't see them.
+12. No change leaves a household in the swap with nobody there who can sign in.
 
 ## Other rules that a user would notice
 - A day passes at midnight in the school's time zone, which is UTC until an organizer sets it. Today can still be listed, answered for and swapped.
@@ -51,8 +51,11 @@ The first four let a family be harmed today, so please decide them before a rele
 - Removing a closure or a household cancels each of its swaps that isn't over, even one whose first day has passed. It's refused if a household that the organizer is in, or has ever been in, owes a day in one of them. If a closure is listed again its answers come back, but its swaps don't.
 - Letting a household in is refused if its details or its adults have changed since the organizer saw them.
 - An adult joins a household by an invitation to their email address. Any adult can remove another, and when one goes, the household's open invitations go too.
-- The last adult can't leave while a swap is agreed and isn't over. When they do leave, the household's contact details and introduction are deleted.
-- Disabling an account stops its emails, withdraws the invitations that it sent to its household, and leaves the household's swaps as they are. Once all of a household's adults are disabled, no swap can be proposed to it, and its proposals can't be accepted.
+- The last adult, or one who would leave only disabled adults behind, can't leave while a swap is agreed and isn't over. When they do leave, the household is removed, and its contact details and introduction are deleted.
+- Disabling an account stops its emails, and withdraws the invitations that it sent to its household.
+- Disabling the last adult who can sign in also removes their household, even one that's waiting, with all the effects and refusals of an organizer's removal. If that's refused, nobody is disabled. The screen warns of it first, and one that was too old to warn is refused.
+- Enabling an adult doesn't let their household back in, and one in which nobody can sign in can't be let in.
+- A household that an older build left in with nobody who can sign in stays until an organizer removes it. It's still listed as a match, but no swap can be proposed to it, and its proposals can't be accepted.
 - An email that says that a swap is waiting or agreed is dropped if that has changed before it can be sent.
 - Nobody is emailed about their own action. New closures are only emailed to households that had answered all the earlier ones. An email never has contact details, unless someone types them in a message.
 - "Add to calendar" saves a copy, which doesn't change if the swap is canceled.

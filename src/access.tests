@@ -138,7 +138,7 @@ fn set_up_users(name: Str) -> Customer {
       "/_calls/closures/remove",
     ],
     refused: [(signed_out, "/_calls/account/my_name"), (clerk, only_for_admins)],
-    leavers: [(leaver, admin.new_call(Server.people.set_disabled(leaver_id, true)))],
+    leavers: [(leaver, admin.new_call(Server.people.set_disabled(leaver_id, true, true)))],
   }
 }
 

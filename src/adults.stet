@@ -86,7 +86,14 @@ export mutation join(edit db: State, edit tx: Tx, household_id: Text) {
   db.invitations.remove((address, household_id))
 }
 
-// An adult can leave, or remove another. When the last one leaves, so does the household.
+// Whether the household would go if the caller left it.
+export query is_last(user: User, request: http.Request) -> Bool {
+  accounts = database.members()
+  database.read(request, db => db.last_adult_of(accounts, user.id) is not none)
+}
+
+// An adult can leave, or remove another. When the last who can sign in leaves, so does the
+// household.
 export mutation remove(user: User, edit db: State, edit tx: Tx, adult_id: Text) {
   home = access.home(db, user)
   if db.household_of(adult_id) != home.id { fail calls.not_found("They aren't in your household.") }
@@ -95,7 +102,7 @@ export mutation remove(user: User, edit db: State, edit tx: Tx, adult_id: Text) 
   for address in db.invited_to(home.id) { db.invitations.remove((address, home.id)) }
   db.parents.remove(adult_id)
   db.former_homes.put((adult_id, home.id), ())
-  if db.adults_of(home.id).is_empty() { close(edit db, home.id, state.today(db.school, tx.now)) }
+  if db.is_shut_out(tx.members, home.id) { close(edit db, home.id, state.today(db.school, tx.now)) }
 }
 
 fn close(edit db: State, id: Str, today: Date) {

@@ -187,13 +187,13 @@ test "a disabled account isn't mailed an invitation" {
 test "new closures are announced in one mail, but not to a waiting household or a disabled account" {
   play(() => {
     admin = open_school()
-    (_, cy) = (ann_and_bo(admin), applicant("Cy", 1))
+    ((_, bo), cy) = (ann_and_bo(admin), applicant("Cy", 1))
+    _ = partner_of(bo, "kim")  // so that the household stays in without Bo
     for own in cy.send(Server.days.mine()) {
       cy.send(Server.days.set_answer(own.day, :needs_cover))
     }
 
-    bos_account = admin.send(Server.people.list()).first_where(it => it.name == "bo")?.id else ""
-    admin.send(Server.people.set_disabled(bos_account, true))
+    set_account_disabled(admin, "bo")
     since = quiet_moment()
     admin.send(Server.closures.add("Break", on("2027-04-02"), on("2027-04-05")))
     admin.send(Server.closures.add("Election", on("2027-05-04"), none))

@@ -4,8 +4,10 @@
 //
 // Nothing here sets a password or an address, since whoever can do that can sign in as anyone, and
 // read what's private to them. People choose their own passwords, by a link that's mailed to them.
+import calls
 import server/backend { After, Staff, Tx }
 import server/members
+import server/members { Members }
 import server/password_reset
 import ./account
 import ./account { UserName }
@@ -14,6 +16,7 @@ import ./adults
 import ./harms
 import ./roles
 import ./roles { Role }
+import ./roster
 import ./state { database, State }
 
 // If the role went to whoever joined first, a stranger could take over a new server. If no admin
@@ -28,6 +31,7 @@ pub fn add_first_admin() {
   )
 }
 
+// `removed_with_them` is the name of the household that disabling them would remove.
 pub data Person {
   key id: Text,
   name: Text,
@@ -36,19 +40,28 @@ pub data Person {
   is_invited: Bool,
   is_disabled: Bool,
   may_change: Bool,
+  removed_with_them: Text?,
 }
 
 export query list(staff: Staff) -> List<Person> {
-  database.members().list().items.map(member => Person {
+  (db, accounts) = (database.state(), database.members())
+  accounts.list().items.map(member => Person {
     id: member.id,
-    name: account.name_of(database.state(), member.id),
+    name: account.name_of(db, member.id),
     email: member.name,
     role: roles.with_rank(member.role),
     is_invited: member.invited,
     is_disabled: member.disabled,
     may_change: member.role < staff.role
       or (member.role == staff.role and staff.role >= Role.admin.rank() and member.id != staff.id),
+    removed_with_them: removed_with(db, accounts, member.id).map(id => db.household(id).name),
   })
+}
+
+// Returns the id of the household that can't stay without this adult.
+fn removed_with(db: State, accounts: Members, user_id: Str) -> Text? {
+  id = try db.last_adult_of(accounts, user_id)
+  if db.household(id).standing is :removed { none } else { id }
 }
 
 // Adds a member, and mails them a link. Until they've used it, inviting them again sends a new one.
@@ -81,22 +94,32 @@ export mutation set_role(staff: Staff, edit _db: State, edit tx: Tx, id: Text, r
   members.set_role(edit tx, id, role.rank(), members.as_staff(staff), database)
 }
 
-// For someone who has left. They're signed out and can't sign in, and their household stays.
+// For someone who has left. They're signed out and can't sign in. If nobody else in their household
+// can, it's removed too, so long as the organizer was warned of that.
 export mutation set_disabled(
   staff: Staff,
   edit db: State,
   edit tx: Tx,
   id: Text,
   is_disabled: Bool,
+  may_remove_household: Bool,
 ) {
   claim if succeeds and is_disabled and (old db).parents.row(id) is some(parent) {
     not harms.is_in_but_shut_out(db, tx.members, parent.household)
   }
 
-  if is_disabled {
-    members.disable(edit tx, id, members.as_staff(staff), database)
-    adults.withdraw_all_sent_by(edit db, id)
-  } else {
-    members.enable(edit tx, id, members.as_staff(staff), database)
+  if not is_disabled {
+    return members.enable(edit tx, id, members.as_staff(staff), database)
   }
+
+  members.disable(edit tx, id, members.as_staff(staff), database)
+  adults.withdraw_all_sent_by(edit db, id)
+  household_id = removed_with(db, tx.members, id) else return
+  if not may_remove_household {
+    fail calls.invalid(
+      "Nobody else in their household can sign in now, so that would remove it. To go ahead, try again."
+    )
+  }
+
+  roster.take_out(edit db, household_id, tx.user_id, tx.now)
 }

@@ -1,6 +1,8 @@
+import tasks
 import test_tabs { css, open_tab }
-import server/scenarios { TestClient, anonymous, checkpoint }
+import server/scenarios { TestClient, anonymous, becomes_true, checkpoint, wait }
 import ./account { mailed_code, signed_in }
+import ./adults { partner_of }
 import ./coverage
 import ./households { admit_household, applicant, entry_of }
 import ./main { play }
@@ -25,8 +27,9 @@ pub fn promote(admin: TestClient, name: Str) {
   admin.send(Server.people.set_role(id_of(admin, name), :organizer))
 }
 
+// This accepts any warning that their household will be removed.
 pub fn set_account_disabled(staff: TestClient, name: Str, is_disabled: Bool = true) {
-  staff.send(Server.people.set_disabled(id_of(staff, name), is_disabled))
+  staff.send(Server.people.set_disabled(id_of(staff, name), is_disabled, true))
 }
 
 fn id_of(staff: TestClient, name: Str) -> Text {
@@ -61,7 +64,8 @@ test "staff can't give a role, or change their equals or an admin" with scenario
     inviting = Server.people.invite("cy", "cy@example.com", :organizer)
     expect ann.send(inviting) fails e and e.kind is :forbidden
     for person in ann.send(Server.people.list()) {
-      expect ann.send(Server.people.set_disabled(person.id, true)) fails e and e.kind is :forbidden
+      expect ann.send(Server.people.set_disabled(person.id, true, true)) fails e
+        and e.kind is :forbidden
     }
   })
 }
@@ -69,9 +73,9 @@ test "staff can't give a role, or change their equals or an admin" with scenario
 test "an admin can disable another, even the first, but not themselves" with scenarios {
   play(() => {
     ((ann, ann_id), first) = (invited("ann", :admin), signed_in("admin"))
-    ann.send(Server.people.set_disabled(id_of(ann, "admin"), true))
+    ann.send(Server.people.set_disabled(id_of(ann, "admin"), true, true))
     expect first.send(Server.people.list()) fails e and e.kind is :signed_out
-    expect ann.send(Server.people.set_disabled(ann_id, true)) fails e and e.kind is :forbidden
+    expect ann.send(Server.people.set_disabled(ann_id, true, true)) fails e and e.kind is :forbidden
   })
 }
 
@@ -144,5 +148,62 @@ test "an organizer who owes a day can't get out of it by disabling the other hou
     set_account_disabled(admin, "ann")
     expect bo.client.send(Server.own_swaps.list())[0].stage
       == :ended("Canceled, as a household left")
+  })
+}
+
+test "nor by leaving their household to another adult, and disabling that one" with scenarios {
+  play(() => {
+    admin = open_school(chicago)
+    (ann, bo) = ann_and_bo(admin)
+    promote(admin, "bo")
+    kim = partner_of(bo, "kim")
+    bo.accept(ann.propose(bo))
+    wait_until("2027-03-07T12:00")
+    bo.client.send(Server.adults.remove(id_of(admin, "bo")))
+    expect refusal(() => set_account_disabled(bo.client, "kim")).contains("former household hosts")
+    expect kim.client.send(Server.own_swaps.list())[0].stage is :agreed(_)
+  })
+}
+
+test "no household is removed from a screen that gave no warning, or whose warning was declined"
+    with scenarios, test_tabs {
+  play(() => {
+    admin = open_school()
+    (_, bo) = ann_and_bo(admin)
+    _ = partner_of(bo, "kim")
+    office = admin.open_tab("/organize/people")
+    office.click("Change bo@example.com")
+    office.set_network(:late_request(2s))
+    office.click("Disable")
+    set_account_disabled(admin, "kim")
+    expect becomes_true(5s, () => office.screen().contains("so that would remove it"))
+
+    office.set_network(:ok)
+    wait(10s)
+    office.click("Change bo@example.com")
+    office.click("Disable")
+    expect office.has_text(css("dialog"), "Disable bo, and remove Bo?")
+    office.click("Cancel")
+    expect bo.client.send(Server.households.mine())?.standing == :admitted
+  })
+}
+
+test "a household isn't left in if one adult is disabled as the other leaves, or is disabled"
+    with scenarios {
+  is_leaving = each(true, false)
+  play(() => {
+    simulate(only: [], () => {
+      admin = open_school()
+      (_, bo) = ann_and_bo(admin)
+      _ = partner_of(bo, "kim")
+      bos_id = id_of(admin, "bo")
+      _ = tasks.map_index(2, i => match (i, is_leaving) {
+        (0, _) => set_account_disabled(admin, "kim")
+        (_, true) => bo.client.send(Server.adults.remove(bos_id))
+        (_, false) => set_account_disabled(admin, "bo")
+      })
+
+      expect entry_of(admin, "Bo").standing is :removed
+    })
   })
 }

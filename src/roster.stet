@@ -6,7 +6,7 @@ import server/members { Members }
 import ./account
 import ./booking
 import ./households { Profile }
-import ./rows { Standing }
+import ./rows { Household, Standing }
 import ./state { database, State }
 
 pub data Adult { name: Text, email: Text }
@@ -38,7 +38,12 @@ fn entry(db: State, accounts: Members, id: Str) -> Entry {
 }
 
 export mutation admit(_: Staff, edit db: State, edit tx: Tx, seen: Seen<Entry>) {
-  set_standing(edit db, seen.value, :admitted)
+  check_undecided(db, seen.value, :admitted)
+  if db.is_shut_out(tx.members, seen.value.id) {
+    fail calls.invalid("Nobody in that household can sign in. Enable one of its adults first.")
+  }
+
+  set_standing(edit db, seen.value.id, :admitted)
   seen.check_unchanged(Entry {
     ..entry(db, tx.members, seen.value.id),
     standing: seen.value.standing,
@@ -47,18 +52,25 @@ export mutation admit(_: Staff, edit db: State, edit tx: Tx, seen: Seen<Entry>) 
 
 // This ignores the household's own edits, or it could stay in by making one after another.
 export mutation remove(_: Staff, edit db: State, edit tx: Tx, seen: Seen<Entry>) {
-  set_standing(edit db, seen.value, :removed)
-  swap_ids = db.swaps_of(seen.value.id).map(((id, _)) => id)
-  booking.call_off(edit db, swap_ids, tx.user_id, state.today(db.school, tx.now))
+  check_undecided(db, seen.value, :removed)
+  take_out(edit db, seen.value.id, tx.user_id, tx.now)
 }
 
-fn set_standing(edit db: State, seen: Entry, standing: Standing) {
-  var household = db.households.get(seen.id) else fail calls.not_found()
+// This cancels its swaps that aren't over, and is refused if the organizer owes a day in one.
+pub fn take_out(edit db: State, id: Str, organizer_id: Str, now: Moment) {
+  set_standing(edit db, id, :removed)
+  swap_ids = db.swaps_of(id).map(((swap_id, _)) => swap_id)
+  booking.call_off(edit db, swap_ids, organizer_id, state.today(db.school, now))
+}
+
+fn check_undecided(db: State, seen: Entry, standing: Standing) {
+  household = db.households.get(seen.id) else fail calls.not_found()
   if db.adults_of(seen.id).is_empty() { fail calls.invalid("That household has left the swap.") }
   if household.standing != seen.standing and household.standing != standing {
     fail calls.invalid("Another organizer has just decided about that household.")
   }
+}
 
-  household.standing = standing
-  db.households.put(seen.id, household)
+fn set_standing(edit db: State, id: Str, standing: Standing) {
+  db.households.put(id, Household { ..db.household(id), standing })
 }

@@ -86,6 +86,18 @@ pub fn State.adults_of(self, household_id: Str) -> List<Text> {
   @parents.all_with_key(it => it.household, household_id).keys()
 }
 
+// Whether none of the household's adults can sign in, or it has none.
+pub fn State.is_shut_out(self, accounts: members.Members, household_id: Str) -> Bool {
+  @adults_of(household_id).all(id => is_disabled(accounts, id))
+}
+
+// Returns this adult's household, if nobody else there can sign in.
+pub fn State.last_adult_of(self, accounts: members.Members, user_id: Str) -> Text? {
+  household_id = try @household_of(user_id)
+  is_last = @adults_of(household_id).all(id => id == user_id or is_disabled(accounts, id))
+  if is_last { household_id } else { none }
+}
+
 pub fn State.adults_names(self, household_id: Str) -> List<Text> {
   @adults_of(household_id).filter_map(id => @names.get(id).map(name => Text(name)))
 }

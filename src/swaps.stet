@@ -118,8 +118,9 @@ fn check_new(db: State, swap: Swap, today: Date) {
   }
 }
 
+// An older build may have left such a household in the swap.
 fn check_can_hear(db: State, accounts: Members, household_id: Str) {
-  if db.adults_of(household_id).all(id => state.is_disabled(accounts, id)) {
+  if db.is_shut_out(accounts, household_id) {
     fail calls.invalid(
       "Nobody in that household can sign in, so they wouldn't know. Please tell an organizer."
     )

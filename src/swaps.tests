@@ -6,8 +6,8 @@ import ./account { signed_in }
 import ./adults { partner_of }
 import ./closures
 import ./days
-import ./households { applicant, entry_of, Profile }
-import ./main { play }
+import ./households { applicant, entry_of, Profile, remove_household }
+import ./main { play, play_with_old_data }
 import ./people { set_account_disabled }
 import ./roster
 import ./rows { Answer, HouseholdName }
@@ -168,21 +168,28 @@ test "a proposal that has stopped being possible doesn't come back" {
   })
 }
 
-test "no swap is made with a household in which nobody can sign in" {
-  play(() => {
+test "no swap is made with a household that an older build left with nobody who can sign in" {
+  play_with_old_data(() => {
     admin = open_school()
     (ann, bo) = ann_and_bo(admin)
     id = bo.propose(ann, we_host: mar_12, they_host: mar_5)
     bo.answer(mar_19, :can_host(2))
     _ = partner_of(bo, "kim")
-    for name in ["bo", "kim"] { set_account_disabled(admin, name) }
+    set_account_disabled(admin, "bo")
+    kill()
+    start(["SHUT_OUT=kim"])
     why = "Nobody in that household can sign in, so they wouldn't know. Please tell an organizer."
     expect refusal(() => ann.accept(id)) == why
     expect refusal(() => _ = ann.propose(bo, they_host: mar_19)) == why
 
-    set_account_disabled(admin, "kim", is_disabled: false)
-    _ = ann.propose(bo, they_host: mar_19)
-    ann.accept(id)
+    if each(true, false) {
+      set_account_disabled(admin, "kim", is_disabled: false)
+      _ = ann.propose(bo, they_host: mar_19)
+      ann.accept(id)
+    } else {
+      remove_household(admin, "Bo")
+      expect refusal(() => ann.accept(id)) == "That household isn't in the swap."
+    }
   })
 }
 

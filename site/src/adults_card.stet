@@ -11,9 +11,7 @@ pub view AdultsCard(adults: Adults, may_invite: Bool) {
       <p>"Each of you signs in separately, and can answer and swap for the household."</p>
     </hgroup>
     <ul class="list">
-      for adult in adults.joined {
-        <AdultRow adult={adult} is_last={adults.joined.size == 1}/>
-      }
+      for adult in adults.joined { <AdultRow adult={adult}/> }
       for email in adults.invited key email {
         <li>
           <div>{email} <small>"Invited"</small></div>
@@ -41,12 +39,13 @@ pub view AdultsCard(adults: Adults, may_invite: Bool) {
   </div>
 }
 
-view AdultRow(adult: Adult, is_last: Bool) {
+view AdultRow(adult: Adult) {
   action leave() {
     skip if running
 
+    is_last = await Server.adults.is_last()
     detail = if is_last {
-      "You're its only adult, so it leaves the swap, and its contact details are deleted."
+      "No other adult in it can sign in, so it leaves the swap, and its contact details are deleted."
     } else {
       "The other adults keep the household and its swaps."
     }

@@ -3,6 +3,7 @@
 import fields
 import icons { Icon }
 import extra/data_table
+import widgets/dialog
 import widgets/menus
 import ../../src/account
 import ../../src/people { Person }
@@ -18,7 +19,7 @@ view PeopleScreen() at "/organize/people" in Organize {
   <InviteForm is_admin={@is_admin}/>
   <h2>"Accounts"</h2>
   <p class="muted">
-    "Disabling an account leaves its household's swaps in place. To end those, remove the household."
+    "Disabling the last adult who can sign in removes their household too. Otherwise its swaps stay."
   </p>
   <PeopleTable everyone={@everyone} is_admin={@is_admin}/>
 }
@@ -95,6 +96,23 @@ view PeopleTable(everyone: List<Person>, is_admin: Bool) {
 }
 
 view PersonMenu(person: Person, is_admin: Bool) {
+  action disable() {
+    skip if running
+
+    household = copy person.removed_with_them
+    if household is some(name) {
+      is_sure = await dialog.confirm(
+        "Disable {person.name}, and remove {name}?",
+        detail: "Nobody else there can sign in, so that household is removed too. Any swaps that it has ahead are canceled, and enabling them again won't undo that.",
+        accept: "Disable and remove",
+        is_destructive: true,
+      )
+      if not is_sure { return }
+    }
+
+    await Server.people.set_disabled(person.id, true, may_remove_household: household is not none)
+  }
+
   <menus.Menu aria-label="Change {person.email}" class="ghost icon">
     view label() { <Icon name={icons.ellipsis}/> }
     for role in Role.all.filter(it => is_admin and it != person.role) key role {
@@ -102,9 +120,15 @@ view PersonMenu(person: Person, is_admin: Bool) {
         "Make {role.name}"
       </menus.MenuItem>
     }
-    <menus.MenuItem on.click={Server.people.set_disabled(person.id, not person.is_disabled)}>
-      if person.is_disabled { "Enable" } else { "Disable" }
-    </menus.MenuItem>
+    if person.is_disabled {
+      <menus.MenuItem
+        on.click={Server.people.set_disabled(person.id, false, may_remove_household: false)}
+      >
+        "Enable"
+      </menus.MenuItem>
+    } else {
+      <menus.MenuItem on.click={disable()}>"Disable"</menus.MenuItem>
+    }
     if person.is_invited {
       <menus.MenuItem on.click={Server.people.withdraw(person.id)}>
         "Withdraw the invitation"
