@@ -8,7 +8,7 @@ import ./households { applicant, entry_of, remove_household }
 import ./main { play }
 import ./people { set_account_disabled }
 import ./roster
-import ./swaps { ann_and_bo, mar_12, open_school }
+import ./swaps { ann_and_bo, chicago, mar_12, open_school, wait_until }
 import ./days
 import ./contacts
 
@@ -110,6 +110,20 @@ test "a swap that's canceled while the relay is down isn't then said to be agree
     set_peer("smtp", :ok)
     wait(1h)
     expect subjects_to("ann", since).last() == "Your swap is canceled: Mar 5 and Mar 12"
+  })
+}
+
+test "a proposal that runs out while the relay is down isn't then said to be waiting" {
+  play(() => {
+    (ann, bo) = ann_and_bo(open_school(chicago))
+    wait_until("2027-03-05T10:15")
+    since = checkpoint()
+    set_peer("smtp", :down)
+    _ = ann.propose(bo)
+    wait(1h)
+    set_peer("smtp", :ok)
+    wait(2h)
+    expect subjects_to("bo", since).is_empty()
   })
 }
 
