@@ -29,11 +29,13 @@ type Few = Int where 1 <= it <= 3
 // Bo is an organizer as well as a parent.
 type Organizer = admin | bo
 
-// Steps are taken at 10:30 UTC, when these have three different dates.
-table Zone | title: Str           | days_ahead: Int {
+// Steps start at 10:30 UTC, when the first three have different dates, and the last hasn't reached
+// 9:00 am.
+table Zone | title: Str           | hours_ahead: Int {
   utc      | "UTC"                | 0
-  west     | "Pacific/Pago_Pago"  | -1
-  east     | "Pacific/Kiritimati" | 1
+  west     | "Pacific/Pago_Pago"  | -11
+  east     | "Pacific/Kiritimati" | 14
+  early    | "America/Noronha"    | -2
 }
 
 // Where a step is about a proposal or a swap, Nth picks one of the school's.
@@ -53,6 +55,7 @@ type Step =
   | remove_and_readmit(Who, Organizer)
   | change_zone(Zone)
   | wait(Few)
+  | linger(Few)
 
 // The swaps that are agreed first, since most steps are only of interest when there are some.
 type Opening = List<(Who, Nth)> where it.size <= 3
@@ -91,6 +94,10 @@ test "the rules hold on the edges of a swap's days" {
       :disable_adult(ann, :admin),
     ],
     [:propose(bo, 0), :wait(2), :change_zone(:west), :accept(0)],
+    [:propose(bo, 0), :wait(1), :change_zone(:early), :accept(0)],
+    [:change_zone(:early), :propose(bo, 0), :wait(1), :linger(1), :linger(1), :accept(0)],
+    [:wait(1), :propose(bo, 0), :linger(2), :change_zone(:early), :linger(1), :accept(0)],
+    [:change_zone(:west), :wait(1), :propose(bo, 0), :linger(1), :linger(1), :accept(0)],
   ]
   story = stories[each(0..stories.size)]
   play(() => {
@@ -121,7 +128,7 @@ fn World.new() -> World {
     admin: open_school(),
     families: [],
     second_adults: Map(),
-    plain: PlainSchool { today: 1, homes: [] },
+    plain: PlainSchool { today: 1, minute: 10 * 60 + 30, homes: [] },
   }
 
   for who, (children, answers) in starts {
@@ -198,16 +205,22 @@ fn World.try_step(edit self, step: Step) {
     }
     :change_zone(zone) => {
       is_changed = works(() => set_zone(@admin, zone.title))
-      expect is_changed == @plain.move_today(@plain.today - @zone.days_ahead + zone.days_ahead)
+      expect is_changed == @plain.move_clock(zone.hours_ahead - @zone.hours_ahead)
       if is_changed { @zone = zone }
     }
     :wait(count) => {
       ahead = stops.filter(day => day > @plain.today)
       day = ahead.get(count - 1) else ahead.last() else return
-      wait(24h * (day - @plain.today))
-      @plain.today = day
+      @pass_time(24 * 60 * (day - @plain.today))
     }
+    // The calls take a few seconds, so this stays clear of the very minute of a deadline.
+    :linger(count) => @pass_time(25 * count)
   }
+}
+
+fn World.pass_time(edit self, minutes: Int) {
+  wait(1m * minutes)
+  @plain.wait(minutes)
 }
 
 // Returns their client, and their own household.

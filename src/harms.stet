@@ -3,8 +3,9 @@
 // and state.stet proves that every change keeps it so.
 import time { Date }
 import server/members { Members }
+import ./deadlines
 import ./rows { Side }
-import ./state { State }
+import ./state { SchoolTime, State }
 
 pub spec fn is_safe(db: State) -> Bool {
   has_every_agreed_day_booked(db)
@@ -160,4 +161,39 @@ spec fn owes(db: State, user_id: Str, second: Side, first: Side, today: Date) ->
   (own == second.household or has_left)
     and first.hosts_on <= today
     and first.hosts_on < second.hosts_on
+}
+
+// Nobody is bound to a day of care that has already begun, unless they asked for it within the hour.
+pub spec fn binds_nobody_to_a_spent_day(before: State, after: State, now: SchoolTime) -> Bool {
+  every id: Text {
+    if after.swaps.row(id) is some(swap)
+        and swap.status is :agreed
+        and before.swaps.row(id)?.status != :agreed {
+      has_just_asked = swap.made_at is some(asked) and now.moment < asked + 1h
+      is_of_use(swap.proposer.hosts_on, now, has_just_asked)
+        and is_of_use(swap.partner.hosts_on, now, has_just_asked)
+    }
+  }
+}
+
+spec fn is_of_use(day: Date, now: SchoolTime, has_just_asked: Bool) -> Bool {
+  day > now.today or (day == now.today and (now.clock.hour < 9 or has_just_asked))
+}
+
+// Someone whose proposal has run out may have made other plans. So it can't be open again, even if
+// the change turns the school's clock back to `new_now`.
+pub spec fn brings_no_proposal_back(
+  before: State,
+  after: State,
+  now: SchoolTime,
+  new_now: SchoolTime,
+) -> Bool {
+  every id: Text {
+    if before.swaps.row(id) is some(was)
+        and was.status is :proposed
+        and deadlines.has_run_out(was, now)
+        and after.swaps.row(id) is some(swap) {
+      swap.status is :ended(_) or (swap.status is :proposed and deadlines.has_run_out(swap, new_now))
+    }
+  }
 }

@@ -18,9 +18,26 @@ pub type Fate =
   | school_open
   | removed
 
-pub data Deal { id: Text, at_proposer: Stay, at_partner: Stay, fate: Fate = :open }
+// `age` is the minutes since it was proposed.
+pub data Deal { id: Text, at_proposer: Stay, at_partner: Stay, fate: Fate = :open, age: Int = 0 }
 
-pub data PlainSchool { today: Int, homes: List<Home>, deals: List<Deal> = [] }
+// `minute` is how far the school's clock is past midnight.
+pub data PlainSchool { today: Int, minute: Int, homes: List<Home>, deals: List<Deal> = [] }
+
+const minutes_a_day = 24 * 60
+
+fn PlainSchool.clock(self) -> Int { @today * minutes_a_day + @minute }
+
+fn PlainSchool.set_clock(edit self, minutes: Int) {
+  @today = minutes / minutes_a_day
+  @minute = minutes % minutes_a_day
+}
+
+fn PlainSchool.runs_out_at(self, deal: Deal) -> Int {
+  first_day = min(deal.at_proposer.day, deal.at_partner.day) * minutes_a_day
+  made = @clock() - deal.age
+  min(max(first_day + 9 * 60, made + 60), first_day + minutes_a_day)
+}
 
 fn Deal.stays(self) -> [Stay; 2] { [@at_proposer, @at_partner] }
 
@@ -65,10 +82,15 @@ fn PlainSchool.can_book(self, stay: Stay) -> Bool {
 // This follows every step.
 pub fn PlainSchool.close_impossible_proposals(edit self) {
   for i in 0..@deals.size {
-    if @deals[i].fate is :open and not @deals[i].stays().all(it => @can_book(it)) {
-      @deals[i].fate = :lapsed
-    }
+    is_possible =
+      @deals[i].stays().all(it => @can_book(it)) and @clock() < @runs_out_at(@deals[i])
+    if @deals[i].fate is :open and not is_possible { @deals[i].fate = :lapsed }
   }
+}
+
+pub fn PlainSchool.wait(edit self, minutes: Int) {
+  @set_clock(@clock() + minutes)
+  for edit deal in @deals { deal.age += minutes }
 }
 
 // ## Steps
@@ -136,11 +158,13 @@ fn PlainSchool.call_off(edit self, fate: Fate, by: Int?, is_hit: fn(Deal) -> Boo
 }
 
 // This is what a new time zone does.
-pub fn PlainSchool.move_today(edit self, day: Int) -> Bool {
+pub fn PlainSchool.move_clock(edit self, hours: Int) -> Bool {
+  moved = @clock() + hours * 60
+  day = moved / minutes_a_day
   if day != @today and @booked().any(it => min(day, @today) <= it.day <= max(day, @today)) {
     return false
   }
 
-  @today = day
+  @set_clock(moved)
   true
 }

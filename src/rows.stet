@@ -73,8 +73,15 @@ pub type Ending =
 
 pub type Status = proposed | agreed | ended(Ending)
 
-// The two days share one status, so neither can be agreed or canceled without the other.
-pub data Swap { proposer: Side, partner: Side, message: Message, status: Status }
+// The two days share one status, so neither can be agreed or canceled without the other. `made_at`
+// is when it was proposed, which older builds didn't record.
+pub data Swap {
+  proposer: Side,
+  partner: Side,
+  message: Message,
+  status: Status,
+  made_at: Moment? = none,
+}
   where proposer.household != partner.household and proposer.hosts_on != partner.hosts_on
 
 // One of a swap's two days, on which the guest household's children go to the host.

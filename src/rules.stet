@@ -4,8 +4,9 @@ import time { Date }
 import ./allowance
 import ./allowance { Start }
 import ./booking
+import ./deadlines
 import ./rows { Household, Side, Standing, Status, Swap }
-import ./state { State }
+import ./state { SchoolTime, State }
 
 // ## Who may change what
 
@@ -97,13 +98,14 @@ fn may_move(swap: Swap, to: Status, actor: Text?, is_organizer: Bool) -> Bool {
 }
 
 // Both households are told why a swap ended, so what they're told has to have happened.
-pub fn ends_only_for_a_true_cause(before: State, after: State, today: Date) -> Bool {
+pub fn ends_only_for_a_true_cause(before: State, after: State, time_now: SchoolTime) -> Bool {
+  today = time_now.today
   after.swaps.all_changes(before.swaps, (_, _, now) => {
     swap = now else return true
     (one, other) = (swap.proposer, swap.partner)
     is_over = one.hosts_on < today and other.hosts_on < today
     match swap.status {
-      :ended(:lapsed) => booking.obstacle(after, swap, today) is not none
+      :ended(:lapsed) => deadlines.has_run_out(swap, time_now) or booking.obstacle(after, swap, today) is not none
       :ended(:school_open) => not is_over
         and not (after.closures.has(one.hosts_on) and after.closures.has(other.hosts_on))
       :ended(:household_removed) =>
@@ -122,6 +124,14 @@ pub fn agrees_only_to_days_ahead(before: State, after: State, today: Date) -> Bo
     before.visits,
     (_, _, now) => now is not some(it) or it.visit.day >= today,
   )
+}
+
+pub fn accepts_only_in_time(before: State, after: State, time_now: SchoolTime) -> Bool {
+  after.swaps.all_changes(before.swaps, (_, was, now) => {
+    swap = now else return true
+    (was is not none or swap.made_at == time_now.moment)
+      and (swap.status is not :agreed or not deadlines.has_run_out(swap, time_now))
+  })
 }
 
 // A new time zone can change today's date. Each booked day has to stay past, today or ahead, as it

@@ -1,6 +1,6 @@
 // What the server saves, and the rules that it follows. Rows are held in memory, and each change is
 // synced to a log on disk before the reply is sent.
-import time { Date }
+import time { Date, TimeOfDay }
 import tzdata
 import server/members
 import server/private_rows { Private }
@@ -169,10 +169,18 @@ pub fn is_disabled(accounts: members.Members, user_id: Str) -> Bool {
   accounts.get(user_id)?.disabled == true
 }
 
-// The date at the school, which is UTC's until an organizer has set its time zone.
-pub fn today(school: School?, now: Moment) -> Date {
-  tzdata.load(school?.zone else "UTC")?.to_local(now).date else time.date(now)
+// A moment, and what the school's calendar and clock show then.
+pub data SchoolTime { moment: Moment, today: Date, clock: TimeOfDay }
+
+// This goes by UTC until the school's time zone has been set.
+pub fn time_at(school: School?, moment: Moment) -> SchoolTime {
+  match tzdata.load(school?.zone else "UTC")?.to_local(moment) {
+    some(local) => SchoolTime { moment, today: local.date, clock: local.time }
+    none => SchoolTime { moment, today: time.date(moment), clock: time.time_of_day(moment) }
+  }
 }
+
+pub fn today(school: School?, now: Moment) -> Date { time_at(school, now).today }
 
 pub const database = saved_state.Database<State>.new()
 
@@ -250,14 +258,22 @@ pub State is saved_state.Stored {
     )
     proved require kept_consent
 
-    date = today(before.school, tx.now)
+    now = time_at(before.school, tx.now)
+    date = now.today
     kept_timing = tx.keeps_rule(
       "nobody agrees to a day that has passed",
       rules.agrees_only_to_days_ahead(before, after, date),
     )
     proved require kept_timing
 
-    new_date = if school == before.school { date } else { today(school, tx.now) }
+    kept_deadline = tx.keeps_rule(
+      "a proposal records when it was made, and is only accepted before it runs out",
+      rules.accepts_only_in_time(before, after, now),
+    )
+    proved require kept_deadline
+
+    new_now = if school == before.school { now } else { time_at(school, tx.now) }
+    new_date = new_now.today
     kept_calendar = tx.keeps_rule(
       "a new time zone doesn't skip a swap's day, or bring one back",
       rules.moves_no_booked_day(after, date, new_date),
@@ -272,7 +288,7 @@ pub State is saved_state.Stored {
 
     kept_causes = tx.keeps_rule(
       "a swap only lapses or is called off for a cause that's true",
-      rules.ends_only_for_a_true_cause(before, after, date),
+      rules.ends_only_for_a_true_cause(before, after, now),
     )
     proved require kept_causes
 
@@ -335,6 +351,8 @@ pub State is saved_state.Stored {
       }
 
       proved require harms.repays_every_day_of_cover(before, after, tx.user_id, date)
+      proved require harms.binds_nobody_to_a_spent_day(before, after, now)
+      proved require harms.brings_no_proposal_back(before, after, now, new_now)
     }
   }
 

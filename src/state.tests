@@ -14,9 +14,11 @@ fn broken_rule(
   user_id: Str,
   role: Int = 0,
   today: Date = on("2027-03-01"),
+  past_midnight: Duration = 0s,
   make_edit: fn(edit State),
 ) -> Text {
-  var after = copy before, tx = saved_state.fake_tx(user_id, today.start_of_day(), role)
+  var after = copy before
+  var tx = saved_state.fake_tx(user_id, today.start_of_day() + past_midnight, role)
   make_edit(edit after)
   saved_state.run_rules(before, after, edit tx)
   if tx.broken_rule is some(rule) { "{rule.text()}" } else { "" }
@@ -121,6 +123,7 @@ fn anns_proposal(partner: Str) -> Swap {
     partner: Side { household: partner, hosts_on: mar_12, children: 2 },
     message: "",
     status: :proposed,
+    made_at: on("2027-03-01").start_of_day(),
   }
 }
 
@@ -152,6 +155,39 @@ test "only the household that was asked can accept, and only in time" {
   expect broken_rule(two_proposals(), each("ann", "cy"), organizer, agree_with_bo)
     .contains("accepts it")
   expect broken_rule(two_proposals(), "bo", today: mar_12, agree_with_bo).contains("has passed")
+}
+
+test "a proposal is only accepted before it runs out, and only lapses for that reason afterward" {
+  midnight = mar_5.start_of_day()
+  (made_at, runs_out) = each<(Moment?, Duration)>(
+    (none, 9h),  // An older build didn't record when it was made.
+    (some(midnight + 7h), 9h),
+    (some(midnight + 10h), 11h),
+  )
+  var start = two_proposals()
+  swap = Swap { ..anns_proposal("bo"), made_at }
+  start.swaps.put("bo", swap)
+  is_late = each(false, true)
+  time = if is_late { runs_out } else { runs_out - 1ms }
+  accepting = broken_rule(start, "bo", today: mar_5, past_midnight: time, db => {
+    booking.agree(edit db, "bo", swap, mar_5)
+  })
+
+  lapsing = broken_rule(start, "cy", today: mar_5, past_midnight: time, db => {
+    booking.end(edit db, "bo", swap, :lapsed)
+  })
+
+  expect if is_late {
+    accepting.contains("runs out") and lapsing == ""
+  } else {
+    accepting == "" and lapsing.contains("cause that's true")
+  }
+}
+
+test "a proposal can't say that it was made at another time" {
+  swap = Swap { ..anns_proposal("bo"), made_at: each(none, some(mar_5.start_of_day() + 22h)) }
+  expect broken_rule(two_proposals(), "ann", db => db.swaps.put("new", swap))
+    .contains("when it was made")
 }
 
 test "a booking that takes another's place has to be in time too" {

@@ -43,6 +43,7 @@ export mutation propose(
     },
     message,
     status: :proposed,
+    made_at: tx.now,
   }
 
   check_possible(db, swap, home.id, today)
