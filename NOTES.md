@@ -2,7 +2,6 @@
 
 ## Open questions about the spec
 The first four let a family be harmed today, so please decide them before a release.
-- **Until when can a proposal be accepted on its first day?** Until midnight, so that a snow day can be swapped that morning. But the first host can then accept at 11:50 pm, having hosted nobody, and the proposer owes a day and can't cancel. Proposals could run out at noon, or the night before unless they're made that day.
 - **Who should set the time zone?** Any organizer can, and it's UTC until one does. One who sets a wrong zone before their day of cover can cancel that evening, which breaks rule 8. A school that's left on UTC has the same shift by accident, and can lose a host's phone number before pickup. The zone could be a setting that the server won't start without.
 - **Should a removal cancel a swap in which a day is owed?** It does if the organizer has never been in that household, so a friend or a second account can let someone off. The only cure is for the household that's owed to agree first, which would slow down removing someone who is unsafe.
 - **Should an organizer check each adult?** They only let in the household. It can then invite anyone, who at once sees its partners' addresses and care notes, and no organizer is told.
@@ -21,8 +20,8 @@ The first four let a family be harmed today, so please decide them before a rele
 3. Both days of a swap are agreed together, or canceled together.
 4. A household is never sent to two hosts on the same day.
 5. Children are only sent to a host on a day when school is closed and their household needs cover.
-6. A swap is only agreed when one household has proposed it and the other has accepted. Its days never change, and once it has ended it stays ended. It only ends without either household's say for a cause that's true: a proposal has become impossible, or one of its closures or households has been removed.
-7. Nobody agrees to a day that has passed.
+6. A swap is only agreed when one household has proposed it and the other has accepted. Its days never change, and once it has ended it stays ended. It only ends without either household's say for a cause that's true: a proposal has run out or become impossible, or one of its closures or households has been removed.
+7. Nobody agrees to a day that has passed, and nobody is bound by a proposal that was accepted after it ran out.
 8. Nobody takes their day of cover and then backs out of hosting, even as an organizer.
 
 ### Who may see and do what
@@ -45,6 +44,8 @@ The first four let a family be harmed today, so please decide them before a rele
 - A closure can be up to 550 days ahead. A break of up to 31 days is added at once, without its weekends.
 - A household has 1 to 10 children and up to 4 adults, and offers 1 to 12 places. An organizer's own household needs no letting in.
 - A proposal holds no places, so a household can ask several others for the same day, with up to 30 proposals waiting. One that stops being possible is closed for good.
+- A proposal runs out at 9:00 am on its first day, by the school's clock, or an hour after it was made if that's later. It never outlasts its first day, and one from a build that didn't record when it was made runs out at 9:00 am. It then can't be accepted, declined or withdrawn, and is listed as "No longer possible".
+- Both households are shown when a proposal runs out, with the seconds left off, and the email that asks for an answer says so.
 - In a day, a household can make up to 100 proposals and send up to 10 invitations, and an account can start up to 5 households. Answering, withdrawing and canceling have no limit.
 - A day's matches start with any that has a proposal open, and then with the household whose return day is shortest of places.
 - While a swap is agreed, a household can't take back its answer for either day, or offer fewer places than it has children coming. It can't change its number of children while it has a host ahead.

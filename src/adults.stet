@@ -2,7 +2,6 @@
 // it.
 import calls
 import smtp
-import time { Date }
 import server/backend { Now, Tx, User }
 import server/http
 import ./access
@@ -10,7 +9,7 @@ import ./account
 import ./allowance
 import ./booking
 import ./rows { Household, Invitation, Parent }
-import ./state { database, State }
+import ./state { database, SchoolTime, State }
 
 pub data Adult { key id: Text, name: Text, is_me: Bool }
 
@@ -102,15 +101,17 @@ export mutation remove(user: User, edit db: State, edit tx: Tx, adult_id: Text) 
   for address in db.invited_to(home.id) { db.invitations.remove((address, home.id)) }
   db.parents.remove(adult_id)
   db.former_homes.put((adult_id, home.id), ())
-  if db.is_shut_out(tx.members, home.id) { close(edit db, home.id, state.today(db.school, tx.now)) }
+  if db.is_shut_out(tx.members, home.id) {
+    close(edit db, home.id, state.time_at(db.school, tx.now))
+  }
 }
 
-fn close(edit db: State, id: Str, today: Date) {
-  if db.swaps_of(id).any(((_, swap)) => swap.status is :agreed and swap.last_day() >= today) {
+fn close(edit db: State, id: Str, now: SchoolTime) {
+  if db.swaps_of(id).any(((_, swap)) => swap.status is :agreed and swap.last_day() >= now.today) {
     fail calls.invalid("Another household is counting on you. Finish or cancel your swaps first.")
   }
 
   db.households.put(id, Household { ..db.household(id), introduction: "", standing: :removed })
   db.contacts.remove(id)
-  booking.close_blocked_proposals(edit db, today)
+  booking.close_blocked_proposals(edit db, now)
 }

@@ -214,6 +214,6 @@ test "a household that closes leaves no contact details behind" {
   })
 
   db.contacts.put("ann", Private("ann", Contact { phone: "555", address: "", care_notes: "" }))
-  close(edit db, "ann", mar_5)
+  close(edit db, "ann", state.start_of(mar_5))
   expect not db.contacts.has("ann") and db.household("ann").introduction == ""
 }

@@ -2,8 +2,9 @@
 // visits, or the counts of places taken.
 import time { Date }
 import ./access
+import ./deadlines
 import ./rows { Ending, Swap, Visit }
-import ./state { State }
+import ./state { SchoolTime, State }
 
 // Why a visit can't be booked.
 pub type Problem =
@@ -58,11 +59,11 @@ fn problem_with(db: State, visit: Visit, today: Date) -> Problem? {
 }
 
 // Books both days, and closes the other proposals that needed the same days or places.
-pub fn agree(edit db: State, id: Str, swap: Swap, today: Date) {
+pub fn agree(edit db: State, id: Str, swap: Swap, now: SchoolTime) {
   book(edit db, id, swap.at_partner())
   book(edit db, id, swap.at_proposer())
   db.swaps.put(id, Swap { ..swap, status: :agreed })
-  close_blocked_proposals(edit db, today)
+  close_blocked_proposals(edit db, now)
 }
 
 // Ends a proposal, or cancels both days of an agreed swap.
@@ -73,7 +74,8 @@ pub fn end(edit db: State, id: Str, swap: Swap, ending: Ending) {
 }
 
 // Cancels those of these swaps that have lost a closure or a household, for an organizer.
-pub fn call_off(edit db: State, ids: [Text], organizer_id: Str, today: Date) {
+pub fn call_off(edit db: State, ids: [Text], organizer_id: Str, now: SchoolTime) {
+  today = now.today
   spec start = db
   for done, id in ids {
     invariant has_only_ended_lost_swaps(start, db, organizer_id, today)
@@ -88,7 +90,7 @@ pub fn call_off(edit db: State, ids: [Text], organizer_id: Str, today: Date) {
     end(edit db, id, swap, ending)
   }
 
-  close_blocked_proposals(edit db, today)
+  close_blocked_proposals(edit db, now)
 }
 
 // Returns why this swap has to be called off, if it does.
@@ -132,10 +134,10 @@ spec fn is_released(start: State, db: State, key: (Date, Text)) -> Bool {
 }
 
 // A proposal doesn't hold any places, so another change can make it impossible. It then ends for
-// good, and can't come back to surprise anyone.
-pub fn close_blocked_proposals(edit db: State, today: Date) {
+// good, as does one that has run out, and can't come back to surprise anyone.
+pub fn close_blocked_proposals(edit db: State, now: SchoolTime) {
   claim identical(db, State { ..old db, swaps: db.swaps })
-  claim every id: Text { db.swaps.row(id) == after_closing(old db, id, today) }
+  claim every id: Text { db.swaps.row(id) == after_closing(old db, id, now) }
 
   spec start = db
   ids = db.swaps.all_by(it => it.proposed).keys()
@@ -147,23 +149,25 @@ pub fn close_blocked_proposals(edit db: State, today: Date) {
     invariant every other: Text {
       db.swaps.row(other)
         == if ids[..done].has(other) {
-          after_closing(start, other, today)
+          after_closing(start, other, now)
         } else {
           start.swaps.row(other)
         }
     }
 
     swap = db.swaps.get(id) else continue
-    if swap.status is :proposed and obstacle(db, swap, today) is not none {
+    if swap.status is :proposed
+        and (deadlines.has_run_out(swap, now) or obstacle(db, swap, now.today) is not none) {
       db.swaps.put(id, Swap { ..swap, status: :ended(:lapsed) })
     }
   }
 }
 
-spec fn after_closing(db: State, id: Text, today: Date) -> Swap? {
+spec fn after_closing(db: State, id: Text, now: SchoolTime) -> Swap? {
   swap = try db.swaps.row(id)
-  is_possible =
-    is_bookable(db, swap.at_partner(), today) and is_bookable(db, swap.at_proposer(), today)
+  is_possible = not deadlines.has_run_out(swap, now)
+    and is_bookable(db, swap.at_partner(), now.today)
+    and is_bookable(db, swap.at_proposer(), now.today)
   if swap.status is :proposed and not is_possible {
     Swap { ..swap, status: :ended(:lapsed) }
   } else {

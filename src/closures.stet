@@ -72,8 +72,8 @@ export mutation rename(_: Staff, edit db: State, day: Date, reason: Edit<Reason>
 // This cancels the day's swaps. The households' answers stay, so that they come back if the day is
 // listed again.
 export mutation remove(_: Staff, edit db: State, edit tx: Tx, day: Date) {
-  today = state.today(db.school, tx.now)
-  if day < today { fail calls.invalid("That day has already passed.") }
+  now = state.time_at(db.school, tx.now)
+  if day < now.today { fail calls.invalid("That day has already passed.") }
   db.closures.remove(day)
-  booking.call_off(edit db, db.agreed_on(day), tx.user_id, today)
+  booking.call_off(edit db, db.agreed_on(day), tx.user_id, now)
 }

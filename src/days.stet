@@ -8,7 +8,7 @@ import ./access
 import ./access { Home }
 import ./booking
 import ./rows { Answer, Mark }
-import ./state { State }
+import ./state { SchoolTime, State }
 
 pub data Guest { name: Text, children: Int }
 
@@ -24,12 +24,12 @@ pub data OwnDay {
 }
 
 export query mine(user: User, db: State, now: Now) -> List<OwnDay> {
-  describe_all(db, access.home(db, user), state.today(db.school, now))
+  describe_all(db, access.home(db, user), state.time_at(db.school, now))
 }
 
-pub fn describe_all(db: State, home: Home, today: Date) -> List<OwnDay> {
-  proposals = db.open_proposals(home.id, today)
-  db.closures.all().from(today).to_list().map(((day, closure)) => OwnDay {
+pub fn describe_all(db: State, home: Home, now: SchoolTime) -> List<OwnDay> {
+  proposals = db.open_proposals(home.id, now)
+  db.closures.all().from(now.today).to_list().map(((day, closure)) => OwnDay {
     day,
     reason: closure.reason,
     answer: db.answer(day, home.id),
@@ -51,11 +51,11 @@ fn guests_of(db: State, home: Home, day: Date) -> List<Guest> {
 export mutation set_answer(user: User, edit db: State, now: Now, day: Date, answer: Answer) {
   home = access.home(db, user)
   if not db.closures.has(day) { fail calls.invalid("School is open that day after all.") }
-  today = state.today(db.school, now)
-  if day < today { fail calls.invalid("That day has already passed.") }
+  school_time = state.time_at(db.school, now)
+  if day < school_time.today { fail calls.invalid("That day has already passed.") }
   check_keeps_swaps(db, day, home.id, answer)
   db.marks.put((day, home.id), Mark { answer })
-  booking.close_blocked_proposals(edit db, today)
+  booking.close_blocked_proposals(edit db, school_time)
 }
 
 fn check_keeps_swaps(db: State, day: Date, home_id: Str, answer: Answer) {

@@ -1,7 +1,9 @@
 // When a proposal runs out. In each scene, Bo proposes that Ann hosts on March 5, and he on
 // March 12.
 import test_tabs { css }
+import zone
 import server/scenarios { wait }
+import ../share/dates { on }
 import ./days
 import ./home
 import ./main { play }
@@ -9,6 +11,8 @@ import ./matches
 import ./navigation
 import ./notices { mail_to, quiet_moment }
 import ./own_swaps
+import ./rows { Side }
+import ./school { set_zone }
 import ./swaps { ann_and_bo, chicago, Family, mar_5, mar_12, open_school, refusal, wait_until }
 
 with scenarios
@@ -96,4 +100,51 @@ test "a proposal that has run out can be made again, and only the new one can be
     expect refusal(() => ann.accept(first)) == ran_out
     ann.accept(second)
   })
+}
+
+test "a proposal that has run out doesn't come back with an earlier hour" {
+  play(() => {
+    admin = open_school(chicago)
+    (ann, bo) = ann_and_bo(admin)
+    id = ask(bo, ann)
+    wait_until("2027-03-05T09:30")
+    set_zone(admin, "America/Los_Angeles")
+    expect refusal(() => ann.accept(id)).contains("closed")
+  })
+}
+
+// The time that's shown and the time that's enforced are worked out apart.
+test "it runs out for good just when the households were told, even as the clocks change" {
+  (zone_name, day) = each(
+    (chicago, on("2027-03-14")),
+    (chicago, on("2027-11-07")),
+    ("America/Santiago", on("2027-04-03")),  // This day has its last hour twice.
+    ("America/Santiago", on("2027-09-04")),  // This one ends at 1:00 am.
+    ("Asia/Kathmandu", mar_5),
+    ("Pacific/Kiritimati", mar_5),
+  )
+  school = School { name: "Maple", zone: zone_name }
+  times = List.filled_by(4 * 72, i => state.time_at(school, day.start_of_day() - 24h + 15m * i))
+
+  // An older build's proposal doesn't say when it was made.
+  for made_at in times.filter(it => it.today <= day).map(it => some(it.moment)) + [none] {
+    proposal = Swap {
+      proposer: Side { household: "bo", hosts_on: on("2027-12-01"), children: 1 },
+      partner: Side { household: "ann", hosts_on: day, children: 2 },
+      message: "",
+      status: :proposed,
+      made_at,
+    }
+
+    end = times.first_where(it => has_run_out(proposal, it)) else panic("it never runs out")
+    expect times.all(it => has_run_out(proposal, it) == (it.moment >= end.moment))
+    told = if end.today > day {
+      "midnight at the end of"
+    } else {
+      zone.format("%-I:%M %P on", day.at(end.clock))
+    }
+
+    expect notice(proposal, school) == "This proposal runs out at {told} {dates.full(day)}."
+    expect made_at is not none or told == "9:00 am on"
+  }
 }

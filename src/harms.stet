@@ -163,7 +163,8 @@ spec fn owes(db: State, user_id: Str, second: Side, first: Side, today: Date) ->
     and first.hosts_on < second.hosts_on
 }
 
-// Nobody is bound to a day of care that has already begun, unless they asked for it within the hour.
+// Nobody is bound to a day of care that has already begun, unless they asked for it within the
+// hour.
 pub spec fn binds_nobody_to_a_spent_day(before: State, after: State, now: SchoolTime) -> Bool {
   every id: Text {
     if after.swaps.row(id) is some(swap)
@@ -193,7 +194,8 @@ pub spec fn brings_no_proposal_back(
         and was.status is :proposed
         and deadlines.has_run_out(was, now)
         and after.swaps.row(id) is some(swap) {
-      swap.status is :ended(_) or (swap.status is :proposed and deadlines.has_run_out(swap, new_now))
+      swap.status is :ended(_)
+        or (swap.status is :proposed and deadlines.has_run_out(swap, new_now))
     }
   }
 }

@@ -16,11 +16,11 @@ export query show(user: User, db: State, now: Now) -> Progress {
   if home.household.standing is :waiting { return :waiting }
   if home.household.standing is :removed { return :removed }
 
-  today = state.today(db.school, now)
-  swaps = own_swaps.describe_all(db, access.admitted_home(db, user), today)
+  school_time = state.time_at(db.school, now)
+  swaps = own_swaps.describe_all(db, access.admitted_home(db, user), school_time)
   :admitted(Summary {
     name: home.household.name,
-    days: days.describe_all(db, home, today),
+    days: days.describe_all(db, home, school_time),
     to_answer: swaps.filter(swap => swap.stage is :ours_to_answer),
     has_contact: access.own_contact(db, home) is some(contact) and not contact.phone.is_blank(),
   })

@@ -36,9 +36,9 @@ export mutation create(edit db: State, edit tx: Tx, profile: Profile) {
 }
 
 export mutation update(user: User, edit db: State, now: Now, change: Edit<Profile>) -> Profile {
-  (home, today) = (access.home(db, user), state.today(db.school, now))
+  (home, school_time) = (access.home(db, user), state.time_at(db.school, now))
   Profile { name, children, introduction } = change.over(Profile(home.household))
-  if children != home.household.children and db.has_host_ahead(home.id, today) {
+  if children != home.household.children and db.has_host_ahead(home.id, school_time.today) {
     fail calls.invalid(
       "Your hosts are expecting {words.children(home.household.children)}. To change that, cancel your swaps first.",
       field: "children",
@@ -47,6 +47,6 @@ export mutation update(user: User, edit db: State, now: Now, change: Edit<Profil
 
   edited = Household { ..home.household, name, children, introduction }
   db.households.put(home.id, edited)
-  booking.close_blocked_proposals(edit db, today)
+  booking.close_blocked_proposals(edit db, school_time)
   Profile(edited)
 }

@@ -5,6 +5,7 @@ import smtp
 import server/jobs
 import server/mail
 import server/saved_state { Tx }
+import ./deadlines
 import ./mail_settings { Mailer }
 import ./state { database }
 
@@ -60,9 +61,12 @@ fn deliver(mailer: Mailer, site_url: Href, job: jobs.Job<Envelope>) {
 }
 
 fn still_holds(condition: Condition) -> Bool {
+  db = database.state()
   match condition {
-    :proposed(id) => database.state().swaps.get(id)?.status == :proposed
-    :agreed(id) => database.state().swaps.get(id)?.status == :agreed
+    :proposed(id) => db.swaps.get(id) is some(swap)
+      and swap.status is :proposed
+      and not deadlines.has_run_out(swap, state.time_at(db.school, Clock.now()))
+    :agreed(id) => db.swaps.get(id)?.status == :agreed
   }
 }
 

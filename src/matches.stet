@@ -43,10 +43,10 @@ const offers_shown = 3
 
 // Gives every offer for the day that's `expanded`, and the best few for the others.
 export query list(user: User, db: State, now: Now, expanded: Date?) -> Matches {
-  (home, today) = (access.admitted_home(db, user), state.today(db.school, now))
-  everyone = Board(db, today)
+  (home, school_time) = (access.admitted_home(db, user), state.time_at(db.school, now))
+  everyone = Board(db, school_time.today)
   us = everyone.household(home.id)
-  proposals = db.open_proposals(home.id, today)
+  proposals = db.open_proposals(home.id, school_time)
   days = matching.needs(everyone, us).map(need => {
     limit = if expanded == need.coverage.day { need.partners.size } else { offers_shown }
     unsolved_day(need, limit, everyone, us, proposals)

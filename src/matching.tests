@@ -119,7 +119,7 @@ test "the matches are exactly the swaps that would be allowed, as places fill up
       == allowed
         .map(it => (it.partner.household, it.partner.hosts_on, it.proposer.hosts_on))
         .sorted()
-    if allowed.first() is some(swap) { booking.agree(edit db, id, swap, today) }
+    if allowed.first() is some(swap) { booking.agree(edit db, id, swap, state.start_of(today)) }
   }
 }
 

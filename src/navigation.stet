@@ -18,7 +18,7 @@ export query bar(user: User, db: State, now: Now) -> Bar {
   }
 
   if access.find_home(db, user) is some(home) {
-    open = db.open_proposals(home.id, state.today(db.school, now))
+    open = db.open_proposals(home.id, state.time_at(db.school, now))
     shown.standing = home.household.standing
     shown.proposals = open.count(swap => swap.partner.household == home.id)
   }

@@ -5,6 +5,7 @@ import server/saved_state { Tx }
 import server/store
 import ../share/dates
 import ../share/words
+import ./deadlines
 import ./letters
 import ./letters { Condition, Letter }
 import ./roles { Role }
@@ -95,6 +96,7 @@ fn swap_text(db: State, swap: Swap, ours: Side, theirs: Side) -> Text {
     "This is about your swap with {db.household(theirs.household).name}.",
     "They {verb} your {words.children(ours.children)} on {dates.full(theirs.hosts_on)}.",
     "You {verb} their {words.children(theirs.children)} on {dates.full(ours.hosts_on)}.",
+    if swap.status is :proposed { deadlines.notice(swap, db.school) } else { "" },
     match swap.status {
       :proposed => quoted(db, swap.proposer.household, swap.message)
       :ended(:canceled(by, message)) => quoted(db, by, message)

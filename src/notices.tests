@@ -39,6 +39,7 @@ test "a proposal and its acceptance are each mailed to the others, from their si
       "This is about your swap with Ann.",
       "They would host your 1 child on Fri, Mar 5, 2027.",
       "You would host their 2 children on Fri, Mar 12, 2027.",
+      "This proposal runs out at 9:00 am on Fri, Mar 5, 2027.",
       "https://app.example/swaps",
     ]
 

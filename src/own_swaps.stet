@@ -4,8 +4,9 @@ import server/backend { Now, User }
 import ./access
 import ./access { Admitted }
 import ./contacts
+import ./deadlines
 import ./rows { Ending, Swap, Visit }
-import ./state { State }
+import ./state { SchoolTime, State }
 
 // One of a swap's days. `reason` is blank if school is open after all.
 pub data Leg { day: Date, reason: Text, children: Int, has_passed: Bool }
@@ -17,7 +18,8 @@ pub type Stage =
   | done
   | ended(why: Text)
 
-// `message` is what was said last, with the proposal or with a cancellation.
+// `deadline` says when an open proposal runs out. `message` is what was said last, with the
+// proposal or with a cancellation.
 pub data OwnSwap {
   key id: Text,
   partner: Text,
@@ -26,6 +28,7 @@ pub data OwnSwap {
   they_host: Leg,
   we_host: Leg,
   stage: Stage,
+  deadline: Text?,
   message: Remark?,
   contact: contacts.Details?,
 }
@@ -33,27 +36,33 @@ pub data OwnSwap {
 pub data Remark { text: Text, is_ours: Bool }
 
 export query list(user: User, db: State, now: Now) -> List<OwnSwap> {
-  describe_all(db, access.admitted_home(db, user), state.today(db.school, now))
+  describe_all(db, access.admitted_home(db, user), state.time_at(db.school, now))
 }
 
 // Returns the newest first.
-pub fn describe_all(db: State, home: Admitted, today: Date) -> List<OwnSwap> {
-  db.swaps_of(home.id).reversed().map(((id, swap)) => describe(db, home, id, swap, today))
+pub fn describe_all(db: State, home: Admitted, now: SchoolTime) -> List<OwnSwap> {
+  db.swaps_of(home.id).reversed().map(((id, swap)) => describe(db, home, id, swap, now))
 }
 
-fn describe(db: State, home: Admitted, id: Str, swap: Swap, today: Date) -> OwnSwap {
+fn describe(db: State, home: Admitted, id: Str, swap: Swap, now: SchoolTime) -> OwnSwap {
   (ours, theirs) = swap.sides_for(home.id)
   partner = db.household(theirs.household)
+  stage = stage_of(swap, home.id, now)
   OwnSwap {
     id,
     partner: partner.name,
     partner_adults: db.adults_names(theirs.household),
     partner_introduction: partner.introduction,
-    they_host: leg(db, Visit(theirs, ours), today),
-    we_host: leg(db, Visit(ours, theirs), today),
-    stage: stage(swap, home.id, today),
+    they_host: leg(db, Visit(theirs, ours), now.today),
+    we_host: leg(db, Visit(ours, theirs), now.today),
+    stage,
+    deadline: if stage is :ours_to_answer | :theirs_to_answer {
+      deadlines.notice(swap, db.school)
+    } else {
+      none
+    },
     message: last_remark(swap, home.id),
-    contact: access.partner_contact(db, home, id, today).map(saved => contacts.Details(saved)),
+    contact: access.partner_contact(db, home, id, now.today).map(saved => contacts.Details(saved)),
   }
 }
 
@@ -66,13 +75,14 @@ fn leg(db: State, visit: Visit, today: Date) -> Leg {
   }
 }
 
-fn stage(swap: Swap, home_id: Str, today: Date) -> Stage {
+fn stage_of(swap: Swap, home_id: Str, now: SchoolTime) -> Stage {
   we_proposed = swap.proposer.household == home_id
   match swap.status {
-    :proposed if swap.first_day() < today => :ended(ending_text(:lapsed, home_id, we_proposed))
+    :proposed if deadlines.has_run_out(swap, now) =>
+      :ended(ending_text(:lapsed, home_id, we_proposed))
     :proposed => if we_proposed { :theirs_to_answer } else { :ours_to_answer }
-    :agreed if swap.last_day() < today => :done
-    :agreed => :agreed(access.cancel_refusal(swap, home_id, today).map(reason => Text(reason)))
+    :agreed if swap.last_day() < now.today => :done
+    :agreed => :agreed(access.cancel_refusal(swap, home_id, now.today).map(reason => Text(reason)))
     :ended(ending) => :ended(ending_text(ending, home_id, we_proposed))
   }
 }

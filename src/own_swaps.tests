@@ -92,13 +92,13 @@ test "as the days pass, a swap can't be backed out of, and is then done" with te
   })
 }
 
-test "a proposal that nobody answers runs out after its first day" {
+test "a proposal that nobody answers runs out on the morning of its first day" {
   play(() => {
     (ann, bo) = ann_and_bo(open_school())
     _ = ann.propose(bo)
-    wait(24h * 4)
+    wait(24h * 4 - 1h)
     expect bo.client.send(Server.navigation.bar()).proposals == 1
-    wait(24h)
+    wait(1h)
     expect bo.client.send(Server.navigation.bar()).proposals == 0
     expect bo.client.send(Server.own_swaps.list())[0].stage == :ended("No longer possible")
   })

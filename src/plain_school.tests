@@ -82,8 +82,7 @@ fn PlainSchool.can_book(self, stay: Stay) -> Bool {
 // This follows every step.
 pub fn PlainSchool.close_impossible_proposals(edit self) {
   for i in 0..@deals.size {
-    is_possible =
-      @deals[i].stays().all(it => @can_book(it)) and @clock() < @runs_out_at(@deals[i])
+    is_possible = @deals[i].stays().all(it => @can_book(it)) and @clock() < @runs_out_at(@deals[i])
     if @deals[i].fate is :open and not is_possible { @deals[i].fate = :lapsed }
   }
 }

@@ -60,7 +60,7 @@ export mutation remove(_: Staff, edit db: State, edit tx: Tx, seen: Seen<Entry>)
 pub fn take_out(edit db: State, id: Str, organizer_id: Str, now: Moment) {
   set_standing(edit db, id, :removed)
   swap_ids = db.swaps_of(id).map(((swap_id, _)) => swap_id)
-  booking.call_off(edit db, swap_ids, organizer_id, state.today(db.school, now))
+  booking.call_off(edit db, swap_ids, organizer_id, state.time_at(db.school, now))
 }
 
 fn check_undecided(db: State, seen: Entry, standing: Standing) {

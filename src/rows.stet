@@ -81,8 +81,7 @@ pub data Swap {
   message: Message,
   status: Status,
   made_at: Moment? = none,
-}
-  where proposer.household != partner.household and proposer.hosts_on != partner.hosts_on
+} where proposer.household != partner.household and proposer.hosts_on != partner.hosts_on
 
 // One of a swap's two days, on which the guest household's children go to the host.
 pub data Visit { day: Date, host: Text, guest: Text, children: Children }

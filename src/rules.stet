@@ -105,7 +105,8 @@ pub fn ends_only_for_a_true_cause(before: State, after: State, time_now: SchoolT
     (one, other) = (swap.proposer, swap.partner)
     is_over = one.hosts_on < today and other.hosts_on < today
     match swap.status {
-      :ended(:lapsed) => deadlines.has_run_out(swap, time_now) or booking.obstacle(after, swap, today) is not none
+      :ended(:lapsed) =>
+        deadlines.has_run_out(swap, time_now) or booking.obstacle(after, swap, today) is not none
       :ended(:school_open) => not is_over
         and not (after.closures.has(one.hosts_on) and after.closures.has(other.hosts_on))
       :ended(:household_removed) =>

@@ -26,11 +26,11 @@ export mutation update(_: Staff, edit db: State, now: Now, change: Edit<Details?
   }
 
   school = School { name, zone }
-  today = state.today(db.school, now)
-  check_keeps_swaps(db, today, state.today(school, now))
+  school_time = state.time_at(db.school, now)
+  check_keeps_swaps(db, school_time.today, state.today(school, now))
 
-  // A proposal that has run out mustn't come back if the date goes back.
-  booking.close_blocked_proposals(edit db, today)
+  // A proposal that has run out mustn't come back if the clock goes back.
+  booking.close_blocked_proposals(edit db, school_time)
   db.school = school
   saved_details(db)
 }

@@ -101,6 +101,6 @@ test "a proposal that has run out doesn't come back with an earlier date" {
     wait(24h * 5)
     set_zone(admin, "Pacific/Pago_Pago")
     expect bo.client.send(Server.own_swaps.list())[0].stage == :ended("No longer possible")
-    expect refusal(() => bo.accept(id)).contains("plans changed")
+    expect refusal(() => bo.accept(id)) == "That proposal has run out."
   })
 }

@@ -6,6 +6,7 @@ import server/members
 import server/private_rows { Private }
 import server/saved_state
 import server/store
+import ./deadlines
 import ./harms
 import ./invariants
 import ./notices
@@ -155,10 +156,10 @@ spec fn State.is_agreed_on(self, id: Text, day: Date) -> Bool {
     and (swap.proposer.hosts_on == day or swap.partner.hosts_on == day)
 }
 
-// A proposal whose first day has passed may not have been closed yet, and is left out.
-pub fn State.open_proposals(self, household_id: Str, today: Date) -> List<Swap> {
+// A proposal that has run out may not have been closed yet, and is left out.
+pub fn State.open_proposals(self, household_id: Str, now: SchoolTime) -> List<Swap> {
   swaps = @swaps.all_with_key(it => it.household, household_id).values()
-  swaps.filter(swap => swap.status is :proposed and swap.first_day() >= today)
+  swaps.filter(swap => swap.status is :proposed and not deadlines.has_run_out(swap, now))
 }
 
 pub fn address_of(accounts: members.Members, user_id: Str) -> Text {

@@ -142,7 +142,11 @@ fn two_proposals(anns_places: Places = 4) -> State {
   db
 }
 
-fn agree_with_bo(edit db: State) { booking.agree(edit db, "bo", anns_proposal("bo"), mar_5) }
+pub fn start_of(day: Date) -> SchoolTime { time_at(none, day.start_of_day()) }
+
+fn agree_with_bo(edit db: State) {
+  booking.agree(edit db, "bo", anns_proposal("bo"), start_of(mar_5))
+}
 
 fn agreed_with_bo() -> State {
   var db = two_proposals()
@@ -170,7 +174,7 @@ test "a proposal is only accepted before it runs out, and only lapses for that r
   is_late = each(false, true)
   time = if is_late { runs_out } else { runs_out - 1ms }
   accepting = broken_rule(start, "bo", today: mar_5, past_midnight: time, db => {
-    booking.agree(edit db, "bo", swap, mar_5)
+    booking.agree(edit db, "bo", swap, start_of(mar_5))
   })
 
   lapsing = broken_rule(start, "cy", today: mar_5, past_midnight: time, db => {
@@ -195,7 +199,7 @@ test "a booking that takes another's place has to be in time too" {
   start.swaps.put("again", anns_proposal("bo"))
   broken = broken_rule(start, "bo", today: mar_12, db => {
     end_bos_swap(edit db, :canceled("bo", ""))
-    booking.agree(edit db, "again", anns_proposal("bo"), mar_5)
+    booking.agree(edit db, "again", anns_proposal("bo"), start_of(mar_5))
   })
 
   expect broken.contains("has passed")
@@ -232,7 +236,7 @@ test "a household can't be sent to a second host" {
   broken = broken_rule(start, "cy", db => {
     db.visits.remove((mar_12, "ann"))
     db.places_taken.put((mar_12, "bo"), 0)
-    booking.agree(edit db, "cy", anns_proposal("cy"), mar_5)
+    booking.agree(edit db, "cy", anns_proposal("cy"), start_of(mar_5))
   })
 
   expect broken.contains("two hosts")

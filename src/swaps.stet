@@ -1,15 +1,16 @@
 // Proposing a swap, answering a proposal, and canceling.
 import calls
 import time { Date }
-import server/backend { Tx, User }
+import server/backend { Now, Tx, User }
 import server/members { Members }
 import ../share/dates
 import ../share/words
 import ./access
 import ./allowance
 import ./booking { Obstacle }
+import ./deadlines
 import ./rows { Children, Message, Side, Swap }
-import ./state { State }
+import ./state { SchoolTime, State }
 
 // A swap as one household sees it. The numbers of children are those that it was shown.
 pub data Terms {
@@ -30,7 +31,7 @@ export mutation propose(
   terms: Terms,
   message: Message = "",
 ) -> Text {
-  (home, today) = (access.admitted_home(db, user), state.today(db.school, tx.now))
+  (home, now) = (access.admitted_home(db, user), state.time_at(db.school, tx.now))
   if terms.partner_id == home.id { fail calls.invalid("You can't swap with yourselves.") }
   if terms.they_host == terms.we_host { fail calls.invalid("A swap needs two different days.") }
 
@@ -46,10 +47,10 @@ export mutation propose(
     made_at: tx.now,
   }
 
-  check_possible(db, swap, home.id, today)
+  check_possible(db, swap, home.id, now.today)
   check_can_hear(db, tx.members, terms.partner_id)
-  check_new(db, swap, today)
-  allowance.spend(edit db, user.id, :proposal, today)
+  check_new(db, swap, now)
+  allowance.spend(edit db, user.id, :proposal, now.today)
   id = tx.new_id()
   db.swaps.insert(id, swap)
   id
@@ -57,23 +58,26 @@ export mutation propose(
 
 // A swap's terms never change, so its id says exactly what's being accepted.
 export mutation accept(user: User, edit db: State, edit tx: Tx, id: Text) {
-  (home, today) = (access.admitted_home(db, user), state.today(db.school, tx.now))
+  (home, now) = (access.admitted_home(db, user), state.time_at(db.school, tx.now))
   swap = access.swap(db, home, id, :answer)
   if swap.status is :agreed { return }
-  if swap.status is :proposed | :ended(:lapsed) { check_possible(db, swap, home.id, today) }
+  check_in_time(swap, now)
+  if swap.status is :proposed | :ended(:lapsed) { check_possible(db, swap, home.id, now.today) }
   check_open(swap)
   check_can_hear(db, tx.members, swap.proposer.household)
-  booking.agree(edit db, id, swap, today)
+  booking.agree(edit db, id, swap, now)
 }
 
-export mutation decline(user: User, edit db: State, id: Text) {
+export mutation decline(user: User, edit db: State, now: Now, id: Text) {
   swap = access.swap(db, access.admitted_home(db, user), id, :answer)
+  check_in_time(swap, state.time_at(db.school, now))
   check_open(swap)
   booking.end(edit db, id, swap, :declined)
 }
 
-export mutation withdraw(user: User, edit db: State, id: Text) {
+export mutation withdraw(user: User, edit db: State, now: Now, id: Text) {
   swap = access.swap(db, access.admitted_home(db, user), id, :withdraw)
+  check_in_time(swap, state.time_at(db.school, now))
   check_open(swap)
   booking.end(edit db, id, swap, :withdrawn)
 }
@@ -90,6 +94,12 @@ export mutation cancel(user: User, edit db: State, edit tx: Tx, id: Text, messag
   booking.end(edit db, id, swap, :canceled(by: home.id, message))
 }
 
+fn check_in_time(swap: Swap, now: SchoolTime) {
+  if swap.status is :proposed | :ended(:lapsed) and deadlines.has_run_out(swap, now) {
+    fail calls.invalid("That proposal has run out.")
+  }
+}
+
 fn check_open(swap: Swap) {
   reason = match swap.status {
     :proposed => return
@@ -103,9 +113,9 @@ fn check_open(swap: Swap) {
   fail calls.invalid(reason)
 }
 
-fn check_new(db: State, swap: Swap, today: Date) {
+fn check_new(db: State, swap: Swap, now: SchoolTime) {
   (us, them) = (swap.proposer, swap.partner)
-  open = db.open_proposals(us.household, today)
+  open = db.open_proposals(us.household, now)
   if open.any(other => other.proposer == them and other.partner == us) {
     fail calls.invalid("They've already proposed this swap to you, so you only have to accept it.")
   }

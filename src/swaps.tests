@@ -148,12 +148,13 @@ test "only the other household answers a proposal, and only its proposer withdra
   })
 }
 
-test "a proposal can't be accepted once its first day has passed" {
+test "a proposal can't be accepted or made once its first day has passed" {
   play(() => {
     (ann, bo) = ann_and_bo(open_school())
     id = ann.propose(bo)
     wait(24h * 5)
-    expect refusal(() => bo.accept(id)) == "Fri, Mar 5 has already passed."
+    expect refusal(() => bo.accept(id)) == "That proposal has run out."
+    expect refusal(() => _ = ann.propose(bo)) == "Fri, Mar 5 has already passed."
   })
 }
 

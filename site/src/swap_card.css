@@ -14,8 +14,8 @@
 .legs.we-start .hosting { order: -1 }
 .leg .muted { font-size: .875rem; overflow-wrap: anywhere }
 
-.remark { display: flex; gap: .5rem; white-space: pre-line }
-.remark :global(svg) { flex: none; margin-top: .2rem; color: var(--muted-foreground) }
+.deadline, .remark { display: flex; gap: .5rem; white-space: pre-line }
+.deadline :global(svg), .remark :global(svg) { flex: none; margin-top: .2rem; color: var(--muted-foreground) }
 
 .contact { display: grid; grid-template-columns: 5.5rem 1fr; gap: .3rem .75rem; margin: 0 }
 .contact dt { color: var(--muted-foreground); font-weight: 400 }

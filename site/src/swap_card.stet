@@ -20,6 +20,9 @@ pub view SwapCard(swap: OwnSwap) {
     />
     <div class="terms">
       <Legs swap={swap}/>
+      if swap.deadline is some(deadline) {
+        <p class="deadline"><Icon name={icons.clock}/>{deadline}</p>
+      }
       if swap.stage is :ours_to_answer and not swap.partner_introduction.is_blank() {
         <p class="muted">{swap.partner_introduction}</p>
       }
