@@ -6,7 +6,8 @@ import ./main { play }
 import ./closures
 import ./coverage
 import ./own_swaps
-import ./swaps { ann_and_bo, open_school, refusal }
+import ./people { invited }
+import ./swaps { ann_and_bo, chicago, mar_5, open_school, refusal }
 
 with scenarios
 
@@ -46,6 +47,51 @@ test "a time zone has to exist, and a parent can't set one" {
     on_mars = Server.school.update(Edit.of(none, some(Details { name: "Maple", zone: "Mars" })))
     expect signed_in("admin").send(on_mars) fails e and e.message.contains("Choose a time zone")
     expect joined("ann").send(on_mars) fails e and e.kind is :forbidden
+  })
+}
+
+test "no closure is listed until an admin has set the time zone" {
+  play(() => {
+    (admin, (clerk, _)) = (signed_in("admin"), invited("clerk", :organizer))
+    listing = Server.closures.add("Training", mar_5, none)
+    for it in [admin, clerk] {
+      expect refusal(() => it.send(listing)) == "An admin has to set the school's time zone first."
+    }
+
+    expect refusal(() => set_zone(clerk, chicago)) == only_admins
+    set_zone(admin, chicago)
+    clerk.send(listing)
+  })
+}
+
+const only_admins = "Only an admin can set the school's time zone."
+
+test "an organizer can rename the school, but can't change its time zone" {
+  play(() => {
+    (_, (clerk, _)) = (open_school(chicago), invited("clerk", :organizer))
+    renamed = Details { name: "Oak Street", zone: chicago }
+    _ = clerk.send(
+      Server.school.update(Edit.of(clerk.send(Server.school.details()), some(renamed)))
+    )
+    expect refusal(() => set_zone(clerk, "Pacific/Kiritimati")) == only_admins
+    expect clerk.send(Server.school.details()) == renamed
+  })
+}
+
+test "an organizer's screens say who can set the time zone, and offer only the name"
+    with test_tabs {
+  play(() => {
+    (clerk, _) = invited("clerk", :organizer)
+    tab = clerk.open_tab(each("/organize", "/organize/school"))
+    expect tab.is_visible("No closure can be listed until an admin has set the school's time zone.")
+    expect not tab.is_visible("Set up the school") and not tab.is_visible("Save")
+
+    set_zone(signed_in("admin"), chicago)
+    tab.visit("/organize/school")
+    expect tab.is_visible("The time zone is America/Chicago. Only an admin can change it.")
+    tab.type("School's name", "Oak Street")
+    tab.click("Save")
+    expect clerk.send(Server.school.details()) == Details { name: "Oak Street", zone: chicago }
   })
 }
 
