@@ -222,6 +222,18 @@ pub State is saved_state.Stored {
     )
     proved require kept_closures
 
+    kept_zone = tx.keeps_rule(
+      "only an admin sets or changes the time zone",
+      tx.role >= Role.admin.rank() or school?.zone == before.school?.zone,
+    )
+    proved require kept_zone
+
+    kept_order = tx.keeps_rule(
+      "no closure is listed until the time zone is set",
+      closures.all_changes(before.closures, (_, was, _) => was is not none or school is not none),
+    )
+    proved require kept_order
+
     kept_gate = tx.keeps_rule(
       "only an organizer lets a household in",
       is_organizer or rules.lets_nobody_in(before, after),

@@ -7,6 +7,7 @@ import ./rows { Ending, Places, Side, Status }
 import ./swaps { mar_5, mar_12, mar_19 }
 
 const organizer = Role.organizer.rank()
+const admin = Role.admin.rank()
 
 // Returns the name of the rule that stops `user_id` from making this edit, or "" if none does.
 fn broken_rule(
@@ -32,10 +33,38 @@ test "only an organizer can set someone else's name" {
 
 test "only an organizer changes the closures" {
   (day, snow) = (on("2027-03-05"), Closure { reason: "Snow" })
-  expect broken_rule(State {}, "ann", organizer, db => db.closures.put(day, snow)) == ""
-  expect broken_rule(State {}, "ann", db => db.closures.put(day, snow)).contains("the closures")
-  school = School { name: "Maple", zone: "UTC" }
-  expect broken_rule(State {}, "ann", db => { db.school = school }).contains("the school")
+  start = State { school: maple }
+  expect broken_rule(start, "ann", organizer, db => db.closures.put(day, snow)) == ""
+  expect broken_rule(start, "ann", db => db.closures.put(day, snow)).contains("the closures")
+  expect broken_rule(State {}, "ann", db => { db.school = maple }).contains("the school")
+}
+
+const maple = School { name: "Maple", zone: "UTC" }
+
+test "only an admin sets, changes or clears the time zone" {
+  schools: List<School?> = [
+    none,
+    maple,
+    School { ..maple, name: "Oak" },
+    School { ..maple, zone: "Pacific/Kiritimati" },
+  ]
+  for was in schools {
+    for now in schools {
+      expect broken_rule(State { school: was }, "ann", admin, db => { db.school = now }) == ""
+      broken = broken_rule(State { school: was }, "ann", organizer, db => { db.school = now })
+      expect if was?.zone == now?.zone { broken == "" } else { broken.contains("only an admin") }
+    }
+  }
+}
+
+test "without a time zone no closure is listed, but an earlier one can be renamed or removed" {
+  var start = State {}
+  start.closures.put(mar_5, Closure { reason: "Snow" })
+  flood = Closure { reason: "Flood" }
+  expect broken_rule(start, "ann", admin, db => db.closures.put(mar_12, flood))
+    .contains("until the time zone is set")
+  expect broken_rule(start, "ann", organizer, db => db.closures.put(mar_5, flood)) == ""
+  expect broken_rule(start, "ann", organizer, db => db.closures.remove(mar_5)) == ""
 }
 
 // Ann, Bo and Cy each have a household of their own name, with two children.
@@ -308,11 +337,11 @@ test "a new time zone doesn't move today's date to or from a swap's day" {
     (on("2027-03-06"), true),
     (on("2027-03-07"), false),
   ] {
-    broken = broken_rule(agreed_with_bo(), "di", organizer, today, db => {
+    broken = broken_rule(agreed_with_bo(), "di", admin, today, db => {
       db.school = School { name: "Maple", zone: "America/Chicago" }
     })
 
-    expect if is_broken { broken.contains("time zone") } else { broken == "" }
+    expect if is_broken { broken.contains("new time zone") } else { broken == "" }
   }
 }
 
