@@ -2,7 +2,6 @@
 
 ## Open questions about the spec
 The first four let a family be harmed today, so please decide them before a release.
-- **Who should set the time zone?** Any organizer can, and it's UTC until one does. One who sets a wrong zone before their day of cover can cancel that evening, which breaks rule 8. A school that's left on UTC has the same shift by accident, and can lose a host's phone number before pickup. The zone could be a setting that the server won't start without.
 - **Should a removal cancel a swap in which a day is owed?** It does if the organizer has never been in that household, so a friend or a second account can let someone off. The only cure is for the household that's owed to agree first, which would slow down removing someone who is unsafe.
 - **Should an organizer check each adult?** They only let in the household. It can then invite anyone, who at once sees its partners' addresses and care notes, and no organizer is told.
 - **Can a swap be canceled once it has begun?** The brief cancels both days together, but a day that has happened can't be taken back. From the first day on, only the household that hosts that day may cancel, since it's the one that would lose out. The whole swap is then canceled.
@@ -30,16 +29,18 @@ The first four let a family be harmed today, so please decide them before a rele
 | A visitor | Nothing | Make an account, and sign in |
 | A parent whose household is waiting, or has been removed | The school's name, their own household, and the closure days | Edit their household or leave it, and answer for each closure |
 | A parent whose household has been let in | Also the other households' names, adults' names, introductions, numbers of children and the days that they could swap, as well as their own swaps | Also propose, accept, decline and cancel their own swaps, and invite another adult into their household |
-| An organizer | Every household's name, introduction and number of children, everyone's email address, and how well each day is covered | List the closures, let households in and remove them, and invite or disable parents |
-| An admin | The same | Also choose the organizers |
+| An organizer | Every household's name, introduction and number of children, everyone's email address, and how well each day is covered | List the closures, rename the school, let households in and remove them, and invite or disable parents |
+| An admin | The same | Also choose the organizers, and set the school's time zone |
 
 9. Only an organizer changes the closures, or lets a household in. A swap is only proposed or agreed between households that have been let in, and one that's removed, or left by its last adult, has no swap that isn't over.
 10. Only a household's own adults speak for it, and an invitation only works while its sender still does.
 11. A household's phone number, address and care notes are only shown to its own adults, and to a household that it has an agreed swap with, until that swap's last day. Organizers don't see them.
 12. No change leaves a household in the swap with nobody there who can sign in.
+13. Only an admin changes the school's time zone.
 
 ## Other rules that a user would notice
-- A day passes at midnight in the school's time zone, which is UTC until an organizer sets it. Today can still be listed, answered for and swapped.
+- A day passes at midnight in the school's time zone. Today can still be listed, answered for and swapped.
+- No closure can be listed until an admin has set the zone, and the organizer's screens say so. Any that an older build listed stay, and go by UTC until then.
 - A new time zone is refused while it would change today's date to or from a day of an agreed swap. A proposal that has run out doesn't come back with it.
 - A closure can be up to 550 days ahead. A break of up to 31 days is added at once, without its weekends.
 - A household has 1 to 10 children and up to 4 adults, and offers 1 to 12 places. An organizer's own household needs no letting in.

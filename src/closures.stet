@@ -20,6 +20,10 @@ export mutation add(
   first_day: Date,
   last_day: Date?,
 ) {
+  if db.school is none {
+    fail calls.invalid("An admin has to set the school's time zone first.")
+  }
+
   days = days_in(first_day, last_day else first_day, today: state.today(db.school, now))
   new_days = days.filter(day => not db.closures.has(day))
   if new_days.is_empty() {

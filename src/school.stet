@@ -2,8 +2,9 @@
 import calls { Edit }
 import time { Date }
 import tzdata
-import server/backend { Now, Staff, User }
+import server/backend { Staff, Tx, User }
 import ./booking
+import ./roles { Role }
 import ./rows { School, SchoolName }
 import ./state { State }
 
@@ -13,21 +14,26 @@ fn saved_details(db: State) -> Details? {
   db.school.map(school => Details { name: school.name, zone: school.zone })
 }
 
-// This is none until an organizer has set the school up.
+// This is none until an admin has set the school up.
 export query details(_user: User, db: State) -> Details? { saved_details(db) }
 
 export query zone_names(_: Staff) -> List<Text> { tzdata.names() }
 
-export mutation update(_: Staff, edit db: State, now: Now, change: Edit<Details?>) -> Details? {
+// Any organizer can rename the school.
+export mutation update(_: Staff, edit db: State, edit tx: Tx, change: Edit<Details?>) -> Details? {
   Details { name, zone } =
     change.over(saved_details(db)) else fail calls.invalid("Enter the school's name.")
+  if db.school?.zone != zone and tx.role < Role.admin.rank() {
+    fail calls.forbidden("Only an admin can set the school's time zone.")
+  }
+
   if tzdata.load(zone) is none {
     fail calls.invalid("Choose a time zone from the list.", field: "zone")
   }
 
   school = School { name, zone }
-  school_time = state.time_at(db.school, now)
-  check_keeps_swaps(db, school_time.today, state.today(school, now))
+  school_time = state.time_at(db.school, tx.now)
+  check_keeps_swaps(db, school_time.today, state.today(school, tx.now))
 
   // A proposal that has run out mustn't come back if the clock goes back.
   booking.close_blocked_proposals(edit db, school_time)

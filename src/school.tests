@@ -11,8 +11,7 @@ import ./swaps { ann_and_bo, chicago, mar_5, open_school, refusal }
 
 with scenarios
 
-test "an organizer is asked to set up the school, and is offered their own time zone"
-    with test_tabs {
+test "an admin is asked to set up the school, and is offered their own time zone" with test_tabs {
   play(() => {
     admin = signed_in("admin")
     tab = open_blank_tab()

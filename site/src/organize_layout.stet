@@ -1,5 +1,6 @@
 // The frame around the organizer's screens.
 import router
+import ../../src/account
 import ../../src/navigation
 import ../../src/school
 import ./layout { Shell, WaitingCount }
@@ -7,6 +8,7 @@ import ./layout { Shell, WaitingCount }
 pub view Organize(children: view()) in Shell {
   live school = await Server.school.details()
   live bar = await Server.navigation.bar()
+  live is_admin = await Server.account.is_admin()
   live section = router.segments().get(1) else ""
 
   <header>
@@ -30,10 +32,12 @@ pub view Organize(children: view()) in Shell {
       </a>
     </nav>
   </header>
-  if @school is none and @section != "school" {
+  if @school is none and not (@is_admin and @section == "school") {
     <div class="callout">
-      <p>"Start with your school's name and time zone, so that each day ends at your midnight."</p>
-      <a class="button" href="/organize/school">"Set up the school"</a>
+      <p>"No closure can be listed until an admin has set the school's time zone."</p>
+      if @is_admin {
+        <a class="button" href="/organize/school">"Set up the school"</a>
+      }
     </div>
   }
   children()
