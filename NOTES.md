@@ -3,7 +3,6 @@
 ## Open questions about the spec
 The first four let a family be harmed today, so please decide them before a release.
 - **Should a removal cancel a swap in which a day is owed?** It does if the organizer has never been in that household, so a friend or a second account can let someone off. The only cure is for the household that's owed to agree first, which would slow down removing someone who is unsafe.
-- **Should an organizer check each adult?** They only let in the household. It can then invite anyone, who at once sees its partners' addresses and care notes, and no organizer is told.
 - **Can a swap be canceled once it has begun?** The brief cancels both days together, but a day that has happened can't be taken back. From the first day on, only the household that hosts that day may cancel, since it's the one that would lose out. The whole swap is then canceled.
 - **What if a host falls ill after their own day of cover?** They can't cancel then, so the page tells them to call the other household, who can. An organizer can't cancel a single swap.
 - **What if the organizer is the one who owes a day?** Removing their own household, their partner's or either closure would let them off, so they're refused, even if school really is open. The other household can cancel, or another organizer can do it. That goes for any household that they've been in.
@@ -53,6 +52,7 @@ The first four let a family be harmed today, so please decide them before a rele
 - Removing a closure or a household cancels each of its swaps that isn't over, even one whose first day has passed. It's refused if a household that the organizer is in, or has ever been in, owes a day in one of them. If a closure is listed again its answers come back, but its swaps don't.
 - Letting a household in is refused if its details or its adults have changed since the organizer saw them.
 - An adult joins a household by an invitation to their email address. Any adult can remove another, and when one goes, the household's open invitations go too.
+- No organizer approves a new adult. When one joins a household that's in the swap, the organizers are emailed, and so is each household with which it has an agreed swap that isn't over. Each person gets one email, which names the adult and the household.
 - The last adult, or one who would leave only disabled adults behind, can't leave while a swap is agreed and isn't over. When they do leave, the household is removed, and its contact details and introduction are deleted.
 - Disabling an account stops its emails, and withdraws the invitations that it sent to its household.
 - Disabling the last adult who can sign in also removes their household, even one that's waiting, with all the effects and refusals of an organizer's removal. If that's refused, nobody is disabled. The screen warns of it first, and one that was too old to warn is refused.

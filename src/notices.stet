@@ -5,6 +5,7 @@ import server/saved_state { Tx }
 import server/store
 import ../share/dates
 import ../share/words
+import ./account
 import ./deadlines
 import ./letters
 import ./letters { Condition, Letter }
@@ -20,6 +21,13 @@ pub fn queue(before: State, after: State, edit tx: Tx) {
   for id in changed_keys(before.households, after.households) {
     standing = after.households.get(id)?.standing
     if standing != before.households.get(id)?.standing { announce_standing(after, edit tx, id) }
+  }
+
+  for adult_id in changed_keys(before.parents, after.parents) {
+    id = after.household_of(adult_id) else continue
+    if before.households.get(id)?.standing == :admitted {
+      announce_new_adult(after, edit tx, adult_id, id)
+    }
   }
 
   for (address, id) in changed_keys(before.invitations, after.invitations) {
@@ -119,14 +127,40 @@ fn announce_standing(db: State, edit tx: Tx, id: Str) {
       // Anyone can apply, so nothing that they typed goes in this.
       text = "A household would like to join the swap. Check that it belongs to your school."
       letter = Letter { subject: "A household is waiting to be let in", text, screen: "organize" }
-      organizers = tx.members.list().items.filter(it => it.role >= Role.organizer.rank())
-      for organizer in organizers { letters.send(edit tx, :account(organizer.id), letter) }
+      for organizer_id in organizers(tx) { letters.send(edit tx, :account(organizer_id), letter) }
     }
     :admitted => {
       text = "An organizer has let your household in. Mark your days, and then find a swap."
       tell_household(db, edit tx, id, Letter { subject: "You're in", text, screen: "days" })
     }
     :removed => {}
+  }
+}
+
+// Returns their user ids.
+fn organizers(tx: Tx) -> List<Text> {
+  tx.members.list().items.filter(it => it.role >= Role.organizer.rank()).map(it => it.id)
+}
+
+// No organizer approves a new adult, who can now see where the household's partners live. Each
+// person gets one email, however many reasons they have to be told.
+fn announce_new_adult(db: State, edit tx: Tx, adult_id: Str, household_id: Str) {
+  today = state.today(db.school, tx.now)
+  var screens = Map<Text, Text>()
+  for id in organizers(tx) { screens[id] = "organize" }
+  for (_, swap) in db.swaps_of(household_id) {
+    if swap.status is not :agreed or swap.last_day() < today { continue }
+    for id in db.adults_of(swap.sides_for(household_id).1.household) { screens[id] = "swaps" }
+  }
+
+  text = "{account.name_of(db, adult_id)} has joined a household in your school's childcare swap: {db.household(household_id).name}.\n\nThey can now answer for it, and see the contact details of the households that it has agreed swaps with."
+  for id, screen in screens {
+    if id == tx.user_id { continue }
+    letters.send(edit tx, :account(id), Letter {
+      subject: "An adult has joined a household",
+      text,
+      screen,
+    })
   }
 }
 

@@ -1,14 +1,16 @@
 import calls { Seen }
-import server/scenarios { Checkpoint, checkpoint, kill, last_as_reply, set_peer, start, wait }
+import server/scenarios {
+  Checkpoint, TestClient, checkpoint, kill, last_as_reply, set_peer, start, wait,
+}
 import ../share/dates { on }
-import ./account { signed_in }
-import ./adults { partner_of }
+import ./account { joined, signed_in }
+import ./adults { adult_id, partner_of }
 import ./closures
-import ./households { applicant, entry_of, remove_household }
+import ./households { applicant, entry_of, Profile, remove_household }
 import ./main { play }
-import ./people { set_account_disabled }
+import ./people { invited, promote, set_account_disabled }
 import ./roster
-import ./swaps { ann_and_bo, chicago, mar_12, open_school, wait_until }
+import ./swaps { ann_and_bo, chicago, Family, family, mar_12, mar_19, open_school, wait_until }
 import ./days
 import ./contacts
 
@@ -185,6 +187,91 @@ test "an adult who is invited to a household is told how to join it" {
     ann.client.send(Server.adults.invite("kim@example.com"))
     expect mail_to("kim", since)[0].ends_with("childcare swap: Ann.")
     expect mail_to("kim", since).last() == "https://app.example/household"
+  })
+}
+
+// Has Kim join that household, and returns a checkpoint from just before she does.
+fn kim_joins(admin: TestClient, home: Family, is_organizer: Bool = false) -> Checkpoint {
+  kim = joined("kim")
+  if is_organizer { promote(admin, "kim") }
+  home.client.send(Server.adults.invite("kim@example.com"))
+  since = quiet_moment()
+  kim.send(Server.adults.join(home.id))
+  wait(10s)
+  since
+}
+
+fn mail_counts(names: [Str], since: Checkpoint) -> List<Int> {
+  names.map(name => subjects_to(name, since).size)
+}
+
+test "the organizers and a household's partners hear of its new adult, but not one that it has only asked" {
+  play(() => {
+    admin = open_school(chicago)
+    mar_26 = on("2027-03-26")
+    admin.send(Server.closures.add("Snow", mar_26, none))
+    _ = invited("clerk", :organizer)
+    (ann, bo) = ann_and_bo(admin)
+    cy = family(admin, "Cy", 1, [:other_plans, :other_plans, :can_host(1), :needs_cover])
+    bo.answer(mar_26, :can_host(1))
+    bo.accept(ann.propose(bo))
+    _ = cy.propose(bo, we_host: mar_19, they_host: mar_26)
+    details = contacts.Details { phone: "555-0101", address: "12 Elm St", care_notes: "No peanuts" }
+    _ = bo.client.send(Server.contacts.update(calls.Edit.of(contacts.Details {}, details)))
+
+    since = kim_joins(admin, bo)
+    expect mail_counts(["ann", "admin", "clerk", "cy", "bo", "kim"], since) == [1, 1, 1, 0, 0, 0]
+    for (name, screen) in [("ann", "swaps"), ("admin", "organize"), ("clerk", "organize")] {
+      expect mail_to(name, since) == [
+        "kim has joined a household in your school's childcare swap: Bo.",
+        "They can now answer for it, and see the contact details of the households that it has agreed swaps with.",
+        "https://app.example/{screen}",
+      ]
+    }
+  })
+}
+
+test "each adult hears of it once, though they organize and have two swaps, and the new one doesn't" {
+  play(() => {
+    admin = open_school()
+    mar_26 = on("2027-03-26")
+    admin.send(Server.closures.add("Snow", mar_26, none))
+    ann = family(admin, "Ann", 1, [:can_host(1), :needs_cover, :needs_cover, :can_host(1)])
+    bo = family(admin, "Bo", 1, [:needs_cover, :can_host(1), :can_host(1), :needs_cover])
+    _ = partner_of(ann, "lou")
+    promote(admin, "ann")
+    bo.accept(ann.propose(bo))
+    ann.accept(bo.propose(ann, we_host: mar_19, they_host: mar_26))
+    since = kim_joins(admin, bo, is_organizer: true)
+    expect mail_counts(["ann", "lou", "admin", "kim"], since) == [1, 1, 1, 0]
+  })
+}
+
+test "a partner hears of a new adult until their swap is over or canceled" {
+  (day, is_canceled, is_told) = each(("12", false, true), ("13", false, false), ("02", true, false))
+  play(() => {
+    admin = open_school(chicago)
+    (ann, bo) = ann_and_bo(admin)
+    id = ann.propose(bo)
+    bo.accept(id)
+    if is_canceled { ann.cancel(id) }
+    wait_until("2027-03-{day}T23:00")
+    expect mail_counts(["ann", "admin"], kim_joins(admin, bo)) == [if is_told { 1 } else { 0 }, 1]
+  })
+}
+
+test "nobody hears of an adult who starts a household, leaves one, or joins one that's out" {
+  play(() => {
+    admin = open_school()
+    ((ann, bo), kim, (clerk, _)) = (ann_and_bo(admin), joined("kim"), invited("clerk", :organizer))
+    lou = partner_of(ann, "lou")
+    bo.client.send(Server.adults.invite("kim@example.com"))
+    remove_household(admin, "Bo")
+    since = quiet_moment()
+    clerk.send(Server.households.create(Profile { name: "Clerk", children: 1 }))
+    lou.client.send(Server.adults.remove(adult_id(lou.client, "lou")))
+    kim.send(Server.adults.join(bo.id))
+    expect mail_to("admin", since).is_empty()
   })
 }
 
