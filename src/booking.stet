@@ -3,6 +3,7 @@
 import time { Date }
 import ./access
 import ./deadlines
+import ./invariants
 import ./rows { Ending, Swap, Visit }
 import ./state { SchoolTime, State }
 
@@ -75,9 +76,32 @@ pub fn end(edit db: State, id: Str, swap: Swap, ending: Ending) {
 
 // Cancels those of these swaps that have lost a closure or a household, for an organizer.
 pub fn call_off(edit db: State, ids: [Text], organizer_id: Str, now: SchoolTime) {
-  today = now.today
+  end_lost_swaps(edit db, ids, organizer_id, now.today)
+  close_blocked_proposals(edit db, now)
+}
+
+fn end_lost_swaps(edit db: State, ids: [Text], organizer_id: Str, today: Date) {
+  // The proof of each rule goes by these, and so needn't follow the loop for each caller.
+  claim identical(db, State {
+    ..old db,
+    swaps: db.swaps,
+    visits: db.visits,
+    places_taken: db.places_taken,
+  })
+
+  claim has_kept_count(old db, db)
+  claim invariants.counts_places_taken(old db, db)
+  claim has_only_ended_lost_swaps(old db, db, organizer_id, today)
+  claim has_only_released_their_days(old db, db)
+  claim if succeeds {
+    every id in ids {
+      if db.swaps.row(id) is some(left) { loss_to(old db, left, today) is none }
+    }
+  }
+
   spec start = db
   for done, id in ids {
+    invariant has_kept_count(start, db)
     invariant has_only_ended_lost_swaps(start, db, organizer_id, today)
     invariant has_only_released_their_days(start, db)
     invariant every i in 0..done {
@@ -90,7 +114,7 @@ pub fn call_off(edit db: State, ids: [Text], organizer_id: Str, now: SchoolTime)
     end(edit db, id, swap, ending)
   }
 
-  close_blocked_proposals(edit db, now)
+  proof counts_add_up(start, db)
 }
 
 // Returns why this swap has to be called off, if it does.
@@ -117,6 +141,26 @@ spec fn has_only_ended_lost_swaps(start: State, db: State, organizer_id: Str, to
   }
 }
 
+// Each host's places taken have gone down by just the children who are no longer coming.
+spec fn has_kept_count(start: State, db: State) -> Bool {
+  db.swaps.has_same_origin(start.swaps)
+    and db.visits.has_same_origin(start.visits)
+    and db.places_taken.has_same_origin(start.places_taken)
+    and every key: (Date, Text) {
+      db.visits.sum_change(start.visits, it => children_at(it.visit, key))
+        == some((db.places_taken.row(key) else 0) - (start.places_taken.row(key) else 0))
+    }
+}
+
+spec fn children_at(visit: Visit, day_and_host: (Date, Text)) -> Int {
+  if (visit.day, visit.host) == day_and_host { visit.children } else { 0 }
+}
+
+proof fn counts_add_up(start: State, db: State) {
+  require has_kept_count(start, db)
+  claim invariants.counts_places_taken(start, db)
+}
+
 spec fn has_only_released_their_days(start: State, db: State) -> Bool {
   every key: (Date, Text) {
     (db.places_taken.row(key) else 0) <= (start.places_taken.row(key) else 0)
@@ -137,6 +181,7 @@ spec fn is_released(start: State, db: State, key: (Date, Text)) -> Bool {
 // good, as does one that has run out, and can't come back to surprise anyone.
 pub fn close_blocked_proposals(edit db: State, now: SchoolTime) {
   claim identical(db, State { ..old db, swaps: db.swaps })
+  claim db.swaps.has_same_origin(old db.swaps)
   claim every id: Text { db.swaps.row(id) == after_closing(old db, id, now) }
 
   spec start = db
@@ -146,6 +191,7 @@ pub fn close_blocked_proposals(edit db: State, now: SchoolTime) {
   }
 
   for done, id in ids {
+    invariant db.swaps.has_same_origin(start.swaps)
     invariant every other: Text {
       db.swaps.row(other)
         == if ids[..done].has(other) {

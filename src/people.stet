@@ -113,13 +113,15 @@ export mutation set_disabled(
   }
 
   members.disable(edit tx, id, members.as_staff(staff), database)
-  adults.withdraw_all_sent_by(edit db, id)
-  household_id = removed_with(db, tx.members, id) else return
-  if not may_remove_household {
-    fail calls.invalid(
-      "Nobody else in their household can sign in now, so that would remove it. To go ahead, try again."
-    )
+  if removed_with(db, tx.members, id) is some(household_id) {
+    if not may_remove_household {
+      fail calls.invalid(
+        "Nobody else in their household can sign in now, so that would remove it. To go ahead, try again."
+      )
+    }
+
+    roster.take_out(edit db, household_id, tx.user_id, tx.now)
   }
 
-  roster.take_out(edit db, household_id, tx.user_id, tx.now)
+  adults.withdraw_all_sent_by(edit db, id)
 }

@@ -6,7 +6,8 @@ import server/members { Members }
 import ./account
 import ./booking
 import ./households { Profile }
-import ./rows { Household, Standing }
+import ./rows { Household, Standing, Swap }
+import ./rules
 import ./state { database, State }
 
 pub data Adult { name: Text, email: Text }
@@ -60,7 +61,26 @@ export mutation remove(_: Staff, edit db: State, edit tx: Tx, seen: Seen<Entry>)
 pub fn take_out(edit db: State, id: Str, organizer_id: Str, now: Moment) {
   set_standing(edit db, id, :removed)
   swap_ids = db.swaps_of(id).map(((swap_id, _)) => swap_id)
-  booking.call_off(edit db, swap_ids, organizer_id, state.time_at(db.school, now))
+  prove every swap_id: Text {
+    if db.swaps.row(swap_id) is some(swap) and is_in(swap, id) { swap_ids.has(swap_id) }
+  }
+
+  spec start = db
+  school_time = state.time_at(db.school, now)
+  booking.call_off(edit db, swap_ids, organizer_id, school_time)
+
+  // The rules' proofs need these steps in a caller that does more, as disabling an adult does.
+  prove rules.lets_nobody_back_out(start, db, organizer_id, school_time.today)
+  prove rules.ends_only_for_a_true_cause(start, db, school_time)
+  prove every swap_id: Text {
+    if db.swaps.row(swap_id) is some(swap) and is_in(swap, id) {
+      swap.status is :ended(_) or (swap.status is :agreed and swap.last_day() < school_time.today)
+    }
+  }
+}
+
+spec fn is_in(swap: Swap, household_id: Str) -> Bool {
+  swap.proposer.household == household_id or swap.partner.household == household_id
 }
 
 fn check_undecided(db: State, seen: Entry, standing: Standing) {

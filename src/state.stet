@@ -175,6 +175,9 @@ pub data SchoolTime { moment: Moment, today: Date, clock: TimeOfDay }
 
 // This goes by UTC until the school's time zone has been set.
 pub fn time_at(school: School?, moment: Moment) -> SchoolTime {
+  // With a claim to go by, a proof doesn't search through the code that reads a time zone.
+  claim result.moment == moment
+
   match tzdata.load(school?.zone else "UTC")?.to_local(moment) {
     some(local) => SchoolTime { moment, today: local.date, clock: local.time }
     none => SchoolTime { moment, today: time.date(moment), clock: time.time_of_day(moment) }
