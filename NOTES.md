@@ -1,14 +1,7 @@
 # Notes
 
 ## Open questions about the spec
-The first four let a family be harmed today, so please decide them before a release.
-- **Should a removal cancel a swap in which a day is owed?** It does if the organizer has never been in that household, so a friend or a second account can let someone off. The only cure is for the household that's owed to agree first, which would slow down removing someone who is unsafe.
-- **Can a swap be canceled once it has begun?** The brief cancels both days together, but a day that has happened can't be taken back. From the first day on, only the household that hosts that day may cancel, since it's the one that would lose out. The whole swap is then canceled.
-- **What if a host falls ill after their own day of cover?** They can't cancel then, so the page tells them to call the other household, who can. An organizer can't cancel a single swap.
-- **What if the organizer is the one who owes a day?** Removing their own household, their partner's or either closure would let them off, so they're refused, even if school really is open. The other household can cancel, or another organizer can do it. That goes for any household that they've been in.
-- **Does a household need cover on a day that it could host?** We take it that it doesn't, since someone can be at home. Only a day that it can't host counts as unsolved, and it can also say that it has other plans for one.
-- **What makes a day hard to cover?** For each household, the hardest day is the one that the fewest other households could swap for. A tie goes to the day on which the school is shortest of places, and then to the earlier one.
-- **Who may take part?** One server is one school. Anyone can make an account, but these are people's children, so an organizer lets each household in.
+None.
 
 ## Rules that must always hold
 
@@ -38,6 +31,18 @@ The first four let a family be harmed today, so please decide them before a rele
 13. Only an admin changes the school's time zone.
 
 ## Other rules that a user would notice
+
+### Decided by the owner
+- Another organizer's removal cancels a swap even if a day is owed in it, since a child's safety comes first.
+- From a swap's first day on, only the household that hosts that day may cancel, since it's the one that would lose out. The whole swap is then canceled.
+- A host who falls ill after their own day of cover can't cancel, so the page tells them to call the other household, who can. An organizer can't cancel a single swap.
+- An organizer who owes a day can't remove either of that swap's households or closures, even if school really is open. The other household can cancel, or another organizer can do it. That goes for any household that they've been in.
+- A household doesn't need cover on a day that it could host. Only a day that it can't host counts as unsolved, and it can also say that it has other plans for one.
+- For each household, the hardest day is the one that the fewest other households could swap for. A tie goes to the day on which the school is shortest of places, and then to the earlier one.
+- One server is one school. Anyone can make an account, but an organizer lets each household in.
+- In a day, a household can make up to 100 proposals and send up to 10 invitations, and an account can start up to 5 households. Answering, withdrawing and canceling have no limit.
+
+### The rest
 - A day passes at midnight in the school's time zone. Today can still be listed, answered for and swapped.
 - No closure can be listed until an admin has set the zone, and the organizer's screens say so. Any that an older build listed stay, and go by UTC until then.
 - A new time zone is refused while it would change today's date to or from a day of an agreed swap. A proposal that has run out doesn't come back with it.
@@ -46,10 +51,9 @@ The first four let a family be harmed today, so please decide them before a rele
 - A proposal holds no places, so a household can ask several others for the same day, with up to 30 proposals waiting. One that stops being possible is closed for good.
 - A proposal runs out at 9:00 am on its first day, by the school's clock, or an hour after it was made if that's later. It never outlasts its first day, and one from a build that didn't record when it was made runs out at 9:00 am. It then can't be accepted, declined or withdrawn, and is listed as "No longer possible".
 - Both households are shown when a proposal runs out, with the seconds left off, and the email that asks for an answer says so.
-- In a day, a household can make up to 100 proposals and send up to 10 invitations, and an account can start up to 5 households. Answering, withdrawing and canceling have no limit.
 - A day's matches start with any that has a proposal open, and then with the household whose return day is shortest of places.
 - While a swap is agreed, a household can't take back its answer for either day, or offer fewer places than it has children coming. It can't change its number of children while it has a host ahead.
-- Removing a closure or a household cancels each of its swaps that isn't over, even one whose first day has passed. It's refused if a household that the organizer is in, or has ever been in, owes a day in one of them. If a closure is listed again its answers come back, but its swaps don't.
+- Removing a closure or a household cancels each of its swaps that isn't over, even one whose first day has passed. If a closure is listed again its answers come back, but its swaps don't.
 - Letting a household in is refused if its details or its adults have changed since the organizer saw them.
 - An adult joins a household by an invitation to their email address. Any adult can remove another, and when one goes, the household's open invitations go too.
 - No organizer approves a new adult. When one joins a household that's in the swap, the organizers are emailed, and so is each household with which it has an agreed swap that isn't over. Each person gets one email, which names the adult and the household.
