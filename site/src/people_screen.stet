@@ -103,7 +103,7 @@ view PersonMenu(person: Person, is_admin: Bool) {
     if household is some(name) {
       is_sure = await dialog.confirm(
         "Disable {person.name}, and remove {name}?",
-        detail: "Nobody else there can sign in, so that household is removed too. Any swaps that it has ahead are canceled, and enabling them again won't undo that.",
+        detail: "Nobody else there can sign in, so that household is removed too. Any swaps that it has ahead are canceled, and enabling the account won't undo that.",
         accept: "Disable and remove",
         is_destructive: true,
       )
