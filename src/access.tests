@@ -122,8 +122,12 @@ const only_for_admins = """
 fn set_up_users(name: Str) -> Customer {
   (signed_out, admin) = (joined("old-{name}"), signed_in("admin"))
   expect signed_out.post("/_calls/sign_out", "").status() == 204
+
+  // Organizers are emailed about every household's new adults. If their addresses had this
+  // customer's whole name, the test would take that for mail to a parent about the other customer.
+  initial = name.first_bytes(1)
   ((clerk, _), (leaver, leaver_id)) =
-    (invited("clerk-{name}", :organizer), invited("left-{name}", :organizer))
+    (invited("clerk-{initial}", :organizer), invited("left-{initial}", :organizer))
 
   // The test repeats the first letting in, which only works while that household is unchanged.
   _ = family(admin, named("first-{name}"), 1, [])
