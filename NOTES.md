@@ -1,11 +1,16 @@
 # Notes
 
 ## Open questions about the spec
-None.
+Each has an answer for now, which is what the app does.
+- **Should an organizer be told who will owe what before a removal?** They may only see totals, so their warning gives the rule and no names. Both households' emails give the balance.
+- **Should a removed household see its balances?** It may see nothing of the others, so it doesn't until it's let back in. If it's let off a day meanwhile, its email doesn't say by whom.
+- **Should a parent see how many places another household has free?** That isn't among what they may see, so it only decides the order of those who could be asked.
 
 ## Rules that must always hold
 
-### Swaps
+### Swaps and single days
+What these notes say of a proposal, a swap or a swap's days goes for a single day too, unless it's about the day in return.
+
 1. Siblings are always placed together.
 2. No host gets more children than the places it offered.
 3. Both days of a swap are agreed together, or canceled together.
@@ -13,30 +18,37 @@ None.
 5. Children are only sent to a host on a day when school is closed and their household needs cover.
 6. A swap is only agreed when one household has proposed it and the other has accepted. Its days never change, and once it has ended it stays ended. It only ends without either household's say for a cause that's true: a proposal has run out or become impossible, or one of its closures or households has been removed.
 7. Nobody agrees to a day that has passed, and nobody is bound by a proposal that was accepted after it ran out.
-8. Nobody takes their day of cover and then backs out of hosting, even as an organizer.
+
+### Days owed
+8. Every day of cover that's given is returned, still booked to be returned, or counted as owed exactly once. Only hosting that household, or being let off by it, lessens a debt.
+9. No single day is agreed that raises its guest's total past two. That total is what it owes to each household that's still in the swap, counting the single days booked for its own children as given. What one household owes it doesn't offset what it owes another.
 
 ### Who may see and do what
 | Who | May see | May do |
 |-|-|-|
 | A visitor | Nothing | Make an account, and sign in |
 | A parent whose household is waiting, or has been removed | The school's name, their own household, and the closure days | Edit their household or leave it, and answer for each closure |
-| A parent whose household has been let in | Also the other households' names, adults' names, introductions, numbers of children and the days that they could swap, as well as their own swaps | Also propose, accept, decline and cancel their own swaps, and invite another adult into their household |
-| An organizer | Every household's name, introduction and number of children, everyone's email address, and how well each day is covered | List the closures, rename the school, let households in and remove them, and invite or disable parents |
+| A parent whose household has been let in | Also the other households' names, adults' names, introductions, numbers of children and the days that they could swap or be asked for, as well as their own swaps and balances, and the unsolved days of a household that they owe | Also propose, accept, decline and cancel their own swaps, let off a household that owes them, and invite another adult into their household |
+| An organizer | Every household's name, introduction and number of children, its totals of days owing and owed, everyone's email address, and how well each day is covered | List the closures, rename the school, let households in and remove them, and invite or disable parents |
 | An admin | The same | Also choose the organizers, and set the school's time zone |
 
-9. Only an organizer changes the closures, or lets a household in. A swap is only proposed or agreed between households that have been let in, and one that's removed, or left by its last adult, has no swap that isn't over.
-10. Only a household's own adults speak for it, and an invitation only works while its sender still does.
-11. A household's phone number, address and care notes are only shown to its own adults, and to a household that it has an agreed swap with, until that swap's last day. Organizers don't see them.
-12. No change leaves a household in the swap with nobody there who can sign in.
-13. Only an admin changes the school's time zone.
+10. Only an organizer changes the closures, or lets a household in. A swap is only proposed or agreed between households that have been let in, and one that's removed, or left by its last adult, has no swap that isn't over.
+11. Only a household's own adults speak for it, and an invitation only works while its sender still does.
+12. A household's phone number, address and care notes are only shown to its own adults, and to a household that it has an agreed swap with, until that swap's last day. Organizers don't see them.
+13. No change leaves a household in the swap with nobody there who can sign in.
+14. Only an admin changes the school's time zone.
 
 ## Other rules that a user would notice
 
 ### Decided by the owner
-- Another organizer's removal cancels a swap even if a day is owed in it, since a child's safety comes first.
-- From a swap's first day on, only the household that hosts that day may cancel, since it's the one that would lose out. The whole swap is then canceled.
-- A host who falls ill after their own day of cover can't cancel, so the page tells them to call the other household, who can. An organizer can't cancel a single swap.
-- An organizer who owes a day can't remove either of that swap's households or closures, even if school really is open. The other household can cancel, or another organizer can do it. That goes for any household that they've been in.
+- A household can ask another to host on one unsolved day, with no day in return. Under each day's matches come the households that could be asked: first those who owe the asker a day, then by most places free, then by name. Three are shown, and the rest on request.
+- Any two households have one balance, in days, however many children came. It outlasts a household's removal.
+- A booked day is given once it has passed, or if its guest cancels on the day itself. If its host cancels on the day, it isn't.
+- A single day that's given counts one to its host. So does the first day of a swap that ends, for any cause, with only that day given. Other swaps count nothing, nor do those that ended before days were counted.
+- A household that's owed can let the other off, a day at a time, which emails them.
+- Either household may cancel until the last day ends. A swap is canceled whole, and shows any day that was given. Whoever cancels is first told who will owe what, and the email says so too.
+- An organizer can't cancel just one swap, and is never refused a removal or a disabling because they owe a day. On a booked day itself, their action counts as the guest's canceling if they are or have been in the guest household, and aren't now in the host's. Otherwise it counts as the host's.
+- A request that would raise its household's total, and leave it above two, is refused with the reason, and one that's waiting is closed. So a day that's owed can always be claimed. Swaps and canceling have no such limit.
 - A household doesn't need cover on a day that it could host. Only a day that it can't host counts as unsolved, and it can also say that it has other plans for one.
 - For each household, the hardest day is the one that the fewest other households could swap for. A tie goes to the day on which the school is shortest of places, and then to the earlier one.
 - One server is one school. Anyone can make an account, but an organizer lets each household in.
@@ -52,6 +64,11 @@ None.
 - A proposal runs out at 9:00 am on its first day, by the school's clock, or an hour after it was made if that's later. It never outlasts its first day, and one from a build that didn't record when it was made runs out at 9:00 am. It then can't be accepted, declined or withdrawn, and is listed as "No longer possible".
 - Both households are shown when a proposal runs out, with the seconds left off, and the email that asks for an answer says so.
 - A day's matches start with any that has a proposal open, and then with the household whose return day is shortest of places.
+- Requests for single days and proposals of swaps share the limits of 30 waiting and 100 a day. A household that's a match for a swap can be asked for a single day too.
+- A household at the limit of two is only offered those that it could still ask, and is told why. A host is never told that the limit is why a request closed.
+- Canceling, letting someone off and letting a household back in can each raise a total, and so close a request. A single day that's already agreed stays.
+- Canceling or letting off is refused if who would owe what has changed since the screen showed it, as it can at midnight. The screen then shows what's so, and they can try again.
+- A balance that's square isn't listed. One with a household that has been removed is, without that household's unsolved days. Organizers' totals include such debts, and leave out days that are only booked.
 - While a swap is agreed, a household can't take back its answer for either day, or offer fewer places than it has children coming. It can't change its number of children while it has a host ahead.
 - Removing a closure or a household cancels each of its swaps that isn't over, even one whose first day has passed. If a closure is listed again its answers come back, but its swaps don't.
 - Letting a household in is refused if its details or its adults have changed since the organizer saw them.

@@ -17,7 +17,7 @@ import ./account
 import ./households
 import ./navigation
 
-// This is rule 11, written without access.stet so that a mistake there can't change it.
+// This is rule 12, written without access.stet so that a mistake there can't change it.
 spec fn may_see(db: State, user_id: Str, household: Str, today: Date) -> Bool {
   own = db.parents.row(user_id)?.household
   own == household or any id: Text {
