@@ -16,7 +16,7 @@ test "a parent marks each closure, and sets the number of places" with test_tabs
     tab = ann.open_tab("/days")
     expect tab.is_visible("4 days to answer")
     tab.click("We could host on Mon, Mar 8")
-    tab.type("Spare places on Mon, Mar 8", "4")
+    tab.type("Places offered on Mon, Mar 8", "4")
     tab.click("We need cover on Tue, Mar 9")
     tab.click("Other plans on Wed, Mar 10")
     expect tab.is_visible("1 day to answer")
@@ -69,5 +69,19 @@ test "a parent is asked before a new answer closes a proposal, and a swap fixes 
     tab.reload()
     expect tab.texts(css(".answer .pill")) == ["Hosting 1 child", "Covered by Bo"]
     expect tab.count(css(".choices")) == 1
+  })
+}
+
+test "a host is shown how many places it offers, and how many of them are free" with test_tabs {
+  play(() => {
+    (ann, bo) = ann_and_bo(open_school())
+    bo.accept(ann.propose(bo))
+    tab = bo.client.open_tab("/days")
+    expect tab.value("Places offered on Fri, Mar 12") == "3"
+    expect tab.texts(css(".answer option"))[2] == "3 places offered"
+    expect tab.texts(css(".answer :is(.free, .hosting.pill)"))
+      == ["1 place free", "Hosting 2 children"]
+    tab.type("Places offered on Fri, Mar 12", "2")
+    expect tab.texts(css(".free")) == ["0 places free"]
   })
 }

@@ -7,7 +7,7 @@
 
 @media (width < 40rem) {
   .answer, .choices, .answer select { width: 100% }
-  .answer select { order: 1 }
+  .answer select, .answer .free { order: 1 }
   .answer .pill { flex: 1; text-align: center }
   .choices button { flex: 1; flex-direction: column; gap: .15rem; height: auto; padding: .5rem .25rem; font-size: .8rem }
 }

@@ -55,6 +55,7 @@ view DayRow(own: OwnDay, usual_places: Places) {
     <div class="answer">
       if @places is some(offered) {
         <PlacesField day={own.day} places={offered} taken={@taken}/>
+        <small class="muted free">"{words.places(offered - @taken)} free"</small>
       }
       if own.host is some(host) {
         <a class="pill covered" href="/swaps">"Covered by {host}"</a>
@@ -105,14 +106,12 @@ view Choice(own: OwnDay, answer: Answer, chosen: Answer?) {
 
 view PlacesField(day: Date, places: Places, taken: Int) {
   <select
-    aria-label="Spare places on {dates.short(day)}"
+    aria-label="Places offered on {dates.short(day)}"
     value={places}
     on.change={Server.days.set_answer(day, :can_host(value))}
   >
     for count in 1..=12 {
-      <option value="{count}" disabled={count < taken}>
-        {count.with_noun("spare place", "spare places")}
-      </option>
+      <option value="{count}" disabled={count < taken}>"{words.places(count)} offered"</option>
     }
   </select>
 }
