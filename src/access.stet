@@ -57,7 +57,7 @@ pub fn partner_contact(db: State, viewer: Admitted, swap_id: Str, today: Date) -
     db.swaps.row(swap_id) is some(shared)
       and shared.status is :agreed
       and (shared.proposer.household == viewer.id or shared.partner.household == viewer.id)
-      and (shared.proposer.hosts_on >= today or shared.partner.hosts_on >= today)
+      and shared.last_day() >= today
   }
 
   claim before private_rows.read_as(owner) {
@@ -66,12 +66,10 @@ pub fn partner_contact(db: State, viewer: Admitted, swap_id: Str, today: Date) -
   }
 
   saved = try db.swaps.get(swap_id)
-  (ours, theirs) = saved.sides_for(viewer.id)
-  if ours.household != viewer.id or saved.status is not :agreed or saved.last_day() < today {
-    return none
-  }
-
-  (try db.contacts.get(theirs.household)).read(private_rows.read_as(theirs.household))
+  is_in_it = saved.proposer.household == viewer.id or saved.partner.household == viewer.id
+  if not is_in_it or saved.status is not :agreed or saved.last_day() < today { return none }
+  other = saved.other_than(viewer.id)
+  (try db.contacts.get(other)).read(private_rows.read_as(other))
 }
 
 // ## Swaps
@@ -95,7 +93,7 @@ pub fn swap(db: State, viewer: Admitted, id: Str, action: SwapAction) -> Swap {
 // swaps asks this too, so the page offers only what the server would allow.
 pub fn cancel_refusal(agreed: Swap, household_id: Str, today: Date) -> Str? {
   // Either household can cancel while both days are ahead.
-  claim if today < agreed.proposer.hosts_on and today < agreed.partner.hosts_on { result is none }
+  claim if today < agreed.first_day() { result is none }
 
   if today > agreed.last_day() { return "Both days have passed." }
   if owes_a_day(agreed, household_id, today) {
@@ -114,7 +112,7 @@ pub fn check_may_call_off(db: State, organizer_id: Str, agreed: Swap, today: Dat
     succeeds
   }
 
-  claim if today < agreed.proposer.hosts_on and today < agreed.partner.hosts_on { succeeds }
+  claim if today < agreed.first_day() { succeeds }
 
   if not shares_the_debt(db, organizer_id, agreed, today) { return }
   is_at_home = db.household_of(organizer_id) == agreed.second_host()
@@ -138,6 +136,5 @@ pub fn shares_the_debt(db: State, user_id: Str, agreed: Swap, today: Date) -> Bo
 
 // Whether this household hosts second in the swap, and its own day of cover has come.
 fn owes_a_day(agreed: Swap, household_id: Str, today: Date) -> Bool {
-  (ours, theirs) = agreed.sides_for(household_id)
-  ours.household == household_id and theirs.hosts_on <= today and theirs.hosts_on < ours.hosts_on
+  not agreed.is_single() and agreed.second_host() == household_id and agreed.first_day() <= today
 }

@@ -1,4 +1,4 @@
-// Decides whether a swap can go ahead, and books or releases its two days. Nothing else edits the
+// Decides whether a swap can go ahead, and books or releases its days. Nothing else edits the
 // visits, or the counts of places taken.
 import time { Date }
 import ./access
@@ -33,13 +33,18 @@ spec fn is_bookable(db: State, visit: Visit, today: Date) -> Bool {
     and (db.places_taken.row((visit.day, visit.host)) else 0) + guest.children <= places
 }
 
+spec fn has_bookable_days(db: State, swap: Swap, today: Date) -> Bool {
+  is_bookable(db, swap.at_partner(), today)
+    and (swap.at_proposer() is not some(visit) or is_bookable(db, visit, today))
+}
+
 // Returns what stands in the way of agreeing to this swap now, if anything does.
 pub fn obstacle(db: State, swap: Swap, today: Date) -> Obstacle? {
-  claim (result is none)
-    == (is_bookable(db, swap.at_partner(), today) and is_bookable(db, swap.at_proposer(), today))
+  claim (result is none) == has_bookable_days(db, swap, today)
 
-  (first, second) = (swap.at_partner(), swap.at_proposer())
+  first = swap.at_partner()
   if problem_with(db, first, today) is some(problem) { return Obstacle { visit: first, problem } }
+  second = try swap.at_proposer()
   if problem_with(db, second, today) is some(problem) { return Obstacle { visit: second, problem } }
   none
 }
@@ -59,18 +64,18 @@ fn problem_with(db: State, visit: Visit, today: Date) -> Problem? {
   none
 }
 
-// Books both days, and closes the other proposals that needed the same days or places.
+// Books its days, and closes the other proposals that needed the same days or places.
 pub fn agree(edit db: State, id: Str, swap: Swap, now: SchoolTime) {
   book(edit db, id, swap.at_partner())
-  book(edit db, id, swap.at_proposer())
+  if swap.at_proposer() is some(visit) { book(edit db, id, visit) }
   db.swaps.put(id, Swap { ..swap, status: :agreed })
   close_blocked_proposals(edit db, now)
 }
 
-// Ends a proposal, or cancels both days of an agreed swap.
+// Ends a proposal, or cancels all of an agreed swap.
 pub fn end(edit db: State, id: Str, swap: Swap, ending: Ending) {
   release(edit db, id, swap.at_partner())
-  release(edit db, id, swap.at_proposer())
+  if swap.at_proposer() is some(visit) { release(edit db, id, visit) }
   db.swaps.put(id, Swap { ..swap, status: :ended(ending) })
 }
 
@@ -126,7 +131,7 @@ fn loss_to(db: State, swap: Swap, today: Date) -> Ending? {
     return :household_removed
   }
 
-  if db.closures.has(proposer.hosts_on) and db.closures.has(partner.hosts_on) { return none }
+  if db.closures.has(swap.first_day()) and db.closures.has(swap.last_day()) { return none }
   :school_open
 }
 
@@ -174,7 +179,7 @@ spec fn is_released(start: State, db: State, key: (Date, Text)) -> Bool {
     and start.swaps.row(booking.swap_id) is some(swap)
     and db.swaps.row(booking.swap_id) != swap
     and (key == (swap.partner.hosts_on, swap.proposer.household)
-      or key == (swap.proposer.hosts_on, swap.partner.household))
+      or (key.0 == swap.proposer.hosts_on and key.1 == swap.partner.household))
 }
 
 // A proposal doesn't hold any places, so another change can make it impossible. It then ends for
@@ -211,9 +216,7 @@ pub fn close_blocked_proposals(edit db: State, now: SchoolTime) {
 
 spec fn after_closing(db: State, id: Text, now: SchoolTime) -> Swap? {
   swap = try db.swaps.row(id)
-  is_possible = not deadlines.has_run_out(swap, now)
-    and is_bookable(db, swap.at_partner(), now.today)
-    and is_bookable(db, swap.at_proposer(), now.today)
+  is_possible = not deadlines.has_run_out(swap, now) and has_bookable_days(db, swap, now.today)
   if swap.status is :proposed and not is_possible {
     Swap { ..swap, status: :ended(:lapsed) }
   } else {

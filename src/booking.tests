@@ -15,7 +15,7 @@ import ./matches
 import ./own_swaps { OwnSwap, Stage }
 import ./people { promote, set_account_disabled }
 import ./plain_school { Deal, Fate, Home, PlainSchool, Stay }
-import ./rows { Answer, HouseholdName }
+import ./rows { Answer, Children, HouseholdName }
 import ./school { set_zone }
 import ./swaps
 import ./swaps { family, Family, mar_5, mar_12, mar_19, open_school, Terms }
@@ -42,6 +42,8 @@ table Zone | title: Str           | hours_ahead: Int {
 type Step =
   | propose(Who, Nth)
   | swap(Who, Nth)
+  | ask(Who, host: Who, Nth)
+  | single_day(Who, host: Who, Nth)
   | accept(Nth)
   | decline(Nth)
   | withdraw(Nth)
@@ -104,7 +106,7 @@ test "the rules hold on the edges of a swap's days" {
     var world = World.new()
     for step in story { world.take(step) }
     first = world.plain.deals[0]
-    expect first.at_partner.day == 5 and first.at_proposer.day == 12
+    expect first.at_partner.day == 5 and first.at_proposer?.day == 12
   })
 }
 
@@ -171,13 +173,17 @@ fn World.try_step(edit self, step: Step) {
   match step {
     :propose(who, nth) => _ = @propose_match(who, nth)
     :swap(who, nth) => if @propose_match(who, nth) { @settle(@plain.deals.size - 1, :agreed) }
+    :ask(who, host, nth) => _ = @ask(who, host, nth)
+    :single_day(who, host, nth) => if @ask(who, host, nth) {
+      @settle(@plain.deals.size - 1, :agreed)
+    }
     :accept(nth) => @settle(@pick(:open, nth) else return, :agreed)
     :decline(nth) => @settle(@pick(:open, nth) else return, :declined)
     :withdraw(nth) => @settle(@pick(:open, nth) else return, :withdrawn)
     :cancel(nth, by_proposer) => {
       index = @pick(:agreed, nth) else return
-      Deal { id, at_proposer, .. } = @plain.deals[index]
-      who = if by_proposer { at_proposer.host } else { at_proposer.guest }
+      Deal { id, at_partner, .. } = @plain.deals[index]
+      who = if by_proposer { at_partner.guest } else { at_partner.host }
       expect works(() => @families[who].cancel(id)) == @plain.cancel(index, who)
     }
     :offer(who, nth, places) => @answer(who, nth, :can_host(places))
@@ -255,7 +261,25 @@ fn World.propose_match(edit self, who: Who, nth: Nth) -> Bool {
   }))
 
   if options.is_empty() { return false }
-  terms = options[nth % options.size]
+  @propose(who, options[nth % options.size])
+}
+
+// Asks the first household from `host` on that's offering to host that day, or else `host`.
+fn World.ask(edit self, who: Who, host: Who, nth: Nth) -> Bool {
+  day = closure_days[nth]
+  others = List.filled_by(4, i => (host + i) % 4).filter(it => it != who)
+  them = others.first_where(it => @plain.homes[it].answers.get(day.day) is some(:can_host(_)))
+    else others[0]
+  @propose(who, Terms {
+    partner_id: @families[them].id,
+    they_host: day,
+    we_host: none,
+    our_children: Children(@plain.homes[who].children),
+    their_children: Children(@plain.homes[them].children),
+  })
+}
+
+fn World.propose(edit self, who: Who, terms: Terms) -> Bool {
   them = @families.find_where(it => it.id == terms.partner_id) else panic("that's no household")
   var id = ""
   is_made = works(() => {
@@ -264,12 +288,12 @@ fn World.propose_match(edit self, who: Who, nth: Nth) -> Bool {
 
   expect is_made == @plain.propose(Deal {
     id,
-    at_proposer: Stay {
-      day: terms.we_host.day,
+    at_proposer: terms.we_host.map(day => Stay {
+      day: day.day,
       host: who,
       guest: them,
       children: terms.their_children,
-    },
+    }),
     at_partner: Stay {
       day: terms.they_host.day,
       host: them,
@@ -283,11 +307,11 @@ fn World.propose_match(edit self, who: Who, nth: Nth) -> Bool {
 
 // An open proposal can always be accepted, declined or withdrawn.
 fn World.settle(edit self, index: Int, fate: Fate) {
-  Deal { id, at_proposer, at_partner, .. } = @plain.deals[index]
+  Deal { id, at_partner, .. } = @plain.deals[index]
   match fate {
     :agreed => @families[at_partner.host].accept(id)
     :declined => @families[at_partner.host].client.send(Server.swaps.decline(id))
-    else => @families[at_proposer.host].client.send(Server.swaps.withdraw(id))
+    else => @families[at_partner.guest].client.send(Server.swaps.withdraw(id))
   }
 
   @plain.deals[index].fate = fate
@@ -343,11 +367,12 @@ fn World.check(self) {
 fn check_days(us: Family, children: Int, shown: [OwnSwap]) {
   agreed = shown.filter(it => it.stage is :agreed(_))
   for own in us.client.send(Server.days.mine()) {
-    away = agreed.filter(it => it.they_host.day == own.day)
+    away = agreed.filter(it => it.they_host?.day == own.day)
     expect away.size <= 1 and own.host == away.first()?.partner
-    expect away.all(it => it.they_host.children == children)
+    expect away.all(it => it.they_host?.children == children)
 
-    coming = agreed.filter(it => it.we_host.day == own.day).sum(it => it.we_host.children)
+    coming =
+      agreed.filter_map(it => it.we_host).filter(it => it.day == own.day).sum(it => it.children)
     offered = if own.answer is some(:can_host(places)) { places } else { 0 }
     expect coming <= offered and coming == own.guests.sum(guest => guest.children)
   }
@@ -372,19 +397,16 @@ fn from_the_other_side(words: Str) -> Text {
 }
 
 fn World.check_view(self, who: Int, own: OwnSwap, deal: Deal) {
-  we_proposed = deal.at_proposer.host == who
-  (ours, theirs) = if we_proposed {
-    (deal.at_proposer, deal.at_partner)
-  } else {
-    (deal.at_partner, deal.at_proposer)
+  we_proposed = deal.at_partner.guest == who
+  them = if we_proposed { deal.at_partner.host } else { deal.at_partner.guest }
+  expect own.partner == names[them]
+  for (leg, host) in [(own.we_host, who), (own.they_host, them)] {
+    stay = deal.stays().first_where(it => it.host == host)
+    expect leg.map(it => (Int(it.day.day), it.children)) == stay.map(it => (it.day, it.children))
   }
 
-  expect own.partner == names[theirs.host]
-  expect own.we_host.day.day == ours.day and own.we_host.children == ours.children
-  expect own.they_host.day.day == theirs.day and own.they_host.children == theirs.children
-
   is_on = deal.is_on(@plain.today)
-  expect own.contact?.phone == if is_on { some("555-010{theirs.host}") } else { none }
+  expect own.contact?.phone == if is_on { some("555-010{them}") } else { none }
   expect match deal.fate {
     :open => own.stage == if we_proposed { :theirs_to_answer } else { :ours_to_answer }
     :agreed if is_on =>

@@ -1,6 +1,7 @@
 // When a proposal runs out. That's at 9:00 am on its first day, or an hour after it was made if
 // that's later, so that a snow day can still be swapped. It never outlasts its first day.
 import ../share/dates
+import ../share/words
 import ./rows { School, Swap }
 import ./state { SchoolTime }
 
@@ -17,7 +18,8 @@ pub fn has_run_out(proposal: Swap, now: SchoolTime) -> Bool {
 
 // Tells both households when that will be, by the school's clock.
 pub fn notice(proposal: Swap, school: School?) -> Text {
-  "This proposal runs out at {time_in_words(proposal, school)} {dates.full(proposal.first_day())}."
+  (time, day) = (time_in_words(proposal, school), dates.full(proposal.first_day()))
+  "This {words.proposal(proposal.is_single())} runs out at {time} {day}."
 }
 
 fn time_in_words(proposal: Swap, school: School?) -> Text {

@@ -11,7 +11,7 @@ import ./matches
 import ./navigation
 import ./notices { mail_to, quiet_moment }
 import ./own_swaps
-import ./rows { Side }
+import ./rows { Proposer, Side }
 import ./school { set_zone }
 import ./swaps { ann_and_bo, chicago, Family, mar_5, mar_12, open_school, refusal, wait_until }
 
@@ -129,7 +129,7 @@ test "it runs out for good just when the households were told, even as the clock
   // An older build's proposal doesn't say when it was made.
   for made_at in times.filter(it => it.today <= day).map(it => some(it.moment)) + [none] {
     proposal = Swap {
-      proposer: Side { household: "bo", hosts_on: on("2027-12-01"), children: 1 },
+      proposer: Proposer { household: "bo", hosts_on: on("2027-12-01"), children: 1 },
       partner: Side { household: "ann", hosts_on: day, children: 2 },
       message: "",
       status: :proposed,

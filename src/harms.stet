@@ -4,7 +4,7 @@
 import time { Date }
 import server/members { Members }
 import ./deadlines
-import ./rows { Side }
+import ./rows { Visit }
 import ./state { SchoolTime, State }
 
 pub spec fn is_safe(db: State) -> Bool {
@@ -18,19 +18,29 @@ pub spec fn is_safe(db: State) -> Bool {
 spec fn has_every_agreed_day_booked(db: State) -> Bool {
   every id: Text {
     if db.swaps.row(id) is some(swap) and swap.status is :agreed {
-      is_booked(db, id, swap.proposer, swap.partner)
-        and is_booked(db, id, swap.partner, swap.proposer)
+      (one, other) = (swap.proposer, swap.partner)
+      is_booked(db, id, other.hosts_on, other.household, one.household, one.children)
+        and if one.hosts_on is some(day) {
+          is_booked(db, id, day, one.household, other.household, other.children)
+        }
     }
   }
 }
 
-spec fn is_booked(db: State, swap_id: Text, host: Side, guest: Side) -> Bool {
-  db.visits.row((host.hosts_on, guest.household)) is some(booking)
+spec fn is_booked(
+  db: State,
+  swap_id: Text,
+  day: Date,
+  host: Text,
+  guest: Text,
+  children: Int,
+) -> Bool {
+  db.visits.row((day, guest)) is some(booking)
     and booking.swap_id == swap_id
-    and booking.visit.day == host.hosts_on
-    and booking.visit.host == host.household
-    and booking.visit.guest == guest.household
-    and booking.visit.children == guest.children
+    and booking.visit.day == day
+    and booking.visit.host == host
+    and booking.visit.guest == guest
+    and booking.visit.children == children
 }
 
 spec fn has_no_stray_booking(db: State) -> Bool {
@@ -56,7 +66,8 @@ spec fn sends_nobody_who_is_home(db: State) -> Bool {
 spec fn sends_nobody_on_a_school_day(db: State) -> Bool {
   every id: Text {
     if db.swaps.row(id) is some(swap) and swap.status is :agreed {
-      db.closures.has(swap.proposer.hosts_on) and db.closures.has(swap.partner.hosts_on)
+      db.closures.has(swap.partner.hosts_on)
+        and if swap.proposer.hosts_on is some(day) { db.closures.has(day) }
     }
   }
 }
@@ -106,9 +117,7 @@ pub spec fn is_safe_from(db: State, today: Date) -> Bool {
 
 spec fn has_only_households_that_are_in(db: State, today: Date) -> Bool {
   every id: Text {
-    if db.swaps.row(id) is some(swap)
-        and swap.status is :agreed
-        and (swap.proposer.hosts_on >= today or swap.partner.hosts_on >= today) {
+    if db.swaps.row(id) is some(swap) and swap.status is :agreed and swap.last_day() >= today {
       db.households.row(swap.proposer.household)?.standing == :admitted
         and db.households.row(swap.partner.household)?.standing == :admitted
     }
@@ -146,21 +155,21 @@ pub spec fn repays_every_day_of_cover(
   today: Date,
 ) -> Bool {
   every id: Text {
-    if before.swaps.row(id) is some(swap) and swap.status is :agreed {
-      if owes(before, user_id, swap.proposer, swap.partner, today)
-          or owes(before, user_id, swap.partner, swap.proposer, today) {
+    if before.swaps.row(id) is some(swap)
+        and swap.status is :agreed
+        and swap.at_proposer() is some(visit) {
+      if owes(before, user_id, visit, swap.at_partner(), today)
+          or owes(before, user_id, swap.at_partner(), visit, today) {
         after.swaps.row(id) == swap
       }
     }
   }
 }
 
-spec fn owes(db: State, user_id: Str, second: Side, first: Side, today: Date) -> Bool {
+spec fn owes(db: State, user_id: Str, second: Visit, first: Visit, today: Date) -> Bool {
   own = db.parents.row(user_id)?.household
-  has_left = db.former_homes.has((user_id, second.household)) and own != first.household
-  (own == second.household or has_left)
-    and first.hosts_on <= today
-    and first.hosts_on < second.hosts_on
+  has_left = db.former_homes.has((user_id, second.host)) and own != first.host
+  (own == second.host or has_left) and first.day <= today and first.day < second.day
 }
 
 // Nobody is bound to a day of care that has already begun, unless they asked for it within the
@@ -171,8 +180,8 @@ pub spec fn binds_nobody_to_a_spent_day(before: State, after: State, now: School
         and swap.status is :agreed
         and before.swaps.row(id)?.status != :agreed {
       has_just_asked = swap.made_at is some(asked) and now.moment < asked + 1h
-      is_of_use(swap.proposer.hosts_on, now, has_just_asked)
-        and is_of_use(swap.partner.hosts_on, now, has_just_asked)
+      is_of_use(swap.partner.hosts_on, now, has_just_asked)
+        and if swap.proposer.hosts_on is some(day) { is_of_use(day, now, has_just_asked) }
     }
   }
 }

@@ -49,7 +49,7 @@ fn is_booked_if_agreed(db: State, swap_id: Str) -> Bool {
   swap = db.swaps.get(swap_id) else return false
   is_agreed = swap.status is :agreed
   is_booked(db, swap_id, swap.at_partner()) == is_agreed
-    and is_booked(db, swap_id, swap.at_proposer()) == is_agreed
+    and (swap.at_proposer() is not some(visit) or is_booked(db, swap_id, visit) == is_agreed)
 }
 
 fn is_booked(db: State, swap_id: Str, visit: Visit) -> Bool {

@@ -82,11 +82,7 @@ fn unsolved_day(
 
 fn offer(host: Host, day: Date, everyone: Board, proposals: [Swap]) -> Offer {
   Neighbor { id, name, adults, introduction, children, .. } = host.household
-  open = proposals.first_where(swap => {
-    theirs = swap.sides_for(id).0
-    theirs.household == id and theirs.hosts_on == day
-  })
-
+  open = proposals.first_where(swap => not swap.is_single() and has_host(swap, id, day))
   Offer {
     partner_id: id,
     name,
@@ -96,9 +92,13 @@ fn offer(host: Host, day: Date, everyone: Board, proposals: [Swap]) -> Offer {
     return_days: host.return_days.map(it => ReturnDay { day: it, reason: everyone.reason(it) }),
     proposal: open.map(swap => Proposal {
       is_ours: swap.partner.household == id,
-      return_day: swap.sides_for(id).1.hosts_on,
+      return_day: if swap.first_day() == day { swap.last_day() } else { swap.first_day() },
     }),
   }
+}
+
+fn has_host(swap: Swap, host_id: Str, day: Date) -> Bool {
+  swap.hosted_by(host_id) is some(visit) and visit.host == host_id and visit.day == day
 }
 
 // It's no use suggesting a day on which our own children are at a host's.

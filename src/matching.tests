@@ -1,7 +1,7 @@
 import tasks
 import ../share/dates { on }
 import ./booking
-import ./rows { Answer, Children, Closure, Household, Mark, Side, Swap }
+import ./rows { Answer, Children, Closure, Household, Mark, Proposer, Side, Swap }
 import ./state { State }
 
 const today = on("2027-03-01")
@@ -87,7 +87,7 @@ fn allowed_swaps(db: State, id: Str) -> List<Swap> {
       for they_host in days {
         if other_id == id or we_host == they_host { continue }
         swap = Swap {
-          proposer: Side { household: id, hosts_on: we_host, children },
+          proposer: Proposer { household: id, hosts_on: we_host, children },
           partner: Side { household: other_id, hosts_on: they_host, children: other.children },
           message: "",
           status: :proposed,
@@ -117,7 +117,13 @@ test "the matches are exactly the swaps that would be allowed, as places fill up
 
     expect found.sorted()
       == allowed
-        .map(it => (it.partner.household, it.partner.hosts_on, it.proposer.hosts_on))
+        .map(
+          it => (
+            it.partner.household,
+            it.partner.hosts_on,
+            it.proposer.hosts_on else panic("it's a swap"),
+          )
+        )
         .sorted()
     if allowed.first() is some(swap) { booking.agree(edit db, id, swap, state.start_of(today)) }
   }

@@ -10,7 +10,7 @@ import ./deadlines
 import ./letters
 import ./letters { Condition, Letter }
 import ./roles { Role }
-import ./rows { Side, Swap }
+import ./rows { Swap, Visit }
 import ./state { State }
 
 pub fn queue(before: State, after: State, edit tx: Tx) {
@@ -65,35 +65,34 @@ fn announce_swap(db: State, edit tx: Tx, id: Str, swap: Swap) {
     :ended(_) => none
   }
 
-  for (ours, theirs) in [(swap.proposer, swap.partner), (swap.partner, swap.proposer)] {
-    subject = swap_subject(swap, we_proposed: ours == swap.proposer) else continue
-    text = swap_text(db, swap, ours, theirs)
-    tell_household(db, edit tx, ours.household, Letter {
-      subject,
-      text,
-      screen: "swaps",
-      only_while,
-    })
+  for us in [swap.proposer.household, swap.partner.household] {
+    subject = swap_subject(swap, we_proposed: us == swap.proposer.household) else continue
+    text = swap_text(db, swap, us)
+    tell_household(db, edit tx, us, Letter { subject, text, screen: "swaps", only_while })
   }
 }
 
 // Returns none if that side needn't be told.
 fn swap_subject(swap: Swap, we_proposed: Bool) -> Text? {
-  news: Str = match (swap.status, we_proposed) {
-    (:proposed, false) => "A swap is waiting for your answer"
-    (:agreed, _) => "Your swap is agreed"
-    (:ended(:declined), true) => "Your proposal was declined"
-    (:ended(:lapsed), true) => "Your proposal is no longer possible"
-    (:ended(:withdrawn), false) => "A proposal was withdrawn"
-    (:ended(:canceled(_, _) | :school_open | :household_removed), _) => "Your swap is canceled"
+  (proposal, agreement) = (words.proposal(swap.is_single()), words.swap(swap.is_single()))
+  news = match (swap.status, we_proposed) {
+    (:proposed, false) => "A {agreement} is waiting for your answer"
+    (:agreed, _) => "Your {agreement} is agreed"
+    (:ended(:declined), true) => "Your {proposal} was declined"
+    (:ended(:lapsed), true) => "Your {proposal} is no longer possible"
+    (:ended(:withdrawn), false) => "A {proposal} was withdrawn"
+    (:ended(:canceled(_, _) | :school_open | :household_removed), _) =>
+      "Your {agreement} is canceled"
     else => return none
   }
 
+  if swap.is_single() { return "{news}: {dates.month_and_day(swap.first_day())}" }
   "{news}: {dates.month_and_day(swap.first_day())} and {dates.month_and_day(swap.last_day())}"
 }
 
 // Contact details stay out of this, since an email can't be taken back.
-fn swap_text(db: State, swap: Swap, ours: Side, theirs: Side) -> Text {
+fn swap_text(db: State, swap: Swap, us: Str) -> Text {
+  them = swap.other_than(us)
   verb = match swap.status {
     :proposed => "would host"
     :agreed => "will host"
@@ -101,13 +100,14 @@ fn swap_text(db: State, swap: Swap, ours: Side, theirs: Side) -> Text {
   }
 
   paragraphs: List<Text> = [
-    "This is about your swap with {db.household(theirs.household).name}.",
-    "They {verb} your {words.children(ours.children)} on {dates.full(theirs.hosts_on)}.",
-    "You {verb} their {words.children(theirs.children)} on {dates.full(ours.hosts_on)}.",
+    "This is about your {words.swap(swap.is_single())} with {db.household(them).name}.",
+    swap.hosted_by(them).map(visit => "They {verb} your {children_on(visit)}.") else "",
+    swap.hosted_by(us).map(visit => "You {verb} their {children_on(visit)}.") else "",
     if swap.status is :proposed { deadlines.notice(swap, db.school) } else { "" },
     match swap.status {
       :proposed => quoted(db, swap.proposer.household, swap.message)
       :ended(:canceled(by, message)) => quoted(db, by, message)
+      :ended(:school_open) if swap.is_single() => "School is open that day after all."
       :ended(:school_open) => "School is open on one of those days after all."
       :ended(:household_removed) => "One of the two households is no longer in the swap."
       else => ""
@@ -115,6 +115,10 @@ fn swap_text(db: State, swap: Swap, ours: Side, theirs: Side) -> Text {
   ]
 
   paragraphs.filter(it => not it.is_empty()).join("\n\n")
+}
+
+fn children_on(visit: Visit) -> Text {
+  "{words.children(visit.children)} on {dates.full(visit.day)}"
 }
 
 fn quoted(db: State, household_id: Str, message: Str) -> Text {
@@ -150,7 +154,7 @@ fn announce_new_adult(db: State, edit tx: Tx, adult_id: Str, household_id: Str) 
   for id in organizers(tx) { screens[id] = "organize" }
   for (_, swap) in db.swaps_of(household_id) {
     if swap.status is not :agreed or swap.last_day() < today { continue }
-    for id in db.adults_of(swap.sides_for(household_id).1.household) { screens[id] = "swaps" }
+    for id in db.adults_of(swap.other_than(household_id)) { screens[id] = "swaps" }
   }
 
   text = "{account.name_of(db, adult_id)} has joined a household in your school's childcare swap: {db.household(household_id).name}.\n\nThey can now answer for it, and see the contact details of the households that it has agreed swaps with."

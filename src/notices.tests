@@ -97,7 +97,7 @@ test "a cancellation is mailed with its reason, even if the server is killed at 
   })
 }
 
-fn subjects_to(name: Str, since: Checkpoint) -> List<Text> {
+pub fn subjects_to(name: Str, since: Checkpoint) -> List<Text> {
   since.outgoing_calls("MAIL {name}@example.com").map(mail => mail.header("subject"))
 }
 

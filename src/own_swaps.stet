@@ -18,15 +18,16 @@ pub type Stage =
   | done
   | ended(why: Text)
 
-// `deadline` says when an open proposal runs out. `message` is what was said last, with the
-// proposal or with a cancellation.
+// A single day has only one of the two legs. `deadline` says when an open proposal runs out.
+// `message` is what was said last, with the proposal or with a cancellation.
 pub data OwnSwap {
   key id: Text,
   partner: Text,
   partner_adults: List<Text>,
   partner_introduction: Text,
-  they_host: Leg,
-  we_host: Leg,
+  partner_children: Int,
+  they_host: Leg?,
+  we_host: Leg?,
   stage: Stage,
   deadline: Text?,
   message: Remark?,
@@ -45,16 +46,21 @@ pub fn describe_all(db: State, home: Admitted, now: SchoolTime) -> List<OwnSwap>
 }
 
 fn describe(db: State, home: Admitted, id: Str, swap: Swap, now: SchoolTime) -> OwnSwap {
-  (ours, theirs) = swap.sides_for(home.id)
-  partner = db.household(theirs.household)
+  partner_id = swap.other_than(home.id)
+  partner = db.household(partner_id)
   stage = stage_of(swap, home.id, now)
   OwnSwap {
     id,
     partner: partner.name,
-    partner_adults: db.adults_names(theirs.household),
+    partner_adults: db.adults_names(partner_id),
     partner_introduction: partner.introduction,
-    they_host: leg(db, Visit(theirs, ours), now.today),
-    we_host: leg(db, Visit(ours, theirs), now.today),
+    partner_children: if swap.partner.household == partner_id {
+      swap.partner.children
+    } else {
+      swap.proposer.children
+    },
+    they_host: swap.hosted_by(partner_id).map(visit => leg(db, visit, now.today)),
+    we_host: swap.hosted_by(home.id).map(visit => leg(db, visit, now.today)),
     stage,
     deadline: if stage is :ours_to_answer | :theirs_to_answer {
       deadlines.notice(swap, db.school)

@@ -18,8 +18,8 @@ pub type Fate =
   | school_open
   | removed
 
-// `age` is the minutes since it was proposed.
-pub data Deal { id: Text, at_proposer: Stay, at_partner: Stay, fate: Fate = :open, age: Int = 0 }
+// A single day has no stay at the proposer's. `age` is the minutes since it was proposed.
+pub data Deal { id: Text, at_proposer: Stay?, at_partner: Stay, fate: Fate = :open, age: Int = 0 }
 
 // `minute` is how far the school's clock is past midnight.
 pub data PlainSchool { today: Int, minute: Int, homes: List<Home>, deals: List<Deal> = [] }
@@ -34,14 +34,17 @@ fn PlainSchool.set_clock(edit self, minutes: Int) {
 }
 
 fn PlainSchool.runs_out_at(self, deal: Deal) -> Int {
-  first_day = min(deal.at_proposer.day, deal.at_partner.day) * minutes_a_day
+  first_day = deal.stays()[0].day * minutes_a_day
   made = @clock() - deal.age
   min(max(first_day + 9 * 60, made + 60), first_day + minutes_a_day)
 }
 
-fn Deal.stays(self) -> [Stay; 2] { [@at_proposer, @at_partner] }
+// The earlier is first.
+pub fn Deal.stays(self) -> List<Stay> {
+  [@at_proposer, some(@at_partner)].filter_map(it => it).sorted_by(it => it.day)
+}
 
-pub fn Deal.has(self, who: Int) -> Bool { @stays().any(it => it.host == who) }
+pub fn Deal.has(self, who: Int) -> Bool { who == @at_partner.host or who == @at_partner.guest }
 
 // Whether it's agreed, and isn't over.
 pub fn Deal.is_on(self, today: Int) -> Bool {
@@ -49,8 +52,8 @@ pub fn Deal.is_on(self, today: Int) -> Bool {
 }
 
 pub fn Deal.is_owed_by(self, who: Int?, today: Int) -> Bool {
-  first = if @at_proposer.day < @at_partner.day { @at_proposer } else { @at_partner }
-  first.day <= today and who == first.guest
+  first = @stays()[0]
+  @at_proposer is not none and first.day <= today and who == first.guest
 }
 
 fn PlainSchool.booked(self) -> List<Stay> {
@@ -72,6 +75,7 @@ fn places(answer: Answer?) -> Int {
 fn PlainSchool.can_book(self, stay: Stay) -> Bool {
   Stay { day, host, guest, children } = stay
   day >= @today
+    and @homes[host].is_in
     and @homes[guest].is_in
     and @homes[guest].children == children
     and @homes[guest].answers.get(day) == :needs_cover
@@ -96,7 +100,7 @@ pub fn PlainSchool.wait(edit self, minutes: Int) {
 // Each returns false, and changes nothing, if the server should refuse it.
 
 pub fn PlainSchool.propose(edit self, deal: Deal) -> Bool {
-  is_repeat = @deals.any(it => it.fate is :open and deal.stays().all(stay => it.stays().has(stay)))
+  is_repeat = @deals.any(it => it.fate is :open and it.stays() == deal.stays())
   if is_repeat or not deal.stays().all(it => @can_book(it)) { return false }
   @deals.push(deal)
   true

@@ -23,7 +23,7 @@ spec fn may_see(db: State, user_id: Str, household: Str, today: Date) -> Bool {
   own == household or any id: Text {
     db.swaps.row(id) is some(swap)
       and swap.status is :agreed
-      and (swap.proposer.hosts_on >= today or swap.partner.hosts_on >= today)
+      and swap.last_day() >= today
       and ((own == swap.proposer.household and household == swap.partner.household)
         or (own == swap.partner.household and household == swap.proposer.household))
   }

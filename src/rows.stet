@@ -63,6 +63,9 @@ pub type Message = Text where it.char_count() <= 500, "Keep the message to 500 c
 // One household's part in a swap: the day that it hosts, and how many children it sends in return.
 pub data Side { household: Text, hosts_on: Date, children: Children }
 
+// The part of the household that asks. If it hosts on no day, it's asking for a single day.
+pub data Proposer { household: Text, hosts_on: Date?, children: Children }
+
 pub type Ending =
   | declined
   | withdrawn
@@ -73,47 +76,70 @@ pub type Ending =
 
 pub type Status = proposed | agreed | ended(Ending)
 
-// The two days share one status, so neither can be agreed or canceled without the other. `made_at`
-// is when it was proposed, which older builds didn't record.
+// A single day is a swap with no day in return. Two days share one status, so neither can be agreed
+// or canceled without the other. `made_at` is when it was proposed, which older builds didn't
+// record.
 pub data Swap {
-  proposer: Side,
+  proposer: Proposer,
   partner: Side,
   message: Message,
   status: Status,
   made_at: Moment? = none,
 } where proposer.household != partner.household and proposer.hosts_on != partner.hosts_on
 
-// One of a swap's two days, on which the guest household's children go to the host.
+// One of a swap's days, on which the guest household's children go to the host.
 pub data Visit { day: Date, host: Text, guest: Text, children: Children }
 
 pub data Booking { swap_id: Text, visit: Visit }
 
-pub fn Visit.new(host: Side, guest: Side) -> Visit {
+pub fn Swap.is_single(self) -> Bool { @proposer.hosts_on is none }
+
+pub fn Swap.at_partner(self) -> Visit {
   Visit {
-    day: host.hosts_on,
-    host: host.household,
-    guest: guest.household,
-    children: guest.children,
+    day: @partner.hosts_on,
+    host: @partner.household,
+    guest: @proposer.household,
+    children: @proposer.children,
   }
 }
 
-pub fn Swap.at_proposer(self) -> Visit { Visit(@proposer, @partner) }
-pub fn Swap.at_partner(self) -> Visit { Visit(@partner, @proposer) }
-
-// Returns this household's side, and then the other's.
-pub fn Swap.sides_for(self, household_id: Str) -> (Side, Side) {
-  // The rules and the code both call this, so only these claims would notice a mistake in it.
-  claim if household_id == @proposer.household { result == (@proposer, @partner) }
-  claim if household_id == @partner.household { result == (@partner, @proposer) }
-
-  if @proposer.household == household_id { (@proposer, @partner) } else { (@partner, @proposer) }
+pub fn Swap.at_proposer(self) -> Visit? {
+  Visit {
+    day: try @proposer.hosts_on,
+    host: @proposer.household,
+    guest: @partner.household,
+    children: @partner.children,
+  }
 }
 
-pub fn Swap.first_day(self) -> Date { min(@proposer.hosts_on, @partner.hosts_on) }
-pub fn Swap.last_day(self) -> Date { max(@proposer.hosts_on, @partner.hosts_on) }
+// Returns the day on which this one of its two households hosts, if it does.
+pub fn Swap.hosted_by(self, household_id: Str) -> Visit? {
+  if @proposer.household == household_id { @at_proposer() } else { @at_partner() }
+}
+
+// Returns the other one of its two households.
+pub fn Swap.other_than(self, household_id: Str) -> Text {
+  // Who is sent contact details depends on this.
+  claim if household_id == @proposer.household { result == @partner.household }
+  claim if household_id == @partner.household { result == @proposer.household }
+
+  if @proposer.household == household_id { @partner.household } else { @proposer.household }
+}
+
+pub fn Swap.first_day(self) -> Date {
+  min(@proposer.hosts_on else @partner.hosts_on, @partner.hosts_on)
+}
+
+pub fn Swap.last_day(self) -> Date {
+  // The rules and the code both call this, so only these claims would notice a mistake in it.
+  claim result == @partner.hosts_on or result == @proposer.hosts_on
+  claim result >= @partner.hosts_on and (@proposer.hosts_on is not some(day) or result >= day)
+
+  max(@proposer.hosts_on else @partner.hosts_on, @partner.hosts_on)
+}
 
 pub fn Swap.second_host(self) -> Text {
-  if @proposer.hosts_on > @partner.hosts_on { @proposer.household } else { @partner.household }
+  if @last_day() > @partner.hosts_on { @proposer.household } else { @partner.household }
 }
 
 // ## Daily limits

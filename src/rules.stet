@@ -5,7 +5,7 @@ import ./allowance
 import ./allowance { Start }
 import ./booking
 import ./deadlines
-import ./rows { Household, Side, Standing, Status, Swap }
+import ./rows { Household, Standing, Status, Swap, Visit }
 import ./state { SchoolTime, State }
 
 // ## Who may change what
@@ -102,13 +102,13 @@ pub fn ends_only_for_a_true_cause(before: State, after: State, time_now: SchoolT
   today = time_now.today
   after.swaps.all_changes(before.swaps, (_, _, now) => {
     swap = now else return true
-    (one, other) = (swap.proposer, swap.partner)
-    is_over = one.hosts_on < today and other.hosts_on < today
+    (one, other) = (swap.proposer.household, swap.partner.household)
+    is_over = swap.last_day() < today
     match swap.status {
       :ended(:lapsed) =>
         deadlines.has_run_out(swap, time_now) or booking.obstacle(after, swap, today) is not none
       :ended(:school_open) => not is_over
-        and not (after.closures.has(one.hosts_on) and after.closures.has(other.hosts_on))
+        and not (after.closures.has(swap.first_day()) and after.closures.has(swap.last_day()))
       :ended(:household_removed) =>
         not is_over and (stands(after, one, :removed) or stands(after, other, :removed))
       :proposed | :agreed | :ended(:declined | :withdrawn | :canceled(_, _)) => true
@@ -116,8 +116,8 @@ pub fn ends_only_for_a_true_cause(before: State, after: State, time_now: SchoolT
   })
 }
 
-fn stands(db: State, side: Side, standing: Standing) -> Bool {
-  db.households.get(side.household)?.standing == standing
+fn stands(db: State, household_id: Str, standing: Standing) -> Bool {
+  db.households.get(household_id)?.standing == standing
 }
 
 pub fn agrees_only_to_days_ahead(before: State, after: State, today: Date) -> Bool {
@@ -150,17 +150,16 @@ pub fn lets_nobody_back_out(before: State, after: State, user_id: Str, today: Da
   after.swaps.all_changes(before.swaps, (_, was, now) => {
     swap = was else return true
     if swap.status is not :agreed or now?.status == :agreed { return true }
-    (one, other) = (swap.proposer, swap.partner)
-    if actor == one.household { return owes_nothing(one, other, today) }
-    if actor == other.household { return owes_nothing(other, one, today) }
-    (not before.former_homes.has((user_id, one.household)) or owes_nothing(one, other, today))
-      and (not before.former_homes.has((user_id, other.household))
-        or owes_nothing(other, one, today))
+    (one, other) = (swap.at_proposer() else return true, swap.at_partner())
+    if actor == one.host { return owes_nothing(one, other, today) }
+    if actor == other.host { return owes_nothing(other, one, today) }
+    (not before.former_homes.has((user_id, one.host)) or owes_nothing(one, other, today))
+      and (not before.former_homes.has((user_id, other.host)) or owes_nothing(other, one, today))
   })
 }
 
-fn owes_nothing(ours: Side, theirs: Side, today: Date) -> Bool {
-  theirs.hosts_on > today or (theirs.hosts_on == today and ours.hosts_on < today)
+fn owes_nothing(ours: Visit, theirs: Visit, today: Date) -> Bool {
+  theirs.day > today or (theirs.day == today and ours.day < today)
 }
 
 // A booking is for all of a household's children, and their number can't change until it's over.
@@ -181,7 +180,8 @@ pub fn swaps_only_between_those_let_in(before: State, after: State) -> Bool {
   after.swaps.all_changes(before.swaps, (_, _, now) => {
     swap = now else return true
     swap.status is :ended(_)
-      or (stands(after, swap.proposer, :admitted) and stands(after, swap.partner, :admitted))
+      or (stands(after, swap.proposer.household, :admitted)
+        and stands(after, swap.partner.household, :admitted))
   })
 }
 
@@ -196,8 +196,8 @@ pub fn swaps_only_between_those_who_can_hear(
   after.swaps.all_changes(before.swaps, (_, _, now) => {
     swap = now else return true
     if swap.status is :ended(_) { return true }
-    other = if actor == swap.proposer.household { swap.partner } else { swap.proposer }
-    after.adults_of(other.household).any(id => not is_disabled(id))
+    other = swap.other_than(actor else return false)
+    after.adults_of(other).any(id => not is_disabled(id))
   })
 }
 
@@ -207,7 +207,7 @@ pub fn ends_swaps_of_those_who_go(before: State, after: State, today: Date) -> B
     if was?.standing != :admitted or now?.standing == :admitted { return true }
     after.swaps_of(id).all(((_, swap)) => match swap.status {
       :proposed => false
-      :agreed => swap.proposer.hosts_on < today and swap.partner.hosts_on < today
+      :agreed => swap.last_day() < today
       :ended(_) => true
     })
   })

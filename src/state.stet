@@ -50,8 +50,8 @@ pub ParentIndexes is store.Indexes<Text, Parent> {
   fn add_keys(edit self, _user_id: Text, parent: Parent) { @household.add(parent.household) }
 }
 
-// `proposed` has the open proposals, by their first day, and `agreed` the agreed swaps, by both
-// days.
+// `proposed` has the open proposals, by their first day, and `agreed` the agreed swaps, by each of
+// their days.
 pub data SwapIndexes {
   household: store.Index<Text>,
   proposed: store.Index<Date>,
@@ -64,7 +64,7 @@ pub SwapIndexes is store.Indexes<Text, Swap> {
     @household.add(swap.partner.household)
     if swap.status is :proposed { @proposed.add(swap.first_day()) }
     if swap.status is :agreed {
-      @agreed.add(swap.proposer.hosts_on)
+      if swap.proposer.hosts_on is some(day) { @agreed.add(day) }
       @agreed.add(swap.partner.hosts_on)
     }
   }

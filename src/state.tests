@@ -3,7 +3,7 @@
 import ../share/dates { on }
 import ./allowance { Start }
 import ./booking
-import ./rows { Ending, Places, Side, Status }
+import ./rows { Ending, Places, Proposer, Side, Status }
 import ./swaps { mar_5, mar_12, mar_19 }
 
 const organizer = Role.organizer.rank()
@@ -148,7 +148,7 @@ test "only its own adults answer for a household" {
 // Ann hosts on March 5, and `partner` on March 12.
 fn anns_proposal(partner: Str) -> Swap {
   Swap {
-    proposer: Side { household: "ann", hosts_on: mar_5, children: 2 },
+    proposer: Proposer { household: "ann", hosts_on: mar_5, children: 2 },
     partner: Side { household: partner, hosts_on: mar_12, children: 2 },
     message: "",
     status: :proposed,

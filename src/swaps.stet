@@ -1,4 +1,4 @@
-// Proposing a swap, answering a proposal, and canceling.
+// Proposing a swap or asking for a single day, answering, and canceling.
 import calls
 import time { Date }
 import server/backend { Now, Tx, User }
@@ -9,14 +9,15 @@ import ./access
 import ./allowance
 import ./booking { Obstacle }
 import ./deadlines
-import ./rows { Children, Message, Side, Swap }
+import ./rows { Children, Message, Proposer, Side, Swap }
 import ./state { SchoolTime, State }
 
-// A swap as one household sees it. The numbers of children are those that it was shown.
+// A swap as one household sees it, or without `we_host` a single day. The numbers of children are
+// those that it was shown.
 pub data Terms {
   partner_id: Text,
   they_host: Date,
-  we_host: Date,
+  we_host: Date?,
   our_children: Children,
   their_children: Children,
 }
@@ -36,7 +37,11 @@ export mutation propose(
   if terms.they_host == terms.we_host { fail calls.invalid("A swap needs two different days.") }
 
   swap = Swap {
-    proposer: Side { household: home.id, hosts_on: terms.we_host, children: terms.our_children },
+    proposer: Proposer {
+      household: home.id,
+      hosts_on: terms.we_host,
+      children: terms.our_children,
+    },
     partner: Side {
       household: terms.partner_id,
       hosts_on: terms.they_host,
@@ -87,7 +92,9 @@ export mutation cancel(user: User, edit db: State, edit tx: Tx, id: Text, messag
   swap = access.swap(db, home, id, :cancel)
   if swap.status is not :agreed {
     check_open(swap)
-    fail calls.invalid("That swap hasn't been agreed, so there's nothing to cancel.")
+    fail calls.invalid(
+      "That {words.swap(swap.is_single())} hasn't been agreed, so there's nothing to cancel."
+    )
   }
 
   if access.cancel_refusal(swap, home.id, today) is some(reason) { fail calls.forbidden(reason) }
@@ -96,31 +103,36 @@ export mutation cancel(user: User, edit db: State, edit tx: Tx, id: Text, messag
 
 fn check_in_time(swap: Swap, now: SchoolTime) {
   if swap.status is :proposed | :ended(:lapsed) and deadlines.has_run_out(swap, now) {
-    fail calls.invalid("That proposal has run out.")
+    fail calls.invalid("That {words.proposal(swap.is_single())} has run out.")
   }
 }
 
 fn check_open(swap: Swap) {
+  (proposal, agreement) = (words.proposal(swap.is_single()), words.swap(swap.is_single()))
   reason = match swap.status {
     :proposed => return
-    :agreed => "That proposal has just been accepted. To undo it, cancel the swap."
-    :ended(:declined) => "That proposal has been declined."
-    :ended(:withdrawn) => "That proposal has been withdrawn."
-    :ended(:lapsed) => "That proposal is closed, since plans changed after it was made."
-    :ended(_) => "That swap has already been canceled."
+    :agreed => "That {proposal} has just been accepted. To undo it, cancel the {agreement}."
+    :ended(:declined) => "That {proposal} has been declined."
+    :ended(:withdrawn) => "That {proposal} has been withdrawn."
+    :ended(:lapsed) => "That {proposal} is closed, since plans changed after it was made."
+    :ended(_) => "That {agreement} has already been canceled."
   }
 
   fail calls.invalid(reason)
 }
 
 fn check_new(db: State, swap: Swap, now: SchoolTime) {
-  (us, them) = (swap.proposer, swap.partner)
+  (us, cover, in_return) = (swap.proposer, swap.at_partner(), swap.at_proposer())
   open = db.open_proposals(us.household, now)
-  if open.any(other => other.proposer == them and other.partner == us) {
+  if open.any(other => other.at_proposer() == cover and other.at_partner() == in_return) {
     fail calls.invalid("They've already proposed this swap to you, so you only have to accept it.")
   }
 
-  if open.any(other => other.proposer == us and other.partner == them) {
+  if open.any(other => other.at_partner() == cover and other.at_proposer() == in_return) {
+    if swap.is_single() {
+      fail calls.invalid("You've already asked them for this day.")
+    }
+
     fail calls.invalid("You've already proposed this swap.")
   }
 

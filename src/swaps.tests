@@ -19,6 +19,7 @@ with scenarios
 pub const mar_5 = on("2027-03-05")
 pub const mar_12 = on("2027-03-12")
 pub const mar_19 = on("2027-03-19")
+pub const mar_26 = on("2027-03-26")
 
 pub data Family { client: TestClient, id: Text, children: Children }
 
@@ -40,9 +41,11 @@ pub fn open_school(zone: Str = "UTC") -> TestClient {
   admin
 }
 
-// Waits until the clocks in Chicago show this time, such as "2027-03-05T09:00".
+// Waits until the clocks in Chicago show this time in the spring of 2027, such as
+// "2027-03-05T09:00".
 pub fn wait_until(local_time: Str) {
-  moment = time.parse("{local_time}:00-06:00") else panic("that isn't a time")
+  offset = if local_time < "2027-03-14T02:00" { "-06:00" } else { "-05:00" }
+  moment = time.parse("{local_time}:00{offset}") else panic("that isn't a time")
   wait(Duration.from_ms(moment.ms() - checkpoint().at))
 }
 
@@ -67,7 +70,7 @@ pub fn ann_and_bo(admin: TestClient) -> (Family, Family) {
   (ann, family(admin, "Bo", 1, [:needs_cover, :can_host(3), :needs_cover]))
 }
 
-pub fn Family.propose(self, to: Family, we_host: Date = mar_5, they_host: Date = mar_12) -> Text {
+pub fn Family.propose(self, to: Family, we_host: Date? = mar_5, they_host: Date = mar_12) -> Text {
   terms = Terms {
     partner_id: to.id,
     they_host,
@@ -77,6 +80,10 @@ pub fn Family.propose(self, to: Family, we_host: Date = mar_5, they_host: Date =
   }
 
   @client.send(Server.swaps.propose(terms, ""))
+}
+
+pub fn Family.ask(self, host: Family, day: Date) -> Text {
+  @propose(host, we_host: none, they_host: day)
 }
 
 pub fn Family.accept(self, id: Str) { @client.send(Server.swaps.accept(id)) }

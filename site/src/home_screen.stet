@@ -48,7 +48,7 @@ view Dashboard(summary: Summary) {
     <dl class="stats">
       <div><dt>"Closures ahead"</dt><dd>"{@days.size}"</dd></div>
       <div class="unsolved"><dt>"Unsolved"</dt><dd>"{count(@days, :unsolved)}"</dd></div>
-      <div class="covered"><dt>"Covered by a swap"</dt><dd>"{count(@days, :covered)}"</dd></div>
+      <div class="covered"><dt>"Covered"</dt><dd>"{count(@days, :covered)}"</dd></div>
       <div class="hosting"><dt>"Days off to host"</dt><dd>"{count(@days, :hosting)}"</dd></div>
     </dl>
     <div class="plan">

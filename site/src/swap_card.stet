@@ -1,6 +1,7 @@
-// A proposal or an agreed swap, with what this household can do about it.
+// A proposal, or an agreed swap or single day, with what this household can do about it.
 import browser
 import icons { Icon }
+import time { Date }
 import widgets/dialog
 import widgets/toasts
 import ../../share/calendar_file { Event }
@@ -16,7 +17,7 @@ pub view SwapCard(swap: OwnSwap) {
     <HouseholdBadge
       name={swap.partner}
       adults={swap.partner_adults}
-      children={swap.we_host.children}
+      children={swap.partner_children}
     />
     <div class="terms">
       <Legs swap={swap}/>
@@ -38,10 +39,25 @@ pub view SwapCard(swap: OwnSwap) {
   </article>
 }
 
+fn is_single(swap: OwnSwap) -> Bool { swap.they_host is none or swap.we_host is none }
+
+pub fn first_day(swap: OwnSwap) -> Date {
+  [swap.they_host, swap.we_host].filter_map(leg => leg?.day).min() else panic("it has a day")
+}
+
 view Legs(swap: OwnSwap) {
-  <div class="legs" class.we-start={swap.we_host.day < swap.they_host.day}>
-    <LegBox leg={swap.they_host} host="They" whose="your" tone="covered"/>
-    <LegBox leg={swap.we_host} host="You" whose="their" tone="hosting"/>
+  <div class="legs" class.we-start={swap.we_host?.day == first_day(swap)}>
+    if swap.they_host is some(leg) {
+      <LegBox leg={leg} host="They" whose="your" tone="covered"/>
+    }
+    if swap.we_host is some(leg) {
+      <LegBox leg={leg} host="You" whose="their" tone="hosting"/>
+    }
+    if is_single(swap) {
+      <div class="leg">
+        <small>"Single day"</small><span class="muted">"There's no day in return."</span>
+      </div>
+    }
   </div>
 }
 
@@ -94,26 +110,28 @@ view Detail(label: Str, text: Str) {
 
 // Tells this swap's buttons from those of another with the same household.
 fn label(swap: OwnSwap) -> Text {
-  "{swap.partner}, {dates.month_and_day(swap.they_host.day)} for {dates.month_and_day(swap.we_host.day)}"
+  days = [swap.they_host, swap.we_host].filter_map(leg => leg?.day)
+  "{swap.partner}, {days.map(dates.month_and_day).join(" for ")}"
 }
 
 fn download_days(swap: OwnSwap) {
   events = [
-    Event {
-      id: "{swap.id}-{swap.they_host.day}",
-      day: swap.they_host.day,
-      title: "No school: children with {swap.partner}",
-    },
-    Event {
-      id: "{swap.id}-{swap.we_host.day}",
-      day: swap.we_host.day,
-      title: "No school: day off to host {swap.partner}",
-    },
-  ]
+    (swap.they_host?.day, "No school: children with {swap.partner}"),
+    (swap.we_host?.day, "No school: day off to host {swap.partner}"),
+  ].filter_map(((booked, title)) => booked.map(day => Event { id: "{swap.id}-{day}", day, title }))
 
   Files.download(
     File([calendar_file.write(events, Clock.now())], "swap.ics", type: "text/calendar")
   )
+}
+
+// What's agreed or canceled all at once.
+fn its_days(swap: OwnSwap) -> Text {
+  if is_single(swap) { "the day" } else { "both days" }
+}
+
+fn its_days_are(swap: OwnSwap) -> Text {
+  if is_single(swap) { "The day is" } else { "Both days are" }
 }
 
 view AnswerButtons(swap: OwnSwap) {
@@ -122,10 +140,10 @@ view AnswerButtons(swap: OwnSwap) {
     aria-label="Accept {label(swap)}"
     on.click={
       await Server.swaps.accept(swap.id)
-      toasts.show("Agreed. Both days are booked.", kind: :success)
+      toasts.show("Agreed. {its_days_are(swap)} booked.", kind: :success)
     }
   >
-    "Accept both days"
+    "Accept {its_days(swap)}"
   </button>
   <button aria-label="Decline {label(swap)}" on.click={await Server.swaps.decline(swap.id)}>
     "Decline"
@@ -139,11 +157,11 @@ view WithdrawButton(swap: OwnSwap) {
 }
 
 fn what_is_lost(swap: OwnSwap) -> Text {
-  (theirs, ours) = (dates.short(swap.they_host.day), dates.short(swap.we_host.day))
-  if swap.we_host.has_passed {
-    "You've already hosted on {ours}, so you'd be giving up your cover on {theirs}."
-  } else {
-    "They won't host you on {theirs}, and you won't host them on {ours}."
+  match (swap.they_host, swap.we_host) {
+    (some(theirs), some(ours)) if ours.has_passed => "You've already hosted on {dates.short(ours.day)}, so you'd be giving up your cover on {dates.short(theirs.day)}."
+    (some(theirs), some(ours)) => "They won't host you on {dates.short(theirs.day)}, and you won't host them on {dates.short(ours.day)}."
+    (some(theirs), none) => "They won't host you on {dates.short(theirs.day)}."
+    (none, _) => "You won't host them on {dates.short(first_day(swap))}."
   }
 }
 
@@ -151,22 +169,27 @@ view CancelButton(swap: OwnSwap) {
   var is_asking = false
 
   <button class="ghost" aria-label="Cancel {label(swap)}" on.click={@is_asking = true}>
-    "Cancel swap…"
+    "Cancel {words.swap(is_single(swap))}…"
   </button>
   if @is_asking {
-    <dialog.Dialog aria-label="Cancel this swap?" on.close={@is_asking = false}>
+    <dialog.Dialog
+      aria-label="Cancel this {words.swap(is_single(swap))}?"
+      on.close={@is_asking = false}
+    >
       <form
         on.submit={
           await Server.swaps.cancel(swap.id, form)
-          toasts.show("Both days are canceled. We'll email them.")
+          toasts.show("{its_days_are(swap)} canceled. We'll email them.")
         }
       >
-        <h2>"Cancel both days?"</h2>
+        <h2>"Cancel {its_days(swap)}?"</h2>
         <p>{what_is_lost(swap)}</p>
         <label>"Tell them why (optional)" <textarea name="message"></textarea></label>
         <footer>
-          <button type="button" on.click={@is_asking = false}>"Keep the swap"</button>
-          <button class="danger">"Cancel both days"</button>
+          <button type="button" on.click={@is_asking = false}>
+            "Keep the {words.swap(is_single(swap))}"
+          </button>
+          <button class="danger">"Cancel {its_days(swap)}"</button>
         </footer>
       </form>
     </dialog.Dialog>

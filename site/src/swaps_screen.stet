@@ -4,7 +4,7 @@ import ../../src/days { OwnDay }
 import ../../src/own_swaps { OwnSwap }
 import ./day_kind { kind_of }
 import ./layout { Shell }
-import ./swap_card { SwapCard }
+import ./swap_card { first_day, SwapCard }
 
 view SwapsScreen() at "/swaps" in Shell {
   live swaps = await Server.own_swaps.list()
@@ -52,20 +52,27 @@ pub view SwapGroup(title: Str, swaps: List<OwnSwap>) {
   if not swaps.is_empty() {
     <h2>{title}</h2>
     <div class="stack">
-      for swap in swaps.sorted_by(it => min(it.we_host.day, it.they_host.day)) {
+      for swap in swaps.sorted_by(first_day) {
         <SwapCard swap={swap}/>
       }
     </div>
   }
 }
 
+fn who_hosts(swap: OwnSwap) -> Text {
+  [
+    swap.they_host.map(leg => "They host {dates.short(leg.day)}"),
+    swap.we_host.map(leg => "You host {dates.short(leg.day)}"),
+  ]
+    .filter_map(it => it)
+    .join(" · ")
+}
+
 view FinishedRow(swap: OwnSwap) {
   <li class="finished">
     <div>
       <b>{swap.partner}</b>
-      <small>
-        "They host {dates.short(swap.they_host.day)} · You host {dates.short(swap.we_host.day)}"
-      </small>
+      <small>{who_hosts(swap)}</small>
       if swap.message is some(remark) {
         <small>
           if remark.is_ours { "You: " } else { "Them: " } "“{remark.text}”"
