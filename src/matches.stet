@@ -1,4 +1,4 @@
-// The swaps that a household could propose.
+// The swaps that a household could propose, and the single days that it could ask for.
 import time { Date }
 import server/backend { Now, User }
 import ./access
@@ -25,8 +25,18 @@ pub data Offer {
 // A household that has room for us, and the days on which it needs cover.
 pub data NearMiss { key id: Text, name: Text, adults: List<Text>, children: Int, needs: List<Date> }
 
-// `offers` may have only the best of the `partner_count`. `children_unsolved` and `room` are the
-// whole school's.
+// A household that we could ask for a single day.
+pub data SingleHost {
+  key id: Text,
+  name: Text,
+  adults: List<Text>,
+  introduction: Text,
+  children: Children,
+  is_asked: Bool,
+}
+
+// `offers` may have only the best of the `partner_count`, and `hosts` of the `host_count`.
+// `children_unsolved` and `room` are the whole school's.
 pub data UnsolvedDay {
   key day: Date,
   reason: Text,
@@ -35,21 +45,38 @@ pub data UnsolvedDay {
   partner_count: Int,
   offers: List<Offer>,
   near_misses: List<NearMiss>,
+  host_count: Int = 0,
+  hosts: List<SingleHost> = [],
 }
 
 pub data Matches { our_children: Children, unanswered: Int, days: List<UnsolvedDay> }
 
 const offers_shown = 3
 
-// Gives every offer for the day that's `expanded`, and the best few for the others.
-export query list(user: User, db: State, now: Now, expanded: Date?) -> Matches {
+// Gives every offer for the day that's `expanded`, every host for `hosts_expanded`, and the best
+// few for the others.
+export query list(
+  user: User,
+  db: State,
+  now: Now,
+  expanded: Date?,
+  hosts_expanded: Date? = none,
+) -> Matches {
   (home, school_time) = (access.admitted_home(db, user), state.time_at(db.school, now))
   everyone = Board(db, school_time.today)
   us = everyone.household(home.id)
   proposals = db.open_proposals(home.id, school_time)
+  candidates = matching.by_name(everyone)
   days = matching.needs(everyone, us).map(need => {
-    limit = if expanded == need.coverage.day { need.partners.size } else { offers_shown }
-    unsolved_day(need, limit, everyone, us, proposals)
+    day = need.coverage.day
+    limit = if expanded == day { need.partners.size } else { offers_shown }
+    hosts = matching.single_hosts(candidates, us, day)
+    shown = if hosts_expanded == day { hosts.size } else { min(hosts.size, offers_shown) }
+    UnsolvedDay {
+      ..unsolved_day(need, limit, everyone, us, proposals),
+      host_count: hosts.size,
+      hosts: hosts[..shown].map(host => single_host(host, day, proposals)),
+    }
   })
 
   Matches { our_children: us.children, unanswered: everyone.days.size - us.spots.size, days }
@@ -95,6 +122,12 @@ fn offer(host: Host, day: Date, everyone: Board, proposals: [Swap]) -> Offer {
       return_day: if swap.first_day() == day { swap.last_day() } else { swap.first_day() },
     }),
   }
+}
+
+fn single_host(them: Neighbor, day: Date, proposals: [Swap]) -> SingleHost {
+  Neighbor { id, name, adults, introduction, children, .. } = them
+  is_asked = proposals.any(swap => swap.is_single() and has_host(swap, id, day))
+  SingleHost { id, name, adults, introduction, children, is_asked }
 }
 
 fn has_host(swap: Swap, host_id: Str, day: Date) -> Bool {

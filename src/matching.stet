@@ -1,5 +1,7 @@
-// Finds the pairs of days on which two households could cover each other.
+// Finds the pairs of days on which two households could cover each other, and who could be asked
+// for a single day.
 import time { Date }
+import unicode
 import ./board { Board, Coverage, Neighbor }
 
 // Another household that has room for our children on one day. `return_days` are the days on which
@@ -47,6 +49,25 @@ fn best_hosts_first(board: Board, us: Neighbor) -> List<Host> {
   })
 
   hosts.sorted_by(host => hardest_first.find_where(day => host.return_days.has(day)) else 0)
+}
+
+// Each day's list shares these, and doesn't copy them.
+pub fn by_name(board: Board) -> List<Frozen<Neighbor>> {
+  board.households.map(them => Frozen.of(them)).sorted_by(them => unicode.lower(them.name))
+}
+
+// Returns those that have room for our children that day, with the most places free first. A tie
+// leaves them in the order that they came in.
+pub fn single_hosts(
+  candidates: [Frozen<Neighbor>],
+  us: Neighbor,
+  day: Date,
+) -> List<Frozen<Neighbor>> {
+  candidates.filter(them => can_cover(them, us, day)).sorted_by(them => -room_on(them, day))
+}
+
+fn room_on(host: Neighbor, day: Date) -> Int {
+  if host.spot(day) is :hosting(room) { room } else { 0 }
 }
 
 // Siblings stay together, so a host needs room for all of them.

@@ -129,6 +129,36 @@ test "the matches are exactly the swaps that would be allowed, as places fill up
   }
 }
 
+test "the hosts are exactly those whose single day could be booked, as places fill up" (
+  drawn: [Drawn; 7],
+) {
+  var db = State {}
+  for i, it in drawn {
+    add(edit db, "{i}", it.children, [it.first, it.second, it.third].map(answer_for))
+  }
+
+  for i, us in drawn {
+    for day in db.closures.all().keys() {
+      everyone = Board(db, today)
+      allowed = everyone.households
+        .filter(them => them.id != "{i}")
+        .map(them => Swap {
+          proposer: Proposer { household: "{i}", hosts_on: none, children: us.children },
+          partner: Side { household: them.id, hosts_on: day, children: them.children },
+          message: "",
+          status: :proposed,
+        })
+        .filter(request => booking.obstacle(db, request, today) is none)
+
+      found = single_hosts(by_name(everyone), everyone.household("{i}"), day)
+      expect found.map(it => it.id).sorted() == allowed.map(it => it.partner.household)
+      if i % 2 == 0 and allowed.first() is some(request) {
+        booking.agree(edit db, "{i} on {day}", request, state.start_of(today))
+      }
+    }
+  }
+}
+
 // ## Large schools
 
 // Each household could host on one day in three, and needs cover on the rest.

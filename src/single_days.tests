@@ -10,8 +10,10 @@ import ./coverage
 import ./days
 import ./households { Profile, remove_household }
 import ./main { play }
+import ./matches
 import ./notices { mail_to, quiet_moment, subjects_to }
 import ./own_swaps { Stage }
+import ./rows { HouseholdName }
 import ./swaps {
   chicago, Family, family, mar_5, mar_12, mar_19, mar_26, open_school, refusal, wait_until,
 }
@@ -42,6 +44,12 @@ pub fn host_on(viewer: Family, day: Date) -> Text? {
   (try viewer.client.send(Server.days.mine()).first_where(it => it.day == day)).host
 }
 
+// Returns the names of all that they could ask for this day.
+pub fn hosts_offered(viewer: Family, day: Date) -> List<Text> {
+  found = viewer.client.send(Server.matches.list(none, day)).days.filter(it => it.day == day)
+  found.flat_map(it => it.hosts.map(host => host.name))
+}
+
 fn phones_seen_by(viewer: Family) -> List<Text> {
   viewer.client.send(Server.own_swaps.list())
     .filter_map(it => it.contact.map(shown => Text(shown.phone)))
@@ -57,6 +65,8 @@ test "a single day is covered, takes a place and shares contact details, as a sw
       _ = it.client.send(Server.contacts.update(Edit.of(contacts.Details {}, details)))
     }
 
+    expect cy.client.send(Server.matches.list(none)).days.all(it => it.offers.is_empty())
+    expect hosts_offered(cy, mar_12) == ["Di", "Bo"]
     (to_di, to_bo) = (cy.ask(di, mar_12), cy.ask(bo, mar_12))
     expect phones_seen_by(cy).is_empty() and phones_seen_by(bo).is_empty()
     bo.accept(to_bo)
@@ -80,7 +90,7 @@ test "a request is closed when the children no longer fit, or at 9:00 am on its 
     bo.answer(mar_12, :can_host(2))
     anns = ann.ask(bo, mar_12)
     bo.accept(cy.ask(bo, mar_12))
-    expect stage_of(ann, anns) == closed
+    expect stage_of(ann, anns) == closed and hosts_offered(ann, mar_12) == ["Di"]
 
     id = cy.ask(di, mar_19)
     (time, answer) = each(("08:59", ""), ("09:00", "That request has run out."))
@@ -180,5 +190,37 @@ test "a host accepts a single day on the page, and its guest saves it and cancel
     anns.click("Cancel the day")
     expect anns.texts(css(".finished :is(small, .badge)"))
       == ["They host Fri, Mar 12", "You canceled"]
+  })
+}
+
+test "three hosts are shown, by places free and then by name, and the rest on request"
+    with test_tabs {
+  play(() => {
+    Street { admin, ann, cy, di, .. } = open_street()
+    names: List<HouseholdName> = ["Zed", "eve", "Flo"]
+    for name in names { _ = family(admin, name, 1, [:other_plans, :can_host(3)]) }
+    di.accept(ann.ask(di, mar_12))  // That leaves Di two of her four places.
+    tab = cy.client.open_tab("/matches")
+    hosts = css("#day-2027-03-12 .single-host b")
+    expect tab.texts(hosts) == ["Bo", "eve", "Flo"]
+    tab.click("Show all 5 that you could ask")
+    expect tab.texts(hosts) == ["Bo", "eve", "Flo", "Zed", "Di"]
+  })
+}
+
+test "a parent asks for a single day, once on a bad network, and can still propose a swap"
+    with test_tabs {
+  play(() => {
+    Street { ann, bo, .. } = open_street()
+    tab = ann.client.open_tab("/matches")
+    tab.click("Ask Bo for Fri, Mar 12")
+    expect tab.texts(css("dialog .leg > *")) == ["They host your 2 children", "Fri, Mar 12, 2027"]
+    tab.type("Message (optional)", "Please!")
+    tab.set_network(each(:ok, :lost_reply(1)))
+    tab.click("Send request")
+    test_tabs.wait(45s)
+    expect tab.texts(css("#day-2027-03-12 li :is(a, button)"))
+      == ["Propose…", "Ask…", "You've asked"]
+    expect bo.client.open_tab("/").texts(css(".remark")) == ["“Please!”"]
   })
 }

@@ -3,6 +3,7 @@
 .day-card > header { display: flex; flex-wrap: wrap; gap: .5rem 1rem; align-items: center }
 .day-card hgroup { flex: 1 1 11rem; min-width: 0 }
 .day-card h2 { font-size: 1.15rem; overflow-wrap: anywhere }
+.day-card h3 { margin-top: .5rem; font-size: .95rem }
 .day-card hgroup p { font-size: .875rem }
 .day-card > .link { justify-self: start }
 
@@ -20,11 +21,11 @@ li {
 
 li:last-child { padding-bottom: 0 }
 
-.return-day { display: flex; gap: .5rem; align-items: center; margin: 0; color: var(--muted-foreground) }
+.return-day, .terms { display: flex; gap: .5rem; align-items: center; margin: 0; color: var(--muted-foreground) }
 .return-day b { color: var(--foreground) }
-.return-day :global(svg) { flex: none }
+:is(.return-day, .terms) :global(svg) { flex: none }
 
 @media (width < 48rem) {
   li { grid-template-columns: 1fr auto }
-  .return-day { grid-column: 1 / -1; order: 1 }
+  .return-day, .terms { grid-column: 1 / -1; order: 1 }
 }

@@ -1,21 +1,24 @@
-// Each unsolved day, hardest first, with the households that could swap for it.
+// Each unsolved day, hardest first, with the households that could swap for it, and then those
+// that could be asked for it as a single day.
 import icons { Icon }
 import locale
 import time { Date }
 import ../../share/dates
 import ../../share/words
-import ../../src/matches { NearMiss, Offer, UnsolvedDay }
+import ../../src/matches { NearMiss, Offer, SingleHost, UnsolvedDay }
 import ../../src/rows { Children }
+import ./ask_dialog { AskDialog, Asking }
 import ./date_tile { DateTile }
 import ./household_badge { HouseholdBadge }
 import ./layout { Shell }
 import ./propose_dialog { ProposeDialog, Proposing }
 
-view MatchesScreen(edit all: Date? = none) at "/matches" in Shell {
-  live matches = await Server.matches.list(@all)
+view MatchesScreen(edit all: Date? = none, edit all_hosts: Date? = none) at "/matches" in Shell {
+  live matches = await Server.matches.list(@all, @all_hosts)
 
-  // This is a copy, so that what's in the dialog stays put while the list changes behind it.
+  // These are copies, so that what's in a dialog stays put while the list changes behind it.
   var proposing: Proposing? = none
+  var asking: Asking? = none
 
   <title>"Find a swap"</title>
   <hgroup>
@@ -40,14 +43,21 @@ view MatchesScreen(edit all: Date? = none) at "/matches" in Shell {
       our_children={@matches.our_children}
       on.expand={@all = day.day}
       on.propose={@proposing = value}
-    />
+    >
+      <SingleHosts
+        day={day}
+        on.expand={@all_hosts = day.day}
+        on.ask={@asking = Asking { day: day.day, host: value, our_children: @matches.our_children }}
+      />
+    </DayCard>
   }
   if @proposing is some(proposing) {
     <ProposeDialog proposing={proposing} on.close={@proposing = none}/>
   }
+  if @asking is some(asking) { <AskDialog asking={asking} on.close={@asking = none}/> }
 }
 
-view DayCard(day: UnsolvedDay, our_children: Children, on.expand, on.propose: Proposing) {
+view DayCard(day: UnsolvedDay, our_children: Children, on.expand, on.propose: Proposing, children: view()) {
   <article class="card day-card" id="day-{day.day}">
     <header>
       <DateTile day={day.day}/>
@@ -75,6 +85,7 @@ view DayCard(day: UnsolvedDay, our_children: Children, on.expand, on.propose: Pr
     if day.partner_count > day.offers.size {
       <button class="link" on.click={on.expand()}>"Show all {day.partner_count} households"</button>
     }
+    children()
   </article>
 }
 
@@ -140,5 +151,29 @@ view NearMissRow(miss: NearMiss) {
       </span>
     </p>
     <a class="button ghost" href="/days">"Change your days"</a>
+  </li>
+}
+
+view SingleHosts(day: UnsolvedDay, on.expand, on.ask: SingleHost) {
+  if not day.hosts.is_empty() {
+    <h3>"Or ask for a single day"</h3>
+    <ul>
+      for host in day.hosts { <SingleHostRow host={host} day={day.day} on.ask={on.ask(host)}/> }
+    </ul>
+  }
+  if day.host_count > day.hosts.size {
+    <button class="link" on.click={on.expand()}>"Show all {day.host_count} that you could ask"</button>
+  }
+}
+
+view SingleHostRow(host: SingleHost, day: Date, on.ask) {
+  <li class="single-host">
+    <HouseholdBadge name={host.name} adults={host.adults} children={host.children}/>
+    <p class="terms"><Icon name={icons.hand_helping}/>"They have room. You'd owe them a day."</p>
+    if host.is_asked {
+      <a class="button ghost" href="/swaps"><Icon name={icons.clock}/>"You've asked"</a>
+    } else {
+      <button aria-label="Ask {host.name} for {dates.short(day)}" on.click={on.ask()}>"Ask…"</button>
+    }
   </li>
 }
