@@ -11,3 +11,5 @@ pub fn proposal(is_single: Bool) -> Text {
 pub fn swap(is_single: Bool) -> Text {
   if is_single { "single day" } else { "swap" }
 }
+
+pub fn days(count: Int) -> Text { count.with_noun("day", "days") }

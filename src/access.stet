@@ -6,7 +6,7 @@ import server/backend { User }
 import server/private_rows
 import ../share/dates
 import ./roles { Role }
-import ./rows { Contact, Household, Swap }
+import ./rows { Contact, Household, Swap, Visit }
 import ./state { State }
 
 pub fn is_organizer(user: User) -> Bool { user.role >= Role.organizer.rank() }
@@ -87,6 +87,13 @@ pub fn swap(db: State, viewer: Admitted, id: Str, action: SwapAction) -> Swap {
       fail calls.forbidden("Only the household that proposed it can withdraw it.")
     else => saved
   }
+}
+
+// Whether it counts as the guest's canceling if this adult ends the visit, as a parent or as an
+// organizer. Leaving the household first doesn't get them out of that.
+pub fn speaks_for_guest(db: State, user_id: Str, visit: Visit) -> Bool {
+  own = db.household_of(user_id)
+  own != visit.host and (own == visit.guest or db.former_homes.has((user_id, visit.guest)))
 }
 
 // Returns why this household may not cancel an agreed swap today, or none if it may. The list of

@@ -61,6 +61,12 @@ pub fn Board.reason(self, day: Date) -> Text {
   @days.first_where(it => it.day == day)?.reason else panic("only closures have spots")
 }
 
+pub fn unsolved_days(db: State, id: Str, today: Date) -> List<Date> {
+  days = db.closures.all().from(today).keys()
+  spots = spots_of(db, id, days)
+  days.filter(day => spots.get(day) == :unsolved)
+}
+
 fn spots_of(db: State, id: Str, days: [Date]) -> Map<Date, Spot> {
   var spots = Map<Date, Spot>()
   for day in days {

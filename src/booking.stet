@@ -1,8 +1,9 @@
 // Decides whether a swap can go ahead, and books or releases its days. Nothing else edits the
-// visits, or the counts of places taken.
+// visits, the counts of places taken or the credits.
 import time { Date }
 import ./access
 import ./deadlines
+import ./debts
 import ./invariants
 import ./rows { Ending, Swap, Visit }
 import ./state { SchoolTime, State }
@@ -68,15 +69,35 @@ fn problem_with(db: State, visit: Visit, today: Date) -> Problem? {
 pub fn agree(edit db: State, id: Str, swap: Swap, now: SchoolTime) {
   book(edit db, id, swap.at_partner())
   if swap.at_proposer() is some(visit) { book(edit db, id, visit) }
-  db.swaps.put(id, Swap { ..swap, status: :agreed })
+  save(edit db, id, Swap { ..swap, status: :agreed })
   close_blocked_proposals(edit db, now)
 }
 
-// Ends a proposal, or cancels all of an agreed swap.
+// Ends a proposal.
 pub fn end(edit db: State, id: Str, swap: Swap, ending: Ending) {
+  db.swaps.put(id, Swap { ..swap, status: :ended(ending) })
+}
+
+// Cancels all of an agreed swap, for this parent or organizer.
+pub fn cancel(edit db: State, id: Str, swap: Swap, ending: Ending, user_id: Str, today: Date) {
+  ended = canceled(db, swap, ending, user_id, today)
   release(edit db, id, swap.at_partner())
   if swap.at_proposer() is some(visit) { release(edit db, id, visit) }
-  db.swaps.put(id, Swap { ..swap, status: :ended(ending) })
+  save(edit db, id, ended)
+}
+
+fn canceled(db: State, swap: Swap, ending: Ending, user_id: Str, today: Date) -> Swap {
+  days_given = debts.days_given(swap, today, visit => access.speaks_for_guest(db, user_id, visit))
+  Swap { ..swap, status: :ended(ending), days_given }
+}
+
+fn save(edit db: State, id: Str, swap: Swap) {
+  match swap.credit() {
+    some(credit) => db.credits.put(id, credit)
+    none => db.credits.remove(id)
+  }
+
+  db.swaps.put(id, swap)
 }
 
 // Cancels those of these swaps that have lost a closure or a household, for an organizer.
@@ -92,6 +113,7 @@ fn end_lost_swaps(edit db: State, ids: [Text], organizer_id: Str, today: Date) {
     swaps: db.swaps,
     visits: db.visits,
     places_taken: db.places_taken,
+    credits: db.credits,
   })
 
   claim has_kept_count(old db, db)
@@ -116,7 +138,7 @@ fn end_lost_swaps(edit db: State, ids: [Text], organizer_id: Str, today: Date) {
     swap = db.swaps.get(id) else continue
     ending = loss_to(db, swap, today) else continue
     access.check_may_call_off(db, organizer_id, swap, today)
-    end(edit db, id, swap, ending)
+    cancel(edit db, id, swap, ending, organizer_id, today)
   }
 
   proof counts_add_up(start, db)
@@ -137,12 +159,13 @@ fn loss_to(db: State, swap: Swap, today: Date) -> Ending? {
 
 // This tells the prover that no swap is edited twice in one change, and why each was ended.
 spec fn has_only_ended_lost_swaps(start: State, db: State, organizer_id: Str, today: Date) -> Bool {
-  every id: Text {
-    db.swaps.row(id) == start.swaps.row(id)
+  db.credits.has_same_origin(start.credits) and every id: Text {
+    (db.swaps.row(id) == start.swaps.row(id) and db.credits.row(id) == start.credits.row(id))
       or (start.swaps.row(id) is some(swap)
         and loss_to(start, swap, today) is some(ending)
         and not access.shares_the_debt(start, organizer_id, swap, today)
-        and db.swaps.row(id) == Swap { ..swap, status: :ended(ending) })
+        and db.swaps.row(id) == canceled(start, swap, ending, organizer_id, today)
+        and db.credits.row(id) == db.swaps.row(id)?.credit())
   }
 }
 
@@ -229,7 +252,7 @@ fn book(edit db: State, swap_id: Str, visit: Visit) {
   db.places_taken.put((visit.day, visit.host), db.taken(visit.day, visit.host) + visit.children)
 }
 
-// A proposal has booked nothing, and another swap may have that day.
+// The proofs start from any rows at all, in which another swap may have that day.
 fn release(edit db: State, swap_id: Str, visit: Visit) {
   booking = db.visits.get((visit.day, visit.guest)) else return
   if booking.swap_id != swap_id { return }

@@ -6,6 +6,7 @@ import calls { CallError, Edit }
 import server/scenarios { TestClient, wait }
 import ./account { signed_in }
 import ./adults { adult_id, partner_of }
+import ./balances
 import ./closures
 import ./contacts
 import ./days
@@ -354,6 +355,7 @@ fn World.check(self) {
     if not @plain.homes[who].is_in { continue }
     shown = it.client.send(Server.own_swaps.list())
     check_days(it, @profile_of(who)?.children else panic("they have a household"), shown)
+    @check_balances(who)
     deals = @plain.deals.filter(deal => deal.has(who)).reversed()
     expect shown.map(own => own.id) == deals.map(deal => deal.id)
     for i, own in shown {
@@ -361,6 +363,19 @@ fn World.check(self) {
       if first_views.get(own.id) is some(theirs) { check_mirrored(own, theirs) }
       first_views[own.id] = own
     }
+  }
+}
+
+fn World.check_balances(self, who: Int) {
+  shown = @families[who].client.send(Server.balances.list())
+  expect shown.all(
+    it => it.days != 0 and it.days == it.sources.sum(day => if day.is_ours { 1 } else { -1 })
+  )
+  for them, other in @families {
+    (balance, days) = (shown.first_where(it => it.id == other.id), @plain.owes(them, who))
+    expect (balance?.days else 0) == days
+    unsolved = (balance?.unsolved else []).map(day => Int(day.day))
+    expect unsolved == if days < 0 { @plain.unsolved(them) } else { [] }
   }
 }
 
@@ -403,6 +418,7 @@ fn World.check_view(self, who: Int, own: OwnSwap, deal: Deal) {
   for (leg, host) in [(own.we_host, who), (own.they_host, them)] {
     stay = deal.stays().first_where(it => it.host == host)
     expect leg.map(it => (Int(it.day.day), it.children)) == stay.map(it => (it.day, it.children))
+    expect (leg?.is_given == true) == deal.given_by(@plain.today).any(it => it.host == host)
   }
 
   is_on = deal.is_on(@plain.today)

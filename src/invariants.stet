@@ -79,3 +79,14 @@ pub fn leaves_no_swaps_on_open_days(before: State, after: State) -> Bool {
     now is not none or after.agreed_on(day).is_empty()
   })
 }
+
+// ## A day with none in return is counted once
+
+pub fn counts_each_unreturned_day(before: State, after: State) -> Bool {
+  after.swaps.all_changes(before.swaps, (id, was, now) => {
+    was?.credit() == now?.credit() or after.credits.get(id) == now?.credit()
+  })
+    and after.credits.all_changes(before.credits, (id, _, now) => {
+      now == after.swaps.get(id)?.credit()
+    })
+}

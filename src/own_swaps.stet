@@ -5,11 +5,11 @@ import ./access
 import ./access { Admitted }
 import ./contacts
 import ./deadlines
-import ./rows { Ending, Swap, Visit }
+import ./rows { Ending, Swap }
 import ./state { SchoolTime, State }
 
 // One of a swap's days. `reason` is blank if school is open after all.
-pub data Leg { day: Date, reason: Text, children: Int, has_passed: Bool }
+pub data Leg { day: Date, reason: Text, children: Int, is_given: Bool }
 
 pub type Stage =
   | ours_to_answer
@@ -59,8 +59,8 @@ fn describe(db: State, home: Admitted, id: Str, swap: Swap, now: SchoolTime) -> 
     } else {
       swap.proposer.children
     },
-    they_host: swap.hosted_by(partner_id).map(visit => leg(db, visit, now.today)),
-    we_host: swap.hosted_by(home.id).map(visit => leg(db, visit, now.today)),
+    they_host: leg(db, swap, partner_id, now.today),
+    we_host: leg(db, swap, home.id, now.today),
     stage,
     deadline: if stage is :ours_to_answer | :theirs_to_answer {
       deadlines.notice(swap, db.school)
@@ -72,12 +72,18 @@ fn describe(db: State, home: Admitted, id: Str, swap: Swap, now: SchoolTime) -> 
   }
 }
 
-fn leg(db: State, visit: Visit, today: Date) -> Leg {
+fn leg(db: State, swap: Swap, host_id: Str, today: Date) -> Leg? {
+  visit = try swap.hosted_by(host_id)
+  earlier_days = if visit.day == swap.first_day() { 0 } else { 1 }
   Leg {
     day: visit.day,
     reason: db.closures.get(visit.day)?.reason else "",
     children: visit.children,
-    has_passed: visit.day < today,
+    is_given: if swap.status is :agreed {
+      visit.day < today
+    } else {
+      swap.days_given > earlier_days
+    },
   }
 }
 

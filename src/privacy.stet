@@ -4,6 +4,7 @@ import time { Date }
 import server/backend { Now, Staff, User }
 import server/private_rows { Private }
 import ./adults
+import ./balances
 import ./contacts
 import ./coverage
 import ./days
@@ -58,6 +59,7 @@ fn is_blind_to<T, E>(db: State, change: Change, ask: fn(State) -> T fails E) -> 
 pub type Query =
   | my_name
   | adults
+  | balances
   | coverage
   | own_days
   | own_household
@@ -79,6 +81,7 @@ pub fn hidden_from_everyone(
   match query {
     :my_name => is_blind_to(db, change, it => account.my_name(user, it))
     :adults => is_blind_to(db, change, it => adults.list(user, it))
+    :balances => is_blind_to(db, change, it => balances.list(user, it, now))
     :coverage => is_blind_to(db, change, it => coverage.by_day(staff, it, now))
     :own_days => is_blind_to(db, change, it => days.mine(user, it, now))
     :own_household => is_blind_to(db, change, it => households.mine(user, it))

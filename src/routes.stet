@@ -4,6 +4,7 @@ import server/http
 import ./account
 import ./account_mail
 import ./adults
+import ./balances
 import ./closures
 import ./contacts
 import ./coverage
@@ -32,6 +33,7 @@ pub fn config() -> http.Config {
 pub fn add(edit router: backend.Router) {
   account.add_routes(edit router)
   adults.add_routes(edit router)
+  balances.add_routes(edit router)
   closures.add_routes(edit router)
   contacts.add_routes(edit router)
   coverage.add_routes(edit router)

@@ -76,15 +76,18 @@ pub type Ending =
 
 pub type Status = proposed | agreed | ended(Ending)
 
+pub type DaysGiven = Int where 0 <= it <= 2
+
 // A single day is a swap with no day in return. Two days share one status, so neither can be agreed
-// or canceled without the other. `made_at` is when it was proposed, which older builds didn't
-// record.
+// or canceled without the other. `made_at` is when it was proposed, and `days_given` is how many of
+// its days had been given when it was canceled. Older builds recorded neither.
 pub data Swap {
   proposer: Proposer,
   partner: Side,
   message: Message,
   status: Status,
   made_at: Moment? = none,
+  days_given: DaysGiven = 0,
 } where proposer.household != partner.household and proposer.hosts_on != partner.hosts_on
 
 // One of a swap's days, on which the guest household's children go to the host.
@@ -110,6 +113,10 @@ pub fn Swap.at_proposer(self) -> Visit? {
     guest: @partner.household,
     children: @partner.children,
   }
+}
+
+pub fn Swap.first_visit(self) -> Visit {
+  if @at_proposer() is some(visit) and visit.day < @partner.hosts_on { visit } else { @at_partner() }
 }
 
 // Returns the day on which this one of its two households hosts, if it does.
@@ -140,6 +147,30 @@ pub fn Swap.last_day(self) -> Date {
 
 pub fn Swap.second_host(self) -> Text {
   if @last_day() > @partner.hosts_on { @proposer.household } else { @partner.household }
+}
+
+// ## Days owed
+
+pub type Cause = single_day | canceled_single_day | canceled_swap | let_off
+
+// One day in a household's favor, in its balance with another. It's saved as soon as a single day
+// is agreed, so that nothing has to happen at midnight.
+pub data Credit { to: Text, from: Text, day: Date, cause: Cause }
+
+// Whether it's for a single day that hasn't been given yet, and so doesn't count.
+pub fn Credit.is_ahead(self, today: Date) -> Bool { @cause is :single_day and @day >= today }
+
+// Returns the day that's given with none in return, if this swap has one.
+pub fn Swap.credit(self) -> Credit? {
+  cause: Cause = match @status {
+    :agreed if @is_single() => :single_day
+    :ended(:canceled(_, _) | :school_open | :household_removed) if @days_given == 1 =>
+      if @is_single() { :canceled_single_day } else { :canceled_swap }
+    else => return none
+  }
+
+  Visit { day, host, guest, .. } = @first_visit()
+  Credit { to: host, from: guest, day, cause }
 }
 
 // ## Daily limits

@@ -68,7 +68,7 @@ pub fn speaks_only_for_own_household(before: State, after: State, user_id: Str) 
 
 // ## Swaps
 
-// A swap begins as a proposal. After that only its status changes, and it's never deleted.
+// A swap begins as a proposal. After that its terms don't change, and it's never deleted.
 pub fn swaps_only_by_consent(
   before: State,
   after: State,
@@ -79,7 +79,7 @@ pub fn swaps_only_by_consent(
   after.swaps.all_changes(before.swaps, (_, was, now) => match (was, now) {
     (_, none) => false
     (none, some(swap)) => swap.status is :proposed and actor == swap.proposer.household
-    (some(swap), some(next)) => next == Swap { ..swap, status: next.status }
+    (some(swap), some(next)) => next == Swap { ..swap, status: next.status, days_given: next.days_given }
       and may_move(swap, next.status, actor, is_organizer)
   })
 }
@@ -172,6 +172,22 @@ pub fn books_all_the_children(before: State, after: State, today: Date) -> Bool 
     and after.households.all_changes(before.households, (id, was, now) => {
       was is none or was?.children == now?.children or not before.has_host_ahead(id, today)
     })
+}
+
+// ## Days owed
+
+// A day has been given if it has passed, or if it's today and whoever ends it speaks for its guest.
+pub fn records_the_days_given(before: State, after: State, user_id: Str, today: Date) -> Bool {
+  actor = before.household_of(user_id)
+  after.swaps.all_changes(before.swaps, (_, was, now) => {
+    swap = now else return true
+    if was?.status != :agreed { return swap.days_given == (was?.days_given else 0) }
+    swap.days_given == [some(swap.at_partner()), swap.at_proposer()].count(booked => {
+      Visit { day, host, guest, .. } = booked else return false
+      has_been_guest = actor == guest or before.former_homes.has((user_id, guest))
+      day < today or (day == today and has_been_guest and actor != host)
+    })
+  })
 }
 
 // ## Who is in the swap

@@ -12,8 +12,8 @@ import ./invariants
 import ./notices
 import ./roles { Role }
 import ./rows {
-  Answer, Booking, Closure, Contact, Household, Invitation, Mark, Parent, School, Swap, Tally,
-  UserName,
+  Answer, Booking, Closure, Contact, Credit, Household, Invitation, Mark, Parent, School, Swap,
+  Tally, UserName,
 }
 import ./rules
 
@@ -38,6 +38,8 @@ pub type State {
   pub visits: store.Table<(Date, Text), Booking> = store.Table(),
   // How many children are coming, by day and host.
   pub places_taken: store.Table<(Date, Text), Size> = store.Table(),
+  // What each swap or single day adds to a balance, if anything, by its id.
+  pub credits: store.Table<Text, Credit, store.InMemory, CreditIndexes> = store.Table(),
   // By household, or by user id for someone who has none, and by the name of an `allowance.Start`.
   pub tallies: store.Table<(Text, Text), Tally> = store.Table(),
 }
@@ -67,6 +69,15 @@ pub SwapIndexes is store.Indexes<Text, Swap> {
       if swap.proposer.hosts_on is some(day) { @agreed.add(day) }
       @agreed.add(swap.partner.hosts_on)
     }
+  }
+}
+
+pub data CreditIndexes { household: store.Index<Text> }
+
+pub CreditIndexes is store.Indexes<Text, Credit> {
+  fn add_keys(edit self, _id: Text, credit: Credit) {
+    @household.add(credit.to)
+    @household.add(credit.from)
   }
 }
 
@@ -302,6 +313,12 @@ pub State is saved_state.Stored {
     )
     proved require kept_fairness
 
+    kept_days = tx.keeps_rule(
+      "a swap that's canceled records just the days that were given",
+      rules.records_the_days_given(before, after, tx.user_id, date),
+    )
+    proved require kept_days
+
     kept_causes = tx.keeps_rule(
       "a swap only lapses or is called off for a cause that's true",
       rules.ends_only_for_a_true_cause(before, after, now),
@@ -390,6 +407,12 @@ pub State is saved_state.Stored {
       invariants.books_both_days_or_neither(before, after),
     )
     proved require kept_pairs
+
+    kept_credits = checks.keeps_rule(
+      "a day with none in return is counted once, and no other day is",
+      invariants.counts_each_unreturned_day(before, after),
+    )
+    proved require kept_credits
 
     kept_need = checks.keeps_rule(
       "children only go to a host on a closure that they need covered",

@@ -227,7 +227,7 @@ test "a booking that takes another's place has to be in time too" {
   var start = agreed_with_bo()
   start.swaps.put("again", anns_proposal("bo"))
   broken = broken_rule(start, "bo", today: mar_12, db => {
-    end_bos_swap(edit db, :canceled("bo", ""))
+    cancel_bos_swap(edit db, :canceled("bo", ""), "bo", mar_12)
     booking.agree(edit db, "again", anns_proposal("bo"), start_of(mar_5))
   })
 
@@ -290,7 +290,7 @@ test "children are only booked on a closure that they need covered" {
 test "nobody takes their day of cover and then backs out" {
   by = each("ann", "bo")
   broken = broken_rule(agreed_with_bo(), by, today: mar_5, db => {
-    booking.end(edit db, "bo", anns_proposal("bo"), :canceled(by, ""))
+    cancel_bos_swap(edit db, :canceled(by, ""), by, mar_5)
   })
 
   expect broken.contains("backs out") == (by == "bo")
@@ -311,7 +311,7 @@ test "nor does an organizer, by removing a household or a closure" {
     }
 
     ending: Ending = if removed == "closure" { :school_open } else { :household_removed }
-    booking.end(edit db, "bo", anns_proposal("bo"), ending)
+    cancel_bos_swap(edit db, ending, by, today)
   })
 
   expect if by == "bo" { broken.contains("backs out") } else { broken == "" }
@@ -323,7 +323,7 @@ test "nor does an organizer who has left the household" {
   start.former_homes.put(("di", home), ())
   broken = broken_rule(start, "di", organizer, today, db => {
     db.closures.remove(mar_12)
-    end_bos_swap(edit db, :school_open)
+    cancel_bos_swap(edit db, :school_open, "di", today)
   })
 
   expect if home == "bo" and today >= mar_5 { broken.contains("backs out") } else { broken == "" }
@@ -351,6 +351,10 @@ fn end_bos_swap(edit db: State, ending: Ending) {
   booking.end(edit db, "bo", anns_proposal("bo"), ending)
 }
 
+fn cancel_bos_swap(edit db: State, ending: Ending, user_id: Str, today: Date) {
+  booking.cancel(edit db, "bo", anns_proposal("bo"), ending, user_id, today)
+}
+
 test "a proposal only lapses once it's impossible" {
   lapsing =
     broken_rule(two_proposals(), each("ann", "cy"), organizer, db => end_bos_swap(edit db, :lapsed))
@@ -370,7 +374,7 @@ test "an organizer can't call a swap off for a cause that hasn't happened to it"
   )
   broken = broken_rule(agreed_with_bo(), "di", organizer, db => {
     remove_household(edit db, removed)
-    end_bos_swap(edit db, ending)
+    cancel_bos_swap(edit db, ending, "di", on("2027-03-01"))
   })
 
   expect broken.contains("cause that's true")
@@ -379,7 +383,7 @@ test "an organizer can't call a swap off for a cause that hasn't happened to it"
 test "nor call off a swap that's over" {
   broken = broken_rule(agreed_with_bo(), "di", organizer, mar_19, db => {
     remove_household(edit db, "bo")
-    end_bos_swap(edit db, :household_removed)
+    cancel_bos_swap(edit db, :household_removed, "di", mar_19)
   })
 
   expect broken.contains("cause that's true")
@@ -437,6 +441,40 @@ test "a swap's days can't be changed by whoever accepts it" {
   var moved = Swap { ..anns_proposal("bo"), status: :agreed }
   moved.partner.hosts_on = mar_19
   expect broken_rule(two_proposals(), "bo", db => db.swaps.put("bo", moved)).contains("accepts it")
+}
+
+// ## Days owed
+
+test "a swap that's canceled can't say that more or fewer days were given" {
+  (today, given) = each((mar_5, 0), (on("2027-03-08"), 1), (mar_12, 2))
+  for said in [on("2027-03-01"), on("2027-03-08"), mar_19] {
+    var after = agreed_with_bo()
+    cancel_bos_swap(edit after, :canceled("ann", ""), "ann", said)
+    broken = broken_rule(agreed_with_bo(), "ann", today: today, db => {
+      cancel_bos_swap(edit db, :canceled("ann", ""), "ann", said)
+    })
+
+    is_true = after.swaps.get("bo")?.days_given == given
+    expect if is_true { broken == "" } else { broken.contains("days that were given") }
+  }
+}
+
+test "a day that's owed can't be dropped, counted twice or made up" {
+  (start, today) = (agreed_with_bo(), on("2027-03-08"))
+  var owing = copy start
+  cancel_bos_swap(edit owing, :canceled("ann", ""), "ann", today)
+  credit = owing.credits.get("bo") else panic("Bo owes a day")
+  for broken in [
+    broken_rule(owing, "bo", today: today, db => db.credits.remove("bo")),
+    broken_rule(owing, "ann", today: today, db => db.credits.put("again", credit)),
+    broken_rule(start, "ann", today: today, db => db.credits.put("bo", credit)),
+    broken_rule(start, "ann", today: today, db => {
+      cancel_bos_swap(edit db, :canceled("ann", ""), "ann", today)
+      db.credits.remove("bo")
+    }),
+  ] {
+    expect broken.contains("counted once")
+  }
 }
 
 // ## Who is in the swap

@@ -98,7 +98,7 @@ export mutation cancel(user: User, edit db: State, edit tx: Tx, id: Text, messag
   }
 
   if access.cancel_refusal(swap, home.id, today) is some(reason) { fail calls.forbidden(reason) }
-  booking.end(edit db, id, swap, :canceled(by: home.id, message))
+  booking.cancel(edit db, id, swap, :canceled(by: home.id, message), tx.user_id, today)
 }
 
 fn check_in_time(swap: Swap, now: SchoolTime) {

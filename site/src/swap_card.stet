@@ -62,9 +62,9 @@ view Legs(swap: OwnSwap) {
 }
 
 view LegBox(leg: Leg, host: Str, whose: Str, tone: Literal) {
-  live verb = if leg.has_passed { "hosted" } else { "host" }
+  live verb = if leg.is_given { "hosted" } else { "host" }
 
-  <div class="leg {tone}" class.passed={leg.has_passed}>
+  <div class="leg {tone}" class.passed={leg.is_given}>
     <small>"{host} {@verb} {whose} {words.children(leg.children)}"</small>
     <b>{dates.full(leg.day)}</b>
     <span class="muted">{leg.reason}</span>
@@ -158,7 +158,7 @@ view WithdrawButton(swap: OwnSwap) {
 
 fn what_is_lost(swap: OwnSwap) -> Text {
   match (swap.they_host, swap.we_host) {
-    (some(theirs), some(ours)) if ours.has_passed => "You've already hosted on {dates.short(ours.day)}, so you'd be giving up your cover on {dates.short(theirs.day)}."
+    (some(theirs), some(ours)) if ours.is_given => "You've already hosted on {dates.short(ours.day)}, so you'd be giving up your cover on {dates.short(theirs.day)}."
     (some(theirs), some(ours)) => "They won't host you on {dates.short(theirs.day)}, and you won't host them on {dates.short(ours.day)}."
     (some(theirs), none) => "They won't host you on {dates.short(theirs.day)}."
     (none, _) => "You won't host them on {dates.short(first_day(swap))}."

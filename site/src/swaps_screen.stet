@@ -60,11 +60,10 @@ pub view SwapGroup(title: Str, swaps: List<OwnSwap>) {
 }
 
 fn who_hosts(swap: OwnSwap) -> Text {
-  [
-    swap.they_host.map(leg => "They host {dates.short(leg.day)}"),
-    swap.we_host.map(leg => "You host {dates.short(leg.day)}"),
-  ]
-    .filter_map(it => it)
+  [("They", swap.they_host), ("You", swap.we_host)]
+    .filter_map(((host, booked)) => booked.map(leg => {
+      "{host} host {dates.short(leg.day)}{if leg.is_given { " (given)" } else { "" }}"
+    }))
     .join(" · ")
 }
 

@@ -1,0 +1,54 @@
+// Whom a household owes, and who owes it.
+import time { Date }
+import unicode
+import server/backend { Now, User }
+import ./access
+import ./access { Admitted }
+import ./board
+import ./debts
+import ./rows { Cause, Credit }
+import ./state { State }
+
+// One of the days that a balance adds up. `is_ours` says that it's in our favor.
+pub data Source { day: Date, cause: Cause, is_ours: Bool }
+
+// `days` is how many they owe us, and is negative if we owe them. Only then are we shown their
+// `unsolved` days, on which we could pay one back.
+pub data Balance {
+  key id: Text,
+  name: Text,
+  adults: List<Text>,
+  children: Int,
+  is_in: Bool,
+  days: Int,
+  sources: List<Source>,
+  unsolved: List<Date>,
+}
+
+export query list(user: User, db: State, now: Now) -> List<Balance> {
+  describe_all(db, access.admitted_home(db, user), state.today(db.school, now))
+}
+
+// Leaves out those that are square, and starts with the ones that we owe.
+pub fn describe_all(db: State, home: Admitted, today: Date) -> List<Balance> {
+  debts.by_household(db, home.id, today)
+    .map((id, credits) => describe(db, home, id, credits, today))
+    .filter(it => it.days != 0)
+    .sorted_by(it => (it.days > 0, unicode.lower(it.name)))
+}
+
+fn describe(db: State, home: Admitted, id: Str, credits: [Credit], today: Date) -> Balance {
+  (them, days) = (db.household(id), credits.sum(credit => debts.worth(credit, home.id, id)))
+  is_in = them.standing is :admitted
+  sources = credits.map(it => Source { day: it.day, cause: it.cause, is_ours: it.to == home.id })
+  Balance {
+    id,
+    name: them.name,
+    adults: db.adults_names(id),
+    children: them.children,
+    is_in,
+    days,
+    sources: sources.sorted_by(it => it.day),
+    unsolved: if is_in and days < 0 { board.unsolved_days(db, id, today) } else { [] },
+  }
+}

@@ -1,0 +1,43 @@
+// Works out who owes whom. No balance is saved, only the credits that it adds up.
+import time { Date }
+import ./rows { Credit, DaysGiven, Swap, Visit }
+import ./state { State }
+
+// Returns how many of an agreed swap's days would have been given, if it were canceled today.
+pub fn days_given(agreed: Swap, today: Date, is_by_guest: fn(Visit) -> Bool) -> DaysGiven {
+  at_partner = is_given(agreed.at_partner(), today, is_by_guest)
+  at_proposer = agreed.at_proposer() is some(visit) and is_given(visit, today, is_by_guest)
+  if at_partner and at_proposer { 2 } else if at_partner or at_proposer { 1 } else { 0 }
+}
+
+// A host who is canceled on that morning has already taken the day off.
+fn is_given(visit: Visit, today: Date, is_by_guest: fn(Visit) -> Bool) -> Bool {
+  visit.day < today or (visit.day == today and is_by_guest(visit))
+}
+
+// Returns those to this household and those from it, even if their day is still ahead.
+fn credits_of(db: State, household_id: Str) -> List<Credit> {
+  db.credits.all_with_key(it => it.household, household_id).values()
+}
+
+// Returns the credits that count in each of our balances, by the other household's id.
+pub fn by_household(db: State, us: Str, today: Date) -> Map<Text, List<Credit>> {
+  var found = Map<Text, List<Credit>>()
+  for credit in credits_of(db, us) {
+    if credit.is_ahead(today) { continue }
+    found.get_or_insert(if credit.to == us { credit.from } else { credit.to }, []).push(credit)
+  }
+
+  found
+}
+
+// Returns how many days they owe us, which is negative if we owe them.
+pub fn balance(db: State, us: Str, them: Str, today: Date) -> Int {
+  credits_of(db, us).sum(credit => if credit.is_ahead(today) { 0 } else { worth(credit, us, them) })
+}
+
+// Returns what this credit adds to the days that they owe us.
+pub fn worth(credit: Credit, us: Str, them: Str) -> Int {
+  if credit.to == us and credit.from == them { return 1 }
+  if credit.to == them and credit.from == us { -1 } else { 0 }
+}
