@@ -4,7 +4,6 @@ import calls
 import time { Date }
 import server/backend { User }
 import server/private_rows
-import ../share/dates
 import ./roles { Role }
 import ./rows { Contact, Household, Swap, Visit }
 import ./state { State }
@@ -94,54 +93,4 @@ pub fn swap(db: State, viewer: Admitted, id: Str, action: SwapAction) -> Swap {
 pub fn speaks_for_guest(db: State, user_id: Str, visit: Visit) -> Bool {
   own = db.household_of(user_id)
   own != visit.host and (own == visit.guest or db.former_homes.has((user_id, visit.guest)))
-}
-
-// Returns why this household may not cancel an agreed swap today, or none if it may. The list of
-// swaps asks this too, so the page offers only what the server would allow.
-pub fn cancel_refusal(agreed: Swap, household_id: Str, today: Date) -> Str? {
-  // Either household can cancel while both days are ahead.
-  claim if today < agreed.first_day() { result is none }
-
-  if today > agreed.last_day() { return "Both days have passed." }
-  if owes_a_day(agreed, household_id, today) {
-    return "This swap has begun, so only they can cancel it. If you can't host, please call them."
-  }
-
-  none
-}
-
-// An organizer ends swaps by removing a closure or a household. One who is also a parent mustn't
-// get out of hosting that way, even by leaving their household first.
-pub fn check_may_call_off(db: State, organizer_id: Str, agreed: Swap, today: Date) {
-  // An organizer is never stopped by other people's swaps, or by one that hasn't begun.
-  claim if is_outside(db, organizer_id, agreed.proposer.household)
-      and is_outside(db, organizer_id, agreed.partner.household) {
-    succeeds
-  }
-
-  claim if today < agreed.first_day() { succeeds }
-
-  if not shares_the_debt(db, organizer_id, agreed, today) { return }
-  is_at_home = db.household_of(organizer_id) == agreed.second_host()
-  who = if is_at_home { "you host" } else { "your former household hosts" }
-  fail calls.forbidden(
-    "That would cancel a swap that has begun, in which {who} on {dates.short(agreed.last_day())}. Ask the other household to cancel it first, or ask another organizer."
-  )
-}
-
-spec fn is_outside(db: State, user_id: Str, household_id: Str) -> Bool {
-  db.parents.row(user_id)?.household != household_id
-    and not db.former_homes.has((user_id, household_id))
-}
-
-// Whether a household that this adult is in, or has been in, owes a day in the swap.
-pub fn shares_the_debt(db: State, user_id: Str, agreed: Swap, today: Date) -> Bool {
-  host = agreed.second_host()
-  owes_a_day(agreed, host, today)
-    and (db.household_of(user_id) == host or db.former_homes.has((user_id, host)))
-}
-
-// Whether this household hosts second in the swap, and its own day of cover has come.
-fn owes_a_day(agreed: Swap, household_id: Str, today: Date) -> Bool {
-  not agreed.is_single() and agreed.second_host() == household_id and agreed.first_day() <= today
 }

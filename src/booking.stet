@@ -120,10 +120,8 @@ fn end_lost_swaps(edit db: State, ids: [Text], organizer_id: Str, today: Date) {
   claim invariants.counts_places_taken(old db, db)
   claim has_only_ended_lost_swaps(old db, db, organizer_id, today)
   claim has_only_released_their_days(old db, db)
-  claim if succeeds {
-    every id in ids {
-      if db.swaps.row(id) is some(left) { loss_to(old db, left, today) is none }
-    }
+  claim every id in ids {
+    if db.swaps.row(id) is some(left) { loss_to(old db, left, today) is none }
   }
 
   spec start = db
@@ -137,7 +135,6 @@ fn end_lost_swaps(edit db: State, ids: [Text], organizer_id: Str, today: Date) {
 
     swap = db.swaps.get(id) else continue
     ending = loss_to(db, swap, today) else continue
-    access.check_may_call_off(db, organizer_id, swap, today)
     cancel(edit db, id, swap, ending, organizer_id, today)
   }
 
@@ -163,7 +160,6 @@ spec fn has_only_ended_lost_swaps(start: State, db: State, organizer_id: Str, to
     (db.swaps.row(id) == start.swaps.row(id) and db.credits.row(id) == start.credits.row(id))
       or (start.swaps.row(id) is some(swap)
         and loss_to(start, swap, today) is some(ending)
-        and not access.shares_the_debt(start, organizer_id, swap, today)
         and db.swaps.row(id) == canceled(start, swap, ending, organizer_id, today)
         and db.credits.row(id) == db.swaps.row(id)?.credit())
   }

@@ -399,8 +399,7 @@ fn check_mirrored(ours: OwnSwap, theirs: OwnSwap) {
   expect (ours.contact is none) == (theirs.contact is none)
   expect match (ours.stage, theirs.stage) {
     (:ours_to_answer, :theirs_to_answer) | (:theirs_to_answer, :ours_to_answer) => true
-    (:agreed(our_refusal), :agreed(their_refusal)) => our_refusal is none or their_refusal is none
-    (:done, :done) => true
+    (:agreed(_), :agreed(_)) | (:done, :done) => true
     (:ended(why), :ended(their_why)) => their_why == from_the_other_side(why)
     else => false
   }
@@ -425,8 +424,8 @@ fn World.check_view(self, who: Int, own: OwnSwap, deal: Deal) {
   expect own.contact?.phone == if is_on { some("555-010{them}") } else { none }
   expect match deal.fate {
     :open => own.stage == if we_proposed { :theirs_to_answer } else { :ours_to_answer }
-    :agreed if is_on =>
-      own.stage is :agreed(refusal) and (refusal is not none) == deal.is_owed_by(who, @plain.today)
+    :agreed if is_on => own.stage is :agreed(told)
+      and (told.given.map(day => Int(day.day)), told.balance) == @if_canceled(deal, who, them)
     :agreed => own.stage is :done
     :declined => own.stage == :ended(if we_proposed { "They declined" } else { "You declined" })
     :withdrawn => own.stage == :ended(if we_proposed { "You withdrew" } else { "They withdrew" })
@@ -435,4 +434,12 @@ fn World.check_view(self, who: Int, own: OwnSwap, deal: Deal) {
     :school_open => own.stage == :ended("Canceled, as school is open")
     :removed => own.stage == :ended("Canceled, as a household left")
   }
+}
+
+// Returns the days that would have been given if `who` canceled now, and what they'd be owed.
+fn World.if_canceled(self, deal: Deal, who: Int, them: Int) -> (List<Int>, Int) {
+  var plain = copy @plain
+  index = plain.deals.find_where(it => it.id == deal.id) else panic("that's no deal")
+  expect plain.cancel(index, who)
+  (plain.deals[index].given.map(it => it.day), plain.owes(them, who))
 }

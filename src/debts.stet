@@ -15,6 +15,18 @@ fn is_given(visit: Visit, today: Date, is_by_guest: fn(Visit) -> Bool) -> Bool {
   visit.day < today or (visit.day == today and is_by_guest(visit))
 }
 
+// What canceling comes to: the days that count as given, and then how many days the other household
+// owes us.
+pub data Outcome { given: List<Date>, balance: Int }
+
+pub fn if_canceled(db: State, agreed: Swap, us: Str, today: Date) -> Outcome {
+  given = days_given(agreed, today, visit => visit.guest == us)
+  ended = Swap { ..agreed, status: :ended(:canceled(by: us, message: "")), days_given: given }
+  them = agreed.other_than(us)
+  added = ended.credit().map(credit => worth(credit, us, them)) else 0
+  Outcome { given: ended.given_days(), balance: balance(db, us, them, today) + added }
+}
+
 // Returns those to this household and those from it, even if their day is still ahead.
 fn credits_of(db: State, household_id: Str) -> List<Credit> {
   db.credits.all_with_key(it => it.household, household_id).values()

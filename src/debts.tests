@@ -1,9 +1,15 @@
 // Who owes whom, as the days pass. "The swap" has Ann host on March 5, and Bo on March 12.
-import server/scenarios
+import tasks
+import test_tabs { css }
+import server/scenarios { kill, start }
 import ./balances
+import ./closures
+import ./households { admit_household, remove_household }
 import ./main { play }
-import ./single_days { open_street, Street }
-import ./swaps { Family, mar_5, mar_12, mar_19, wait_until }
+import ./notices { mail_to, quiet_moment }
+import ./people { promote }
+import ./single_days { host_on, open_street, Street }
+import ./swaps { Family, mar_5, mar_12, mar_19, refusal, wait_until }
 
 with scenarios
 
@@ -69,5 +75,141 @@ test "a proposal that ends on or after its day counts nothing" {
     wait_until("2027-03-08T07:00")
     bo.answer(mar_19, :other_plans)
     expect owed_to(ann).is_empty()
+  })
+}
+
+// ## Canceling a swap
+
+test "a canceled swap leaves a day owed just when only its first day was given" {
+  (time, by_bo, is_owed) = each(
+    ("04T23:59", true, false),
+    ("04T23:59", false, false),
+    ("05T00:00", true, true),
+    ("05T23:59", true, true),
+    ("05T23:59", false, false),
+    ("08T12:00", true, true),
+    ("08T12:00", false, true),
+    ("12T00:00", true, true),
+    ("12T23:59", true, true),
+    ("12T00:00", false, false),
+  )
+  play(() => {
+    Street { ann, bo, .. } = open_street()
+    id = agree_the_swap(ann, bo)
+    wait_until("2027-03-{time}")
+    if by_bo { bo.cancel(id) } else { ann.cancel(id) }
+    expect owed_to(ann) == if is_owed { [("Bo", 1)] } else { [] }
+    wait_until("2027-03-13T12:00")
+    expect owed_to(bo) == if is_owed { [("Ann", -1)] } else { [] }
+  })
+}
+
+test "a second host who falls ill is told that he'll owe a day, and so is the first"
+    with test_tabs {
+  play(() => {
+    Street { ann, bo, .. } = open_street()
+    _ = agree_the_swap(ann, bo)
+    since = quiet_moment()
+    wait_until("2027-03-12T07:00")
+    tab = bo.client.open_tab("/swaps")
+    tab.click("Cancel Ann, Mar 5 for Mar 12")
+    expect tab.texts(css(".outcome")) == ["Fri, Mar 5 counts as given. You'll owe Ann 1 day."]
+    tab.type("Tell them why (optional)", "Flu")
+    tab.click("Cancel both days")
+    expect tab.texts(css(".finished small"))[0]
+      == "They host Fri, Mar 5 (given) · You host Fri, Mar 12"
+    expect mail_to("ann", since)[1..5] == [
+      "They won't host your 2 children on Fri, Mar 12, 2027.",
+      "You hosted their 1 child on Fri, Mar 5, 2027.",
+      "Bo wrote: Flu",
+      "Fri, Mar 5 counts as given. Bo owes you 1 day.",
+    ]
+    expect host_on(ann, mar_12) is none
+  })
+}
+
+test "what's told is the balance that's left, so a cancellation can make two households square"
+    with test_tabs {
+  play(() => {
+    Street { ann, bo, .. } = open_street()
+    bo.accept(ann.ask(bo, mar_12))
+    id = bo.ask(ann, mar_5)
+    ann.accept(id)
+    since = quiet_moment()
+    wait_until("2027-03-12T07:00")
+    expect refusal(() => bo.cancel(id)) == "That day has passed."
+    tab = ann.client.open_tab("/swaps")
+    tab.click("Cancel Bo, Mar 12")
+    expect tab.texts(css(".outcome"))
+      == ["Fri, Mar 12 counts as given. Neither of you will owe the other a day."]
+    tab.click("Cancel the day")
+    expect mail_to("bo", since)
+      .has("Fri, Mar 12 counts as given. Neither of you owes the other a day.")
+  })
+}
+
+test "someone who was told before midnight that they'd owe nothing is told again" with test_tabs {
+  play(() => {
+    Street { ann, bo, .. } = open_street()
+    _ = agree_the_swap(ann, bo)
+    wait_until("2027-03-04T23:59")
+    tab = bo.client.open_tab("/swaps")
+    tab.click("Cancel Ann, Mar 5 for Mar 12")
+    expect tab.texts(css(".outcome"))
+      == ["No day counts as given. Neither of you will owe the other a day."]
+    test_tabs.wait(2m)
+    tab.click("Cancel both days")
+    expect host_on(bo, mar_5) == "Ann"
+    expect tab.texts(css(".outcome")) == ["Fri, Mar 5 counts as given. You'll owe Ann 1 day."]
+    test_tabs.wait(5s)
+    tab.click("Cancel both days")
+    expect owed_to(bo) == [("Ann", -1)]
+  })
+}
+
+test "if both households cancel at once, the day is counted once" {
+  play(() => {
+    simulate(only: [], () => {
+      Street { ann, bo, .. } = open_street()
+      (id, both) = (agree_the_swap(ann, bo), [ann, bo])
+      wait_until("2027-03-08T12:00")
+      refusals = tasks.map_index(2, i => refusal(() => both[i].cancel(id)))
+      expect refusals.sorted() == ["", "That swap has already been canceled."]
+      expect owed_to(ann) == [("Bo", 1)]
+    })
+  })
+}
+
+// ## What an organizer calls off
+
+test "removing a closure counts as its guest's canceling only if the organizer is that guest" {
+  (today, removed, by_bo, is_owed) =
+    each(("08", mar_12, true, true), ("05", mar_5, true, true), ("05", mar_5, false, false))
+  play(() => {
+    Street { admin, ann, bo, .. } = open_street()
+    promote(admin, "bo")
+    _ = agree_the_swap(ann, bo)
+    since = quiet_moment()
+    wait_until("2027-03-{today}T12:00")
+    organizer = if by_bo { bo.client } else { admin }
+    organizer.send(Server.closures.remove(removed))
+    expect mail_to("ann", since).any(line => line.ends_with("Bo owes you 1 day.")) == is_owed
+    organizer.send(Server.closures.add("Snow", removed, none))
+    expect owed_to(bo) == if is_owed { [("Ann", -1)] } else { [] }
+  })
+}
+
+test "a balance outlasts a household's removal, and a restart" {
+  play(() => {
+    Street { admin, ann, bo, .. } = open_street()
+    _ = agree_the_swap(ann, bo)
+    wait_until("2027-03-08T12:00")
+    remove_household(admin, "Bo")
+    expect owed_to(ann) == [("Bo", 1)]
+    expect owed_to(bo) fails e and e.kind is :forbidden
+    admit_household(admin, "Bo")
+    kill()
+    start([])
+    expect owed_to(ann) == [("Bo", 1)] and owed_to(bo) == [("Ann", -1)]
   })
 }

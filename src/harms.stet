@@ -4,7 +4,7 @@
 import time { Date }
 import server/members { Members }
 import ./deadlines
-import ./rows { Visit }
+import ./rows { Credit }
 import ./state { SchoolTime, State }
 
 pub spec fn is_safe(db: State) -> Bool {
@@ -13,6 +13,7 @@ pub spec fn is_safe(db: State) -> Bool {
     and has_no_crowded_host(db)
     and sends_nobody_who_is_home(db)
     and sends_nobody_on_a_school_day(db)
+    and counts_no_day_twice(db)
 }
 
 spec fn has_every_agreed_day_booked(db: State) -> Bool {
@@ -68,6 +69,26 @@ spec fn sends_nobody_on_a_school_day(db: State) -> Bool {
     if db.swaps.row(id) is some(swap) and swap.status is :agreed {
       db.closures.has(swap.partner.hosts_on)
         and if swap.proposer.hosts_on is some(day) { db.closures.has(day) }
+    }
+  }
+}
+
+// While it's agreed, a single day has one credit, to its host for that day, and a swap has none,
+// since its return is booked. There's no other credit, apart from one for something that has ended.
+spec fn counts_no_day_twice(db: State) -> Bool {
+  every id: Text {
+    if db.swaps.row(id) is some(swap)
+        and swap.status is :agreed
+        and swap.proposer.hosts_on is none {
+      (host, guest) = (swap.partner, swap.proposer)
+      db.credits.row(id) == Credit {
+        to: host.household,
+        from: guest.household,
+        day: host.hosts_on,
+        cause: :single_day,
+      }
+    } else {
+      db.swaps.row(id)?.status is some(:ended(_)) or db.credits.row(id) is none
     }
   }
 }
@@ -146,30 +167,51 @@ pub spec fn is_in_but_shut_out(db: State, accounts: Members, household: Text) ->
   }
 }
 
-// Nobody whose children have been hosted can end that swap before they've hosted in return, even
-// if they've left the household since.
-pub spec fn repays_every_day_of_cover(
-  before: State,
-  after: State,
-  user_id: Str,
-  today: Date,
-) -> Bool {
+// When a swap or a single day is canceled, its balance moves by the days that one household has
+// given in it, less those that the other has.
+pub spec fn loses_no_day_of_cover(before: State, after: State, user_id: Str, today: Date) -> Bool {
   every id: Text {
     if before.swaps.row(id) is some(swap)
         and swap.status is :agreed
-        and swap.at_proposer() is some(visit) {
-      if owes(before, user_id, visit, swap.at_partner(), today)
-          or owes(before, user_id, swap.at_partner(), visit, today) {
-        after.swaps.row(id) == swap
+        and after.swaps.row(id)?.status != :agreed {
+      (one, other) = (swap.proposer.household, swap.partner.household)
+      to_one = days_had(before, user_id, swap.partner.hosts_on, other, one, today)
+      to_other = days_had(before, user_id, swap.proposer.hosts_on, one, other, today)
+      match after.credits.row(id) {
+        none => to_one == to_other
+        some(credit) => credit.cause is not :single_day
+          and ((credit.from == one and credit.to == other and to_one == to_other + 1)
+            or (credit.from == other and credit.to == one and to_other == to_one + 1))
       }
     }
   }
 }
 
-spec fn owes(db: State, user_id: Str, second: Visit, first: Visit, today: Date) -> Bool {
+spec fn days_had(
+  db: State,
+  user_id: Str,
+  booked: Date?,
+  host: Text,
+  guest: Text,
+  today: Date,
+) -> Int {
+  day = booked else return 0
   own = db.parents.row(user_id)?.household
-  has_left = db.former_homes.has((user_id, second.host)) and own != first.host
-  (own == second.host or has_left) and first.day <= today and first.day < second.day
+  is_by_guest = own == guest or (db.former_homes.has((user_id, guest)) and own != host)
+  if day < today or (day == today and is_by_guest) { 1 } else { 0 }
+}
+
+// A day that has been counted stays counted. And the only new one that counts at once comes from
+// canceling a swap or a single day, as above.
+pub spec fn wipes_out_no_debt(before: State, after: State, today: Date) -> Bool {
+  every id: Text {
+    if after.credits.row(id) != before.credits.row(id) {
+      (before.credits.row(id) is not some(was) or (was.cause is :single_day and was.day >= today))
+        and (after.credits.row(id) is not some(now)
+          or (now.cause is :single_day and now.day >= today)
+          or (before.swaps.row(id)?.status == :agreed and after.swaps.row(id)?.status != :agreed))
+    }
+  }
 }
 
 // Nobody is bound to a day of care that has already begun, unless they asked for it within the

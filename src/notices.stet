@@ -7,6 +7,7 @@ import ../share/dates
 import ../share/words
 import ./account
 import ./deadlines
+import ./debts
 import ./letters
 import ./letters { Condition, Letter }
 import ./roles { Role }
@@ -67,7 +68,7 @@ fn announce_swap(db: State, edit tx: Tx, id: Str, swap: Swap) {
 
   for us in [swap.proposer.household, swap.partner.household] {
     subject = swap_subject(swap, we_proposed: us == swap.proposer.household) else continue
-    text = swap_text(db, swap, us)
+    text = swap_text(db, swap, us, state.today(db.school, tx.now))
     tell_household(db, edit tx, us, Letter { subject, text, screen: "swaps", only_while })
   }
 }
@@ -91,18 +92,12 @@ fn swap_subject(swap: Swap, we_proposed: Bool) -> Text? {
 }
 
 // Contact details stay out of this, since an email can't be taken back.
-fn swap_text(db: State, swap: Swap, us: Str) -> Text {
+fn swap_text(db: State, swap: Swap, us: Str, today: Date) -> Text {
   them = swap.other_than(us)
-  verb = match swap.status {
-    :proposed => "would host"
-    :agreed => "will host"
-    :ended(_) => "won't host"
-  }
-
   paragraphs: List<Text> = [
     "This is about your {words.swap(swap.is_single())} with {db.household(them).name}.",
-    swap.hosted_by(them).map(visit => "They {verb} your {children_on(visit)}.") else "",
-    swap.hosted_by(us).map(visit => "You {verb} their {children_on(visit)}.") else "",
+    swap.hosted_by(them).map(visit => "They {hosting(swap, visit, "your", today)}.") else "",
+    swap.hosted_by(us).map(visit => "You {hosting(swap, visit, "their", today)}.") else "",
     if swap.status is :proposed { deadlines.notice(swap, db.school) } else { "" },
     match swap.status {
       :proposed => quoted(db, swap.proposer.household, swap.message)
@@ -112,13 +107,29 @@ fn swap_text(db: State, swap: Swap, us: Str) -> Text {
       :ended(:household_removed) => "One of the two households is no longer in the swap."
       else => ""
     },
+    if swap.status is :ended(:canceled(_, _) | :school_open | :household_removed) {
+      "{words.given(swap.given_days())} {balance_now(db, us, them, today)}"
+    } else {
+      ""
+    },
   ]
 
   paragraphs.filter(it => not it.is_empty()).join("\n\n")
 }
 
-fn children_on(visit: Visit) -> Text {
-  "{words.children(visit.children)} on {dates.full(visit.day)}"
+fn hosting(swap: Swap, visit: Visit, whose: Str, today: Date) -> Text {
+  verb = match swap.status {
+    :proposed => "would host"
+    :agreed => "will host"
+    :ended(_) if visit.day < today and swap.given_days().has(visit.day) => "hosted"
+    :ended(_) => "won't host"
+  }
+
+  "{verb} {whose} {words.children(visit.children)} on {dates.full(visit.day)}"
+}
+
+fn balance_now(db: State, us: Str, them: Str, today: Date) -> Text {
+  "{words.balance(db.household(them).name, debts.balance(db, us, them, today))}."
 }
 
 fn quoted(db: State, household_id: Str, message: Str) -> Text {

@@ -79,7 +79,7 @@ test "a cancellation is mailed with its reason, even if the server is killed at 
     if is_school_open {
       admin.send(Server.closures.remove(mar_12))
     } else {
-      ann.client.send(Server.swaps.cancel(id, "Chickenpox"))
+      ann.cancel(id, "Chickenpox")
     }
 
     kill()

@@ -5,6 +5,8 @@ import ./access
 import ./access { Admitted }
 import ./contacts
 import ./deadlines
+import ./debts
+import ./debts { Outcome }
 import ./rows { Ending, Swap }
 import ./state { SchoolTime, State }
 
@@ -14,7 +16,7 @@ pub data Leg { day: Date, reason: Text, children: Int, is_given: Bool }
 pub type Stage =
   | ours_to_answer
   | theirs_to_answer
-  | agreed(cancel_refusal: Text?)
+  | agreed(if_canceled: Outcome)
   | done
   | ended(why: Text)
 
@@ -48,7 +50,7 @@ pub fn describe_all(db: State, home: Admitted, now: SchoolTime) -> List<OwnSwap>
 fn describe(db: State, home: Admitted, id: Str, swap: Swap, now: SchoolTime) -> OwnSwap {
   partner_id = swap.other_than(home.id)
   partner = db.household(partner_id)
-  stage = stage_of(swap, home.id, now)
+  stage = stage_of(db, swap, home.id, now)
   OwnSwap {
     id,
     partner: partner.name,
@@ -74,7 +76,6 @@ fn describe(db: State, home: Admitted, id: Str, swap: Swap, now: SchoolTime) -> 
 
 fn leg(db: State, swap: Swap, host_id: Str, today: Date) -> Leg? {
   visit = try swap.hosted_by(host_id)
-  earlier_days = if visit.day == swap.first_day() { 0 } else { 1 }
   Leg {
     day: visit.day,
     reason: db.closures.get(visit.day)?.reason else "",
@@ -82,19 +83,19 @@ fn leg(db: State, swap: Swap, host_id: Str, today: Date) -> Leg? {
     is_given: if swap.status is :agreed {
       visit.day < today
     } else {
-      swap.days_given > earlier_days
+      swap.given_days().has(visit.day)
     },
   }
 }
 
-fn stage_of(swap: Swap, home_id: Str, now: SchoolTime) -> Stage {
+fn stage_of(db: State, swap: Swap, home_id: Str, now: SchoolTime) -> Stage {
   we_proposed = swap.proposer.household == home_id
   match swap.status {
     :proposed if deadlines.has_run_out(swap, now) =>
       :ended(ending_text(:lapsed, home_id, we_proposed))
     :proposed => if we_proposed { :theirs_to_answer } else { :ours_to_answer }
     :agreed if swap.last_day() < now.today => :done
-    :agreed => :agreed(access.cancel_refusal(swap, home_id, now.today).map(reason => Text(reason)))
+    :agreed => :agreed(debts.if_canceled(db, swap, home_id, now.today))
     :ended(ending) => :ended(ending_text(ending, home_id, we_proposed))
   }
 }

@@ -72,20 +72,27 @@ test "accepting from a screen that's out of date is refused, with the reason" wi
   })
 }
 
-test "as the days pass, a swap can't be backed out of, and is then done" with test_tabs {
+test "as the days pass, each household is told what canceling would cost, and a swap is then done"
+    with test_tabs {
   play(() => {
     (ann, bo) = ann_and_bo(open_school())
     bo.accept(ann.propose(bo))
     wait(24h * 11)
     tab = bo.client.open_tab("/swaps")
-    expect tab.has_text(css(".swap"), "only they can cancel it")
-      and tab.texts(css(".swap button")) == ["Add to calendar"]
+    expect tab.texts(css(".swap button")) == ["Add to calendar", "Cancel swap…"]
     expect tab.texts(css(".leg small")) == ["They hosted your 1 child", "You host their 2 children"]
+    tab.click("Cancel Ann, Mar 5 for Mar 12")
+    expect tab.texts(css("dialog p")) == [
+      "They've already hosted on Fri, Mar 5, and you won't host them on Fri, Mar 12.",
+      "Fri, Mar 5 counts as given. You'll owe Ann 1 day.",
+    ]
     tab.close()
 
     anns = ann.client.open_tab("/swaps")
     anns.click("Cancel Bo, Mar 12 for Mar 5")
     expect anns.has_text(css("dialog"), "you'd be giving up your cover on Fri, Mar 12.")
+    expect anns.texts(css(".outcome"))
+      == ["Both days count as given. Neither of you will owe the other a day."]
     anns.close()
     wait(24h)
     expect bo.client.open_tab("/swaps").texts(css(".finished .badge")) == ["Done"]

@@ -4,6 +4,7 @@ import server/scenarios { TestClient, anonymous, becomes_true, checkpoint, wait 
 import ./account { mailed_code, signed_in }
 import ./adults { partner_of }
 import ./coverage
+import ./debts { owed_to }
 import ./households { admit_household, applicant, entry_of }
 import ./main { play }
 import ./matches
@@ -131,37 +132,34 @@ test "a household whose only adult is disabled stops being a match, or waiting t
   })
 }
 
-test "an organizer who owes a day can't get out of it by disabling the other household's adult"
+test "an organizer who disables their host's adult on the day owes that day, and another doesn't"
     with scenarios {
   play(() => {
     admin = open_school(chicago)
     (ann, bo) = ann_and_bo(admin)
     promote(admin, "bo")
     bo.accept(ann.propose(bo))
-    wait_until("2027-03-07T12:00")
-    expect refusal(() => set_account_disabled(bo.client, "ann"))
-      .starts_with("That would cancel a swap that has begun, in which you host on Fri, Mar 12.")
-    for client in [ann.client, signed_in("ann")] {
-      expect client.send(Server.own_swaps.list())[0].stage is :agreed(_)
-    }
-
-    set_account_disabled(admin, "ann")
+    wait_until("2027-03-05T12:00")
+    is_bo = each(true, false)
+    set_account_disabled(if is_bo { bo.client } else { admin }, "ann")
     expect bo.client.send(Server.own_swaps.list())[0].stage
       == :ended("Canceled, as a household left")
+    expect owed_to(bo) == if is_bo { [("Ann", -1)] } else { [] }
   })
 }
 
-test "nor by leaving their household to another adult, and disabling that one" with scenarios {
+test "so does one who leaves their household to another adult, and disables that one"
+    with scenarios {
   play(() => {
     admin = open_school(chicago)
     (ann, bo) = ann_and_bo(admin)
     promote(admin, "bo")
-    kim = partner_of(bo, "kim")
+    _ = partner_of(bo, "kim")
     bo.accept(ann.propose(bo))
-    wait_until("2027-03-07T12:00")
+    wait_until("2027-03-05T12:00")
     bo.client.send(Server.adults.remove(id_of(admin, "bo")))
-    expect refusal(() => set_account_disabled(bo.client, "kim")).contains("former household hosts")
-    expect kim.client.send(Server.own_swaps.list())[0].stage is :agreed(_)
+    set_account_disabled(bo.client, "kim")
+    expect owed_to(ann) == [("Bo", 1)]
   })
 }
 

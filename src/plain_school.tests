@@ -18,9 +18,16 @@ pub type Fate =
   | school_open
   | removed
 
-// A single day has no stay at the proposer's. `age` is the minutes since it was proposed, and `given`
-// has the stays that had been given when it was canceled.
-pub data Deal { id: Text, at_proposer: Stay?, at_partner: Stay, fate: Fate = :open, given: List<Stay> = [], age: Int = 0 }
+// A single day has no stay at the proposer's. `age` is the minutes since it was proposed, and
+// `given` has the stays that had been given when it was canceled.
+pub data Deal {
+  id: Text,
+  at_proposer: Stay?,
+  at_partner: Stay,
+  fate: Fate = :open,
+  given: List<Stay> = [],
+  age: Int = 0,
+}
 
 // `minute` is how far the school's clock is past midnight.
 pub data PlainSchool { today: Int, minute: Int, homes: List<Home>, deals: List<Deal> = [] }
@@ -52,11 +59,6 @@ pub fn Deal.is_on(self, today: Int) -> Bool {
   @fate is :agreed and @stays().any(it => it.day >= today)
 }
 
-pub fn Deal.is_owed_by(self, who: Int?, today: Int) -> Bool {
-  first = @stays()[0]
-  @at_proposer is not none and first.day <= today and who == first.guest
-}
-
 pub fn Deal.given_by(self, today: Int) -> List<Stay> {
   if @fate is :agreed { @stays().filter(it => it.day < today) } else { @given }
 }
@@ -78,7 +80,10 @@ pub fn PlainSchool.owes(self, debtor: Int, creditor: Int) -> Int {
 pub fn PlainSchool.unsolved(self, who: Int) -> List<Int> {
   home = @homes[who]
   home.answers.keys().sorted().filter(day => {
-    home.is_in and day >= @today and home.answers.get(day) == :needs_cover and not @has_host(who, day)
+    home.is_in
+      and day >= @today
+      and home.answers.get(day) == :needs_cover
+      and not @has_host(who, day)
   })
 }
 
@@ -133,7 +138,7 @@ pub fn PlainSchool.propose(edit self, deal: Deal) -> Bool {
 }
 
 pub fn PlainSchool.cancel(edit self, index: Int, who: Int) -> Bool {
-  if not @deals[index].is_on(@today) or @deals[index].is_owed_by(who, @today) { return false }
+  if not @deals[index].is_on(@today) { return false }
   @deals[index].cancel(:canceled(by: who), who, @today)
   true
 }
@@ -177,7 +182,6 @@ pub fn PlainSchool.disable_adult(edit self, who: Int, by: Int?) -> Bool {
 
 fn PlainSchool.call_off(edit self, fate: Fate, by: Int?, is_hit: fn(Deal) -> Bool) -> Bool {
   today = @today
-  if @deals.any(it => is_hit(it) and it.is_on(today) and it.is_owed_by(by, today)) { return false }
   for edit deal in @deals {
     if is_hit(deal) and deal.fate is :open { deal.fate = :lapsed }
     if is_hit(deal) and deal.is_on(today) { deal.cancel(fate, by, today) }

@@ -85,7 +85,8 @@ pub fn hidden_from_everyone(
     :coverage => is_blind_to(db, change, it => coverage.by_day(staff, it, now))
     :own_days => is_blind_to(db, change, it => days.mine(user, it, now))
     :own_household => is_blind_to(db, change, it => households.mine(user, it))
-    :matches(expanded, hosts_expanded) => is_blind_to(db, change, it => matches.list(user, it, now, expanded, hosts_expanded))
+    :matches(expanded, hosts_expanded) =>
+      is_blind_to(db, change, it => matches.list(user, it, now, expanded, hosts_expanded))
     :bar => is_blind_to(db, change, it => navigation.bar(user, it, now))
     :school => is_blind_to(db, change, it => school.details(user, it))
   }

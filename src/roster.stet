@@ -57,7 +57,7 @@ export mutation remove(_: Staff, edit db: State, edit tx: Tx, seen: Seen<Entry>)
   take_out(edit db, seen.value.id, tx.user_id, tx.now)
 }
 
-// This cancels its swaps that aren't over, and is refused if the organizer owes a day in one.
+// This cancels its swaps that aren't over.
 pub fn take_out(edit db: State, id: Str, organizer_id: Str, now: Moment) {
   set_standing(edit db, id, :removed)
   swap_ids = db.swaps_of(id).map(((swap_id, _)) => swap_id)
@@ -70,7 +70,7 @@ pub fn take_out(edit db: State, id: Str, organizer_id: Str, now: Moment) {
   booking.call_off(edit db, swap_ids, organizer_id, school_time)
 
   // The rules' proofs need these steps in a caller that does more, as disabling an adult does.
-  prove rules.lets_nobody_back_out(start, db, organizer_id, school_time.today)
+  prove rules.records_the_days_given(start, db, organizer_id, school_time.today)
   prove rules.ends_only_for_a_true_cause(start, db, school_time)
   prove every swap_id: Text {
     if db.swaps.row(swap_id) is some(swap) and is_in(swap, id) {

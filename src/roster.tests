@@ -5,13 +5,13 @@ import test_tabs
 import server/scenarios { TestClient, wait }
 import ./adults { adult_id, partner_of }
 import ./closures
-import ./households { remove_household }
+import ./debts { owed_to }
+import ./households { admit_household, remove_household }
 import ./main { play }
 import ./own_swaps
 import ./own_swaps { Stage }
 import ./people { promote }
 import ./swaps { ann_and_bo, Family, family, mar_12, mar_19, open_school, refusal }
-import ./days
 
 with scenarios
 
@@ -32,40 +32,35 @@ fn stage_after(removal: Removal, ann: Family, bo: Family) -> Stage {
   viewer.client.send(Server.own_swaps.list())[0].stage
 }
 
-test "an organizer who has had their day of cover can't get out of hosting" {
+// Lets back in whoever was removed, since only then are they shown their balances.
+fn days_owed_by_bo(admin: TestClient, ann: Family) -> Int {
+  admit_household(admin, "Ann")
+  owed_to(ann).sum(it => it.1)
+}
+
+test "an organizer who has had their day of cover can call off the swap, and then owes that day" {
   play(() => {
     admin = open_school()
     (ann, bo) = ann_and_bo(admin)
     promote(admin, "bo")
     bo.accept(ann.propose(bo))
     wait(24h * each(4, 5, 11))  // That's March 5, 6 or 12.
-    for removal in Removal.all {
-      expect refusal(() => make_removal(bo.client, removal))
-        .starts_with("That would cancel a swap that has begun, in which you host on Fri, Mar 12.")
-    }
-
-    expect admin.send(Server.roster.list()).all(it => it.standing is :admitted)
-    expect ann.client.send(Server.days.mine()).any(it => it.day == mar_12 and it.host == "Bo")
+    make_removal(bo.client, each(Removal.all))
+    expect days_owed_by_bo(admin, ann) == 1
   })
 }
 
-test "nor by leaving their household first, or being removed from it" {
+test "on that day it's owed even if they leave their household first, or are removed from it" {
   play(() => {
     admin = open_school()
     (ann, bo) = ann_and_bo(admin)
     promote(admin, "bo")
     bo.accept(ann.propose(bo))
-    wait(24h * each(0, 5))
     kim = partner_of(bo, "kim")
     each(bo, kim).client.send(Server.adults.remove(adult_id(kim.client, "bo")))
-    wait(24h * 5)
-    for removal in Removal.all {
-      expect refusal(() => make_removal(bo.client, removal))
-        .contains("in which your former household hosts on Fri, Mar 12.")
-    }
-
-    bo.client.send(Server.closures.remove(mar_19))
-    expect ann.client.send(Server.days.mine()).any(it => it.day == mar_12 and it.host == "Bo")
+    wait(24h * 4)
+    make_removal(bo.client, each(Removal.all))
+    expect days_owed_by_bo(admin, ann) == 1
   })
 }
 
@@ -83,7 +78,7 @@ test "an organizer can end a swap that hasn't begun, that they hosted first, or 
   })
 }
 
-test "an organizer who owes a day can remove anything else, and the rest once they're let off" {
+test "removing anything else leaves a swap alone, and a second removal doesn't count its day again" {
   play(() => {
     admin = open_school()
     ((ann, bo), _) = (ann_and_bo(admin), family(admin, "Cy", 1, []))
@@ -93,12 +88,14 @@ test "an organizer who owes a day can remove anything else, and the rest once th
     wait(24h * 5)
     bo.client.send(Server.closures.remove(mar_19))
     remove_household(bo.client, "Cy")
+    expect owed_to(ann).is_empty()
     ann.cancel(id)
-    expect refusal(() => make_removal(bo.client, each(Removal.all))) == ""
+    make_removal(bo.client, each(Removal.all))
+    expect days_owed_by_bo(admin, ann) == 1
   })
 }
 
-test "the page tells an organizer why they can't remove their own household" with test_tabs {
+test "the page warns an organizer that a removal can leave a day owed" with test_tabs {
   play(() => {
     admin = open_school()
     (ann, bo) = ann_and_bo(admin)
@@ -107,8 +104,9 @@ test "the page tells an organizer why they can't remove their own household" wit
     wait(24h * 5)
     tab = bo.client.open_tab("/organize/households")
     tab.click("Remove Bo")
+    expect tab.screen().contains("A day that has been given with none in return will be owed.")
     tab.click("Remove the household")
-    expect tab.screen().contains("Ask the other household to cancel it first")
+    expect owed_to(ann) == [("Bo", 1)]
   })
 }
 

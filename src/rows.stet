@@ -116,7 +116,11 @@ pub fn Swap.at_proposer(self) -> Visit? {
 }
 
 pub fn Swap.first_visit(self) -> Visit {
-  if @at_proposer() is some(visit) and visit.day < @partner.hosts_on { visit } else { @at_partner() }
+  if @at_proposer() is some(visit) and visit.day < @partner.hosts_on {
+    visit
+  } else {
+    @at_partner()
+  }
 }
 
 // Returns the day on which this one of its two households hosts, if it does.
@@ -145,11 +149,10 @@ pub fn Swap.last_day(self) -> Date {
   max(@proposer.hosts_on else @partner.hosts_on, @partner.hosts_on)
 }
 
-pub fn Swap.second_host(self) -> Text {
-  if @last_day() > @partner.hosts_on { @proposer.household } else { @partner.household }
-}
-
 // ## Days owed
+
+// Returns the days that had been given when it was canceled.
+pub fn Swap.given_days(self) -> List<Date> { [@first_day(), @last_day()][..@days_given] }
 
 pub type Cause = single_day | canceled_single_day | canceled_swap | let_off
 
@@ -164,8 +167,8 @@ pub fn Credit.is_ahead(self, today: Date) -> Bool { @cause is :single_day and @d
 pub fn Swap.credit(self) -> Credit? {
   cause: Cause = match @status {
     :agreed if @is_single() => :single_day
-    :ended(:canceled(_, _) | :school_open | :household_removed) if @days_given == 1 =>
-      if @is_single() { :canceled_single_day } else { :canceled_swap }
+    :ended(:canceled(_, _) | :school_open | :household_removed)
+      if @days_given == 1 => if @is_single() { :canceled_single_day } else { :canceled_swap }
     else => return none
   }
 

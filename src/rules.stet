@@ -79,7 +79,8 @@ pub fn swaps_only_by_consent(
   after.swaps.all_changes(before.swaps, (_, was, now) => match (was, now) {
     (_, none) => false
     (none, some(swap)) => swap.status is :proposed and actor == swap.proposer.household
-    (some(swap), some(next)) => next == Swap { ..swap, status: next.status, days_given: next.days_given }
+    (some(swap), some(next)) => next
+        == Swap { ..swap, status: next.status, days_given: next.days_given }
       and may_move(swap, next.status, actor, is_organizer)
   })
 }
@@ -111,7 +112,8 @@ pub fn ends_only_for_a_true_cause(before: State, after: State, time_now: SchoolT
         and not (after.closures.has(swap.first_day()) and after.closures.has(swap.last_day()))
       :ended(:household_removed) =>
         not is_over and (stands(after, one, :removed) or stands(after, other, :removed))
-      :proposed | :agreed | :ended(:declined | :withdrawn | :canceled(_, _)) => true
+      :ended(:canceled(_, _)) => not is_over
+      :proposed | :agreed | :ended(:declined | :withdrawn) => true
     }
   })
 }
@@ -141,25 +143,6 @@ pub fn moves_no_booked_day(after: State, today: Date, new_today: Date) -> Bool {
   new_today == today or after.visits.all().keys().all(((day, _)) => {
     (day < today and day < new_today) or (day > today and day > new_today)
   })
-}
-
-// Whoever ends an agreed swap, as a parent or as an organizer, can't be in a household that has had
-// its own day, unless it hosted first. Nor can they have been, unless they're now in the other.
-pub fn lets_nobody_back_out(before: State, after: State, user_id: Str, today: Date) -> Bool {
-  actor = before.household_of(user_id)
-  after.swaps.all_changes(before.swaps, (_, was, now) => {
-    swap = was else return true
-    if swap.status is not :agreed or now?.status == :agreed { return true }
-    (one, other) = (swap.at_proposer() else return true, swap.at_partner())
-    if actor == one.host { return owes_nothing(one, other, today) }
-    if actor == other.host { return owes_nothing(other, one, today) }
-    (not before.former_homes.has((user_id, one.host)) or owes_nothing(one, other, today))
-      and (not before.former_homes.has((user_id, other.host)) or owes_nothing(other, one, today))
-  })
-}
-
-fn owes_nothing(ours: Visit, theirs: Visit, today: Date) -> Bool {
-  theirs.day > today or (theirs.day == today and ours.day < today)
 }
 
 // A booking is for all of a household's children, and their number can't change until it's over.
@@ -229,7 +212,7 @@ pub fn ends_swaps_of_those_who_go(before: State, after: State, today: Date) -> B
   })
 }
 
-// Leaving a household mustn't free an organizer to end the swaps in which it owes a day.
+// Leaving a household mustn't let an organizer cancel its day of cover without its being owed.
 pub fn remembers_former_homes(before: State, after: State) -> Bool {
   after.parents.all_changes(before.parents, (id, was, now) => {
     parent = was else return true

@@ -41,7 +41,7 @@ export mutation update(_: Staff, edit db: State, edit tx: Tx, change: Edit<Detai
   saved_details(db)
 }
 
-// A swap's days decide who may cancel it, and who sees whose contact details.
+// A swap's days decide who owes a day, and who sees whose contact details.
 fn check_keeps_swaps(db: State, today: Date, new_today: Date) {
   if new_today == today { return }
   (first, last) = (min(today, new_today), max(today, new_today))

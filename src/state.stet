@@ -307,12 +307,6 @@ pub State is saved_state.Stored {
     )
     proved require kept_calendar
 
-    kept_fairness = tx.keeps_rule(
-      "nobody takes their day of cover and then backs out",
-      rules.lets_nobody_back_out(before, after, tx.user_id, date),
-    )
-    proved require kept_fairness
-
     kept_days = tx.keeps_rule(
       "a swap that's canceled records just the days that were given",
       rules.records_the_days_given(before, after, tx.user_id, date),
@@ -383,7 +377,8 @@ pub State is saved_state.Stored {
         harms.is_safe_from(after, new_date)
       }
 
-      proved require harms.repays_every_day_of_cover(before, after, tx.user_id, date)
+      proved require harms.loses_no_day_of_cover(before, after, tx.user_id, date)
+      proved require if harms.is_safe(before) { harms.wipes_out_no_debt(before, after, date) }
       proved require harms.binds_nobody_to_a_spent_day(before, after, now)
       proved require harms.brings_no_proposal_back(before, after, now, new_now)
     }

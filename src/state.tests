@@ -287,23 +287,33 @@ test "children are only booked on a closure that they need covered" {
   expect broken_rule(school_is_open, "bo", agree_with_bo).contains("need covered")
 }
 
-test "nobody takes their day of cover and then backs out" {
-  by = each("ann", "bo")
-  broken = broken_rule(agreed_with_bo(), by, today: mar_5, db => {
-    cancel_bos_swap(edit db, :canceled(by, ""), by, mar_5)
-  })
+// Returns who owes the day, after a cancellation that the rules have to allow.
+fn debtor_after(start: State, user_id: Str, today: Date, make_edit: fn(edit State)) -> Text? {
+  expect broken_rule(start, user_id, organizer, today, make_edit) == ""
+  var after = copy start
+  make_edit(edit after)
+  after.credits.get("bo")?.from
+}
 
-  expect broken.contains("backs out") == (by == "bo")
+test "whoever cancels their own day of cover on the day owes it" {
+  by = each("ann", "bo")
+  debtor = debtor_after(
+    agreed_with_bo(),
+    by,
+    mar_5,
+    db => cancel_bos_swap(edit db, :canceled(by, ""), by, mar_5),
+  )
+  expect debtor == if by == "bo" { some("bo") } else { none }
 }
 
 fn remove_household(edit db: State, id: Str) {
   _ = db.households.update(id, it => { it.standing = :removed })
 }
 
-test "nor does an organizer, by removing a household or a closure" {
+test "so does an organizer, who removes a household or a closure" {
   (by, removed, today) =
     (each("ann", "bo", "cy"), each("ann", "bo", "closure"), each(mar_5, mar_12))
-  broken = broken_rule(agreed_with_bo(), by, organizer, today, db => {
+  debtor = debtor_after(agreed_with_bo(), by, today, db => {
     if removed == "closure" {
       db.closures.remove(mar_12)
     } else {
@@ -314,19 +324,23 @@ test "nor does an organizer, by removing a household or a closure" {
     cancel_bos_swap(edit db, ending, by, today)
   })
 
-  expect if by == "bo" { broken.contains("backs out") } else { broken == "" }
+  is_owed = if today == mar_5 { by == "bo" } else { by != "ann" }
+  expect debtor == if is_owed { some("bo") } else { none }
 }
 
-test "nor does an organizer who has left the household" {
-  (home, today) = (each("ann", "bo", "cy"), each(on("2027-03-04"), mar_5, mar_12))
+test "so does an organizer who has left the household, unless they're now in the host's" {
+  (former, own) = (each("ann", "bo", "cy"), each(none, some("ann"), some("cy")))
+  today = each(on("2027-03-04"), mar_5)
   var start = agreed_with_bo()
-  start.former_homes.put(("di", home), ())
-  broken = broken_rule(start, "di", organizer, today, db => {
+  start.former_homes.put(("di", former), ())
+  if own is some(household) { start.parents.put("di", Parent { household }) }
+  debtor = debtor_after(start, "di", today, db => {
     db.closures.remove(mar_12)
     cancel_bos_swap(edit db, :school_open, "di", today)
   })
 
-  expect if home == "bo" and today >= mar_5 { broken.contains("backs out") } else { broken == "" }
+  expect debtor
+    == if former == "bo" and own != "ann" and today == mar_5 { some("bo") } else { none }
 }
 
 test "a new time zone doesn't move today's date to or from a swap's day" {
@@ -384,6 +398,14 @@ test "nor call off a swap that's over" {
   broken = broken_rule(agreed_with_bo(), "di", organizer, mar_19, db => {
     remove_household(edit db, "bo")
     cancel_bos_swap(edit db, :household_removed, "di", mar_19)
+  })
+
+  expect broken.contains("cause that's true")
+}
+
+test "nor can one of its households cancel it then" {
+  broken = broken_rule(agreed_with_bo(), "bo", today: mar_19, db => {
+    cancel_bos_swap(edit db, :canceled("bo", ""), "bo", mar_19)
   })
 
   expect broken.contains("cause that's true")

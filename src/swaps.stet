@@ -1,5 +1,5 @@
 // Proposing a swap or asking for a single day, answering, and canceling.
-import calls
+import calls { Seen }
 import time { Date }
 import server/backend { Now, Tx, User }
 import server/members { Members }
@@ -9,6 +9,8 @@ import ./access
 import ./allowance
 import ./booking { Obstacle }
 import ./deadlines
+import ./debts
+import ./debts { Outcome }
 import ./rows { Children, Message, Proposer, Side, Swap }
 import ./state { SchoolTime, State }
 
@@ -87,7 +89,15 @@ export mutation withdraw(user: User, edit db: State, now: Now, id: Text) {
   booking.end(edit db, id, swap, :withdrawn)
 }
 
-export mutation cancel(user: User, edit db: State, edit tx: Tx, id: Text, message: Message = "") {
+// `told` is what they were told it would come to, which can change at midnight.
+export mutation cancel(
+  user: User,
+  edit db: State,
+  edit tx: Tx,
+  id: Text,
+  told: Seen<Outcome>,
+  message: Message = "",
+) {
   (home, today) = (access.admitted_home(db, user), state.today(db.school, tx.now))
   swap = access.swap(db, home, id, :cancel)
   if swap.status is not :agreed {
@@ -97,7 +107,16 @@ export mutation cancel(user: User, edit db: State, edit tx: Tx, id: Text, messag
     )
   }
 
-  if access.cancel_refusal(swap, home.id, today) is some(reason) { fail calls.forbidden(reason) }
+  if swap.last_day() < today {
+    fail calls.forbidden(
+      if swap.is_single() { "That day has passed." } else { "Both days have passed." }
+    )
+  }
+
+  told.check_unchanged(
+    debts.if_canceled(db, swap, home.id, today),
+    message: "Who would owe what has just changed. Check that, and cancel again if you still want to.",
+  )
   booking.cancel(edit db, id, swap, :canceled(by: home.id, message), tx.user_id, today)
 }
 

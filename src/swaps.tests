@@ -8,6 +8,7 @@ import ./closures
 import ./days
 import ./households { applicant, entry_of, Profile, remove_household }
 import ./main { play, play_with_old_data }
+import ./own_swaps
 import ./people { set_account_disabled }
 import ./roster
 import ./rows { Answer, HouseholdName }
@@ -267,7 +268,12 @@ test "a household can have 30 proposals waiting, and no more" {
 
 // ## Canceling
 
-pub fn Family.cancel(self, id: Str) { @client.send(Server.swaps.cancel(id, "")) }
+// Cancels, having been told what that comes to, as the page would.
+pub fn Family.cancel(self, id: Str, message: Message = "") {
+  stage = @client.send(Server.own_swaps.list()).first_where(it => it.id == id)?.stage
+  told = if stage is some(:agreed(outcome)) { outcome } else { Outcome { given: [], balance: 0 } }
+  @client.send(Server.swaps.cancel(id, Seen.of(told), message))
+}
 
 // A household can only say that it has other plans for a day on which nothing is booked.
 fn Family.is_free_on(self, day: Date) -> Bool { refusal(() => @answer(day, :other_plans)) == "" }
@@ -291,15 +297,15 @@ test "either household can cancel, which frees both days" {
   })
 }
 
-test "from its first day, only the first host can cancel a swap, and only until it's over" {
+test "either household can cancel a swap that has begun, but only until it's over" {
   play(() => {
     (ann, bo) = ann_and_bo(open_school())
     id = ann.propose(bo)
     bo.accept(id)
     days_later = each(4, 11, 12)  // That's March 5, March 12 or the day after.
     wait(24h * days_later)
-    expect bo.cancel(id) fails e and e.kind is :forbidden
-    expect refusal(() => ann.cancel(id))
+    either = each(ann, bo)
+    expect refusal(() => either.cancel(id))
       == if days_later == 12 { "Both days have passed." } else { "" }
   })
 }

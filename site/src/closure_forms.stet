@@ -5,6 +5,7 @@ import time { Date }
 import widgets/dialog
 import widgets/menus
 import ../../share/dates
+import ../../share/words
 import ../../src/closures
 import ../../src/rows { Reason }
 import ./layout { Field }
@@ -37,7 +38,7 @@ pub view ClosureMenu(day: Date, reason: Reason) {
     skip if running
 
     question = "Is school open on {dates.short(day)} after all?"
-    detail = "Each swap that uses it is canceled, along with its other day."
+    detail = "Each swap or single day that uses it is canceled, along with a swap's other day. {words.calling_off_counts}"
     if await dialog.confirm(
       question,
       detail: detail,

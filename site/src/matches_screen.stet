@@ -57,7 +57,13 @@ view MatchesScreen(edit all: Date? = none, edit all_hosts: Date? = none) at "/ma
   if @asking is some(asking) { <AskDialog asking={asking} on.close={@asking = none}/> }
 }
 
-view DayCard(day: UnsolvedDay, our_children: Children, on.expand, on.propose: Proposing, children: view()) {
+view DayCard(
+  day: UnsolvedDay,
+  our_children: Children,
+  on.expand,
+  on.propose: Proposing,
+  children: view(),
+) {
   <article class="card day-card" id="day-{day.day}">
     <header>
       <DateTile day={day.day}/>
@@ -158,11 +164,15 @@ view SingleHosts(day: UnsolvedDay, on.expand, on.ask: SingleHost) {
   if not day.hosts.is_empty() {
     <h3>"Or ask for a single day"</h3>
     <ul>
-      for host in day.hosts { <SingleHostRow host={host} day={day.day} on.ask={on.ask(host)}/> }
+      for host in day.hosts {
+        <SingleHostRow host={host} day={day.day} on.ask={on.ask(host)}/>
+      }
     </ul>
   }
   if day.host_count > day.hosts.size {
-    <button class="link" on.click={on.expand()}>"Show all {day.host_count} that you could ask"</button>
+    <button class="link" on.click={on.expand()}>
+      "Show all {day.host_count} that you could ask"
+    </button>
   }
 }
 
@@ -173,7 +183,9 @@ view SingleHostRow(host: SingleHost, day: Date, on.ask) {
     if host.is_asked {
       <a class="button ghost" href="/swaps"><Icon name={icons.clock}/>"You've asked"</a>
     } else {
-      <button aria-label="Ask {host.name} for {dates.short(day)}" on.click={on.ask()}>"Ask…"</button>
+      <button aria-label="Ask {host.name} for {dates.short(day)}" on.click={on.ask()}>
+        "Ask…"
+      </button>
     }
   </li>
 }

@@ -5,6 +5,7 @@ import icons { Icon }
 import extra/data_table
 import widgets/dialog
 import widgets/menus
+import ../../share/words
 import ../../src/account
 import ../../src/people { Person }
 import ../../src/roles { Role }
@@ -103,7 +104,7 @@ view PersonMenu(person: Person, is_admin: Bool) {
     if household is some(name) {
       is_sure = await dialog.confirm(
         "Disable {person.name}, and remove {name}?",
-        detail: "Nobody else there can sign in, so that household is removed too. Any swaps that it has ahead are canceled, and enabling the account won't undo that.",
+        detail: "Nobody else there can sign in, so that household is removed too. Any swaps or single days that it has ahead are canceled, and enabling the account won't undo that. {words.calling_off_counts}",
         accept: "Disable and remove",
         is_destructive: true,
       )

@@ -99,7 +99,7 @@ view Decision(entry: Entry) {
       on.click={
         if await dialog.confirm(
           "Remove {@name}?",
-          detail: "They won't see the other households. Any swaps that they have ahead are canceled.",
+          detail: "They won't see the other households. Any swaps or single days that they have ahead are canceled. {words.calling_off_counts}",
           accept: "Remove the household",
           is_destructive: true,
         ) {

@@ -1,5 +1,6 @@
 // A proposal, or an agreed swap or single day, with what this household can do about it.
 import browser
+import calls
 import icons { Icon }
 import time { Date }
 import widgets/dialog
@@ -8,6 +9,7 @@ import ../../share/calendar_file { Event }
 import ../../share/dates
 import ../../share/words
 import ../../src/contacts { Details }
+import ../../src/debts { Outcome }
 import ../../src/own_swaps { Leg, OwnSwap }
 import ../../src/swaps
 import ./household_badge { HouseholdBadge }
@@ -75,15 +77,11 @@ view Buttons(swap: OwnSwap) {
   match swap.stage {
     :ours_to_answer => <AnswerButtons swap={swap}/>
     :theirs_to_answer => <WithdrawButton swap={swap}/>
-    :agreed(cancel_refusal) => {
+    :agreed(if_canceled) => {
       <button aria-label="Add to calendar: {label(swap)}" on.click={download_days(swap)}>
         <Icon name={icons.calendar_plus}/>"Add to calendar"
       </button>
-      if cancel_refusal is some(reason) {
-        <small class="muted">{reason}</small>
-      } else {
-        <CancelButton swap={swap}/>
-      }
+      <CancelButton swap={swap} outcome={if_canceled}/>
     }
     :done | :ended(_) => {}
   }
@@ -159,39 +157,48 @@ view WithdrawButton(swap: OwnSwap) {
 fn what_is_lost(swap: OwnSwap) -> Text {
   match (swap.they_host, swap.we_host) {
     (some(theirs), some(ours)) if ours.is_given => "You've already hosted on {dates.short(ours.day)}, so you'd be giving up your cover on {dates.short(theirs.day)}."
+    (some(theirs), some(ours)) if theirs.is_given =>
+      "They've already hosted on {dates.short(theirs.day)}, and you won't host them on {dates.short(ours.day)}."
     (some(theirs), some(ours)) => "They won't host you on {dates.short(theirs.day)}, and you won't host them on {dates.short(ours.day)}."
     (some(theirs), none) => "They won't host you on {dates.short(theirs.day)}."
     (none, _) => "You won't host them on {dates.short(first_day(swap))}."
   }
 }
 
-view CancelButton(swap: OwnSwap) {
+view CancelButton(swap: OwnSwap, outcome: Outcome) {
   var is_asking = false
 
   <button class="ghost" aria-label="Cancel {label(swap)}" on.click={@is_asking = true}>
     "Cancel {words.swap(is_single(swap))}…"
   </button>
   if @is_asking {
-    <dialog.Dialog
-      aria-label="Cancel this {words.swap(is_single(swap))}?"
-      on.close={@is_asking = false}
-    >
-      <form
-        on.submit={
-          await Server.swaps.cancel(swap.id, form)
-          toasts.show("{its_days_are(swap)} canceled. We'll email them.")
-        }
-      >
-        <h2>"Cancel {its_days(swap)}?"</h2>
-        <p>{what_is_lost(swap)}</p>
-        <label>"Tell them why (optional)" <textarea name="message"></textarea></label>
-        <footer>
-          <button type="button" on.click={@is_asking = false}>
-            "Keep the {words.swap(is_single(swap))}"
-          </button>
-          <button class="danger">"Cancel {its_days(swap)}"</button>
-        </footer>
-      </form>
-    </dialog.Dialog>
+    <CancelDialog swap={swap} outcome={outcome} on.close={@is_asking = false}/>
   }
+}
+
+view CancelDialog(swap: OwnSwap, outcome: Outcome, on.close) {
+  live decision = calls.deciding_on(outcome)
+
+  <dialog.Dialog aria-label="Cancel this {words.swap(is_single(swap))}?" on.close={on.close()}>
+    <form
+      on.submit={
+        await Server.swaps.cancel(swap.id, @decision.seen, form)
+        toasts.show("{its_days_are(swap)} canceled. We'll email them.")
+      }
+    >
+      <h2>"Cancel {its_days(swap)}?"</h2>
+      <p>{what_is_lost(swap)}</p>
+      <p class="outcome">
+        "{words.given(outcome.given)} "
+        <b>"{words.future_balance(swap.partner, outcome.balance)}."</b>
+      </p>
+      <label>"Tell them why (optional)" <textarea name="message"></textarea></label>
+      <footer>
+        <button type="button" on.click={on.close()}>
+          "Keep the {words.swap(is_single(swap))}"
+        </button>
+        <button class="danger">"Cancel {its_days(swap)}"</button>
+      </footer>
+    </form>
+  </dialog.Dialog>
 }
