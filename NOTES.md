@@ -68,7 +68,7 @@ What these notes say of a proposal, a swap or a swap's days goes for a single da
 - A household at the limit of two is only offered those that it could still ask, and is told why. A host is never told that the limit is why a request closed.
 - Canceling, letting someone off and letting a household back in can each raise a total, and so close a request. A single day that's already agreed stays.
 - Canceling or letting off is refused if who would owe what has changed since the screen showed it, as it can at midnight. The screen then shows what's so, and they can try again.
-- A balance that's square isn't listed. One with a household that has been removed is, without that household's unsolved days. Organizers' totals include such debts, and leave out days that are only booked.
+- A balance that's square isn't listed. One with a household that has been removed is, without that household's unsolved days. Organizers' totals include such debts, and leave out days that are only booked. A household that all of its adults have left is listed for them while it has a total.
 - While a swap is agreed, a household can't take back its answer for either day, or offer fewer places than it has children coming. It can't change its number of children while it has a host ahead.
 - Removing a closure or a household cancels each of its swaps that isn't over, even one whose first day has passed. If a closure is listed again its answers come back, but its swaps don't.
 - Letting a household in is refused if its details or its adults have changed since the organizer saw them.

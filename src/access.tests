@@ -139,7 +139,7 @@ fn set_up_users(name: Str) -> Customer {
     staff_only: [
       "/_calls/people/*", "/_calls/roster/*", "/_calls/coverage/*", "/_calls/school/update",
       "/_calls/school/zone_names", "/_calls/closures/add", "/_calls/closures/rename",
-      "/_calls/closures/remove",
+      "/_calls/closures/remove", "/_calls/balances/totals",
     ],
     refused: [(signed_out, "/_calls/account/my_name"), (clerk, only_for_admins)],
     leavers: [(leaver, admin.new_call(Server.people.set_disabled(leaver_id, true, true)))],

@@ -1,7 +1,7 @@
 // Whom a household owes, and who owes it.
 import time { Date }
 import unicode
-import server/backend { Now, User }
+import server/backend { Now, Staff, User }
 import ./access
 import ./access { Admitted }
 import ./board
@@ -51,4 +51,21 @@ fn describe(db: State, home: Admitted, id: Str, credits: [Credit], today: Date) 
     sources: sources.sorted_by(it => it.day),
     unsolved: if is_in and days < 0 { board.unsolved_days(db, id, today) } else { [] },
   }
+}
+
+// ## For organizers
+
+// What a household owes to one doesn't offset what another owes it.
+pub data Totals { key id: Text, name: Text, children: Int, owing: Int, owed: Int }
+
+// Leaves out the households that are square with everyone.
+export query totals(_: Staff, db: State, now: Now) -> List<Totals> {
+  today = state.today(db.school, now)
+  db.households.all().to_list().filter_map(((id, household)) => {
+    days = debts.by_household(db, id, today)
+      .map((them, credits) => credits.sum(credit => debts.worth(credit, id, them)))
+    (owing, owed) = (days.sum(it => max(0, -it)), days.sum(it => max(0, it)))
+    if owing == 0 and owed == 0 { return none }
+    Totals { id, name: household.name, children: household.children, owing, owed }
+  })
 }

@@ -350,6 +350,14 @@ fn World.disable_adult(edit self, who: Who, organizer: Organizer) {
 // ## What the households are shown
 
 fn World.check(self) {
+  totals = @admin.send(Server.balances.totals())
+  for who, it in @families {
+    days = List.filled_by(4, them => @plain.owes(who, them))
+    shown = totals.first_where(own => own.id == it.id)
+    expect (shown?.owing else 0) == days.filter(count => count > 0).sum()
+    expect (shown?.owed else 0) == -days.filter(count => count < 0).sum()
+  }
+
   var first_views = Map<Text, OwnSwap>()
   for who, it in @families {
     if not @plain.homes[who].is_in { continue }

@@ -1,13 +1,21 @@
 // What the first screen shows, which depends on how far the parent has got.
 import server/backend { Now, User }
 import ./access
+import ./balances
+import ./balances { Balance }
 import ./days
 import ./days { OwnDay }
 import ./own_swaps
 import ./own_swaps { OwnSwap }
 import ./state { State }
 
-pub data Summary { name: Text, days: List<OwnDay>, to_answer: List<OwnSwap>, has_contact: Bool }
+pub data Summary {
+  name: Text,
+  days: List<OwnDay>,
+  to_answer: List<OwnSwap>,
+  balances: List<Balance>,
+  has_contact: Bool,
+}
 
 pub type Progress = no_household | waiting | removed | admitted(Summary)
 
@@ -17,11 +25,13 @@ export query show(user: User, db: State, now: Now) -> Progress {
   if home.household.standing is :removed { return :removed }
 
   school_time = state.time_at(db.school, now)
-  swaps = own_swaps.describe_all(db, access.admitted_home(db, user), school_time)
+  admitted = access.admitted_home(db, user)
+  swaps = own_swaps.describe_all(db, admitted, school_time)
   :admitted(Summary {
     name: home.household.name,
     days: days.describe_all(db, home, school_time),
     to_answer: swaps.filter(swap => swap.stage is :ours_to_answer),
+    balances: balances.describe_all(db, admitted, school_time.today),
     has_contact: access.own_contact(db, home) is some(contact) and not contact.phone.is_blank(),
   })
 }

@@ -42,7 +42,7 @@ test "a parent sets up a household, and waits for an organizer to let it in" wit
     office.click("Let in The Abbotts")
     expect office.count(css(".applicant")) == 0
     expect office.texts(css("tbody td"))
-      == ["The Abbotts", "ann", "ann@example.com", "2", "In the swap", "Remove"]
+      == ["The Abbotts", "ann", "ann@example.com", "2", "0", "0", "In the swap", "Remove"]
     expect becomes_true(15s, () => not ann.is_visible("An organizer will let you in soon"))
 
     office.click("Remove The Abbotts")

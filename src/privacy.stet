@@ -60,6 +60,7 @@ pub type Query =
   | my_name
   | adults
   | balances
+  | totals
   | coverage
   | own_days
   | own_household
@@ -82,6 +83,7 @@ pub fn hidden_from_everyone(
     :my_name => is_blind_to(db, change, it => account.my_name(user, it))
     :adults => is_blind_to(db, change, it => adults.list(user, it))
     :balances => is_blind_to(db, change, it => balances.list(user, it, now))
+    :totals => is_blind_to(db, change, it => balances.totals(staff, it, now))
     :coverage => is_blind_to(db, change, it => coverage.by_day(staff, it, now))
     :own_days => is_blind_to(db, change, it => days.mine(user, it, now))
     :own_household => is_blind_to(db, change, it => households.mine(user, it))
@@ -123,11 +125,12 @@ pub fn home_hides_all_but_partners(
 
   today = state.today(db.school, now)
 
-  // The prover takes the two lists that it's made from one at a time.
+  // The prover takes the lists that it's made from one at a time.
   same_swaps = is_blind_to(db, change, it => own_swaps.list(user, it, now))
   same_days = is_blind_to(db, change, it => days.mine(user, it, now))
+  same_balances = is_blind_to(db, change, it => balances.list(user, it, now))
   prove may_see(db, user.id, change.household, today) or same_swaps
-  prove same_days
+  prove same_days and same_balances
 
   is_blind = is_blind_to(db, change, it => home.show(user, it, now))
   proof_only(may_see(db, user.id, change.household, today) or is_blind)

@@ -2,6 +2,7 @@
 import ../../share/words
 import ../../src/days { OwnDay }
 import ../../src/home { Summary }
+import ./balance_list { BalanceList }
 import ./calendar { Calendar }
 import ./date_tile { DateTile }
 import ./day_kind { DayKind, kind_of }
@@ -42,6 +43,7 @@ view Dashboard(summary: Summary) {
   </header>
   <NextStep unanswered={count(@days, :unanswered)} has_contact={summary.has_contact}/>
   <SwapGroup title="Waiting for your answer" swaps={summary.to_answer}/>
+  <BalanceList balances={summary.balances}/>
   if @days.is_empty() {
     <p class="empty">"When an organizer lists a closure, it will appear here."</p>
   } else {

@@ -4,11 +4,13 @@ import fields
 import extra/data_table
 import widgets/dialog
 import ../../share/words
+import ../../src/balances { Totals }
 import ../../src/roster { Entry }
 import ./organize_layout { Organize }
 
 view RosterScreen() at "/organize/households" in Organize {
   live entries = await Server.roster.list()
+  live totals = await Server.balances.totals()
   live waiting = @entries.filter(entry => entry.standing is :waiting)
 
   <title>"Households"</title>
@@ -19,7 +21,7 @@ view RosterScreen() at "/organize/households" in Organize {
     </ul>
   }
   <h2>"Households"</h2>
-  <RosterTable entries={@entries.filter(entry => entry.standing is not :waiting)}/>
+  <RosterTable entries={@entries.filter(entry => entry.standing is not :waiting)} totals={@totals}/>
 }
 
 fn adults(entry: Entry) -> Text {
@@ -38,25 +40,43 @@ view Applicant(entry: Entry) {
   </li>
 }
 
-data Row { id: Text, name: Text, adults: Text, emails: Text, children: Int, standing: Text }
+data Row { id: Text, name: Text, adults: Text, emails: Text, children: Int, owing: Int, owed: Int, standing: Text }
 
 Row is fields.Fields
 
-view RosterTable(entries: List<Entry>) {
-  live rows = entries.map(entry => Row {
-    id: entry.id,
-    name: entry.profile.name,
-    adults: entry.adults.map(adult => adult.name).join(", "),
-    emails: entry.adults.map(adult => adult.email).join(", "),
-    children: entry.profile.children,
-    standing: if entry.standing is :admitted { "In the swap" } else { "Removed" },
+fn rows_for(entries: [Entry], totals: [Totals]) -> List<Row> {
+  var unlisted = Map.of(totals, it => (it.id, it))
+  var rows = List<Row>()
+  for entry in entries {
+    days = unlisted.swap_remove(entry.id)
+    rows.push(Row {
+      id: entry.id,
+      name: entry.profile.name,
+      adults: entry.adults.map(adult => adult.name).join(", "),
+      emails: entry.adults.map(adult => adult.email).join(", "),
+      children: entry.profile.children,
+      owing: days?.owing else 0,
+      owed: days?.owed else 0,
+      standing: if entry.standing is :admitted { "In the swap" } else { "Removed" },
+    })
+  }
+
+  // A household that all of its adults have left has no entry, but its balances stay.
+  rows + unlisted.map((id, Totals { name, children, owing, owed, .. }) => {
+    Row { id, name, adults: "", emails: "", children, owing, owed, standing: "Left" }
   })
+}
+
+view RosterTable(entries: List<Entry>, totals: List<Totals>) {
+  live rows = rows_for(entries, totals)
 
   live columns = [
     data_table.column("name", "Household"),
     data_table.column("adults", "Adults"),
     data_table.column("emails", "Email"),
     data_table.column("children", "Children", numeric: true),
+    data_table.column("owing", "Days owing", numeric: true, cell_class: "days-owing"),
+    data_table.column("owed", "Days owed", numeric: true, cell_class: "days-owed"),
     data_table.column("standing", "Status"),
     data_table.actions_column("Change", width: 120),
   ]

@@ -1,7 +1,9 @@
-// A household's proposals and swaps.
+// A household's proposals, swaps, single days and balances.
 import ../../share/dates
+import ../../src/balances
 import ../../src/days { OwnDay }
 import ../../src/own_swaps { OwnSwap }
+import ./balance_list { BalanceList }
 import ./day_kind { kind_of }
 import ./layout { Shell }
 import ./swap_card { first_day, SwapCard }
@@ -9,6 +11,7 @@ import ./swap_card { first_day, SwapCard }
 view SwapsScreen() at "/swaps" in Shell {
   live swaps = await Server.own_swaps.list()
   live days = await Server.days.mine()
+  live balances = await Server.balances.list()
   live finished = @swaps.filter(swap => swap.stage is :done | :ended(_))
 
   <title>"Your swaps"</title>
@@ -29,6 +32,7 @@ view SwapsScreen() at "/swaps" in Shell {
     title="Waiting for their answer"
     swaps={@swaps.filter(it => it.stage is :theirs_to_answer)}
   />
+  <BalanceList balances={@balances}/>
   if not @finished.is_empty() {
     <h2>"Past and closed"</h2>
     <ul class="list">
