@@ -1,7 +1,8 @@
 // Whom a household owes, and who owes it.
+import calls { Seen }
 import time { Date }
 import unicode
-import server/backend { Now, Staff, User }
+import server/backend { Now, Staff, Tx, User }
 import ./access
 import ./access { Admitted }
 import ./board
@@ -51,6 +52,27 @@ fn describe(db: State, home: Admitted, id: Str, credits: [Credit], today: Date) 
     sources: sources.sorted_by(it => it.day),
     unsolved: if is_in and days < 0 { board.unsolved_days(db, id, today) } else { [] },
   }
+}
+
+// `days` is how many that household owes us.
+pub data Debt { household_id: Text, days: Int }
+
+// If two adults both press, having seen the same debt, only one day is let off.
+export mutation let_off(user: User, edit db: State, edit tx: Tx, seen: Seen<Debt>) {
+  (home, now) = (access.admitted_home(db, user), state.time_at(db.school, tx.now))
+  household_id = seen.value.household_id
+  days = debts.balance(db, home.id, household_id, now.today)
+  if days <= 0 { fail calls.invalid("That household doesn't owe you a day.") }
+  seen.check_unchanged(
+    Debt { household_id, days },
+    message: "What they owe you has just changed. Check it, and try again if you still want to.",
+  )
+  db.let_offs.insert(tx.new_id(), Credit {
+    to: household_id,
+    from: home.id,
+    day: now.today,
+    cause: :let_off,
+  })
 }
 
 // ## For organizers

@@ -1,12 +1,14 @@
-// Who is shown what of the days owed.
+// Who is shown what of the days owed, and letting a household off.
+import tasks
 import test_tabs { css }
-import server/scenarios
-import ./adults { adult_id }
-import ./debts { agree_the_swap }
+import server/scenarios { TestClient }
+import ./adults { adult_id, partner_of }
+import ./debts { agree_the_swap, owed_to }
 import ./households { remove_household }
 import ./main { play }
+import ./notices { mail_to, quiet_moment, subjects_to }
 import ./single_days { open_street, Street }
-import ./swaps { mar_5, mar_12, mar_19, mar_26, wait_until }
+import ./swaps { Family, mar_5, mar_12, mar_19, mar_26, refusal, wait_until }
 
 with scenarios
 
@@ -68,5 +70,81 @@ test "an organizer sees each household's totals, which don't offset, even once i
     tab = admin.open_tab("/organize/households")
     expect tab.texts(css("td.days-owing")) == ["0", "1", "2", "0"]
     expect tab.texts(css("td.days-owed")) == ["1", "2", "0", "0"]
+  })
+}
+
+// ## Letting off
+
+// Lets them off, having seen what they owe, as the page would.
+pub fn let_off_a_day(client: TestClient, debtor: Family) {
+  days = client.send(Server.balances.list()).first_where(it => it.id == debtor.id)?.days else 0
+  client.send(Server.balances.let_off(Seen.of(Debt { household_id: debtor.id, days })))
+}
+
+// It's March 20, and Bo has hosted Cy twice.
+fn cy_owes_bo_two_days() -> Street {
+  street = open_street()
+  for day in [mar_12, mar_19] { street.bo.accept(street.cy.ask(street.bo, day)) }
+  wait_until("2027-03-20T07:00")
+  street
+}
+
+test "a household lets another off a day at a time, which emails them" with test_tabs {
+  play(() => {
+    (Street { bo, cy, .. }, since) = (cy_owes_bo_two_days(), quiet_moment())
+    tab = bo.client.open_tab("/")
+    tab.click("Let Cy off a day")
+    expect tab.screen().contains("Cy will owe you 1 day. This can't be undone.")
+    tab.click("Let them off")
+    expect mail_to("cy", since)
+      == ["Bo has let you off a day. You owe Bo 1 day.", "https://app.example/swaps"]
+    expect tab.texts(css(".sources li"))[2] == "Sat, Mar 20, 2027 · You let them off a day"
+    cys = cy.client.open_tab("/swaps")
+    expect cys.texts(css(".sources li"))[2] == "Sat, Mar 20, 2027 · They let you off a day"
+    expect cys.count(css(".balance button")) == 0
+
+    tab.click("Let Cy off a day")
+    tab.click("Let them off")
+    expect tab.count(css(".balance")) == 0 and mail_to("bo", since).is_empty()
+    expect subjects_to("cy", since) == List.filled(2, Text("You've been let off a day"))
+  })
+}
+
+test "nobody else can let them off, and a day that's only booked can't be let off" {
+  play(() => {
+    Street { admin, bo, cy, di, .. } = open_street()
+    bo.accept(cy.ask(bo, mar_12))
+    of_cy = Server.balances.let_off(Seen.of(Debt { household_id: cy.id, days: 1 }))
+    not_owed = "That household doesn't owe you a day."
+    expect refusal(() => bo.client.send(of_cy)) == not_owed
+    wait_until("2027-03-13T07:00")
+    expect admin.send(of_cy) fails e and e.kind is :forbidden
+    for it in [cy, di] { expect refusal(() => it.client.send(of_cy)) == not_owed }
+    expect refusal(() => let_off_a_day(cy.client, bo)) == not_owed
+    bo.client.send(of_cy)
+    expect refusal(() => bo.client.send(of_cy)) == not_owed
+  })
+}
+
+test "two adults who both press at once let off one day" {
+  play(() => {
+    simulate(only: [], () => {
+      Street { bo, cy, .. } = cy_owes_bo_two_days()
+      both = [bo.client, partner_of(bo, "kim").client]
+      letting_off = Server.balances.let_off(Seen.of(Debt { household_id: cy.id, days: 2 }))
+      refusals = tasks.map_index(2, i => refusal(() => both[i].send(letting_off)))
+      expect refusals.count(it => it == "") == 1 and owed_to(bo) == [("Cy", 1)]
+    })
+  })
+}
+
+test "a removed household can be let off, and isn't told by whom" {
+  play(() => {
+    Street { admin, bo, cy, .. } = cy_owes_bo_two_days()
+    remove_household(admin, "Cy")
+    since = quiet_moment()
+    let_off_a_day(bo.client, cy)
+    expect mail_to("cy", since)[0] == "A household has let you off a day that you owed it."
+    expect owed_to(bo) == [("Cy", 1)]
   })
 }

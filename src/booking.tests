@@ -6,7 +6,7 @@ import calls { CallError, Edit }
 import server/scenarios { TestClient, wait }
 import ./account { signed_in }
 import ./adults { adult_id, partner_of }
-import ./balances
+import ./balances { let_off_a_day }
 import ./closures
 import ./contacts
 import ./days
@@ -49,6 +49,7 @@ type Step =
   | decline(Nth)
   | withdraw(Nth)
   | cancel(Nth, by_proposer: Bool)
+  | let_off(Who)
   | offer(Who, Nth, Few)
   | need(Who, Nth)
   | count_children(Who, Few)
@@ -186,6 +187,11 @@ fn World.try_step(edit self, step: Step) {
       Deal { id, at_partner, .. } = @plain.deals[index]
       who = if by_proposer { at_partner.guest } else { at_partner.host }
       expect works(() => @families[who].cancel(id)) == @plain.cancel(index, who)
+    }
+    :let_off(who) => {
+      debtor = [0, 1, 2, 3].max_by(it => @plain.owes(it, who)) else panic("there are four")
+      expect works(() => let_off_a_day(@families[who].client, @families[debtor]))
+        == @plain.let_off(who, debtor)
     }
     :offer(who, nth, places) => @answer(who, nth, :can_host(places))
     :need(who, nth) => @answer(who, nth, :needs_cover)

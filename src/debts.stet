@@ -30,6 +30,7 @@ pub fn if_canceled(db: State, agreed: Swap, us: Str, today: Date) -> Outcome {
 // Returns those to this household and those from it, even if their day is still ahead.
 fn credits_of(db: State, household_id: Str) -> List<Credit> {
   db.credits.all_with_key(it => it.household, household_id).values()
+    + db.let_offs.all_with_key(it => it.household, household_id).values()
 }
 
 // Returns the credits that count in each of our balances, by the other household's id.

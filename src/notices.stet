@@ -11,12 +11,16 @@ import ./debts
 import ./letters
 import ./letters { Condition, Letter }
 import ./roles { Role }
-import ./rows { Swap, Visit }
+import ./rows { Credit, Swap, Visit }
 import ./state { State }
 
 pub fn queue(before: State, after: State, edit tx: Tx) {
   for id in changed_keys(before.swaps, after.swaps) {
     if after.swaps.get(id) is some(swap) { announce_swap(after, edit tx, id, swap) }
+  }
+
+  for id in changed_keys(before.let_offs, after.let_offs) {
+    if after.let_offs.get(id) is some(credit) { announce_let_off(after, edit tx, credit) }
   }
 
   for id in changed_keys(before.households, after.households) {
@@ -134,6 +138,18 @@ fn balance_now(db: State, us: Str, them: Str, today: Date) -> Text {
 
 fn quoted(db: State, household_id: Str, message: Str) -> Text {
   if message.is_blank() { "" } else { "{db.household(household_id).name} wrote: {message}" }
+}
+
+// A household that has been removed is told nothing of the others.
+fn announce_let_off(db: State, edit tx: Tx, credit: Credit) {
+  Credit { to, from, day, .. } = credit
+  text = if db.household(to).standing is :admitted {
+    "{db.household(from).name} has let you off a day. {balance_now(db, to, from, day)}"
+  } else {
+    "A household has let you off a day that you owed it."
+  }
+
+  tell_household(db, edit tx, to, Letter { subject: "You've been let off a day", text, screen: "swaps" })
 }
 
 fn announce_standing(db: State, edit tx: Tx, id: Str) {

@@ -29,8 +29,8 @@ pub data Deal {
   age: Int = 0,
 }
 
-// `minute` is how far the school's clock is past midnight.
-pub data PlainSchool { today: Int, minute: Int, homes: List<Home>, deals: List<Deal> = [] }
+// `minute` is how far the school's clock is past midnight, and `let_offs` has who let off whom.
+pub data PlainSchool { today: Int, minute: Int, homes: List<Home>, deals: List<Deal> = [], let_offs: List<(Int, Int)> = [] }
 
 const minutes_a_day = 24 * 60
 
@@ -75,6 +75,8 @@ pub fn PlainSchool.owes(self, debtor: Int, creditor: Int) -> Int {
   given = @deals.filter(it => not it.is_on(@today)).flat_map(it => it.given_by(@today))
   given.count(it => it.guest == debtor and it.host == creditor)
     - given.count(it => it.guest == creditor and it.host == debtor)
+    - @let_offs.count(it => it == (creditor, debtor))
+    + @let_offs.count(it => it == (debtor, creditor))
 }
 
 pub fn PlainSchool.unsolved(self, who: Int) -> List<Int> {
@@ -140,6 +142,12 @@ pub fn PlainSchool.propose(edit self, deal: Deal) -> Bool {
 pub fn PlainSchool.cancel(edit self, index: Int, who: Int) -> Bool {
   if not @deals[index].is_on(@today) { return false }
   @deals[index].cancel(:canceled(by: who), who, @today)
+  true
+}
+
+pub fn PlainSchool.let_off(edit self, who: Int, debtor: Int) -> Bool {
+  if not @homes[who].is_in or @owes(debtor, who) <= 0 { return false }
+  @let_offs.push((who, debtor))
   true
 }
 

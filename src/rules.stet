@@ -5,7 +5,8 @@ import ./allowance
 import ./allowance { Start }
 import ./booking
 import ./deadlines
-import ./rows { Household, Standing, Status, Swap, Visit }
+import ./debts
+import ./rows { Credit, Household, Standing, Status, Swap, Visit }
 import ./state { SchoolTime, State }
 
 // ## Who may change what
@@ -170,6 +171,14 @@ pub fn records_the_days_given(before: State, after: State, user_id: Str, today: 
       has_been_guest = actor == guest or before.former_homes.has((user_id, guest))
       day < today or (day == today and has_been_guest and actor != host)
     })
+  })
+}
+
+pub fn lets_off_only_own_debtors(before: State, after: State, user_id: Str, today: Date) -> Bool {
+  actor = before.household_of(user_id)
+  after.let_offs.all_changes(before.let_offs, (_, was, now) => {
+    Credit { to, from, cause, .. } = now else return false
+    was is none and cause is :let_off and actor == from and debts.balance(before, from, to, today) > 0
   })
 }
 

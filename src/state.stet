@@ -40,6 +40,8 @@ pub type State {
   pub places_taken: store.Table<(Date, Text), Size> = store.Table(),
   // What each swap or single day adds to a balance, if anything, by its id.
   pub credits: store.Table<Text, Credit, store.InMemory, CreditIndexes> = store.Table(),
+  // Each day that a household has been let off, as a credit to it.
+  pub let_offs: store.Table<Text, Credit, store.InMemory, CreditIndexes> = store.Table(),
   // By household, or by user id for someone who has none, and by the name of an `allowance.Start`.
   pub tallies: store.Table<(Text, Text), Tally> = store.Table(),
 }
@@ -312,6 +314,12 @@ pub State is saved_state.Stored {
       rules.records_the_days_given(before, after, tx.user_id, date),
     )
     proved require kept_days
+
+    kept_debts = tx.keeps_rule(
+      "only a household that's owed a day lets the other off, and that's never undone",
+      rules.lets_off_only_own_debtors(before, after, tx.user_id, date),
+    )
+    proved require kept_debts
 
     kept_causes = tx.keeps_rule(
       "a swap only lapses or is called off for a cause that's true",

@@ -499,6 +499,24 @@ test "a day that's owed can't be dropped, counted twice or made up" {
   }
 }
 
+test "only a household that's owed lets the other off, and that can't be undone" {
+  (start, today) = (agreed_with_bo(), on("2027-03-08"))
+  var owing = copy start
+  cancel_bos_swap(edit owing, :canceled("ann", ""), "ann", today)
+  credit = Credit { to: "bo", from: "ann", day: today, cause: :let_off }
+  expect broken_rule(owing, "ann", today: today, db => db.let_offs.put("1", credit)) == ""
+  var square = copy owing
+  square.let_offs.put("1", credit)
+  for broken in [
+    broken_rule(owing, each("bo", "cy", "di"), admin, today, db => db.let_offs.put("1", credit)),
+    broken_rule(start, "ann", today: today, db => db.let_offs.put("1", credit)),
+    broken_rule(square, "ann", today: today, db => db.let_offs.put("2", credit)),
+    broken_rule(square, "ann", today: today, db => db.let_offs.remove("1")),
+  ] {
+    expect broken.contains("lets the other off")
+  }
+}
+
 // ## Who is in the swap
 
 test "a swap is only proposed or agreed between households that have been let in" {

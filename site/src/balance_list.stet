@@ -1,7 +1,10 @@
 // Whom the household owes and who owes it, with what each balance came from.
+import calls
+import widgets/dialog
+import widgets/toasts
 import ../../share/dates
 import ../../share/words
-import ../../src/balances { Balance, Source }
+import ../../src/balances { Balance, Debt, Source }
 import ./household_badge { HouseholdBadge }
 
 pub view BalanceList(balances: List<Balance>) {
@@ -29,7 +32,28 @@ view BalanceCard(balance: Balance) {
         <TheirNeeds balance={balance}/>
       }
     </div>
+    if balance.days > 0 { <LetOffButton balance={balance}/> }
   </article>
+}
+
+view LetOffButton(balance: Balance) {
+  live decision = calls.deciding_on(Debt { household_id: balance.id, days: balance.days })
+
+  <button
+    aria-label="Let {balance.name} off a day"
+    on.click={
+      if await dialog.confirm(
+        "Let {balance.name} off a day?",
+        detail: "{words.future_balance(balance.name, balance.days - 1)}. This can't be undone.",
+        accept: "Let them off",
+      ) {
+        await Server.balances.let_off(@decision.seen)
+        toasts.show("They're let off a day. We'll email them.")
+      }
+    }
+  >
+    "Let off a day…"
+  </button>
 }
 
 fn explain(source: Source) -> Text {
