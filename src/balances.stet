@@ -6,6 +6,7 @@ import server/backend { Now, Staff, Tx, User }
 import ./access
 import ./access { Admitted }
 import ./board
+import ./booking
 import ./debts
 import ./rows { Cause, Credit }
 import ./state { State }
@@ -73,6 +74,8 @@ export mutation let_off(user: User, edit db: State, edit tx: Tx, seen: Seen<Debt
     day: now.today,
     cause: :let_off,
   })
+
+  booking.close_blocked_proposals(edit db, now)
 }
 
 // ## For organizers
@@ -84,8 +87,7 @@ pub data Totals { key id: Text, name: Text, children: Int, owing: Int, owed: Int
 export query totals(_: Staff, db: State, now: Now) -> List<Totals> {
   today = state.today(db.school, now)
   db.households.all().to_list().filter_map(((id, household)) => {
-    days = debts.by_household(db, id, today)
-      .map((them, credits) => credits.sum(credit => debts.worth(credit, id, them)))
+    days = debts.balances(db, id, today).values()
     (owing, owed) = (days.sum(it => max(0, -it)), days.sum(it => max(0, it)))
     if owing == 0 and owed == 0 { return none }
     Totals { id, name: household.name, children: household.children, owing, owed }

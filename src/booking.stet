@@ -4,6 +4,7 @@ import time { Date }
 import ./access
 import ./deadlines
 import ./debts
+import ./debts { Owing }
 import ./invariants
 import ./rows { Ending, Swap, Visit }
 import ./state { SchoolTime, State }
@@ -18,6 +19,7 @@ pub type Problem =
   | no_need
   | not_hosting
   | no_room
+  | owes_too_much
 
 pub data Obstacle { visit: Visit, problem: Problem }
 
@@ -34,17 +36,23 @@ spec fn is_bookable(db: State, visit: Visit, today: Date) -> Bool {
     and (db.places_taken.row((visit.day, visit.host)) else 0) + guest.children <= places
 }
 
-spec fn has_bookable_days(db: State, swap: Swap, today: Date) -> Bool {
-  is_bookable(db, swap.at_partner(), today)
-    and (swap.at_proposer() is not some(visit) or is_bookable(db, visit, today))
+spec fn may_be_agreed(db: State, swap: Swap, today: Date) -> Bool {
+  is_bookable(db, swap.at_partner(), today) and match swap.at_proposer() {
+    some(visit) => is_bookable(db, visit, today)
+    none => Owing(db, swap.proposer.household, today).may_ask(swap.partner.household)
+  }
 }
 
 // Returns what stands in the way of agreeing to this swap now, if anything does.
 pub fn obstacle(db: State, swap: Swap, today: Date) -> Obstacle? {
-  claim (result is none) == has_bookable_days(db, swap, today)
+  claim (result is none) == may_be_agreed(db, swap, today)
 
   first = swap.at_partner()
   if problem_with(db, first, today) is some(problem) { return Obstacle { visit: first, problem } }
+  if swap.is_single() and not Owing(db, first.guest, today).may_ask(first.host) {
+    return Obstacle { visit: first, problem: :owes_too_much }
+  }
+
   second = try swap.at_proposer()
   if problem_with(db, second, today) is some(problem) { return Obstacle { visit: second, problem } }
   none
@@ -235,7 +243,7 @@ pub fn close_blocked_proposals(edit db: State, now: SchoolTime) {
 
 spec fn after_closing(db: State, id: Text, now: SchoolTime) -> Swap? {
   swap = try db.swaps.row(id)
-  is_possible = not deadlines.has_run_out(swap, now) and has_bookable_days(db, swap, now.today)
+  is_possible = not deadlines.has_run_out(swap, now) and may_be_agreed(db, swap, now.today)
   if swap.status is :proposed and not is_possible {
     Swap { ..swap, status: :ended(:lapsed) }
   } else {

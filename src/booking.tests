@@ -67,6 +67,7 @@ type Opening = List<(Who, Nth)> where it.size <= 3
 const names: List<HouseholdName> = ["Ann", "Bo", "Cy", "Di"]
 const ann = 0
 const bo = 1
+const cy = 2
 const closure_days = [mar_5, mar_12, mar_19]
 
 // A wait goes on by a few of these days of March, which are each closure and the day after it.
@@ -109,6 +110,27 @@ test "the rules hold on the edges of a swap's days" {
     for step in story { world.take(step) }
     first = world.plain.deals[0]
     expect first.at_partner.day == 5 and first.at_proposer?.day == 12
+  })
+}
+
+// Random steps seldom reach the limit of two.
+test "the rules hold at the limit of two" {
+  // Ann needs every day, and Bo and Cy can host on each.
+  opening: List<Step> = [:need(ann, 0), :offer(bo, 0, 3), :offer(cy, 0, 3), :offer(bo, 2, 3)]
+  at_limit: List<Step> = [:single_day(ann, bo, 0), :ask(ann, cy, 2), :single_day(ann, cy, 1)]
+  stories: List<List<Step>> = [
+    [:ask(ann, cy, 2), :cancel(0, true), :single_day(ann, bo, 2)],
+    [:wait(1), :cancel(0, true), :ask(ann, bo, 0), :let_off(bo), :ask(ann, bo, 2), :accept(0)],
+    [:wait(1), :cancel(0, false), :ask(ann, bo, 2), :single_day(ann, cy, 0)],
+    [:wait(2), :take_adult_out(bo), :single_day(ann, cy, 2), :let_off(cy)],
+    [:wait(3), :remove_and_readmit(ann, :bo), :wait(1), :ask(ann, cy, 2), :accept(0)],
+  ]
+  story = stories[each(0..stories.size)]
+  play(() => {
+    var world = World.new()
+    for step in opening + at_limit { world.take(step) }
+    expect world.plain.deals.map(it => it.fate) == [:agreed, :lapsed, :agreed]
+    for step in story { world.take(step) }
   })
 }
 
@@ -370,6 +392,11 @@ fn World.check(self) {
     shown = it.client.send(Server.own_swaps.list())
     check_days(it, @profile_of(who)?.children else panic("they have a household"), shown)
     @check_balances(who)
+    for unsolved in it.client.send(Server.matches.list(none)).days {
+      hosts = @plain.hosts(who, unsolved.day.day)
+      expect unsolved.hosts.map(host => host.name) == hosts.map(host => Text(names[host]))
+    }
+
     deals = @plain.deals.filter(deal => deal.has(who)).reversed()
     expect shown.map(own => own.id) == deals.map(deal => deal.id)
     for i, own in shown {

@@ -38,10 +38,20 @@ pub fn by_household(db: State, us: Str, today: Date) -> Map<Text, List<Credit>> 
   var found = Map<Text, List<Credit>>()
   for credit in credits_of(db, us) {
     if credit.is_ahead(today) { continue }
-    found.get_or_insert(if credit.to == us { credit.from } else { credit.to }, []).push(credit)
+    found.get_or_insert(credit.other_than(us), []).push(credit)
   }
 
   found
+}
+
+// Returns how many days each of those households owes us.
+pub fn balances(db: State, us: Str, today: Date) -> Map<Text, Int> {
+  var days = Map<Text, Int>()
+  for them, credits in by_household(db, us, today) {
+    days[them] = credits.sum(credit => worth(credit, us, them))
+  }
+
+  days
 }
 
 // Returns how many days they owe us, which is negative if we owe them.
@@ -54,3 +64,30 @@ pub fn worth(credit: Credit, us: Str, them: Str) -> Int {
   if credit.to == us and credit.from == them { return 1 }
   if credit.to == them and credit.from == us { -1 } else { 0 }
 }
+
+// ## The limit of two
+
+const max_total = 2
+
+// The days that a household owes each one that's still in the swap, as if the single days that are
+// booked for its own children had been given. They're negative where it's owed.
+pub type Owing { days: Map<Text, Int> }
+
+pub fn Owing.new(db: State, us: Str, today: Date) -> Owing {
+  var days = Map<Text, Int>()
+  for credit in credits_of(db, us) {
+    them = credit.other_than(us)
+    if credit.to == us and credit.is_ahead(today) { continue }
+    if db.households.get(them)?.standing != :admitted { continue }
+    days.get_or_insert(them, 0) -= worth(credit, us, them)
+  }
+
+  Owing { days }
+}
+
+pub fn Owing.total(self) -> Int { @days.values().sum(it => max(0, it)) }
+
+pub fn Owing.is_at_limit(self) -> Bool { @total() >= max_total }
+
+// Asking a household for a day that it owes doesn't raise the total.
+pub fn Owing.may_ask(self, host: Str) -> Bool { (@days.get(host) else 0) < 0 or not @is_at_limit() }

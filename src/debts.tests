@@ -2,14 +2,15 @@
 import tasks
 import test_tabs { css }
 import server/scenarios { kill, start }
-import ./balances
+import ../share/words
+import ./balances { let_off_a_day }
 import ./closures
 import ./households { admit_household, remove_household }
 import ./main { play }
 import ./notices { mail_to, quiet_moment }
 import ./people { promote }
-import ./single_days { host_on, open_street, Street }
-import ./swaps { Family, mar_5, mar_12, mar_19, refusal, wait_until }
+import ./single_days { closed, host_on, hosts_offered, open_street, stage_of, Street }
+import ./swaps { Family, mar_5, mar_12, mar_19, mar_26, refusal, wait_until }
 
 with scenarios
 
@@ -211,5 +212,134 @@ test "a balance outlasts a household's removal, and a restart" {
     kill()
     start([])
     expect owed_to(ann) == [("Bo", 1)] and owed_to(bo) == [("Ann", -1)]
+  })
+}
+
+// ## The limit of two
+
+fn is_at_limit(asker: Family, host: Family, day: Date) -> Bool {
+  refusal(() => _ = asker.ask(host, day)) == words.limit_of_two
+}
+
+test "a third day is refused until one is let off, or a household that's owed is removed" {
+  play(() => {
+    Street { admin, ann, bo, cy, di } = open_street()
+    ids = [cy.ask(ann, mar_5), cy.ask(bo, mar_12), cy.ask(di, mar_19)]
+    ann.accept(ids[0])
+    expect stage_of(cy, ids[2]) is :theirs_to_answer
+    bo.accept(ids[1])
+    expect stage_of(cy, ids[2]) == closed and is_at_limit(cy, di, mar_19)
+
+    // Di isn't told what Cy owes.
+    expect refusal(() => di.accept(ids[2]))
+      == "That request is closed, since plans changed after it was made."
+    wait_until("2027-03-13T12:00")
+    expect owed_to(cy) == [("Ann", -1), ("Bo", -1)] and is_at_limit(cy, di, mar_19)
+    expect hosts_offered(cy, mar_19).is_empty()
+
+    if each(true, false) {
+      let_off_a_day(ann.client, cy)
+      expect refusal(() => let_off_a_day(ann.client, cy)) == "That household doesn't owe you a day."
+    } else {
+      remove_household(admin, "Ann")
+      expect owed_to(cy) == [("Ann", -1), ("Bo", -1)]
+    }
+
+    di.accept(cy.ask(di, mar_19))
+  })
+}
+
+// It's March 12, Bo has canceled the swap, and Ann has two single days booked at Di's.
+fn ann_is_owed_a_day_and_at_the_limit() -> Street {
+  street = open_street()
+  Street { ann, bo, di, .. } = street
+  id = agree_the_swap(ann, bo)
+  wait_until("2027-03-12T07:00")
+  bo.cancel(id)
+  expect hosts_offered(ann, mar_19) == ["Bo", "Di"]
+  for request in [ann.ask(di, mar_12), ann.ask(di, mar_26)] { di.accept(request) }
+  street
+}
+
+test "a household at the limit can claim a day that it's owed" with test_tabs {
+  play(() => {
+    Street { ann, bo, di, .. } = ann_is_owed_a_day_and_at_the_limit()
+    expect is_at_limit(ann, di, mar_19)
+    tab = ann.client.open_tab("/matches")
+    expect tab.has_text(css(".limit"), "you already owe two days or more")
+    expect tab.texts(css(".single-host b")) == ["Bo", "They owe you a day"]
+    tab.close()
+
+    bo.accept(ann.ask(bo, mar_19))
+    wait_until("2027-03-20T00:00")
+    expect owed_to(ann) == [("Di", -1)] and owed_to(bo).is_empty()
+    wait_until("2027-03-27T00:00")
+    expect owed_to(ann) == [("Di", -2)]
+  })
+}
+
+test "letting off the day that it has asked for closes its request" {
+  play(() => {
+    Street { ann, bo, .. } = ann_is_owed_a_day_and_at_the_limit()
+    id = ann.ask(bo, mar_19)
+    let_off_a_day(ann.client, bo)
+    expect stage_of(ann, id) == closed
+  })
+}
+
+test "letting in a household that's owed closes a request that it takes past the limit" {
+  play(() => {
+    Street { admin, ann, bo, cy, di } = open_street()
+    ann.accept(cy.ask(ann, mar_5))
+    bo.accept(cy.ask(bo, mar_12))
+    wait_until("2027-03-06T12:00")
+    remove_household(admin, "Ann")
+    id = cy.ask(di, mar_19)
+    admit_household(admin, "Ann")
+    expect stage_of(cy, id) == closed
+  })
+}
+
+test "a swap can be agreed and canceled at the limit, and canceling can close a request" {
+  play(() => {
+    Street { ann, bo, di, .. } = open_street()
+    for day in [mar_19, mar_26] { bo.answer(day, :needs_cover) }
+    di.accept(bo.ask(di, mar_19))
+    (request, is_at_two) = (bo.ask(di, mar_26), each(false, true))
+    if is_at_two { di.accept(request) }
+    id = agree_the_swap(ann, bo)
+    wait_until("2027-03-08T12:00")
+    bo.cancel(id)
+    expect owed_to(bo) == [("Ann", -1)]
+    expect if is_at_two {
+      stage_of(bo, request) is :agreed(_)
+    } else {
+      stage_of(bo, request) == closed
+    }
+  })
+}
+
+test "a day that a household is booked to pay back doesn't lower its total until it's given" {
+  play(() => {
+    Street { ann, bo, cy, di, .. } = open_street()
+    ann.accept(cy.ask(ann, mar_5))
+    bo.accept(cy.ask(bo, mar_19))
+    cy.answer(mar_12, :can_host(2))
+    cy.accept(ann.ask(cy, mar_12))
+    wait_until("2027-03-12T23:59")
+    expect is_at_limit(cy, di, mar_26)
+    wait_until("2027-03-13T00:00")
+    _ = cy.ask(di, mar_26)
+  })
+}
+
+test "of three hosts who accept at once, only two are booked" {
+  play(() => {
+    simulate(only: [], () => {
+      Street { ann, bo, cy, di, .. } = open_street()
+      (hosts, ids) = ([ann, bo, di], [cy.ask(ann, mar_5), cy.ask(bo, mar_12), cy.ask(di, mar_19)])
+      expect tasks.map_index(3, i => refusal(() => hosts[i].accept(ids[i]))).count(it => it == "")
+        == 2
+    })
   })
 }

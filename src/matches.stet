@@ -3,7 +3,9 @@ import time { Date }
 import server/backend { Now, User }
 import ./access
 import ./board { Board, Neighbor }
-import ./matching { Host, Need }
+import ./debts
+import ./debts { Owing }
+import ./matching { Candidate, Host, Need }
 import ./rows { Children, Swap }
 import ./state { State }
 
@@ -32,6 +34,7 @@ pub data SingleHost {
   adults: List<Text>,
   introduction: Text,
   children: Children,
+  owes_us: Bool,
   is_asked: Bool,
 }
 
@@ -49,7 +52,12 @@ pub data UnsolvedDay {
   hosts: List<SingleHost> = [],
 }
 
-pub data Matches { our_children: Children, unanswered: Int, days: List<UnsolvedDay> }
+pub data Matches {
+  our_children: Children,
+  unanswered: Int,
+  is_at_limit: Bool,
+  days: List<UnsolvedDay>,
+}
 
 const offers_shown = 3
 
@@ -66,7 +74,9 @@ export query list(
   everyone = Board(db, school_time.today)
   us = everyone.household(home.id)
   proposals = db.open_proposals(home.id, school_time)
-  candidates = matching.by_name(everyone)
+  (owing, owed) =
+    (Owing(db, home.id, school_time.today), debts.balances(db, home.id, school_time.today))
+  candidates = matching.candidates(everyone, owing, id => (owed.get(id) else 0) > 0)
   days = matching.needs(everyone, us).map(need => {
     day = need.coverage.day
     limit = if expanded == day { need.partners.size } else { offers_shown }
@@ -79,7 +89,12 @@ export query list(
     }
   })
 
-  Matches { our_children: us.children, unanswered: everyone.days.size - us.spots.size, days }
+  Matches {
+    our_children: us.children,
+    unanswered: everyone.days.size - us.spots.size,
+    is_at_limit: owing.is_at_limit(),
+    days,
+  }
 }
 
 fn unsolved_day(
@@ -124,10 +139,10 @@ fn offer(host: Host, day: Date, everyone: Board, proposals: [Swap]) -> Offer {
   }
 }
 
-fn single_host(them: Neighbor, day: Date, proposals: [Swap]) -> SingleHost {
-  Neighbor { id, name, adults, introduction, children, .. } = them
+fn single_host(host: Candidate, day: Date, proposals: [Swap]) -> SingleHost {
+  Neighbor { id, name, adults, introduction, children, .. } = host.household
   is_asked = proposals.any(swap => swap.is_single() and has_host(swap, id, day))
-  SingleHost { id, name, adults, introduction, children, is_asked }
+  SingleHost { id, name, adults, introduction, children, owes_us: host.owes_us, is_asked }
 }
 
 fn has_host(swap: Swap, host_id: Str, day: Date) -> Bool {

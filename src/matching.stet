@@ -3,6 +3,7 @@
 import time { Date }
 import unicode
 import ./board { Board, Coverage, Neighbor }
+import ./debts { Owing }
 
 // Another household that has room for our children on one day. `return_days` are the days on which
 // we could have theirs, and any one of them completes a swap.
@@ -51,19 +52,27 @@ fn best_hosts_first(board: Board, us: Neighbor) -> List<Host> {
   hosts.sorted_by(host => hardest_first.find_where(day => host.return_days.has(day)) else 0)
 }
 
-// Each day's list shares these, and doesn't copy them.
-pub fn by_name(board: Board) -> List<Frozen<Neighbor>> {
-  board.households.map(them => Frozen.of(them)).sorted_by(them => unicode.lower(them.name))
+// A household that the limit of two would let us ask for a single day.
+pub data Candidate { household: Neighbor, owes_us: Bool }
+
+// Returns them in order of name. Each day's list shares these, and doesn't copy them.
+pub fn candidates(board: Board, owing: Owing, owes_us: fn(Str) -> Bool) -> List<Frozen<Candidate>> {
+  board.households
+    .filter(them => owing.may_ask(them.id))
+    .map(them => Frozen.of(Candidate { household: them, owes_us: owes_us(them.id) }))
+    .sorted_by(it => unicode.lower(it.household.name))
 }
 
-// Returns those that have room for our children that day, with the most places free first. A tie
-// leaves them in the order that they came in.
+// Returns those that have room for our children that day: first those who owe us, and then by most
+// places free. A tie leaves them in the order that they came in.
 pub fn single_hosts(
-  candidates: [Frozen<Neighbor>],
+  by_name: [Frozen<Candidate>],
   us: Neighbor,
   day: Date,
-) -> List<Frozen<Neighbor>> {
-  candidates.filter(them => can_cover(them, us, day)).sorted_by(them => -room_on(them, day))
+) -> List<Frozen<Candidate>> {
+  by_name
+    .filter(it => can_cover(it.household, us, day))
+    .sorted_by(it => (not it.owes_us, -room_on(it.household, day)))
 }
 
 fn room_on(host: Neighbor, day: Date) -> Int {

@@ -150,8 +150,9 @@ test "the hosts are exactly those whose single day could be booked, as places fi
         })
         .filter(request => booking.obstacle(db, request, today) is none)
 
-      found = single_hosts(by_name(everyone), everyone.household("{i}"), day)
-      expect found.map(it => it.id).sorted() == allowed.map(it => it.partner.household)
+      by_name = candidates(everyone, Owing(db, "{i}", today), _ => false)
+      found = single_hosts(by_name, everyone.household("{i}"), day)
+      expect found.map(it => it.household.id).sorted() == allowed.map(it => it.partner.household)
       if i % 2 == 0 and allowed.first() is some(request) {
         booking.agree(edit db, "{i} on {day}", request, state.start_of(today))
       }

@@ -149,7 +149,11 @@ fn announce_let_off(db: State, edit tx: Tx, credit: Credit) {
     "A household has let you off a day that you owed it."
   }
 
-  tell_household(db, edit tx, to, Letter { subject: "You've been let off a day", text, screen: "swaps" })
+  tell_household(db, edit tx, to, Letter {
+    subject: "You've been let off a day",
+    text,
+    screen: "swaps",
+  })
 }
 
 fn announce_standing(db: State, edit tx: Tx, id: Str) {

@@ -30,7 +30,13 @@ pub data Deal {
 }
 
 // `minute` is how far the school's clock is past midnight, and `let_offs` has who let off whom.
-pub data PlainSchool { today: Int, minute: Int, homes: List<Home>, deals: List<Deal> = [], let_offs: List<(Int, Int)> = [] }
+pub data PlainSchool {
+  today: Int,
+  minute: Int,
+  homes: List<Home>,
+  deals: List<Deal> = [],
+  let_offs: List<(Int, Int)> = [],
+}
 
 const minutes_a_day = 24 * 60
 
@@ -116,10 +122,42 @@ fn PlainSchool.can_book(self, stay: Stay) -> Bool {
     and @guests(host, day) + children <= places(@homes[host].answers.get(day))
 }
 
+// What a household owes those that are in the swap, once it has had these single days too.
+fn PlainSchool.total(self, who: Int, stays: [Stay]) -> Int {
+  List.filled_by(@homes.size, them => them).filter(them => @homes[them].is_in).sum(them => {
+    max(0, @owes(who, them) + stays.count(it => it.guest == who and it.host == them))
+  })
+}
+
+fn PlainSchool.is_past_limit(self, deal: Deal) -> Bool {
+  if deal.at_proposer is not none { return false }
+  booked = @deals.filter(it => it.is_on(@today) and it.at_proposer is none).map(it => it.at_partner)
+  who = deal.at_partner.guest
+  (was, now) = (@total(who, booked), @total(who, booked + [deal.at_partner]))
+  now > was and now > 2
+}
+
+fn PlainSchool.can_agree(self, deal: Deal) -> Bool {
+  deal.stays().all(it => @can_book(it)) and not @is_past_limit(deal)
+}
+
+// Returns those that this household could ask for that day, in the order that they're offered.
+pub fn PlainSchool.hosts(self, who: Int, day: Int) -> List<Int> {
+  found = List.filled_by(@homes.size, host => host).filter(host => @can_agree(Deal {
+    id: "",
+    at_proposer: none,
+    at_partner: Stay { day, host, guest: who, children: @homes[who].children },
+  }))
+
+  found.sorted_by(host => {
+    (@owes(host, who) <= 0, @guests(host, day) - places(@homes[host].answers.get(day)), host)
+  })
+}
+
 // This follows every step.
 pub fn PlainSchool.close_impossible_proposals(edit self) {
   for i in 0..@deals.size {
-    is_possible = @deals[i].stays().all(it => @can_book(it)) and @clock() < @runs_out_at(@deals[i])
+    is_possible = @can_agree(@deals[i]) and @clock() < @runs_out_at(@deals[i])
     if @deals[i].fate is :open and not is_possible { @deals[i].fate = :lapsed }
   }
 }
@@ -134,7 +172,7 @@ pub fn PlainSchool.wait(edit self, minutes: Int) {
 
 pub fn PlainSchool.propose(edit self, deal: Deal) -> Bool {
   is_repeat = @deals.any(it => it.fate is :open and it.stays() == deal.stays())
-  if is_repeat or not deal.stays().all(it => @can_book(it)) { return false }
+  if is_repeat or not @can_agree(deal) { return false }
   @deals.push(deal)
   true
 }

@@ -49,6 +49,9 @@ export mutation admit(_: Staff, edit db: State, edit tx: Tx, seen: Seen<Entry>) 
     ..entry(db, tx.members, seen.value.id),
     standing: seen.value.standing,
   })
+
+  // What's owed to it counts toward the limit again.
+  booking.close_blocked_proposals(edit db, state.time_at(db.school, tx.now))
 }
 
 // This ignores the household's own edits, or it could stay in by making one after another.

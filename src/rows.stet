@@ -163,6 +163,11 @@ pub data Credit { to: Text, from: Text, day: Date, cause: Cause }
 // Whether it's for a single day that hasn't been given yet, and so doesn't count.
 pub fn Credit.is_ahead(self, today: Date) -> Bool { @cause is :single_day and @day >= today }
 
+// Returns the other one of its two households.
+pub fn Credit.other_than(self, household_id: Str) -> Text {
+  if @to == household_id { @from } else { @to }
+}
+
 // Returns the day that's given with none in return, if this swap has one.
 pub fn Swap.credit(self) -> Credit? {
   cause: Cause = match @status {

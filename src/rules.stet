@@ -6,6 +6,7 @@ import ./allowance { Start }
 import ./booking
 import ./deadlines
 import ./debts
+import ./debts { Owing }
 import ./rows { Credit, Household, Standing, Status, Swap, Visit }
 import ./state { SchoolTime, State }
 
@@ -178,7 +179,19 @@ pub fn lets_off_only_own_debtors(before: State, after: State, user_id: Str, toda
   actor = before.household_of(user_id)
   after.let_offs.all_changes(before.let_offs, (_, was, now) => {
     Credit { to, from, cause, .. } = now else return false
-    was is none and cause is :let_off and actor == from and debts.balance(before, from, to, today) > 0
+    was is none
+      and cause is :let_off
+      and actor == from
+      and debts.balance(before, from, to, today) > 0
+  })
+}
+
+pub fn raises_no_total_past_two(before: State, after: State, today: Date) -> Bool {
+  after.swaps.all_changes(before.swaps, (_, _, now) => {
+    swap = now else return true
+    if swap.status is not :agreed or not swap.is_single() { return true }
+    guest = swap.proposer.household
+    Owing(after, guest, today).total() <= max(2, Owing(before, guest, today).total())
   })
 }
 

@@ -321,6 +321,12 @@ pub State is saved_state.Stored {
     )
     proved require kept_debts
 
+    kept_limit = tx.keeps_rule(
+      "no single day is agreed that raises its guest's total past two",
+      rules.raises_no_total_past_two(before, after, date),
+    )
+    proved require kept_limit
+
     kept_causes = tx.keeps_rule(
       "a swap only lapses or is called off for a cause that's true",
       rules.ends_only_for_a_true_cause(before, after, now),

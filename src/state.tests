@@ -517,6 +517,27 @@ test "only a household that's owed lets the other off, and that can't be undone"
   }
 }
 
+test "no single day is agreed that raises its guest's total past two" {
+  request = Swap {
+    ..anns_proposal("bo"),
+    proposer: Proposer { household: "ann", hosts_on: none, children: 2 },
+  }
+
+  (to_bo, to_cy) = (each(-1, 0, 1, 2), each(-1, 0, 1, 2, 3))
+  var start = two_proposals()
+  start.swaps.put("bo", request)
+  for (them, days) in [("bo", to_bo), ("cy", to_cy)] {
+    (to, from) = if days > 0 { (them, "ann") } else { ("ann", them) }
+    for i in 0..days.abs() {
+      start.let_offs.put("{them} {i}", Credit { to, from, day: on("2027-02-01"), cause: :let_off })
+    }
+  }
+
+  broken = broken_rule(start, "bo", db => booking.agree(edit db, "bo", request, start_of(mar_5)))
+  is_fine = to_bo < 0 or to_bo + max(0, to_cy) < 2
+  expect if is_fine { broken == "" } else { broken.contains("past two") }
+}
+
 // ## Who is in the swap
 
 test "a swap is only proposed or agreed between households that have been let in" {

@@ -98,7 +98,7 @@ export mutation cancel(
   told: Seen<Outcome>,
   message: Message = "",
 ) {
-  (home, today) = (access.admitted_home(db, user), state.today(db.school, tx.now))
+  (home, now) = (access.admitted_home(db, user), state.time_at(db.school, tx.now))
   swap = access.swap(db, home, id, :cancel)
   if swap.status is not :agreed {
     check_open(swap)
@@ -107,17 +107,18 @@ export mutation cancel(
     )
   }
 
-  if swap.last_day() < today {
+  if swap.last_day() < now.today {
     fail calls.forbidden(
       if swap.is_single() { "That day has passed." } else { "Both days have passed." }
     )
   }
 
   told.check_unchanged(
-    debts.if_canceled(db, swap, home.id, today),
+    debts.if_canceled(db, swap, home.id, now.today),
     message: "Who would owe what has just changed. Check that, and cancel again if you still want to.",
   )
-  booking.cancel(edit db, id, swap, :canceled(by: home.id, message), tx.user_id, today)
+  booking.cancel(edit db, id, swap, :canceled(by: home.id, message), tx.user_id, now.today)
+  booking.close_blocked_proposals(edit db, now)
 }
 
 fn check_in_time(swap: Swap, now: SchoolTime) {
@@ -187,5 +188,9 @@ fn explain(obstacle: Obstacle, home_id: Str) -> Text {
     :no_need => "{guest} don't need cover on {day}."
     :not_hosting => "{host} aren't offering to host on {day}."
     :no_room => "{host} don't have room for {words.children(visit.children)} on {day}."
+    // What a household owes others is no business of its host's.
+    :owes_too_much if visit.host == home_id =>
+      "That request is closed, since plans changed after it was made."
+    :owes_too_much => words.limit_of_two
   }
 }

@@ -39,7 +39,7 @@ pub view AskDialog(asking: Asking, on.close) {
         <small>"They host your {words.children(asking.our_children)}"</small>
         <b>{dates.full(asking.day)}</b>
       </div>
-      <p>"There's no day in return. Once it's given, it counts as one day that you owe them."</p>
+      <p>"There's no day in return. Once it's given, it counts one day in their favor."</p>
       <label>"Message (optional)" <textarea name="message"></textarea></label>
       <footer>
         <button type="button" on.click={on.close()}>"Cancel"</button>

@@ -22,7 +22,7 @@ li {
 li:last-child { padding-bottom: 0 }
 
 .return-day, .terms { display: flex; gap: .5rem; align-items: center; margin: 0; color: var(--muted-foreground) }
-.return-day b { color: var(--foreground) }
+:is(.return-day, .terms) b { color: var(--foreground) }
 :is(.return-day, .terms) :global(svg) { flex: none }
 
 @media (width < 48rem) {

@@ -37,6 +37,9 @@ view MatchesScreen(edit all: Date? = none, edit all_hosts: Date? = none) at "/ma
   } else if @matches.days.is_empty() {
     <p class="empty"><Icon name={icons.party_popper}/>"You have no days left to solve."</p>
   }
+  if @matches.is_at_limit and not @matches.days.is_empty() {
+    <p class="alert limit">"{words.limit_of_two} Swaps have no such limit."</p>
+  }
   for day in @matches.days {
     <DayCard
       day={day}
@@ -179,7 +182,13 @@ view SingleHosts(day: UnsolvedDay, on.expand, on.ask: SingleHost) {
 view SingleHostRow(host: SingleHost, day: Date, on.ask) {
   <li class="single-host">
     <HouseholdBadge name={host.name} adults={host.adults} children={host.children}/>
-    <p class="terms"><Icon name={icons.hand_helping}/>"They have room. You'd owe them a day."</p>
+    <p class="terms">
+      <Icon name={icons.hand_helping}/> if host.owes_us {
+        <b>"They owe you a day"</b>
+      } else {
+        "They have room. You'd owe them a day."
+      }
+    </p>
     if host.is_asked {
       <a class="button ghost" href="/swaps"><Icon name={icons.clock}/>"You've asked"</a>
     } else {

@@ -40,7 +40,16 @@ view Applicant(entry: Entry) {
   </li>
 }
 
-data Row { id: Text, name: Text, adults: Text, emails: Text, children: Int, owing: Int, owed: Int, standing: Text }
+data Row {
+  id: Text,
+  name: Text,
+  adults: Text,
+  emails: Text,
+  children: Int,
+  owing: Int,
+  owed: Int,
+  standing: Text,
+}
 
 Row is fields.Fields
 

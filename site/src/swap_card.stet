@@ -157,8 +157,7 @@ view WithdrawButton(swap: OwnSwap) {
 fn what_is_lost(swap: OwnSwap) -> Text {
   match (swap.they_host, swap.we_host) {
     (some(theirs), some(ours)) if ours.is_given => "You've already hosted on {dates.short(ours.day)}, so you'd be giving up your cover on {dates.short(theirs.day)}."
-    (some(theirs), some(ours)) if theirs.is_given =>
-      "They've already hosted on {dates.short(theirs.day)}, and you won't host them on {dates.short(ours.day)}."
+    (some(theirs), some(ours)) if theirs.is_given => "They've already hosted on {dates.short(theirs.day)}, and you won't host them on {dates.short(ours.day)}."
     (some(theirs), some(ours)) => "They won't host you on {dates.short(theirs.day)}, and you won't host them on {dates.short(ours.day)}."
     (some(theirs), none) => "They won't host you on {dates.short(theirs.day)}."
     (none, _) => "You won't host them on {dates.short(first_day(swap))}."
