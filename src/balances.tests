@@ -2,8 +2,9 @@
 import tasks
 import test_tabs { css }
 import server/scenarios { TestClient }
+import server/two_worlds
 import ./adults { adult_id, partner_of }
-import ./debts { agree_the_swap, owed_to }
+import ./debts { agree_the_swap, Outcome, owed_to }
 import ./households { remove_household }
 import ./main { play }
 import ./notices { mail_to, quiet_moment, subjects_to }
@@ -70,6 +71,26 @@ test "an organizer sees each household's totals, which don't offset, even once i
     tab = admin.open_tab("/organize/households")
     expect tab.texts(css("td.days-owing")) == ["0", "1", "2", "0"]
     expect tab.texts(css("td.days-owed")) == ["1", "2", "0", "0"]
+  })
+}
+
+test "no other household can tell whether a day is owed" {
+  set_time_limit(5m)
+  two_worlds.run(play, worlds => {
+    Street { ann, bo, cy, di, .. } = open_street()
+    ann.accept(cy.ask(ann, mar_5))
+    id = cy.ask(bo, mar_12)
+    bo.accept(id)
+    wait_until("2027-03-12T07:00")
+
+    // If it's Cy who cancels, she owes Bo a day as well as Ann, and is at the limit of two.
+    (by_cy, by_bo) = (Outcome { given: [mar_12], balance: -1 }, Outcome { given: [], balance: 0 })
+    _ = worlds.secretly_either(
+      owner: bo.client,
+      outsiders: [ann.client, di.client],
+      () => cy.client.post_call(Server.swaps.cancel(id, Seen.of(by_cy), "")),
+      () => bo.client.post_call(Server.swaps.cancel(id, Seen.of(by_bo), "")),
+    )
   })
 }
 

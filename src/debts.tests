@@ -1,14 +1,18 @@
 // Who owes whom, as the days pass. "The swap" has Ann host on March 5, and Bo on March 12.
+import bytes
 import tasks
 import test_tabs { css }
 import server/scenarios { kill, start }
+import ../share/dates { on }
 import ../share/words
 import ./balances { let_off_a_day }
+import ./booking
 import ./closures
 import ./households { admit_household, remove_household }
 import ./main { play }
 import ./notices { mail_to, quiet_moment }
 import ./people { promote }
+import ./rows { Children, Ending, Household, Message, Proposer, Side, Status }
 import ./single_days { closed, host_on, hosts_offered, open_street, stage_of, Street }
 import ./swaps { Family, mar_5, mar_12, mar_19, mar_26, refusal, wait_until }
 
@@ -213,6 +217,44 @@ test "a balance outlasts a household's removal, and a restart" {
     start([])
     expect owed_to(ann) == [("Bo", 1)] and owed_to(bo) == [("Ann", -1)]
   })
+}
+
+// ## Data from before days were counted
+
+// A swap as the last build saved it.
+data OldSwap {
+  proposer: Side,
+  partner: Side,
+  message: Message,
+  status: Status,
+  made_at: Moment? = none,
+}
+
+// Returns a school whose only row is the swap, as that build left it.
+fn old_school(status: Status) -> (State, Swap) {
+  saved = OldSwap {
+    proposer: Side { household: "ann", hosts_on: mar_5, children: 2 },
+    partner: Side { household: "bo", hosts_on: mar_12, children: 1 },
+    message: "",
+    status,
+  }
+
+  var cell = List<u8>()
+  bytes.write_row(saved, edit cell)
+  swap = bytes.read_row<Swap>(cell) else panic("it can't be read")
+  var db = State {}
+  db.swaps.put("old", swap)
+  (db, swap)
+}
+
+test "a swap that an older build canceled counts nothing, and one that it agreed can" {
+  (canceled, _) = old_school(:ended(:canceled("ann", "")))
+  expect balance(canceled, "ann", "bo", on("2027-03-13")) == 0
+
+  (start, swap) = old_school(:agreed)
+  var db = copy start
+  booking.cancel(edit db, "old", swap, :canceled("bo", ""), "bo", on("2027-03-09"))
+  expect balance(db, "ann", "bo", on("2027-03-13")) == 1
 }
 
 // ## The limit of two
