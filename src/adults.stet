@@ -108,7 +108,9 @@ export mutation remove(user: User, edit db: State, edit tx: Tx, adult_id: Text) 
 
 fn close(edit db: State, id: Str, now: SchoolTime) {
   if db.swaps_of(id).any(((_, swap)) => swap.status is :agreed and swap.last_day() >= now.today) {
-    fail calls.invalid("Another household is counting on you. Finish or cancel your swaps first.")
+    fail calls.invalid(
+      "Another household is counting on you. Finish or cancel your swaps and single days first."
+    )
   }
 
   db.households.put(id, Household { ..db.household(id), introduction: "", standing: :removed })

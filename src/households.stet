@@ -40,7 +40,7 @@ export mutation update(user: User, edit db: State, now: Now, change: Edit<Profil
   Profile { name, children, introduction } = change.over(Profile(home.household))
   if children != home.household.children and db.has_host_ahead(home.id, school_time.today) {
     fail calls.invalid(
-      "Your hosts are expecting {words.children(home.household.children)}. To change that, cancel your swaps first.",
+      "Your hosts are expecting {words.children(home.household.children)}. To change that, cancel your swaps and single days first.",
       field: "children",
     )
   }

@@ -104,11 +104,11 @@ test "an agreed swap holds both households to both days" {
     (ann, bo) = ann_and_bo(open_school())
     bo.accept(ann.propose(bo))
     expect refusal(() => ann.answer(mar_5, :needs_cover))
-      == "You're hosting 1 child on Fri, Mar 5. Cancel a swap first."
+      == "You're hosting 1 child on Fri, Mar 5. Cancel a swap or a single day first."
     expect refusal(() => bo.answer(mar_12, :can_host(1)))
-      == "You're hosting 2 children on Fri, Mar 12. Cancel a swap first."
+      == "You're hosting 2 children on Fri, Mar 12. Cancel a swap or a single day first."
     expect refusal(() => ann.answer(mar_12, :other_plans))
-      == "You have a host on Fri, Mar 12. Cancel that swap first."
+      == "You have a host on Fri, Mar 12. Cancel that swap or single day first."
     bo.answer(mar_12, :can_host(2))
   })
 }

@@ -19,7 +19,7 @@ view DaysScreen() at "/days" in Shell {
     <hgroup>
       <h1>"Your days"</h1>
       <p>
-        "Say how many extra children you could take on each day. If you can't host, say whether you need cover. You're only committed once a swap is agreed."
+        "Say how many extra children you could take on each day. If you can't host, say whether you need cover. You're only committed once a swap or a single day is agreed."
       </p>
     </hgroup>
     if @unanswered > 0 {
