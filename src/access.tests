@@ -4,6 +4,8 @@ import server/scenarios { Reply, TestClient, anonymous }
 import server/two_worlds
 import ./account { joined, signed_in }
 import ./adults { partner_of }
+import ../share/dates { on }
+import ./balances { let_off_a_day }
 import ./closures
 import ./contacts
 import ./households { admit_household, applicant, Profile, remove_household }
@@ -179,5 +181,22 @@ fn swapping_parents(admin: TestClient, name: Str) -> List<TestClient> {
   invitee = joined("lou-{name}")
   one.client.send(Server.adults.invite("lou-{name}@example.com"))
   two.client.send(Server.adults.invite("{name}@example.com"))
+  run_up_a_debt(admin, one, two)
   [one.client, two.client, partner.client, invitee]
+}
+
+// Leaves the guest owing one day, having been let off another.
+fn run_up_a_debt(admin: TestClient, host: Family, guest: Family) {
+  today = on("2027-03-01")
+  admin.send(Server.closures.add("Snow", today, none))
+  host.answer(today, :can_host(1))
+  guest.answer(today, :needs_cover)
+  for _ in 0..2 {
+    id = guest.ask(host, today)
+    host.accept(id)
+    guest.cancel(id)
+  }
+
+  let_off_a_day(host.client, guest)
+  admin.send(Server.closures.remove(today))
 }

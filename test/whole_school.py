@@ -1,9 +1,9 @@
 #!/usr/bin/env python3
 """Runs a large school through the built server: every household answers every closure and takes its
-best matches. It then checks the totals, and prints how long the slowest calls took."""
+best matches, and then single days up to the limit. It then checks the totals, and prints how long the slowest calls took."""
 import datetime, http.client, json, os, random, re, subprocess, tempfile, time
 
-HOUSEHOLDS, WEEKS, SWAPS_EACH = 200, 8, 3
+HOUSEHOLDS, WEEKS, SWAPS_EACH, REQUESTS_EACH = 200, 8, 3, 4
 PORT = int(os.environ["PORT"])
 slowest = {}
 
@@ -65,6 +65,24 @@ def take_best_match(parent, parents_by_id):
     return found["our_children"] + offer["children"]
 
 
+def ask_for_single_days(parent, parents_by_id):
+    """Asks for more days than the limit allows, and returns how many children were placed."""
+    found, requests = parent.call("matches/list"), []
+    for day in [day for day in found["days"] if day["hosts"]][:REQUESTS_EACH]:
+        host = day["hosts"][0]
+        terms = {
+            "partner_id": host["id"],
+            "they_host": day["day"],
+            "our_children": found["our_children"],
+            "their_children": host["children"],
+        }
+        requests.append((parents_by_id[host["id"]], parent.call("swaps/propose", terms=terms)))
+    for host, request in requests[:2]:
+        host.call("swaps/accept", id=request)
+    assert not any(swap["stage"] == "theirs_to_answer" for swap in parent.call("own_swaps/list"))
+    return found["our_children"] * len(requests[:2])
+
+
 def run(log):
     organizer = Person(0)
     organizer.call("account/sign_in", email="admin@example.com", password="a-password")
@@ -84,9 +102,11 @@ def run(log):
             parent.call("days/set_answer", day=own["day"], answer=answer)
 
     placed = sum(take_best_match(it, parents_by_id) for it in list(parents.values()) * SWAPS_EACH)
+    singles = sum(ask_for_single_days(it, parents_by_id) for it in parents.values())
+    assert singles >= 2 * HOUSEHOLDS and organizer.call("balances/totals") == []
     days = organizer.call("coverage/by_day")
     assert len(days) == 5 * WEEKS and all(day["room"] >= 0 for day in days)
-    assert sum(day["covered"] for day in days) == placed > HOUSEHOLDS * SWAPS_EACH
+    assert sum(day["covered"] for day in days) == placed + singles and placed > HOUSEHOLDS * SWAPS_EACH
     parent.call("home/show")
     organizer.call("closures/remove", day=days[0]["day"])
     print({route: f"{seconds * 1000:.0f} ms" for route, seconds in slowest.items()})
