@@ -47,12 +47,16 @@ spec fn may_be_agreed(db: State, swap: Swap, today: Date) -> Bool {
 pub fn obstacle(db: State, swap: Swap, today: Date) -> Obstacle? {
   claim (result is none) == may_be_agreed(db, swap, today)
 
+  found = obstacle_to_days(db, swap, today)
+  if found is not none or not swap.is_single() { return found }
+  visit = swap.at_partner()
+  if Owing(db, visit.guest, today).may_ask(visit.host) { return none }
+  Obstacle { visit, problem: :owes_too_much }
+}
+
+fn obstacle_to_days(db: State, swap: Swap, today: Date) -> Obstacle? {
   first = swap.at_partner()
   if problem_with(db, first, today) is some(problem) { return Obstacle { visit: first, problem } }
-  if swap.is_single() and not Owing(db, first.guest, today).may_ask(first.host) {
-    return Obstacle { visit: first, problem: :owes_too_much }
-  }
-
   second = try swap.at_proposer()
   if problem_with(db, second, today) is some(problem) { return Obstacle { visit: second, problem } }
   none
@@ -222,8 +226,11 @@ pub fn close_blocked_proposals(edit db: State, now: SchoolTime) {
     if start.swaps.row(id)?.status == :proposed { ids.has(id) }
   }
 
+  // A household can have many requests waiting, so what it owes is only worked out once.
+  var owing = Map<Text, Owing>()
   for done, id in ids {
     invariant db.swaps.has_same_origin(start.swaps)
+    invariant every guest, known in owing { identical(known, Owing(start, guest, now.today)) }
     invariant every other: Text {
       db.swaps.row(other)
         == if ids[..done].has(other) {
@@ -234,8 +241,12 @@ pub fn close_blocked_proposals(edit db: State, now: SchoolTime) {
     }
 
     swap = db.swaps.get(id) else continue
-    if swap.status is :proposed
-        and (deadlines.has_run_out(swap, now) or obstacle(db, swap, now.today) is not none) {
+    if swap.status is not :proposed { continue }
+    asker = swap.proposer.household
+    if swap.is_single() and not owing.has(asker) { owing[asker] = Owing(db, asker, now.today) }
+    if deadlines.has_run_out(swap, now)
+        or obstacle_to_days(db, swap, now.today) is not none
+        or (swap.is_single() and owing.get(asker)?.may_ask(swap.partner.household) == false) {
       db.swaps.put(id, Swap { ..swap, status: :ended(:lapsed) })
     }
   }
