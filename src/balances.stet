@@ -40,7 +40,7 @@ pub fn describe_all(db: State, home: Admitted, today: Date) -> List<Balance> {
 }
 
 fn describe(db: State, home: Admitted, id: Str, credits: [Credit], today: Date) -> Balance {
-  (them, days) = (db.household(id), credits.sum(credit => debts.worth(credit, home.id, id)))
+  (them, days) = (db.household(id), debts.balance(db, home.id, id, today))
   is_in = them.standing is :admitted
   sources = credits.map(it => Source { day: it.day, cause: it.cause, is_ours: it.to == home.id })
   Balance {

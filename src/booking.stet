@@ -5,8 +5,9 @@ import ./access
 import ./deadlines
 import ./debts
 import ./debts { Owing }
+import ./harms
 import ./invariants
-import ./rows { Ending, Swap, Visit }
+import ./rows { Credit, Ending, Swap, Visit }
 import ./state { SchoolTime, State }
 
 // Why a visit can't be booked.
@@ -27,6 +28,7 @@ pub data Obstacle { visit: Visit, problem: Problem }
 spec fn is_bookable(db: State, visit: Visit, today: Date) -> Bool {
   visit.day >= today
     and db.closures.has(visit.day)
+    and db.households.row(visit.host)?.standing == :admitted
     and db.households.row(visit.guest) is some(guest)
     and guest.standing is :admitted
     and guest.children == visit.children
@@ -39,8 +41,12 @@ spec fn is_bookable(db: State, visit: Visit, today: Date) -> Bool {
 spec fn may_be_agreed(db: State, swap: Swap, today: Date) -> Bool {
   is_bookable(db, swap.at_partner(), today) and match swap.at_proposer() {
     some(visit) => is_bookable(db, visit, today)
-    none => Owing(db, swap.proposer.household, today).may_ask(swap.partner.household)
+    none => is_within_limit(db, swap.proposer.household, swap.partner.household, today)
   }
+}
+
+spec fn is_within_limit(db: State, guest: Str, host: Str, today: Date) -> Bool {
+  harms.days_owing(db, guest, host, today) < 0 or harms.total_owing(db, guest, today) < 2
 }
 
 // Returns what stands in the way of agreeing to this swap now, if anything does.
@@ -79,9 +85,11 @@ fn problem_with(db: State, visit: Visit, today: Date) -> Problem? {
 
 // Books its days, and closes the other proposals that needed the same days or places.
 pub fn agree(edit db: State, id: Str, swap: Swap, now: SchoolTime) {
+  agreed = Swap { ..swap, status: :agreed }
+  if agreed.credit() is some(credit) { book_credit(edit db, id, credit, now.today) }
   book(edit db, id, swap.at_partner())
   if swap.at_proposer() is some(visit) { book(edit db, id, visit) }
-  save(edit db, id, Swap { ..swap, status: :agreed })
+  db.swaps.put(id, agreed)
   close_blocked_proposals(edit db, now)
 }
 
@@ -95,21 +103,17 @@ pub fn cancel(edit db: State, id: Str, swap: Swap, ending: Ending, user_id: Str,
   ended = canceled(db, swap, ending, user_id, today)
   release(edit db, id, swap.at_partner())
   if swap.at_proposer() is some(visit) { release(edit db, id, visit) }
-  save(edit db, id, ended)
+  match ended.credit() {
+    some(credit) => db.credits.put(id, credit)
+    none => db.credits.remove(id)
+  }
+
+  db.swaps.put(id, ended)
 }
 
 fn canceled(db: State, swap: Swap, ending: Ending, user_id: Str, today: Date) -> Swap {
   days_given = debts.days_given(swap, today, visit => access.speaks_for_guest(db, user_id, visit))
   Swap { ..swap, status: :ended(ending), days_given }
-}
-
-fn save(edit db: State, id: Str, swap: Swap) {
-  match swap.credit() {
-    some(credit) => db.credits.put(id, credit)
-    none => db.credits.remove(id)
-  }
-
-  db.swaps.put(id, swap)
 }
 
 // Cancels those of these swaps that have lost a closure or a household, for an organizer.
@@ -230,7 +234,12 @@ pub fn close_blocked_proposals(edit db: State, now: SchoolTime) {
   var owing = Map<Text, Owing>()
   for done, id in ids {
     invariant db.swaps.has_same_origin(start.swaps)
-    invariant every guest, known in owing { identical(known, Owing(start, guest, now.today)) }
+    invariant every guest, known in owing {
+      known.total == harms.total_owing(start, guest, now.today) and every host: Text {
+        (known.days.get(host) else 0) == harms.days_owing(start, guest, host, now.today)
+      }
+    }
+
     invariant every other: Text {
       db.swaps.row(other)
         == if ids[..done].has(other) {
@@ -259,6 +268,23 @@ spec fn after_closing(db: State, id: Text, now: SchoolTime) -> Swap? {
     Swap { ..swap, status: :ended(:lapsed) }
   } else {
     swap
+  }
+}
+
+fn book_credit(edit db: State, swap_id: Str, credit: Credit, today: Date) {
+  claim identical(db, State { ..old db, credits: db.credits })
+  claim if credit.to != credit.from and db.households.row(credit.to)?.standing == :admitted {
+    harms.total_owing(db, credit.from, today)
+      == harms.total_owing(old db, credit.from, today)
+        + if harms.days_owing(old db, credit.from, credit.to, today) < 0 { 0 } else { 1 }
+  }
+
+  spec start = db
+  db.credits.insert(swap_id, credit)
+  proof {
+    if credit.to != credit.from and db.households.row(credit.to)?.standing == :admitted {
+      debts.adds_one_day(start, db, credit.from, credit.to, today)
+    }
   }
 }
 

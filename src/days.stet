@@ -60,13 +60,17 @@ export mutation set_answer(user: User, edit db: State, now: Now, day: Date, answ
 
 fn check_keeps_swaps(db: State, day: Date, home_id: Str, answer: Answer) {
   if db.visits.has((day, home_id)) and answer is not :needs_cover {
-    fail calls.invalid("You have a host on {dates.short(day)}. Cancel that swap or single day first.")
+    fail calls.invalid(
+      "You have a host on {dates.short(day)}. Cancel that swap or single day first."
+    )
   }
 
   coming = db.taken(day, home_id)
   offered = if answer is :can_host(places) { places } else { 0 }
   if offered < coming {
     guests = words.children(coming)
-    fail calls.invalid("You're hosting {guests} on {dates.short(day)}. Cancel a swap or a single day first.")
+    fail calls.invalid(
+      "You're hosting {guests} on {dates.short(day)}. Cancel a swap or a single day first."
+    )
   }
 }

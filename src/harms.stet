@@ -158,6 +158,36 @@ pub proof fn a_school_stays_safe_as_days_pass(db: State, today: Date, later: Dat
   claim if is_safe_from(db, today) and later >= today { is_safe_from(db, later) }
 }
 
+// ## What a household owes, from all the rows
+
+// How many days they owe us, or the negative of what we owe them.
+pub spec fn days_owed(db: State, us: Str, them: Str, today: Date) -> Int {
+  db.credits.entries().sum(row => counted(row.1, us, them, today))
+    + db.let_offs.entries().sum(row => counted(row.1, us, them, today))
+}
+
+pub spec fn counted(credit: Credit, us: Str, them: Str, today: Date) -> Int {
+  if credit.cause is :single_day and credit.day >= today { return 0 }
+  if credit.to == us and credit.from == them { return 1 }
+  if credit.to == them and credit.from == us { -1 } else { 0 }
+}
+
+// How many days we owe a household that's in the swap, with those booked for our own children.
+pub spec fn days_owing(db: State, us: Str, them: Str, today: Date) -> Int {
+  if db.households.row(them)?.standing != :admitted { return 0 }
+  db.credits.entries().sum(row => committed(row.1, us, them, today))
+    + db.let_offs.entries().sum(row => committed(row.1, us, them, today))
+}
+
+pub spec fn committed(credit: Credit, us: Str, them: Str, today: Date) -> Int {
+  if credit.to == us { return -counted(credit, us, them, today) }
+  if credit.to == them and credit.from == us { 1 } else { 0 }
+}
+
+pub spec fn total_owing(db: State, us: Str, today: Date) -> Int {
+  db.households.entries().map(row => row.0).sum(them => max(0, days_owing(db, us, them, today)))
+}
+
 // ## What one change must never do
 
 // Whether other families could be counting on this household, though nobody there can sign in.

@@ -74,7 +74,7 @@ pub fn take_out(edit db: State, id: Str, organizer_id: Str, now: Moment) {
 
   // The rules' proofs need these steps in a caller that does more, as disabling an adult does.
   prove rules.records_the_days_given(start, db, organizer_id, school_time.today)
-  prove rules.ends_only_for_a_true_cause(start, db, school_time)
+  prove if rules.ends_only_for_a_true_cause(start, db, school_time) returns holds { holds }
   prove every swap_id: Text {
     if db.swaps.row(swap_id) is some(swap) and is_in(swap, id) {
       swap.status is :ended(_) or (swap.status is :agreed and swap.last_day() < school_time.today)

@@ -138,6 +138,10 @@ pub fn Swap.other_than(self, household_id: Str) -> Text {
 }
 
 pub fn Swap.first_day(self) -> Date {
+  // The rules and the code both call this, so only these claims would notice a mistake in it.
+  claim result == @partner.hosts_on or result == @proposer.hosts_on
+  claim result <= @partner.hosts_on and (@proposer.hosts_on is not some(day) or result <= day)
+
   min(@proposer.hosts_on else @partner.hosts_on, @partner.hosts_on)
 }
 

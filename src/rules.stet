@@ -191,7 +191,7 @@ pub fn raises_no_total_past_two(before: State, after: State, today: Date) -> Boo
     swap = now else return true
     if swap.status is not :agreed or not swap.is_single() { return true }
     guest = swap.proposer.household
-    Owing(after, guest, today).total() <= max(2, Owing(before, guest, today).total())
+    Owing(after, guest, today).total <= max(2, Owing(before, guest, today).total)
   })
 }
 

@@ -61,7 +61,9 @@ view ContactForm(details: Details) {
   >
     <hgroup>
       <h2>"For your swap partners"</h2>
-      <p>"A household only sees this from when you agree a swap or a single day until its last day."</p>
+      <p>
+        "A household only sees this from when you agree a swap or a single day until its last day."
+      </p>
     </hgroup>
     <div class="fields">
       <Field label="Phone" type="tel" autocomplete="tel" value={edit @draft.phone}/>
