@@ -113,11 +113,27 @@ test "the rules hold on the edges of a swap's days" {
   })
 }
 
-// Random steps seldom reach the limit of two.
+// Random steps seldom reach the limit of two, so this takes Ann there. She needs every day, and has
+// March 5 booked at Bo's and March 12 at Cy's.
+fn World.at_the_limit() -> World {
+  var world = World.new()
+  answers: List<Step> = [:need(ann, 0), :offer(bo, 0, 3), :offer(cy, 0, 3), :offer(bo, 2, 3)]
+  requests: List<Step> = [:single_day(ann, bo, 0), :ask(ann, cy, 2), :single_day(ann, cy, 1)]
+  for step in answers + requests { world.take(step) }
+  expect world.plain.deals.map(it => it.fate) == [:agreed, :lapsed, :agreed]
+  world
+}
+
+test "the rules hold whatever people do once a day is owed" (steps: [Step; 10]) {
+  set_time_limit(5m)
+  play(() => {
+    var world = World.at_the_limit()
+    world.take(:wait(2))
+    for step in steps { world.take(step) }
+  })
+}
+
 test "the rules hold at the limit of two" {
-  // Ann needs every day, and Bo and Cy can host on each.
-  opening: List<Step> = [:need(ann, 0), :offer(bo, 0, 3), :offer(cy, 0, 3), :offer(bo, 2, 3)]
-  at_limit: List<Step> = [:single_day(ann, bo, 0), :ask(ann, cy, 2), :single_day(ann, cy, 1)]
   stories: List<List<Step>> = [
     [:ask(ann, cy, 2), :cancel(0, true), :single_day(ann, bo, 2)],
     [:wait(1), :cancel(0, true), :ask(ann, bo, 0), :let_off(bo), :ask(ann, bo, 2), :accept(0)],
@@ -127,9 +143,7 @@ test "the rules hold at the limit of two" {
   ]
   story = stories[each(0..stories.size)]
   play(() => {
-    var world = World.new()
-    for step in opening + at_limit { world.take(step) }
-    expect world.plain.deals.map(it => it.fate) == [:agreed, :lapsed, :agreed]
+    var world = World.at_the_limit()
     for step in story { world.take(step) }
   })
 }
