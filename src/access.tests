@@ -5,7 +5,7 @@ import server/two_worlds
 import ./account { joined, signed_in }
 import ./adults { partner_of }
 import ../share/dates { on }
-import ./balances { let_off_a_day }
+import ./balances { Debt, let_off_a_day }
 import ./closures
 import ./contacts
 import ./households { admit_household, applicant, Profile, remove_household }
@@ -83,6 +83,9 @@ test "a household that's waiting or has been removed learns nothing of the other
           they_host: mar_19,
         ) fails e and e.kind is :forbidden
       }
+
+      letting_off = Server.balances.let_off(Seen.of(Debt { household_id: bo.id, days: 1 }))
+      expect outsider.client.send(letting_off) fails e and e.kind is :forbidden
     }
   })
 }
