@@ -1,10 +1,8 @@
 # Notes
 
 ## Open questions about the spec
-Each has an answer for now, which is what the app does.
-- **Should an organizer be told who will owe what before a removal?** They may only see totals, so their warning gives the rule and no names. Both households' emails give the balance.
-- **Should a removed household see its balances?** It may see nothing of the others, so it doesn't until it's let back in. If it's let off a day meanwhile, its email doesn't say by whom.
-- **Should a parent see how many places another household has free?** That isn't among what they may see, so it only decides the order of those who could be asked.
+It has an answer for now, which is what the app does.
+- **What if a host who cancels has another family booked for the same day?** Saying that they can't host would leave those children with no place, against rule 2, and the ticket doesn't say to cancel them. So the dialog says that other children are coming, and only "We could still host" can be chosen until the last booking for that day is canceled. The families who were canceled on earlier aren't told that they can no longer host.
 
 ## Rules that must always hold
 
@@ -38,6 +36,10 @@ What these notes say of a proposal, a swap or a swap's days goes for a single da
 13. No change leaves a household in the swap with nobody there who can sign in.
 14. Only an admin changes the school's time zone.
 
+### Saying that you can't host
+15. A canceling and the new answer that's given with it are saved together, or neither is.
+16. The choice of answer makes no difference to what the two households owe each other.
+
 ## Other rules that a user would notice
 
 ### Decided by the owner
@@ -47,6 +49,9 @@ What these notes say of a proposal, a swap or a swap's days goes for a single da
 - A single day that's given counts one to its host. So does the first day of a swap that ends, for any cause, with only that day given. Other swaps count nothing, nor do those that ended before days were counted.
 - A household that's owed can let the other off, a day at a time, which emails them.
 - Either household may cancel until the last day ends. A swap is canceled whole, and shows any day that was given. Whoever cancels is first told who will owe what, and the email says so too.
+- A household that cancels is asked about the day that it hosts, if that's today or later. It could still host, which is chosen to begin with, or it can't and needs cover, or it can't and has other plans. Either of the last two becomes its answer for that day, and no other answer changes.
+- That answer closes the proposals and requests that need it to host that day, and the dialog first says how many. The email about the canceling says that it can no longer host then, but not which answer it gave.
+- Before a removal, an organizer is told the rule for days owed, and no names. A removed household sees no balances, and if it's let off a day, its email doesn't say by whom. Parents don't see how many places another household has free.
 - An organizer can't cancel just one swap, and is never refused a removal or a disabling because they owe a day. On a booked day itself, their action counts as the guest's canceling if they are or have been in the guest household, and aren't now in the host's. Otherwise it counts as the host's.
 - A request that would raise its household's total, and leave it above two, is refused with the reason, and one that's waiting is closed. So a day that's owed can always be claimed. Swaps and canceling have no such limit.
 - A household doesn't need cover on a day that it could host. Only a day that it can't host counts as unsolved, and it can also say that it has other plans for one.
@@ -68,6 +73,7 @@ What these notes say of a proposal, a swap or a swap's days goes for a single da
 - A household at the limit of two is only offered those that it could still ask, and is told why. A host is never told that the limit is why a request closed.
 - Canceling, letting someone off and letting a household back in can each raise a total, and so close a request. A single day that's already agreed stays.
 - Canceling or letting off is refused if who would owe what has changed since the screen showed it, as it can at midnight. The screen then shows what's so, and they can try again.
+- Canceling with "We can't host" is also refused if that day has passed, or if the numbers of proposals, requests or other children for it have changed since the dialog showed them. "We could still host" is never refused for those.
 - A balance that's square isn't listed. One with a household that has been removed is, without that household's unsolved days. Organizers' totals include such debts, and leave out days that are only booked. A household that all of its adults have left is listed for them while it has a total.
 - While a swap is agreed, a household can't take back its answer for either day, or offer fewer places than it has children coming. It can't change its number of children while it has a host ahead.
 - Removing a closure or a household cancels each of its swaps that isn't over, even one whose first day has passed. If a closure is listed again its answers come back, but its swaps don't.
