@@ -49,13 +49,17 @@ fn guests_of(db: State, home: Home, day: Date) -> List<Guest> {
 }
 
 export mutation set_answer(user: User, edit db: State, now: Now, day: Date, answer: Answer) {
-  home = access.home(db, user)
-  if not db.closures.has(day) { fail calls.invalid("School is open that day after all.") }
-  school_time = state.time_at(db.school, now)
-  if day < school_time.today { fail calls.invalid("That day has already passed.") }
-  check_keeps_swaps(db, day, home.id, answer)
-  db.marks.put((day, home.id), Mark { answer })
+  (home, school_time) = (access.home(db, user), state.time_at(db.school, now))
+  put_answer(edit db, day, home.id, answer, school_time.today)
   booking.close_blocked_proposals(edit db, school_time)
+}
+
+// The caller has to close the proposals that this blocks.
+pub fn put_answer(edit db: State, day: Date, home_id: Str, answer: Answer, today: Date) {
+  if not db.closures.has(day) { fail calls.invalid("School is open that day after all.") }
+  if day < today { fail calls.invalid("That day has already passed.") }
+  check_keeps_swaps(db, day, home_id, answer)
+  db.marks.put((day, home_id), Mark { answer })
 }
 
 fn check_keeps_swaps(db: State, day: Date, home_id: Str, answer: Answer) {

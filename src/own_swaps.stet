@@ -7,6 +7,8 @@ import ./contacts
 import ./deadlines
 import ./debts
 import ./debts { Outcome }
+import ./hosting
+import ./hosting { HostingDay, Waiting }
 import ./rows { Ending, Swap }
 import ./state { SchoolTime, State }
 
@@ -21,7 +23,8 @@ pub type Stage =
   | ended(why: Text)
 
 // A single day has only one of the two legs. `deadline` says when an open proposal runs out.
-// `message` is what was said last, with the proposal or with a cancellation.
+// `message` is what was said last, with the proposal or with a cancellation. `hosting_day` is what
+// they'd be asked about if they canceled.
 pub data OwnSwap {
   key id: Text,
   partner: Text,
@@ -31,6 +34,7 @@ pub data OwnSwap {
   they_host: Leg?,
   we_host: Leg?,
   stage: Stage,
+  hosting_day: HostingDay?,
   deadline: Text?,
   message: Remark?,
   contact: contacts.Details?,
@@ -44,10 +48,18 @@ export query list(user: User, db: State, now: Now) -> List<OwnSwap> {
 
 // Returns the newest first.
 pub fn describe_all(db: State, home: Admitted, now: SchoolTime) -> List<OwnSwap> {
-  db.swaps_of(home.id).reversed().map(((id, swap)) => describe(db, home, id, swap, now))
+  waiting = hosting.waiting_by_day(db, home.id, now)
+  db.swaps_of(home.id).reversed().map(((id, swap)) => describe(db, home, id, swap, waiting, now))
 }
 
-fn describe(db: State, home: Admitted, id: Str, swap: Swap, now: SchoolTime) -> OwnSwap {
+fn describe(
+  db: State,
+  home: Admitted,
+  id: Str,
+  swap: Swap,
+  waiting: Map<Date, Waiting>,
+  now: SchoolTime,
+) -> OwnSwap {
   partner_id = swap.other_than(home.id)
   partner = db.household(partner_id)
   stage = stage_of(db, swap, home.id, now)
@@ -64,6 +76,7 @@ fn describe(db: State, home: Admitted, id: Str, swap: Swap, now: SchoolTime) -> 
     they_host: leg(db, swap, partner_id, now.today),
     we_host: leg(db, swap, home.id, now.today),
     stage,
+    hosting_day: hosting.day_in(db, swap, home.id, waiting, now.today),
     deadline: if stage is :ours_to_answer | :theirs_to_answer {
       deadlines.notice(swap, db.school)
     } else {

@@ -8,9 +8,12 @@ import ../share/words
 import ./access
 import ./allowance
 import ./booking { Obstacle }
+import ./days
 import ./deadlines
 import ./debts
 import ./debts { Outcome }
+import ./hosting
+import ./hosting { HostingDay, Instead }
 import ./rows { Children, Message, Proposer, Side, Swap }
 import ./state { SchoolTime, State }
 
@@ -89,7 +92,8 @@ export mutation withdraw(user: User, edit db: State, now: Now, id: Text) {
   booking.end(edit db, id, swap, :withdrawn)
 }
 
-// `told` is what they were told it would come to, which can change at midnight.
+// `told` is what they were told it would come to, which can change at midnight. If they can't host,
+// `instead` is their new answer for that day, and `asked` is what they were shown of it.
 export mutation cancel(
   user: User,
   edit db: State,
@@ -97,6 +101,8 @@ export mutation cancel(
   id: Text,
   told: Seen<Outcome>,
   message: Message = "",
+  instead: Instead? = none,
+  asked: Seen<HostingDay?> = Seen.of(none),
 ) {
   (home, now) = (access.admitted_home(db, user), state.time_at(db.school, tx.now))
   swap = access.swap(db, home, id, :cancel)
@@ -117,8 +123,35 @@ export mutation cancel(
     debts.if_canceled(db, swap, home.id, now.today),
     message: "Who would owe what has just changed. Check that, and cancel again if you still want to.",
   )
+  given_up = if instead is none {
+    none
+  } else {
+    some(day_to_give_up(db, swap, home.id, asked, now))
+  }
+
   booking.cancel(edit db, id, swap, :canceled(by: home.id, message), tx.user_id, now.today)
+  if given_up is some(day) and instead is some(choice) {
+    // This is refused if other children are still coming that day, and then nothing is canceled.
+    days.put_answer(edit db, day, home.id, choice.answer, now.today)
+  }
+
   booking.close_blocked_proposals(edit db, now)
+}
+
+fn day_to_give_up(
+  db: State,
+  swap: Swap,
+  home_id: Str,
+  asked: Seen<HostingDay?>,
+  now: SchoolTime,
+) -> Date {
+  own = hosting.day_in(db, swap, home_id, hosting.waiting_by_day(db, home_id, now), now.today)
+    else fail calls.invalid("You have no day left to host in that {words.swap(swap.is_single())}.")
+  asked.check_unchanged(
+    own,
+    message: "Who needs you on {dates.short(own.day)} has just changed. Check that, and cancel again if you still want to.",
+  )
+  own.day
 }
 
 fn check_in_time(swap: Swap, now: SchoolTime) {

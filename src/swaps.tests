@@ -8,7 +8,7 @@ import ./closures
 import ./days
 import ./households { applicant, entry_of, Profile, remove_household }
 import ./main { play, play_with_old_data }
-import ./own_swaps
+import ./own_swaps { OwnSwap }
 import ./people { set_account_disabled }
 import ./roster
 import ./rows { Answer, HouseholdName }
@@ -269,10 +269,30 @@ test "a household can have 30 proposals waiting, and no more" {
 // ## Canceling
 
 // Cancels, having been told what that comes to, as the page would.
-pub fn Family.cancel(self, id: Str, message: Message = "") {
-  stage = @client.send(Server.own_swaps.list()).first_where(it => it.id == id)?.stage
-  told = if stage is some(:agreed(outcome)) { outcome } else { Outcome { given: [], balance: 0 } }
-  @client.send(Server.swaps.cancel(id, Seen.of(told), message))
+pub fn Family.cancel(self, id: Str, message: Message = "", instead: Instead? = none) {
+  @cancel_as_shown(id, @shown(id), message, instead)
+}
+
+pub fn Family.shown(self, id: Str) -> OwnSwap? {
+  @client.send(Server.own_swaps.list()).first_where(it => it.id == id)
+}
+
+pub fn Family.cancel_as_shown(
+  self,
+  id: Str,
+  shown: OwnSwap?,
+  message: Message = "",
+  instead: Instead? = none,
+) {
+  told = if shown?.stage is some(:agreed(outcome)) {
+    outcome
+  } else {
+    Outcome { given: [], balance: 0 }
+  }
+
+  @client.send(
+    Server.swaps.cancel(id, Seen.of(told), message, instead, Seen.of(shown?.hosting_day))
+  )
 }
 
 // A household can only say that it has other plans for a day on which nothing is booked.

@@ -11,6 +11,7 @@ import ../../share/words
 import ../../src/contacts { Details }
 import ../../src/debts { Outcome }
 import ../../src/own_swaps { Leg, OwnSwap }
+import ../../src/rows { Message }
 import ../../src/swaps
 import ./household_badge { HouseholdBadge }
 
@@ -178,13 +179,13 @@ view CancelButton(swap: OwnSwap, outcome: Outcome) {
 view CancelDialog(swap: OwnSwap, outcome: Outcome, on.close) {
   live decision = calls.deciding_on(outcome)
 
+  fn send(message: Message) {
+    await Server.swaps.cancel(swap.id, @decision.seen, message)
+    toasts.show("{its_days_are(swap)} canceled. We'll email them.")
+  }
+
   <dialog.Dialog aria-label="Cancel this {words.swap(is_single(swap))}?" on.close={on.close()}>
-    <form
-      on.submit={
-        await Server.swaps.cancel(swap.id, @decision.seen, form)
-        toasts.show("{its_days_are(swap)} canceled. We'll email them.")
-      }
-    >
+    <form on.submit={await send(form)}>
       <h2>"Cancel {its_days(swap)}?"</h2>
       <p>{what_is_lost(swap)}</p>
       <p class="outcome">

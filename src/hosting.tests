@@ -1,0 +1,186 @@
+// Saying that you can't host as you cancel. "The swap" has Ann host on March 5, and Bo on March 12.
+import tasks
+import server/scenarios
+import ./coverage
+import ./days
+import ./debts { agree_the_swap, owed_to }
+import ./main { play }
+import ./matches
+import ./notices { quiet_moment, subjects_to }
+import ./single_days { closed, hosts_offered, open_street, stage_of, Street }
+import ./swaps { Family, mar_5, mar_12, mar_19, refusal, wait_until }
+
+with scenarios
+
+fn answers_of(viewer: Family) -> List<Answer?> {
+  viewer.client.send(Server.days.mine()).map(it => it.answer)
+}
+
+// Returns each unsolved day of March in order, with the households that are a match for a swap.
+fn matches_of(viewer: Family) -> List<(Int, Text)> {
+  viewer.client.send(Server.matches.list(none)).days
+    .map(it => (Int(it.day.day), it.offers.map(offer => offer.name).join(", ")))
+    .sorted()
+}
+
+fn asked_about(viewer: Family, id: Str) -> HostingDay? { viewer.shown(id)?.hosting_day }
+
+fn free_day(day: Date, waiting: Waiting = Waiting {}) -> HostingDay {
+  HostingDay { day, waiting, other_children: 0 }
+}
+
+// It's 7:00 am on March 12, and Cy has asked Bo for that day. Returns the swap and her request.
+fn flu_morning(street: Street) -> (Text, Text) {
+  ids = (agree_the_swap(street.ann, street.bo), street.cy.ask(street.bo, mar_12))
+  wait_until("2027-03-12T07:00")
+  ids
+}
+
+test "a host who cancels with other plans is offered to nobody for that day" {
+  play(() => {
+    street = open_street()
+    (Street { admin, ann, bo, cy, .. }, (id, request)) = (street, flu_morning(street))
+    since = quiet_moment()
+    expect asked_about(bo, id) == free_day(mar_12, Waiting { requests: 1 })
+    bo.cancel(id, instead: :other_plans)
+    _ = quiet_moment()
+    expect stage_of(cy, request) == closed
+    expect subjects_to("cy", since) == ["Your request is no longer possible: Mar 12"]
+    expect answers_of(bo) == [:other_plans, :can_host(3), :other_plans]
+    expect hosts_offered(ann, mar_12) == ["Di"] and hosts_offered(cy, mar_12) == ["Di"]
+    expect admin.send(Server.coverage.by_day()).map(it => (it.day, it.room))[0] == (mar_12, 4)
+    expect hosts_offered(ann, mar_19) == ["Bo", "Di"] and owed_to(ann) == [("Bo", 1)]
+  })
+}
+
+test "a host who could still host keeps his answer, and the request that's waiting" {
+  play(() => {
+    street = open_street()
+    (Street { ann, bo, cy, .. }, (id, request)) = (street, flu_morning(street))
+    bo.cancel(id)
+    expect stage_of(cy, request) is :theirs_to_answer
+    expect hosts_offered(ann, mar_12) == ["Bo", "Di"] and owed_to(ann) == [("Bo", 1)]
+  })
+}
+
+test "a host who needs cover has that day unsolved, and can offer it again" {
+  play(() => {
+    Street { ann, bo, .. } = open_street()
+    id = agree_the_swap(ann, bo)
+    wait_until("2027-03-04T12:00")
+    expect asked_about(ann, id) == free_day(mar_5)
+    ann.cancel(id, instead: :needs_cover)
+    expect matches_of(ann) == [(5, ""), (12, ""), (19, ""), (26, "")]
+    expect matches_of(bo) == [(5, "")]
+    expect answers_of(bo) == [:needs_cover, :can_host(3), :can_host(3), :other_plans]
+    expect owed_to(ann).is_empty()
+
+    ann.answer(mar_5, :can_host(2))
+    expect matches_of(ann) == [(12, "Bo"), (19, "Bo"), (26, "")]
+    expect stage_of(ann, id) == :ended("You canceled")
+  })
+}
+
+test "canceling a single day closes only the proposals that need its host that day" {
+  play(() => {
+    Street { ann, bo, cy, .. } = open_street()
+    id = cy.ask(bo, mar_12)
+    bo.accept(id)
+    (for_12, for_19) = (ann.propose(bo), ann.propose(bo, they_host: mar_19))
+    expect asked_about(bo, id) == free_day(mar_12, Waiting { proposals: 1 })
+    expect asked_about(cy, id) is none
+    if each(true, false) {
+      bo.cancel(id, instead: :needs_cover)
+      expect stage_of(ann, for_12) == closed and matches_of(bo).map(it => it.0) == [5, 12]
+      expect hosts_offered(bo, mar_12) == ["Di"] and hosts_offered(cy, mar_12) == ["Di"]
+    } else {
+      cy.cancel(id)
+      expect stage_of(ann, for_12) is :theirs_to_answer
+    }
+
+    expect stage_of(ann, for_19) is :theirs_to_answer
+    wait_until("2027-03-13T12:00")
+    expect owed_to(bo).is_empty()
+  })
+}
+
+test "a host's own proposals are counted, and a request that has run out isn't" {
+  play(() => {
+    Street { ann, bo, cy, di, .. } = open_street()
+    di.answer(mar_5, :needs_cover)
+    ann.answer(mar_5, :can_host(3))
+    (id, _) = (agree_the_swap(ann, bo), cy.ask(ann, mar_5))
+    wait_until("2027-03-05T08:30")
+    own = ann.propose(di, they_host: mar_19)
+    expect asked_about(ann, id) == free_day(mar_5, Waiting { proposals: 1, requests: 1 })
+    wait_until("2027-03-05T09:00")
+    expect asked_about(ann, id) == free_day(mar_5, Waiting { proposals: 1 })
+    ann.cancel(id, instead: :other_plans)
+    expect stage_of(di, own) == closed
+  })
+}
+
+test "a guest, or a host whose day has passed, isn't asked and can't answer" {
+  play(() => {
+    Street { ann, bo, cy, di, .. } = open_street()
+    (id, single) = (agree_the_swap(ann, bo), cy.ask(di, mar_12))
+    di.accept(single)
+    wait_until("2027-03-08T12:00")
+    expect asked_about(ann, id) is none
+    expect refusal(() => ann.cancel(id, instead: :other_plans))
+      == "You have no day left to host in that swap."
+    expect refusal(() => cy.cancel(single, instead: :other_plans))
+      == "You have no day left to host in that single day."
+    ann.cancel(id)
+    expect owed_to(ann) == [("Bo", 1)]
+  })
+}
+
+test "a host can't give up a day on which other children are coming, and nothing is canceled" {
+  play(() => {
+    Street { ann, bo, cy, .. } = open_street()
+    (id, single, instead) = (agree_the_swap(ann, bo), cy.ask(bo, mar_12), each(Instead.all))
+    bo.accept(single)
+    since = quiet_moment()
+    expect [id, single].map(it => asked_about(bo, it)?.other_children) == [1, 2]
+    expect refusal(() => bo.cancel(id, instead: instead))
+      == "You're hosting 1 child on Fri, Mar 12. Cancel a swap or a single day first."
+    _ = quiet_moment()
+    expect stage_of(ann, id) is :agreed(_) and subjects_to("ann", since).is_empty()
+    expect answers_of(bo)[1] == :can_host(3)
+
+    bo.cancel(id)
+    bo.cancel(single, instead: instead)
+    expect answers_of(bo)[1] == instead.answer
+  })
+}
+
+test "a request that he wasn't told of stops a host from giving up the day, but not from canceling" {
+  play(() => {
+    Street { ann, bo, cy, .. } = open_street()
+    id = agree_the_swap(ann, bo)
+    shown = bo.shown(id)
+    request = cy.ask(bo, mar_12)
+    expect refusal(() => bo.cancel_as_shown(id, shown, instead: :other_plans))
+      .starts_with("Who needs you on Fri, Mar 12 has just changed.")
+    bo.cancel_as_shown(id, shown)
+    expect stage_of(cy, request) is :theirs_to_answer
+  })
+}
+
+test "if both households cancel at once, only the one that's first has a new answer" {
+  play(() => {
+    simulate(only: [], () => {
+      Street { ann, bo, .. } = open_street()
+      (id, both) = (agree_the_swap(ann, bo), [ann, bo])
+      refusals = tasks.map_index(2, i => refusal(() => both[i].cancel(id, instead: :other_plans)))
+      expect refusals.sorted() == ["", "That swap has already been canceled."]
+      expect (answers_of(ann)[0], answers_of(bo)[1])
+        == if refusals[0] == "" {
+          (:other_plans, :can_host(3))
+        } else {
+          (:can_host(2), :other_plans)
+        }
+    })
+  })
+}
