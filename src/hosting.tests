@@ -1,12 +1,13 @@
 // Saying that you can't host as you cancel. "The swap" has Ann host on March 5, and Bo on March 12.
 import tasks
 import server/scenarios
+import ./adults { partner_of }
 import ./coverage
 import ./days
 import ./debts { agree_the_swap, owed_to }
 import ./main { play }
 import ./matches
-import ./notices { quiet_moment, subjects_to }
+import ./notices { mail_to, quiet_moment, subjects_to }
 import ./single_days { closed, hosts_offered, open_street, stage_of, Street }
 import ./swaps { Family, mar_5, mar_12, mar_19, refusal, wait_until }
 
@@ -182,5 +183,50 @@ test "if both households cancel at once, only the one that's first has a new ans
           (:can_host(2), :other_plans)
         }
     })
+  })
+}
+
+// ## The email
+
+test "the email says that he can no longer host, and is the same for either answer" {
+  instead = each<Instead?>(none, :needs_cover, :other_plans)
+  play(() => {
+    street = open_street()
+    _ = partner_of(street.bo, "kim")
+    ((id, _), since) = (flu_morning(street), quiet_moment())
+    street.bo.cancel(id, "Flu", instead)
+    added: List<Text> = if instead is none {
+      []
+    } else {
+      ["They can no longer host on Fri, Mar 12, 2027."]
+    }
+
+    expect mail_to("ann", since)
+      == [
+        "This is about your swap with Bo.",
+        "They won't host your 2 children on Fri, Mar 12, 2027.",
+        "You hosted their 1 child on Fri, Mar 5, 2027.",
+      ]
+        + added
+        + [
+          "Bo wrote: Flu",
+          "Fri, Mar 5 counts as given. Bo owes you 1 day.",
+          "https://app.example/swaps",
+        ]
+    expect mail_to("kim", since).has("You can no longer host on Fri, Mar 12, 2027.")
+      == (instead is not none)
+  })
+}
+
+test "the email doesn't say so of a guest who cancels, or of a host whose day has passed" {
+  play(() => {
+    Street { ann, bo, cy, .. } = open_street()
+    (id, single) = (agree_the_swap(ann, bo), cy.ask(bo, mar_12))
+    bo.accept(single)
+    wait_until("2027-03-08T12:00")
+    since = quiet_moment()
+    if each(true, false) { ann.cancel(id) } else { cy.cancel(single) }
+    mail = mail_to("bo", since).join("\n")
+    expect mail.contains("You won't host") and not mail.contains("no longer")
   })
 }

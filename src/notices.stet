@@ -103,6 +103,7 @@ fn swap_text(db: State, swap: Swap, us: Str, today: Date) -> Text {
     swap.hosted_by(them).map(visit => "They {hosting(swap, visit, "your", today)}.") else "",
     swap.hosted_by(us).map(visit => "You {hosting(swap, visit, "their", today)}.") else "",
     if swap.status is :proposed { deadlines.notice(swap, db.school) } else { "" },
+    day_given_up(db, swap, us) else "",
     match swap.status {
       :proposed => quoted(db, swap.proposer.household, swap.message)
       :ended(:canceled(by, message)) => quoted(db, by, message)
@@ -130,6 +131,15 @@ fn hosting(swap: Swap, visit: Visit, whose: Str, today: Date) -> Text {
   }
 
   "{verb} {whose} {words.children(visit.children)} on {dates.full(visit.day)}"
+}
+
+// A host offers places until the swap is canceled, so any other answer was given with the
+// canceling. Which one it was is their own business.
+fn day_given_up(db: State, swap: Swap, us: Str) -> Text? {
+  :ended(:canceled(by, _)) = swap.status else return none
+  visit = try swap.hosted_by(by)
+  if db.answer(visit.day, by) is some(:can_host(_)) { return none }
+  "{if by == us { "You" } else { "They" }} can no longer host on {dates.full(visit.day)}."
 }
 
 fn balance_now(db: State, us: Str, them: Str, today: Date) -> Text {
