@@ -1,5 +1,6 @@
 // Saying that you can't host as you cancel. "The swap" has Ann host on March 5, and Bo on March 12.
 import tasks
+import test_tabs { BrowserTab, css }
 import server/scenarios
 import ./adults { partner_of }
 import ./coverage
@@ -228,5 +229,162 @@ test "the email doesn't say so of a guest who cancels, or of a host whose day ha
     if each(true, false) { ann.cancel(id) } else { cy.cancel(single) }
     mail = mail_to("bo", since).join("\n")
     expect mail.contains("You won't host") and not mail.contains("no longer")
+  })
+}
+
+// ## The dialog
+
+const could_host = "We could still host"
+const need_cover = "We can't host, and we need cover"
+const other_plans = "We can't host, and we have other plans"
+
+fn open_dialog(viewer: Family, swap: Str) -> BrowserTab {
+  tab = viewer.client.open_tab("/swaps")
+  tab.click("Cancel {swap}")
+  tab
+}
+
+fn effect(tab: BrowserTab) -> Text { tab.texts(css(".effect")).join("") }
+
+test "a host is told what he'll owe and what will close, and his choice is saved" with test_tabs {
+  (choice, answer) = each<(Text, Answer)>(
+    (could_host, :can_host(3)),
+    (need_cover, :needs_cover),
+    (other_plans, :other_plans),
+  )
+  play(() => {
+    street = open_street()
+    (Street { ann, bo, cy, .. }, (_, request)) = (street, flu_morning(street))
+    tab = open_dialog(bo, "Ann, Mar 5 for Mar 12")
+    expect tab.texts(css("dialog legend")) == ["Could you still host on Fri, Mar 12, 2027?"]
+    expect tab.texts(css("dialog fieldset label")) == [could_host, need_cover, other_plans]
+    expect tab.is_checked(could_host) and effect(tab) == ""
+    tab.click(other_plans)
+    expect effect(tab)
+      == "1 request for that day will close. You can change your answer later, on Your days."
+    tab.click(choice)
+    expect tab.texts(css(".outcome")) == ["Fri, Mar 5 counts as given. You'll owe Ann 1 day."]
+    tab.set_network(each(:ok, :lost_reply(1)))
+    tab.click("Cancel both days")
+    test_tabs.wait(45s)
+    expect answers_of(bo)[0] == answer and owed_to(ann) == [("Bo", 1)]
+    expect (stage_of(cy, request) == closed) == (choice != could_host)
+  })
+}
+
+test "the host of a single day is asked, and its guest isn't" with test_tabs {
+  play(() => {
+    Street { ann, bo, cy, .. } = open_street()
+    bo.accept(cy.ask(bo, mar_12))
+    _ = (ann.propose(bo), ann.propose(bo, they_host: mar_19))
+    expect open_dialog(cy, "Bo, Mar 12").count(css("dialog fieldset")) == 0
+    tab = open_dialog(bo, "Cy, Mar 12")
+    tab.click(need_cover)
+    expect effect(tab).starts_with("1 proposal for that day will close.")
+    tab.click("Cancel the day")
+    expect tab.is_visible("The day is canceled. We'll email them.")
+    expect tab.texts(css(".still-unsolved a")) == ["Fri, Mar 5", "Fri, Mar 12"]
+  })
+}
+
+test "a choice that wasn't sent is forgotten" with test_tabs {
+  play(() => {
+    Street { ann, bo, .. } = open_street()
+    _ = agree_the_swap(ann, bo)
+    tab = open_dialog(ann, "Bo, Mar 12 for Mar 5")
+    tab.click(other_plans)
+    test_tabs.wait(5s)
+    if each(true, false) { tab.click("Keep the swap") } else { tab.reload() }
+    tab.click("Cancel Bo, Mar 12 for Mar 5")
+    expect tab.is_checked(could_host)
+    tab.click("Cancel both days")
+    expect answers_of(ann)[0] == :can_host(2) and answers_of(ann).size == 4
+  })
+}
+
+test "a choice that's confirmed after its day has ended is refused, and isn't asked again"
+    with test_tabs {
+  play(() => {
+    Street { ann, bo, di, .. } = open_street()
+    id = agree_the_swap(ann, bo)
+    wait_until("2027-03-05T23:59")
+    tab = open_dialog(ann, "Bo, Mar 12 for Mar 5")
+    expect tab.texts(css("dialog legend")) == ["Could you still host on Fri, Mar 5, 2027?"]
+    tab.click(other_plans)
+    expect effect(tab).starts_with("No proposal or request will close.")
+    test_tabs.wait(2m)
+
+    // Anyone's change brings her screen up to date.
+    if each(false, true) {
+      di.answer(mar_19, :can_host(3))
+      test_tabs.wait(5s)
+    }
+
+    tab.click("Cancel both days")
+    expect stage_of(ann, id) is :agreed(_)
+      and answers_of(ann) == [:needs_cover, :needs_cover, :needs_cover]
+    expect tab.count(css("dialog fieldset")) == 0
+    since = quiet_moment()
+    tab.click("Cancel both days")
+    expect owed_to(ann) == [("Bo", 1)]
+
+    // No screen shows an answer for a day that has passed, but this email would.
+    mail = mail_to("bo", since).join("\n")
+    expect mail.contains("They hosted") and not mail.contains("no longer")
+  })
+}
+
+test "a host whose canceling comes second keeps his answer" with test_tabs {
+  play(() => {
+    Street { ann, bo, .. } = open_street()
+    id = agree_the_swap(ann, bo)
+    tab = open_dialog(bo, "Ann, Mar 5 for Mar 12")
+    tab.click(other_plans)
+    tab.set_network(:late_request(5s))
+    tab.click("Cancel both days")
+    ann.cancel(id)
+    test_tabs.wait(45s)
+    expect tab.screen().contains("That swap has already been canceled.")
+    expect stage_of(bo, id) == :ended("They canceled") and answers_of(bo)[1] == :can_host(3)
+  })
+}
+
+test "a request that comes while the dialog is open is counted before it's closed" with test_tabs {
+  choice = each(could_host, other_plans)
+  play(() => {
+    Street { ann, bo, cy, .. } = open_street()
+    id = agree_the_swap(ann, bo)
+    tab = open_dialog(bo, "Ann, Mar 5 for Mar 12")
+    tab.click(choice)
+    request = cy.ask(bo, mar_12)
+    test_tabs.wait(5s)
+    tab.click("Cancel both days")
+    if choice == other_plans {
+      expect stage_of(bo, id) is :agreed(_) and effect(tab).starts_with("1 request")
+      test_tabs.wait(5s)
+      tab.click("Cancel both days")
+    }
+
+    expect stage_of(bo, id) == :ended("You canceled")
+    expect (stage_of(cy, request) == closed) == (choice == other_plans)
+  })
+}
+
+test "a host with other children coming is told to cancel those too, and can then say he can't"
+    with test_tabs {
+  play(() => {
+    Street { ann, bo, cy, .. } = open_street()
+    _ = agree_the_swap(ann, bo)
+    bo.accept(cy.ask(bo, mar_12))
+    tab = open_dialog(bo, "Cy, Mar 12")
+    expect tab.is_disabled(need_cover) and tab.is_disabled(other_plans)
+    expect effect(tab).starts_with("You're also hosting 2 children that day.")
+    tab.type("Tell them why (optional)", "Sorry, Cy")
+    tab.click("Cancel the day")
+    tab.click("Cancel Ann, Mar 5 for Mar 12")
+    expect tab.value("Tell them why (optional)") == ""
+    tab.click(other_plans)
+    tab.click("Cancel both days")
+    expect answers_of(bo)[1] == :other_plans
   })
 }

@@ -102,6 +102,7 @@ export mutation cancel(
   told: Seen<Outcome>,
   message: Message = "",
   instead: Instead? = none,
+  // allow(unchecked-edit): this default matches no day, so it never lets an answer through.
   asked: Seen<HostingDay?> = Seen.of(none),
 ) {
   (home, now) = (access.admitted_home(db, user), state.time_at(db.school, tx.now))

@@ -10,9 +10,11 @@ import ../../share/dates
 import ../../share/words
 import ../../src/contacts { Details }
 import ../../src/debts { Outcome }
+import ../../src/hosting { Instead }
 import ../../src/own_swaps { Leg, OwnSwap }
 import ../../src/rows { Message }
 import ../../src/swaps
+import ./hosting_question { HostingQuestion }
 import ./household_badge { HouseholdBadge }
 
 pub view SwapCard(swap: OwnSwap) {
@@ -177,14 +179,23 @@ view CancelButton(swap: OwnSwap, outcome: Outcome) {
 }
 
 view CancelDialog(swap: OwnSwap, outcome: Outcome, on.close) {
+  var instead: Instead? = none
   live decision = calls.deciding_on(outcome)
+  live asked = calls.deciding_on(swap.hosting_day)
 
   fn send(message: Message) {
-    await Server.swaps.cancel(swap.id, @decision.seen, message)
+    // Their day may have passed since they chose, and then they're no longer asked.
+    if @instead is none or swap.hosting_day is none {
+      await Server.swaps.cancel(swap.id, @decision.seen, message)
+    } else {
+      await Server.swaps.cancel(swap.id, @decision.seen, message, @instead, @asked.seen)
+    }
+
     toasts.show("{its_days_are(swap)} canceled. We'll email them.")
   }
 
   <dialog.Dialog aria-label="Cancel this {words.swap(is_single(swap))}?" on.close={on.close()}>
+    // allow(unchecked-edit): no field starts from a saved value.
     <form on.submit={await send(form)}>
       <h2>"Cancel {its_days(swap)}?"</h2>
       <p>{what_is_lost(swap)}</p>
@@ -192,6 +203,7 @@ view CancelDialog(swap: OwnSwap, outcome: Outcome, on.close) {
         "{words.given(outcome.given)} "
         <b>"{words.future_balance(swap.partner, outcome.balance)}."</b>
       </p>
+      if swap.hosting_day is some(own) { <HostingQuestion own={own} instead={edit @instead}/> }
       <label>"Tell them why (optional)" <textarea name="message"></textarea></label>
       <footer>
         <button type="button" on.click={on.close()}>
