@@ -10,6 +10,7 @@ import ./balances { let_off_a_day }
 import ./closures
 import ./contacts
 import ./days
+import ./hosting { Instead }
 import ./households { admit_household, Profile, remove_household }
 import ./main { play }
 import ./matches
@@ -49,6 +50,7 @@ type Step =
   | decline(Nth)
   | withdraw(Nth)
   | cancel(Nth, by_proposer: Bool)
+  | cant_host(Nth, by_proposer: Bool, needs_cover: Bool)
   | let_off(Who)
   | offer(Who, Nth, Few)
   | need(Who, Nth)
@@ -90,6 +92,15 @@ test "the rules hold on the edges of a swap's days" {
     [agreeing, :wait(3), :take_adult_out(bo), :wait(1), :take_adult_out(bo)],
     [agreeing, :wait(2), :count_children(bo, 3), :change_zone(:west), :cancel(0, true)],
     [agreeing, :wait(3), :remove_and_readmit(bo, :bo), :remove_and_readmit(bo, :admin)],
+    [agreeing, :ask(cy, ann, 0), :wait(1), :cant_host(0, false, true), :offer(ann, 0, 2)],
+    [agreeing, :wait(2), :cant_host(0, false, false), :wait(1), :cant_host(0, true, false)],
+    [
+      agreeing,
+      :single_day(cy, ann, 0),
+      :cant_host(0, false, true),
+      :cancel(0, false),
+      :cant_host(0, false, true),
+    ],
     [agreeing, :disable_adult(ann, :bo), :wait(2), :take_adult_out(ann)],
     [
       agreeing,
@@ -223,6 +234,19 @@ fn World.try_step(edit self, step: Step) {
       Deal { id, at_partner, .. } = @plain.deals[index]
       who = if by_proposer { at_partner.guest } else { at_partner.host }
       expect works(() => @families[who].cancel(id)) == @plain.cancel(index, who)
+    }
+    :cant_host(nth, by_proposer, needs_cover) => {
+      index = @pick(:agreed, nth) else return
+      Deal { id, at_partner, .. } = @plain.deals[index]
+      who = if by_proposer { at_partner.guest } else { at_partner.host }
+      (instead, answer) = if needs_cover {
+        (Instead.needs_cover, Answer.needs_cover)
+      } else {
+        (Instead.other_plans, Answer.other_plans)
+      }
+
+      expect works(() => @families[who].cancel(id, instead: instead))
+        == @plain.cancel_and_answer(index, who, answer)
     }
     :let_off(who) => {
       debtor = [0, 1, 2, 3].max_by(it => @plain.owes(it, who)) else panic("there are four")
@@ -406,6 +430,10 @@ fn World.check(self) {
     shown = it.client.send(Server.own_swaps.list())
     check_days(it, @profile_of(who)?.children else panic("they have a household"), shown)
     @check_balances(who)
+    for own in it.client.send(Server.days.mine()) {
+      expect own.answer == @plain.homes[who].answers.get(own.day.day)
+    }
+
     for unsolved in it.client.send(Server.matches.list(none)).days {
       hosts = @plain.hosts(who, unsolved.day.day)
       expect unsolved.hosts.map(host => host.name) == hosts.map(host => Text(names[host]))
@@ -415,6 +443,7 @@ fn World.check(self) {
     expect shown.map(own => own.id) == deals.map(deal => deal.id)
     for i, own in shown {
       @check_view(who, own, deals[i])
+      @check_hosting_day(who, own)
       if first_views.get(own.id) is some(theirs) { check_mirrored(own, theirs) }
       first_views[own.id] = own
     }
@@ -489,6 +518,17 @@ fn World.check_view(self, who: Int, own: OwnSwap, deal: Deal) {
     :school_open => own.stage == :ended("Canceled, as school is open")
     :removed => own.stage == :ended("Canceled, as a household left")
   }
+}
+
+fn World.check_hosting_day(self, who: Int, own: OwnSwap) {
+  index = @plain.deals.find_where(it => it.id == own.id) else panic("that's no deal")
+  stay = @plain.stay_asked_about(index, who)
+  expect own.hosting_day.map(it => Int(it.day.day)) == stay?.day
+  (some(shown), some(hosted)) = (own.hosting_day, stay) else return
+  waiting = @plain.waiting_on(who, hosted.day)
+  expect shown.waiting.requests == waiting.count(it => it.at_proposer is none)
+  expect shown.waiting.proposals == waiting.size - shown.waiting.requests
+  expect shown.other_children == @plain.guests(who, hosted.day) - hosted.children
 }
 
 // Returns the days that would have been given if `who` canceled now, and what they'd be owed.

@@ -187,6 +187,19 @@ test "if both households cancel at once, only the one that's first has a new ans
   })
 }
 
+test "whatever fails, the canceling and the new answer are saved together or not at all" {
+  set_time_limit(5m)
+  play(() => {
+    street = open_street()
+    (Street { bo, cy, .. }, (id, request)) = (street, flu_morning(street))
+    shown = bo.shown(id)
+    refused = simulate(() => refusal(() => bo.cancel_as_shown(id, shown, instead: :other_plans)))
+    found = (stage_of(bo, id) is :agreed(_), answers_of(bo)[0], stage_of(cy, request))
+    expect found == (false, :other_plans, closed)
+      or (refused != "" and found == (true, :can_host(3), :theirs_to_answer))
+  })
+}
+
 // ## The email
 
 test "the email says that he can no longer host, and is the same for either answer" {

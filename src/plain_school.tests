@@ -103,7 +103,7 @@ fn PlainSchool.has_host(self, who: Int, day: Int) -> Bool {
   @booked().any(it => it.guest == who and it.day == day)
 }
 
-fn PlainSchool.guests(self, who: Int, day: Int) -> Int {
+pub fn PlainSchool.guests(self, who: Int, day: Int) -> Int {
   @booked().filter(it => it.host == who and it.day == day).sum(it => it.children)
 }
 
@@ -154,6 +154,17 @@ pub fn PlainSchool.hosts(self, who: Int, day: Int) -> List<Int> {
   })
 }
 
+// Returns the stay that `who` would be asked about, if they canceled this deal.
+pub fn PlainSchool.stay_asked_about(self, index: Int, who: Int) -> Stay? {
+  if @deals[index].fate is not :agreed { return none }
+  @deals[index].stays().first_where(it => it.host == who and it.day >= @today)
+}
+
+// Returns the open deals that need this household to host that day.
+pub fn PlainSchool.waiting_on(self, who: Int, day: Int) -> List<Deal> {
+  @deals.filter(deal => deal.fate is :open and deal.stays().any(it => it.host == who and it.day == day))
+}
+
 // This follows every step.
 pub fn PlainSchool.close_impossible_proposals(edit self) {
   for i in 0..@deals.size {
@@ -181,6 +192,14 @@ pub fn PlainSchool.cancel(edit self, index: Int, who: Int) -> Bool {
   if not @deals[index].is_on(@today) { return false }
   @deals[index].cancel(:canceled(by: who), who, @today)
   true
+}
+
+// Cancels, and gives this answer for the day that they were to host.
+pub fn PlainSchool.cancel_and_answer(edit self, index: Int, who: Int, answer: Answer) -> Bool {
+  stay = @stay_asked_about(index, who) else return false
+  if @guests(who, stay.day) > stay.children { return false }
+  @homes[who].answers[stay.day] = answer
+  @cancel(index, who)
 }
 
 pub fn PlainSchool.let_off(edit self, who: Int, debtor: Int) -> Bool {
