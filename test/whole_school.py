@@ -1,6 +1,7 @@
 #!/usr/bin/env python3
 """Runs a large school through the built server: every household answers every closure and takes its
-best matches, and then single days up to the limit. It then checks the totals, and prints how long the slowest calls took."""
+best matches, and then single days up to the limit. It checks the totals, has each household give up
+a day that it hosts, and prints how long the slowest calls took."""
 import datetime, http.client, json, os, random, re, subprocess, tempfile, time
 
 HOUSEHOLDS, WEEKS, SWAPS_EACH, REQUESTS_EACH = 200, 8, 3, 4
@@ -83,6 +84,20 @@ def ask_for_single_days(parent, parents_by_id):
     return found["our_children"] * len(requests[:2])
 
 
+def give_up_a_day(parent):
+    """Cancels all that they host on one day, saying with the last that they can't, and returns that day."""
+    hosted = [swap for swap in parent.call("own_swaps/list") if swap.get("hosting_day")]
+    if not hosted:
+        return None
+    asked = hosted[0]["hosting_day"]
+    *others, last = [swap for swap in hosted if swap["hosting_day"]["day"] == asked["day"]]
+    for swap in others:
+        parent.call("swaps/cancel", id=swap["id"], told=swap["stage"]["agreed"])
+    alone = asked | {"other_children": 0}
+    parent.call("swaps/cancel", id=last["id"], told=last["stage"]["agreed"], instead="other_plans", asked=alone)
+    return asked["day"]
+
+
 def run(log):
     organizer = Person(0)
     organizer.call("account/sign_in", email="admin@example.com", password="a-password")
@@ -107,6 +122,10 @@ def run(log):
     days = organizer.call("coverage/by_day")
     assert len(days) == 5 * WEEKS and all(day["room"] >= 0 for day in days)
     assert sum(day["covered"] for day in days) == placed + singles and placed > HOUSEHOLDS * SWAPS_EACH
+    given_up = [(it, day) for it in parents.values() if (day := give_up_a_day(it))]
+    assert len(given_up) > HOUSEHOLDS / 2 and organizer.call("balances/totals") == []
+    for it, day in given_up:
+        assert [own["answer"] for own in it.call("days/mine") if own["day"] == day] == ["other_plans"]
     parent.call("home/show")
     organizer.call("closures/remove", day=days[0]["day"])
     print({route: f"{seconds * 1000:.0f} ms" for route, seconds in slowest.items()})
