@@ -162,7 +162,9 @@ pub fn PlainSchool.stay_asked_about(self, index: Int, who: Int) -> Stay? {
 
 // Returns the open deals that need this household to host that day.
 pub fn PlainSchool.waiting_on(self, who: Int, day: Int) -> List<Deal> {
-  @deals.filter(deal => deal.fate is :open and deal.stays().any(it => it.host == who and it.day == day))
+  @deals.filter(
+    deal => deal.fate is :open and deal.stays().any(it => it.host == who and it.day == day)
+  )
 }
 
 // This follows every step.

@@ -12,9 +12,10 @@ import ./days
 import ./deadlines
 import ./debts
 import ./debts { Outcome }
+import ./harms
 import ./hosting
 import ./hosting { HostingDay, Instead }
-import ./rows { Children, Message, Proposer, Side, Swap }
+import ./rows { Answer, Children, Message, Proposer, Side, Swap }
 import ./state { SchoolTime, State }
 
 // A swap as one household sees it, or without `we_host` a single day. The numbers of children are
@@ -105,6 +106,20 @@ export mutation cancel(
   // allow(unchecked-edit): this default matches no day, so it never lets an answer through.
   asked: Seen<HostingDay?> = Seen.of(none),
 ) {
+  // If this fails, the store saves none of it.
+  claim if succeeds {
+    (old db).parents.row(user.id)?.household is some(us)
+      and (old db).swaps.row(id) is some(was)
+      and db.swaps.row(id)?.status == :ended(:canceled(by: us, message))
+      and match instead {
+        none => identical(db.marks, old db.marks)
+        some(choice) => hosting_day_in(was, us) is some(day)
+          and day >= state.today(old db.school, old tx.now)
+          and has_answered_only(old db, db, us, day, choice)
+          and is_relied_on_by_nobody(db, us, day)
+      }
+  }
+
   (home, now) = (access.admitted_home(db, user), state.time_at(db.school, tx.now))
   swap = access.swap(db, home, id, :cancel)
   if swap.status is not :agreed {
@@ -137,6 +152,63 @@ export mutation cancel(
   }
 
   booking.close_blocked_proposals(edit db, now)
+}
+
+spec fn hosting_day_in(swap: Swap, us: Text) -> Date? {
+  if swap.partner.household == us { return swap.partner.hosts_on }
+  if swap.proposer.household == us { swap.proposer.hosts_on } else { none }
+}
+
+spec fn has_answered_only(
+  before: State,
+  after: State,
+  us: Text,
+  day: Date,
+  choice: Instead,
+) -> Bool {
+  answer: Answer = if choice is :needs_cover { :needs_cover } else { :other_plans }
+  after.marks.row((day, us))?.answer == answer and every key: (Date, Text) {
+    key == (day, us) or after.marks.row(key) == before.marks.row(key)
+  }
+}
+
+// Nobody is left waiting to hear from a host who can't host, and no children are left booked there.
+spec fn is_relied_on_by_nobody(db: State, us: Text, day: Date) -> Bool {
+  (db.places_taken.row((day, us)) else 0) == 0 and every id: Text {
+    if db.swaps.row(id) is some(swap) and swap.status is :proposed {
+      hosting_day_in(swap, us) != day
+    }
+  }
+}
+
+// Nothing calls this. It cancels with a new answer and without one, and compares what's owed.
+pub fn owes_the_same_either_way(
+  user: User,
+  db: State,
+  edit tx: Tx,
+  id: Text,
+  told: Seen<Outcome>,
+  message: Message,
+  instead: Instead,
+  asked: Seen<HostingDay?>,
+) -> ProofOnly<Bool> fails nothing {
+  claim result
+
+  var answered = copy db, plain = copy db
+
+  // allow(lost-edit): this is a dry run.
+  cancel(user, edit answered, edit tx, id, told, message, instead, asked) catch _ {
+    return proof_only(true)
+  }
+
+  // allow(lost-edit): so is this.
+  cancel(user, edit plain, edit tx, id, told, message) catch _ { return proof_only(false) }
+  proof_only(
+    every us: Text, them: Text,
+    day: Date {
+      harms.days_owed(answered, us, them, day) == harms.days_owed(plain, us, them, day)
+    },
+  )
 }
 
 fn day_to_give_up(
