@@ -50,3 +50,40 @@ I saw each of these. They follow the rules as written, or gaps that README.md or
 - **"They owe you a day" stays after that day has been claimed.** Bo owes Ann one, and she's booked with him for March 12. He's still shown that way for March 19, which would leave her owing him.
 - **Free places can be read off the school's total.** For March 26 Cy is shown "4 places left", and Di as the only host.
 - **Emails are lost in a long outage.** After 80 hours with the relay down, Ann was never emailed that Bo had canceled.
+
+## 2027-01-09, a second review, of commit 649ba97
+
+The code is the same as above, so those four bugs stand. I looked where that review didn't: accounts, invitations and shared households, the organizer's screens, and what each email says beside the others that the same change sends. With the real page I tried records that change under an open dialog, two adults editing at once, late and lost saves, the calendar file, and a phone's width with long names. On the built server I tried data saved by two older builds, admins who demote each other at once, wrong passwords, and unusual email addresses. A school of 500 households, 112 closures and 15,000 waiting proposals had no call that I timed take over 70 ms. I didn't try restoring a backup.
+
+Each case starts afresh with the school above, and "the swap" is the same.
+
+### Bugs, worst first
+
+**5. Accepting a swap emails the other household that it won't host, on a day that has just been booked.** The mail relay is working throughout.
+- Input: on Find a swap, Ann proposes her March 5 to Bo for his March 12, and also for his March 19, as in the ticket's case 4. Bo accepts the first.
+- Right answer: Ann is told that the second proposal has closed, and nothing tells her that she won't host on March 5. Bo's child is coming to her that day.
+- What it did: she got "Your swap is agreed: Mar 5 and Mar 12", and "Your proposal is no longer possible: Mar 5 and Mar 19". That one says "This is about your swap with Bo" and "You won't host their 1 child on Fri, Mar 5, 2027". Through a real relay it was her last email in 18 runs of 20, so she could go to work that day.
+- It can be about the very same two days. Bo proposes the swap at 6:30 am on March 5, and it runs out. He proposes it again at 9:05 am, and Ann accepts. He's emailed that it's agreed, and then that "They won't host your 1 child on Fri, Mar 5, 2027" and "You won't host their 2 children on Fri, Mar 12, 2027".
+- It happens with single days too. Ann proposes the swap and also asks Bo for March 12 alone. Whichever he accepts, she's emailed "They won't host your 2 children on Fri, Mar 12, 2027".
+
+**6. A household can stop an organizer from removing it, by editing itself.**
+- Input: on Households, the admin presses Remove for Bo. While the question is open, Bo saves a new introduction. The admin confirms. They do that five times.
+- Right answer: Bo's household is removed the first time. Removal is how an organizer keeps children from a host, and src/roster.stet says that it "ignores the household's own edits, or it could stay in by making one after another". NOTES.md only refuses letting in for such a change.
+- What it did: Bo was still "In the swap" after all five, and the page said "That wasn't saved, because this has changed since you opened it". A new household name stops it too. It only went through when he made no edit, so a script that saves every second or so would keep him in. The organizer would have to think of disabling his account.
+
+**7. "The other adults keep the household", and then it's removed and its details are deleted.**
+- Input: Kim shares Bo's household, which has a phone number and care notes, and no agreed swap. Bo presses Leave, and is told "The other adults keep the household and its swaps". Before he confirms, the admin disables Kim. Bo presses "Leave it".
+- Right answer: he's stopped and given the warning for a last adult, that the household leaves the swap and its contact details are deleted. He agreed to something else, and it can't be undone.
+- What it did: the household was removed with no warning. When Kim was enabled again, she found it out of the swap, with its phone number and care notes blank.
+- The household is also removed if Kim leaves while Bo's question is open. It takes that timing, so it will be rare.
+
+### For the owner to decide
+I saw each of these. They follow the rules as written, but could hurt someone.
+- **A host loses the care notes while the child is with her.** With the swap, the admin removes the March 12 closure at 11:00 am on March 5. Bo's phone number and "Peanut allergy" leave Ann's screen at once, though she's hosting his child then.
+- **A snow day isn't emailed to a household that has any day unanswered.** The admin lists May 1, 2028, and then a snow day for tomorrow. Bo, who had answered for 2028, was emailed. Ann wasn't.
+- **A household can pass itself off as another.** Once let in, Di renames her household "Bo" and herself "bo". Cy is offered two identical rows for March 12, and no organizer is told.
+- **An invited adult can put the parent out, and nobody is told.** With the swap, Bo invites Kim, who removes him. The swap stands, and Bo, Ann and the admin get no email. Only Kim can invite him back.
+- **Letting off a day that's already claimed puts the giver in debt.** Bo owes Ann a day, and she's booked with him for March 12. Letting him off says "Neither of you will owe the other a day", and on March 13 she owes him one.
+- **An organizer can undo her own household's removal.** The admin removes the household of Di, an organizer. She lets it back in, and he isn't emailed. He has to demote her first.
+- **A removed household that has no swap or proposal isn't emailed.** It only finds out by signing in.
+- **Changing the number of children closes waiting requests with no warning.** Cy goes from one child to two, and her requests to Bo and Di both close, though each has room. Neither she nor Bo was emailed.
