@@ -1,11 +1,17 @@
 // What an email says of something that has ended, when its days are booked again before it's sent.
 // "The swap" has Ann host on March 5, and Bo on March 12.
-import server/scenarios { Checkpoint, last_as_reply, set_peer, wait }
+import time { Date }
+import server/scenarios { Checkpoint, checkpoint, last_as_reply, set_peer, wait }
+import ../share/dates
+import ./adults { partner_of }
+import ./closures
 import ./debts { agree_the_swap }
+import ./households { admit_household, remove_household }
 import ./main { play }
-import ./notices { quiet_moment, subjects_to }
-import ./single_days { open_street, Street }
-import ./swaps { mar_5, mar_12, mar_19, wait_until }
+import ./notices { quiet_moment }
+import ./own_swaps { OwnSwap }
+import ./single_days { host_on, open_street, Street }
+import ./swaps { Family, mar_5, mar_12, mar_19, refusal, wait_until }
 
 with scenarios
 
@@ -135,5 +141,198 @@ test "a canceling that was held up says which of its days has been booked again"
         "https://app.example/swaps",
       ],
     ]
+  })
+}
+
+// ## Any ending, in any order
+// Ann and Bo's bookings all share days. Lou and Kim are their second adults, who do nothing, and so
+// are sent every email.
+
+table Deal   | is_anns: Bool | we_host: Date? | they_host: Date {
+  anns_swap  | true          | mar_5          | mar_12
+  later_swap | true          | mar_5          | mar_19
+  bos_swap   | false         | mar_12         | mar_5
+  anns_day   | true          | none           | mar_12
+  bos_day    | false         | none           | mar_5
+}
+
+type Ending = declined | withdrawn | canceled | cant_host | school_open | removed
+type Step = propose(Deal) | agree(Deal) | end(Deal, Ending) | switch_relay
+
+test "an email about an ending calls off just the days that aren't booked when it's sent" (
+  starts_down: Bool,
+  steps: [Step; 8],
+) {
+  set_time_limit(5m)
+  play(() => {
+    var pair = Pair.new()
+    if starts_down { pair.take(:switch_relay) }
+    for step in steps { pair.take(step) }
+    if pair.is_relay_down { pair.take(:switch_relay) }
+  })
+}
+
+test "so it does after each kind of ending, whichever of its days are then booked again" {
+  set_time_limit(5m)
+  (ending, again) = (each(Ending.all), each(Deal.bos_swap, Deal.later_swap, Deal.anns_day))
+  play(() => {
+    var pair = Pair.new()
+    steps: List<Step> = [:switch_relay, :end(:anns_swap, ending), :agree(again), :switch_relay]
+    for step in steps { pair.take(step) }
+  })
+}
+
+// `emailed` has the ids of those that had ended at `since`, when the mail was last read.
+data Pair {
+  street: Street,
+  since: Checkpoint,
+  emailed: List<Text> = [],
+  anns_proposals: List<Text> = [],
+  is_relay_down: Bool = false,
+}
+
+fn Pair.new() -> Pair {
+  street = open_street()
+  _ = (partner_of(street.ann, "lou"), partner_of(street.bo, "kim"))
+  Pair { street, since: quiet_moment() }
+}
+
+// A step that isn't possible is refused, and stops there.
+fn Pair.take(edit self, step: Step) {
+  _ = refusal(() => match step {
+    :propose(deal) => _ = @propose(deal)
+    :agree(deal) => _ = @agree(deal)
+    :end(deal, ending) => @end(deal, ending)
+    :switch_relay => {
+      @is_relay_down = not @is_relay_down
+      if @is_relay_down { set_peer("smtp", :down) } else { bring_relay_back() }
+    }
+  })
+
+  @read_mail()
+}
+
+// Returns its proposer, and then the other household.
+fn Pair.sides(self, deal: Deal) -> (Family, Family) {
+  if deal.is_anns { (@street.ann, @street.bo) } else { (@street.bo, @street.ann) }
+}
+
+// Returns the id of this deal, if it's open or agreed.
+fn Pair.find(self, deal: Deal) -> Text? {
+  @sides(deal).0.client
+    .send(Server.own_swaps.list())
+    .first_where(it => {
+      it.stage is :theirs_to_answer | :agreed(_)
+        and @anns_proposals.has(it.id) == deal.is_anns
+        and (it.we_host?.day, it.they_host?.day) == (deal.we_host, some(deal.they_host))
+    })
+    .map(it => copy it.id)
+}
+
+fn Pair.propose(edit self, deal: Deal) -> Text {
+  if @find(deal) is some(id) { return id }
+  (us, them) = @sides(deal)
+  id = us.propose(them, we_host: deal.we_host, they_host: deal.they_host)
+  if deal.is_anns { @anns_proposals.push(id) }
+  id
+}
+
+fn Pair.agree(edit self, deal: Deal) -> Text {
+  id = @propose(deal)
+  @read_mail()
+  @sides(deal).1.accept(id)
+  @read_mail()
+  id
+}
+
+// Proposes or agrees it first if it has to, and afterward makes its days possible again.
+fn Pair.end(edit self, deal: Deal, ending: Ending) {
+  id = if ending is :declined | :withdrawn { @propose(deal) } else { @agree(deal) }
+  ((us, them), admin) = (@sides(deal), copy @street.admin)
+  match ending {
+    :declined => them.client.send(Server.swaps.decline(id))
+    :withdrawn => us.client.send(Server.swaps.withdraw(id))
+    :canceled => us.cancel(id)
+    :cant_host => {
+      them.cancel(id, instead: :other_plans)
+      them.answer(deal.they_host, :can_host(3))
+    }
+    :school_open => {
+      admin.send(Server.closures.remove(deal.they_host))
+      admin.send(Server.closures.add("Snow", deal.they_host, none))
+    }
+    :removed => {
+      remove_household(admin, "Bo")
+      admit_household(admin, "Bo")
+    }
+  }
+}
+
+// Compares the mail that has come with what the two households' screens show now.
+fn Pair.read_mail(edit self) {
+  if @is_relay_down { return }
+  Street { ann, bo, .. } = copy @street
+  for (reader, us, them) in [("lou", ann, bo), ("kim", bo, ann)] {
+    mails = inbox(reader, @since).filter(mail => is_about_an_ending(mail[0]))
+    due = us.client.send(Server.own_swaps.list())
+      .filter(it => not @emailed.has(it.id))
+      .filter(it => is_told(it, we_proposed: @anns_proposals.has(it.id) == (us.id == ann.id)))
+      .map(it => days_in_words(it, us, them))
+      .filter(lines => lines.any(line => line.contains("won't")))
+    expect mails.map(mail => mail.filter(is_about_a_day).sorted()).sorted() == due.sorted()
+    for mail in mails { check_reasons(mail) }
+  }
+
+  shown = ann.client.send(Server.own_swaps.list())
+  @emailed = shown.filter(it => it.stage is :ended(_)).map(it => it.id)
+  @since = checkpoint()
+}
+
+fn is_about_an_ending(subject: Str) -> Bool {
+  ["declined", "withdrawn", "no longer possible", "canceled"].any(word => subject.contains(word))
+}
+
+fn is_about_a_day(line: Str) -> Bool {
+  line.contains("won't host") or line.contains("still hosting")
+}
+
+fn is_told(own: OwnSwap, we_proposed: Bool) -> Bool {
+  :ended(why) = own.stage else return false
+  if why == "No longer possible" { we_proposed } else { why is not "You declined" | "You withdrew" }
+}
+
+fn days_in_words(own: OwnSwap, us: Family, them: Family) -> List<Text> {
+  [(own.they_host, us, "They", "your"), (own.we_host, them, "You", "their")]
+    .filter_map(((leg, guest, host, whose)) => {
+      day = try leg?.day
+      verb = if host_on(guest, day) is none { " won't host" } else { "'re still hosting" }
+      "{host}{verb} {whose} {guest.children.with_noun("child", "children")} on {dates.full(day)}."
+    })
+    .sorted()
+}
+
+// Nor may the subject, or the reason that's given, rule out a day that's still on.
+fn check_reasons(mail: [Text]) {
+  for day in [mar_5, mar_12, mar_19] {
+    is_on = mail.any(line => line.contains("still hosting") and line.contains(dates.full(day)))
+    expect mail[0].ends_with("({dates.month_and_day(day)} is still on)") == is_on
+    if not is_on { continue }
+    expect not mail.any(line => line.ends_with("can no longer host on {dates.full(day)}."))
+    expect not mail.has("One of the two households is no longer in the swap.")
+  }
+}
+
+test "school is only said to be open on a day that hasn't been listed and booked again" {
+  play(() => {
+    Street { admin, ann, bo, .. } = open_street()
+    (_, since) = (agree_the_swap(ann, bo), quiet_moment())
+    set_peer("smtp", :down)
+    removed = each(mar_5, mar_12)
+    admin.send(Server.closures.remove(removed))
+    admin.send(Server.closures.add("Snow", removed, none))
+    bo.accept(ann.ask(bo, mar_12))
+    bring_relay_back()
+    mail = inbox("ann", since).first_where(it => it[0].starts_with(canceled)) else panic("not sent")
+    expect mail.has("School is open on one of those days after all.") == (removed == mar_5)
   })
 }
