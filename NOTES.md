@@ -1,9 +1,5 @@
 # Notes
 
-## Open questions about the spec
-It has an answer for now, which is what the app does.
-- **What if a host who cancels has another family booked for the same day?** Saying that they can't host would leave those children with no place, against rule 2, and the ticket doesn't say to cancel them. So the dialog says that other children are coming, and only "We could still host" can be chosen until the last booking for that day is canceled. The families who were canceled on earlier aren't told that they can no longer host.
-
 ## Rules that must always hold
 
 ### Swaps and single days
@@ -40,6 +36,9 @@ What these notes say of a proposal, a swap or a swap's days goes for a single da
 15. A canceling and the new answer that's given with it are saved together, or neither is.
 16. The choice of answer makes no difference to what the two households owe each other.
 
+### Emails
+17. No email says that a day is off if, when it's sent, those children are booked with that host for it.
+
 ## Other rules that a user would notice
 
 ### Decided by the owner
@@ -50,14 +49,16 @@ What these notes say of a proposal, a swap or a swap's days goes for a single da
 - A household that's owed can let the other off, a day at a time, which emails them.
 - Either household may cancel until the last day ends. A swap is canceled whole, and shows any day that was given. Whoever cancels is first told who will owe what, and the email says so too.
 - A household that cancels is asked about the day that it hosts, if that's today or later. It could still host, which is chosen to begin with, or it can't and needs cover, or it can't and has other plans. Either of the last two becomes its answer for that day, and no other answer changes.
+- A host with several bookings on a day cancels each by itself, and "We can't host" comes with the last. Until then the dialog says that other children are coming, and the families who are canceled on aren't told that they can no longer host.
 - That answer closes the proposals and requests that need it to host that day, and the dialog first says how many. The email about the canceling says that it can no longer host then, but not which answer it gave.
-- Before a removal, an organizer is told the rule for days owed, and no names. A removed household sees no balances, and if it's let off a day, its email doesn't say by whom. Parents don't see how many places another household has free.
+- Before a removal, an organizer is told the rule for days owed, and no names. A removed household's screens show no balances, though the email about a swap that its removal cancels gives that one. If it's let off a day, its email doesn't say by whom. Parents don't see how many places another household has free.
 - An organizer can't cancel just one swap, and is never refused a removal or a disabling because they owe a day. On a booked day itself, their action counts as the guest's canceling if they are or have been in the guest household, and aren't now in the host's. Otherwise it counts as the host's.
 - A request that would raise its household's total, and leave it above two, is refused with the reason, and one that's waiting is closed. So a day that's owed can always be claimed. Swaps and canceling have no such limit.
 - A household doesn't need cover on a day that it could host. Only a day that it can't host counts as unsolved, and it can also say that it has other plans for one.
 - For each household, the hardest day is the one that the fewest other households could swap for. A tie goes to the day on which the school is shortest of places, and then to the earlier one.
 - One server is one school. Anyone can make an account, but an organizer lets each household in.
 - In a day, a household can make up to 100 proposals and send up to 10 invitations, and an account can start up to 5 households. Answering, withdrawing and canceling have no limit.
+- An email about anything that has closed or been canceled goes by what's booked when it's sent. If the same children are then booked with the same host on one of its days, it says that this day is still on. If that's so of all its days, it isn't sent.
 
 ### The rest
 - A day passes at midnight in the school's time zone. Today can still be listed, answered for and swapped.
@@ -86,5 +87,6 @@ What these notes say of a proposal, a swap or a swap's days goes for a single da
 - Enabling an adult doesn't let their household back in, and one in which nobody can sign in can't be let in.
 - A household that an older build left in with nobody who can sign in stays until an organizer removes it. It's still listed as a match, but no swap can be proposed to it, and its proposals can't be accepted.
 - An email that says that a swap is waiting or agreed is dropped if that has changed before it can be sent.
+- A day that's still on is named in the subject too, and the email leaves out any reason that would rule that day out, such as that its host can no longer host. Its balance is the one from when the booking ended. An email that's dropped stays dropped, and if the new booking is canceled, that has its own.
 - Nobody is emailed about their own action. New closures are only emailed to households that had answered all the earlier ones. An email never has contact details, unless someone types them in a message.
 - "Add to calendar" saves a copy, which doesn't change if the swap is canceled.

@@ -1,12 +1,13 @@
 // What an email says of something that has ended, when its days are booked again before it's sent.
 // "The swap" has Ann host on March 5, and Bo on March 12.
+import calls { Edit }
 import time { Date }
-import server/scenarios { Checkpoint, checkpoint, last_as_reply, set_peer, wait }
+import server/scenarios { Checkpoint, checkpoint, kill, last_as_reply, set_peer, start, wait }
 import ../share/dates
 import ./adults { partner_of }
 import ./closures
 import ./debts { agree_the_swap }
-import ./households { admit_household, remove_household }
+import ./households { admit_household, Profile, remove_household }
 import ./main { play }
 import ./notices { quiet_moment }
 import ./own_swaps { OwnSwap }
@@ -144,6 +145,26 @@ test "a canceling that was held up says which of its days has been booked again"
   })
 }
 
+test "a day is still on for a household that has had another child, and after a restart" {
+  play(() => {
+    street = open_street()
+    since = bo_cancels_unheard(street)
+    (one, two) = (Profile { name: "Bo", children: 1 }, Profile { name: "Bo", children: 2 })
+    _ = street.bo.client.send(Server.households.update(Edit.of(one, two)))
+    street.ann.accept(Family { ..street.bo, children: 2 }.ask(street.ann, mar_5))
+    kill()
+    start([])
+    bring_relay_back()
+    expect inbox("ann", since)[0][2] == "You're still hosting their 2 children on Fri, Mar 5, 2027."
+  })
+}
+
+test "a letter that an older build queued is sent as it was written" {
+  saved = `{"subject":"Your swap is canceled","text":"They won't host.","screen":"swaps"}`
+  expect wording(State {}, json.decode_saved<Letter>(saved), Clock.now())
+    == ("Your swap is canceled", "They won't host.")
+}
+
 // ## Any ending, in any order
 // Ann and Bo's bookings all share days. Lou and Kim are their second adults, who do nothing, and so
 // are sent every email.
@@ -182,11 +203,13 @@ test "so it does after each kind of ending, whichever of its days are then booke
   })
 }
 
-// `emailed` has the ids of those that had ended at `since`, when the mail was last read.
+// `emailed` has the ids of those that had ended at `since`, when the mail was last read. `replaced`
+// has those whose days have all been booked since they ended, so that a try may have dropped them.
 data Pair {
   street: Street,
   since: Checkpoint,
   emailed: List<Text> = [],
+  replaced: Set<Text> = Set(),
   anns_proposals: List<Text> = [],
   is_relay_down: Bool = false,
 }
@@ -270,23 +293,36 @@ fn Pair.end(edit self, deal: Deal, ending: Ending) {
 
 // Compares the mail that has come with what the two households' screens show now.
 fn Pair.read_mail(edit self) {
-  if @is_relay_down { return }
   Street { ann, bo, .. } = copy @street
-  for (reader, us, them) in [("lou", ann, bo), ("kim", bo, ann)] {
-    mails = inbox(reader, @since).filter(mail => is_about_an_ending(mail[0]))
-    due = us.client.send(Server.own_swaps.list())
-      .filter(it => not @emailed.has(it.id))
-      .filter(it => is_told(it, we_proposed: @anns_proposals.has(it.id) == (us.id == ann.id)))
-      .map(it => days_in_words(it, us, them))
-      .filter(lines => lines.any(line => line.contains("won't")))
-    expect mails.map(mail => mail.filter(is_about_a_day).sorted()).sorted() == due.sorted()
-    for mail in mails { check_reasons(mail) }
+  ended = ann.client.send(Server.own_swaps.list()).filter(it => it.stage is :ended(_))
+  for own in ended {
+    if not is_any_off(days_in_words(own, ann, bo)) { @replaced.add(own.id) }
   }
 
-  shown = ann.client.send(Server.own_swaps.list())
-  @emailed = shown.filter(it => it.stage is :ended(_)).map(it => it.id)
+  if @is_relay_down { return }
+  @check_inbox("lou", ann, bo)
+  @check_inbox("kim", bo, ann)
+  @emailed = ended.map(it => it.id)
   @since = checkpoint()
 }
+
+fn Pair.check_inbox(self, reader: Str, us: Family, them: Family) {
+  mails = inbox(reader, @since).filter(mail => is_about_an_ending(mail[0]))
+  var due = us.client.send(Server.own_swaps.list())
+    .filter(it => not @emailed.has(it.id))
+    .filter(it => is_told(it, we_proposed: @anns_proposals.has(it.id) == (us.id == @street.ann.id)))
+    .sorted_by(it => @replaced.has(it.id))
+  for mail in mails {
+    said = mail.filter(is_about_a_day).sorted()
+    expect is_any_off(said) and due.map(it => days_in_words(it, us, them)).has(said)
+    if due.find_where(it => days_in_words(it, us, them) == said) is some(at) { _ = due.remove(at) }
+    check_reasons(mail)
+  }
+
+  expect due.all(it => @replaced.has(it.id))
+}
+
+fn is_any_off(lines: [Text]) -> Bool { lines.any(line => line.contains("won't host")) }
 
 fn is_about_an_ending(subject: Str) -> Bool {
   ["declined", "withdrawn", "no longer possible", "canceled"].any(word => subject.contains(word))

@@ -9,7 +9,7 @@ import ./account
 import ./deadlines
 import ./debts
 import ./letters
-import ./letters { Condition, Letter }
+import ./letters { Condition, Ended, Letter, Paragraph }
 import ./roles { Role }
 import ./rows { Credit, Swap, Visit }
 import ./state { State }
@@ -64,17 +64,28 @@ fn tell_household(db: State, edit tx: Tx, household_id: Str, letter: Letter) {
 }
 
 fn announce_swap(db: State, edit tx: Tx, id: Str, swap: Swap) {
-  only_while: Condition? = match swap.status {
-    :proposed => :proposed(id)
-    :agreed => :agreed(id)
-    :ended(_) => none
-  }
-
   for us in [swap.proposer.household, swap.partner.household] {
     subject = swap_subject(swap, we_proposed: us == swap.proposer.household) else continue
-    text = swap_text(db, swap, us, state.today(db.school, tx.now))
-    tell_household(db, edit tx, us, Letter { subject, text, screen: "swaps", only_while })
+    letter = swap_letter(db, id, swap, us, subject, state.today(db.school, tx.now))
+    tell_household(db, edit tx, us, letter)
   }
+}
+
+fn swap_letter(db: State, id: Str, swap: Swap, us: Str, subject: Str, today: Date) -> Letter {
+  partner = db.household(swap.other_than(us)).name
+  opening = "This is about your {words.swap(swap.is_single())} with {partner}."
+  paragraphs = swap_paragraphs(db, swap, us, today)
+  only_while: Condition = match swap.status {
+    :proposed => :proposed(id)
+    :agreed => :agreed(id)
+    :ended(_) => {
+      ended = Ended { reader: us, visits: swap.visits(), paragraphs }
+      return Letter { subject, text: opening, screen: "swaps", ended }
+    }
+  }
+
+  text = "{opening}\n\n{paragraphs.map(it => it.text).join("\n\n")}"
+  Letter { subject, text, screen: "swaps", only_while }
 }
 
 // Returns none if that side needn't be told.
@@ -96,33 +107,29 @@ fn swap_subject(swap: Swap, we_proposed: Bool) -> Text? {
 }
 
 // Contact details stay out of this, since an email can't be taken back.
-fn swap_text(db: State, swap: Swap, us: Str, today: Date) -> Text {
+fn swap_paragraphs(db: State, swap: Swap, us: Str, today: Date) -> List<Paragraph> {
   them = swap.other_than(us)
-  paragraphs: List<Text> = [
-    "This is about your {words.swap(swap.is_single())} with {db.household(them).name}.",
-    swap.hosted_by(them).map(visit => "They {hosting(swap, visit, "your", today)}.") else "",
-    swap.hosted_by(us).map(visit => "You {hosting(swap, visit, "their", today)}.") else "",
-    if swap.status is :proposed { deadlines.notice(swap, db.school) } else { "" },
-    day_given_up(db, swap, us) else "",
-    match swap.status {
-      :proposed => quoted(db, swap.proposer.household, swap.message)
-      :ended(:canceled(by, message)) => quoted(db, by, message)
-      :ended(:school_open) if swap.is_single() => "School is open that day after all."
-      :ended(:school_open) => "School is open on one of those days after all."
-      :ended(:household_removed) => "One of the two households is no longer in the swap."
-      else => ""
-    },
-    if swap.status is :ended(:canceled(_, _) | :school_open | :household_removed) {
-      "{words.given(swap.given_days())} {balance_now(db, us, them, today)}"
+  paragraphs: List<Paragraph?> = [
+    swap.hosted_by(them).map(visit => hosting(swap, visit, "They", "your", today)),
+    swap.hosted_by(us).map(visit => hosting(swap, visit, "You", "their", today)),
+    if swap.status is :proposed {
+      Paragraph { text: deadlines.notice(swap, db.school) }
     } else {
-      ""
+      none
+    },
+    day_given_up(db, swap, us),
+    reason(db, swap),
+    if swap.status is :ended(:canceled(_, _) | :school_open | :household_removed) {
+      Paragraph { text: "{words.given(swap.given_days())} {balance_now(db, us, them, today)}" }
+    } else {
+      none
     },
   ]
 
-  paragraphs.filter(it => not it.is_empty()).join("\n\n")
+  paragraphs.filter_map(it => it)
 }
 
-fn hosting(swap: Swap, visit: Visit, whose: Str, today: Date) -> Text {
+fn hosting(swap: Swap, visit: Visit, host: Str, whose: Str, today: Date) -> Paragraph {
   verb = match swap.status {
     :proposed => "would host"
     :agreed => "will host"
@@ -130,24 +137,43 @@ fn hosting(swap: Swap, visit: Visit, whose: Str, today: Date) -> Text {
     :ended(_) => "won't host"
   }
 
-  "{verb} {whose} {words.children(visit.children)} on {dates.full(visit.day)}"
+  text = "{host} {verb} {whose} {words.children(visit.children)} on {dates.full(visit.day)}."
+  Paragraph { text, rules_out: [visit] }
 }
 
 // A host offers places until the swap is canceled, so any other answer was given with the
 // canceling. Which one it was is their own business.
-fn day_given_up(db: State, swap: Swap, us: Str) -> Text? {
+fn day_given_up(db: State, swap: Swap, us: Str) -> Paragraph? {
   :ended(:canceled(by, _)) = swap.status else return none
   visit = try swap.hosted_by(by)
   if db.answer(visit.day, by) is some(:can_host(_)) { return none }
-  "{if by == us { "You" } else { "They" }} can no longer host on {dates.full(visit.day)}."
+  text = "{if by == us { "You" } else { "They" }} can no longer host on {dates.full(visit.day)}."
+  Paragraph { text, rules_out: [visit] }
+}
+
+fn reason(db: State, swap: Swap) -> Paragraph? {
+  match swap.status {
+    :proposed => quoted(db, swap.proposer.household, swap.message)
+    :ended(:canceled(by, message)) => quoted(db, by, message)
+    :ended(:school_open) => Paragraph {
+      text: "School is open {if swap.is_single() { "that day" } else { "on one of those days" }} after all.",
+      rules_out: swap.visits().filter(visit => not db.closures.has(visit.day)),
+    }
+    :ended(:household_removed) => Paragraph {
+      text: "One of the two households is no longer in the swap.",
+      rules_out: swap.visits(),
+    }
+    else => none
+  }
 }
 
 fn balance_now(db: State, us: Str, them: Str, today: Date) -> Text {
   "{words.balance(db.household(them).name, debts.balance(db, us, them, today))}."
 }
 
-fn quoted(db: State, household_id: Str, message: Str) -> Text {
-  if message.is_blank() { "" } else { "{db.household(household_id).name} wrote: {message}" }
+fn quoted(db: State, household_id: Str, message: Str) -> Paragraph? {
+  if message.is_blank() { return none }
+  Paragraph { text: "{db.household(household_id).name} wrote: {message}" }
 }
 
 // A household that has been removed is told nothing of the others.

@@ -1,4 +1,5 @@
 // The rows that the server saves. A form shows the message that follows each `where`.
+import json { Json }
 import time { Date }
 
 pub type UserName = Text
@@ -93,6 +94,8 @@ pub data Swap {
 // One of a swap's days, on which the guest household's children go to the host.
 pub data Visit { day: Date, host: Text, guest: Text, children: Children }
 
+pub Visit is Json { is_saved = true }
+
 pub data Booking { swap_id: Text, visit: Visit }
 
 pub fn Swap.is_single(self) -> Bool { @proposer.hosts_on is none }
@@ -113,6 +116,10 @@ pub fn Swap.at_proposer(self) -> Visit? {
     guest: @partner.household,
     children: @partner.children,
   }
+}
+
+pub fn Swap.visits(self) -> List<Visit> {
+  if @at_proposer() is some(visit) { [@at_partner(), visit] } else { [@at_partner()] }
 }
 
 pub fn Swap.first_visit(self) -> Visit {
