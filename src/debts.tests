@@ -185,6 +185,119 @@ test "if both households cancel at once, the day is counted once" {
   })
 }
 
+// ## A day that's booked again
+
+// It's 7:00 am on March 5, and Bo has canceled the swap, which leaves him owing that day.
+fn bo_cancels_on_the_morning() -> Street {
+  street = open_street()
+  id = agree_the_swap(street.ann, street.bo)
+  wait_until("2027-03-05T07:00")
+  street.bo.cancel(id, instead: :other_plans)
+  street
+}
+
+test "a day that's canceled on the morning and booked again is owed once, whoever then cancels"
+    with test_tabs {
+  play(() => {
+    Street { admin, ann, bo, .. } = bo_cancels_on_the_morning()
+    ann.accept(bo.ask(ann, mar_5))
+    wait_until("2027-03-05T08:00")
+    canceling = each(
+      none,
+      some((bo, "Cancel Ann, Mar 5", "You'll owe Ann 1 day.")),
+      some((ann, "Cancel Bo, Mar 5", "Bo will owe you 1 day.")),
+    )
+    if canceling is some((who, button, told)) {
+      tab = who.client.open_tab("/swaps")
+      tab.click(button)
+      expect tab.texts(css(".outcome")) == ["Fri, Mar 5 counts as given. {told}"]
+      tab.click("Cancel the day")
+      expect host_on(bo, mar_5) is none
+      tab.close()
+    }
+
+    wait_until("2027-03-06T12:00")
+    expect ann.client.open_tab("/").texts(css(".amount, .sources li")) == [
+      "Bo owes you 1 day",
+      "Fri, Mar 5, 2027 · You gave them the first day of a swap that was canceled",
+    ]
+    expect admin.send(Server.balances.totals()).map(it => (it.name, it.owing, it.owed)).sorted()
+      == [("Ann", 0, 1), ("Bo", 1, 0)]
+  })
+}
+
+test "if it's booked again in a swap, the other day counts once it's given" {
+  (canceled_on, by_bo, is_given) = each(
+    ("", false, true),
+    ("05", false, false),
+    ("05", true, false),
+    ("08", false, false),
+    ("08", true, false),
+    ("19", false, true),
+    ("19", true, false),
+  )
+  play(() => {
+    Street { ann, bo, .. } = bo_cancels_on_the_morning()
+    id = ann.propose(bo, they_host: mar_19)
+    bo.accept(id)
+    for day in ["05", "06", "08", "19"] {
+      wait_until("2027-03-{day}T12:00")
+      expect owed_to(ann) == [("Bo", 1)]
+      if day != canceled_on { continue }
+      if by_bo { bo.cancel(id) } else { ann.cancel(id) }
+    }
+
+    wait_until("2027-03-20T00:00")
+    expect owed_to(ann) == if is_given { [] } else { [("Bo", 1)] }
+  })
+}
+
+test "a swap's second day that's booked again leaves them square" {
+  play(() => {
+    Street { ann, bo, .. } = open_street()
+    id = agree_the_swap(ann, bo)
+    wait_until("2027-03-12T07:00")
+    ann.cancel(id)
+    bo.accept(ann.ask(bo, mar_12))
+    wait_until("2027-03-13T12:00")
+    expect owed_to(ann).is_empty() and owed_to(bo).is_empty()
+  })
+}
+
+test "a household at the limit can ask again for a day that already counts, but only of that host" {
+  play(() => {
+    Street { ann, bo, cy, di, .. } = open_street()
+    ann.accept(cy.ask(ann, mar_5))
+    id = cy.ask(bo, mar_12)
+    bo.accept(id)
+    wait_until("2027-03-12T07:00")
+    cy.cancel(id)
+    expect hosts_offered(cy, mar_12) == ["Bo"] and hosts_offered(cy, mar_19).is_empty()
+    expect is_at_limit(cy, di, mar_12) and is_at_limit(cy, bo, mar_19)
+
+    again = cy.ask(bo, mar_12)
+    di.answer(mar_26, :other_plans)  // This closes whatever isn't possible.
+    bo.accept(again)
+    wait_until("2027-03-13T12:00")
+    expect owed_to(cy) == [("Ann", -1), ("Bo", -1)]
+  })
+}
+
+test "a day counts again with another host, and for the first time if its host had canceled" {
+  play(() => {
+    Street { bo, cy, di, .. } = open_street()
+    id = cy.ask(bo, mar_12)
+    bo.accept(id)
+    wait_until("2027-03-12T07:00")
+    by_guest = each(true, false)
+    (canceler, host) = if by_guest { (cy, di) } else { (bo, bo) }
+    canceler.cancel(id)
+    host.accept(cy.ask(host, mar_12))
+    wait_until("2027-03-13T12:00")
+    expect owed_to(cy) == if by_guest { [("Bo", -1), ("Di", -1)] } else { [("Bo", -1)] }
+  })
+}
+
 // ## What an organizer calls off
 
 test "removing a closure counts as its guest's canceling only if the organizer is that guest" {
