@@ -3,6 +3,7 @@
 // brief's rules, against each other, and against the plain school, with none of the server's own
 // checks.
 import calls { CallError, Edit }
+import time { Date }
 import server/scenarios { TestClient, wait }
 import ./account { signed_in }
 import ./adults { adult_id, partner_of }
@@ -51,6 +52,7 @@ type Step =
   | withdraw(Nth)
   | cancel(Nth, by_proposer: Bool)
   | cant_host(Nth, by_proposer: Bool, needs_cover: Bool)
+  | book_again(Nth, return_day: Nth, by_host: Bool)
   | let_off(Who)
   | offer(Who, Nth, Few)
   | need(Who, Nth)
@@ -149,6 +151,7 @@ test "the rules hold at the limit of two" {
     [:ask(ann, cy, 2), :cancel(0, true), :single_day(ann, bo, 2)],
     [:wait(1), :cancel(0, true), :ask(ann, bo, 0), :let_off(bo), :ask(ann, bo, 2), :accept(0)],
     [:wait(1), :cancel(0, false), :ask(ann, bo, 2), :single_day(ann, cy, 0)],
+    [:book_again(0, 0, false), :book_again(1, 0, false), :wait(2), :ask(ann, cy, 2)],
     [:wait(2), :take_adult_out(bo), :single_day(ann, cy, 2), :let_off(cy)],
     [:wait(3), :remove_and_readmit(ann, :bo), :wait(1), :ask(ann, cy, 2), :accept(0)],
   ]
@@ -156,6 +159,21 @@ test "the rules hold at the limit of two" {
   play(() => {
     var world = World.at_the_limit()
     for step in story { world.take(step) }
+  })
+}
+
+test "the rules hold whatever people do once a day has been booked again" (
+  return_day: Nth,
+  by_host: Bool,
+  steps: [Step; 8],
+) {
+  set_time_limit(5m)
+  play(() => {
+    var world = World.new()
+    opening: List<Step> = [:offer(bo, 2, 3), :swap(bo, 0), :book_again(0, return_day, by_host)]
+    for step in opening { world.take(step) }
+    expect world.plain.deals.map(it => it.fate) == [:canceled(by: bo), :agreed]
+    for step in steps { world.take(step) }
   })
 }
 
@@ -248,6 +266,8 @@ fn World.try_step(edit self, step: Step) {
       expect works(() => @families[who].cancel(id, instead: instead))
         == @plain.cancel_and_answer(index, who, answer)
     }
+    :book_again(nth, return_day, by_host) =>
+      @book_again(@pick(:agreed, nth) else return, closure_days[return_day], by_host)
     :let_off(who) => {
       debtor = [0, 1, 2, 3].max_by(it => @plain.owes(it, who)) else panic("there are four")
       expect works(() => let_off_a_day(@families[who].client, @families[debtor]))
@@ -344,6 +364,34 @@ fn World.ask(edit self, who: Who, host: Who, nth: Nth) -> Bool {
     our_children: Children(@plain.homes[who].children),
     their_children: Children(@plain.homes[them].children),
   })
+}
+
+// Waits for the deal's next day, when its guest cancels and books the same host again. That's a
+// single day if `return_day` is the same day, and otherwise a swap that either of them proposes.
+fn World.book_again(edit self, index: Int, return_day: Date, by_host: Bool) {
+  deal = copy @plain.deals[index]
+  Stay { day, host, guest, .. } = deal.stays().first_where(it => it.day >= @plain.today) else return
+  @pass_time(24 * 60 * (day - @plain.today))
+  @families[guest].cancel(deal.id)
+  expect @plain.cancel(index, guest)
+  @plain.close_impossible_proposals()
+
+  again = closure_days.first_where(it => it.day == day) else panic("that's no closure")
+  (who, them, they_host, we_host) = if by_host and return_day != again {
+    (host, guest, return_day, again)
+  } else {
+    (guest, host, again, return_day)
+  }
+
+  terms = Terms {
+    partner_id: @families[them].id,
+    they_host,
+    we_host: if we_host == they_host { none } else { we_host },
+    our_children: Children(@plain.homes[who].children),
+    their_children: Children(@plain.homes[them].children),
+  }
+
+  if @propose(who, terms) { @settle(@plain.deals.size - 1, :agreed) }
 }
 
 fn World.propose(edit self, who: Who, terms: Terms) -> Bool {

@@ -4,7 +4,7 @@
 import time { Date }
 import server/members { Members }
 import ./deadlines
-import ./rows { Credit }
+import ./rows { Credit, Swap }
 import ./state { SchoolTime, State }
 
 pub spec fn is_safe(db: State) -> Bool {
@@ -195,6 +195,40 @@ pub spec fn is_in_but_shut_out(db: State, accounts: Members, household: Text) ->
   db.households.row(household)?.standing == :admitted and every id: Text {
     if db.parents.row(id)?.household == household { accounts.get(id)?.disabled == true }
   }
+}
+
+// A day that's booked again isn't owed again. So a new booking has a credit just when only one of
+// its days is new, and that credit is for that day.
+pub spec fn counts_only_new_days(before: State, after: State) -> Bool {
+  every id: Text {
+    if after.swaps.row(id) is some(swap)
+        and swap.status is :agreed
+        and before.swaps.row(id)?.status != :agreed {
+      (one, other) = (swap.proposer.household, swap.partner.household)
+      to_one = not was_given(before, swap.partner.hosts_on, other, one)
+      to_other = swap.proposer.hosts_on is some(day) and not was_given(before, day, one, other)
+      match after.credits.row(id) {
+        none => to_one == to_other
+        some(credit) => to_one != to_other and if to_one {
+          credit.day == swap.partner.hosts_on and credit.to == other and credit.from == one
+        } else {
+          credit.day == swap.proposer.hosts_on and credit.to == one and credit.from == other
+        }
+      }
+    }
+  }
+}
+
+// Whether this host's day with this household counted as given when some booking was canceled.
+pub spec fn was_given(db: State, day: Date, host: Str, guest: Str) -> Bool {
+  any id: Text { db.swaps.row(id) is some(swap) and has_given(swap, day, host, guest) }
+}
+
+spec fn has_given(swap: Swap, day: Date, host: Str, guest: Str) -> Bool {
+  (one, other) = (swap.proposer, swap.partner)
+  ((other.hosts_on == day and other.household == host and one.household == guest)
+    or (one.hosts_on == day and one.household == host and other.household == guest))
+    and (swap.days_given == 2 or (swap.days_given == 1 and day == swap.first_day()))
 }
 
 // When a swap or a single day is canceled, its balance moves by the days that one household has

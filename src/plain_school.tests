@@ -69,16 +69,33 @@ pub fn Deal.given_by(self, today: Int) -> List<Stay> {
   if @fate is :agreed { @stays().filter(it => it.day < today) } else { @given }
 }
 
-// `by` is the household that cancels, or the organizer's own.
-fn Deal.cancel(edit self, fate: Fate, by: Int?, today: Int) {
-  @given = @stays().filter(it => it.day < today or (it.day == today and by == it.guest))
+// `by` is the household that cancels, or the organizer's own. A day that's `given` stays so.
+fn Deal.cancel(edit self, fate: Fate, by: Int?, today: Int, given: [Stay]) {
+  @given = @stays().filter(it => {
+    it.day < today or (it.day == today and by == it.guest) or it.is_among(given)
+  })
+
   @fate = fate
 }
 
-// How many days `debtor` owes `creditor`. This counts every day that either has given the other,
-// apart from one whose return is still booked.
+// The number of children makes no difference.
+fn Stay.is_among(self, stays: [Stay]) -> Bool {
+  stays.any(it => (it.day, it.host, it.guest) == (@day, @host, @guest))
+}
+
+// Returns each host's days with each household once, apart from one whose return is still booked.
+fn PlainSchool.given(self) -> List<Stay> {
+  var given = List<Stay>()
+  for stay in @deals.filter(it => not it.is_on(@today)).flat_map(it => it.given_by(@today)) {
+    if not stay.is_among(given) { given.push(stay) }
+  }
+
+  given
+}
+
+// How many days `debtor` owes `creditor`.
 pub fn PlainSchool.owes(self, debtor: Int, creditor: Int) -> Int {
-  given = @deals.filter(it => not it.is_on(@today)).flat_map(it => it.given_by(@today))
+  given = @given()
   given.count(it => it.guest == debtor and it.host == creditor)
     - given.count(it => it.guest == creditor and it.host == debtor)
     - @let_offs.count(it => it == (creditor, debtor))
@@ -124,8 +141,9 @@ fn PlainSchool.can_book(self, stay: Stay) -> Bool {
 
 // What a household owes those that are in the swap, once it has had these single days too.
 fn PlainSchool.total(self, who: Int, stays: [Stay]) -> Int {
+  added = stays.filter(it => not it.is_among(@given()))
   List.filled_by(@homes.size, them => them).filter(them => @homes[them].is_in).sum(them => {
-    max(0, @owes(who, them) + stays.count(it => it.guest == who and it.host == them))
+    max(0, @owes(who, them) + added.count(it => it.guest == who and it.host == them))
   })
 }
 
@@ -192,7 +210,8 @@ pub fn PlainSchool.propose(edit self, deal: Deal) -> Bool {
 
 pub fn PlainSchool.cancel(edit self, index: Int, who: Int) -> Bool {
   if not @deals[index].is_on(@today) { return false }
-  @deals[index].cancel(:canceled(by: who), who, @today)
+  given = @given()
+  @deals[index].cancel(:canceled(by: who), who, @today, given)
   true
 }
 
@@ -248,10 +267,10 @@ pub fn PlainSchool.disable_adult(edit self, who: Int, by: Int?) -> Bool {
 }
 
 fn PlainSchool.call_off(edit self, fate: Fate, by: Int?, is_hit: fn(Deal) -> Bool) -> Bool {
-  today = @today
+  (today, given) = (@today, @given())
   for edit deal in @deals {
     if is_hit(deal) and deal.fate is :open { deal.fate = :lapsed }
-    if is_hit(deal) and deal.is_on(today) { deal.cancel(fate, by, today) }
+    if is_hit(deal) and deal.is_on(today) { deal.cancel(fate, by, today, given) }
   }
 
   true

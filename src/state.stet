@@ -391,6 +391,7 @@ pub State is saved_state.Stored {
         harms.is_safe_from(after, new_date)
       }
 
+      proved require if harms.is_safe(before) { harms.counts_only_new_days(before, after) }
       proved require harms.loses_no_day_of_cover(before, after, tx.user_id, date)
       proved require if harms.is_safe(before) { harms.wipes_out_no_debt(before, after, date) }
       proved require harms.binds_nobody_to_a_spent_day(before, after, now)
