@@ -1,5 +1,9 @@
 # Notes
 
+## Open questions about the spec
+It has an answer for now, which is what the app does.
+- **Does a return day count toward the limit of two while it's only booked?** That's a swap's other day, when one of its days had already been given. The ticket only says that it counts once it's given. It has nothing new in return, so until then it's in its guest's total as a booked single day is. Otherwise a household at the limit could claim one owed day twice, and a waiting request could become impossible at midnight with nobody told. The swap itself is never refused for the limit.
+
 ## Rules that must always hold
 
 ### Swaps and single days
@@ -14,8 +18,8 @@ What these notes say of a proposal, a swap or a swap's days goes for a single da
 7. Nobody agrees to a day that has passed, and nobody is bound by a proposal that was accepted after it ran out.
 
 ### Days owed
-8. Every day of cover that's given is returned, still booked to be returned, or counted as owed exactly once. Only hosting that household, or being let off by it, lessens a debt.
-9. No single day is agreed that raises its guest's total past two. That total is what it owes to each household that's still in the swap, counting the single days booked for its own children as given. What one household owes it doesn't offset what it owes another.
+8. Every day of cover that's given is returned, still booked to be returned, or counted as owed exactly once. A host's day with one household's children counts once, however often it's booked. Only hosting that household, or being let off by it, lessens a debt.
+9. No single day is agreed that raises its guest's total past two. That total is what it owes to each household that's still in the swap, counting the single days and return days booked for its own children as given. What one household owes it doesn't offset what it owes another.
 
 ### Who may see and do what
 | Who | May see | May do |
@@ -45,7 +49,8 @@ What these notes say of a proposal, a swap or a swap's days goes for a single da
 - A household can ask another to host on one unsolved day, with no day in return. Under each day's matches come the households that could be asked: first those who owe the asker a day, then by most places free, then by name. Three are shown, and the rest on request.
 - Any two households have one balance, in days, however many children came. It outlasts a household's removal.
 - A booked day is given once it has passed, or if its guest cancels on the day itself. If its host cancels on the day, it isn't.
-- A single day that's given counts one to its host. So does the first day of a swap that ends, for any cause, with only that day given. Other swaps count nothing, nor do those that ended before days were counted.
+- A single day that's given counts one to its host. So does the first day of a swap that ends, for any cause, with only that day given. Other swaps count nothing unless they have a return day, nor do those that ended before days were counted.
+- A date that already counts as given by that host to that household stays given, and counts nothing more if it's booked again. So the limit of two doesn't stop them from asking for it. If it's booked again in a swap, that swap's other day, its return day, counts one to its host once it's given. Bookings that an older build agreed count as they did.
 - A household that's owed can let the other off, a day at a time, which emails them.
 - Either household may cancel until the last day ends. A swap is canceled whole, and shows any day that was given. Whoever cancels is first told who will owe what, and the email says so too.
 - A household that cancels is asked about the day that it hosts, if that's today or later. It could still host, which is chosen to begin with, or it can't and needs cover, or it can't and has other plans. Either of the last two becomes its answer for that day, and no other answer changes.
@@ -72,7 +77,8 @@ What these notes say of a proposal, a swap or a swap's days goes for a single da
 - A day's matches start with any that has a proposal open, and then with the household whose return day is shortest of places.
 - Requests for single days and proposals of swaps share the limits of 30 waiting and 100 a day. A household that's a match for a swap can be asked for a single day too.
 - A household at the limit of two is only offered those that it could still ask, and is told why. A host is never told that the limit is why a request closed.
-- Canceling, letting someone off and letting a household back in can each raise a total, and so close a request. A single day that's already agreed stays.
+- Find a swap says when a day already counts with a host. Whoever cancels a booking of such a day is told that it counts as given, even if they're its host.
+- Canceling, agreeing a return day, letting someone off and letting a household back in can each raise a total, and so close a request. A single day that's already agreed stays.
 - Canceling or letting off is refused if who would owe what has changed since the screen showed it, as it can at midnight. The screen then shows what's so, and they can try again.
 - Canceling with "We can't host" is also refused if that day has passed, or if the numbers of proposals, requests or other children for it have changed since the dialog showed them. "We could still host" is never refused for those.
 - A balance that's square isn't listed. One with a household that has been removed is, without that household's unsolved days. Organizers' totals include such debts, and leave out days that are only booked. A household that all of its adults have left is listed for them while it has a total.

@@ -38,4 +38,4 @@ pub fn future_balance(name: Str, owed: Int) -> Text {
 // An organizer isn't shown any two households' balance, so is only told the rule.
 pub const calling_off_counts = "A day that has been given with none in return will be owed. Today counts as given if you're in the guest household, or have been and aren't now in the host's."
 
-pub const limit_of_two = "Counting the single days that are booked for your children, you already owe two days or more. Until that comes down, you can only ask a household for a day that it owes you."
+pub const limit_of_two = "Counting the single days that are booked for your children, you already owe two days or more. Until that comes down, you can only ask a household for a day that it owes you, or for one that already counts as given."

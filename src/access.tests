@@ -1,10 +1,10 @@
 import calls { Edit, Seen }
+import time
 import server/access_test { Customer }
-import server/scenarios { Reply, TestClient, anonymous }
+import server/scenarios { Reply, TestClient, anonymous, checkpoint, wait }
 import server/two_worlds
 import ./account { joined, signed_in }
 import ./adults { partner_of }
-import ../share/dates { on }
 import ./balances { Debt, let_off_a_day }
 import ./closures
 import ./contacts
@@ -188,18 +188,22 @@ fn swapping_parents(admin: TestClient, name: Str) -> List<TestClient> {
   [one.client, two.client, partner.client, invitee]
 }
 
-// Leaves the guest owing one day, having been let off another.
+// Leaves the guest owing one day, having been let off another. That takes two dates, so a day
+// passes.
 fn run_up_a_debt(admin: TestClient, host: Family, guest: Family) {
-  today = on("2027-03-01")
+  owe_today(admin, host, guest)
+  wait(24h)
+  owe_today(admin, host, guest)
+  let_off_a_day(host.client, guest)
+}
+
+fn owe_today(admin: TestClient, host: Family, guest: Family) {
+  today = time.date(Moment.from_ms(checkpoint().at))
   admin.send(Server.closures.add("Snow", today, none))
   host.answer(today, :can_host(1))
   guest.answer(today, :needs_cover)
-  for _ in 0..2 {
-    id = guest.ask(host, today)
-    host.accept(id)
-    guest.cancel(id)
-  }
-
-  let_off_a_day(host.client, guest)
+  id = guest.ask(host, today)
+  host.accept(id)
+  guest.cancel(id)
   admin.send(Server.closures.remove(today))
 }

@@ -41,12 +41,15 @@ spec fn is_bookable(db: State, visit: Visit, today: Date) -> Bool {
 spec fn may_be_agreed(db: State, swap: Swap, today: Date) -> Bool {
   is_bookable(db, swap.at_partner(), today) and match swap.at_proposer() {
     some(visit) => is_bookable(db, visit, today)
-    none => is_within_limit(db, swap.proposer.household, swap.partner.household, today)
+    none => is_within_limit(db, swap.at_partner(), today)
   }
 }
 
-spec fn is_within_limit(db: State, guest: Str, host: Str, today: Date) -> Bool {
-  harms.days_owing(db, guest, host, today) < 0 or harms.total_owing(db, guest, today) < 2
+spec fn is_within_limit(db: State, visit: Visit, today: Date) -> Bool {
+  Visit { day, host, guest, .. } = visit
+  harms.days_owing(db, guest, host, today) < 0
+    or harms.total_owing(db, guest, today) < 2
+    or harms.was_given(db, day, host, guest)
 }
 
 // Returns what stands in the way of agreeing to this swap now, if anything does.
@@ -56,8 +59,14 @@ pub fn obstacle(db: State, swap: Swap, today: Date) -> Obstacle? {
   found = obstacle_to_days(db, swap, today)
   if found is not none or not swap.is_single() { return found }
   visit = swap.at_partner()
-  if Owing(db, visit.guest, today).may_ask(visit.host) { return none }
+  if not owes_too_much(db, Owing(db, visit.guest, today), visit) { return none }
   Obstacle { visit, problem: :owes_too_much }
+}
+
+// `owing` is its guest's. A day that has already been given adds nothing to that.
+fn owes_too_much(db: State, owing: Owing, single_day: Visit) -> Bool {
+  Visit { day, host, guest, .. } = single_day
+  not owing.may_ask(host) and not db.was_given(day, host, guest)
 }
 
 fn obstacle_to_days(db: State, swap: Swap, today: Date) -> Obstacle? {
@@ -85,11 +94,20 @@ fn problem_with(db: State, visit: Visit, today: Date) -> Problem? {
 
 // Books its days, and closes the other proposals that needed the same days or places.
 pub fn agree(edit db: State, id: Str, swap: Swap, now: SchoolTime) {
-  agreed = Swap { ..swap, status: :agreed }
+  spec start = db
+  agreed = Swap { ..swap, status: :agreed, repeats: debts.repeats_in(db, swap) }
   if agreed.credit() is some(credit) { book_credit(edit db, id, credit, now.today) }
   book(edit db, id, swap.at_partner())
   if swap.at_proposer() is some(visit) { book(edit db, id, visit) }
   db.swaps.put(id, agreed)
+
+  // A day that it counts was neither booked nor given before, so no other swap counts it.
+  prove if harms.is_safe(start)
+      and start.swaps.row(id)?.status == :proposed
+      and harms.counts_each_date_once(start) {
+    harms.counts_each_date_once(db)
+  }
+
   close_blocked_proposals(edit db, now)
 }
 
@@ -223,6 +241,11 @@ pub fn close_blocked_proposals(edit db: State, now: SchoolTime) {
   claim identical(db, State { ..old db, swaps: db.swaps })
   claim db.swaps.has_same_origin(old db.swaps)
   claim every id: Text { db.swaps.row(id) == after_closing(old db, id, now) }
+  claim every day: Date, host: Text, guest: Text {
+    harms.was_given(db, day, host, guest) == harms.was_given(old db, day, host, guest)
+  }
+
+  claim if harms.counts_each_date_once(old db) { harms.counts_each_date_once(db) }
 
   spec start = db
   ids = db.swaps.all_by(it => it.proposed).keys()
@@ -255,7 +278,9 @@ pub fn close_blocked_proposals(edit db: State, now: SchoolTime) {
     if swap.is_single() and not owing.has(asker) { owing[asker] = Owing(db, asker, now.today) }
     if deadlines.has_run_out(swap, now)
         or obstacle_to_days(db, swap, now.today) is not none
-        or (swap.is_single() and owing.get(asker)?.may_ask(swap.partner.household) == false) {
+        or (swap.is_single()
+          and owing.get(asker) is some(known)
+          and owes_too_much(db, known, swap.at_partner())) {
       db.swaps.put(id, Swap { ..swap, status: :ended(:lapsed) })
     }
   }

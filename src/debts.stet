@@ -2,7 +2,7 @@
 import time { Date }
 import server/store
 import ./harms
-import ./rows { Credit, DaysGiven, Swap, Visit }
+import ./rows { Credit, DaysGiven, Repeats, Swap, Visit }
 import ./state { CreditIndexes, State }
 
 type Credits = store.Table<Text, Credit, store.InMemory, CreditIndexes>
@@ -19,6 +19,15 @@ fn is_given(visit: Visit, today: Date, is_by_guest: fn(Visit) -> Bool) -> Bool {
   visit.day < today or (visit.day == today and is_by_guest(visit))
 }
 
+// Returns which of a proposal's days have already been given, in bookings that were canceled.
+pub fn repeats_in(db: State, proposal: Swap) -> Repeats {
+  (one, other) = (proposal.proposer, proposal.partner)
+  Repeats {
+    at_partner: db.was_given(other.hosts_on, other.household, one.household),
+    at_proposer: one.hosts_on is some(day) and db.was_given(day, one.household, other.household),
+  }
+}
+
 // What canceling comes to: the days that count as given, and then how many days the other household
 // owes us.
 pub data Outcome { given: List<Date>, balance: Int }
@@ -27,7 +36,10 @@ pub fn if_canceled(db: State, agreed: Swap, us: Str, today: Date) -> Outcome {
   given = days_given(agreed, today, visit => visit.guest == us)
   ended = Swap { ..agreed, status: :ended(:canceled(by: us, message: "")), days_given: given }
   them = agreed.other_than(us)
-  added = ended.credit().map(credit => worth(credit, us, them)) else 0
+
+  // A return day that comes first is already in the balance once it has passed.
+  is_counted = agreed.credit() is some(booked) and not booked.is_ahead(today)
+  added = if is_counted { 0 } else { ended.credit().map(credit => worth(credit, us, them)) else 0 }
   Outcome { given: ended.given_days(), balance: balance(db, us, them, today) + added }
 }
 
@@ -113,9 +125,9 @@ fn worth(credit: Credit, us: Str, them: Str) -> Int {
 
 const max_total = 2
 
-// The days that a household owes each one that's still in the swap, as if the single days that are
-// booked for its own children had been given. They're negative where it's owed, and those aren't in
-// the total.
+// The days that a household owes each one that's still in the swap, as if the single days and
+// return days that are booked for its own children had been given. They're negative where it's
+// owed, and those aren't in the total.
 pub data Owing { days: Map<Text, Int>, total: Int }
 
 pub fn Owing.new(db: State, us: Str, today: Date) -> Owing {

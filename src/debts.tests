@@ -13,6 +13,7 @@ import ./main { play }
 import ./notices { mail_to, quiet_moment }
 import ./people { promote }
 import ./rows { Children, Ending, Household, Message, Proposer, Side, Status }
+import ./school { set_zone }
 import ./single_days { closed, host_on, hosts_offered, open_street, stage_of, Street }
 import ./swaps { Family, mar_5, mar_12, mar_19, mar_26, refusal, wait_until }
 
@@ -252,6 +253,71 @@ test "if it's booked again in a swap, the other day counts once it's given" {
   })
 }
 
+test "the page says that the day won't count again, and what its return day was" with test_tabs {
+  play(() => {
+    Street { ann, bo, .. } = bo_cancels_on_the_morning()
+    tab = bo.client.open_tab("/matches")
+    expect tab.texts(css(".single-host .terms"))
+      == ["They have room. This day already counts, so it won't count again."]
+    tab.click("Ask Ann for Fri, Mar 5")
+    expect tab.has_text(css("dialog"), "This day already counts as given, so it won't count again.")
+    tab.close()
+
+    id = ann.propose(bo, they_host: mar_19)
+    bo.accept(id)
+    let_off_a_day(ann.client, bo)
+    wait_until("2027-03-19T07:00")
+    is_canceled = each(false, true)
+    if is_canceled { ann.cancel(id) }
+    wait_until("2027-03-20T07:00")
+    shown = ann.client.open_tab("/").texts(css(".amount, .sources li"))
+    why = if is_canceled { ", in a swap that was canceled" } else { "" }
+    expect shown[0] == "You owe Bo 1 day"
+    expect shown[3]
+      == "Fri, Mar 19, 2027 · They gave you a day in return for one that already counted{why}"
+  })
+}
+
+test "a return day that's booked counts toward the limit, as a single day does" {
+  play(() => {
+    Street { admin, ann, bo, di, .. } = bo_cancels_on_the_morning()
+    apr_2 = on("2027-04-02")
+    admin.send(Server.closures.add("Snow", apr_2, none))
+    ann.answer(apr_2, :needs_cover)
+    bo.answer(apr_2, :can_host(2))
+    for day in [mar_12, mar_26] { di.accept(ann.ask(di, day)) }
+
+    // Bo owes her one day, and the swap claims it.
+    request = ann.ask(bo, apr_2)
+    bo.accept(ann.propose(bo, they_host: mar_19))
+    expect stage_of(ann, request) == closed and is_at_limit(ann, bo, apr_2)
+  })
+}
+
+// The day that's booked again is the swap's second, which takes turning the clock back.
+test "a return day that comes first counts once it has passed, and once if it's then canceled" {
+  play(() => {
+    Street { admin, ann, bo, .. } = open_street()
+    id = bo.ask(ann, mar_5)
+    ann.accept(id)
+    wait_until("2027-03-05T00:10")
+    bo.cancel(id)
+    set_zone(admin, "America/Denver")
+    mar_4 = on("2027-03-04")
+    admin.send(Server.closures.add("Snow", mar_4, none))
+    ann.answer(mar_4, :needs_cover)
+    bo.answer(mar_4, :can_host(2))
+    swap = ann.propose(bo, they_host: mar_4)
+    bo.accept(swap)
+    expect owed_to(ann) == [("Bo", 1)]
+    wait_until("2027-03-05T08:00")
+    expect owed_to(ann).is_empty()
+    expect stage_of(ann, swap) == :agreed(Outcome { given: [mar_4, mar_5], balance: 0 })
+    each(ann, bo).cancel(swap)
+    expect owed_to(ann).is_empty()
+  })
+}
+
 test "a swap's second day that's booked again leaves them square" {
   play(() => {
     Street { ann, bo, .. } = open_street()
@@ -368,6 +434,19 @@ test "a swap that an older build canceled counts nothing, and one that it agreed
   var db = copy start
   booking.cancel(edit db, "old", swap, :canceled("bo", ""), "bo", on("2027-03-09"))
   expect balance(db, "ann", "bo", on("2027-03-13")) == 1
+}
+
+test "a day that an older build booked again counts as it did, and one booked now doesn't" {
+  (start, swap) = old_school(:agreed)
+  var db = copy start
+  db.swaps.put("again", swap)
+  for id in ["old", "again"] {
+    booking.cancel(edit db, id, swap, :canceled("bo", ""), "bo", on("2027-03-09"))
+  }
+
+  expect balance(db, "ann", "bo", mar_19) == 2
+  booking.agree(edit db, "new", swap, state.start_of(mar_5))
+  expect balance(db, "ann", "bo", mar_12) == 2 and balance(db, "ann", "bo", mar_19) == 1
 }
 
 // ## The limit of two

@@ -4,7 +4,7 @@
 import time { Date }
 import server/members { Members }
 import ./deadlines
-import ./rows { Credit, Swap }
+import ./rows { Cause, Credit, Swap }
 import ./state { SchoolTime, State }
 
 pub spec fn is_safe(db: State) -> Bool {
@@ -74,23 +74,31 @@ spec fn sends_nobody_on_a_school_day(db: State) -> Bool {
 }
 
 // While it's agreed, a single day has one credit, to its host for that day, and a swap has none,
-// since its return is booked. There's no other credit, apart from one for something that has ended.
+// since its return is booked. A day that's a repeat is left out of that. There's no other credit,
+// apart from one for something that has ended.
 spec fn counts_no_day_twice(db: State) -> Bool {
   every id: Text {
-    if db.swaps.row(id) is some(swap)
-        and swap.status is :agreed
-        and swap.proposer.hosts_on is none {
-      (host, guest) = (swap.partner, swap.proposer)
-      db.credits.row(id) == Credit {
-        to: host.household,
-        from: guest.household,
-        day: host.hosts_on,
-        cause: :single_day,
-      }
+    if db.swaps.row(id) is some(swap) and swap.status is :agreed {
+      to_proposer = not swap.repeats.at_partner
+      to_partner = swap.proposer.hosts_on is not none and not swap.repeats.at_proposer
+      is_credited(db.credits.row(id), swap, to_proposer, to_partner)
     } else {
       db.swaps.row(id)?.status is some(:ended(_)) or db.credits.row(id) is none
     }
   }
+}
+
+// Whether that's the credit for an agreed swap, given which households it gives a day that counts.
+spec fn is_credited(saved: Credit?, swap: Swap, to_proposer: Bool, to_partner: Bool) -> Bool {
+  credit = saved else return to_proposer == to_partner
+  (one, other) = (swap.proposer, swap.partner)
+  to_proposer != to_partner
+    and credit.cause == (if one.hosts_on is none { Cause.single_day } else { Cause.return_day })
+    and if to_proposer {
+      credit.day == other.hosts_on and credit.to == other.household and credit.from == one.household
+    } else {
+      credit.day == one.hosts_on and credit.to == one.household and credit.from == other.household
+    }
 }
 
 pub proof fn a_new_school_is_safe() { claim is_safe(State {}) }
@@ -127,6 +135,59 @@ pub proof fn nobody_hosts_while_their_own_children_are_away(
 ) {
   claim if is_safe(db) and sends(db, id, household, day) {
     (db.places_taken.row((day, household)) else 0) == 0
+  }
+}
+
+// ## A host's day with one household counts once
+// This isn't part of `is_safe`, since an older build may have counted one twice.
+
+// Only one booking of it counts, and a credit for it can only be that booking's.
+pub spec fn counts_each_date_once(db: State) -> Bool {
+  (every one: Text, other: Text, day: Date, host: Text, guest: Text {
+    if counts(db, one, day, host, guest) and counts(db, other, day, host, guest) { one == other }
+  })
+    and every id: Text {
+      if db.credits.row(id) is some(credit) { counts(db, id, credit.day, credit.to, credit.from) }
+    }
+}
+
+spec fn counts(db: State, id: Text, day: Date, host: Text, guest: Text) -> Bool {
+  db.swaps.row(id) is some(swap)
+    and has_day(swap, day, host, guest)
+    and (swap.status is :agreed or has_given(swap, day))
+    and not (if day == swap.partner.hosts_on {
+      swap.repeats.at_partner
+    } else {
+      swap.repeats.at_proposer
+    })
+}
+
+// Whether it counted as given when some booking was canceled.
+pub spec fn was_given(db: State, day: Date, host: Str, guest: Str) -> Bool {
+  any id: Text { was_given_in(db, id, day, host, guest) }
+}
+
+pub spec fn was_given_in(db: State, id: Text, day: Date, host: Str, guest: Str) -> Bool {
+  db.swaps.row(id) is some(swap) and has_day(swap, day, host, guest) and has_given(swap, day)
+}
+
+spec fn has_day(swap: Swap, day: Date, host: Str, guest: Str) -> Bool {
+  (one, other) = (swap.proposer, swap.partner)
+  (other.hosts_on == day and other.household == host and one.household == guest)
+    or (one.hosts_on == day and one.household == host and other.household == guest)
+}
+
+spec fn has_given(swap: Swap, day: Date) -> Bool {
+  swap.days_given == 2 or (swap.days_given == 1 and day == swap.first_day())
+}
+
+pub proof fn no_date_is_owed_twice(db: State, one: Text, other: Text) {
+  claim counts_each_date_once(State {})
+  claim if counts_each_date_once(db)
+      and db.credits.row(one) is some(a)
+      and db.credits.row(other) is some(b)
+      and (a.day, a.to, a.from) == (b.day, b.to, b.from) {
+    one == other
   }
 }
 
@@ -167,9 +228,13 @@ pub spec fn days_owed(db: State, us: Str, them: Str, today: Date) -> Int {
 }
 
 pub spec fn counted(credit: Credit, us: Str, them: Str, today: Date) -> Int {
-  if credit.cause is :single_day and credit.day >= today { return 0 }
+  if is_only_booked(credit, today) { return 0 }
   if credit.to == us and credit.from == them { return 1 }
   if credit.to == them and credit.from == us { -1 } else { 0 }
+}
+
+spec fn is_only_booked(credit: Credit, today: Date) -> Bool {
+  credit.cause is :single_day | :return_day and credit.day >= today
 }
 
 // How many days we owe a household that's in the swap, with those booked for our own children.
@@ -207,43 +272,26 @@ pub spec fn counts_only_new_days(before: State, after: State) -> Bool {
       (one, other) = (swap.proposer.household, swap.partner.household)
       to_one = not was_given(before, swap.partner.hosts_on, other, one)
       to_other = swap.proposer.hosts_on is some(day) and not was_given(before, day, one, other)
-      match after.credits.row(id) {
-        none => to_one == to_other
-        some(credit) => to_one != to_other and if to_one {
-          credit.day == swap.partner.hosts_on and credit.to == other and credit.from == one
-        } else {
-          credit.day == swap.proposer.hosts_on and credit.to == one and credit.from == other
-        }
-      }
+      is_credited(after.credits.row(id), swap, to_one, to_other)
     }
   }
 }
 
-// Whether this host's day with this household counted as given when some booking was canceled.
-pub spec fn was_given(db: State, day: Date, host: Str, guest: Str) -> Bool {
-  any id: Text { db.swaps.row(id) is some(swap) and has_given(swap, day, host, guest) }
-}
-
-spec fn has_given(swap: Swap, day: Date, host: Str, guest: Str) -> Bool {
-  (one, other) = (swap.proposer, swap.partner)
-  ((other.hosts_on == day and other.household == host and one.household == guest)
-    or (one.hosts_on == day and one.household == host and other.household == guest))
-    and (swap.days_given == 2 or (swap.days_given == 1 and day == swap.first_day()))
-}
-
 // When a swap or a single day is canceled, its balance moves by the days that one household has
-// given in it, less those that the other has.
+// given in it, less those that the other has. A repeat was counted when it was first given.
 pub spec fn loses_no_day_of_cover(before: State, after: State, user_id: Str, today: Date) -> Bool {
   every id: Text {
     if before.swaps.row(id) is some(swap)
         and swap.status is :agreed
         and after.swaps.row(id)?.status != :agreed {
       (one, other) = (swap.proposer.household, swap.partner.household)
-      to_one = days_had(before, user_id, swap.partner.hosts_on, other, one, today)
-      to_other = days_had(before, user_id, swap.proposer.hosts_on, one, other, today)
+      at_other = if swap.repeats.at_partner { none } else { some(swap.partner.hosts_on) }
+      at_one = if swap.repeats.at_proposer { none } else { swap.proposer.hosts_on }
+      to_one = days_had(before, user_id, at_other, other, one, today)
+      to_other = days_had(before, user_id, at_one, one, other, today)
       match after.credits.row(id) {
         none => to_one == to_other
-        some(credit) => credit.cause is not :single_day
+        some(credit) => credit.cause is not :single_day | :return_day
           and ((credit.from == one and credit.to == other and to_one == to_other + 1)
             or (credit.from == other and credit.to == one and to_other == to_one + 1))
       }
@@ -270,9 +318,12 @@ spec fn days_had(
 pub spec fn wipes_out_no_debt(before: State, after: State, today: Date) -> Bool {
   every id: Text {
     if after.credits.row(id) != before.credits.row(id) {
-      (before.credits.row(id) is not some(was) or (was.cause is :single_day and was.day >= today))
+      (before.credits.row(id) is not some(was)
+          or is_only_booked(was, today)
+          or (was.cause is :return_day
+            and after.credits.row(id) == Credit { ..was, cause: :canceled_return_day }))
         and (after.credits.row(id) is not some(now)
-          or (now.cause is :single_day and now.day >= today)
+          or is_only_booked(now, today)
           or (before.swaps.row(id)?.status == :agreed and after.swaps.row(id)?.status != :agreed))
     }
   }

@@ -27,7 +27,8 @@ pub data Offer {
 // A household that has room for us, and the days on which it needs cover.
 pub data NearMiss { key id: Text, name: Text, adults: List<Text>, children: Int, needs: List<Date> }
 
-// A household that we could ask for a single day.
+// A household that we could ask for a single day. `has_given` says that it already counts that day
+// as given to us.
 pub data SingleHost {
   key id: Text,
   name: Text,
@@ -35,6 +36,7 @@ pub data SingleHost {
   introduction: Text,
   children: Children,
   owes_us: Bool,
+  has_given: Bool,
   is_asked: Bool,
 }
 
@@ -76,16 +78,19 @@ export query list(
   proposals = db.open_proposals(home.id, school_time)
   (owing, owed) =
     (Owing(db, home.id, school_time.today), debts.balances(db, home.id, school_time.today))
-  candidates = matching.candidates(everyone, owing, id => (owed.get(id) else 0) > 0)
+  candidates = matching.candidates(everyone, id => (owed.get(id) else 0) > 0)
   days = matching.needs(everyone, us).map(need => {
     day = need.coverage.day
     limit = if expanded == day { need.partners.size } else { offers_shown }
-    hosts = matching.single_hosts(candidates, us, day)
+    hosts = matching.single_hosts(candidates, us, day, id => {
+      owing.may_ask(id) or db.was_given(day, id, us.id)
+    })
+
     shown = if hosts_expanded == day { hosts.size } else { min(hosts.size, offers_shown) }
     UnsolvedDay {
       ..unsolved_day(need, limit, everyone, us, proposals),
       host_count: hosts.size,
-      hosts: hosts[..shown].map(host => single_host(host, day, proposals)),
+      hosts: hosts[..shown].map(host => single_host(db, host, day, us.id, proposals)),
     }
   })
 
@@ -139,10 +144,26 @@ fn offer(host: Host, day: Date, everyone: Board, proposals: [Swap]) -> Offer {
   }
 }
 
-fn single_host(host: Candidate, day: Date, proposals: [Swap]) -> SingleHost {
+fn single_host(
+  db: State,
+  host: Candidate,
+  day: Date,
+  home_id: Str,
+  proposals: [Swap],
+) -> SingleHost {
   Neighbor { id, name, adults, introduction, children, .. } = host.household
   is_asked = proposals.any(swap => swap.is_single() and has_host(swap, id, day))
-  SingleHost { id, name, adults, introduction, children, owes_us: host.owes_us, is_asked }
+  has_given = db.was_given(day, id, home_id)
+  SingleHost {
+    id,
+    name,
+    adults,
+    introduction,
+    children,
+    owes_us: host.owes_us,
+    has_given,
+    is_asked,
+  }
 }
 
 fn has_host(swap: Swap, host_id: Str, day: Date) -> Bool {

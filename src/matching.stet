@@ -3,7 +3,6 @@
 import time { Date }
 import unicode
 import ./board { Board, Coverage, Neighbor }
-import ./debts { Owing }
 
 // Another household that has room for our children on one day. `return_days` are the days on which
 // we could have theirs, and any one of them completes a swap.
@@ -52,26 +51,26 @@ fn best_hosts_first(board: Board, us: Neighbor) -> List<Host> {
   hosts.sorted_by(host => hardest_first.find_where(day => host.return_days.has(day)) else 0)
 }
 
-// A household that the limit of two would let us ask for a single day.
+// A household that we might ask for a single day.
 pub data Candidate { household: Neighbor, owes_us: Bool }
 
 // Returns them in order of name. Each day's list shares these, and doesn't copy them.
-pub fn candidates(board: Board, owing: Owing, owes_us: fn(Str) -> Bool) -> List<Frozen<Candidate>> {
+pub fn candidates(board: Board, owes_us: fn(Str) -> Bool) -> List<Frozen<Candidate>> {
   board.households
-    .filter(them => owing.may_ask(them.id))
     .map(them => Frozen.of(Candidate { household: them, owes_us: owes_us(them.id) }))
     .sorted_by(it => unicode.lower(it.household.name))
 }
 
-// Returns those that have room for our children that day: first those who owe us, and then by most
-// places free. A tie leaves them in the order that they came in.
+// Returns those that have room for our children that day, and that we `may_ask`: first those who
+// owe us, and then by most places free. A tie leaves them in the order that they came in.
 pub fn single_hosts(
   by_name: [Frozen<Candidate>],
   us: Neighbor,
   day: Date,
+  may_ask: fn(Str) -> Bool,
 ) -> List<Frozen<Candidate>> {
   by_name
-    .filter(it => can_cover(it.household, us, day))
+    .filter(it => can_cover(it.household, us, day) and may_ask(it.household.id))
     .sorted_by(it => (not it.owes_us, -room_on(it.household, day)))
 }
 

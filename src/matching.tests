@@ -1,6 +1,7 @@
 import tasks
 import ../share/dates { on }
 import ./booking
+import ./debts { Owing }
 import ./rows { Answer, Children, Closure, Household, Mark, Proposer, Side, Swap }
 import ./state { State }
 
@@ -150,8 +151,9 @@ test "the hosts are exactly those whose single day could be booked, as places fi
         })
         .filter(request => booking.obstacle(db, request, today) is none)
 
-      by_name = candidates(everyone, Owing(db, "{i}", today), _ => false)
-      found = single_hosts(by_name, everyone.household("{i}"), day)
+      by_name = candidates(everyone, _ => false)
+      owing = Owing(db, "{i}", today)
+      found = single_hosts(by_name, everyone.household("{i}"), day, id => owing.may_ask(id))
       expect found.map(it => it.household.id).sorted() == allowed.map(it => it.partner.household)
       if i % 2 == 0 and allowed.first() is some(request) {
         booking.agree(edit db, "{i} on {day}", request, state.start_of(today))

@@ -139,7 +139,7 @@ fn PlainSchool.can_book(self, stay: Stay) -> Bool {
     and @guests(host, day) + children <= places(@homes[host].answers.get(day))
 }
 
-// What a household owes those that are in the swap, once it has had these single days too.
+// What a household owes those that are in the swap, once it has had these days too.
 fn PlainSchool.total(self, who: Int, stays: [Stay]) -> Int {
   added = stays.filter(it => not it.is_among(@given()))
   List.filled_by(@homes.size, them => them).filter(them => @homes[them].is_in).sum(them => {
@@ -149,7 +149,13 @@ fn PlainSchool.total(self, who: Int, stays: [Stay]) -> Int {
 
 fn PlainSchool.is_past_limit(self, deal: Deal) -> Bool {
   if deal.at_proposer is not none { return false }
-  booked = @deals.filter(it => it.is_on(@today) and it.at_proposer is none).map(it => it.at_partner)
+
+  // These are the days that are booked with nothing new in return.
+  booked = @deals
+    .filter(other => other.is_on(@today))
+    .map(other => other.stays().filter(it => not it.is_among(@given())))
+    .filter(stays => stays.size == 1)
+    .map(stays => stays[0])
   who = deal.at_partner.guest
   (was, now) = (@total(who, booked), @total(who, booked + [deal.at_partner]))
   now > was and now > 2

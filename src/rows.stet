@@ -79,9 +79,12 @@ pub type Status = proposed | agreed | ended(Ending)
 
 pub type DaysGiven = Int where 0 <= it <= 2
 
+// Which of a swap's days had already been given when it was agreed, and so count nothing more.
+pub data Repeats { at_partner: Bool = false, at_proposer: Bool = false }
+
 // A single day is a swap with no day in return. Two days share one status, so neither can be agreed
 // or canceled without the other. `made_at` is when it was proposed, and `days_given` is how many of
-// its days had been given when it was canceled. Older builds recorded neither.
+// its days had been given when it was canceled. Older builds recorded neither, and no `repeats`.
 pub data Swap {
   proposer: Proposer,
   partner: Side,
@@ -89,6 +92,7 @@ pub data Swap {
   status: Status,
   made_at: Moment? = none,
   days_given: DaysGiven = 0,
+  repeats: Repeats = Repeats {},
 } where proposer.household != partner.household and proposer.hosts_on != partner.hosts_on
 
 // One of a swap's days, on which the guest household's children go to the host.
@@ -162,17 +166,38 @@ pub fn Swap.last_day(self) -> Date {
 
 // ## Days owed
 
-// Returns the days that had been given when it was canceled.
-pub fn Swap.given_days(self) -> List<Date> { [@first_day(), @last_day()][..@days_given] }
+// Whether this one of its days was among the `days_given`.
+pub fn Swap.gave(self, visit: Visit) -> Bool {
+  @days_given == 2 or (@days_given == 1 and visit.day == @first_day())
+}
 
-pub type Cause = single_day | canceled_single_day | canceled_swap | let_off
+// Returns the days that had been given when it was canceled, even by an earlier booking.
+pub fn Swap.given_days(self) -> List<Date> {
+  given = @visits().filter(visit => @gave(visit) or @is_repeat(visit))
+  given.map(visit => visit.day).sorted()
+}
+
+fn Swap.is_repeat(self, visit: Visit) -> Bool {
+  if visit.day == @partner.hosts_on { @repeats.at_partner } else { @repeats.at_proposer }
+}
+
+// A `return_day` is a swap's other day, when one of its days had already been given.
+pub type Cause =
+  | single_day
+  | canceled_single_day
+  | canceled_swap
+  | let_off
+  | return_day
+  | canceled_return_day
 
 // One day in a household's favor, in its balance with another. It's saved as soon as a single day
-// is agreed, so that nothing has to happen at midnight.
+// or a return day is agreed, so that nothing has to happen at midnight.
 pub data Credit { to: Text, from: Text, day: Date, cause: Cause }
 
-// Whether it's for a single day that hasn't been given yet, and so doesn't count.
-pub fn Credit.is_ahead(self, today: Date) -> Bool { @cause is :single_day and @day >= today }
+// Whether it's for a booked day that hasn't been given yet, and so doesn't count.
+pub fn Credit.is_ahead(self, today: Date) -> Bool {
+  @cause is :single_day | :return_day and @day >= today
+}
 
 // Returns the other one of its two households.
 pub fn Credit.other_than(self, household_id: Str) -> Text {
@@ -181,15 +206,28 @@ pub fn Credit.other_than(self, household_id: Str) -> Text {
 
 // Returns the day that's given with none in return, if this swap has one.
 pub fn Swap.credit(self) -> Credit? {
-  cause: Cause = match @status {
-    :agreed if @is_single() => :single_day
-    :ended(:canceled(_, _) | :school_open | :household_removed)
-      if @days_given == 1 => if @is_single() { :canceled_single_day } else { :canceled_swap }
-    else => return none
+  is_canceled = @status is :ended(:canceled(_, _) | :school_open | :household_removed)
+  at_partner = if @repeats.at_partner { none } else { some(@at_partner()) }
+  at_proposer = if @repeats.at_proposer { none } else { @at_proposer() }
+  if at_partner is not none and at_proposer is not none {
+    return if is_canceled and @days_given == 1 {
+      @first_visit().credit(:canceled_swap)
+    } else {
+      none
+    }
   }
 
-  Visit { day, host, guest, .. } = @first_visit()
-  Credit { to: host, from: guest, day, cause }
+  visit = at_partner else try at_proposer
+  if @status is :agreed {
+    return visit.credit(if @is_single() { :single_day } else { :return_day })
+  }
+
+  if not is_canceled or not @gave(visit) { return none }
+  visit.credit(if @is_single() { :canceled_single_day } else { :canceled_return_day })
+}
+
+fn Visit.credit(self, cause: Cause) -> Credit {
+  Credit { to: @host, from: @guest, day: @day, cause }
 }
 
 // ## Daily limits

@@ -7,7 +7,7 @@ import ./booking
 import ./deadlines
 import ./debts
 import ./debts { Owing }
-import ./rows { Credit, Household, Standing, Status, Swap, Visit }
+import ./rows { Credit, Household, Repeats, Standing, Status, Swap, Visit }
 import ./state { SchoolTime, State }
 
 // ## Who may change what
@@ -82,7 +82,7 @@ pub fn swaps_only_by_consent(
     (_, none) => false
     (none, some(swap)) => swap.status is :proposed and actor == swap.proposer.household
     (some(swap), some(next)) => next
-        == Swap { ..swap, status: next.status, days_given: next.days_given }
+        == Swap { ..swap, status: next.status, days_given: next.days_given, repeats: next.repeats }
       and may_move(swap, next.status, actor, is_organizer)
   })
 }
@@ -172,6 +172,15 @@ pub fn records_the_days_given(before: State, after: State, user_id: Str, today: 
       has_been_guest = actor == guest or before.former_homes.has((user_id, guest))
       day < today or (day == today and has_been_guest and actor != host)
     })
+  })
+}
+
+// They're fixed when it's agreed, so one that an older build agreed counts as it did.
+pub fn records_the_repeats(before: State, after: State) -> Bool {
+  after.swaps.all_changes(before.swaps, (_, was, now) => {
+    swap = now else return true
+    if swap.status is :agreed { return swap.repeats == debts.repeats_in(before, swap) }
+    swap.repeats == (was?.repeats else Repeats {})
   })
 }
 

@@ -55,11 +55,12 @@ pub ParentIndexes is store.Indexes<Text, Parent> {
 }
 
 // `proposed` has the open proposals, by their first day, and `agreed` the agreed swaps, by each of
-// their days.
+// their days. `given` has the canceled ones, by the day, host and guest of each day that they gave.
 pub data SwapIndexes {
   household: store.Index<Text>,
   proposed: store.Index<Date>,
   agreed: store.Index<Date>,
+  given: store.Index<(Date, Text, Text)>,
 }
 
 pub SwapIndexes is store.Indexes<Text, Swap> {
@@ -70,6 +71,12 @@ pub SwapIndexes is store.Indexes<Text, Swap> {
     if swap.status is :agreed {
       if swap.proposer.hosts_on is some(day) { @agreed.add(day) }
       @agreed.add(swap.partner.hosts_on)
+    }
+
+    (one, other) = (swap.at_partner(), swap.at_proposer())
+    if swap.gave(one) { @given.add((one.day, one.host, one.guest)) }
+    if other is some(visit) and swap.gave(visit) {
+      @given.add((visit.day, visit.host, visit.guest))
     }
   }
 }
@@ -167,6 +174,16 @@ spec fn State.is_agreed_on(self, id: Text, day: Date) -> Bool {
   @swaps.row(id) is some(swap)
     and swap.status is :agreed
     and (swap.proposer.hosts_on == day or swap.partner.hosts_on == day)
+}
+
+// Whether a booking that was canceled already counts this day as given by that host to that guest.
+pub fn State.was_given(self, day: Date, host: Str, guest: Str) -> Bool {
+  // The rules and the code both call this, so only this claim would notice a mistake in it.
+  claim result == harms.was_given(self, day, host, guest)
+
+  ids = @swaps.all_with_key(it => it.given, (day, host, guest)).keys()
+  prove if not ids.is_empty() { harms.was_given_in(self, ids[0], day, host, guest) }
+  not ids.is_empty()
 }
 
 // A proposal that has run out may not have been closed yet, and is left out.
@@ -315,6 +332,12 @@ pub State is saved_state.Stored {
     )
     proved require kept_days
 
+    kept_repeats = tx.keeps_rule(
+      "a swap that's agreed records just the days that had already been given",
+      rules.records_the_repeats(before, after),
+    )
+    proved require kept_repeats
+
     kept_debts = tx.keeps_rule(
       "only a household that's owed a day lets the other off, and that's never undone",
       rules.lets_off_only_own_debtors(before, after, tx.user_id, date),
@@ -392,6 +415,10 @@ pub State is saved_state.Stored {
       }
 
       proved require if harms.is_safe(before) { harms.counts_only_new_days(before, after) }
+      proved require if harms.is_safe(before) and harms.counts_each_date_once(before) {
+        harms.counts_each_date_once(after)
+      }
+
       proved require harms.loses_no_day_of_cover(before, after, tx.user_id, date)
       proved require if harms.is_safe(before) { harms.wipes_out_no_debt(before, after, date) }
       proved require harms.binds_nobody_to_a_spent_day(before, after, now)

@@ -3,7 +3,7 @@
 import ../share/dates { on }
 import ./allowance { Start }
 import ./booking
-import ./rows { Ending, Places, Proposer, Side, Status }
+import ./rows { Ending, Places, Proposer, Repeats, Side, Status }
 import ./swaps { mar_5, mar_12, mar_19 }
 
 const organizer = Role.organizer.rank()
@@ -479,6 +479,33 @@ test "a swap that's canceled can't say that more or fewer days were given" {
     is_true = after.swaps.get("bo")?.days_given == given
     expect if is_true { broken == "" } else { broken.contains("days that were given") }
   }
+}
+
+test "a swap that's agreed has to say just which of its days had already been given" {
+  var start = two_proposals()
+  ending = Swap { ..anns_proposal("bo"), status: :ended(:canceled("bo", "")) }
+  start.swaps.put("earlier", Swap { ..ending, days_given: each(0, 1, 2) })
+  var other = copy start
+  other.swaps.put("earlier", Swap { ..ending, days_given: each(0, 1, 2) })
+
+  // This agrees it as if the earlier swap were the other school's.
+  broken = broken_rule(start, "bo", db => {
+    db.swaps.put("earlier", other.swaps.get("earlier") else panic("it was added"))
+    agree_with_bo(edit db)
+    db.swaps.put("earlier", start.swaps.get("earlier") else panic("it was added"))
+  })
+
+  is_true = other.swaps.get("earlier") == start.swaps.get("earlier")
+  expect if is_true { broken == "" } else { broken.contains("already been given") }
+}
+
+test "nor can that be changed when it's canceled" {
+  broken = broken_rule(agreed_with_bo(), "bo", db => {
+    swap = Swap { ..anns_proposal("bo"), repeats: Repeats { at_proposer: true } }
+    booking.cancel(edit db, "bo", swap, :canceled("bo", ""), "bo", on("2027-03-01"))
+  })
+
+  expect broken.contains("already been given")
 }
 
 test "a day that's owed can't be dropped, counted twice or made up" {

@@ -39,7 +39,13 @@ pub view AskDialog(asking: Asking, on.close) {
         <small>"They host your {words.children(asking.our_children)}"</small>
         <b>{dates.full(asking.day)}</b>
       </div>
-      <p>"There's no day in return. Once it's given, it counts one day in their favor."</p>
+      if @host.has_given {
+        <p>
+          "There's no day in return. This day already counts as given, so it won't count again."
+        </p>
+      } else {
+        <p>"There's no day in return. Once it's given, it counts one day in their favor."</p>
+      }
       <label>"Message (optional)" <textarea name="message"></textarea></label>
       <footer>
         <button type="button" on.click={on.close()}>"Cancel"</button>

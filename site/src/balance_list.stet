@@ -62,6 +62,9 @@ fn explain(source: Source) -> Text {
     :single_day => "{gave} a single day"
     :canceled_single_day => "{gave} a single day, which was canceled on the day"
     :canceled_swap => "{gave} the first day of a swap that was canceled"
+    :return_day => "{gave} a day in return for one that already counted"
+    :canceled_return_day =>
+      "{gave} a day in return for one that already counted, in a swap that was canceled"
     :let_off => if source.is_ours { "They let you off a day" } else { "You let them off a day" }
   }
 }

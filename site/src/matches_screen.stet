@@ -183,7 +183,9 @@ view SingleHostRow(host: SingleHost, day: Date, on.ask) {
   <li class="single-host">
     <HouseholdBadge name={host.name} adults={host.adults} children={host.children}/>
     <p class="terms">
-      <Icon name={icons.hand_helping}/> if host.owes_us {
+      <Icon name={icons.hand_helping}/> if host.has_given {
+        "They have room. This day already counts, so it won't count again."
+      } else if host.owes_us {
         <b>"They owe you a day"</b>
       } else {
         "They have room. You'd owe them a day."
