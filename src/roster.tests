@@ -1,12 +1,13 @@
 // What a removal does to a swap in which Bo's child goes to Ann on March 5, and he hosts on
 // March 12.
+import calls { Edit }
 import tasks
 import test_tabs
 import server/scenarios { TestClient, wait }
 import ./adults { adult_id, partner_of }
 import ./closures
 import ./debts { owed_to }
-import ./households { admit_household, remove_household }
+import ./households { admit_household, entry_of, Profile, remove_household }
 import ./main { play }
 import ./own_swaps
 import ./own_swaps { Stage }
@@ -107,6 +108,26 @@ test "the page warns an organizer that a removal can leave a day owed" with test
     expect tab.screen().contains("A day that has been given with none in return will be owed.")
     tab.click("Remove the household")
     expect owed_to(ann) == [("Bo", 1)]
+  })
+}
+
+test "a household that saves an introduction while the question is open is removed" with test_tabs {
+  play(() => {
+    admin = open_school()
+    (ann, bo) = ann_and_bo(admin)
+    bo.accept(ann.propose(bo))
+    tab = admin.open_tab("/organize/households")
+    tab.click("Remove Bo")
+    was = Profile { name: "Bo", children: 1 }
+    _ = bo.client.send(Server.households.update(Edit.of(was, Profile {
+      ..was,
+      introduction: "Hi",
+    })))
+
+    test_tabs.wait(30s)
+    tab.click("Remove the household")
+    expect entry_of(admin, "Bo").standing is :removed
+    expect stage_after(:bos_household, ann, bo) == :ended("Canceled, as a household left")
   })
 }
 
