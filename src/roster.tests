@@ -2,12 +2,15 @@
 // March 12.
 import calls { Edit }
 import tasks
-import test_tabs
+import test_tabs { css }
 import server/scenarios { TestClient, wait }
+import ./account
+import ./adults
 import ./adults { adult_id, partner_of }
 import ./closures
+import ./contacts
 import ./debts { owed_to }
-import ./households { admit_household, entry_of, Profile, remove_household }
+import ./households { admit_household, applicant, entry_of, Profile, remove_household }
 import ./main { play }
 import ./own_swaps
 import ./own_swaps { Stage }
@@ -128,6 +131,91 @@ test "a household that saves an introduction while the question is open is remov
     tab.click("Remove the household")
     expect entry_of(admin, "Bo").standing is :removed
     expect stage_after(:bos_household, ann, bo) == :ended("Canceled, as a household left")
+  })
+}
+
+// All that a household can change about itself.
+type Change =
+  | introduction
+  | name
+  | children
+  | adults_name
+  | contact
+  | answer
+  | adult_joins
+  | handed_over
+  | left
+
+fn change_itself(home: Family, change: Change) {
+  was = home.client.send(Server.households.mine())?.profile else panic("they have a household")
+  var profile = copy was
+  match change {
+    :introduction => profile.introduction = "Hi"
+    :name => profile.name = "Zed"
+    :children => profile.children = 2
+    :adults_name => _ = home.client.send(Server.account.rename(Edit.of("bo", "Zed")))
+    :contact => {
+      details = contacts.Details { phone: "555-0101" }
+      _ = home.client.send(Server.contacts.update(Edit.of(contacts.Details {}, details)))
+    }
+    :answer => home.answer(mar_19, :other_plans)
+    :adult_joins => _ = partner_of(home, "kim")
+    :handed_over => {
+      kim = partner_of(home, "kim")
+      change_itself(home, :left)
+      change_itself(kim, :name)
+    }
+    :left => home.client.send(Server.adults.remove(adult_id(home.client, "bo")))
+  }
+
+  if profile != was {
+    _ = home.client.send(Server.households.update(Edit.of(was, profile)))
+  }
+}
+
+// Each way that the page has to remove a household. A search can lose its row when it changes.
+type Way = from_the_list | from_a_search | as_an_applicant | with_its_last_adult
+
+test "a removal that's confirmed goes through, whatever the household has changed about itself"
+    with test_tabs {
+  set_time_limit(5m)
+  (way, change) = (each(Way.all), each(Change.all))
+
+  // A household that's waiting can't invite anyone.
+  if way is :as_an_applicant and change is :adult_joins | :handed_over { return }
+  play(() => {
+    admin = open_school()
+    ann = family(admin, "Ann", 2, [:can_host(2), :needs_cover])
+    client = applicant("Bo", 1)
+    bo = Family { client, id: entry_of(admin, "Bo").id, children: 1 }
+    if way is not :as_an_applicant { admit_household(admin, "Bo") }
+
+    is_disabling = way is :with_its_last_adult
+    tab = admin.open_tab(if is_disabling { "/organize/people" } else { "/organize/households" })
+    if way is :from_a_search { tab.type(css("input[type=search]"), "Bo") }
+    if is_disabling { tab.click("Change bo@example.com") }
+    tab.click(if is_disabling { "Disable" } else { "Remove Bo" })
+    change_itself(bo, change)
+    test_tabs.wait(30s)
+    tab.click(if is_disabling { "Disable and remove" } else { "Remove the household" })
+
+    // One that all of its adults have left isn't listed.
+    still_in = admin.send(Server.roster.list()).filter(it => it.standing is not :removed)
+    expect still_in.map(it => it.id) == [ann.id]
+  })
+}
+
+test "a change from before Remove is pressed doesn't stop it either, though it stops Let in"
+    with test_tabs {
+  play(() => {
+    (admin, client) = (open_school(), applicant("Bo", 1))
+    tab = admin.open_tab("/organize/households")
+    change_itself(Family { client, id: entry_of(admin, "Bo").id, children: 1 }, :introduction)
+    test_tabs.wait(30s)
+    is_removing = each(true, false)
+    tab.click(if is_removing { "Remove Bo" } else { "Let in Bo" })
+    if is_removing { tab.click("Remove the household") }
+    expect entry_of(admin, "Bo").standing == if is_removing { :removed } else { :waiting }
   })
 }
 
