@@ -30,7 +30,7 @@ What these notes say of a proposal, a swap or a swap's days goes for a single da
 | An organizer | Every household's name, introduction and number of children, its totals of days owing and owed, everyone's email address, and how well each day is covered | List the closures, rename the school, let households in and remove them, and invite or disable parents |
 | An admin | The same | Also choose the organizers, and set the school's time zone |
 
-10. Only an organizer changes the closures, or lets a household in. A swap is only proposed or agreed between households that have been let in, and one that's removed, or left by its last adult, has no swap that isn't over.
+10. Only an organizer changes the closures, or lets a household in. A swap is only proposed or agreed between households that have been let in, and one that's removed, or left by its last adult, has no swap that isn't over. Nothing that a household changes about itself stops an organizer from removing it.
 11. Only a household's own adults speak for it, and an invitation only works while its sender still does.
 12. A household's phone number, address and care notes are only shown to its own adults, and to a household that it has an agreed swap with, until that swap's last day. Organizers don't see them.
 13. No change leaves a household in the swap with nobody there who can sign in.
@@ -89,7 +89,7 @@ What these notes say of a proposal, a swap or a swap's days goes for a single da
 - No organizer approves a new adult. When one joins a household that's in the swap, the organizers are emailed, and so is each household with which it has an agreed swap that isn't over. Each person gets one email, which names the adult and the household.
 - The last adult, or one who would leave only disabled adults behind, can't leave while a swap is agreed and isn't over. When they do leave, the household is removed, and its contact details and introduction are deleted.
 - Disabling an account stops its emails, and withdraws the invitations that it sent to its household.
-- Disabling the last adult who can sign in also removes their household, even one that's waiting, with all the effects and refusals of an organizer's removal. If that's refused, nobody is disabled. The screen warns of it first, and one that was too old to warn is refused.
+- Disabling the last adult who can sign in also removes their household, even one that's waiting, with all the effects and refusals of an organizer's removal. If that's refused, nobody is disabled. The screen warns of it first, and one that was too old to warn is refused. Once the organizer has confirmed that warning, the household is removed even if another adult has joined it since.
 - Enabling an adult doesn't let their household back in, and one in which nobody can sign in can't be let in.
 - A household that an older build left in with nobody who can sign in stays until an organizer removes it. It's still listed as a match, but no swap can be proposed to it, and its proposals can't be accepted.
 - An email that says that a swap is waiting or agreed is dropped if that has changed before it can be sent.

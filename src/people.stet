@@ -31,7 +31,7 @@ pub fn add_first_admin() {
   )
 }
 
-// `removed_with_them` is the name of the household that disabling them would remove.
+// `removed_with_them` is the household that disabling them would remove.
 pub data Person {
   key id: Text,
   name: Text,
@@ -40,7 +40,7 @@ pub data Person {
   is_invited: Bool,
   is_disabled: Bool,
   may_change: Bool,
-  removed_with_them: Text?,
+  removed_with_them: roster.Entry?,
 }
 
 export query list(staff: Staff) -> List<Person> {
@@ -54,7 +54,8 @@ export query list(staff: Staff) -> List<Person> {
     is_disabled: member.disabled,
     may_change: member.role < staff.role
       or (member.role == staff.role and staff.role >= Role.admin.rank() and member.id != staff.id),
-    removed_with_them: removed_with(db, accounts, member.id).map(id => db.household(id).name),
+    removed_with_them: removed_with(db, accounts, member.id)
+      .map(id => roster.entry(db, accounts, id)),
   })
 }
 

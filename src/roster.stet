@@ -28,7 +28,7 @@ fn entries(db: State, accounts: Members) -> List<Entry> {
     .filter(it => not it.adults.is_empty())
 }
 
-fn entry(db: State, accounts: Members, id: Str) -> Entry {
+pub fn entry(db: State, accounts: Members, id: Str) -> Entry {
   household = db.household(id)
   adults = db.adults_of(id).map(user_id => Adult {
     name: account.name_of(db, user_id),

@@ -219,6 +219,19 @@ test "a change from before Remove is pressed doesn't stop it either, though it s
   })
 }
 
+test "an organizer is still stopped if another has just let that household in" with test_tabs {
+  play(() => {
+    (admin, _) = (open_school(), applicant("Bo", 1))
+    tab = admin.open_tab("/organize/households")
+    tab.click("Remove Bo")
+    admit_household(admin, "Bo")
+    test_tabs.wait(30s)
+    tab.click("Remove the household")
+    expect tab.is_visible("Another organizer has just decided about that household.")
+    expect entry_of(admin, "Bo").standing is :admitted
+  })
+}
+
 test "a swap that's accepted during a removal doesn't outlive it" {
   removal = each(Removal.all)
   play(() => {

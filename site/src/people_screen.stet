@@ -1,20 +1,43 @@
 // The organizer's list of accounts. For anyone else the query is refused, and they get the error
 // page.
+import calls
 import fields
 import icons { Icon }
 import extra/data_table
-import widgets/dialog
 import widgets/menus
-import ../../share/words
 import ../../src/account
 import ../../src/people { Person }
 import ../../src/roles { Role }
+import ../../src/roster { Entry }
 import ./layout { Field }
 import ./organize_layout { Organize }
+import ./removal_dialog { RemovalDialog }
 
 view PeopleScreen() at "/organize/people" in Organize {
   live everyone = await Server.people.list()
   live is_admin = await Server.account.is_admin()
+  var disabling: Person? = none
+
+  action disable(person: Person) {
+    overlap if running
+
+    if person.removed_with_them is not none {
+      @disabling = person
+      return
+    }
+
+    await Server.people.set_disabled(person.id, true, may_remove_household: false)
+  }
+
+  action disable_and_remove(person: Person, household: Entry) {
+    overlap if running
+
+    @disabling = none
+    await Server.people.set_disabled(person.id, true, may_remove_household: true)
+
+    // That leaves it in if another adult has joined since the question was asked.
+    await Server.roster.remove(calls.Seen.of(household))
+  }
 
   <title>"Accounts"</title>
   <InviteForm is_admin={@is_admin}/>
@@ -22,7 +45,16 @@ view PeopleScreen() at "/organize/people" in Organize {
   <p class="muted">
     "Disabling the last adult who can sign in removes their household too. Otherwise its swaps stay."
   </p>
-  <PeopleTable everyone={@everyone} is_admin={@is_admin}/>
+  <PeopleTable everyone={@everyone} is_admin={@is_admin} on.disable={disable(value)}/>
+  if @disabling is some(person) and person.removed_with_them is some(household) {
+    <RemovalDialog
+      title="Disable {person.name}, and remove {household.profile.name}?"
+      detail="Nobody else there can sign in, so that household is removed too. Any swaps or single days that it has ahead are canceled, and enabling the account won't undo that."
+      accept="Disable and remove"
+      on.confirm={disable_and_remove(person, household)}
+      on.close={@disabling = none}
+    />
+  }
 }
 
 view InviteForm(is_admin: Bool) {
@@ -65,7 +97,7 @@ fn status(person: Person) -> Text {
   if person.is_disabled { "Disabled" } else if person.is_invited { "Invited" } else { "Active" }
 }
 
-view PeopleTable(everyone: List<Person>, is_admin: Bool) {
+view PeopleTable(everyone: List<Person>, is_admin: Bool, on.disable: Person) {
   live rows = everyone.map(it => Row {
     id: it.id,
     name: it.name,
@@ -89,31 +121,14 @@ view PeopleTable(everyone: List<Person>, is_admin: Bool) {
       if field != "actions" {
         "{@table.cell_text(row, field)}"
       } else if everyone.first_where(it => it.id == row.id) is some(person) and person.may_change {
-        <PersonMenu person={person} is_admin={is_admin}/>
+        <PersonMenu person={person} is_admin={is_admin} on.disable={on.disable(person)}/>
       }
     }
   </data_table.Table>
   <data_table.Footer table={@table}/>
 }
 
-view PersonMenu(person: Person, is_admin: Bool) {
-  action disable() {
-    skip if running
-
-    household = copy person.removed_with_them
-    if household is some(name) {
-      is_sure = await dialog.confirm(
-        "Disable {person.name}, and remove {name}?",
-        detail: "Nobody else there can sign in, so that household is removed too. Any swaps or single days that it has ahead are canceled, and enabling the account won't undo that. {words.calling_off_counts}",
-        accept: "Disable and remove",
-        is_destructive: true,
-      )
-      if not is_sure { return }
-    }
-
-    await Server.people.set_disabled(person.id, true, may_remove_household: household is not none)
-  }
-
+view PersonMenu(person: Person, is_admin: Bool, on.disable) {
   <menus.Menu aria-label="Change {person.email}" class="ghost icon">
     view label() { <Icon name={icons.ellipsis}/> }
     for role in Role.all.filter(it => is_admin and it != person.role) key role {
@@ -128,7 +143,7 @@ view PersonMenu(person: Person, is_admin: Bool) {
         "Enable"
       </menus.MenuItem>
     } else {
-      <menus.MenuItem on.click={disable()}>"Disable"</menus.MenuItem>
+      <menus.MenuItem on.click={on.disable()}>"Disable"</menus.MenuItem>
     }
     if person.is_invited {
       <menus.MenuItem on.click={Server.people.withdraw(person.id)}>

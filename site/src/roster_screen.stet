@@ -2,33 +2,51 @@
 import calls
 import fields
 import extra/data_table
-import widgets/dialog
 import ../../share/words
 import ../../src/balances { Totals }
 import ../../src/roster { Entry }
 import ./organize_layout { Organize }
+import ./removal_dialog { RemovalDialog }
 
 view RosterScreen() at "/organize/households" in Organize {
   live entries = await Server.roster.list()
   live totals = await Server.balances.totals()
   live waiting = @entries.filter(entry => entry.standing is :waiting)
+  var removing: Entry? = none
+
+  // This has no `deciding_on`, which the household's own edits would stop.
+  action remove(entry: Entry) {
+    overlap if running
+
+    @removing = none
+    await Server.roster.remove(calls.Seen.of(entry))
+  }
 
   <title>"Households"</title>
   if not @waiting.is_empty() {
     <h2>"Waiting to be let in"</h2>
     <ul class="list">
-      for entry in @waiting { <Applicant entry={entry}/> }
+      for entry in @waiting { <Applicant entry={entry} on.remove={@removing = entry}/> }
     </ul>
   }
   <h2>"Households"</h2>
-  <RosterTable entries={@entries.filter(entry => entry.standing is not :waiting)} totals={@totals}/>
+  <RosterTable entries={@entries.filter(entry => entry.standing is not :waiting)} totals={@totals} on.remove={@removing = value}/>
+  if @removing is some(entry) {
+    <RemovalDialog
+      title="Remove {entry.profile.name}?"
+      detail="They won't see the other households. Any swaps or single days that they have ahead are canceled."
+      accept="Remove the household"
+      on.confirm={remove(entry)}
+      on.close={@removing = none}
+    />
+  }
 }
 
 fn adults(entry: Entry) -> Text {
   entry.adults.map(adult => "{adult.name} ({adult.email})").join(", ")
 }
 
-view Applicant(entry: Entry) {
+view Applicant(entry: Entry, on.remove) {
   <li class="applicant">
     <div>
       <b>{entry.profile.name}</b>
@@ -36,7 +54,7 @@ view Applicant(entry: Entry) {
       <small>{adults(entry)}</small>
       if not entry.profile.introduction.is_blank() { <p>{entry.profile.introduction}</p> }
     </div>
-    <Decision entry={entry}/>
+    <Decision entry={entry} on.remove={on.remove()}/>
   </li>
 }
 
@@ -76,7 +94,7 @@ fn rows_for(entries: [Entry], totals: [Totals]) -> List<Row> {
   })
 }
 
-view RosterTable(entries: List<Entry>, totals: List<Totals>) {
+view RosterTable(entries: List<Entry>, totals: List<Totals>, on.remove: Entry) {
   live rows = rows_for(entries, totals)
 
   live columns = [
@@ -101,14 +119,14 @@ view RosterTable(entries: List<Entry>, totals: List<Totals>) {
       if field != "actions" {
         "{@table.cell_text(row, field)}"
       } else if entries.first_where(entry => entry.id == row.id) is some(entry) {
-        <Decision entry={entry}/>
+        <Decision entry={entry} on.remove={on.remove(entry)}/>
       }
     }
   </data_table.Table>
   <data_table.Footer table={@table}/>
 }
 
-view Decision(entry: Entry) {
+view Decision(entry: Entry, on.remove) {
   live name = entry.profile.name
   live decision = calls.deciding_on(entry)
 
@@ -122,20 +140,7 @@ view Decision(entry: Entry) {
     </button>
   }
   if entry.standing is not :removed {
-    <button
-      class="ghost"
-      aria-label="Remove {@name}"
-      on.click={
-        if await dialog.confirm(
-          "Remove {@name}?",
-          detail: "They won't see the other households. Any swaps or single days that they have ahead are canceled. {words.calling_off_counts}",
-          accept: "Remove the household",
-          is_destructive: true,
-        ) {
-          await Server.roster.remove(@decision.seen)
-        }
-      }
-    >
+    <button class="ghost" aria-label="Remove {@name}" on.click={on.remove()}>
       "Remove"
     </button>
   }
