@@ -10,6 +10,7 @@ import ./households { applicant, entry_of, Profile, remove_household }
 import ./main { play }
 import ./people { invited, promote, set_account_disabled }
 import ./roster
+import ./single_days { open_street, Street }
 import ./swaps { ann_and_bo, chicago, Family, family, mar_12, mar_19, open_school, wait_until }
 import ./days
 import ./contacts
@@ -302,5 +303,26 @@ test "new closures are announced in one mail, but not to a waiting household or 
     expect mail_to("ann", since)[1..3] == ["Fri, Apr 2, 2027", "Mon, Apr 5, 2027"]
     expect since.outgoing_calls("MAIL ann@example.com").size == 1
     expect mail_to("bo", since).is_empty() and mail_to("cy", since).is_empty()
+  })
+}
+
+test "a closure in the next week is mailed to every household in the swap, whatever it has answered" {
+  (first, last, to_all) = each<(Date, Date?, Bool)>(
+    (on("2027-03-02"), none, true),
+    (on("2027-03-08"), none, true),
+    (on("2027-03-08"), some(on("2027-03-10")), true),
+    (on("2027-03-09"), none, false),
+  )
+  play(() => {
+    Street { admin, bo, .. } = open_street()
+    _ = (applicant("Eve", 1), family(admin, "Flo", 1, []))
+    remove_household(admin, "Flo")
+    admin.send(Server.closures.add("Holiday", on("2028-05-01"), none))
+    bo.answer(on("2028-05-01"), :other_plans)
+    since = quiet_moment()
+    admin.send(Server.closures.add("Snow", first, last))
+    wait(10s)
+    expect mail_counts(["ann", "bo", "cy", "di", "eve", "flo"], since)
+      == if to_all { [1, 1, 1, 1, 0, 0] } else { [0, 1, 0, 0, 0, 0] }
   })
 }
