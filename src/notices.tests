@@ -11,7 +11,9 @@ import ./main { play }
 import ./people { invited, promote, set_account_disabled }
 import ./roster
 import ./single_days { open_street, Street }
-import ./swaps { ann_and_bo, chicago, Family, family, mar_12, mar_19, open_school, wait_until }
+import ./swaps {
+  ann_and_bo, chicago, Family, family, mar_12, mar_19, open_school, set_up_school, wait_until,
+}
 import ./days
 import ./contacts
 
@@ -324,5 +326,38 @@ test "a closure in the next week is mailed to every household in the swap, whate
     wait(10s)
     expect mail_counts(["ann", "bo", "cy", "di", "eve", "flo"], since)
       == if to_all { [1, 1, 1, 1, 0, 0] } else { [0, 1, 0, 0, 0, 0] }
+  })
+}
+
+type Hours = Int where 0 <= it < 7 * 24
+type DaysAhead = Int where 0 <= it <= 10
+type MoreDays = Int where 0 <= it <= 3
+
+test "each household hears once of a closure within a week, at whatever hour it's listed" (
+  hours: Hours,
+  ahead: DaysAhead,
+  more: MoreDays,
+) {
+  set_time_limit(5m)
+  play(() => {
+    admin = set_up_school(chicago)
+    admin.send(Server.closures.add("Holiday", on("2028-05-01"), none))
+    _ = (family(admin, "Ann", 1, []), family(admin, "Bo", 1, [:other_plans]))
+    wait_until("2027-03-02T00:30")
+    wait(1h * hours)
+    today = 2 + hours / 24
+    days =
+      List.filled_by(more + 1, i => Date.of(2027, 3, today + ahead + i) else panic("it's in March"))
+
+    // A break is listed without its weekends.
+    listed = days.filter(day => more == 0 or day.weekday() <= 5)
+    first = listed.first() else return
+    since = quiet_moment()
+    admin.send(Server.closures.add("Snow", days[0], days.last()))
+    for (name, is_told) in [("ann", first.day - today <= 7), ("bo", true)] {
+      told = mail_to(name, since).filter(line => line.ends_with(", 2027"))
+      expect told == if is_told { listed.map(dates.full) } else { [] }
+      expect subjects_to(name, since).size <= 1
+    }
   })
 }
