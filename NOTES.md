@@ -63,13 +63,14 @@ What these notes say of a proposal, a swap or a swap's days goes for a single da
 - For each household, the hardest day is the one that the fewest other households could swap for. A tie goes to the day on which the school is shortest of places, and then to the earlier one.
 - One server is one school. Anyone can make an account, but an organizer lets each household in.
 - In a day, a household can make up to 100 proposals and send up to 10 invitations, and an account can start up to 5 households. Answering, withdrawing and canceling have no limit.
+- A closure for today or any of the next seven days is emailed to every household in the swap, and a break that starts by then is one email. Later closures are only emailed to households that had answered all the earlier ones.
 - An email about anything that has closed or been canceled goes by what's booked when it's sent. If the same children are then booked with the same host on one of its days, it says that this day is still on. If that's so of all its days, it isn't sent.
 
 ### The rest
 - A day passes at midnight in the school's time zone. Today can still be listed, answered for and swapped.
 - No closure can be listed until an admin has set the zone, and the organizer's screens say so. Any that an older build listed stay, and go by UTC until then.
 - A new time zone is refused while it would change today's date to or from a day of an agreed swap. A proposal that has run out doesn't come back with it.
-- A closure can be up to 550 days ahead. A break of up to 31 days is added at once, without its weekends.
+- A closure can be up to 550 days ahead. A break of up to 31 days is added at once, without its weekends. For its email, it starts on the first day that it adds to the list.
 - A household has 1 to 10 children and up to 4 adults, and offers 1 to 12 places. An organizer's own household needs no letting in.
 - A proposal holds no places, so a household can ask several others for the same day, with up to 30 proposals waiting. One that stops being possible is closed for good.
 - A proposal runs out at 9:00 am on its first day, by the school's clock, or an hour after it was made if that's later. It never outlasts its first day, and one from a build that didn't record when it was made runs out at 9:00 am. It then can't be accepted, declined or withdrawn, and is listed as "No longer possible".
@@ -94,5 +95,5 @@ What these notes say of a proposal, a swap or a swap's days goes for a single da
 - A household that an older build left in with nobody who can sign in stays until an organizer removes it. It's still listed as a match, but no swap can be proposed to it, and its proposals can't be accepted.
 - An email that says that a swap is waiting or agreed is dropped if that has changed before it can be sent.
 - A day that's still on is named in the subject too, and the email leaves out any reason that would rule that day out, such as that its host can no longer host. Its balance is the one from when the booking ended. An email that's dropped stays dropped, and if the new booking is canceled, that has its own.
-- Nobody is emailed about their own action. New closures are only emailed to households that had answered all the earlier ones. An email never has contact details, unless someone types them in a message.
+- Nobody is emailed about their own action. An email never has contact details, unless someone types them in a message.
 - "Add to calendar" saves a copy, which doesn't change if the swap is canceled.

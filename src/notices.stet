@@ -241,16 +241,20 @@ fn announce_invitation(db: State, edit tx: Tx, address: Str, id: Str) {
   letters.send(edit tx, :address(address), letter)
 }
 
-// A household that already had a day to answer isn't told again. Otherwise listing a year's
-// closures would send everyone an email for each.
+const short_notice_days = 7
+
+// Everyone is told of a closure at short notice. For a later one, a household that already had a
+// day to answer isn't told again, or listing a year's closures would send it an email for each.
 fn announce_closures(before: State, edit tx: Tx, added: [Date]) {
   listed = added.map(dates.full).join("\n")
   text = "School is closed on:\n\n{listed}\n\nCould you host, or do you need cover? There may be more days on the list."
   letter = Letter { subject: "School's closed again", text, screen: "days" }
-  earlier = before.closures.all().from(state.today(before.school, tx.now)).keys()
+  today = state.today(before.school, tx.now)
+  is_soon = added.any(day => time.days_between(today, day) <= short_notice_days)
+  earlier = before.closures.all().from(today).keys()
   for (id, household) in before.households.all().to_list() {
     is_up_to_date = earlier.all(day => before.marks.has((day, id)))
-    if household.standing is :admitted and is_up_to_date {
+    if household.standing is :admitted and (is_soon or is_up_to_date) {
       tell_household(before, edit tx, id, letter)
     }
   }
