@@ -36,6 +36,7 @@ view PeopleScreen() at "/organize/people" in Organize {
     await Server.people.set_disabled(person.id, true, may_remove_household: true)
 
     // That leaves it in if another adult has joined since the question was asked.
+    // allow(unchecked-edit): the household's own edits mustn't stop this.
     await Server.roster.remove(calls.Seen.of(household))
   }
 

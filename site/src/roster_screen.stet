@@ -14,11 +14,12 @@ view RosterScreen() at "/organize/households" in Organize {
   live waiting = @entries.filter(entry => entry.standing is :waiting)
   var removing: Entry? = none
 
-  // This has no `deciding_on`, which the household's own edits would stop.
   action remove(entry: Entry) {
     overlap if running
 
     @removing = none
+
+    // allow(unchecked-edit): the household's own edits mustn't stop this.
     await Server.roster.remove(calls.Seen.of(entry))
   }
 
@@ -30,7 +31,11 @@ view RosterScreen() at "/organize/households" in Organize {
     </ul>
   }
   <h2>"Households"</h2>
-  <RosterTable entries={@entries.filter(entry => entry.standing is not :waiting)} totals={@totals} on.remove={@removing = value}/>
+  <RosterTable
+    entries={@entries.filter(entry => entry.standing is not :waiting)}
+    totals={@totals}
+    on.remove={@removing = value}
+  />
   if @removing is some(entry) {
     <RemovalDialog
       title="Remove {entry.profile.name}?"
@@ -140,8 +145,6 @@ view Decision(entry: Entry, on.remove) {
     </button>
   }
   if entry.standing is not :removed {
-    <button class="ghost" aria-label="Remove {@name}" on.click={on.remove()}>
-      "Remove"
-    </button>
+    <button class="ghost" aria-label="Remove {@name}" on.click={on.remove()}>"Remove"</button>
   }
 }
