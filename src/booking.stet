@@ -94,20 +94,11 @@ fn problem_with(db: State, visit: Visit, today: Date) -> Problem? {
 
 // Books its days, and closes the other proposals that needed the same days or places.
 pub fn agree(edit db: State, id: Str, swap: Swap, now: SchoolTime) {
-  spec start = db
   agreed = Swap { ..swap, status: :agreed, repeats: debts.repeats_in(db, swap) }
   if agreed.credit() is some(credit) { book_credit(edit db, id, credit, now.today) }
   book(edit db, id, swap.at_partner())
   if swap.at_proposer() is some(visit) { book(edit db, id, visit) }
   db.swaps.put(id, agreed)
-
-  // A day that it counts was neither booked nor given before, so no other swap counts it.
-  prove if harms.is_safe(start)
-      and start.swaps.row(id)?.status == :proposed
-      and harms.counts_each_date_once(start) {
-    harms.counts_each_date_once(db)
-  }
-
   close_blocked_proposals(edit db, now)
 }
 
@@ -241,11 +232,13 @@ pub fn close_blocked_proposals(edit db: State, now: SchoolTime) {
   claim identical(db, State { ..old db, swaps: db.swaps })
   claim db.swaps.has_same_origin(old db.swaps)
   claim every id: Text { db.swaps.row(id) == after_closing(old db, id, now) }
-  claim every day: Date, host: Text, guest: Text {
-    harms.was_given(db, day, host, guest) == harms.was_given(old db, day, host, guest)
-  }
 
-  claim if harms.counts_each_date_once(old db) { harms.counts_each_date_once(db) }
+  // The limit of two depends on the swaps, but closing some doesn't make another possible again.
+  claim every id: Text {
+    if db.swaps.row(id) is some(swap) and (old db).swaps.row(id) != swap {
+      deadlines.has_run_out(swap, now) or not may_be_agreed(db, swap, now.today)
+    }
+  }
 
   spec start = db
   ids = db.swaps.all_by(it => it.proposed).keys()
@@ -283,6 +276,10 @@ pub fn close_blocked_proposals(edit db: State, now: SchoolTime) {
           and owes_too_much(db, known, swap.at_partner())) {
       db.swaps.put(id, Swap { ..swap, status: :ended(:lapsed) })
     }
+  }
+
+  prove every day: Date, host: Text, guest: Text {
+    harms.was_given(db, day, host, guest) == harms.was_given(start, day, host, guest)
   }
 }
 

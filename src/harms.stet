@@ -4,7 +4,9 @@
 import time { Date }
 import server/members { Members }
 import ./deadlines
+import ./invariants
 import ./rows { Cause, Credit, Swap }
+import ./rules
 import ./state { SchoolTime, State }
 
 pub spec fn is_safe(db: State) -> Bool {
@@ -142,7 +144,7 @@ pub proof fn nobody_hosts_while_their_own_children_are_away(
 // This isn't part of `is_safe`, since an older build may have counted one twice.
 
 // Only one booking of it counts, and a credit for it can only be that booking's.
-pub spec fn counts_each_date_once(db: State) -> Bool {
+spec fn counts_each_date_once(db: State) -> Bool {
   (every one: Text, other: Text, day: Date, host: Text, guest: Text {
     if counts(db, one, day, host, guest) and counts(db, other, day, host, guest) { one == other }
   })
@@ -164,6 +166,7 @@ spec fn counts(db: State, id: Text, day: Date, host: Text, guest: Text) -> Bool 
 
 // Whether it counted as given when some booking was canceled.
 pub spec fn was_given(db: State, day: Date, host: Str, guest: Str) -> Bool {
+  opaque
   any id: Text { was_given_in(db, id, day, host, guest) }
 }
 
@@ -179,6 +182,39 @@ spec fn has_day(swap: Swap, day: Date, host: Str, guest: Str) -> Bool {
 
 spec fn has_given(swap: Swap, day: Date) -> Bool {
   swap.days_given == 2 or (swap.days_given == 1 and day == swap.first_day())
+}
+
+// state.stet proves that every change meets these conditions, apart from the first two.
+pub proof fn no_change_counts_a_date_twice(
+  before: State,
+  after: State,
+  user_id: Str,
+  is_organizer: Bool,
+  today: Date,
+) {
+  require is_safe(before), counts_each_date_once(before)
+  require after.swaps.has_same_origin(before.swaps), after.credits.has_same_origin(before.credits)
+  require is_safe(after), counts_only_new_days(before, after)
+  require rules.swaps_only_by_consent(before, after, user_id, is_organizer)
+  require rules.records_the_days_given(before, after, user_id, today)
+  require rules.records_the_repeats(before, after)
+  require invariants.counts_each_unreturned_day(before, after)
+  claim counts_each_date_once(after)
+
+  // A booking only starts to count a day that no other did.
+  prove every id: Text, day: Date, host: Text, guest: Text {
+    if counts(after, id, day, host, guest) and not counts(before, id, day, host, guest) {
+      sends(after, id, guest, day)
+        and not before.visits.has((day, guest))
+        and not was_given(before, day, host, guest)
+    }
+  }
+
+  prove every id: Text {
+    if after.credits.row(id) is some(credit) {
+      counts(after, id, credit.day, credit.to, credit.from)
+    }
+  }
 }
 
 pub proof fn no_date_is_owed_twice(db: State, one: Text, other: Text) {
@@ -263,7 +299,8 @@ pub spec fn is_in_but_shut_out(db: State, accounts: Members, household: Text) ->
 }
 
 // A day that's booked again isn't owed again. So a new booking has a credit just when only one of
-// its days is new, and that credit is for that day.
+// its days is new, and that credit is for that day. It marks each day that isn't new as a repeat,
+// and takes over none that's booked.
 pub spec fn counts_only_new_days(before: State, after: State) -> Bool {
   every id: Text {
     if after.swaps.row(id) is some(swap)
@@ -273,6 +310,11 @@ pub spec fn counts_only_new_days(before: State, after: State) -> Bool {
       to_one = not was_given(before, swap.partner.hosts_on, other, one)
       to_other = swap.proposer.hosts_on is some(day) and not was_given(before, day, one, other)
       is_credited(after.credits.row(id), swap, to_one, to_other)
+        and (to_one or swap.repeats.at_partner)
+        and not before.visits.has((swap.partner.hosts_on, one))
+        and if swap.proposer.hosts_on is some(day) {
+          (to_other or swap.repeats.at_proposer) and not before.visits.has((day, other))
+        }
     }
   }
 }

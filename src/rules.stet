@@ -179,9 +179,12 @@ pub fn records_the_days_given(before: State, after: State, user_id: Str, today: 
 pub fn records_the_repeats(before: State, after: State) -> Bool {
   after.swaps.all_changes(before.swaps, (_, was, now) => {
     swap = now else return true
-    if swap.status is :agreed { return swap.repeats == debts.repeats_in(before, swap) }
-    swap.repeats == (was?.repeats else Repeats {})
+    swap.status is :agreed or swap.repeats == (was?.repeats else Repeats {})
   })
+    and after.swaps.all_changes(before.swaps, (_, _, now) => {
+      swap = now else return true
+      swap.status is not :agreed or swap.repeats == debts.repeats_in(before, swap)
+    })
 }
 
 pub fn lets_off_only_own_debtors(before: State, after: State, user_id: Str, today: Date) -> Bool {

@@ -4,6 +4,7 @@ import time { Date }
 import tzdata
 import server/backend { Staff, Tx, User }
 import ./booking
+import ./harms
 import ./roles { Role }
 import ./rows { School, SchoolName }
 import ./state { State }
@@ -43,6 +44,10 @@ export mutation update(_: Staff, edit db: State, edit tx: Tx, change: Edit<Detai
 
 // A swap's days decide who owes a day, and who sees whose contact details.
 fn check_keeps_swaps(db: State, today: Date, new_today: Date) {
+  claim if succeeds and harms.is_safe(db) and harms.is_safe_from(db, today) {
+    harms.is_safe_from(db, new_today)
+  }
+
   if new_today == today { return }
   (first, last) = (min(today, new_today), max(today, new_today))
   if db.visits.all().keys().any(((day, _)) => first <= day <= last) {

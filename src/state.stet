@@ -415,10 +415,6 @@ pub State is saved_state.Stored {
       }
 
       proved require if harms.is_safe(before) { harms.counts_only_new_days(before, after) }
-      proved require if harms.is_safe(before) and harms.counts_each_date_once(before) {
-        harms.counts_each_date_once(after)
-      }
-
       proved require harms.loses_no_day_of_cover(before, after, tx.user_id, date)
       proved require if harms.is_safe(before) { harms.wipes_out_no_debt(before, after, date) }
       proved require harms.binds_nobody_to_a_spent_day(before, after, now)

@@ -151,6 +151,7 @@ export mutation cancel(
     days.put_answer(edit db, day, home.id, choice.answer, now.today)
   }
 
+  prove db.swaps.row(id)?.status == :ended(:canceled(by: home.id, message))
   booking.close_blocked_proposals(edit db, now)
 }
 
