@@ -3,18 +3,21 @@ import time
 import server/access_test { Customer }
 import server/scenarios { Reply, TestClient, anonymous, checkpoint, wait }
 import server/two_worlds
-import ./account { joined, signed_in }
-import ./adults { partner_of }
-import ./balances { Debt, let_off_a_day }
+import ./adults
+import ./balances { Debt }
 import ./closures
 import ./contacts
-import ./households { admit_household, applicant, Profile, remove_household }
-import ./main { play }
-import ./people { invited }
-import ./rows { HouseholdName }
-import ./school
-import ./swaps { ann_and_bo, family, Family, mar_5, mar_12, mar_19, open_school }
 import ./days
+import ./households { Profile }
+import ./main { play }
+import ./people
+import ./rows { HouseholdName }
+import ./scenes {
+  admit_household, ann_and_bo, applicant, Family, family, invited, joined, let_off_a_day, mar_5,
+  mar_12, mar_19, open_school, partner_of, remove_household, signed_in,
+}
+import ./school
+import ./swaps
 
 // This fails if a user can see or change what's another's, or use what's only for organizers. It
 // finds each export by itself. What's meant to be shared is listed here.

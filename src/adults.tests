@@ -1,29 +1,16 @@
 import test_tabs { css }
 import server/private_rows { Private }
 import server/scenarios { TestClient }
-import ./account { joined }
-import ./households { admit_household, applicant, entry_of, remove_household }
 import ./main { play }
 import ./own_swaps
-import ./people { set_account_disabled }
 import ./roster
 import ./rows { Contact, Standing }
-import ./swaps { ann_and_bo, chicago, Family, mar_5, open_school, refusal, wait_until }
+import ./scenes {
+  admit_household, adult_id, ann_and_bo, applicant, chicago, entry_of, joined, mar_5, open_school,
+  partner_of, refusal, remove_household, set_account_disabled, start_of, wait_until,
+}
 
 with scenarios
-
-// Returns a second adult in that household.
-pub fn partner_of(first: Family, name: Str) -> Family {
-  client = joined(name)
-  first.client.send(Server.adults.invite("{name}@example.com"))
-  client.send(Server.adults.join(first.id))
-  Family { ..first, client }
-}
-
-pub fn adult_id(client: TestClient, name: Str) -> Text {
-  client.send(Server.adults.list()).joined.first_where(it => it.name == name)?.id
-    else panic("not listed")
-}
 
 test "a second adult is invited, joins, and accepts a swap for the household" with test_tabs {
   play(() => {
@@ -214,6 +201,6 @@ test "a household that closes leaves no contact details behind" {
   })
 
   db.contacts.put("ann", Private("ann", Contact { phone: "555", address: "", care_notes: "" }))
-  close(edit db, "ann", state.start_of(mar_5))
+  close(edit db, "ann", start_of(mar_5))
   expect not db.contacts.has("ann") and db.household("ann").introduction == ""
 }

@@ -1,10 +1,10 @@
 // Each of these can be undone and done again, and each time it emails someone else.
 import server/scenarios { checkpoint, wait }
-import ./account { joined }
-import ./adults { adult_id, partner_of }
+import ./adults
 import ./households { Profile }
 import ./main { play }
-import ./swaps { ann_and_bo, open_school, refusal }
+import ./scenes { adult_id, ann_and_bo, joined, mar_5, mar_12, open_school, partner_of, refusal }
+import ./swaps
 
 with scenarios
 
@@ -48,7 +48,7 @@ test "a household can't flood another with proposals, and can still answer and c
     for _ in 0..100 { ann.client.send(Server.swaps.withdraw(ann.propose(bo))) }
     expect refusal(() => _ = ann.propose(bo))
       == "You can make up to 100 proposals a day. Try again tomorrow."
-    id = bo.propose(ann, we_host: swaps.mar_12, they_host: swaps.mar_5)
+    id = bo.propose(ann, we_host: mar_12, they_host: mar_5)
     ann.accept(id)
     ann.cancel(id)
     wait(24h)

@@ -3,13 +3,15 @@ import tasks
 import test_tabs { css }
 import server/scenarios { TestClient }
 import server/two_worlds
-import ./adults { adult_id, partner_of }
-import ./debts { agree_the_swap, Outcome, owed_to }
-import ./households { remove_household }
+import ./adults
+import ./debts { Outcome }
+import ./inbox { mail_to, quiet_moment, subjects_to }
 import ./main { play }
-import ./notices { mail_to, quiet_moment, subjects_to }
-import ./single_days { open_street, Street }
-import ./swaps { Family, mar_5, mar_12, mar_19, mar_26, refusal, wait_until }
+import ./scenes {
+  adult_id, agree_the_swap, let_off_a_day, mar_5, mar_12, mar_19, mar_26, open_street, owed_to,
+  partner_of, refusal, remove_household, Street, wait_until,
+}
+import ./swaps
 
 with scenarios
 
@@ -95,12 +97,6 @@ test "no other household can tell whether a day is owed" {
 }
 
 // ## Letting off
-
-// Lets them off, having seen what they owe, as the page would.
-pub fn let_off_a_day(client: TestClient, debtor: Family) {
-  days = client.send(Server.balances.list()).first_where(it => it.id == debtor.id)?.days else 0
-  client.send(Server.balances.let_off(Seen.of(Debt { household_id: debtor.id, days })))
-}
 
 // It's March 20, and Bo has hosted Cy twice.
 fn cy_owes_bo_two_days() -> Street {

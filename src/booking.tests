@@ -5,23 +5,25 @@
 import calls { CallError, Edit }
 import time { Date }
 import server/scenarios { TestClient, wait }
-import ./account { signed_in }
-import ./adults { adult_id, partner_of }
-import ./balances { let_off_a_day }
+import ./account
+import ./adults
+import ./balances
 import ./closures
 import ./contacts
 import ./days
 import ./hosting { Instead }
-import ./households { admit_household, Profile, remove_household }
+import ./households { Profile }
 import ./main { play }
 import ./matches
 import ./own_swaps { OwnSwap, Stage }
-import ./people { promote, set_account_disabled }
 import ./plain_school { Deal, Fate, Home, PlainSchool, Stay }
 import ./rows { Answer, Children, HouseholdName }
-import ./school { set_zone }
+import ./scenes {
+  admit_household, Family, family, let_off_a_day, mar_5, mar_12, mar_19, open_school, partner_of,
+  promote, remove_household, set_account_disabled, set_zone, signed_in,
+}
 import ./swaps
-import ./swaps { family, Family, mar_5, mar_12, mar_19, open_school, Terms }
+import ./swaps { Terms }
 
 with scenarios
 

@@ -2,10 +2,9 @@
 import test_tabs { css }
 import server/scenarios { anonymous, wait }
 import ../share/dates { on }
-import ./account { joined }
-import ./main { play }
 import ./coverage
-import ./swaps { set_up_school }
+import ./main { play }
+import ./scenes { joined, set_up_school }
 
 with scenarios
 

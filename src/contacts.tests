@@ -1,12 +1,15 @@
 import test_tabs { css }
 import server/scenarios { TestClient, anonymous, wait }
 import server/two_worlds { Worlds }
-import ./adults { adult_id, partner_of }
+import ./adults
 import ./closures
-import ./households { admit_household, Profile, remove_household }
+import ./households { Profile }
 import ./main { play }
 import ./own_swaps
-import ./swaps { ann_and_bo, Family, family, mar_5, mar_12, mar_19, open_school }
+import ./scenes {
+  admit_household, adult_id, ann_and_bo, Family, family, mar_5, mar_12, mar_19, open_school,
+  partner_of, remove_household,
+}
 
 with scenarios
 

@@ -1,9 +1,8 @@
 import test_tabs { css }
 import server/scenarios
 import ./days
-import ./households { applicant }
 import ./main { play }
-import ./swaps { ann_and_bo, family, mar_5, open_school }
+import ./scenes { ann_and_bo, applicant, family, mar_5, open_school }
 
 with scenarios
 

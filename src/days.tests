@@ -1,11 +1,9 @@
 import test_tabs { css }
 import server/scenarios { wait }
 import ../share/dates { on }
-import ./account { joined }
-import ./households { applicant }
-import ./main { play }
-import ./swaps { ann_and_bo, open_school, set_up_school }
 import ./closures
+import ./main { play }
+import ./scenes { ann_and_bo, applicant, joined, open_school, set_up_school }
 
 with scenarios
 

@@ -6,14 +6,16 @@ import server/scenarios { wait }
 import ../share/dates { on }
 import ./days
 import ./home
+import ./inbox { mail_to, quiet_moment }
 import ./main { play }
 import ./matches
 import ./navigation
-import ./notices { mail_to, quiet_moment }
 import ./own_swaps
 import ./rows { Proposer, Side }
-import ./school { set_zone }
-import ./swaps { ann_and_bo, chicago, Family, mar_5, mar_12, open_school, refusal, wait_until }
+import ./scenes {
+  ann_and_bo, chicago, Family, mar_5, mar_12, open_school, refusal, set_zone, wait_until,
+}
+import ./swaps
 
 with scenarios
 

@@ -5,30 +5,20 @@ import test_tabs { css }
 import server/scenarios { kill, start }
 import ../share/dates { on }
 import ../share/words
-import ./balances { let_off_a_day }
+import ./balances
 import ./booking
 import ./closures
-import ./households { admit_household, remove_household }
+import ./inbox { mail_to, quiet_moment }
 import ./main { play }
-import ./notices { mail_to, quiet_moment }
-import ./people { promote }
 import ./rows { Children, Ending, Household, Message, Proposer, Side, Status }
-import ./school { set_zone }
-import ./single_days { closed, host_on, hosts_offered, open_street, stage_of, Street }
-import ./swaps { Family, mar_5, mar_12, mar_19, mar_26, refusal, wait_until }
+import ./scenes {
+  admit_household, agree_the_swap, closed, Family, host_on, hosts_offered, let_off_a_day, mar_5,
+  mar_12, mar_19, mar_26, open_street, owed_to, promote, refusal, remove_household, set_zone,
+  stage_of, start_of, Street, wait_until,
+}
+import ./swaps
 
 with scenarios
-
-// Returns each balance that they're shown, with the days that the other household owes them.
-pub fn owed_to(viewer: Family) -> List<(Text, Int)> {
-  viewer.client.send(Server.balances.list()).map(it => (it.name, it.days))
-}
-
-pub fn agree_the_swap(ann: Family, bo: Family) -> Text {
-  id = ann.propose(bo)
-  bo.accept(id)
-  id
-}
 
 test "a single day is owed once it has passed, and a swap that's kept counts nothing" {
   play(() => {
@@ -445,7 +435,7 @@ test "a day that an older build booked again counts as it did, and one booked no
   }
 
   expect balance(db, "ann", "bo", mar_19) == 2
-  booking.agree(edit db, "new", swap, state.start_of(mar_5))
+  booking.agree(edit db, "new", swap, start_of(mar_5))
   expect balance(db, "ann", "bo", mar_12) == 2 and balance(db, "ann", "bo", mar_19) == 1
 }
 

@@ -1,10 +1,9 @@
 import test_tabs { BrowserTab, css }
 import server/scenarios { becomes_true }
 import ../share/dates { on }
-import ./account { signed_in }
 import ./closures
 import ./main { play }
-import ./swaps { ann_and_bo, family, mar_12, mar_19, open_school }
+import ./scenes { ann_and_bo, family, mar_12, mar_19, open_school, signed_in }
 
 with scenarios
 

@@ -2,15 +2,15 @@
 import tasks
 import test_tabs { BrowserTab, css }
 import server/scenarios
-import ./adults { partner_of }
 import ./coverage
 import ./days
-import ./debts { agree_the_swap, owed_to }
+import ./inbox { mail_to, quiet_moment, subjects_to }
 import ./main { play }
 import ./matches
-import ./notices { mail_to, quiet_moment, subjects_to }
-import ./single_days { closed, hosts_offered, open_street, stage_of, Street }
-import ./swaps { Family, mar_5, mar_12, mar_19, refusal, wait_until }
+import ./scenes {
+  agree_the_swap, closed, Family, hosts_offered, mar_5, mar_12, mar_19, open_street, owed_to,
+  partner_of, refusal, stage_of, Street, wait_until,
+}
 
 with scenarios
 

@@ -1,33 +1,15 @@
 import test_tabs { css }
 import server/scenarios { TestClient, becomes_true }
-import ./account { joined, signed_in }
-import ./adults { adult_id }
+import ./account
+import ./adults
 import ./main { play }
 import ./roster
 import ./roster { Entry }
-import ./adults
+import ./scenes {
+  admit_household, adult_id, applicant, entry_of, joined, remove_household, signed_in,
+}
 
 with scenarios
-
-// Returns a new parent, whose household has their name and is waiting to be let in.
-pub fn applicant(name: HouseholdName, children: Children) -> TestClient {
-  parent = joined(name.lower_ascii())
-  parent.send(Server.households.create(Profile { name, children }))
-  parent
-}
-
-pub fn entry_of(organizer: TestClient, name: Str) -> Entry {
-  entries = organizer.send(Server.roster.list())
-  copy (entries.first_where(entry => entry.profile.name == name) else panic("not listed"))
-}
-
-pub fn remove_household(organizer: TestClient, name: Str) {
-  organizer.send(Server.roster.remove(calls.Seen.of(entry_of(organizer, name))))
-}
-
-pub fn admit_household(organizer: TestClient, name: Str) {
-  organizer.send(Server.roster.admit(calls.Seen.of(entry_of(organizer, name))))
-}
 
 test "a parent sets up a household, and waits for an organizer to let it in" with test_tabs {
   play(() => {

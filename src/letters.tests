@@ -4,15 +4,16 @@ import calls { Edit }
 import time { Date }
 import server/scenarios { Checkpoint, checkpoint, kill, last_as_reply, set_peer, start, wait }
 import ../share/dates
-import ./adults { partner_of }
 import ./closures
-import ./debts { agree_the_swap }
-import ./households { admit_household, Profile, remove_household }
+import ./households { Profile }
+import ./inbox { quiet_moment }
 import ./main { play }
-import ./notices { quiet_moment }
 import ./own_swaps { OwnSwap }
-import ./single_days { host_on, open_street, Street }
-import ./swaps { Family, mar_5, mar_12, mar_19, refusal, wait_until }
+import ./scenes {
+  admit_household, agree_the_swap, Family, host_on, mar_5, mar_12, mar_19, open_street, partner_of,
+  refusal, remove_household, Street, wait_until,
+}
+import ./swaps
 
 with scenarios
 

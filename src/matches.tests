@@ -1,10 +1,9 @@
 import test_tabs { css }
 import server/scenarios
-import ./households { applicant }
+import ./days
 import ./main { play }
 import ./rows { HouseholdName }
-import ./swaps { ann_and_bo, family, mar_5, mar_12, mar_19, open_school, refusal }
-import ./days
+import ./scenes { ann_and_bo, applicant, family, mar_5, mar_12, mar_19, open_school, refusal }
 
 with scenarios
 

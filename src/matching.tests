@@ -3,6 +3,7 @@ import ../share/dates { on }
 import ./booking
 import ./debts { Owing }
 import ./rows { Answer, Children, Closure, Household, Mark, Proposer, Side, Swap }
+import ./scenes { start_of }
 import ./state { State }
 
 const today = on("2027-03-01")
@@ -126,7 +127,7 @@ test "the matches are exactly the swaps that would be allowed, as places fill up
           )
         )
         .sorted()
-    if allowed.first() is some(swap) { booking.agree(edit db, id, swap, state.start_of(today)) }
+    if allowed.first() is some(swap) { booking.agree(edit db, id, swap, start_of(today)) }
   }
 }
 
@@ -156,7 +157,7 @@ test "the hosts are exactly those whose single day could be booked, as places fi
       found = single_hosts(by_name, everyone.household("{i}"), day, id => owing.may_ask(id))
       expect found.map(it => it.household.id).sorted() == allowed.map(it => it.partner.household)
       if i % 2 == 0 and allowed.first() is some(request) {
-        booking.agree(edit db, "{i} on {day}", request, state.start_of(today))
+        booking.agree(edit db, "{i} on {day}", request, start_of(today))
       }
     }
   }

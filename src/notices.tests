@@ -3,35 +3,22 @@ import server/scenarios {
   Checkpoint, TestClient, checkpoint, kill, last_as_reply, set_peer, start, wait,
 }
 import ../share/dates { on }
-import ./account { joined, signed_in }
-import ./adults { adult_id, partner_of }
+import ./adults
 import ./closures
-import ./households { applicant, entry_of, Profile, remove_household }
-import ./main { play }
-import ./people { invited, promote, set_account_disabled }
-import ./roster
-import ./single_days { open_street, Street }
-import ./swaps {
-  ann_and_bo, chicago, Family, family, mar_12, mar_19, open_school, set_up_school, wait_until,
-}
-import ./days
 import ./contacts
+import ./days
+import ./households { Profile }
+import ./inbox { mail_to, quiet_moment, subjects_to }
+import ./main { play }
+import ./roster
+import ./scenes {
+  adult_id, ann_and_bo, applicant, chicago, entry_of, Family, family, invited, joined, mar_5,
+  mar_12, mar_19, mar_26, open_school, open_street, partner_of, promote, remove_household,
+  set_account_disabled, set_up_school, signed_in, Street, wait_until,
+}
+import ./swaps
 
 with scenarios
-
-// Lets the mail that's on its way arrive first.
-pub fn quiet_moment() -> Checkpoint {
-  wait(10s)
-  checkpoint()
-}
-
-// Returns the lines of the newest mail to them that aren't blank.
-pub fn mail_to(name: Str, since: Checkpoint) -> List<Text> {
-  wait(10s)
-  sent = since.outgoing_calls("MAIL {name}@example.com")
-  if sent.is_empty() { return [] }
-  last_as_reply(sent).body.lines().filter(line => not line.is_blank()).map(line => Text(line))
-}
 
 test "a proposal and its acceptance are each mailed to the others, from their side" {
   play(() => {
@@ -62,7 +49,7 @@ test "no mail about a swap has contact details" {
     details = contacts.Details { phone: "555-0101", address: "12 Elm St", care_notes: "No peanuts" }
     _ = ann.client.send(Server.contacts.update(calls.Edit.of(contacts.Details {}, details)))
     since = quiet_moment()
-    ann.accept(bo.propose(ann, we_host: mar_12, they_host: swaps.mar_5))
+    ann.accept(bo.propose(ann, we_host: mar_12, they_host: mar_5))
     mail = mail_to("bo", since).join("\n")
     expect mail.contains("They will host")
     expect not mail.contains("555-0101")
@@ -98,10 +85,6 @@ test "a cancellation is mailed with its reason, even if the server is killed at 
       },
     ]
   })
-}
-
-pub fn subjects_to(name: Str, since: Checkpoint) -> List<Text> {
-  since.outgoing_calls("MAIL {name}@example.com").map(mail => mail.header("subject"))
 }
 
 test "a swap that's canceled while the relay is down isn't then said to be agreed" {
@@ -211,7 +194,6 @@ fn mail_counts(names: [Str], since: Checkpoint) -> List<Int> {
 test "the organizers and a household's partners hear of its new adult, but not one that it has only asked" {
   play(() => {
     admin = open_school(chicago)
-    mar_26 = on("2027-03-26")
     admin.send(Server.closures.add("Snow", mar_26, none))
     _ = invited("clerk", :organizer)
     (ann, bo) = ann_and_bo(admin)
@@ -237,7 +219,6 @@ test "the organizers and a household's partners hear of its new adult, but not o
 test "each adult hears of it once, though they organize and have two swaps, and the new one doesn't" {
   play(() => {
     admin = open_school()
-    mar_26 = on("2027-03-26")
     admin.send(Server.closures.add("Snow", mar_26, none))
     ann = family(admin, "Ann", 1, [:can_host(1), :needs_cover, :needs_cover, :can_host(1)])
     bo = family(admin, "Bo", 1, [:needs_cover, :can_host(1), :can_host(1), :needs_cover])

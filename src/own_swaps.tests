@@ -1,11 +1,12 @@
 import test_tabs { css }
 import server/scenarios { becomes_true, checkpoint, last_as_reply, wait }
 import ../share/dates { on }
-import ./main { play }
-import ./rows { Answer }
-import ./swaps { ann_and_bo, family, mar_5, open_school }
-import ./navigation
 import ./closures
+import ./main { play }
+import ./navigation
+import ./rows { Answer }
+import ./scenes { ann_and_bo, family, mar_5, open_school }
+import ./swaps
 
 with scenarios
 

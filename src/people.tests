@@ -1,41 +1,18 @@
 import tasks
 import test_tabs { css, open_tab }
 import server/scenarios { TestClient, anonymous, becomes_true, checkpoint, wait }
-import ./account { mailed_code, signed_in }
-import ./adults { partner_of }
+import ./adults
 import ./coverage
-import ./debts { owed_to }
-import ./households { admit_household, applicant, entry_of }
+import ./households
+import ./inbox { mail_to, mailed_code, quiet_moment }
 import ./main { play }
 import ./matches
-import ./notices { mail_to, quiet_moment }
 import ./own_swaps
 import ./people
 import ./reset
-import ./roles { Role }
-import ./swaps { ann_and_bo, chicago, mar_12, open_school, refusal, wait_until }
-
-// Returns someone whom the admin has invited, and their account's id.
-pub fn invited(name: Str, role: Role = :parent) -> (TestClient, Text) {
-  (admin, since) = (signed_in("admin"), checkpoint())
-  admin.send(Server.people.invite(name, "{name}@example.com", role))
-  anonymous().send(Server.reset.set_password(mailed_code(name, since), "a-password"))
-  (signed_in(name), id_of(admin, name))
-}
-
-// Makes a parent an organizer too.
-pub fn promote(admin: TestClient, name: Str) {
-  admin.send(Server.people.set_role(id_of(admin, name), :organizer))
-}
-
-// This accepts any warning that their household will be removed.
-pub fn set_account_disabled(staff: TestClient, name: Str, is_disabled: Bool = true) {
-  staff.send(Server.people.set_disabled(id_of(staff, name), is_disabled, true))
-}
-
-fn id_of(staff: TestClient, name: Str) -> Text {
-  everyone = staff.send(Server.people.list())
-  copy (everyone.first_where(it => it.email == "{name}@example.com") else panic("not listed")).id
+import ./scenes {
+  admit_household, ann_and_bo, applicant, chicago, entry_of, id_of, invited, mar_12, open_school,
+  owed_to, partner_of, promote, refusal, set_account_disabled, signed_in, wait_until,
 }
 
 test "an admin invites someone as staff, demotes them, and disables them"

@@ -6,16 +6,16 @@ import test_tabs { css }
 import server/scenarios { TestClient, wait }
 import ./account
 import ./adults
-import ./adults { adult_id, partner_of }
 import ./closures
 import ./contacts
-import ./debts { owed_to }
-import ./households { admit_household, applicant, entry_of, Profile, remove_household }
+import ./households { Profile }
 import ./main { play }
 import ./own_swaps
 import ./own_swaps { Stage }
-import ./people { promote }
-import ./swaps { ann_and_bo, Family, family, mar_12, mar_19, open_school, refusal }
+import ./scenes {
+  admit_household, adult_id, ann_and_bo, applicant, entry_of, Family, family, mar_12, mar_19,
+  open_school, owed_to, partner_of, promote, refusal, remove_household,
+}
 
 with scenarios
 

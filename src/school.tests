@@ -1,13 +1,14 @@
 import test_tabs { open_blank_tab }
 import server/scenarios { TestClient, wait }
 import ../share/dates { on }
-import ./account { joined, sign_in_by_form, signed_in }
-import ./main { play }
 import ./closures
 import ./coverage
+import ./main { play }
 import ./own_swaps
-import ./people { invited }
-import ./swaps { ann_and_bo, chicago, mar_5, open_school, refusal }
+import ./scenes {
+  ann_and_bo, chicago, invited, joined, mar_5, open_school, refusal, set_zone, sign_in_by_form,
+  signed_in,
+}
 
 with scenarios
 
@@ -96,11 +97,6 @@ test "an organizer's screens say who can set the time zone, and offer only the n
 
 // ## Changing the time zone
 // Scenes start at 09:00 UTC, when it's still the day before in Pago Pago.
-
-pub fn set_zone(organizer: TestClient, zone: Str) {
-  saved = organizer.send(Server.school.details())
-  _ = organizer.send(Server.school.update(Edit.of(saved, some(Details { name: "Maple", zone }))))
-}
 
 test "a time zone can't turn a swap's day back, to cancel it or to see contact details again" {
   play(() => {

@@ -2,60 +2,29 @@
 import calls { Edit }
 import tasks
 import test_tabs { css }
-import time { Date }
 import server/scenarios { TestClient }
 import ./closures
 import ./contacts
 import ./coverage
 import ./days
-import ./households { Profile, remove_household }
+import ./households { Profile }
+import ./inbox { mail_to, quiet_moment, subjects_to }
 import ./main { play }
 import ./matches
-import ./notices { mail_to, quiet_moment, subjects_to }
 import ./own_swaps { Stage }
 import ./rows { HouseholdName }
-import ./swaps {
-  chicago, Family, family, mar_5, mar_12, mar_19, mar_26, open_school, refusal, wait_until,
+import ./scenes {
+  closed, Family, family, host_on, hosts_offered, mar_5, mar_12, mar_19, mar_26, open_street,
+  refusal, remove_household, stage_of, Street, wait_until,
 }
+import ./swaps
 
 with scenarios
-
-pub data Street { admin: TestClient, ann: Family, bo: Family, cy: Family, di: Family }
-
-// Four households in Chicago, on March 1. Cy needs every day covered, so she has no swap to offer.
-pub fn open_street() -> Street {
-  admin = open_school(chicago)
-  admin.send(Server.closures.add("Snow", mar_26, none))
-  Street {
-    admin,
-    ann: family(admin, "Ann", 2, [:can_host(2), :needs_cover, :needs_cover, :needs_cover]),
-    bo: family(admin, "Bo", 1, [:needs_cover, :can_host(3), :can_host(3), :other_plans]),
-    cy: family(admin, "Cy", 1, [:needs_cover, :needs_cover, :needs_cover, :needs_cover]),
-    di: family(admin, "Di", 1, [:other_plans, :can_host(4), :can_host(4), :can_host(4)]),
-  }
-}
-
-pub fn stage_of(viewer: Family, id: Str) -> Stage {
-  viewer.client.send(Server.own_swaps.list()).first_where(it => it.id == id)?.stage
-    else panic("not listed")
-}
-
-pub fn host_on(viewer: Family, day: Date) -> Text? {
-  (try viewer.client.send(Server.days.mine()).first_where(it => it.day == day)).host
-}
-
-// Returns the names of all that they could ask for this day.
-pub fn hosts_offered(viewer: Family, day: Date) -> List<Text> {
-  found = viewer.client.send(Server.matches.list(none, day)).days.filter(it => it.day == day)
-  found.flat_map(it => it.hosts.map(host => host.name))
-}
 
 fn phones_seen_by(viewer: Family) -> List<Text> {
   viewer.client.send(Server.own_swaps.list())
     .filter_map(it => it.contact.map(shown => Text(shown.phone)))
 }
-
-pub const closed = Stage.ended("No longer possible")
 
 test "a single day is covered, takes a place and shares contact details, as a swap's day does" {
   play(() => {

@@ -4,7 +4,7 @@ import ../share/dates { on }
 import ./allowance { Start }
 import ./booking
 import ./rows { Ending, Places, Proposer, Repeats, Side, Status }
-import ./swaps { mar_5, mar_12, mar_19 }
+import ./scenes { mar_5, mar_12, mar_19, start_of }
 
 const organizer = Role.organizer.rank()
 const admin = Role.admin.rank()
@@ -170,8 +170,6 @@ fn two_proposals(anns_places: Places = 4) -> State {
 
   db
 }
-
-pub fn start_of(day: Date) -> SchoolTime { time_at(none, day.start_of_day()) }
 
 fn agree_with_bo(edit db: State) {
   booking.agree(edit db, "bo", anns_proposal("bo"), start_of(mar_5))

@@ -2,102 +2,18 @@ import tasks
 import time
 import server/scenarios { TestClient, anonymous, checkpoint, kill, start, wait }
 import ../share/dates { on }
-import ./account { signed_in }
-import ./adults { partner_of }
 import ./closures
 import ./days
-import ./households { applicant, entry_of, Profile, remove_household }
+import ./households { Profile }
 import ./main { play, play_with_old_data }
-import ./own_swaps { OwnSwap }
-import ./people { set_account_disabled }
 import ./roster
 import ./rows { Answer, HouseholdName }
-import ./school { set_zone }
+import ./scenes {
+  Family, ann_and_bo, entry_of, family, mar_5, mar_12, mar_19, open_school, partner_of, refusal,
+  remove_household, set_account_disabled, set_up_school,
+}
 
 with scenarios
-
-// The closures that most scenes use.
-pub const mar_5 = on("2027-03-05")
-pub const mar_12 = on("2027-03-12")
-pub const mar_19 = on("2027-03-19")
-pub const mar_26 = on("2027-03-26")
-
-pub data Family { client: TestClient, id: Text, children: Children }
-
-pub const chicago = "America/Chicago"
-
-// Sets the school's time zone, and returns the admin.
-pub fn set_up_school(zone: Str = "UTC") -> TestClient {
-  admin = signed_in("admin")
-  set_zone(admin, zone)
-  admin
-}
-
-// Lists the three closures too.
-pub fn open_school(zone: Str = "UTC") -> TestClient {
-  admin = set_up_school(zone)
-  admin.send(Server.closures.add("Training", mar_5, none))
-  admin.send(Server.closures.add("Conferences", mar_12, none))
-  admin.send(Server.closures.add("Holiday", mar_19, none))
-  admin
-}
-
-// Waits until the clocks in Chicago show this time in the spring of 2027, such as
-// "2027-03-05T09:00".
-pub fn wait_until(local_time: Str) {
-  offset = if local_time < "2027-03-14T02:00" { "-06:00" } else { "-05:00" }
-  moment = time.parse("{local_time}:00{offset}") else panic("that isn't a time")
-  wait(Duration.from_ms(moment.ms() - checkpoint().at))
-}
-
-// Returns a household that has been let in, and has given these answers for the closures in turn.
-pub fn family(
-  admin: TestClient,
-  name: HouseholdName,
-  children: Children,
-  answers: [Answer],
-) -> Family {
-  client = applicant(name, children)
-  entry = entry_of(admin, name)
-  admin.send(Server.roster.admit(calls.Seen.of(entry)))
-  closures = client.send(Server.days.mine())
-  for i, answer in answers { client.send(Server.days.set_answer(closures[i].day, answer)) }
-  Family { client, id: entry.id, children }
-}
-
-// Ann has two children and can host on March 5. Bo has one, and can host on March 12.
-pub fn ann_and_bo(admin: TestClient) -> (Family, Family) {
-  ann = family(admin, "Ann", 2, [:can_host(2), :needs_cover, :needs_cover])
-  (ann, family(admin, "Bo", 1, [:needs_cover, :can_host(3), :needs_cover]))
-}
-
-pub fn Family.propose(self, to: Family, we_host: Date? = mar_5, they_host: Date = mar_12) -> Text {
-  terms = Terms {
-    partner_id: to.id,
-    they_host,
-    we_host,
-    our_children: @children,
-    their_children: to.children,
-  }
-
-  @client.send(Server.swaps.propose(terms, ""))
-}
-
-pub fn Family.ask(self, host: Family, day: Date) -> Text {
-  @propose(host, we_host: none, they_host: day)
-}
-
-pub fn Family.accept(self, id: Str) { @client.send(Server.swaps.accept(id)) }
-
-pub fn Family.answer(self, day: Date, answer: Answer) {
-  @client.send(Server.days.set_answer(day, answer))
-}
-
-// Returns the message that the call is refused with, or "" if it works.
-pub fn refusal(call: fn() fails calls.CallError) -> Text {
-  call() catch error { return error.message }
-  ""
-}
 
 test "an agreed swap holds both households to both days" {
   play(() => {
@@ -267,33 +183,6 @@ test "a household can have 30 proposals waiting, and no more" {
 }
 
 // ## Canceling
-
-// Cancels, having been told what that comes to, as the page would.
-pub fn Family.cancel(self, id: Str, message: Message = "", instead: Instead? = none) {
-  @cancel_as_shown(id, @shown(id), message, instead)
-}
-
-pub fn Family.shown(self, id: Str) -> OwnSwap? {
-  @client.send(Server.own_swaps.list()).first_where(it => it.id == id)
-}
-
-pub fn Family.cancel_as_shown(
-  self,
-  id: Str,
-  shown: OwnSwap?,
-  message: Message = "",
-  instead: Instead? = none,
-) {
-  told = if shown?.stage is some(:agreed(outcome)) {
-    outcome
-  } else {
-    Outcome { given: [], balance: 0 }
-  }
-
-  @client.send(
-    Server.swaps.cancel(id, Seen.of(told), message, instead, Seen.of(shown?.hosting_day))
-  )
-}
 
 // A household can only say that it has other plans for a day on which nothing is booked.
 fn Family.is_free_on(self, day: Date) -> Bool { refusal(() => @answer(day, :other_plans)) == "" }
