@@ -17,7 +17,6 @@ import ./scenes {
   mar_12, mar_19, open_school, partner_of, remove_household, signed_in,
 }
 import ./school
-import ./swaps
 
 // This fails if a user can see or change what's another's, or use what's only for organizers. It
 // finds each export by itself. What's meant to be shared is listed here.
@@ -174,8 +173,8 @@ fn swapping_parents(admin: TestClient, name: Str) -> List<TestClient> {
   details = contacts.Details { phone: "555-0101", address: named("1 {name} St") }
   _ = one.client.send(Server.contacts.update(Edit.of(contacts.Details {}, details)))
 
-  one.client.send(Server.swaps.withdraw(one.propose(two)))
-  two.client.send(Server.swaps.decline(one.propose(two)))
+  one.withdraw(one.propose(two))
+  two.decline(one.propose(two))
   id = one.propose(two)
   two.accept(id)
   one.cancel(id)

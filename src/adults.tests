@@ -2,7 +2,6 @@ import test_tabs { css }
 import server/private_rows { Private }
 import server/scenarios { TestClient }
 import ./main { play }
-import ./own_swaps
 import ./roster
 import ./rows { Contact, Standing }
 import ./scenes {
@@ -25,7 +24,7 @@ test "a second adult is invited, joins, and accepts a swap for the household" wi
     expect kims.is_visible("bo has invited you to share a household: Bo.")
     kims.click("Join Bo")
     kims.click("Accept Ann, Mar 5 for Mar 12")
-    agreed = ann.client.send(Server.own_swaps.list())[0]
+    agreed = ann.swaps()[0]
     expect agreed.stage is :agreed(_) and agreed.partner_adults.sorted() == ["bo", "kim"]
     bos.reload()
     expect bos.texts(css(".adult div")).sorted() == ["bo", "kim"]
@@ -126,7 +125,7 @@ test "an adult who is removed loses the household, and the invitations that they
     removing = Server.adults.remove(adult_id(bo.client, "kim"))
     expect ann.client.send(removing) fails e and e.kind is :not_found
     bo.client.send(removing)
-    expect kim.client.send(Server.own_swaps.list()) fails e and e.kind is :forbidden
+    expect kim.swaps() fails e and e.kind is :forbidden
     expect joined("spare").send(Server.adults.join(bo.id)) fails e and e.kind is :not_found
   })
 }
@@ -163,7 +162,7 @@ test "the last adult can't walk away from an agreed swap, and takes the househol
     tab.click("Leave")
     tab.click("Leave it")
     expect tab.is_visible("Set up your household")
-    expect ann.client.send(Server.own_swaps.list())[0].stage == :ended("No longer possible")
+    expect ann.swaps()[0].stage == :ended("No longer possible")
     expect admin.send(Server.roster.list()).map(it => it.profile.name) == ["Ann"]
   })
 }
@@ -176,7 +175,7 @@ test "an adult who would leave only a disabled one behind counts as the last" wi
     bo.accept(ann.propose(bo))
     set_account_disabled(admin, "kim")
     expect entry_of(admin, "Bo").standing is :admitted
-    expect ann.client.send(Server.own_swaps.list())[0].stage is :agreed(_)
+    expect ann.swaps()[0].stage is :agreed(_)
 
     wait_until("2027-03-07T12:00")
     expect refusal(() => bo.client.send(Server.adults.remove(adult_id(bo.client, "bo"))))

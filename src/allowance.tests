@@ -2,9 +2,9 @@
 import server/scenarios { checkpoint, wait }
 import ./adults
 import ./households { Profile }
+import ./inbox { mails_to }
 import ./main { play }
 import ./scenes { adult_id, ann_and_bo, joined, mar_5, mar_12, open_school, partner_of, refusal }
-import ./swaps
 
 with scenarios
 
@@ -20,7 +20,7 @@ test "a stranger can't flood the organizers by applying again and again" {
     expect refusal(() => mal.send(applying))
       == "You can start up to 5 households a day. Try again tomorrow."
     wait(24h)
-    expect since.outgoing_calls("MAIL admin@example.com").size == 5
+    expect mails_to("admin", since).size == 5
     mal.send(applying)
   })
 }
@@ -45,7 +45,7 @@ test "a household can't flood an address with invitations, whichever adult sends
 test "a household can't flood another with proposals, and can still answer and cancel" {
   play(() => {
     (ann, bo) = ann_and_bo(open_school())
-    for _ in 0..100 { ann.client.send(Server.swaps.withdraw(ann.propose(bo))) }
+    for _ in 0..100 { ann.withdraw(ann.propose(bo)) }
     expect refusal(() => _ = ann.propose(bo))
       == "You can make up to 100 proposals a day. Try again tomorrow."
     id = bo.propose(ann, we_host: mar_12, they_host: mar_5)

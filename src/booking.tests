@@ -427,8 +427,8 @@ fn World.settle(edit self, index: Int, fate: Fate) {
   Deal { id, at_partner, .. } = @plain.deals[index]
   match fate {
     :agreed => @families[at_partner.host].accept(id)
-    :declined => @families[at_partner.host].client.send(Server.swaps.decline(id))
-    else => @families[at_partner.guest].client.send(Server.swaps.withdraw(id))
+    :declined => @families[at_partner.host].decline(id)
+    else => @families[at_partner.guest].withdraw(id)
   }
 
   @plain.deals[index].fate = fate
@@ -459,7 +459,7 @@ fn World.disable_adult(edit self, who: Who, organizer: Organizer) {
   expect not works(() => admit_household(client, names[who]))
   set_account_disabled(client, name, is_disabled: false)
   @families[who].client = signed_in(name)
-  expect not works(() => _ = @families[who].client.send(Server.own_swaps.list()))
+  expect not works(() => _ = @families[who].swaps())
   admit_household(client, names[who])
 }
 
@@ -477,7 +477,7 @@ fn World.check(self) {
   var first_views = Map<Text, OwnSwap>()
   for who, it in @families {
     if not @plain.homes[who].is_in { continue }
-    shown = it.client.send(Server.own_swaps.list())
+    shown = it.swaps()
     check_days(it, @profile_of(who)?.children else panic("they have a household"), shown)
     @check_balances(who)
     for own in it.client.send(Server.days.mine()) {

@@ -5,7 +5,6 @@ import ./adults
 import ./closures
 import ./households { Profile }
 import ./main { play }
-import ./own_swaps
 import ./scenes {
   admit_household, adult_id, ann_and_bo, Family, family, mar_5, mar_12, mar_19, open_school,
   partner_of, remove_household,
@@ -16,7 +15,7 @@ with scenarios
 const anns_details = Details { phone: "555-0101", address: "12 Elm St", care_notes: "No peanuts" }
 
 fn contacts_seen_by(viewer: Family) -> List<Details> {
-  viewer.client.send(Server.own_swaps.list()).filter_map(swap => swap.contact)
+  viewer.swaps().filter_map(swap => swap.contact)
 }
 
 test "a household's details reach its partner once their swap is agreed" with test_tabs {

@@ -52,7 +52,7 @@ test "a proposal can be accepted until 9:00 am on its first day" {
     wait_until("2027-03-05T08:59")
     ann.accept(id)
     wait(2h)
-    expect bo.client.send(Server.own_swaps.list())[0].stage is :agreed(_)
+    expect bo.swaps()[0].stage is :agreed(_)
   })
 }
 
@@ -68,7 +68,7 @@ test "from then it's closed, and isn't waiting for either household" {
       expect refusal(() => ann.client.send(call)) == ran_out
     }
 
-    expect refusal(() => bo.client.send(Server.swaps.withdraw(id))) == ran_out
+    expect refusal(() => bo.withdraw(id)) == ran_out
     for it in [ann.client, bo.client] {
       expect it.send(Server.own_swaps.list())[0].stage == :ended("No longer possible")
       expect it.send(Server.days.mine()).all(day => day.host is none and day.proposals == 0)

@@ -16,7 +16,6 @@ import ./scenes {
   mar_12, mar_19, mar_26, open_street, owed_to, promote, refusal, remove_household, set_zone,
   stage_of, start_of, Street, wait_until,
 }
-import ./swaps
 
 with scenarios
 
@@ -67,7 +66,7 @@ test "a proposal that ends on or after its day counts nothing" {
     Street { ann, bo, cy, .. } = open_street()
     (request, _) = (cy.ask(ann, mar_5), ann.propose(bo))
     wait_until("2027-03-05T07:00")
-    cy.client.send(Server.swaps.withdraw(request))
+    cy.withdraw(request)
     wait_until("2027-03-08T07:00")
     bo.answer(mar_19, :other_plans)
     expect owed_to(ann).is_empty()

@@ -45,7 +45,6 @@ test "a host who cancels with other plans is offered to nobody for that day" {
     since = quiet_moment()
     expect asked_about(bo, id) == free_day(mar_12, Waiting { requests: 1 })
     bo.cancel(id, instead: :other_plans)
-    _ = quiet_moment()
     expect stage_of(cy, request) == closed
     expect subjects_to("cy", since) == ["Your request is no longer possible: Mar 12"]
     expect answers_of(bo) == [:other_plans, :can_host(3), :other_plans]
@@ -147,7 +146,6 @@ test "a host can't give up a day on which other children are coming, and nothing
     expect [id, single].map(it => asked_about(bo, it)?.other_children) == [1, 2]
     expect refusal(() => bo.cancel(id, instead: instead))
       == "You're hosting 1 child on Fri, Mar 12. Cancel a swap or a single day first."
-    _ = quiet_moment()
     expect stage_of(ann, id) is :agreed(_) and subjects_to("ann", since).is_empty()
     expect answers_of(bo)[1] == :can_host(3)
 

@@ -2,34 +2,19 @@
 // "The swap" has Ann host on March 5, and Bo on March 12.
 import calls { Edit }
 import time { Date }
-import server/scenarios { Checkpoint, checkpoint, kill, last_as_reply, set_peer, start, wait }
+import server/scenarios { Checkpoint, checkpoint, kill, set_peer, start, wait }
 import ../share/dates
 import ./closures
 import ./households { Profile }
-import ./inbox { quiet_moment }
+import ./inbox { Mail, mails_to, quiet_moment, subjects_to }
 import ./main { play }
 import ./own_swaps { OwnSwap }
 import ./scenes {
   admit_household, agree_the_swap, Family, host_on, mar_5, mar_12, mar_19, open_street, partner_of,
   refusal, remove_household, Street, wait_until,
 }
-import ./swaps
 
 with scenarios
-
-// Returns each mail to them as its subject and then its lines that aren't blank. They're sorted,
-// since they can arrive in any order.
-fn inbox(name: Str, since: Checkpoint) -> List<List<Text>> {
-  wait(10s)
-  since.outgoing_calls("MAIL {name}@example.com")
-    .map(mail => {
-      lines = last_as_reply([copy mail]).body.lines().map(line => Text(line))
-      [mail.header("subject")] + lines.filter(line => not line.is_blank())
-    })
-    .sorted()
-}
-
-fn subjects(name: Str, since: Checkpoint) -> List<Text> { inbox(name, since).map(mail => mail[0]) }
 
 // The longest wait between tries is ten minutes.
 fn bring_relay_back() {
@@ -48,14 +33,17 @@ test "the email that closes a second proposal says that the day they share is st
     (first, _) = (ann.propose(bo), ann.propose(bo, they_host: mar_19))
     since = quiet_moment()
     bo.accept(first)
-    expect inbox("ann", since)[0] == [
-      "Your proposal is no longer possible: Mar 5 and Mar 19 (Mar 5 is still on)",
-      "This is about your swap with Bo.",
-      "You're still hosting their 1 child on Fri, Mar 5, 2027.",
-      "They won't host your 2 children on Fri, Mar 19, 2027.",
-      "https://app.example/swaps",
-    ]
-    expect subjects("ann", since)[1..] == [agreed]
+    expect mails_to("ann", since).sorted()[0] == Mail {
+      subject: "Your proposal is no longer possible: Mar 5 and Mar 19 (Mar 5 is still on)",
+      lines: [
+        "This is about your swap with Bo.",
+        "You're still hosting their 1 child on Fri, Mar 5, 2027.",
+        "They won't host your 2 children on Fri, Mar 19, 2027.",
+        "https://app.example/swaps",
+      ],
+    }
+
+    expect subjects_to("ann", since).sorted()[1..] == [agreed]
   })
 }
 
@@ -65,7 +53,7 @@ test "a request that closes because a swap has its day isn't emailed" {
     (swap, _) = (ann.propose(bo), ann.ask(bo, mar_12))
     since = quiet_moment()
     bo.accept(swap)
-    expect subjects("ann", since) == [agreed]
+    expect subjects_to("ann", since).sorted() == [agreed]
   })
 }
 
@@ -75,7 +63,7 @@ test "a proposal that closes because a single day is agreed says that day is sti
     (_, request) = (ann.propose(bo), ann.ask(bo, mar_12))
     since = quiet_moment()
     bo.accept(request)
-    expect inbox("ann", since)[0][2..4] == [
+    expect mails_to("ann", since).sorted()[0].lines[1..3] == [
       "They're still hosting your 2 children on Fri, Mar 12, 2027.",
       "You won't host their 1 child on Fri, Mar 5, 2027.",
     ]
@@ -90,7 +78,7 @@ test "a proposal that ran out isn't emailed once the same days are agreed" {
     wait_until("2027-03-05T09:05")
     since = quiet_moment()
     ann.accept(bo.propose(ann, we_host: mar_12, they_host: mar_5))
-    expect subjects("bo", since) == [agreed]
+    expect subjects_to("bo", since).sorted() == [agreed]
   })
 }
 
@@ -100,7 +88,8 @@ test "a day isn't still on if the children are booked with another host" {
     (_, to_di) = (ann.ask(bo, mar_12), ann.ask(di, mar_12))
     since = quiet_moment()
     di.accept(to_di)
-    expect inbox("ann", since)[0][2] == "They won't host your 2 children on Fri, Mar 12, 2027."
+    expect mails_to("ann", since).sorted()[0].lines[1]
+      == "They won't host your 2 children on Fri, Mar 12, 2027."
   })
 }
 
@@ -122,7 +111,8 @@ test "a canceling isn't emailed once the same days are agreed, unless those are 
     (id, is_canceled_again) = (agree_the_swap(street.ann, street.bo), each(false, true))
     if is_canceled_again { street.bo.cancel(id) }
     bring_relay_back()
-    expect subjects("ann", since) == if is_canceled_again { [canceled, canceled] } else { [agreed] }
+    expect subjects_to("ann", since).sorted()
+      == if is_canceled_again { [canceled, canceled] } else { [agreed] }
   })
 }
 
@@ -132,16 +122,18 @@ test "a canceling that was held up says which of its days has been booked again"
     since = bo_cancels_unheard(street)
     street.bo.accept(street.ann.propose(street.bo, they_host: mar_19))
     bring_relay_back()
-    expect subjects("ann", since)[0] == "Your swap is agreed: Mar 5 and Mar 19"
-    expect inbox("ann", since)[1..] == [
-      [
-        "Your swap is canceled: Mar 5 and Mar 12 (Mar 5 is still on)",
-        "This is about your swap with Bo.",
-        "You're still hosting their 1 child on Fri, Mar 5, 2027.",
-        "They won't host your 2 children on Fri, Mar 12, 2027.",
-        "No day counts as given. Neither of you owes the other a day.",
-        "https://app.example/swaps",
-      ],
+    expect subjects_to("ann", since).sorted()[0] == "Your swap is agreed: Mar 5 and Mar 19"
+    expect mails_to("ann", since).sorted()[1..] == [
+      Mail {
+        subject: "Your swap is canceled: Mar 5 and Mar 12 (Mar 5 is still on)",
+        lines: [
+          "This is about your swap with Bo.",
+          "You're still hosting their 1 child on Fri, Mar 5, 2027.",
+          "They won't host your 2 children on Fri, Mar 12, 2027.",
+          "No day counts as given. Neither of you owes the other a day.",
+          "https://app.example/swaps",
+        ],
+      },
     ]
   })
 }
@@ -156,7 +148,8 @@ test "a day is still on for a household that has had another child, and after a 
     kill()
     start([])
     bring_relay_back()
-    expect inbox("ann", since)[0][2] == "You're still hosting their 2 children on Fri, Mar 5, 2027."
+    expect mails_to("ann", since).sorted()[0].lines[1]
+      == "You're still hosting their 2 children on Fri, Mar 5, 2027."
   })
 }
 
@@ -243,8 +236,8 @@ fn Pair.sides(self, deal: Deal) -> (Family, Family) {
 
 // Returns the id of this deal, if it's open or agreed.
 fn Pair.find(self, deal: Deal) -> Text? {
-  @sides(deal).0.client
-    .send(Server.own_swaps.list())
+  @sides(deal).0
+    .swaps()
     .first_where(it => {
       it.stage is :theirs_to_answer | :agreed(_)
         and @anns_proposals.has(it.id) == deal.is_anns
@@ -274,8 +267,8 @@ fn Pair.end(edit self, deal: Deal, ending: Ending) {
   id = if ending is :declined | :withdrawn { @propose(deal) } else { @agree(deal) }
   ((us, them), admin) = (@sides(deal), copy @street.admin)
   match ending {
-    :declined => them.client.send(Server.swaps.decline(id))
-    :withdrawn => us.client.send(Server.swaps.withdraw(id))
+    :declined => them.decline(id)
+    :withdrawn => us.withdraw(id)
     :canceled => us.cancel(id)
     :cant_host => {
       them.cancel(id, instead: :other_plans)
@@ -295,7 +288,7 @@ fn Pair.end(edit self, deal: Deal, ending: Ending) {
 // Compares the mail that has come with what the two households' screens show now.
 fn Pair.read_mail(edit self) {
   Street { ann, bo, .. } = copy @street
-  ended = ann.client.send(Server.own_swaps.list()).filter(it => it.stage is :ended(_))
+  ended = ann.swaps().filter(it => it.stage is :ended(_))
   for own in ended {
     if not is_any_off(days_in_words(own, ann, bo)) { @replaced.add(own.id) }
   }
@@ -308,13 +301,13 @@ fn Pair.read_mail(edit self) {
 }
 
 fn Pair.check_inbox(self, reader: Str, us: Family, them: Family) {
-  mails = inbox(reader, @since).filter(mail => is_about_an_ending(mail[0]))
-  var due = us.client.send(Server.own_swaps.list())
+  mails = mails_to(reader, @since).filter(mail => is_about_an_ending(mail.subject))
+  var due = us.swaps()
     .filter(it => not @emailed.has(it.id))
     .filter(it => is_told(it, we_proposed: @anns_proposals.has(it.id) == (us.id == @street.ann.id)))
     .sorted_by(it => @replaced.has(it.id))
   for mail in mails {
-    said = mail.filter(is_about_a_day).sorted()
+    said = mail.lines.filter(is_about_a_day).sorted()
     expect is_any_off(said) and due.map(it => days_in_words(it, us, them)).has(said)
     if due.find_where(it => days_in_words(it, us, them) == said) is some(at) { _ = due.remove(at) }
     check_reasons(mail)
@@ -349,13 +342,14 @@ fn days_in_words(own: OwnSwap, us: Family, them: Family) -> List<Text> {
 }
 
 // Nor may the subject, or the reason that's given, rule out a day that's still on.
-fn check_reasons(mail: [Text]) {
+fn check_reasons(mail: Mail) {
+  Mail { subject, lines } = mail
   for day in [mar_5, mar_12, mar_19] {
-    is_on = mail.any(line => line.contains("still hosting") and line.contains(dates.full(day)))
-    expect mail[0].ends_with("({dates.month_and_day(day)} is still on)") == is_on
+    is_on = lines.any(line => line.contains("still hosting") and line.contains(dates.full(day)))
+    expect subject.ends_with("({dates.month_and_day(day)} is still on)") == is_on
     if not is_on { continue }
-    expect not mail.any(line => line.ends_with("can no longer host on {dates.full(day)}."))
-    expect not mail.has("One of the two households is no longer in the swap.")
+    expect not lines.any(line => line.ends_with("can no longer host on {dates.full(day)}."))
+    expect not lines.has("One of the two households is no longer in the swap.")
   }
 }
 
@@ -369,7 +363,8 @@ test "school is only said to be open on a day that hasn't been listed and booked
     admin.send(Server.closures.add("Snow", removed, none))
     bo.accept(ann.ask(bo, mar_12))
     bring_relay_back()
-    mail = inbox("ann", since).first_where(it => it[0].starts_with(canceled)) else panic("not sent")
-    expect mail.has("School is open on one of those days after all.") == (removed == mar_5)
+    mail = mails_to("ann", since).first_where(it => it.subject.starts_with(canceled))
+      else panic("not sent")
+    expect mail.lines.has("School is open on one of those days after all.") == (removed == mar_5)
   })
 }

@@ -1,14 +1,12 @@
 import calls { Seen }
-import server/scenarios {
-  Checkpoint, TestClient, checkpoint, kill, last_as_reply, set_peer, start, wait,
-}
+import server/scenarios { Checkpoint, TestClient, checkpoint, kill, set_peer, start, wait }
 import ../share/dates { on }
 import ./adults
 import ./closures
 import ./contacts
 import ./days
 import ./households { Profile }
-import ./inbox { mail_to, quiet_moment, subjects_to }
+import ./inbox { mail_to, mails_to, quiet_moment, subjects_to }
 import ./main { play }
 import ./roster
 import ./scenes {
@@ -16,7 +14,6 @@ import ./scenes {
   mar_12, mar_19, mar_26, open_school, open_street, partner_of, promote, remove_household,
   set_account_disabled, set_up_school, signed_in, Street, wait_until,
 }
-import ./swaps
 
 with scenarios
 
@@ -141,8 +138,8 @@ test "mail that was held up says only how a swap stands now, whatever has happen
     wait(1m)
     match outcome {
       :open | :agreed => {}
-      :declined => bo.client.send(Server.swaps.decline(id))
-      :withdrawn => ann.client.send(Server.swaps.withdraw(id))
+      :declined => bo.decline(id)
+      :withdrawn => ann.withdraw(id)
       :lapsed => bo.answer(mar_12, :other_plans)
       :canceled => bo.cancel(id)
       :school_open => admin.send(Server.closures.remove(mar_12))
@@ -183,7 +180,6 @@ fn kim_joins(admin: TestClient, home: Family, is_organizer: Bool = false) -> Che
   home.client.send(Server.adults.invite("kim@example.com"))
   since = quiet_moment()
   kim.send(Server.adults.join(home.id))
-  wait(10s)
   since
 }
 
@@ -284,7 +280,7 @@ test "new closures are announced in one mail, but not to a waiting household or 
     admin.send(Server.closures.add("Break", on("2027-04-02"), on("2027-04-05")))
     admin.send(Server.closures.add("Election", on("2027-05-04"), none))
     expect mail_to("ann", since)[1..3] == ["Fri, Apr 2, 2027", "Mon, Apr 5, 2027"]
-    expect since.outgoing_calls("MAIL ann@example.com").size == 1
+    expect mails_to("ann", since).size == 1
     expect mail_to("bo", since).is_empty() and mail_to("cy", since).is_empty()
   })
 }
@@ -304,7 +300,6 @@ test "a closure in the next week is mailed to every household in the swap, whate
     bo.answer(on("2028-05-01"), :other_plans)
     since = quiet_moment()
     admin.send(Server.closures.add("Snow", first, last))
-    wait(10s)
     expect mail_counts(["ann", "bo", "cy", "di", "eve", "flo"], since)
       == if to_all { [1, 1, 1, 1, 0, 0] } else { [0, 1, 0, 0, 0, 0] }
   })

@@ -1,12 +1,12 @@
 import test_tabs { css }
-import server/scenarios { becomes_true, checkpoint, last_as_reply, wait }
+import server/scenarios { becomes_true, checkpoint, wait }
 import ../share/dates { on }
 import ./closures
+import ./inbox { mail_to }
 import ./main { play }
 import ./navigation
 import ./rows { Answer }
 import ./scenes { ann_and_bo, family, mar_5, open_school }
-import ./swaps
 
 with scenarios
 
@@ -68,7 +68,7 @@ test "accepting from a screen that's out of date is refused, with the reason" wi
     tab = bo.client.open_tab("/swaps")
     tab.set_network(:late_request(2s))
     tab.click("Accept Ann, Mar 5 for Mar 12")
-    ann.client.send(Server.swaps.withdraw(id))
+    ann.withdraw(id)
     expect becomes_true(5s, () => tab.is_visible("That proposal has been withdrawn."))
   })
 }
@@ -108,7 +108,7 @@ test "a proposal that nobody answers runs out on the morning of its first day" {
     expect bo.client.send(Server.navigation.bar()).proposals == 1
     wait(1h)
     expect bo.client.send(Server.navigation.bar()).proposals == 0
-    expect bo.client.send(Server.own_swaps.list())[0].stage == :ended("No longer possible")
+    expect bo.swaps()[0].stage == :ended("No longer possible")
   })
 }
 
@@ -155,8 +155,7 @@ test "a day's year is given wherever a parent hears of it, answers for it or agr
     admin.send(Server.closures.add("Training", next_year, none))
     ann.answer(next_year, ours)
     bo.answer(next_year, theirs)
-    wait(10s)
-    expect last_as_reply(since.outgoing_calls("MAIL bo@example.com")).body.contains("Mar 10, 2028")
+    expect mail_to("bo", since).any(line => line.contains("Mar 10, 2028"))
 
     tab = ann.client.open_tab("/days")
     expect tab.texts(css("time")).last()?.contains("2028") == true
@@ -165,8 +164,7 @@ test "a day's year is given wherever a parent hears of it, answers for it or agr
     tab.click(css(".offer button"))
     expect tab.has_text(css("dialog"), "Mar 10, 2028")
     tab.click("Send proposal")
-    wait(10s)
-    expect last_as_reply(since.outgoing_calls("MAIL bo@example.com")).body.contains("Mar 10, 2028")
+    expect mail_to("bo", since).any(line => line.contains("Mar 10, 2028"))
     expect bo.client.open_tab("/").has_text(css(".swap"), "Mar 10, 2028")
   })
 }

@@ -104,7 +104,7 @@ test "a household whose only adult is disabled stops being a match, or waiting t
     _ = ann.propose(bo)
     for name in ["bo", "cy"] { set_account_disabled(admin, name) }
     expect ann.client.send(Server.matches.list(none)).days.all(it => it.offers.is_empty())
-    expect ann.client.send(Server.own_swaps.list())[0].stage == :ended("No longer possible")
+    expect ann.swaps()[0].stage == :ended("No longer possible")
     expect entry_of(admin, "Cy").standing is :removed
   })
 }
@@ -119,8 +119,7 @@ test "an organizer who disables their host's adult on the day owes that day, and
     wait_until("2027-03-05T12:00")
     is_bo = each(true, false)
     set_account_disabled(if is_bo { bo.client } else { admin }, "ann")
-    expect bo.client.send(Server.own_swaps.list())[0].stage
-      == :ended("Canceled, as a household left")
+    expect bo.swaps()[0].stage == :ended("Canceled, as a household left")
     expect owed_to(bo) == if is_bo { [("Ann", -1)] } else { [] }
   })
 }

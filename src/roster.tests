@@ -33,7 +33,7 @@ fn make_removal(organizer: TestClient, removal: Removal) {
 // Asks whichever household is still in.
 fn stage_after(removal: Removal, ann: Family, bo: Family) -> Stage {
   viewer = if removal is :anns_household { bo } else { ann }
-  viewer.client.send(Server.own_swaps.list())[0].stage
+  viewer.swaps()[0].stage
 }
 
 // Lets back in whoever was removed, since only then are they shown their balances.

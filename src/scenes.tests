@@ -221,6 +221,8 @@ pub fn Family.ask(self, host: Family, day: Date) -> Text {
 }
 
 pub fn Family.accept(self, id: Str) { @client.send(Server.swaps.accept(id)) }
+pub fn Family.decline(self, id: Str) { @client.send(Server.swaps.decline(id)) }
+pub fn Family.withdraw(self, id: Str) { @client.send(Server.swaps.withdraw(id)) }
 
 pub fn agree_the_swap(ann: Family, bo: Family) -> Text {
   id = ann.propose(bo)
@@ -265,13 +267,13 @@ pub fn refusal(call: fn() fails calls.CallError) -> Text {
 
 // ## What a household is shown
 
-pub fn Family.shown(self, id: Str) -> OwnSwap? {
-  @client.send(Server.own_swaps.list()).first_where(it => it.id == id)
-}
+// Returns the newest first.
+pub fn Family.swaps(self) -> List<OwnSwap> { @client.send(Server.own_swaps.list()) }
+
+pub fn Family.shown(self, id: Str) -> OwnSwap? { @swaps().first_where(it => it.id == id) }
 
 pub fn stage_of(viewer: Family, id: Str) -> Stage {
-  viewer.client.send(Server.own_swaps.list()).first_where(it => it.id == id)?.stage
-    else panic("not listed")
+  viewer.shown(id)?.stage else panic("not listed")
 }
 
 pub const closed = Stage.ended("No longer possible")

@@ -4,7 +4,6 @@ import ../share/dates { on }
 import ./closures
 import ./coverage
 import ./main { play }
-import ./own_swaps
 import ./scenes {
   ann_and_bo, chicago, invited, joined, mar_5, open_school, refusal, set_zone, sign_in_by_form,
   signed_in,
@@ -104,9 +103,9 @@ test "a time zone can't turn a swap's day back, to cancel it or to see contact d
     (ann, bo) = ann_and_bo(admin)
     bo.accept(ann.propose(bo))
     wait(24h * each(4, 5, 11, 12))  // That's each of the swap's days, and the day after it.
-    shown = bo.client.send(Server.own_swaps.list())
+    shown = bo.swaps()
     expect refusal(() => set_zone(admin, "Pacific/Pago_Pago")).contains("would change today's date")
-    expect bo.client.send(Server.own_swaps.list()) == shown
+    expect bo.swaps() == shown
   })
 }
 
@@ -141,7 +140,7 @@ test "a proposal that has run out doesn't come back with an earlier date" {
     id = ann.propose(bo)
     wait(24h * 5)
     set_zone(admin, "Pacific/Pago_Pago")
-    expect bo.client.send(Server.own_swaps.list())[0].stage == :ended("No longer possible")
+    expect bo.swaps()[0].stage == :ended("No longer possible")
     expect refusal(() => bo.accept(id)) == "That proposal has run out."
   })
 }

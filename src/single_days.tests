@@ -11,19 +11,16 @@ import ./households { Profile }
 import ./inbox { mail_to, quiet_moment, subjects_to }
 import ./main { play }
 import ./matches
-import ./own_swaps { Stage }
 import ./rows { HouseholdName }
 import ./scenes {
   closed, Family, family, host_on, hosts_offered, mar_5, mar_12, mar_19, mar_26, open_street,
   refusal, remove_household, stage_of, Street, wait_until,
 }
-import ./swaps
 
 with scenarios
 
 fn phones_seen_by(viewer: Family) -> List<Text> {
-  viewer.client.send(Server.own_swaps.list())
-    .filter_map(it => it.contact.map(shown => Text(shown.phone)))
+  viewer.swaps().filter_map(it => it.contact.map(shown => Text(shown.phone)))
 }
 
 test "a single day is covered, takes a place and shares contact details, as a swap's day does" {
@@ -85,7 +82,7 @@ test "a request that can't work says why" {
 test "requests and proposals share the day's limit" {
   play(() => {
     Street { ann, bo, .. } = open_street()
-    for _ in 0..99 { ann.client.send(Server.swaps.withdraw(ann.ask(bo, mar_12))) }
+    for _ in 0..99 { ann.withdraw(ann.ask(bo, mar_12)) }
     _ = ann.propose(bo)
     expect refusal(() => _ = ann.ask(bo, mar_12)).contains("up to 100 proposals a day")
   })

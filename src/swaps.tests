@@ -61,13 +61,13 @@ test "only the other household answers a proposal, and only its proposer withdra
     ((ann, bo), cy) = (ann_and_bo(admin), family(admin, "Cy", 1, []))
     id = ann.propose(bo)
     expect ann.client.send(Server.swaps.accept(id)) fails e and e.kind is :forbidden
-    expect bo.client.send(Server.swaps.withdraw(id)) fails e and e.kind is :forbidden
+    expect bo.withdraw(id) fails e and e.kind is :forbidden
     for call in [Server.swaps.accept(id), Server.swaps.decline(id), Server.swaps.withdraw(id)] {
       expect cy.client.send(call) fails e and e.kind is :not_found
       expect anonymous().send(call) fails e and e.kind is :signed_out
     }
 
-    ann.client.send(Server.swaps.withdraw(id))
+    ann.withdraw(id)
     expect refusal(() => bo.accept(id)) == "That proposal has been withdrawn."
   })
 }
@@ -198,7 +198,7 @@ test "either household can cancel, which frees both days" {
     id = ann.propose(bo)
     expect refusal(() => ann.cancel(id)).contains("hasn't been agreed")
     bo.accept(id)
-    expect refusal(() => ann.client.send(Server.swaps.withdraw(id))).contains("just been accepted")
+    expect refusal(() => ann.withdraw(id)).contains("just been accepted")
     expect cy.cancel(id) fails e and e.kind is :not_found
     if each(true, false) { ann.cancel(id) } else { bo.cancel(id) }
     expect refusal(() => bo.accept(id)) == "That swap has already been canceled."
