@@ -1,7 +1,6 @@
 import calls { Edit, Seen }
-import time
 import server/access_test { Customer }
-import server/scenarios { Reply, TestClient, anonymous, checkpoint, wait }
+import server/scenarios { Reply, TestClient, anonymous, wait }
 import server/two_worlds
 import ./adults
 import ./balances { Debt }
@@ -13,8 +12,9 @@ import ./main { play }
 import ./people
 import ./rows { HouseholdName }
 import ./scenes {
-  admit_household, ann_and_bo, applicant, Family, family, invited, joined, let_off_a_day, mar_5,
-  mar_12, mar_19, open_school, partner_of, remove_household, signed_in,
+  admit_household, ann_and_bo, applicant, edit_profile, editing_profile, Family, family, invited,
+  joined, let_off_a_day, mar_5, mar_12, mar_19, open_school, partner_of, remove_household,
+  signed_in, today_in_utc,
 }
 import ./school
 
@@ -106,17 +106,13 @@ fn change_the_school(
   gus.send(Server.households.create(Profile { name: "Gus", children: 1 }))
   ann.client.send(Server.adults.invite("kim@example.com"))
   kim.send(Server.adults.join(ann.id))
-  _ = bo.client.send(
-    Server.households.update(
-      Edit.of(Profile { name: "Bo", children: 1 }, Profile { name: "Bo", children: 2 })
-    )
-  )
+  bo_with_two = bo.with_children(2)
   bo.answer(mar_19, :can_host(2))
-  bo.accept(ann.propose(Family { ..bo, children: 2 }))
-  renamed = Profile { name: "The Abbotts", children: 2, introduction: "We have a dog" }
-  ann.client.post_call(
-    Server.households.update(Edit.of(Profile { name: "Ann", children: 2 }, renamed))
-  )
+  bo.accept(ann.propose(bo_with_two))
+  ann.client.post_call(editing_profile(ann.client, it => {
+    it.name = "The Abbotts"
+    it.introduction = "We have a dog"
+  }))
 }
 
 // List what a lower role may use after `except`, so that a route that's added later is refused too.
@@ -168,10 +164,8 @@ fn organize(admin: TestClient, name: Str) {
 fn swapping_parents(admin: TestClient, name: Str) -> List<TestClient> {
   one = family(admin, named(name), 1, [:can_host(2), :needs_cover, :needs_cover])
   two = family(admin, named("two-{name}"), 1, [:needs_cover, :can_host(1), :can_host(1)])
-  profile = Profile { name: named(name), children: 1 }
-  _ = one.client.send(Server.households.update(Edit.of(profile, profile)))
-  details = contacts.Details { phone: "555-0101", address: named("1 {name} St") }
-  _ = one.client.send(Server.contacts.update(Edit.of(contacts.Details {}, details)))
+  edit_profile(one.client, _ => {})
+  one.add_contact(contacts.Details { phone: "555-0101", address: named("1 {name} St") })
 
   one.withdraw(one.propose(two))
   two.decline(one.propose(two))
@@ -200,7 +194,7 @@ fn run_up_a_debt(admin: TestClient, host: Family, guest: Family) {
 }
 
 fn owe_today(admin: TestClient, host: Family, guest: Family) {
-  today = time.date(Moment.from_ms(checkpoint().at))
+  today = today_in_utc()
   admin.send(Server.closures.add("Snow", today, none))
   host.answer(today, :can_host(1))
   guest.answer(today, :needs_cover)

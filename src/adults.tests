@@ -1,6 +1,6 @@
 import test_tabs { css }
 import server/private_rows { Private }
-import server/scenarios { TestClient }
+import server/scenarios
 import ./main { play }
 import ./roster
 import ./rows { Contact, Standing }

@@ -1,10 +1,12 @@
 // Each of these can be undone and done again, and each time it emails someone else.
-import server/scenarios { checkpoint, wait }
+import server/scenarios { checkpoint }
 import ./adults
 import ./households { Profile }
 import ./inbox { mails_to }
 import ./main { play }
-import ./scenes { adult_id, ann_and_bo, joined, mar_5, mar_12, open_school, partner_of, refusal }
+import ./scenes {
+  adult_id, ann_and_bo, joined, mar_5, mar_12, march, open_school, partner_of, refusal, skip_to,
+}
 
 with scenarios
 
@@ -19,7 +21,7 @@ test "a stranger can't flood the organizers by applying again and again" {
 
     expect refusal(() => mal.send(applying))
       == "You can start up to 5 households a day. Try again tomorrow."
-    wait(24h)
+    skip_to(march(2))
     expect mails_to("admin", since).size == 5
     mal.send(applying)
   })
@@ -51,7 +53,7 @@ test "a household can't flood another with proposals, and can still answer and c
     id = bo.propose(ann, we_host: mar_12, they_host: mar_5)
     ann.accept(id)
     ann.cancel(id)
-    wait(24h)
+    skip_to(march(2))
     _ = ann.propose(bo)
   })
 }

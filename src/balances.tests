@@ -1,7 +1,7 @@
 // Who is shown what of the days owed, and letting a household off.
 import tasks
 import test_tabs { css }
-import server/scenarios { TestClient }
+import server/scenarios
 import server/two_worlds
 import ./adults
 import ./debts { Outcome }

@@ -2,7 +2,7 @@
 // that a plain school does. After each, what the households are shown is checked against the
 // brief's rules, against each other, and against the plain school, with none of the server's own
 // checks.
-import calls { CallError, Edit }
+import calls { CallError }
 import time { Date }
 import server/scenarios { TestClient, wait }
 import ./account
@@ -12,15 +12,14 @@ import ./closures
 import ./contacts
 import ./days
 import ./hosting { Instead }
-import ./households { Profile }
 import ./main { play }
 import ./matches
-import ./own_swaps { OwnSwap, Stage }
+import ./own_swaps { OwnSwap }
 import ./plain_school { Deal, Fate, Home, PlainSchool, Stay }
 import ./rows { Answer, Children, HouseholdName }
 import ./scenes {
   admit_household, Family, family, let_off_a_day, mar_5, mar_12, mar_19, open_school, partner_of,
-  promote, remove_household, set_account_disabled, set_zone, signed_in,
+  profile_of, promote, remove_household, set_account_disabled, set_zone, signed_in,
 }
 import ./swaps
 import ./swaps { Terms }
@@ -204,8 +203,7 @@ fn World.new() -> World {
 
   for who, (children, answers) in starts {
     it = family(world.admin, names[who], children, answers)
-    details = contacts.Details { phone: "555-010{who}" }
-    _ = it.client.send(Server.contacts.update(Edit.of(contacts.Details {}, details)))
+    it.add_contact(contacts.Details { phone: "555-010{who}" })
     if who % 2 == 0 { world.second_adults[who] = partner_of(it, "second-{who}") }
     world.families.push(it)
     world.plain.homes.push(Home {
@@ -278,9 +276,8 @@ fn World.try_step(edit self, step: Step) {
     :offer(who, nth, places) => @answer(who, nth, :can_host(places))
     :need(who, nth) => @answer(who, nth, :needs_cover)
     :count_children(who, children) => {
-      was = @profile_of(who) else return
-      counting = Server.households.update(Edit.of(was, Profile { ..was, children }))
-      expect works(() => _ = @families[who].client.send(counting))
+      if profile_of(@families[who].client) is none { return }
+      expect works(() => _ = @families[who].with_children(children))
         == @plain.count_children(who, children)
     }
     :take_adult_out(who) => @take_adult_out(who)
@@ -326,10 +323,6 @@ fn World.organizer(self, organizer: Organizer) -> (TestClient, Int?) {
 fn World.pick(self, fate: Fate, nth: Nth) -> Int? {
   found = List.filled_by(@plain.deals.size, i => i).filter(i => @plain.deals[i].fate == fate)
   if found.is_empty() { none } else { found[nth % found.size] }
-}
-
-fn World.profile_of(self, who: Int) -> Profile? {
-  @families[who].client.send(Server.households.mine())?.profile
 }
 
 fn World.answer(edit self, who: Who, nth: Nth, answer: Answer) {
@@ -478,7 +471,7 @@ fn World.check(self) {
   for who, it in @families {
     if not @plain.homes[who].is_in { continue }
     shown = it.swaps()
-    check_days(it, @profile_of(who)?.children else panic("they have a household"), shown)
+    check_days(it, profile_of(it.client)?.children else panic("they have a household"), shown)
     @check_balances(who)
     for own in it.client.send(Server.days.mine()) {
       expect own.answer == @plain.homes[who].answers.get(own.day.day)

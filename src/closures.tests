@@ -1,10 +1,10 @@
 // Every scene starts on Monday, March 1, 2027.
 import test_tabs { css }
-import server/scenarios { anonymous, wait }
+import server/scenarios { anonymous }
 import ../share/dates { on }
 import ./coverage
 import ./main { play }
-import ./scenes { joined, set_up_school }
+import ./scenes { joined, march, set_up_school, skip_to }
 
 with scenarios
 
@@ -81,7 +81,7 @@ test "a closure drops off the list once it has passed, and can't be removed then
   play(() => {
     admin = set_up_school()
     admin.send(Server.closures.add("Snow", on("2027-03-01"), on("2027-03-02")))
-    wait(24h)
+    skip_to(march(2))
     expect admin.send(Server.coverage.by_day()).map(it => it.day) == [on("2027-03-02")]
     expect admin.send(Server.closures.remove(on("2027-03-01"))) fails e
       and e.message == "That day has already passed."

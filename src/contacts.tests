@@ -1,18 +1,16 @@
 import test_tabs { css }
-import server/scenarios { TestClient, anonymous, wait }
+import server/scenarios { TestClient, anonymous }
 import server/two_worlds { Worlds }
 import ./adults
 import ./closures
 import ./households { Profile }
 import ./main { play }
 import ./scenes {
-  admit_household, adult_id, ann_and_bo, Family, family, mar_5, mar_12, mar_19, open_school,
-  partner_of, remove_household,
+  adding_contact, admit_household, adult_id, ann_and_bo, Family, family, mar_5, mar_12, mar_19,
+  march, open_school, partner_of, remove_household, skip_to, some_contact,
 }
 
 with scenarios
-
-const anns_details = Details { phone: "555-0101", address: "12 Elm St", care_notes: "No peanuts" }
 
 fn contacts_seen_by(viewer: Family) -> List<Details> {
   viewer.swaps().filter_map(swap => swap.contact)
@@ -40,13 +38,13 @@ test "a household's details reach its partner once their swap is agreed" with te
 test "the details are hidden again when the swap is canceled or over" {
   play(() => {
     (ann, bo) = ann_and_bo(open_school())
-    _ = ann.client.send(Server.contacts.update(Edit.of(Details {}, anns_details)))
+    ann.add_contact(some_contact)
     id = ann.propose(bo)
     expect contacts_seen_by(bo).is_empty()
     bo.accept(id)
-    wait(24h * 11)
-    expect contacts_seen_by(bo) == [anns_details]
-    if each(true, false) { ann.cancel(id) } else { wait(24h) }
+    skip_to(mar_12)
+    expect contacts_seen_by(bo) == [some_contact]
+    if each(true, false) { ann.cancel(id) } else { skip_to(march(13)) }
     expect contacts_seen_by(bo).is_empty()
   })
 }
@@ -60,8 +58,8 @@ fn save_secret_details(edit worlds: Worlds, ann: Family, outsiders: [TestClient]
   _ = worlds.secretly_either(
     owner: ann.client,
     outsiders: outsiders,
-    () => ann.client.post_call(Server.contacts.update(Edit.of(Details {}, anns_details))),
-    () => ann.client.post_call(Server.contacts.update(Edit.of(Details {}, other_details))),
+    () => ann.client.post_call(adding_contact(some_contact)),
+    () => ann.client.post_call(adding_contact(other_details)),
   )
 }
 
@@ -88,7 +86,7 @@ test "nor can a former partner, however the swap ended" {
     bo.accept(id)
     match parting {
       :canceled => ann.cancel(id)
-      :over => wait(24h * 12)
+      :over => skip_to(march(13))
       :school_open => admin.send(Server.closures.remove(mar_5))
       :removed | :removed_and_let_in => remove_household(admin, "Bo")
     }

@@ -1,9 +1,9 @@
 import test_tabs { css }
-import server/scenarios { wait }
+import server/scenarios
 import ../share/dates { on }
 import ./closures
 import ./main { play }
-import ./scenes { ann_and_bo, applicant, joined, open_school, set_up_school }
+import ./scenes { ann_and_bo, applicant, joined, march, open_school, set_up_school, skip_to }
 
 with scenarios
 
@@ -37,7 +37,7 @@ test "an answer needs a household, and a closure that hasn't passed" {
     expect joined("bo").send(answering) fails e and e.message == "Set up your household first."
     expect ann.send(Server.days.set_answer(on("2027-03-02"), :needs_cover)) fails e
       and e.message == "School is open that day after all."
-    wait(24h)
+    skip_to(march(2))
     expect ann.send(answering) fails e and e.message == "That day has already passed."
   })
 }

@@ -10,7 +10,7 @@ import ./booking
 import ./closures
 import ./inbox { mail_to, quiet_moment }
 import ./main { play }
-import ./rows { Children, Ending, Household, Message, Proposer, Side, Status }
+import ./rows { Message, Side, Status }
 import ./scenes {
   admit_household, agree_the_swap, closed, Family, host_on, hosts_offered, let_off_a_day, mar_5,
   mar_12, mar_19, mar_26, open_street, owed_to, promote, refusal, remove_household, set_zone,

@@ -1,12 +1,11 @@
 import test_tabs { css }
-import server/scenarios { TestClient, becomes_true }
+import server/scenarios { becomes_true }
 import ./account
 import ./adults
 import ./main { play }
 import ./roster
-import ./roster { Entry }
 import ./scenes {
-  admit_household, adult_id, applicant, entry_of, joined, remove_household, signed_in,
+  admit_household, adult_id, applicant, edit_profile, entry_of, joined, remove_household, signed_in,
 }
 
 with scenarios
@@ -95,17 +94,15 @@ test "a household is let in just as it was shown, and can be removed however it 
     if is_admitting { remove_household(admin, "Ann") }
 
     shown = entry_of(admin, "Ann")
-    var profile = copy shown.profile
     match amendment {
-      :nothing => {}
-      :name => profile.name = "The Abbotts"
-      :children => profile.children = 2
-      :introduction => profile.introduction = "Hello"
+      :nothing => edit_profile(ann, _ => {})
+      :name => edit_profile(ann, it => { it.name = "The Abbotts" })
+      :children => edit_profile(ann, it => { it.children = 2 })
+      :introduction => edit_profile(ann, it => { it.introduction = "Hello" })
       :adults_name => _ = kim.send(Server.account.rename(Edit.of("kim", "Kim")))
       :adult_left => kim.send(Server.adults.remove(adult_id(kim, "kim")))
     }
 
-    _ = ann.send(Server.households.update(Edit.of(shown.profile, profile)))
     seen = calls.Seen.of(shown)
     _ = admin.post_call(
       if is_admitting { Server.roster.admit(seen) } else { Server.roster.remove(seen) }

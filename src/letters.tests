@@ -1,11 +1,10 @@
 // What an email says of something that has ended, when its days are booked again before it's sent.
 // "The swap" has Ann host on March 5, and Bo on March 12.
-import calls { Edit }
+import calls
 import time { Date }
 import server/scenarios { Checkpoint, checkpoint, kill, set_peer, start, wait }
 import ../share/dates
 import ./closures
-import ./households { Profile }
 import ./inbox { Mail, mails_to, quiet_moment, subjects_to }
 import ./main { play }
 import ./own_swaps { OwnSwap }
@@ -142,9 +141,7 @@ test "a day is still on for a household that has had another child, and after a 
   play(() => {
     street = open_street()
     since = bo_cancels_unheard(street)
-    (one, two) = (Profile { name: "Bo", children: 1 }, Profile { name: "Bo", children: 2 })
-    _ = street.bo.client.send(Server.households.update(Edit.of(one, two)))
-    street.ann.accept(Family { ..street.bo, children: 2 }.ask(street.ann, mar_5))
+    street.ann.accept(street.bo.with_children(2).ask(street.ann, mar_5))
     kill()
     start([])
     bring_relay_back()

@@ -3,12 +3,10 @@ import ../share/dates { on }
 import ./booking
 import ./debts { Owing }
 import ./rows { Answer, Children, Closure, Household, Mark, Proposer, Side, Swap }
-import ./scenes { start_of }
+import ./scenes { march, start_of }
 import ./state { State }
 
 const today = on("2027-03-01")
-
-fn march(day: Int) -> Date { Date.of(2027, 3, day) else panic("that isn't in March") }
 
 // Adds a household with these answers for March 1, March 2 and so on.
 fn add(edit db: State, id: Str, children: Children, answers: [Answer]) {

@@ -3,7 +3,6 @@ import server/scenarios { Checkpoint, TestClient, checkpoint, kill, set_peer, st
 import ../share/dates { on }
 import ./adults
 import ./closures
-import ./contacts
 import ./days
 import ./households { Profile }
 import ./inbox { mail_to, mails_to, quiet_moment, subjects_to }
@@ -12,7 +11,7 @@ import ./roster
 import ./scenes {
   adult_id, ann_and_bo, applicant, chicago, entry_of, Family, family, invited, joined, mar_5,
   mar_12, mar_19, mar_26, open_school, open_street, partner_of, promote, remove_household,
-  set_account_disabled, set_up_school, signed_in, Street, wait_until,
+  set_account_disabled, set_up_school, signed_in, some_contact, Street, wait_until,
 }
 
 with scenarios
@@ -43,8 +42,7 @@ test "a proposal and its acceptance are each mailed to the others, from their si
 test "no mail about a swap has contact details" {
   play(() => {
     (ann, bo) = ann_and_bo(open_school())
-    details = contacts.Details { phone: "555-0101", address: "12 Elm St", care_notes: "No peanuts" }
-    _ = ann.client.send(Server.contacts.update(calls.Edit.of(contacts.Details {}, details)))
+    ann.add_contact(some_contact)
     since = quiet_moment()
     ann.accept(bo.propose(ann, we_host: mar_12, they_host: mar_5))
     mail = mail_to("bo", since).join("\n")
@@ -197,8 +195,7 @@ test "the organizers and a household's partners hear of its new adult, but not o
     bo.answer(mar_26, :can_host(1))
     bo.accept(ann.propose(bo))
     _ = cy.propose(bo, we_host: mar_19, they_host: mar_26)
-    details = contacts.Details { phone: "555-0101", address: "12 Elm St", care_notes: "No peanuts" }
-    _ = bo.client.send(Server.contacts.update(calls.Edit.of(contacts.Details {}, details)))
+    bo.add_contact(some_contact)
 
     since = kim_joins(admin, bo)
     expect mail_counts(["ann", "admin", "clerk", "cy", "bo", "kim"], since) == [1, 1, 1, 0, 0, 0]

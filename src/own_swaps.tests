@@ -6,7 +6,7 @@ import ./inbox { mail_to }
 import ./main { play }
 import ./navigation
 import ./rows { Answer }
-import ./scenes { ann_and_bo, family, mar_5, open_school }
+import ./scenes { ann_and_bo, family, mar_5, mar_12, march, open_school, skip_to }
 
 with scenarios
 
@@ -78,7 +78,7 @@ test "as the days pass, each household is told what canceling would cost, and a 
   play(() => {
     (ann, bo) = ann_and_bo(open_school())
     bo.accept(ann.propose(bo))
-    wait(24h * 11)
+    skip_to(mar_12)
     tab = bo.client.open_tab("/swaps")
     expect tab.texts(css(".swap button")) == ["Add to calendar", "Cancel swap…"]
     expect tab.texts(css(".leg small")) == ["They hosted your 1 child", "You host their 2 children"]
@@ -95,7 +95,7 @@ test "as the days pass, each household is told what canceling would cost, and a 
     expect anns.texts(css(".outcome"))
       == ["Both days count as given. Neither of you will owe the other a day."]
     anns.close()
-    wait(24h)
+    skip_to(march(13))
     expect bo.client.open_tab("/swaps").texts(css(".finished .badge")) == ["Done"]
   })
 }
@@ -104,7 +104,8 @@ test "a proposal that nobody answers runs out on the morning of its first day" {
   play(() => {
     (ann, bo) = ann_and_bo(open_school())
     _ = ann.propose(bo)
-    wait(24h * 4 - 1h)
+    skip_to(march(4))
+    wait(23h)  // It's just after 8:00 am on March 5.
     expect bo.client.send(Server.navigation.bar()).proposals == 1
     wait(1h)
     expect bo.client.send(Server.navigation.bar()).proposals == 0

@@ -1,6 +1,6 @@
 import tasks
-import test_tabs { css, open_tab }
-import server/scenarios { TestClient, anonymous, becomes_true, checkpoint, wait }
+import test_tabs { css }
+import server/scenarios { anonymous, becomes_true, checkpoint, wait }
 import ./adults
 import ./coverage
 import ./households

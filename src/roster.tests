@@ -3,18 +3,17 @@
 import calls { Edit }
 import tasks
 import test_tabs { css }
-import server/scenarios { TestClient, wait }
+import server/scenarios { TestClient }
 import ./account
 import ./adults
 import ./closures
-import ./contacts
-import ./households { Profile }
 import ./main { play }
 import ./own_swaps
 import ./own_swaps { Stage }
 import ./scenes {
-  admit_household, adult_id, ann_and_bo, applicant, entry_of, Family, family, mar_12, mar_19,
-  open_school, owed_to, partner_of, promote, refusal, remove_household,
+  admit_household, adult_id, ann_and_bo, applicant, edit_profile, entry_of, Family, family, mar_5,
+  mar_12, mar_19, march, open_school, owed_to, partner_of, promote, refusal, remove_household,
+  skip_to, some_contact,
 }
 
 with scenarios
@@ -48,7 +47,7 @@ test "an organizer who has had their day of cover can call off the swap, and the
     (ann, bo) = ann_and_bo(admin)
     promote(admin, "bo")
     bo.accept(ann.propose(bo))
-    wait(24h * each(4, 5, 11))  // That's March 5, 6 or 12.
+    skip_to(each(mar_5, march(6), mar_12))
     make_removal(bo.client, each(Removal.all))
     expect days_owed_by_bo(admin, ann) == 1
   })
@@ -62,7 +61,7 @@ test "on that day it's owed even if they leave their household first, or are rem
     bo.accept(ann.propose(bo))
     kim = partner_of(bo, "kim")
     each(bo, kim).client.send(Server.adults.remove(adult_id(kim.client, "bo")))
-    wait(24h * 4)
+    skip_to(mar_5)
     make_removal(bo.client, each(Removal.all))
     expect days_owed_by_bo(admin, ann) == 1
   })
@@ -74,8 +73,8 @@ test "an organizer can end a swap that hasn't begun, that they hosted first, or 
     (ann, bo) = ann_and_bo(admin)
     for name in ["ann", "bo"] { promote(admin, name) }
     bo.accept(ann.propose(bo))
-    (organizer, days_later) = each((bo.client, 3), (ann.client, 5), (admin, 5))
-    wait(24h * days_later)
+    (organizer, day) = each((bo.client, march(4)), (ann.client, march(6)), (admin, march(6)))
+    skip_to(day)
     removal = each(Removal.all)
     make_removal(organizer, removal)
     expect stage_after(removal, ann, bo) is :ended(why) and why.starts_with("Canceled, as")
@@ -89,7 +88,7 @@ test "removing anything else leaves a swap alone, and a second removal doesn't c
     promote(admin, "bo")
     id = ann.propose(bo)
     bo.accept(id)
-    wait(24h * 5)
+    skip_to(march(6))
     bo.client.send(Server.closures.remove(mar_19))
     remove_household(bo.client, "Cy")
     expect owed_to(ann).is_empty()
@@ -105,7 +104,7 @@ test "the page warns an organizer that a removal can leave a day owed" with test
     (ann, bo) = ann_and_bo(admin)
     promote(admin, "bo")
     bo.accept(ann.propose(bo))
-    wait(24h * 5)
+    skip_to(march(6))
     tab = bo.client.open_tab("/organize/households")
     tab.click("Remove Bo")
     expect tab.screen().contains("A day that has been given with none in return will be owed.")
@@ -121,12 +120,7 @@ test "a household that saves an introduction while the question is open is remov
     bo.accept(ann.propose(bo))
     tab = admin.open_tab("/organize/households")
     tab.click("Remove Bo")
-    was = Profile { name: "Bo", children: 1 }
-    _ = bo.client.send(Server.households.update(Edit.of(was, Profile {
-      ..was,
-      introduction: "Hi",
-    })))
-
+    edit_profile(bo.client, it => { it.introduction = "Hi" })
     test_tabs.wait(30s)
     tab.click("Remove the household")
     expect entry_of(admin, "Bo").standing is :removed
@@ -147,17 +141,12 @@ type Change =
   | left
 
 fn change_itself(home: Family, change: Change) {
-  was = home.client.send(Server.households.mine())?.profile else panic("they have a household")
-  var profile = copy was
   match change {
-    :introduction => profile.introduction = "Hi"
-    :name => profile.name = "Zed"
-    :children => profile.children = 2
+    :introduction => edit_profile(home.client, it => { it.introduction = "Hi" })
+    :name => edit_profile(home.client, it => { it.name = "Zed" })
+    :children => _ = home.with_children(2)
     :adults_name => _ = home.client.send(Server.account.rename(Edit.of("bo", "Zed")))
-    :contact => {
-      details = contacts.Details { phone: "555-0101" }
-      _ = home.client.send(Server.contacts.update(Edit.of(contacts.Details {}, details)))
-    }
+    :contact => home.add_contact(some_contact)
     :answer => home.answer(mar_19, :other_plans)
     :adult_joins => _ = partner_of(home, "kim")
     :handed_over => {
@@ -166,10 +155,6 @@ fn change_itself(home: Family, change: Change) {
       change_itself(kim, :name)
     }
     :left => home.client.send(Server.adults.remove(adult_id(home.client, "bo")))
-  }
-
-  if profile != was {
-    _ = home.client.send(Server.households.update(Edit.of(was, profile)))
   }
 }
 

@@ -1,6 +1,6 @@
 // The helpers that scenes share. Those that read email are in inbox.tests, and `play`, which starts
 // the server, is in main.tests.
-import calls { Edit, Seen }
+import calls { Edit, ExportCall, Seen }
 import test_tabs { BrowserTab }
 import time { Date }
 import server/scenarios { Reply, TestClient, anonymous, as_user, checkpoint, wait }
@@ -10,6 +10,7 @@ import ./adults
 import ./balances
 import ./balances { Debt }
 import ./closures
+import ./contacts
 import ./days
 import ./debts { Outcome }
 import ./hosting { Instead }
@@ -31,12 +32,20 @@ import ./swaps
 import ./swaps { Terms }
 
 // ## Dates and time
+// A scene starts on Monday, March 1, 2027, just after 09:00 UTC.
 
 // The closures that most scenes use.
 pub const mar_5 = on("2027-03-05")
 pub const mar_12 = on("2027-03-12")
 pub const mar_19 = on("2027-03-19")
 pub const mar_26 = on("2027-03-26")
+
+pub fn march(day: Int) -> Date { Date.of(2027, 3, day) else panic("that isn't in March") }
+
+pub fn today_in_utc() -> Date { time.date(Moment.from_ms(checkpoint().at)) }
+
+// Waits for whole days, until it's this date in UTC. So the time of day stays as it is.
+pub fn skip_to(day: Date) { wait(24h * time.days_between(today_in_utc(), day)) }
 
 pub const chicago = "America/Chicago"
 
@@ -199,6 +208,41 @@ pub fn open_street() -> Street {
 }
 
 // ## What a household does
+
+pub fn profile_of(adult: TestClient) -> Profile? { adult.send(Server.households.mine())?.profile }
+
+// Returns the call that the form would send, if they made this change to their profile now.
+pub fn editing_profile(adult: TestClient, change: fn(edit Profile)) -> ExportCall<Profile> {
+  was = profile_of(adult) else panic("they have no household")
+  var edited = copy was
+  change(edit edited)
+  Server.households.update(Edit.of(was, edited))
+}
+
+pub fn edit_profile(adult: TestClient, change: fn(edit Profile)) {
+  _ = adult.send(editing_profile(adult, change))
+}
+
+// Returns the household with its new number of children.
+pub fn Family.with_children(self, children: Children) -> Family {
+  edit_profile(@client, it => { it.children = children })
+  Family { ..self, children }
+}
+
+pub const some_contact = contacts.Details {
+  phone: "555-0101",
+  address: "12 Elm St",
+  care_notes: "No peanuts",
+}
+
+// Returns the call that gives a household its first contact details.
+pub fn adding_contact(details: contacts.Details) -> ExportCall<contacts.Details> {
+  Server.contacts.update(Edit.of(contacts.Details {}, details))
+}
+
+pub fn Family.add_contact(self, details: contacts.Details) {
+  _ = @client.send(adding_contact(details))
+}
 
 pub fn Family.answer(self, day: Date, answer: Answer) {
   @client.send(Server.days.set_answer(day, answer))

@@ -1,12 +1,12 @@
 import test_tabs { open_blank_tab }
-import server/scenarios { TestClient, wait }
+import server/scenarios { wait }
 import ../share/dates { on }
 import ./closures
 import ./coverage
 import ./main { play }
 import ./scenes {
-  ann_and_bo, chicago, invited, joined, mar_5, open_school, refusal, set_zone, sign_in_by_form,
-  signed_in,
+  ann_and_bo, chicago, invited, joined, mar_5, mar_12, march, open_school, refusal, set_zone,
+  sign_in_by_form, signed_in, skip_to,
 }
 
 with scenarios
@@ -102,7 +102,7 @@ test "a time zone can't turn a swap's day back, to cancel it or to see contact d
     admin = open_school()
     (ann, bo) = ann_and_bo(admin)
     bo.accept(ann.propose(bo))
-    wait(24h * each(4, 5, 11, 12))  // That's each of the swap's days, and the day after it.
+    skip_to(each(mar_5, march(6), mar_12, march(13)))
     shown = bo.swaps()
     expect refusal(() => set_zone(admin, "Pacific/Pago_Pago")).contains("would change today's date")
     expect bo.swaps() == shown
@@ -114,7 +114,8 @@ test "nor skip a swap's last day, which would let its host leave" {
     admin = open_school()
     (ann, bo) = ann_and_bo(admin)
     bo.accept(ann.propose(bo))
-    wait(24h * 11 + 2h)  // It's March 12 in UTC, and March 13 in Kiritimati.
+    skip_to(mar_12)
+    wait(2h)  // It's now March 13 in Kiritimati.
     expect refusal(() => set_zone(admin, "Pacific/Kiritimati"))
       .contains("would change today's date")
   })
@@ -125,9 +126,12 @@ test "a time zone can be changed if the date stays, or if no swap has either dat
     admin = open_school()
     (ann, bo) = ann_and_bo(admin)
     bo.accept(ann.propose(bo))
-    (days_later, zone) =
-      each((4, "Europe/Berlin"), (3, "Pacific/Pago_Pago"), (6, "Pacific/Pago_Pago"))
-    wait(24h * days_later)
+    (day, zone) = each(
+      (mar_5, "Europe/Berlin"),
+      (march(4), "Pacific/Pago_Pago"),
+      (march(7), "Pacific/Pago_Pago"),
+    )
+    skip_to(day)
     set_zone(admin, zone)
     expect admin.send(Server.school.details())?.zone == zone
   })
@@ -138,7 +142,7 @@ test "a proposal that has run out doesn't come back with an earlier date" {
     admin = open_school()
     (ann, bo) = ann_and_bo(admin)
     id = ann.propose(bo)
-    wait(24h * 5)
+    skip_to(march(6))
     set_zone(admin, "Pacific/Pago_Pago")
     expect bo.swaps()[0].stage == :ended("No longer possible")
     expect refusal(() => bo.accept(id)) == "That proposal has run out."

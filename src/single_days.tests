@@ -1,13 +1,12 @@
 // Asking for a day with no day in return.
-import calls { Edit }
+import calls
 import tasks
 import test_tabs { css }
-import server/scenarios { TestClient }
+import server/scenarios
 import ./closures
 import ./contacts
 import ./coverage
 import ./days
-import ./households { Profile }
 import ./inbox { mail_to, quiet_moment, subjects_to }
 import ./main { play }
 import ./matches
@@ -27,8 +26,7 @@ test "a single day is covered, takes a place and shares contact details, as a sw
   play(() => {
     Street { admin, ann, bo, cy, di } = open_street()
     for (it, digit) in [(bo, 2), (cy, 3)] {
-      details = contacts.Details { phone: "555-010{digit}" }
-      _ = it.client.send(Server.contacts.update(Edit.of(contacts.Details {}, details)))
+      it.add_contact(contacts.Details { phone: "555-010{digit}" })
     }
 
     expect cy.client.send(Server.matches.list(none)).days.all(it => it.offers.is_empty())
@@ -92,8 +90,7 @@ test "a host's own number of children makes no difference to a single day" {
   play(() => {
     Street { bo, cy, .. } = open_street()
     id = cy.ask(bo, mar_12)
-    (one, two) = (Profile { name: "Bo", children: 1 }, Profile { name: "Bo", children: 2 })
-    _ = bo.client.send(Server.households.update(Edit.of(one, two)))
+    _ = bo.with_children(2)
     bo.accept(id)
   })
 }

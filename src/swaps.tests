@@ -1,6 +1,6 @@
 import tasks
 import time
-import server/scenarios { TestClient, anonymous, checkpoint, kill, start, wait }
+import server/scenarios { anonymous, kill, start }
 import ../share/dates { on }
 import ./closures
 import ./days
@@ -9,8 +9,8 @@ import ./main { play, play_with_old_data }
 import ./roster
 import ./rows { Answer, HouseholdName }
 import ./scenes {
-  Family, ann_and_bo, entry_of, family, mar_5, mar_12, mar_19, open_school, partner_of, refusal,
-  remove_household, set_account_disabled, set_up_school,
+  Family, ann_and_bo, editing_profile, entry_of, family, mar_5, mar_12, mar_19, march, open_school,
+  partner_of, refusal, remove_household, set_account_disabled, set_up_school, skip_to,
 }
 
 with scenarios
@@ -76,7 +76,7 @@ test "a proposal can't be accepted or made once its first day has passed" {
   play(() => {
     (ann, bo) = ann_and_bo(open_school())
     id = ann.propose(bo)
-    wait(24h * 5)
+    skip_to(march(6))
     expect refusal(() => bo.accept(id)) == "That proposal has run out."
     expect refusal(() => _ = ann.propose(bo)) == "Fri, Mar 5 has already passed."
   })
@@ -211,11 +211,11 @@ test "either household can cancel a swap that has begun, but only until it's ove
     (ann, bo) = ann_and_bo(open_school())
     id = ann.propose(bo)
     bo.accept(id)
-    days_later = each(4, 11, 12)  // That's March 5, March 12 or the day after.
-    wait(24h * days_later)
+    today = each(mar_5, mar_12, march(13))
+    skip_to(today)
     either = each(ann, bo)
     expect refusal(() => either.cancel(id))
-      == if days_later == 12 { "Both days have passed." } else { "" }
+      == if today == march(13) { "Both days have passed." } else { "" }
   })
 }
 
@@ -246,12 +246,11 @@ test "the number of children can't change while a host is expecting them" {
   play(() => {
     (ann, bo) = ann_and_bo(open_school())
     bo.accept(ann.propose(bo))
-    (one, two) = (Profile { name: "Bo", children: 1 }, Profile { name: "Bo", children: 2 })
-    growing = Server.households.update(calls.Edit.of(one, two))
-    wait(24h * 4)
+    growing = editing_profile(bo.client, it => { it.children = 2 })
+    skip_to(mar_5)
     expect refusal(() => _ = bo.client.send(growing))
       .starts_with("Your hosts are expecting 1 child.")
-    wait(24h)
-    expect bo.client.send(growing) == two
+    skip_to(march(6))
+    expect bo.client.send(growing) == Profile { name: "Bo", children: 2 }
   })
 }
