@@ -1,9 +1,9 @@
 #!/usr/bin/env python3
 """Keeps the built server waiting for a relay's greeting, which a scene's relay can't do. A single day
 is canceled and booked again in that time, and the email that calls it off must never be completed."""
-import datetime, email, email.policy, http.client, json, os, queue, socketserver, subprocess, tempfile, threading, time
+import datetime, email, email.policy, queue, socketserver, threading
+from built_server import Person, running, set_up_school
 
-PORT = int(os.environ["PORT"])
 is_answering, mails, callers = threading.Event(), queue.Queue(), queue.Queue()
 
 
@@ -28,31 +28,14 @@ class Relay(socketserver.StreamRequestHandler):
             text += line
 
 
-class Person:
-    cookie = ""
-
-    def call(self, route, **arguments):
-        connection = http.client.HTTPConnection("127.0.0.1", PORT, 60)
-        headers = {"content-type": "application/json", "cookie": self.cookie}
-        connection.request("POST", f"/_calls/{route}", json.dumps(arguments), headers)
-        reply = connection.getresponse()
-        body = reply.read()
-        assert reply.status == 200, (route, reply.status, body)
-        if cookies := reply.headers.get_all("set-cookie"):
-            self.cookie = "; ".join(cookie.split(";")[0] for cookie in cookies)
-        return json.loads(body)
-
-
 def expect_mail(subject):
     mail = mails.get(timeout=60)
     assert mail["subject"].startswith(subject), mail["subject"]
 
 
 def run():
-    host, guest = Person(), Person()
+    host, guest = set_up_school("UTC"), Person(1)
     day = str(datetime.date.today() + datetime.timedelta(days=30))
-    host.call("account/sign_in", email="admin@example.com", password="a-password")
-    host.call("school/update", change={"was": None, "now": {"name": "Maple", "zone": "UTC"}})
     host.call("closures/add", reason="Snow", first_day=day)
     host.call("households/create", profile={"name": "Ann", "children": 1})
     account = {"name": "Bo", "email": "bo@example.com", "password": "a-password"}
@@ -83,33 +66,9 @@ def run():
     assert [it for it in subjects if it] == ["Your single day is agreed"] and None in subjects, subjects
 
 
-def wait_until_listening(log):
-    for _ in range(3000):
-        log.seek(0)
-        if "listening on" in log.read():
-            return
-        time.sleep(0.01)
-    raise TimeoutError("the server didn't start")
-
-
 is_answering.set()
 relay = socketserver.ThreadingTCPServer(("127.0.0.1", 0), Relay)
 relay.daemon_threads, relay.handle_error = True, lambda *_: None  # The server hangs up on purpose.
 threading.Thread(target=relay.serve_forever, daemon=True).start()
-with tempfile.TemporaryDirectory() as folder, open(f"{folder}/log", "a") as output:
-    settings = {
-        "DATA": f"{folder}/data",
-        "SMTP": f"127.0.0.1:{relay.server_address[1]}",
-        "MAIL_FROM": "app@example.com",
-        "SITE_URL": "https://app.example",
-        "ADMIN_EMAIL": "admin@example.com",
-        "ADMIN_PASSWORD": "a-password",
-    }
-    server = subprocess.Popen(os.environ["PROGRAM"], env=os.environ | settings, stdout=output, stderr=output)
-    try:
-        with open(output.name) as log:
-            wait_until_listening(log)
-        run()
-    finally:
-        server.terminate()
-        server.wait()
+with running(SMTP=f"127.0.0.1:{relay.server_address[1]}", MAIL_FROM="app@example.com", SITE_URL="https://app.example"):
+    run()

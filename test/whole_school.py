@@ -2,40 +2,10 @@
 """Runs a large school through the built server: every household answers every closure and takes its
 best matches, and then single days up to the limit. It checks the totals, has each household give up
 a day that it hosts, and prints how long the slowest calls took."""
-import datetime, http.client, json, os, random, re, subprocess, tempfile, time
+import datetime, random
+from built_server import Person, running, set_up_school, slowest, wait_for
 
 HOUSEHOLDS, WEEKS, SWAPS_EACH, REQUESTS_EACH = 200, 8, 3, 4
-PORT = int(os.environ["PORT"])
-slowest = {}
-
-
-class Person:
-    """Each has a loopback address of their own, since the server limits how many join from one."""
-
-    def __init__(self, number):
-        self.headers = {"content-type": "application/json"}
-        self.source = (f"127.0.{number}.1", 0)
-
-    def call(self, route, **arguments):
-        connection = http.client.HTTPConnection("127.0.0.1", PORT, 60, self.source)
-        started = time.monotonic()
-        connection.request("POST", f"/_calls/{route}", json.dumps(arguments), self.headers)
-        reply = connection.getresponse()
-        body = reply.read()
-        slowest[route] = max(slowest.get(route, 0), time.monotonic() - started)
-        assert reply.status == 200, (route, reply.status, body)
-        if cookies := reply.headers.get_all("set-cookie"):
-            self.headers["cookie"] = "; ".join(cookie.split(";")[0] for cookie in cookies)
-        return json.loads(body)
-
-
-def wait_for(log, pattern):
-    for _ in range(3000):
-        log.seek(0)
-        if found := re.search(pattern, log.read()):
-            return found
-        time.sleep(0.01)
-    raise TimeoutError(pattern)
 
 
 def join(number, log):
@@ -99,9 +69,7 @@ def give_up_a_day(parent):
 
 
 def run(log):
-    organizer = Person(0)
-    organizer.call("account/sign_in", email="admin@example.com", password="a-password")
-    organizer.call("school/update", change={"was": None, "now": {"name": "Maple", "zone": "America/Chicago"}})
+    organizer = set_up_school("America/Chicago")
     for week in range(WEEKS):
         first = datetime.date.today() + datetime.timedelta(weeks=4 * (week + 1))
         last = first + datetime.timedelta(days=6)
@@ -132,18 +100,5 @@ def run(log):
 
 
 random.seed(1)
-with tempfile.TemporaryDirectory() as folder, open(f"{folder}/log", "a") as output:
-    settings = {
-        "DATA": f"{folder}/data",
-        "SMTP": "log",
-        "ADMIN_EMAIL": "admin@example.com",
-        "ADMIN_PASSWORD": "a-password",
-    }
-    server = subprocess.Popen(os.environ["PROGRAM"], env=os.environ | settings, stdout=output, stderr=output)
-    try:
-        with open(output.name) as log:
-            wait_for(log, "listening on")
-            run(log)
-    finally:
-        server.terminate()
-        server.wait()
+with running(SMTP="log") as server_log:
+    run(server_log)
