@@ -76,6 +76,22 @@ test "an organizer sees each household's totals, which don't offset, even once i
   })
 }
 
+test "a household that leaves owing a day is still listed, for the organizer and for its host"
+    with test_tabs {
+  play(() => {
+    Street { admin, ann, cy, .. } = open_street()
+    ann.accept(cy.ask(ann, mar_5))
+    wait_until("2027-03-06T12:00")
+    cy.client.send(Server.adults.remove(adult_id(cy.client, "cy")))
+    office = admin.open_tab("/organize/households")
+    expect office.texts(css("tbody tr:nth-child(3) td"))
+      == ["Cy", "", "", "1", "1", "0", "Left", ""]
+    expect office.count(css("tbody tr:nth-child(3) button")) == 0
+    expect ann.client.open_tab("/").texts(css(".details > :is(b, p)"))
+      == ["Cy owes you 1 day", "They're no longer in the swap."]
+  })
+}
+
 test "no other household can tell whether a day is owed" {
   set_time_limit(5m)
   two_worlds.run(play, worlds => {

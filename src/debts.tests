@@ -338,6 +338,55 @@ test "a household at the limit can ask again for a day that already counts, but 
   })
 }
 
+test "a day that's booked three times is owed once, though its host canceled the second"
+    with test_tabs {
+  play(() => {
+    Street { ann, bo, cy, .. } = open_street()
+    ann.accept(cy.ask(ann, mar_5))
+    first = cy.ask(bo, mar_12)
+    bo.accept(first)
+    wait_until("2027-03-12T07:00")
+    cy.cancel(first)
+    second = cy.ask(bo, mar_12)
+    bo.accept(second)
+    bo.cancel(second)
+    expect hosts_offered(cy, mar_12) == ["Bo"]
+
+    bo.accept(cy.ask(bo, mar_12))
+    wait_until("2027-03-13T12:00")
+    expect cy.client.open_tab("/swaps").texts(css(".amount, .sources li")) == [
+      "You owe Ann 1 day",
+      "Fri, Mar 5, 2027 · They gave you a single day",
+      "You owe Bo 1 day",
+      "Fri, Mar 12, 2027 · They gave you a single day, which was canceled on the day",
+    ]
+  })
+}
+
+test "a swap that loses its return day shows its first as given, and that's still owed once"
+    with test_tabs {
+  play(() => {
+    Street { admin, ann, bo, .. } = bo_cancels_on_the_morning()
+    bo.accept(ann.propose(bo, they_host: mar_19))
+    wait_until("2027-03-08T12:00")
+    since = quiet_moment()
+    admin.send(Server.closures.remove(mar_19))
+    expect mail_to("ann", since)[1..5] == [
+      "They won't host your 2 children on Fri, Mar 19, 2027.",
+      "You hosted their 1 child on Fri, Mar 5, 2027.",
+      "School is open on one of those days after all.",
+      "Fri, Mar 5 counts as given. Bo owes you 1 day.",
+    ]
+
+    wait_until("2027-03-20T12:00")
+    expect ann.client.open_tab("/swaps").texts(css(".amount, .finished small")) == [
+      "Bo owes you 1 day",
+      "They host Fri, Mar 19 · You host Fri, Mar 5 (given)",
+      "They host Fri, Mar 12 · You host Fri, Mar 5 (given)",
+    ]
+  })
+}
+
 test "a day counts again with another host, and for the first time if its host had canceled" {
   play(() => {
     Street { bo, cy, di, .. } = open_street()

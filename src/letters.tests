@@ -150,6 +150,18 @@ test "a day is still on for a household that has had another child, and after a 
   })
 }
 
+test "a request that's declined, made again and accepted while the relay is down is only said to be agreed" {
+  play(() => {
+    (Street { bo, cy, .. }, since) = (open_street(), quiet_moment())
+    set_peer("smtp", :down)
+    bo.decline(cy.ask(bo, mar_12))
+    bo.accept(cy.ask(bo, mar_12))
+    bring_relay_back()
+    expect subjects_to("cy", since) == ["Your single day is agreed: Mar 12"]
+    expect mails_to("bo", since).is_empty()
+  })
+}
+
 test "a letter that an older build queued is sent as it was written" {
   saved = `{"subject":"Your swap is canceled","text":"They won't host.","screen":"swaps"}`
   expect wording(State {}, json.decode_saved<Letter>(saved), Clock.now())

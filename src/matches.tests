@@ -1,9 +1,12 @@
 import test_tabs { css }
 import server/scenarios
 import ./days
+import ./inbox { mail_to, mails_to, quiet_moment }
 import ./main { play }
 import ./rows { HouseholdName }
-import ./scenes { ann_and_bo, applicant, family, mar_5, mar_12, mar_19, open_school, refusal }
+import ./scenes {
+  ann_and_bo, applicant, family, mar_5, mar_12, mar_19, open_school, open_street, refusal, Street,
+}
 
 with scenarios
 
@@ -107,5 +110,39 @@ test "a household isn't told to host on a day when its own children are at a hos
     _ = family(admin, "Cy", 3, [:needs_cover, :needs_cover, :can_host(2)])
     bo.accept(ann.propose(bo))
     expect ann.client.send(Server.matches.list(none)).days[0].near_misses[0].needs == [mar_5]
+  })
+}
+
+test "either dialog sends nothing if it's canceled, and a message only goes with its own proposal"
+    with test_tabs {
+  play(() => {
+    (Street { ann, bo, .. }, since) = (open_street(), quiet_moment())
+    tab = ann.client.open_tab("/matches")
+    (proposing, asking) = ("Propose to Bo for Fri, Mar 12", "Ask Di for Fri, Mar 12")
+    for (button, title) in [(proposing, "Swap with Bo"), (asking, "Ask Di for a single day")] {
+      tab.click(button)
+      expect tab.texts(css("dialog[open] h2")) == [title]
+      tab.click("Cancel")
+      expect tab.count(css("dialog[open]")) == 0
+    }
+
+    expect ann.swaps().is_empty()
+    expect mails_to("bo", since).is_empty() and mails_to("di", since).is_empty()
+
+    tab.click(proposing)
+    tab.type("Message (optional)", "From 8:30?")
+    tab.click("Send proposal")
+    expect bo.client.open_tab("/swaps").texts(css(".remark")) == ["“From 8:30?”"]
+    expect mail_to("bo", since).has("Ann wrote: From 8:30?")
+
+    tab.click(asking)
+    expect tab.value("Message (optional)") == ""
+    tab.click("Send request")
+    expect mail_to("di", since) == [
+      "This is about your single day with Ann.",
+      "You would host their 2 children on Fri, Mar 12, 2027.",
+      "This request runs out at 9:00 am on Fri, Mar 12, 2027.",
+      "https://app.example/swaps",
+    ]
   })
 }

@@ -4,15 +4,16 @@ import server/scenarios { anonymous, becomes_true, checkpoint, wait }
 import ./adults
 import ./coverage
 import ./households
-import ./inbox { mail_to, mailed_code, quiet_moment }
+import ./inbox { mail_to, mailed_code, quiet_moment, subjects_to }
 import ./main { play }
 import ./matches
 import ./own_swaps
 import ./people
 import ./reset
 import ./scenes {
-  admit_household, ann_and_bo, applicant, chicago, entry_of, id_of, invited, mar_12, open_school,
-  owed_to, partner_of, promote, refusal, set_account_disabled, signed_in, wait_until,
+  admit_household, agree_the_swap, ann_and_bo, applicant, chicago, entry_of, id_of, invited, mar_12,
+  open_school, open_street, owed_to, partner_of, promote, refusal, set_account_disabled, signed_in,
+  Street, wait_until,
 }
 
 test "an admin invites someone as staff, demotes them, and disables them"
@@ -179,5 +180,26 @@ test "a household isn't left in if one adult is disabled as the other leaves, or
 
       expect entry_of(admin, "Bo").standing is :removed
     })
+  })
+}
+
+test "an adult who joins before the warning is confirmed isn't disabled, and is told of the removal"
+    with scenarios, test_tabs {
+  play(() => {
+    Street { admin, ann, bo, .. } = open_street()
+    _ = agree_the_swap(ann, bo)
+    office = admin.open_tab("/organize/people")
+    office.click("Change bo@example.com")
+    office.click("Disable")
+    _ = partner_of(bo, "kim")
+    since = quiet_moment()
+    office.click("Disable and remove")
+
+    expect admin.send(Server.people.list()).filter(it => it.is_disabled).map(it => it.name)
+      == ["bo"]
+    expect entry_of(admin, "Bo").standing is :removed
+    for name in ["ann", "kim"] {
+      expect subjects_to(name, since) == ["Your swap is canceled: Mar 5 and Mar 12"]
+    }
   })
 }

@@ -187,3 +187,35 @@ test "a parent asks for a single day, once on a bad network, and can still propo
     expect bo.client.open_tab("/").texts(css(".remark")) == ["“Please!”"]
   })
 }
+
+test "a request that's declined or withdrawn is emailed, and can't then be accepted" {
+  play(() => {
+    Street { bo, cy, di, .. } = open_street()
+    (to_bo, to_di) = (cy.ask(bo, mar_12), cy.ask(di, mar_12))
+    since = quiet_moment()
+    bo.decline(to_bo)
+    cy.withdraw(to_di)
+    expect subjects_to("cy", since) == ["Your request was declined: Mar 12"]
+    expect subjects_to("di", since) == ["A request was withdrawn: Mar 12"]
+    expect refusal(() => bo.accept(to_bo)) == "That request has been declined."
+    expect refusal(() => di.accept(to_di)) == "That request has been withdrawn."
+  })
+}
+
+test "a single day whose closure is removed says why, counts nothing, and can't then be canceled" {
+  play(() => {
+    Street { admin, bo, cy, .. } = open_street()
+    id = cy.ask(bo, mar_12)
+    bo.accept(id)
+    since = quiet_moment()
+    admin.send(Server.closures.remove(mar_12))
+    expect mail_to("cy", since) == [
+      "This is about your single day with Bo.",
+      "They won't host your 1 child on Fri, Mar 12, 2027.",
+      "School is open that day after all.",
+      "No day counts as given. Neither of you owes the other a day.",
+      "https://app.example/swaps",
+    ]
+    expect refusal(() => cy.cancel(id)) == "That single day has already been canceled."
+  })
+}
