@@ -66,7 +66,7 @@ pub fn partner_contact(db: State, viewer: Admitted, swap_id: Str, today: Date) -
 
   saved = try db.swaps.get(swap_id)
   is_in_it = saved.proposer.household == viewer.id or saved.partner.household == viewer.id
-  if not is_in_it or saved.status is not :agreed or saved.last_day() < today { return none }
+  if not is_in_it or not saved.is_in_force(today) { return none }
   other = saved.other_than(viewer.id)
   (try db.contacts.get(other)).read(private_rows.read_as(other))
 }

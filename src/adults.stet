@@ -107,7 +107,7 @@ export mutation remove(user: User, edit db: State, edit tx: Tx, adult_id: Text) 
 }
 
 fn close(edit db: State, id: Str, now: SchoolTime) {
-  if db.swaps_of(id).any(((_, swap)) => swap.status is :agreed and swap.last_day() >= now.today) {
+  if db.swaps_of(id).any(((_, swap)) => swap.is_in_force(now.today)) {
     fail calls.invalid(
       "Another household is counting on you. Finish or cancel your swaps and single days first."
     )

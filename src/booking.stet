@@ -66,7 +66,7 @@ pub fn obstacle(db: State, swap: Swap, today: Date) -> Obstacle? {
 // `owing` is its guest's. A day that has already been given adds nothing to that.
 fn owes_too_much(db: State, owing: Owing, single_day: Visit) -> Bool {
   Visit { day, host, guest, .. } = single_day
-  not owing.may_ask(host) and not db.was_given(day, host, guest)
+  not owing.may_ask(host) and not debts.already_counts(db, day, host, guest)
 }
 
 fn obstacle_to_days(db: State, swap: Swap, today: Date) -> Obstacle? {
@@ -95,7 +95,7 @@ fn problem_with(db: State, visit: Visit, today: Date) -> Problem? {
 // Books its days, and closes the other proposals that needed the same days or places.
 pub fn agree(edit db: State, id: Str, swap: Swap, now: SchoolTime) {
   agreed = Swap { ..swap, status: :agreed, repeats: debts.repeats_in(db, swap) }
-  if agreed.credit() is some(credit) { book_credit(edit db, id, credit, now.today) }
+  if debts.credit_for(agreed) is some(credit) { book_credit(edit db, id, credit, now.today) }
   book(edit db, id, swap.at_partner())
   if swap.at_proposer() is some(visit) { book(edit db, id, visit) }
   db.swaps.put(id, agreed)
@@ -112,7 +112,7 @@ pub fn cancel(edit db: State, id: Str, swap: Swap, ending: Ending, user_id: Str,
   ended = canceled(db, swap, ending, user_id, today)
   release(edit db, id, swap.at_partner())
   if swap.at_proposer() is some(visit) { release(edit db, id, visit) }
-  match ended.credit() {
+  match debts.credit_for(ended) {
     some(credit) => db.credits.put(id, credit)
     none => db.credits.remove(id)
   }
@@ -121,7 +121,8 @@ pub fn cancel(edit db: State, id: Str, swap: Swap, ending: Ending, user_id: Str,
 }
 
 fn canceled(db: State, swap: Swap, ending: Ending, user_id: Str, today: Date) -> Swap {
-  days_given = debts.days_given(swap, today, visit => access.speaks_for_guest(db, user_id, visit))
+  days_given =
+    debts.count_given_by(swap, today, visit => access.speaks_for_guest(db, user_id, visit))
   Swap { ..swap, status: :ended(ending), days_given }
 }
 
@@ -168,8 +169,8 @@ fn end_lost_swaps(edit db: State, ids: [Text], organizer_id: Str, today: Date) {
 
 // Returns why this swap has to be called off, if it does.
 fn loss_to(db: State, swap: Swap, today: Date) -> Ending? {
-  Swap { proposer, partner, status, .. } = swap
-  if status is not :agreed or swap.last_day() < today { return none }
+  if not swap.is_in_force(today) { return none }
+  Swap { proposer, partner, .. } = swap
   if db.households.get(proposer.household)?.standing == :removed
       or db.households.get(partner.household)?.standing == :removed {
     return :household_removed
@@ -185,8 +186,9 @@ spec fn has_only_ended_lost_swaps(start: State, db: State, organizer_id: Str, to
     (db.swaps.row(id) == start.swaps.row(id) and db.credits.row(id) == start.credits.row(id))
       or (start.swaps.row(id) is some(swap)
         and loss_to(start, swap, today) is some(ending)
-        and db.swaps.row(id) == canceled(start, swap, ending, organizer_id, today)
-        and db.credits.row(id) == db.swaps.row(id)?.credit())
+        and db.swaps.row(id) is some(ended)
+        and ended == canceled(start, swap, ending, organizer_id, today)
+        and db.credits.row(id) == debts.credit_for(ended))
   }
 }
 

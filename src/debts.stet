@@ -1,46 +1,141 @@
-// Works out who owes whom. No balance is saved, only the credits that it adds up.
+// The rules for days owed: which days have been given, what each booking adds to a balance, and the
+// limit of two. No balance is saved, only the credits that it adds up.
 import time { Date }
 import server/store
 import ./harms
-import ./rows { Credit, DaysGiven, Repeats, Swap, Visit }
+import ./rows { Cause, Credit, DaysGiven, Repeats, Swap, Visit }
 import ./state { CreditIndexes, State }
 
 type Credits = store.Table<Text, Credit, store.InMemory, CreditIndexes>
 
-// Returns how many of an agreed swap's days would have been given, if it were canceled today.
-pub fn days_given(agreed: Swap, today: Date, is_by_guest: fn(Visit) -> Bool) -> DaysGiven {
-  at_partner = is_given(agreed.at_partner(), today, is_by_guest)
-  at_proposer = agreed.at_proposer() is some(visit) and is_given(visit, today, is_by_guest)
+// ## Which days have been given
+// Canceling a booking settles which of its own days it gave, and that's saved as its `days_given`.
+// If one of those dates is booked again, the new booking saves it among its `repeats`.
+
+// Returns the `days_given` to save, if this agreed swap is canceled today.
+pub fn count_given_by(agreed: Swap, today: Date, is_by_guest: fn(Visit) -> Bool) -> DaysGiven {
+  at_partner = is_too_late_to_take_back(agreed.at_partner(), today, is_by_guest)
+  at_proposer =
+    agreed.at_proposer() is some(visit) and is_too_late_to_take_back(visit, today, is_by_guest)
   if at_partner and at_proposer { 2 } else if at_partner or at_proposer { 1 } else { 0 }
 }
 
 // A host who is canceled on that morning has already taken the day off.
-fn is_given(visit: Visit, today: Date, is_by_guest: fn(Visit) -> Bool) -> Bool {
+fn is_too_late_to_take_back(visit: Visit, today: Date, is_by_guest: fn(Visit) -> Bool) -> Bool {
   visit.day < today or (visit.day == today and is_by_guest(visit))
 }
 
-// Returns which of a proposal's days have already been given, in bookings that were canceled.
+// Whether this very booking gave that one of its days, before it was canceled. An earlier booking
+// of the same date makes no difference.
+pub fn ended_after_giving(swap: Swap, visit: Visit) -> Bool {
+  swap.days_given == 2 or (swap.days_given == 1 and visit.day == swap.first_day())
+}
+
+// Whether any booking gave that guest this date at that host's, before it was canceled.
+pub fn already_counts(db: State, day: Date, host: Str, guest: Str) -> Bool {
+  // The rules and the code both call this, so only this claim would notice a mistake in it.
+  claim result == harms.was_given(db, day, host, guest)
+
+  ids = db.swaps.all_with_key(it => it.given, (day, host, guest)).keys()
+  prove if not ids.is_empty() { harms.was_given_in(db, ids[0], day, host, guest) }
+  not ids.is_empty()
+}
+
+// Returns the `repeats` to save, if this proposal is agreed now.
 pub fn repeats_in(db: State, proposal: Swap) -> Repeats {
   (one, other) = (proposal.proposer, proposal.partner)
   Repeats {
-    at_partner: db.was_given(other.hosts_on, other.household, one.household),
-    at_proposer: one.hosts_on is some(day) and db.was_given(day, one.household, other.household),
+    at_partner: already_counts(db, other.hosts_on, other.household, one.household),
+    at_proposer: one.hosts_on is some(day)
+      and already_counts(db, day, one.household, other.household),
   }
 }
+
+// Returns the days that its households are told count as given, once it's canceled. Those are the
+// ones that it gave itself, and its repeats.
+pub fn days_shown_as_given(swap: Swap) -> List<Date> {
+  given = swap.visits().filter(visit => ended_after_giving(swap, visit) or is_repeat(swap, visit))
+  given.map(visit => visit.day).sorted()
+}
+
+fn is_repeat(swap: Swap, visit: Visit) -> Bool {
+  if visit.day == swap.partner.hosts_on {
+    swap.repeats.at_partner
+  } else {
+    swap.repeats.at_proposer
+  }
+}
+
+// ## What a booking adds to a balance
+
+// Returns the credit for the day that it gives with none in return, if it has one.
+pub fn credit_for(swap: Swap) -> Credit? {
+  // A repeat was counted when it was first given, so only the new days matter.
+  at_partner = if swap.repeats.at_partner { none } else { some(swap.at_partner()) }
+  at_proposer = if swap.repeats.at_proposer { none } else { swap.at_proposer() }
+  match (at_partner, at_proposer) {
+    (some(one), some(other)) =>
+      credit_for_two_days(swap, if other.day < one.day { other } else { one })
+    (some(only), none) | (none, some(only)) => credit_for_one_day(swap, only)
+    (none, none) => none
+  }
+}
+
+// Each day returns the other, unless it's canceled with only the first given.
+fn credit_for_two_days(swap: Swap, first: Visit) -> Credit? {
+  if swap.is_canceled() and swap.days_given == 1 {
+    credit_to_host(first, :canceled_swap)
+  } else {
+    none
+  }
+}
+
+// Nothing new returns this day. It's a single day, or the return day of a swap that has a repeat.
+fn credit_for_one_day(swap: Swap, visit: Visit) -> Credit? {
+  if swap.status is :agreed {
+    // This is saved now, and starts to count when its day has passed.
+    credit_to_host(visit, if swap.is_single() { :single_day } else { :return_day })
+  } else if swap.is_canceled() and ended_after_giving(swap, visit) {
+    // It was canceled too late, so this counts at once.
+    credit_to_host(
+      visit,
+      if swap.is_single() { :canceled_single_day } else { :canceled_return_day },
+    )
+  } else {
+    // It was never agreed, or was canceled in time.
+    none
+  }
+}
+
+fn credit_to_host(visit: Visit, cause: Cause) -> Credit {
+  Credit { to: visit.host, from: visit.guest, day: visit.day, cause }
+}
+
+// Whether it's for a booked day that hasn't been given yet, and so doesn't count.
+fn is_ahead(credit: Credit, today: Date) -> Bool {
+  credit.cause is :single_day | :return_day and credit.day >= today
+}
+
+// ## Balances
 
 // What canceling comes to: the days that count as given, and then how many days the other household
 // owes us.
 pub data Outcome { given: List<Date>, balance: Int }
 
 pub fn if_canceled(db: State, agreed: Swap, us: Str, today: Date) -> Outcome {
-  given = days_given(agreed, today, visit => visit.guest == us)
+  given = count_given_by(agreed, today, visit => visit.guest == us)
   ended = Swap { ..agreed, status: :ended(:canceled(by: us, message: "")), days_given: given }
   them = agreed.other_than(us)
 
   // A return day that comes first is already in the balance once it has passed.
-  is_counted = agreed.credit() is some(booked) and not booked.is_ahead(today)
-  added = if is_counted { 0 } else { ended.credit().map(credit => worth(credit, us, them)) else 0 }
-  Outcome { given: ended.given_days(), balance: balance(db, us, them, today) + added }
+  is_counted = credit_for(agreed) is some(booked) and not is_ahead(booked, today)
+  added = if is_counted {
+    0
+  } else {
+    credit_for(ended).map(credit => worth(credit, us, them)) else 0
+  }
+
+  Outcome { given: days_shown_as_given(ended), balance: balance(db, us, them, today) + added }
 }
 
 // Returns those to this household and those from it, even if their day is still ahead.
@@ -90,7 +185,7 @@ proof fn sum_of_part<T: Exact>(part: [T], whole: [T], f: fn(T) -> Int) {
 pub fn by_household(db: State, us: Str, today: Date) -> Map<Text, List<Credit>> {
   var found = Map<Text, List<Credit>>()
   for credit in credits_of(db, us) {
-    if credit.is_ahead(today) { continue }
+    if is_ahead(credit, today) { continue }
     found.get_or_insert(credit.other_than(us), []).push(credit)
   }
 
@@ -112,7 +207,8 @@ pub fn balance(db: State, us: Str, them: Str, today: Date) -> Int {
   claim result == harms.days_owed(db, us, them, today)
 
   proof finds_every_credit(db, us, credit => harms.counted(credit, us, them, today))
-  credits_of(db, us).sum(credit => if credit.is_ahead(today) { 0 } else { worth(credit, us, them) })
+  credits_of(db, us)
+    .sum(credit => if is_ahead(credit, today) { 0 } else { worth(credit, us, them) })
 }
 
 // Returns what this credit adds to the days that they owe us.
@@ -148,7 +244,7 @@ pub fn Owing.new(db: State, us: Str, today: Date) -> Owing {
     }
 
     them = credit.other_than(us)
-    if credit.to == us and credit.is_ahead(today) { continue }
+    if credit.to == us and is_ahead(credit, today) { continue }
     if db.households.get(them)?.standing != :admitted { continue }
     days.get_or_insert(them, 0) -= worth(credit, us, them)
   }

@@ -1,7 +1,8 @@
 // What has to be true of all the saved rows. Each function tests the rows that a change has
 // touched, and state.stet applies them to every change, and to all the rows when a release starts.
 import time { Date }
-import ./rows { Booking, Visit }
+import ./debts
+import ./rows { Booking, Credit, Swap, Visit }
 import ./state { State }
 
 // ## No host gets more children than the places offered
@@ -84,9 +85,11 @@ pub fn leaves_no_swaps_on_open_days(before: State, after: State) -> Bool {
 
 pub fn counts_each_unreturned_day(before: State, after: State) -> Bool {
   after.swaps.all_changes(before.swaps, (id, was, now) => {
-    was?.credit() == now?.credit() or after.credits.get(id) == now?.credit()
+    credit_for(was) == credit_for(now) or after.credits.get(id) == credit_for(now)
   })
     and after.credits.all_changes(before.credits, (id, _, now) => {
-      now == after.swaps.get(id)?.credit()
+      now == credit_for(after.swaps.get(id))
     })
 }
+
+fn credit_for(swap: Swap?) -> Credit? { debts.credit_for(try swap) }

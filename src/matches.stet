@@ -83,7 +83,7 @@ export query list(
     day = need.coverage.day
     limit = if expanded == day { need.partners.size } else { offers_shown }
     hosts = matching.single_hosts(candidates, us, day, id => {
-      owing.may_ask(id) or db.was_given(day, id, us.id)
+      owing.may_ask(id) or debts.already_counts(db, day, id, us.id)
     })
 
     shown = if hosts_expanded == day { hosts.size } else { min(hosts.size, offers_shown) }
@@ -153,7 +153,7 @@ fn single_host(
 ) -> SingleHost {
   Neighbor { id, name, adults, introduction, children, .. } = host.household
   is_asked = proposals.any(swap => swap.is_single() and has_host(swap, id, day))
-  has_given = db.was_given(day, id, home_id)
+  has_given = debts.already_counts(db, day, id, home_id)
   SingleHost {
     id,
     name,

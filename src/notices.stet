@@ -97,8 +97,7 @@ fn swap_subject(swap: Swap, we_proposed: Bool) -> Text? {
     (:ended(:declined), true) => "Your {proposal} was declined"
     (:ended(:lapsed), true) => "Your {proposal} is no longer possible"
     (:ended(:withdrawn), false) => "A {proposal} was withdrawn"
-    (:ended(:canceled(_, _) | :school_open | :household_removed), _) =>
-      "Your {agreement} is canceled"
+    _ if swap.is_canceled() => "Your {agreement} is canceled"
     else => return none
   }
 
@@ -119,8 +118,10 @@ fn swap_paragraphs(db: State, swap: Swap, us: Str, today: Date) -> List<Paragrap
     },
     day_given_up(db, swap, us),
     reason(db, swap),
-    if swap.status is :ended(:canceled(_, _) | :school_open | :household_removed) {
-      Paragraph { text: "{words.given(swap.given_days())} {balance_now(db, us, them, today)}" }
+    if swap.is_canceled() {
+      Paragraph {
+        text: "{words.given(debts.days_shown_as_given(swap))} {balance_now(db, us, them, today)}",
+      }
     } else {
       none
     },
@@ -133,7 +134,7 @@ fn hosting(swap: Swap, visit: Visit, host: Str, whose: Str, today: Date) -> Para
   verb = match swap.status {
     :proposed => "would host"
     :agreed => "will host"
-    :ended(_) if visit.day < today and swap.given_days().has(visit.day) => "hosted"
+    :ended(_) if visit.day < today and debts.days_shown_as_given(swap).has(visit.day) => "hosted"
     :ended(_) => "won't host"
   }
 
@@ -220,7 +221,7 @@ fn announce_new_adult(db: State, edit tx: Tx, adult_id: Str, household_id: Str) 
   var screens = Map<Text, Text>()
   for id in organizers(tx) { screens[id] = "organize" }
   for (_, swap) in db.swaps_of(household_id) {
-    if swap.status is not :agreed or swap.last_day() < today { continue }
+    if not swap.is_in_force(today) { continue }
     for id in db.adults_of(swap.other_than(household_id)) { screens[id] = "swaps" }
   }
 

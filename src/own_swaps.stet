@@ -96,7 +96,7 @@ fn leg(db: State, swap: Swap, host_id: Str, today: Date) -> Leg? {
     is_given: if swap.status is :agreed {
       visit.day < today
     } else {
-      swap.given_days().has(visit.day)
+      debts.days_shown_as_given(swap).has(visit.day)
     },
   }
 }

@@ -104,6 +104,14 @@ pub data Booking { swap_id: Text, visit: Visit }
 
 pub fn Swap.is_single(self) -> Bool { @proposer.hosts_on is none }
 
+// Whether it's agreed, and isn't over.
+pub fn Swap.is_in_force(self, today: Date) -> Bool { @status is :agreed and @last_day() >= today }
+
+// Whether it ended after it was agreed, by a household's choice or an organizer's.
+pub fn Swap.is_canceled(self) -> Bool {
+  @status is :ended(:canceled(_, _) | :school_open | :household_removed)
+}
+
 pub fn Swap.at_partner(self) -> Visit {
   Visit {
     day: @partner.hosts_on,
@@ -124,14 +132,6 @@ pub fn Swap.at_proposer(self) -> Visit? {
 
 pub fn Swap.visits(self) -> List<Visit> {
   if @at_proposer() is some(visit) { [@at_partner(), visit] } else { [@at_partner()] }
-}
-
-pub fn Swap.first_visit(self) -> Visit {
-  if @at_proposer() is some(visit) and visit.day < @partner.hosts_on {
-    visit
-  } else {
-    @at_partner()
-  }
 }
 
 // Returns the day on which this one of its two households hosts, if it does.
@@ -165,21 +165,7 @@ pub fn Swap.last_day(self) -> Date {
 }
 
 // ## Days owed
-
-// Whether this one of its days was among the `days_given`.
-pub fn Swap.gave(self, visit: Visit) -> Bool {
-  @days_given == 2 or (@days_given == 1 and visit.day == @first_day())
-}
-
-// Returns the days that had been given when it was canceled, even by an earlier booking.
-pub fn Swap.given_days(self) -> List<Date> {
-  given = @visits().filter(visit => @gave(visit) or @is_repeat(visit))
-  given.map(visit => visit.day).sorted()
-}
-
-fn Swap.is_repeat(self, visit: Visit) -> Bool {
-  if visit.day == @partner.hosts_on { @repeats.at_partner } else { @repeats.at_proposer }
-}
+// debts.stet has the rules for these.
 
 // A `return_day` is a swap's other day, when one of its days had already been given.
 pub type Cause =
@@ -194,40 +180,9 @@ pub type Cause =
 // or a return day is agreed, so that nothing has to happen at midnight.
 pub data Credit { to: Text, from: Text, day: Date, cause: Cause }
 
-// Whether it's for a booked day that hasn't been given yet, and so doesn't count.
-pub fn Credit.is_ahead(self, today: Date) -> Bool {
-  @cause is :single_day | :return_day and @day >= today
-}
-
 // Returns the other one of its two households.
 pub fn Credit.other_than(self, household_id: Str) -> Text {
   if @to == household_id { @from } else { @to }
-}
-
-// Returns the day that's given with none in return, if this swap has one.
-pub fn Swap.credit(self) -> Credit? {
-  is_canceled = @status is :ended(:canceled(_, _) | :school_open | :household_removed)
-  at_partner = if @repeats.at_partner { none } else { some(@at_partner()) }
-  at_proposer = if @repeats.at_proposer { none } else { @at_proposer() }
-  if at_partner is not none and at_proposer is not none {
-    return if is_canceled and @days_given == 1 {
-      @first_visit().credit(:canceled_swap)
-    } else {
-      none
-    }
-  }
-
-  visit = at_partner else try at_proposer
-  if @status is :agreed {
-    return visit.credit(if @is_single() { :single_day } else { :return_day })
-  }
-
-  if not is_canceled or not @gave(visit) { return none }
-  visit.credit(if @is_single() { :canceled_single_day } else { :canceled_return_day })
-}
-
-fn Visit.credit(self, cause: Cause) -> Credit {
-  Credit { to: @host, from: @guest, day: @day, cause }
 }
 
 // ## Daily limits

@@ -7,6 +7,7 @@ import server/private_rows { Private }
 import server/saved_state
 import server/store
 import ./deadlines
+import ./debts
 import ./harms
 import ./invariants
 import ./notices
@@ -74,8 +75,8 @@ pub SwapIndexes is store.Indexes<Text, Swap> {
     }
 
     (one, other) = (swap.at_partner(), swap.at_proposer())
-    if swap.gave(one) { @given.add((one.day, one.host, one.guest)) }
-    if other is some(visit) and swap.gave(visit) {
+    if debts.ended_after_giving(swap, one) { @given.add((one.day, one.host, one.guest)) }
+    if other is some(visit) and debts.ended_after_giving(swap, visit) {
       @given.add((visit.day, visit.host, visit.guest))
     }
   }
@@ -174,16 +175,6 @@ spec fn State.is_agreed_on(self, id: Text, day: Date) -> Bool {
   @swaps.row(id) is some(swap)
     and swap.status is :agreed
     and (swap.proposer.hosts_on == day or swap.partner.hosts_on == day)
-}
-
-// Whether a booking that was canceled already counts this day as given by that host to that guest.
-pub fn State.was_given(self, day: Date, host: Str, guest: Str) -> Bool {
-  // The rules and the code both call this, so only this claim would notice a mistake in it.
-  claim result == harms.was_given(self, day, host, guest)
-
-  ids = @swaps.all_with_key(it => it.given, (day, host, guest)).keys()
-  prove if not ids.is_empty() { harms.was_given_in(self, ids[0], day, host, guest) }
-  not ids.is_empty()
 }
 
 // A proposal that has run out may not have been closed yet, and is left out.
