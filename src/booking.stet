@@ -56,25 +56,40 @@ spec fn is_within_limit(db: State, visit: Visit, today: Date) -> Bool {
 pub fn obstacle(db: State, swap: Swap, today: Date) -> Obstacle? {
   claim (result is none) == may_be_agreed(db, swap, today)
 
-  found = obstacle_to_days(db, swap, today)
-  if found is not none or not swap.is_single() { return found }
-  visit = swap.at_partner()
-  if not owes_too_much(db, Owing(db, visit.guest, today), visit) { return none }
-  Obstacle { visit, problem: :owes_too_much }
+  var known = KnownOwing()
+  find_obstacle(db, swap, today, edit known)
 }
 
-// `owing` is its guest's. A day that has already been given adds nothing to that.
-fn owes_too_much(db: State, owing: Owing, single_day: Visit) -> Bool {
-  Visit { day, host, guest, .. } = single_day
-  not owing.may_ask(host) and not debts.already_counts(db, day, host, guest)
+// By guest. A household can have many requests waiting, so what it owes is only worked out once.
+type KnownOwing = Map<Text, Owing>
+
+spec fn is_up_to_date(known: KnownOwing, db: State, today: Date) -> Bool {
+  every guest, owing in known {
+    owing.guest == guest
+      and owing.total == harms.total_owing(db, guest, today)
+      and every host: Text {
+        (owing.days.get(host) else 0) == harms.days_owing(db, guest, host, today)
+      }
+  }
 }
 
-fn obstacle_to_days(db: State, swap: Swap, today: Date) -> Obstacle? {
-  first = swap.at_partner()
-  if problem_with(db, first, today) is some(problem) { return Obstacle { visit: first, problem } }
-  second = try swap.at_proposer()
-  if problem_with(db, second, today) is some(problem) { return Obstacle { visit: second, problem } }
-  none
+fn find_obstacle(db: State, swap: Swap, today: Date, edit known: KnownOwing) -> Obstacle? {
+  proved require is_up_to_date(known, db, today)
+  claim is_up_to_date(known, db, today)
+  claim (result is none) == may_be_agreed(db, swap, today)
+
+  cover = swap.at_partner()
+  if problem_with(db, cover, today) is some(problem) { return Obstacle { visit: cover, problem } }
+  if swap.at_proposer() is some(in_return) {
+    return Obstacle { visit: in_return, problem: try problem_with(db, in_return, today) }
+  }
+
+  // Only a single day is held to the limit of two.
+  Visit { day, host, guest, .. } = cover
+  if not known.has(guest) { known[guest] = Owing(db, guest, today) }
+  owing = known.get(guest) else panic("it has been added")
+  if owing.may_ask(db, host, day) { return none }
+  Obstacle { visit: cover, problem: :owes_too_much }
 }
 
 fn problem_with(db: State, visit: Visit, today: Date) -> Problem? {
@@ -248,16 +263,10 @@ pub fn close_blocked_proposals(edit db: State, now: SchoolTime) {
     if start.swaps.row(id)?.status == :proposed { ids.has(id) }
   }
 
-  // A household can have many requests waiting, so what it owes is only worked out once.
-  var owing = Map<Text, Owing>()
+  var known = KnownOwing()
   for done, id in ids {
     invariant db.swaps.has_same_origin(start.swaps)
-    invariant every guest, known in owing {
-      known.total == harms.total_owing(start, guest, now.today) and every host: Text {
-        (known.days.get(host) else 0) == harms.days_owing(start, guest, host, now.today)
-      }
-    }
-
+    invariant is_up_to_date(known, start, now.today)
     invariant every other: Text {
       db.swaps.row(other)
         == if ids[..done].has(other) {
@@ -269,14 +278,9 @@ pub fn close_blocked_proposals(edit db: State, now: SchoolTime) {
 
     swap = db.swaps.get(id) else continue
     if swap.status is not :proposed { continue }
-    asker = swap.proposer.household
-    if swap.is_single() and not owing.has(asker) { owing[asker] = Owing(db, asker, now.today) }
     if deadlines.has_run_out(swap, now)
-        or obstacle_to_days(db, swap, now.today) is not none
-        or (swap.is_single()
-          and owing.get(asker) is some(known)
-          and owes_too_much(db, known, swap.at_partner())) {
-      db.swaps.put(id, Swap { ..swap, status: :ended(:lapsed) })
+        or find_obstacle(db, swap, now.today, edit known) is not none {
+      end(edit db, id, swap, :lapsed)
     }
   }
 

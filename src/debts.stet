@@ -221,17 +221,17 @@ fn worth(credit: Credit, us: Str, them: Str) -> Int {
 
 const max_total = 2
 
-// The days that a household owes each one that's still in the swap, as if the single days and
+// The days that the `guest` owes each household that's still in the swap, as if the single days and
 // return days that are booked for its own children had been given. They're negative where it's
 // owed, and those aren't in the total.
-pub data Owing { days: Map<Text, Int>, total: Int }
+pub data Owing { guest: Text, days: Map<Text, Int>, total: Int }
 
 pub fn Owing.new(db: State, us: Str, today: Date) -> Owing {
   claim every them: Text {
     (result.days.get(them) else 0) == harms.days_owing(db, us, them, today)
   }
 
-  claim result.total == harms.total_owing(db, us, today)
+  claim result.guest == us and result.total == harms.total_owing(db, us, today)
 
   var days = Map<Text, Int>()
   credits = credits_of(db, us)
@@ -259,13 +259,16 @@ pub fn Owing.new(db: State, us: Str, today: Date) -> Owing {
     id => max(0, harms.days_owing(db, us, id, today)),
   )
   total = days.values().sum(it => max(0, it))
-  Owing { days, total }
+  Owing { guest: us, days, total }
 }
 
 pub fn Owing.is_at_limit(self) -> Bool { @total >= max_total }
 
-// Asking a household for a day that it owes doesn't raise the total.
-pub fn Owing.may_ask(self, host: Str) -> Bool { (@days.get(host) else 0) < 0 or not @is_at_limit() }
+// Whether the limit lets them ask this host for that single day. A day that the host owes them
+// doesn't raise their total, and nor does a date that already counts.
+pub fn Owing.may_ask(self, db: State, host: Str, day: Date) -> Bool {
+  not @is_at_limit() or (@days.get(host) else 0) < 0 or already_counts(db, day, host, @guest)
+}
 
 // One more day at this host's raises the total by one, unless the host owed a day.
 pub proof fn adds_one_day(before: State, after: State, us: Str, host: Str, today: Date) {

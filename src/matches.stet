@@ -2,7 +2,7 @@
 import time { Date }
 import server/backend { Now, User }
 import ./access
-import ./board { Board, Neighbor }
+import ./board { Board, Coverage, Neighbor }
 import ./debts
 import ./debts { Owing }
 import ./matching { Candidate, Host, Need }
@@ -50,8 +50,8 @@ pub data UnsolvedDay {
   partner_count: Int,
   offers: List<Offer>,
   near_misses: List<NearMiss>,
-  host_count: Int = 0,
-  hosts: List<SingleHost> = [],
+  host_count: Int,
+  hosts: List<SingleHost>,
 }
 
 pub data Matches {
@@ -61,7 +61,7 @@ pub data Matches {
   days: List<UnsolvedDay>,
 }
 
-const offers_shown = 3
+const few = 3
 
 // Gives every offer for the day that's `expanded`, every host for `hosts_expanded`, and the best
 // few for the others.
@@ -80,17 +80,19 @@ export query list(
     (Owing(db, home.id, school_time.today), debts.balances(db, home.id, school_time.today))
   candidates = matching.candidates(everyone, id => (owed.get(id) else 0) > 0)
   days = matching.needs(everyone, us).map(need => {
-    day = need.coverage.day
-    limit = if expanded == day { need.partners.size } else { offers_shown }
-    hosts = matching.single_hosts(candidates, us, day, id => {
-      owing.may_ask(id) or debts.already_counts(db, day, id, us.id)
-    })
-
-    shown = if hosts_expanded == day { hosts.size } else { min(hosts.size, offers_shown) }
+    Coverage { day, reason, unsolved, room, .. } = need.coverage
+    hosts = matching.single_hosts(candidates, us, day, id => owing.may_ask(db, id, day))
     UnsolvedDay {
-      ..unsolved_day(need, limit, everyone, us, proposals),
+      day,
+      reason,
+      children_unsolved: unsolved,
+      room,
+      partner_count: need.partners.size,
+      offers: best_few(offers(need, everyone, proposals), is_expanded: expanded == day),
+      near_misses: best_few(near_misses(need, us)),
       host_count: hosts.size,
-      hosts: hosts[..shown].map(host => single_host(db, host, day, us.id, proposals)),
+      hosts: best_few(hosts, is_expanded: hosts_expanded == day)
+        .map(host => single_host(db, host, day, us.id, proposals)),
     }
   })
 
@@ -102,29 +104,16 @@ export query list(
   }
 }
 
-fn unsolved_day(
-  need: Need,
-  limit: Size,
-  everyone: Board,
-  us: Neighbor,
-  proposals: [Swap],
-) -> UnsolvedDay {
-  day = need.coverage.day
-  var offers = need.partners.map(host => offer(host, day, everyone, proposals))
-  offers.sort_by(it => it.proposal is none)
-  offers.truncate(limit)
+fn best_few<T: Owned>(take best_first: List<T>, is_expanded: Bool = false) -> List<T> {
+  if not is_expanded { best_first.truncate(few) }
+  best_first
+}
 
-  var near_misses = need.near_misses.filter_map(host => near_miss(host.household, us))
-  near_misses.truncate(if offers.is_empty() { offers_shown } else { 0 })
-  UnsolvedDay {
-    day,
-    reason: need.coverage.reason,
-    children_unsolved: need.coverage.unsolved,
-    room: need.coverage.room,
-    partner_count: need.partners.size,
-    offers,
-    near_misses,
-  }
+// Those that have a proposal open come first.
+fn offers(need: Need, everyone: Board, proposals: [Swap]) -> List<Offer> {
+  var found = need.partners.map(host => offer(host, need.coverage.day, everyone, proposals))
+  found.sort_by(it => it.proposal is none)
+  found
 }
 
 fn offer(host: Host, day: Date, everyone: Board, proposals: [Swap]) -> Offer {
@@ -168,6 +157,12 @@ fn single_host(
 
 fn has_host(swap: Swap, host_id: Str, day: Date) -> Bool {
   swap.hosted_by(host_id) is some(visit) and visit.host == host_id and visit.day == day
+}
+
+// These are only shown for a day that has no match.
+fn near_misses(need: Need, us: Neighbor) -> List<NearMiss> {
+  if not need.partners.is_empty() { return [] }
+  need.near_misses.filter_map(host => near_miss(host.household, us))
 }
 
 // It's no use suggesting a day on which our own children are at a host's.

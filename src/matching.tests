@@ -2,7 +2,7 @@ import tasks
 import ../share/dates { on }
 import ./booking
 import ./debts { Owing }
-import ./rows { Answer, Children, Closure, Household, Mark, Proposer, Side, Swap }
+import ./rows { Answer, Children, Closure, Household, Mark, Parent, Proposer, Side, Swap, Visit }
 import ./scenes { march, start_of }
 import ./state { State }
 
@@ -129,7 +129,28 @@ test "the matches are exactly the swaps that would be allowed, as places fill up
   }
 }
 
-test "the hosts are exactly those whose single day could be booked, as places fill up" (
+// Checks whom this household is offered for that day against every request that the server would
+// allow, and returns those.
+fn checked_requests(db: State, id: Str, day: Date) -> List<Swap> {
+  everyone = Board(db, today)
+  us = everyone.household(id)
+  allowed = everyone.households
+    .filter(them => them.id != id)
+    .map(them => Swap {
+      proposer: Proposer { household: id, hosts_on: none, children: us.children },
+      partner: Side { household: them.id, hosts_on: day, children: them.children },
+      message: "",
+      status: :proposed,
+    })
+    .filter(request => booking.obstacle(db, request, today) is none)
+
+  (by_name, owing) = (candidates(everyone, _ => false), Owing(db, id, today))
+  found = single_hosts(by_name, us, day, host => owing.may_ask(db, host, day))
+  expect found.map(it => it.household.id).sorted() == allowed.map(it => it.partner.household)
+  allowed
+}
+
+test "the hosts are exactly those whose single day could be booked, as places fill up and free up" (
   drawn: [Drawn; 7],
 ) {
   var db = State {}
@@ -137,27 +158,21 @@ test "the hosts are exactly those whose single day could be booked, as places fi
     add(edit db, "{i}", it.children, [it.first, it.second, it.third].map(answer_for))
   }
 
-  for i, us in drawn {
+  for i in 0..drawn.size {
     for day in db.closures.all().keys() {
-      everyone = Board(db, today)
-      allowed = everyone.households
-        .filter(them => them.id != "{i}")
-        .map(them => Swap {
-          proposer: Proposer { household: "{i}", hosts_on: none, children: us.children },
-          partner: Side { household: them.id, hosts_on: day, children: them.children },
-          message: "",
-          status: :proposed,
-        })
-        .filter(request => booking.obstacle(db, request, today) is none)
-
-      by_name = candidates(everyone, _ => false)
-      owing = Owing(db, "{i}", today)
-      found = single_hosts(by_name, everyone.household("{i}"), day, id => owing.may_ask(id))
-      expect found.map(it => it.household.id).sorted() == allowed.map(it => it.partner.household)
+      allowed = checked_requests(db, "{i}", day)
       if i % 2 == 0 and allowed.first() is some(request) {
         booking.agree(edit db, "{i} on {day}", request, start_of(today))
       }
     }
+  }
+
+  // A guest who cancels on the day can ask that host for it again, even at the limit of two.
+  for (id, single) in db.swaps.all().to_list() {
+    Visit { day, host, guest, .. } = single.at_partner()
+    db.parents.put(guest, Parent { household: guest })
+    booking.cancel(edit db, id, single, :canceled(by: guest, message: ""), guest, day)
+    expect checked_requests(db, guest, day).any(request => request.partner.household == host)
   }
 }
 
