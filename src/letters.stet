@@ -1,4 +1,5 @@
 // The queue of emails. Each is saved with the change that it's about, and is sent afterward.
+// wording.stet has what they say.
 import codec
 import error
 import json { Json }
@@ -7,29 +8,25 @@ import smtp
 import server/jobs
 import server/mail
 import server/saved_state { Tx }
-import ../share/dates
-import ../share/words
-import ./deadlines
 import ./mail_settings { Mailer }
 import ./rows { Visit }
-import ./state { database, State }
+import ./state { database }
+import ./wording
 
-// `screen` is the first part of the address that the email links to. Letters can be held up, and
-// are retried in any order, so one that has `only_while` is dropped once that's no longer so.
+// Its text is the `opening`, and then the `paragraphs`. `screen` is the first part of the address
+// that it links to. Letters can be held up, and are retried in any order, so one that has
+// `only_while` is dropped once that's no longer so.
 pub data Letter {
   subject: Text,
-  text: Text,
+  opening: Text,
+  paragraphs: List<Paragraph> = [],
   screen: Text,
   only_while: Condition? = none,
-  ended: Ended? = none,
 }
 
-// Each has a swap's id.
-pub type Condition = proposed(Text) | agreed(Text)
-
-// What follows the `text` of a letter about something that has closed or been canceled. Any of its
-// `visits` may have been booked again by the time that it's sent. `reader` is a household's id.
-pub data Ended { reader: Text, visits: List<Visit>, paragraphs: List<Paragraph> }
+// The first two have a swap's id. The last holds until all of its `visits` have been booked again,
+// and its `reader` is a household's id.
+pub type Condition = proposed(Text) | agreed(Text) | called_off(reader: Text, visits: List<Visit>)
 
 // This is left out if any of the visits that it `rules_out` is booked.
 pub data Paragraph { text: Text, rules_out: List<Visit> = [] }
@@ -38,9 +35,13 @@ pub type Recipient = account(Text) | address(Text)
 
 data Envelope { to: Recipient, letter: Letter }
 
-pub Letter is Json { is_saved = true }
+pub Letter is Json {
+  is_saved = true
+  version = 2
+  fn upgrade(take old: LetterV1) -> Letter { old.upgraded() }
+}
+
 pub Condition is Json { is_saved = true }
-pub Ended is Json { is_saved = true }
 pub Paragraph is Json { is_saved = true }
 pub Recipient is Json { is_saved = true }
 Envelope is Json { is_saved = true }
@@ -65,7 +66,7 @@ pub fn deliver_all() {
 
 fn deliver(mailer: Mailer, site_url: Href, job: jobs.Job<Envelope>) {
   Envelope { to, letter } = job.value
-  (subject, text) = wording(database.state(), letter, Clock.now()) else return
+  worded = wording.as_sent(database.state(), letter, Clock.now()) else return
   email = email_of(to) else return
   address =
     smtp.Address.parse_international(email) else fail jobs.give_up(error.other("bad address"))
@@ -73,8 +74,8 @@ fn deliver(mailer: Mailer, site_url: Href, job: jobs.Job<Envelope>) {
   message = smtp.Mail {
     sender: smtp.Mailbox { name: "School's Closed Again", address: mailer.sender },
     to: [smtp.Mailbox { name: "", address }],
-    subject,
-    text: "{text}\n\n{link}\n",
+    subject: worded.subject,
+    text: "{worded.text}\n\n{link}\n",
   }
 
   // A mailbox hides a second email with the same key, so a try that's worded anew needs its own.
@@ -82,43 +83,10 @@ fn deliver(mailer: Mailer, site_url: Href, job: jobs.Job<Envelope>) {
 
   // A relay can take minutes to accept it. If it's out of date by then, it's tried again.
   verdict = mail.try_send_smtp_if(mailer.relay, key, message, () => {
-    wording(database.state(), letter, Clock.now()) == (subject, text)
+    wording.as_sent(database.state(), letter, Clock.now()) == worded
   })
 
   jobs.require_sent(verdict)
-}
-
-// Returns its subject and its text as things stand now, or none if it shouldn't be sent.
-fn wording(db: State, letter: Letter, now: Moment) -> (Text, Text)? {
-  if letter.only_while is some(condition) and not still_holds(db, condition, now) { return none }
-  Ended { reader, visits, paragraphs } = letter.ended else return (letter.subject, letter.text)
-  still_on = visits.filter_map(visit => booked_again(db, visit))
-  if still_on.size == visits.size { return none }
-
-  still_true = paragraphs.filter(it => it.rules_out.all(visit => booked_again(db, visit) is none))
-  notes = still_on.map(visit => " ({dates.month_and_day(visit.day)} is still on)")
-  rest = still_on.map(visit => still_hosting(visit, reader)) + still_true.map(it => it.text)
-  ("{letter.subject}{notes.join("")}", "{letter.text}\n\n{rest.join("\n\n")}")
-}
-
-// Returns it as it's booked now, since its household may have a new number of children.
-fn booked_again(db: State, visit: Visit) -> Visit? {
-  booked = try db.visits.get((visit.day, visit.guest))?.visit
-  if booked.host == visit.host { booked } else { none }
-}
-
-fn still_hosting(visit: Visit, reader: Str) -> Text {
-  (host, whose) = if visit.host == reader { ("You", "their") } else { ("They", "your") }
-  "{host}'re still hosting {whose} {words.children(visit.children)} on {dates.full(visit.day)}."
-}
-
-fn still_holds(db: State, condition: Condition, now: Moment) -> Bool {
-  match condition {
-    :proposed(id) => db.swaps.get(id) is some(swap)
-      and swap.status is :proposed
-      and not deadlines.has_run_out(swap, state.time_at(db.school, now))
-    :agreed(id) => db.swaps.get(id)?.status == :agreed
-  }
 }
 
 // Returns none if their account is disabled. An account whose invitation hasn't been accepted is
@@ -134,5 +102,34 @@ fn email_of(recipient: Recipient) -> Text? {
       member = try database.members().get(id)
       if member.disabled or member.invited { none } else { member.name }
     }
+  }
+}
+
+// ## Letters that an older build left waiting
+
+// Its `text` is the whole email, or the opening of one that has `ended`.
+data LetterV1 {
+  subject: Text,
+  text: Text,
+  screen: Text,
+  only_while: Condition? = none,
+  ended: Ended? = none,
+}
+
+data Ended { reader: Text, visits: List<Visit>, paragraphs: List<Paragraph> }
+
+pub LetterV1 is Json { is_saved = true }
+pub Ended is Json { is_saved = true }
+
+fn LetterV1.upgraded(take self) -> Letter {
+  LetterV1 { subject, text, screen, only_while, ended } = take self
+  Ended { reader, visits, paragraphs } = ended
+    else return Letter { subject, opening: text, screen, only_while }
+  Letter {
+    subject,
+    opening: text,
+    paragraphs,
+    screen,
+    only_while: Condition.called_off(reader, visits),
   }
 }

@@ -8,10 +8,13 @@ import ./closures
 import ./inbox { Mail, mails_to, quiet_moment, subjects_to }
 import ./main { play }
 import ./own_swaps { OwnSwap }
+import ./rows { Booking }
 import ./scenes {
   admit_household, agree_the_swap, Family, host_on, mar_5, mar_12, mar_19, open_street, partner_of,
   refusal, remove_household, Street, wait_until,
 }
+import ./state { State }
+import ./wording { Email }
 
 with scenarios
 
@@ -162,10 +165,48 @@ test "a request that's declined, made again and accepted while the relay is down
   })
 }
 
-test "a letter that an older build queued is sent as it was written" {
-  saved = `{"subject":"Your swap is canceled","text":"They won't host.","screen":"swaps"}`
-  expect wording(State {}, json.decode_saved<Letter>(saved), Clock.now())
-    == ("Your swap is canceled", "They won't host.")
+// ## Letters that an older build left waiting
+
+fn as_sent(saved: Str, db: State) -> Email? {
+  wording.as_sent(db, json.decode_saved<Letter>(saved), Clock.now())
+}
+
+test "a letter that was saved as one text is sent as it was written, unless it's out of date" {
+  plain = `{"subject":"Canceled","text":"About Bo.\n\nThey won't host.","screen":"swaps"}`
+  expect as_sent(plain, State {})
+    == Email { subject: "Canceled", text: "About Bo.\n\nThey won't host." }
+  stale = `{"subject":"Agreed","text":"About Bo.","screen":"swaps","only_while":{"agreed":"1"}}`
+  expect as_sent(stale, State {}) is none
+}
+
+test "a letter about an ending still goes by which of its days have been booked again" {
+  visits = [
+    Visit { day: mar_12, host: "bo", guest: "ann", children: 2 },
+    Visit { day: mar_5, host: "ann", guest: "bo", children: 1 },
+  ]
+  saved = `
+    {"subject":"Canceled","text":"About Bo.","screen":"swaps","ended":{
+      "reader":"ann",
+      "visits":[
+        {"day":"2027-03-12","host":"bo","guest":"ann","children":2},
+        {"day":"2027-03-05","host":"ann","guest":"bo","children":1}],
+      "paragraphs":[
+        {"text":"Not the 12th.",
+         "rules_out":[{"day":"2027-03-12","host":"bo","guest":"ann","children":2}]},
+        {"text":"Square.","rules_out":[]}]}}
+    `
+
+  var db = State {}
+  expect as_sent(saved, db)
+    == Email { subject: "Canceled", text: "About Bo.\n\nNot the 12th.\n\nSquare." }
+  db.visits.put((mar_12, "ann"), Booking { swap_id: "again", visit: visits[0] })
+  expect as_sent(saved, db) == Email {
+    subject: "Canceled (Mar 12 is still on)",
+    text: "About Bo.\n\nThey're still hosting your 2 children on Fri, Mar 12, 2027.\n\nSquare.",
+  }
+
+  db.visits.put((mar_5, "bo"), Booking { swap_id: "again", visit: visits[1] })
+  expect as_sent(saved, db) is none
 }
 
 // ## Any ending, in any order
