@@ -339,7 +339,7 @@ fn World.propose_match(edit self, who: Who, nth: Nth) -> Bool {
     they_host: unsolved.day,
     we_host: offer.return_days[0].day,
     our_children: found.our_children,
-    their_children: offer.children,
+    their_children: offer.household.value.children,
   }))
 
   if options.is_empty() { return false }
@@ -479,7 +479,8 @@ fn World.check(self) {
 
     for unsolved in it.client.send(Server.matches.list(none)).days {
       hosts = @plain.hosts(who, unsolved.day.day)
-      expect unsolved.hosts.map(host => host.name) == hosts.map(host => Text(names[host]))
+      expect unsolved.hosts.map(host => host.household.value.name)
+        == hosts.map(host => Text(names[host]))
     }
 
     deals = @plain.deals.filter(deal => deal.has(who)).reversed()

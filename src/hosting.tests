@@ -21,7 +21,7 @@ fn answers_of(viewer: Family) -> List<Answer?> {
 // Returns each unsolved day of March in order, with the households that are a match for a swap.
 fn matches_of(viewer: Family) -> List<(Int, Text)> {
   viewer.client.send(Server.matches.list(none)).days
-    .map(it => (Int(it.day.day), it.offers.map(offer => offer.name).join(", ")))
+    .map(it => (Int(it.day.day), it.offers.map(offer => offer.household.value.name).join(", ")))
     .sorted()
 }
 

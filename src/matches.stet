@@ -1,4 +1,5 @@
 // The swaps that a household could propose, and the single days that it could ask for.
+import format { Flat }
 import time { Date }
 import server/backend { Now, User }
 import ./access
@@ -9,6 +10,10 @@ import ./matching { Candidate, Host, Need }
 import ./rows { Children, Swap }
 import ./state { State }
 
+// What's shown of another household wherever it's listed. It's sent `Flat`, so these are among the
+// fields of the record that holds it.
+pub data Badge { name: Text, adults: List<Text>, children: Children }
+
 pub data ReturnDay { key day: Date, reason: Text }
 
 // A proposal that's already open with this household, and would solve this day.
@@ -16,25 +21,21 @@ pub data Proposal { is_ours: Bool, return_day: Date }
 
 pub data Offer {
   key partner_id: Text,
-  name: Text,
-  adults: List<Text>,
+  household: Flat<Badge>,
   introduction: Text,
-  children: Children,
   return_days: List<ReturnDay>,
   proposal: Proposal?,
 }
 
 // A household that has room for us, and the days on which it needs cover.
-pub data NearMiss { key id: Text, name: Text, adults: List<Text>, children: Int, needs: List<Date> }
+pub data NearMiss { key id: Text, household: Flat<Badge>, needs: List<Date> }
 
 // A household that we could ask for a single day. `has_given` says that it already counts that day
 // as given to us.
 pub data SingleHost {
   key id: Text,
-  name: Text,
-  adults: List<Text>,
+  household: Flat<Badge>,
   introduction: Text,
-  children: Children,
   owes_us: Bool,
   has_given: Bool,
   is_asked: Bool,
@@ -117,14 +118,12 @@ fn offers(need: Need, everyone: Board, proposals: [Swap]) -> List<Offer> {
 }
 
 fn offer(host: Host, day: Date, everyone: Board, proposals: [Swap]) -> Offer {
-  Neighbor { id, name, adults, introduction, children, .. } = host.household
+  Neighbor { id, introduction, .. } = host.household
   open = proposals.first_where(swap => not swap.is_single() and has_host(swap, id, day))
   Offer {
     partner_id: id,
-    name,
-    adults,
+    household: badge(host.household),
     introduction,
-    children,
     return_days: host.return_days.map(it => ReturnDay { day: it, reason: everyone.reason(it) }),
     proposal: open.map(swap => Proposal {
       is_ours: swap.partner.household == id,
@@ -140,19 +139,21 @@ fn single_host(
   home_id: Str,
   proposals: [Swap],
 ) -> SingleHost {
-  Neighbor { id, name, adults, introduction, children, .. } = host.household
+  Neighbor { id, introduction, .. } = host.household
   is_asked = proposals.any(swap => swap.is_single() and has_host(swap, id, day))
   has_given = debts.already_counts(db, day, id, home_id)
   SingleHost {
     id,
-    name,
-    adults,
+    household: badge(host.household),
     introduction,
-    children,
     owes_us: host.owes_us,
     has_given,
     is_asked,
   }
+}
+
+fn badge(them: Neighbor) -> Flat<Badge> {
+  Flat(Badge { name: them.name, adults: them.adults, children: them.children })
 }
 
 fn has_host(swap: Swap, host_id: Str, day: Date) -> Bool {
@@ -170,5 +171,5 @@ fn near_miss(them: Neighbor, us: Neighbor) -> NearMiss? {
   needs =
     them.spots.keys().filter(day => them.spot(day) is :unsolved and us.spot(day) is not :covered)
   if needs.is_empty() { return none }
-  NearMiss { id: them.id, name: them.name, adults: them.adults, children: them.children, needs }
+  NearMiss { id: them.id, household: badge(them), needs }
 }

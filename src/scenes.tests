@@ -329,7 +329,7 @@ pub fn host_on(viewer: Family, day: Date) -> Text? {
 // Returns the names of all that they could ask for this day.
 pub fn hosts_offered(viewer: Family, day: Date) -> List<Text> {
   found = viewer.client.send(Server.matches.list(none, day)).days.filter(it => it.day == day)
-  found.flat_map(it => it.hosts.map(host => host.name))
+  found.flat_map(it => it.hosts.map(host => host.household.value.name))
 }
 
 // Returns each balance that they're shown, with the days that the other household owes them.

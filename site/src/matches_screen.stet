@@ -5,13 +5,12 @@ import locale
 import time { Date }
 import ../../share/dates
 import ../../share/words
-import ../../src/matches { NearMiss, Offer, SingleHost, UnsolvedDay }
+import ../../src/matches { Badge, NearMiss, Offer, SingleHost, UnsolvedDay }
 import ../../src/rows { Children }
-import ./ask_dialog { AskDialog, Asking }
 import ./date_tile { DateTile }
 import ./household_badge { HouseholdBadge }
 import ./layout { Shell }
-import ./propose_dialog { ProposeDialog, Proposing }
+import ./proposal_dialog { AskDialog, Asking, ProposeDialog, Proposing }
 
 view MatchesScreen(edit all: Date? = none, edit all_hosts: Date? = none) at "/matches" in Shell {
   live matches = await Server.matches.list(@all, @all_hosts)
@@ -106,9 +105,15 @@ view Difficulty(partners: Int) {
   }
 }
 
+view Household(badge: Badge) {
+  <HouseholdBadge name={badge.name} adults={badge.adults} children={badge.children}/>
+}
+
 view OfferRow(offer: Offer, day: Date, on.propose) {
+  live them = offer.household.value
+
   <li class="offer">
-    <HouseholdBadge name={offer.name} adults={offer.adults} children={offer.children}/>
+    <Household badge={@them}/>
     if offer.proposal is some(proposal) {
       <ReturnDay day={proposal.return_day} others={0}/>
       if proposal.is_ours {
@@ -118,7 +123,7 @@ view OfferRow(offer: Offer, day: Date, on.propose) {
       }
     } else if offer.return_days.first() is some(best) {
       <ReturnDay day={best.day} others={offer.return_days.size - 1}/>
-      <button aria-label="Propose to {offer.name} for {dates.short(day)}" on.click={on.propose()}>
+      <button aria-label="Propose to {@them.name} for {dates.short(day)}" on.click={on.propose()}>
         "Propose…"
       </button>
     }
@@ -148,15 +153,16 @@ view NoOffers(day: UnsolvedDay, our_children: Int) {
 }
 
 view NearMissRow(miss: NearMiss) {
+  live them = miss.household.value
   live days =
     locale.list(miss.needs[..min(3, miss.needs.size)].map(dates.month_and_day), :disjunction)
 
   <li class="near-miss">
-    <HouseholdBadge name={miss.name} adults={miss.adults} children={miss.children}/>
+    <Household badge={@them}/>
     <p class="return-day">
       <Icon name={icons.lightbulb}/>
       <span>
-        "They have room. You'd match if you had {words.places(miss.children)} free on {@days}."
+        "They have room. You'd match if you had {words.places(@them.children)} free on {@days}."
       </span>
     </p>
     <a class="button ghost" href="/days">"Change your days"</a>
@@ -180,8 +186,10 @@ view SingleHosts(day: UnsolvedDay, on.expand, on.ask: SingleHost) {
 }
 
 view SingleHostRow(host: SingleHost, day: Date, on.ask) {
+  live them = host.household.value
+
   <li class="single-host">
-    <HouseholdBadge name={host.name} adults={host.adults} children={host.children}/>
+    <Household badge={@them}/>
     <p class="terms">
       <Icon name={icons.hand_helping}/> if host.has_given {
         "They have room. This day already counts, so it won't count again."
@@ -194,7 +202,7 @@ view SingleHostRow(host: SingleHost, day: Date, on.ask) {
     if host.is_asked {
       <a class="button ghost" href="/swaps"><Icon name={icons.clock}/>"You've asked"</a>
     } else {
-      <button aria-label="Ask {host.name} for {dates.short(day)}" on.click={on.ask()}>
+      <button aria-label="Ask {@them.name} for {dates.short(day)}" on.click={on.ask()}>
         "Ask…"
       </button>
     }
