@@ -6,7 +6,8 @@ import ../../src/own_swaps { OwnSwap }
 import ./balance_list { BalanceList }
 import ./day_kind { kind_of }
 import ./layout { Shell }
-import ./swap_card { first_day, SwapCard }
+import ./swap_card { SwapCard }
+import ./swap_terms { first_day }
 
 view SwapsScreen() at "/swaps" in Shell {
   live swaps = await Server.own_swaps.list()
