@@ -1,6 +1,7 @@
 // Joining, signing in, and a user's own account.
 import calls { Edit }
 import server/backend { Password, Session, User }
+import server/members { Members }
 import ../share/joining { anyone_may_join }
 import ./access
 import ./account_mail
@@ -11,6 +12,14 @@ import ./state { database, State }
 pub type UserName = rows.UserName
 
 pub fn name_of(db: State, user_id: Str) -> Text { db.names.get(user_id) else "" }
+
+pub fn address_of(accounts: Members, user_id: Str) -> Text {
+  (accounts.get(user_id)?.name else "").lower_ascii()
+}
+
+pub fn is_disabled(accounts: Members, user_id: Str) -> Bool {
+  accounts.get(user_id)?.disabled == true
+}
 
 fn own_name(db: State, user: User) -> UserName {
   db.names.get(user.id) else panic("every account is made with a name")

@@ -4,12 +4,15 @@ import calls
 import smtp
 import server/backend { Now, Tx, User }
 import server/http
+import server/members { Members }
 import ./access
 import ./account
 import ./allowance
 import ./booking
 import ./rows { Household, Invitation, Parent }
-import ./state { database, SchoolTime, State }
+import ./school_clock
+import ./school_clock { SchoolTime }
+import ./state { database, State }
 
 pub data Adult { key id: Text, name: Text, is_me: Bool }
 
@@ -19,6 +22,18 @@ pub data Adults { joined: List<Adult> = [], invited: List<Text> = [] }
 pub data Invited { key household_id: Text, household: Text, by: Text }
 
 const max_adults = 4
+
+// Whether none of the household's adults can sign in, or it has none.
+pub fn is_shut_out(db: State, accounts: Members, household_id: Str) -> Bool {
+  db.adults_of(household_id).all(id => account.is_disabled(accounts, id))
+}
+
+// Returns this adult's household, if nobody else there can sign in.
+pub fn last_adult_of(db: State, accounts: Members, user_id: Str) -> Text? {
+  household_id = try db.household_of(user_id)
+  is_last = db.adults_of(household_id).all(id => id == user_id or account.is_disabled(accounts, id))
+  if is_last { household_id } else { none }
+}
 
 export query list(user: User, db: State) -> Adults {
   home = access.find_home(db, user) else return Adults {}
@@ -42,7 +57,7 @@ export mutation invite(user: User, edit db: State, now: Now, email: Text) {
     fail calls.invalid("A household can have up to {max_adults} adults.", field: "email")
   }
 
-  allowance.spend(edit db, user.id, :invitation, state.today(db.school, now))
+  allowance.spend(edit db, user.id, :invitation, school_clock.today(db.school, now))
   db.invitations.put((address, home.id), Invitation { by: user.id })
 }
 
@@ -58,7 +73,7 @@ pub fn withdraw_all_sent_by(edit db: State, user_id: Str) {
 
 // An account's address was confirmed when it was made, so an invitation needs no secret link.
 export query invitations(user: User, request: http.Request) -> List<Invited> {
-  address = state.address_of(database.members(), user.id)
+  address = account.address_of(database.members(), user.id)
   database.read(request, db => {
     own = db.household_of(user.id)
     to_others = db.invitations.all().under(address).to_list().filter(((key, _)) => key.1 != own)
@@ -71,10 +86,10 @@ export query invitations(user: User, request: http.Request) -> List<Invited> {
 }
 
 export mutation join(edit db: State, edit tx: Tx, household_id: Text) {
-  address = state.address_of(tx.members, tx.user_id)
+  address = account.address_of(tx.members, tx.user_id)
   is_open = db.invitations.get((address, household_id)) is some(invitation)
     and db.household_of(invitation.by) == household_id
-    and not state.is_disabled(tx.members, invitation.by)
+    and not account.is_disabled(tx.members, invitation.by)
   if not is_open { fail calls.not_found("That invitation has been withdrawn.") }
 
   if db.parents.has(tx.user_id) {
@@ -88,7 +103,7 @@ export mutation join(edit db: State, edit tx: Tx, household_id: Text) {
 // Whether the household would go if the caller left it.
 export query is_last(user: User, request: http.Request) -> Bool {
   accounts = database.members()
-  database.read(request, db => db.last_adult_of(accounts, user.id) is not none)
+  database.read(request, db => last_adult_of(db, accounts, user.id) is not none)
 }
 
 // An adult can leave, or remove another. When the last who can sign in leaves, so does the
@@ -101,8 +116,8 @@ export mutation remove(user: User, edit db: State, edit tx: Tx, adult_id: Text) 
   for address in db.invited_to(home.id) { db.invitations.remove((address, home.id)) }
   db.parents.remove(adult_id)
   db.former_homes.put((adult_id, home.id), ())
-  if db.is_shut_out(tx.members, home.id) {
-    close(edit db, home.id, state.time_at(db.school, tx.now))
+  if is_shut_out(db, tx.members, home.id) {
+    close(edit db, home.id, school_clock.time_at(db.school, tx.now))
   }
 }
 

@@ -9,6 +9,7 @@ import ./board
 import ./booking
 import ./debts
 import ./rows { Cause, Credit }
+import ./school_clock
 import ./state { State }
 
 // One of the days that a balance adds up. `is_ours` says that it's in our favor.
@@ -28,7 +29,7 @@ pub data Balance {
 }
 
 export query list(user: User, db: State, now: Now) -> List<Balance> {
-  describe_all(db, access.admitted_home(db, user), state.today(db.school, now))
+  describe_all(db, access.admitted_home(db, user), school_clock.today(db.school, now))
 }
 
 // Leaves out those that are square, and starts with the ones that we owe.
@@ -60,7 +61,7 @@ pub data Debt { household_id: Text, days: Int }
 
 // If two adults both press, having seen the same debt, only one day is let off.
 export mutation let_off(user: User, edit db: State, edit tx: Tx, seen: Seen<Debt>) {
-  (home, now) = (access.admitted_home(db, user), state.time_at(db.school, tx.now))
+  (home, now) = (access.admitted_home(db, user), school_clock.time_at(db.school, tx.now))
   household_id = seen.value.household_id
   days = debts.balance(db, home.id, household_id, now.today)
   if days <= 0 { fail calls.invalid("That household doesn't owe you a day.") }
@@ -85,7 +86,7 @@ pub data Totals { key id: Text, name: Text, children: Int, owing: Int, owed: Int
 
 // Leaves out the households that are square with everyone.
 export query totals(_: Staff, db: State, now: Now) -> List<Totals> {
-  today = state.today(db.school, now)
+  today = school_clock.today(db.school, now)
   db.households.all().to_list().filter_map(((id, household)) => {
     days = debts.balances(db, id, today).values()
     (owing, owed) = (days.sum(it => max(0, -it)), days.sum(it => max(0, it)))

@@ -8,7 +8,8 @@ import ./debts { Owing }
 import ./harms
 import ./invariants
 import ./rows { Credit, Ending, Swap, Visit }
-import ./state { SchoolTime, State }
+import ./school_clock { SchoolTime }
+import ./state { State }
 
 // Why a visit can't be booked.
 pub type Problem =

@@ -5,6 +5,7 @@ import server/backend { Now, Staff, Tx }
 import ../share/dates
 import ./booking
 import ./rows { Closure, Reason }
+import ./school_clock
 import ./state { State }
 
 // These catch a slip in a year or a month, which would give every parent dozens of days to answer.
@@ -24,7 +25,7 @@ export mutation add(
     fail calls.invalid("An admin has to set the school's time zone first.")
   }
 
-  days = days_in(first_day, last_day else first_day, today: state.today(db.school, now))
+  days = days_in(first_day, last_day else first_day, today: school_clock.today(db.school, now))
   new_days = days.filter(day => not db.closures.has(day))
   if new_days.is_empty() {
     fail calls.invalid("That's already on the list.", field: "first_day")
@@ -76,7 +77,7 @@ export mutation rename(_: Staff, edit db: State, day: Date, reason: Edit<Reason>
 // This cancels the day's swaps. The households' answers stay, so that they come back if the day is
 // listed again.
 export mutation remove(_: Staff, edit db: State, edit tx: Tx, day: Date) {
-  now = state.time_at(db.school, tx.now)
+  now = school_clock.time_at(db.school, tx.now)
   if day < now.today { fail calls.invalid("That day has already passed.") }
   db.closures.remove(day)
   booking.call_off(edit db, db.agreed_on(day), tx.user_id, now)

@@ -8,7 +8,9 @@ import ./access
 import ./access { Home }
 import ./booking
 import ./rows { Answer, Mark }
-import ./state { SchoolTime, State }
+import ./school_clock
+import ./school_clock { SchoolTime }
+import ./state { State }
 
 pub data Guest { name: Text, children: Int }
 
@@ -24,7 +26,7 @@ pub data OwnDay {
 }
 
 export query mine(user: User, db: State, now: Now) -> List<OwnDay> {
-  describe_all(db, access.home(db, user), state.time_at(db.school, now))
+  describe_all(db, access.home(db, user), school_clock.time_at(db.school, now))
 }
 
 pub fn describe_all(db: State, home: Home, now: SchoolTime) -> List<OwnDay> {
@@ -49,7 +51,7 @@ fn guests_of(db: State, home: Home, day: Date) -> List<Guest> {
 }
 
 export mutation set_answer(user: User, edit db: State, now: Now, day: Date, answer: Answer) {
-  (home, school_time) = (access.home(db, user), state.time_at(db.school, now))
+  (home, school_time) = (access.home(db, user), school_clock.time_at(db.school, now))
   put_answer(edit db, day, home.id, answer, school_time.today)
   booking.close_blocked_proposals(edit db, school_time)
 }

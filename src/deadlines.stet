@@ -3,7 +3,8 @@
 import ../share/dates
 import ../share/words
 import ./rows { School, Swap }
-import ./state { SchoolTime }
+import ./school_clock
+import ./school_clock { SchoolTime }
 
 const closing_hour = 9
 const time_to_answer = 1h
@@ -24,7 +25,7 @@ pub fn notice(proposal: Swap, school: School?) -> Text {
 
 fn time_in_words(proposal: Swap, school: School?) -> Text {
   if proposal.made_at is some(made_at) {
-    SchoolTime { today, clock, .. } = state.time_at(school, made_at + time_to_answer)
+    SchoolTime { today, clock, .. } = school_clock.time_at(school, made_at + time_to_answer)
     if today > proposal.first_day() { return "midnight at the end of" }
     if today == proposal.first_day() and clock.hour >= closing_hour {
       return "{dates.clock(clock.hour, clock.minute)} on"

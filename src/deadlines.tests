@@ -126,7 +126,8 @@ test "it runs out for good just when the households were told, even as the clock
     ("Pacific/Kiritimati", mar_5),
   )
   school = School { name: "Maple", zone: zone_name }
-  times = List.filled_by(4 * 72, i => state.time_at(school, day.start_of_day() - 24h + 15m * i))
+  times =
+    List.filled_by(4 * 72, i => school_clock.time_at(school, day.start_of_day() - 24h + 15m * i))
 
   // An older build's proposal doesn't say when it was made.
   for made_at in times.filter(it => it.today <= day).map(it => some(it.moment)) + [none] {

@@ -7,7 +7,8 @@ import ./deadlines
 import ./invariants
 import ./rows { Cause, Credit, Swap }
 import ./rules
-import ./state { SchoolTime, State }
+import ./school_clock { SchoolTime }
+import ./state { State }
 
 pub spec fn is_safe(db: State) -> Bool {
   has_every_agreed_day_booked(db)

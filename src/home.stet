@@ -7,6 +7,7 @@ import ./days
 import ./days { OwnDay }
 import ./own_swaps
 import ./own_swaps { OwnSwap }
+import ./school_clock
 import ./state { State }
 
 pub data Summary {
@@ -24,7 +25,7 @@ export query show(user: User, db: State, now: Now) -> Progress {
   if home.household.standing is :waiting { return :waiting }
   if home.household.standing is :removed { return :removed }
 
-  school_time = state.time_at(db.school, now)
+  school_time = school_clock.time_at(db.school, now)
   admitted = access.admitted_home(db, user)
   swaps = own_swaps.describe_all(db, admitted, school_time)
   :admitted(Summary {

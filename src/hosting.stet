@@ -1,7 +1,8 @@
 // What a household that cancels is asked about the day that it hosts, and what it can answer.
 import time { Date }
 import ./rows { Answer, Swap }
-import ./state { SchoolTime, State }
+import ./school_clock { SchoolTime }
+import ./state { State }
 
 // How many open proposals of swaps, and requests for single days, need a household to host on a
 // day.

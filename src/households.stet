@@ -7,6 +7,7 @@ import ./allowance
 import ./booking
 import ./roles { Role }
 import ./rows { Children, Household, HouseholdName, Introduction, Parent, Standing }
+import ./school_clock
 import ./state { State }
 
 // What a household says about itself, which the other households can see.
@@ -25,7 +26,7 @@ export query mine(user: User, db: State) -> OwnHousehold? {
 
 export mutation create(edit db: State, edit tx: Tx, profile: Profile) {
   if db.parents.has(tx.user_id) { fail calls.invalid("You already have a household.") }
-  allowance.spend(edit db, tx.user_id, :household, state.today(db.school, tx.now))
+  allowance.spend(edit db, tx.user_id, :household, school_clock.today(db.school, tx.now))
 
   // An organizer would only have to let themselves in.
   standing: Standing = if tx.role >= Role.organizer.rank() { :admitted } else { :waiting }
@@ -36,7 +37,7 @@ export mutation create(edit db: State, edit tx: Tx, profile: Profile) {
 }
 
 export mutation update(user: User, edit db: State, now: Now, change: Edit<Profile>) -> Profile {
-  (home, school_time) = (access.home(db, user), state.time_at(db.school, now))
+  (home, school_time) = (access.home(db, user), school_clock.time_at(db.school, now))
   Profile { name, children, introduction } = change.over(Profile(home.household))
   if children != home.household.children and db.has_host_ahead(home.id, school_time.today) {
     fail calls.invalid(

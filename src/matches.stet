@@ -8,6 +8,7 @@ import ./debts
 import ./debts { Owing }
 import ./matching { Candidate, Host, Need }
 import ./rows { Children, Swap }
+import ./school_clock
 import ./state { State }
 
 // What's shown of another household wherever it's listed. It's sent `Flat`, so these are among the
@@ -73,7 +74,7 @@ export query list(
   expanded: Date?,
   hosts_expanded: Date? = none,
 ) -> Matches {
-  (home, school_time) = (access.admitted_home(db, user), state.time_at(db.school, now))
+  (home, school_time) = (access.admitted_home(db, user), school_clock.time_at(db.school, now))
   everyone = Board(db, school_time.today)
   us = everyone.household(home.id)
   proposals = db.open_proposals(home.id, school_time)

@@ -3,6 +3,7 @@ import server/backend { Now, User }
 import ./access
 import ./account
 import ./rows { Standing }
+import ./school_clock
 import ./state { State }
 
 // `proposals` are waiting for the user's household to answer. `applicants` are the households that
@@ -18,7 +19,7 @@ export query bar(user: User, db: State, now: Now) -> Bar {
   }
 
   if access.find_home(db, user) is some(home) {
-    open = db.open_proposals(home.id, state.time_at(db.school, now))
+    open = db.open_proposals(home.id, school_clock.time_at(db.school, now))
     shown.standing = home.household.standing
     shown.proposals = open.count(swap => swap.partner.household == home.id)
   }

@@ -8,6 +8,7 @@ import ./letters
 import ./letters { Letter }
 import ./roles { Role }
 import ./rows { Status, Swap }
+import ./school_clock
 import ./state { State }
 import ./wording
 
@@ -66,7 +67,7 @@ fn tell_household(db: State, edit tx: Tx, household_id: Str, letter: Letter) {
 fn announce_swap(db: State, edit tx: Tx, id: Str, swap: Swap) {
   for us in [swap.proposer.household, swap.partner.household] {
     if not is_told(swap.status, is_proposer: us == swap.proposer.household) { continue }
-    letter = wording.swap_news(db, id, swap, us, state.today(db.school, tx.now))
+    letter = wording.swap_news(db, id, swap, us, school_clock.today(db.school, tx.now))
     tell_household(db, edit tx, us, letter)
   }
 }
@@ -98,7 +99,7 @@ fn organizers(tx: Tx) -> List<Text> {
 // No organizer approves a new adult, who can now see where the household's partners live. Each
 // person gets one email, however many reasons they have to be told.
 fn announce_new_adult(db: State, edit tx: Tx, adult_id: Str, household_id: Str) {
-  today = state.today(db.school, tx.now)
+  today = school_clock.today(db.school, tx.now)
   var screens = Map<Text, Text>()
   for id in organizers(tx) { screens[id] = "organize" }
   for (_, swap) in db.swaps_of(household_id) {
@@ -118,7 +119,7 @@ const short_notice_days = 7
 // day to answer isn't told again, or listing a year's closures would send it an email for each.
 fn announce_closures(before: State, edit tx: Tx, added: [Date]) {
   letter = wording.new_closures(added)
-  today = state.today(before.school, tx.now)
+  today = school_clock.today(before.school, tx.now)
   is_soon = added.any(day => time.days_between(today, day) <= short_notice_days)
   earlier = before.closures.all().from(today).keys()
   for (id, household) in before.households.all().to_list() {

@@ -10,7 +10,9 @@ import ./debts { Outcome }
 import ./hosting
 import ./hosting { HostingDay, Waiting }
 import ./rows { Ending, Swap }
-import ./state { SchoolTime, State }
+import ./school_clock
+import ./school_clock { SchoolTime }
+import ./state { State }
 
 // One of a swap's days. `reason` is blank if school is open after all.
 pub data Leg { day: Date, reason: Text, children: Int, is_given: Bool }
@@ -43,7 +45,7 @@ pub data OwnSwap {
 pub data Remark { text: Text, is_ours: Bool }
 
 export query list(user: User, db: State, now: Now) -> List<OwnSwap> {
-  describe_all(db, access.admitted_home(db, user), state.time_at(db.school, now))
+  describe_all(db, access.admitted_home(db, user), school_clock.time_at(db.school, now))
 }
 
 // Returns the newest first.

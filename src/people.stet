@@ -61,7 +61,7 @@ export query list(staff: Staff) -> List<Person> {
 
 // Returns the id of the household that can't stay without this adult.
 fn removed_with(db: State, accounts: Members, user_id: Str) -> Text? {
-  id = try db.last_adult_of(accounts, user_id)
+  id = try adults.last_adult_of(db, accounts, user_id)
   if db.household(id).standing is :removed { none } else { id }
 }
 

@@ -13,6 +13,7 @@ import ./matches
 import ./own_swaps
 import ./rows { Contact }
 import ./school
+import ./school_clock
 import ./state { State }
 import ./account
 import ./households
@@ -110,7 +111,7 @@ pub fn swaps_hide_all_but_partners(
 ) -> ProofOnly<Bool> fails nothing {
   claim result
 
-  today = state.today(db.school, now)
+  today = school_clock.today(db.school, now)
   is_blind = is_blind_to(db, change, it => own_swaps.list(user, it, now))
   proof_only(may_see(db, user.id, change.household, today) or is_blind)
 }
@@ -123,7 +124,7 @@ pub fn home_hides_all_but_partners(
 ) -> ProofOnly<Bool> fails nothing {
   claim result
 
-  today = state.today(db.school, now)
+  today = school_clock.today(db.school, now)
 
   // The prover takes the lists that it's made from one at a time.
   same_swaps = is_blind_to(db, change, it => own_swaps.list(user, it, now))

@@ -4,10 +4,12 @@ import server/backend { Staff, Tx }
 import server/http
 import server/members { Members }
 import ./account
+import ./adults
 import ./booking
 import ./households { Profile }
 import ./rows { Household, Standing, Swap }
 import ./rules
+import ./school_clock
 import ./state { database, State }
 
 pub data Adult { name: Text, email: Text }
@@ -40,7 +42,7 @@ pub fn entry(db: State, accounts: Members, id: Str) -> Entry {
 
 export mutation admit(_: Staff, edit db: State, edit tx: Tx, seen: Seen<Entry>) {
   check_undecided(db, seen.value, :admitted)
-  if db.is_shut_out(tx.members, seen.value.id) {
+  if adults.is_shut_out(db, tx.members, seen.value.id) {
     fail calls.invalid("Nobody in that household can sign in. Enable one of its adults first.")
   }
 
@@ -51,7 +53,7 @@ export mutation admit(_: Staff, edit db: State, edit tx: Tx, seen: Seen<Entry>) 
   })
 
   // What's owed to it counts toward the limit again.
-  booking.close_blocked_proposals(edit db, state.time_at(db.school, tx.now))
+  booking.close_blocked_proposals(edit db, school_clock.time_at(db.school, tx.now))
 }
 
 // This ignores the household's own edits, or it could stay in by making one after another.
@@ -69,7 +71,7 @@ pub fn take_out(edit db: State, id: Str, organizer_id: Str, now: Moment) {
   }
 
   spec start = db
-  school_time = state.time_at(db.school, now)
+  school_time = school_clock.time_at(db.school, now)
   booking.call_off(edit db, swap_ids, organizer_id, school_time)
 
   // The rules' proofs need these steps in a caller that does more, as disabling an adult does.

@@ -8,7 +8,8 @@ import ./deadlines
 import ./debts
 import ./debts { Owing }
 import ./rows { Credit, Household, Repeats, Standing, Status, Swap, Visit }
-import ./state { SchoolTime, State }
+import ./school_clock { SchoolTime }
+import ./state { State }
 
 // ## Who may change what
 

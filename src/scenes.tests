@@ -27,7 +27,7 @@ import ./roster
 import ./roster { Entry }
 import ./rows { Answer, Children, HouseholdName, Message }
 import ./school
-import ./state { SchoolTime, time_at }
+import ./school_clock { SchoolTime, time_at }
 import ./swaps
 import ./swaps { Terms }
 

@@ -7,6 +7,7 @@ import ./booking
 import ./harms
 import ./roles { Role }
 import ./rows { School, SchoolName }
+import ./school_clock
 import ./state { State }
 
 pub data Details { name: SchoolName, zone: Text }
@@ -33,8 +34,8 @@ export mutation update(_: Staff, edit db: State, edit tx: Tx, change: Edit<Detai
   }
 
   school = School { name, zone }
-  school_time = state.time_at(db.school, tx.now)
-  check_keeps_swaps(db, school_time.today, state.today(school, tx.now))
+  school_time = school_clock.time_at(db.school, tx.now)
+  check_keeps_swaps(db, school_time.today, school_clock.today(school, tx.now))
 
   // A proposal that has run out mustn't come back if the clock goes back.
   booking.close_blocked_proposals(edit db, school_time)

@@ -1,11 +1,11 @@
 // What the server saves, and the rules that it follows. Rows are held in memory, and each change is
 // synced to a log on disk before the reply is sent.
-import time { Date, TimeOfDay }
-import tzdata
+import time { Date }
 import server/members
 import server/private_rows { Private }
 import server/saved_state
 import server/store
+import ./account
 import ./deadlines
 import ./debts
 import ./harms
@@ -17,6 +17,8 @@ import ./rows {
   Tally, UserName,
 }
 import ./rules
+import ./school_clock
+import ./school_clock { SchoolTime }
 
 pub type State {
   // By user id. Show these to others, and not email addresses.
@@ -108,18 +110,6 @@ pub fn State.adults_of(self, household_id: Str) -> List<Text> {
   @parents.all_with_key(it => it.household, household_id).keys()
 }
 
-// Whether none of the household's adults can sign in, or it has none.
-pub fn State.is_shut_out(self, accounts: members.Members, household_id: Str) -> Bool {
-  @adults_of(household_id).all(id => is_disabled(accounts, id))
-}
-
-// Returns this adult's household, if nobody else there can sign in.
-pub fn State.last_adult_of(self, accounts: members.Members, user_id: Str) -> Text? {
-  household_id = try @household_of(user_id)
-  is_last = @adults_of(household_id).all(id => id == user_id or is_disabled(accounts, id))
-  if is_last { household_id } else { none }
-}
-
 pub fn State.adults_names(self, household_id: Str) -> List<Text> {
   @adults_of(household_id).filter_map(id => @names.get(id).map(name => Text(name)))
 }
@@ -182,30 +172,6 @@ pub fn State.open_proposals(self, household_id: Str, now: SchoolTime) -> List<Sw
   swaps = @swaps.all_with_key(it => it.household, household_id).values()
   swaps.filter(swap => swap.status is :proposed and not deadlines.has_run_out(swap, now))
 }
-
-pub fn address_of(accounts: members.Members, user_id: Str) -> Text {
-  (accounts.get(user_id)?.name else "").lower_ascii()
-}
-
-pub fn is_disabled(accounts: members.Members, user_id: Str) -> Bool {
-  accounts.get(user_id)?.disabled == true
-}
-
-// A moment, and what the school's calendar and clock show then.
-pub data SchoolTime { moment: Moment, today: Date, clock: TimeOfDay }
-
-// This goes by UTC until the school's time zone has been set.
-pub fn time_at(school: School?, moment: Moment) -> SchoolTime {
-  // With a claim to go by, a proof doesn't search through the code that reads a time zone.
-  claim result.moment == moment
-
-  match tzdata.load(school?.zone else "UTC")?.to_local(moment) {
-    some(local) => SchoolTime { moment, today: local.date, clock: local.time }
-    none => SchoolTime { moment, today: time.date(moment), clock: time.time_of_day(moment) }
-  }
-}
-
-pub fn today(school: School?, now: Moment) -> Date { time_at(school, now).today }
 
 pub const database = saved_state.Database<State>.new()
 
@@ -270,7 +236,7 @@ pub State is saved_state.Stored {
     )
     proved require kept_households
 
-    address = address_of(tx.members, tx.user_id)
+    address = account.address_of(tx.members, tx.user_id)
     kept_parents = tx.keeps_rule(
       "nobody joins a household uninvited",
       rules.joins_only_by_right(before, after, tx.user_id, address),
@@ -279,7 +245,12 @@ pub State is saved_state.Stored {
 
     kept_invitations = tx.keeps_rule(
       "an invitation only works while its sender speaks for the household",
-      rules.joins_only_on_an_adults_word(before, after, address, id => is_disabled(tx.members, id)),
+      rules.joins_only_on_an_adults_word(
+        before,
+        after,
+        address,
+        id => account.is_disabled(tx.members, id),
+      ),
     )
     proved require kept_invitations
 
@@ -295,7 +266,7 @@ pub State is saved_state.Stored {
     )
     proved require kept_consent
 
-    now = time_at(before.school, tx.now)
+    now = school_clock.time_at(before.school, tx.now)
     date = now.today
     kept_timing = tx.keeps_rule(
       "nobody agrees to a day that has passed",
@@ -309,7 +280,7 @@ pub State is saved_state.Stored {
     )
     proved require kept_deadline
 
-    new_now = if school == before.school { now } else { time_at(school, tx.now) }
+    new_now = if school == before.school { now } else { school_clock.time_at(school, tx.now) }
     new_date = new_now.today
     kept_calendar = tx.keeps_rule(
       "a new time zone doesn't skip a swap's day, or bring one back",
@@ -365,7 +336,7 @@ pub State is saved_state.Stored {
         before,
         after,
         tx.user_id,
-        id => is_disabled(tx.members, id),
+        id => account.is_disabled(tx.members, id),
       ),
     )
     proved require kept_hearing
@@ -381,7 +352,7 @@ pub State is saved_state.Stored {
       rules.leaves_no_shut_out_household_in(
         before,
         after,
-        id => id == tx.user_id or not is_disabled(tx.members, id),
+        id => id == tx.user_id or not account.is_disabled(tx.members, id),
       ),
     )
     proved require kept_adults

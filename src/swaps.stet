@@ -6,6 +6,7 @@ import server/members { Members }
 import ../share/dates
 import ../share/words
 import ./access
+import ./adults
 import ./allowance
 import ./booking { Obstacle }
 import ./days
@@ -16,7 +17,9 @@ import ./harms
 import ./hosting
 import ./hosting { HostingDay, Instead }
 import ./rows { Answer, Children, Message, Proposer, Side, Swap }
-import ./state { SchoolTime, State }
+import ./school_clock
+import ./school_clock { SchoolTime }
+import ./state { State }
 
 // A swap as one household sees it, or without `we_host` a single day. The numbers of children are
 // those that it was shown.
@@ -38,7 +41,7 @@ export mutation propose(
   terms: Terms,
   message: Message = "",
 ) -> Text {
-  (home, now) = (access.admitted_home(db, user), state.time_at(db.school, tx.now))
+  (home, now) = (access.admitted_home(db, user), school_clock.time_at(db.school, tx.now))
   if terms.partner_id == home.id { fail calls.invalid("You can't swap with yourselves.") }
   if terms.they_host == terms.we_host { fail calls.invalid("A swap needs two different days.") }
 
@@ -69,7 +72,7 @@ export mutation propose(
 
 // A swap's terms never change, so its id says exactly what's being accepted.
 export mutation accept(user: User, edit db: State, edit tx: Tx, id: Text) {
-  (home, now) = (access.admitted_home(db, user), state.time_at(db.school, tx.now))
+  (home, now) = (access.admitted_home(db, user), school_clock.time_at(db.school, tx.now))
   swap = access.swap(db, home, id, :answer)
   if swap.status is :agreed { return }
   check_in_time(swap, now)
@@ -81,14 +84,14 @@ export mutation accept(user: User, edit db: State, edit tx: Tx, id: Text) {
 
 export mutation decline(user: User, edit db: State, now: Now, id: Text) {
   swap = access.swap(db, access.admitted_home(db, user), id, :answer)
-  check_in_time(swap, state.time_at(db.school, now))
+  check_in_time(swap, school_clock.time_at(db.school, now))
   check_open(swap)
   booking.end(edit db, id, swap, :declined)
 }
 
 export mutation withdraw(user: User, edit db: State, now: Now, id: Text) {
   swap = access.swap(db, access.admitted_home(db, user), id, :withdraw)
-  check_in_time(swap, state.time_at(db.school, now))
+  check_in_time(swap, school_clock.time_at(db.school, now))
   check_open(swap)
   booking.end(edit db, id, swap, :withdrawn)
 }
@@ -114,13 +117,13 @@ export mutation cancel(
       and match instead {
         none => identical(db.marks, old db.marks)
         some(choice) => hosting_day_in(was, us) is some(day)
-          and day >= state.today(old db.school, old tx.now)
+          and day >= school_clock.today(old db.school, old tx.now)
           and has_answered_only(old db, db, us, day, choice)
           and is_relied_on_by_nobody(db, us, day)
       }
   }
 
-  (home, now) = (access.admitted_home(db, user), state.time_at(db.school, tx.now))
+  (home, now) = (access.admitted_home(db, user), school_clock.time_at(db.school, tx.now))
   swap = access.swap(db, home, id, :cancel)
   if swap.status is not :agreed {
     check_open(swap)
@@ -270,7 +273,7 @@ fn check_new(db: State, swap: Swap, now: SchoolTime) {
 
 // An older build may have left such a household in the swap.
 fn check_can_hear(db: State, accounts: Members, household_id: Str) {
-  if db.is_shut_out(accounts, household_id) {
+  if adults.is_shut_out(db, accounts, household_id) {
     fail calls.invalid(
       "Nobody in that household can sign in, so they wouldn't know. Please tell an organizer."
     )

@@ -8,6 +8,7 @@ import ./deadlines
 import ./debts
 import ./letters { Condition, Letter, Paragraph }
 import ./rows { Credit, Swap, Visit }
+import ./school_clock
 import ./state { State }
 
 // ## A swap, as it's proposed, agreed or ended
@@ -223,7 +224,7 @@ fn still_holds(db: State, condition: Condition, now: Moment) -> Bool {
   match condition {
     :proposed(id) => db.swaps.get(id) is some(swap)
       and swap.status is :proposed
-      and not deadlines.has_run_out(swap, state.time_at(db.school, now))
+      and not deadlines.has_run_out(swap, school_clock.time_at(db.school, now))
     :agreed(id) => db.swaps.get(id)?.status == :agreed
     :called_off(_, visits) => visits.any(visit => booked_again(db, visit) is none)
   }
