@@ -1,6 +1,6 @@
 // What must never happen to a family, stated about all the swaps at once. This is written apart
 // from the invariants, which only look at the rows that a change touches. A new school `is_safe`,
-// and state.stet proves that every change keeps it so.
+// and rulebook.stet proves that every change keeps it so.
 import time { Date }
 import server/members { Members }
 import ./deadlines
@@ -185,7 +185,7 @@ spec fn has_given(swap: Swap, day: Date) -> Bool {
   swap.days_given == 2 or (swap.days_given == 1 and day == swap.first_day())
 }
 
-// state.stet proves that every change meets these conditions, apart from the first two.
+// rulebook.stet proves that every change meets these conditions, apart from the first two.
 pub proof fn no_change_counts_a_date_twice(
   before: State,
   after: State,

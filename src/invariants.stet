@@ -1,5 +1,5 @@
 // What has to be true of all the saved rows. Each function tests the rows that a change has
-// touched, and state.stet applies them to every change, and to all the rows when a release starts.
+// touched. rulebook.stet applies them to every change, and to all the rows when a release starts.
 import time { Date }
 import ./debts
 import ./rows { Booking, Credit, Swap, Visit }
@@ -20,8 +20,8 @@ pub fn counts_places_taken(before: State, after: State) -> Bool {
 
 // This can be broken by sending a host more children, or by the host's offering fewer places.
 pub fn keeps_within_places(before: State, after: State) -> Bool {
-  after.places_taken.all_changes(before.places_taken, ((day, host), was, now) => {
-    (now else 0) <= (was else 0) or has_room_for_guests(after, day, host)
+  after.places_taken.all_changes(before.places_taken, ((day, host), was, became) => {
+    (became else 0) <= (was else 0) or has_room_for_guests(after, day, host)
   })
     and after.marks.all_changes(before.marks, ((day, host), _, _) => {
       has_room_for_guests(after, day, host)
@@ -37,12 +37,12 @@ fn has_room_for_guests(db: State, day: Date, host: Str) -> Bool {
 // A household's day has room for one booking, so two agreed swaps can't both have it.
 
 pub fn books_both_days_or_neither(before: State, after: State) -> Bool {
-  after.swaps.all_changes(before.swaps, (id, was, now) => {
-    (was?.status != :agreed and now?.status != :agreed) or is_booked_if_agreed(after, id)
+  after.swaps.all_changes(before.swaps, (id, was, became) => {
+    (was?.status != :agreed and became?.status != :agreed) or is_booked_if_agreed(after, id)
   })
-    and after.visits.all_changes(before.visits, ((day, guest), was, now) => {
+    and after.visits.all_changes(before.visits, ((day, guest), was, became) => {
       (was is not some(gone) or is_booked_if_agreed(after, gone.swap_id))
-        and (now is not some(added) or belongs_to_agreed_swap(after, day, guest, added))
+        and (became is not some(added) or belongs_to_agreed_swap(after, day, guest, added))
     })
 }
 
@@ -67,28 +67,28 @@ fn belongs_to_agreed_swap(db: State, day: Date, guest: Str, booking: Booking) ->
 // ## Children only go to a host when they need to
 
 pub fn sends_only_those_in_need(before: State, after: State) -> Bool {
-  after.visits.all_changes(before.visits, ((day, guest), _, now) => {
-    now is none or (after.closures.has(day) and after.answer(day, guest) == :needs_cover)
+  after.visits.all_changes(before.visits, ((day, guest), _, became) => {
+    became is none or (after.closures.has(day) and after.answer(day, guest) == :needs_cover)
   })
-    and after.marks.all_changes(before.marks, (key, _, now) => {
-      now?.answer == :needs_cover or not after.visits.has(key)
+    and after.marks.all_changes(before.marks, (key, _, became) => {
+      became?.answer == :needs_cover or not after.visits.has(key)
     })
 }
 
 pub fn leaves_no_swaps_on_open_days(before: State, after: State) -> Bool {
-  after.closures.all_changes(before.closures, (day, _, now) => {
-    now is not none or after.agreed_on(day).is_empty()
+  after.closures.all_changes(before.closures, (day, _, became) => {
+    became is not none or after.agreed_on(day).is_empty()
   })
 }
 
 // ## A day with none in return is counted once
 
 pub fn counts_each_unreturned_day(before: State, after: State) -> Bool {
-  after.swaps.all_changes(before.swaps, (id, was, now) => {
-    credit_for(was) == credit_for(now) or after.credits.get(id) == credit_for(now)
+  after.swaps.all_changes(before.swaps, (id, was, became) => {
+    credit_for(was) == credit_for(became) or after.credits.get(id) == credit_for(became)
   })
-    and after.credits.all_changes(before.credits, (id, _, now) => {
-      now == credit_for(after.swaps.get(id))
+    and after.credits.all_changes(before.credits, (id, _, became) => {
+      became == credit_for(after.swaps.get(id))
     })
 }
 

@@ -1,5 +1,6 @@
 // What each change to the saved data has to obey. Each function is given the State from before the
-// change and after it, and state.stet applies them to every change.
+// change and after it, and rulebook.stet applies them to every change. A row that has changed is
+// `was` before it, and `became` after.
 import time { Date }
 import ./allowance
 import ./allowance { Start }
@@ -24,7 +25,7 @@ pub fn edits_only_own_household(
   user_id: Str,
   is_organizer: Bool,
 ) -> Bool {
-  after.households.all_changes(before.households, (id, was, now) => match (was, now) {
+  after.households.all_changes(before.households, (id, was, became) => match (was, became) {
     (none, _) => after.household_of(user_id) == id
     (some(_), none) => false
     (some(old_row), some(new_row)) => before.household_of(user_id) == id
@@ -36,15 +37,15 @@ pub fn edits_only_own_household(
 // its own adults can invite someone, or take them out.
 pub fn joins_only_by_right(before: State, after: State, user_id: Str, address: Str) -> Bool {
   own = before.household_of(user_id)
-  after.parents.all_changes(before.parents, (id, was, now) => {
-    parent = now else return was?.household == own
+  after.parents.all_changes(before.parents, (id, was, became) => {
+    parent = became else return was?.household == own
     id == user_id
       and (not before.households.has(parent.household)
         or before.invitations.has((address, parent.household)))
   })
     and after.invitations.all_changes(
       before.invitations,
-      ((_, id), _, now) => now is none or own == id,
+      ((_, id), _, became) => became is none or own == id,
     )
 }
 
@@ -55,8 +56,8 @@ pub fn joins_only_on_an_adults_word(
   address: Str,
   is_disabled: fn(Str) -> Bool,
 ) -> Bool {
-  after.parents.all_changes(before.parents, (_, _, now) => {
-    parent = now else return true
+  after.parents.all_changes(before.parents, (_, _, became) => {
+    parent = became else return true
     if not before.households.has(parent.household) { return true }
     invitation = before.invitations.get((address, parent.household)) else return false
     before.household_of(invitation.by) == parent.household and not is_disabled(invitation.by)
@@ -79,7 +80,7 @@ pub fn swaps_only_by_consent(
   is_organizer: Bool,
 ) -> Bool {
   actor = before.household_of(user_id)
-  after.swaps.all_changes(before.swaps, (_, was, now) => match (was, now) {
+  after.swaps.all_changes(before.swaps, (_, was, became) => match (was, became) {
     (_, none) => false
     (none, some(swap)) => swap.status is :proposed and actor == swap.proposer.household
     (some(swap), some(next)) => next
@@ -102,15 +103,15 @@ fn may_move(swap: Swap, to: Status, actor: Text?, is_organizer: Bool) -> Bool {
 }
 
 // Both households are told why a swap ended, so what they're told has to have happened.
-pub fn ends_only_for_a_true_cause(before: State, after: State, time_now: SchoolTime) -> Bool {
-  today = time_now.today
-  after.swaps.all_changes(before.swaps, (_, _, now) => {
-    swap = now else return true
+pub fn ends_only_for_a_true_cause(before: State, after: State, now: SchoolTime) -> Bool {
+  today = now.today
+  after.swaps.all_changes(before.swaps, (_, _, became) => {
+    swap = became else return true
     (one, other) = (swap.proposer.household, swap.partner.household)
     is_over = swap.last_day() < today
     match swap.status {
       :ended(:lapsed) =>
-        deadlines.has_run_out(swap, time_now) or booking.obstacle(after, swap, today) is not none
+        deadlines.has_run_out(swap, now) or booking.obstacle(after, swap, today) is not none
       :ended(:school_open) => not is_over
         and not (after.closures.has(swap.first_day()) and after.closures.has(swap.last_day()))
       :ended(:household_removed) =>
@@ -128,15 +129,15 @@ fn stands(db: State, household_id: Str, standing: Standing) -> Bool {
 pub fn agrees_only_to_days_ahead(before: State, after: State, today: Date) -> Bool {
   after.visits.all_changes(
     before.visits,
-    (_, _, now) => now is not some(it) or it.visit.day >= today,
+    (_, _, became) => became is not some(it) or it.visit.day >= today,
   )
 }
 
-pub fn accepts_only_in_time(before: State, after: State, time_now: SchoolTime) -> Bool {
-  after.swaps.all_changes(before.swaps, (_, was, now) => {
-    swap = now else return true
-    (was is not none or swap.made_at == time_now.moment)
-      and (swap.status is not :agreed or not deadlines.has_run_out(swap, time_now))
+pub fn accepts_only_in_time(before: State, after: State, now: SchoolTime) -> Bool {
+  after.swaps.all_changes(before.swaps, (_, was, became) => {
+    swap = became else return true
+    (was is not none or swap.made_at == now.moment)
+      and (swap.status is not :agreed or not deadlines.has_run_out(swap, now))
   })
 }
 
@@ -155,8 +156,8 @@ pub fn books_all_the_children(before: State, after: State, today: Date) -> Bool 
     booking => booking.visit,
     visit => after.households.get(visit.guest)?.children == visit.children,
   )
-    and after.households.all_changes(before.households, (id, was, now) => {
-      was is none or was?.children == now?.children or not before.has_host_ahead(id, today)
+    and after.households.all_changes(before.households, (id, was, became) => {
+      was is none or was?.children == became?.children or not before.has_host_ahead(id, today)
     })
 }
 
@@ -165,8 +166,8 @@ pub fn books_all_the_children(before: State, after: State, today: Date) -> Bool 
 // A day has been given if it has passed, or if it's today and whoever ends it speaks for its guest.
 pub fn records_the_days_given(before: State, after: State, user_id: Str, today: Date) -> Bool {
   actor = before.household_of(user_id)
-  after.swaps.all_changes(before.swaps, (_, was, now) => {
-    swap = now else return true
+  after.swaps.all_changes(before.swaps, (_, was, became) => {
+    swap = became else return true
     if was?.status != :agreed { return swap.days_given == (was?.days_given else 0) }
     swap.days_given == [some(swap.at_partner()), swap.at_proposer()].count(booked => {
       Visit { day, host, guest, .. } = booked else return false
@@ -178,20 +179,20 @@ pub fn records_the_days_given(before: State, after: State, user_id: Str, today: 
 
 // They're fixed when it's agreed, so one that an older build agreed counts as it did.
 pub fn records_the_repeats(before: State, after: State) -> Bool {
-  after.swaps.all_changes(before.swaps, (_, was, now) => {
-    swap = now else return true
+  after.swaps.all_changes(before.swaps, (_, was, became) => {
+    swap = became else return true
     swap.status is :agreed or swap.repeats == (was?.repeats else Repeats {})
   })
-    and after.swaps.all_changes(before.swaps, (_, _, now) => {
-      swap = now else return true
+    and after.swaps.all_changes(before.swaps, (_, _, became) => {
+      swap = became else return true
       swap.status is not :agreed or swap.repeats == debts.repeats_in(before, swap)
     })
 }
 
 pub fn lets_off_only_own_debtors(before: State, after: State, user_id: Str, today: Date) -> Bool {
   actor = before.household_of(user_id)
-  after.let_offs.all_changes(before.let_offs, (_, was, now) => {
-    Credit { to, from, cause, .. } = now else return false
+  after.let_offs.all_changes(before.let_offs, (_, was, became) => {
+    Credit { to, from, cause, .. } = became else return false
     was is none
       and cause is :let_off
       and actor == from
@@ -200,8 +201,8 @@ pub fn lets_off_only_own_debtors(before: State, after: State, user_id: Str, toda
 }
 
 pub fn raises_no_total_past_two(before: State, after: State, today: Date) -> Bool {
-  after.swaps.all_changes(before.swaps, (_, _, now) => {
-    swap = now else return true
+  after.swaps.all_changes(before.swaps, (_, _, became) => {
+    swap = became else return true
     if swap.status is not :agreed or not swap.is_single() { return true }
     guest = swap.proposer.household
     Owing(after, guest, today).total <= max(2, Owing(before, guest, today).total)
@@ -211,8 +212,8 @@ pub fn raises_no_total_past_two(before: State, after: State, today: Date) -> Boo
 // ## Who is in the swap
 
 pub fn swaps_only_between_those_let_in(before: State, after: State) -> Bool {
-  after.swaps.all_changes(before.swaps, (_, _, now) => {
-    swap = now else return true
+  after.swaps.all_changes(before.swaps, (_, _, became) => {
+    swap = became else return true
     swap.status is :ended(_)
       or (stands(after, swap.proposer.household, :admitted)
         and stands(after, swap.partner.household, :admitted))
@@ -227,8 +228,8 @@ pub fn swaps_only_between_those_who_can_hear(
   is_disabled: fn(Str) -> Bool,
 ) -> Bool {
   actor = before.household_of(user_id)
-  after.swaps.all_changes(before.swaps, (_, _, now) => {
-    swap = now else return true
+  after.swaps.all_changes(before.swaps, (_, _, became) => {
+    swap = became else return true
     if swap.status is :ended(_) { return true }
     other = swap.other_than(actor else return false)
     after.adults_of(other).any(id => not is_disabled(id))
@@ -237,8 +238,8 @@ pub fn swaps_only_between_those_who_can_hear(
 
 // All that a household has left when it goes are swaps that have ended, or whose days have passed.
 pub fn ends_swaps_of_those_who_go(before: State, after: State, today: Date) -> Bool {
-  after.households.all_changes(before.households, (id, was, now) => {
-    if was?.standing != :admitted or now?.standing == :admitted { return true }
+  after.households.all_changes(before.households, (id, was, became) => {
+    if was?.standing != :admitted or became?.standing == :admitted { return true }
     after.swaps_of(id).all(((_, swap)) => match swap.status {
       :proposed => false
       :agreed => swap.last_day() < today
@@ -249,10 +250,10 @@ pub fn ends_swaps_of_those_who_go(before: State, after: State, today: Date) -> B
 
 // Leaving a household mustn't let an organizer cancel its day of cover without its being owed.
 pub fn remembers_former_homes(before: State, after: State) -> Bool {
-  after.parents.all_changes(before.parents, (id, was, now) => {
+  after.parents.all_changes(before.parents, (id, was, became) => {
     parent = was else return true
-    now == was or after.former_homes.has((id, parent.household))
-  }) and after.former_homes.all_changes(before.former_homes, (_, _, now) => now is not none)
+    became == was or after.former_homes.has((id, parent.household))
+  }) and after.former_homes.all_changes(before.former_homes, (_, _, became) => became is not none)
 }
 
 // Otherwise a family could be counting on a household in which nobody knows of it. A rule can't see
@@ -267,9 +268,9 @@ pub fn leaves_no_shut_out_household_in(
     after.households.get(parent.household)?.standing != :admitted
       or after.adults_of(parent.household).any(id => can_sign_in(id))
   })
-    and after.households.all_changes(before.households, (household_id, was, now) => {
+    and after.households.all_changes(before.households, (household_id, was, became) => {
       was?.standing == :admitted
-        or now?.standing != :admitted
+        or became?.standing != :admitted
         or after.adults_of(household_id).any(id => can_sign_in(id))
     })
 }
@@ -283,14 +284,14 @@ pub fn keeps_within_allowances(before: State, after: State, user_id: Str, today:
   after.households.all_changes(before.households, (_, was, _) => {
     was is not none or is_paid_for(before, after, payer, :household, today)
   })
-    and after.invitations.all_changes(before.invitations, (_, _, now) => {
-      now is none or is_paid_for(before, after, payer, :invitation, today)
+    and after.invitations.all_changes(before.invitations, (_, _, became) => {
+      became is none or is_paid_for(before, after, payer, :invitation, today)
     })
     and after.swaps.all_changes(before.swaps, (_, was, _) => {
       was is not none or is_paid_for(before, after, payer, :proposal, today)
     })
-    and after.tallies.all_changes(before.tallies, (_, was, now) => {
-      now is some(tally)
+    and after.tallies.all_changes(before.tallies, (_, was, became) => {
+      became is some(tally)
         and tally.day == today
         and (was is not some(last) or last.day != today or last.count < tally.count)
     })

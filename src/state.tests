@@ -49,10 +49,10 @@ test "only an admin sets, changes or clears the time zone" {
     School { ..maple, zone: "Pacific/Kiritimati" },
   ]
   for was in schools {
-    for now in schools {
-      expect broken_rule(State { school: was }, "ann", admin, db => { db.school = now }) == ""
-      broken = broken_rule(State { school: was }, "ann", organizer, db => { db.school = now })
-      expect if was?.zone == now?.zone { broken == "" } else { broken.contains("only an admin") }
+    for became in schools {
+      expect broken_rule(State { school: was }, "ann", admin, db => { db.school = became }) == ""
+      broken = broken_rule(State { school: was }, "ann", organizer, db => { db.school = became })
+      expect if was?.zone == became?.zone { broken == "" } else { broken.contains("only an admin") }
     }
   }
 }
