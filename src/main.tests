@@ -31,7 +31,6 @@ fn shut_out(name: Str) {
   }
 }
 
-// Put any settings that the server needs here, as in "LIMIT=5".
 fn scene_settings() -> List<Text> {
   [
     "ADMIN_EMAIL=admin@example.com",
