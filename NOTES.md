@@ -1,6 +1,6 @@
 # Notes
 
-What these notes say of a proposal, a swap or a swap's days goes for a single day too, unless it's about the day in return.
+SPEC.md and README.md give the main rules, which are only repeated here if they must always hold. What these notes say of a proposal, a swap or a swap's days goes for a single day too, unless it's about the day in return.
 
 ## Rules that must always hold
 
@@ -76,7 +76,7 @@ What these notes say of a proposal, a swap or a swap's days goes for a single da
 
 ### Canceling
 - Either household may cancel until the last day ends, and the swap then shows any day that was given. Whoever cancels is first told who will owe what, and the email says so too.
-- A household that cancels is asked about the day that it hosts, if that's today or later. It could still host, which is chosen to begin with, or it can't and needs cover, or it can't and has other plans. Either of the last two becomes its answer for that day, and no other answer changes.
+- A household that cancels is asked about the day that it hosts, if that's today or later. It could still host, which is chosen to begin with, or it can't and needs cover, or it can't and has other plans.
 - "We can't host" closes the proposals and requests that need it to host that day, and the dialog first says how many. The email says that it can no longer host then, but not which answer it gave.
 - A host with several bookings on a day cancels each by itself, and "We can't host" comes with the last. Until then the dialog says that other children are coming, and the families who are canceled on aren't told that they can no longer host.
 - "We can't host" is refused if that day has passed, or if the numbers of proposals, requests or other children for it have changed since the dialog showed them. "We could still host" is never refused for those.
@@ -84,14 +84,12 @@ What these notes say of a proposal, a swap or a swap's days goes for a single da
 ### Balances
 - Any two households have one balance, in days, however many children came. One that's square isn't listed.
 - A booked day is given once it has passed, or if its guest cancels on the day itself. If its host cancels on the day, it isn't.
-- A single day that's given counts one to its host. So does the first day of a swap that ends, for any cause, with only that day given. Other swaps count nothing, unless they have a return day.
 - A household that's owed can let the other off a day at a time, which emails them.
 - Canceling or letting off is refused if who would owe what has changed since the screen showed it, as it can at midnight. The screen then shows what's so, and they can try again.
 - A balance outlasts a household's removal, and the other household still sees it, without the removed one's unsolved days. The removed one's screens show no balances, though the email about a swap that its removal cancels gives that one. If it's let off a day, its email doesn't say by whom.
 - Organizers' totals include debts with removed households, and leave out days that are only booked. A household that all of its adults have left is listed for them while it has a total.
 
 ### Removing and disabling
-- Removing a closure or a household cancels each of its swaps that isn't over, even one whose first day has passed. An organizer can't cancel just one swap.
 - Before a removal, an organizer is told the rule for days owed, and no names. They're never refused a removal or a disabling because they owe a day.
 - On a booked day itself, an organizer's action counts as the guest's canceling if they are or have been in the guest household, and aren't now in the host's. Otherwise it counts as the host's.
 - Disabling an account stops its emails, and withdraws the invitations that it sent to its household.

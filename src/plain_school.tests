@@ -1,5 +1,6 @@
-// A slow, plain school, which booking.tests compares the server with. It's written from NOTES.md,
-// and shares none of the server's code. A household is a number, and a day is a day of March.
+// A slow, plain school, which booking.tests compares the server with. It's written from NOTES.md
+// and README.md, and shares none of the server's code. A household is a number, and a day is a day
+// of March.
 import ./rows { Answer }
 
 // `adults` counts those who can sign in.
