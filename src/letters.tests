@@ -1,6 +1,5 @@
 // What an email says of something that has ended, when its days are booked again before it's sent.
 // "The swap" has Ann host on March 5, and Bo on March 12.
-import calls
 import time { Date }
 import server/scenarios { Checkpoint, checkpoint, kill, set_peer, start, wait }
 import ../share/dates

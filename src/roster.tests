@@ -8,7 +8,6 @@ import ./account
 import ./adults
 import ./closures
 import ./main { play }
-import ./own_swaps
 import ./own_swaps { Stage }
 import ./scenes {
   admit_household, adult_id, ann_and_bo, applicant, edit_profile, entry_of, Family, family, mar_5,

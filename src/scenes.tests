@@ -57,6 +57,7 @@ pub fn wait_until(local_time: Str) {
   wait(Duration.from_ms(moment.ms() - checkpoint().at))
 }
 
+// Returns midnight in UTC, for a test that has no server.
 pub fn start_of(day: Date) -> SchoolTime { time_at(none, day.start_of_day()) }
 
 // ## Accounts
@@ -268,6 +269,7 @@ pub fn Family.accept(self, id: Str) { @client.send(Server.swaps.accept(id)) }
 pub fn Family.decline(self, id: Str) { @client.send(Server.swaps.decline(id)) }
 pub fn Family.withdraw(self, id: Str) { @client.send(Server.swaps.withdraw(id)) }
 
+// "The swap" has Ann host on March 5, and Bo on March 12. Returns its id.
 pub fn agree_the_swap(ann: Family, bo: Family) -> Text {
   id = ann.propose(bo)
   bo.accept(id)
@@ -320,6 +322,7 @@ pub fn stage_of(viewer: Family, id: Str) -> Stage {
   viewer.shown(id)?.stage else panic("not listed")
 }
 
+// How a proposal is shown once it has run out or become impossible.
 pub const closed = Stage.ended("No longer possible")
 
 pub fn host_on(viewer: Family, day: Date) -> Text? {

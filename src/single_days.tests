@@ -1,5 +1,4 @@
 // Asking for a day with no day in return.
-import calls
 import tasks
 import test_tabs { css }
 import server/scenarios

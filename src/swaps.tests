@@ -1,5 +1,4 @@
 import tasks
-import time
 import server/scenarios { anonymous, kill, start }
 import ../share/dates { on }
 import ./closures
